@@ -1,0 +1,49 @@
+// Slow and obvious versions for the tests to compare with. They call none of the package's code.
+import ./checksum { CrcModel }
+
+// Divides by the polynomial one bit at a time, as the catalogs define a CRC.
+pub fn seal(model: CrcModel, payload: [u8]) -> List<u8> {
+  var register = Int(model.initial)
+  for byte in payload {
+    for step in 0..8 {
+      bit = Int(byte >> if model.is_reflected { step } else { 7 - step }) % 2
+      top = register >> (model.width - 1)
+      register = (register * 2) % (1 << model.width)
+      if top != bit { register ^= Int(model.polynomial) }
+    }
+  }
+
+  var value = register
+  if model.is_reflected {
+    value = 0
+    for bit in 0..model.width { value = value * 2 + (register >> bit) % 2 }
+  }
+
+  value ^= Int(model.final_xor)
+  var stored = List.filled_by(model.width / 8, index => u8((value >> (8 * index)) % 256))
+  if model.stored_as is :big_endian { stored.reverse() }
+  concat([payload, stored])
+}
+
+pub fn passes(model: CrcModel, packet: [u8]) -> Bool {
+  payload_size = packet.size - model.width / 8
+  payload_size >= 0 and seal(model, packet[..payload_size]) == packet
+}
+
+// Position 8 * n is the lowest bit of byte n.
+pub fn flipped(packet: [u8], positions: [Int]) -> List<u8> {
+  var bytes = copy packet
+  for position in positions { bytes[position / 8] ^= u8(1) << (position % 8) }
+  bytes
+}
+
+// Turns any generated model into a valid one.
+pub fn valid(model: CrcModel) -> CrcModel {
+  mask = u32((1 << model.width) - 1)
+  CrcModel {
+    ..model,
+    polynomial: (model.polynomial & mask) | 1,
+    initial: model.initial & mask,
+    final_xor: model.final_xor & mask,
+  }
+}
