@@ -3,14 +3,23 @@
 pub module
 
 import ./core/checksum as checksums
+import ./core/repair as repairs
 
 pub type Checksum = checksums.Checksum
 pub type CrcModel = checksums.CrcModel
 pub type Width = checksums.Width
 pub type ByteOrder = checksums.ByteOrder
 pub type InvalidModel = checksums.InvalidModel
+pub type Repair = repairs.Repair
+pub type Refusal = repairs.Refusal
 
 pub const crc16_xmodem: CrcModel = checksums.crc16_xmodem
 pub const crc16_kermit: CrcModel = checksums.crc16_kermit
 pub const crc24_ble: CrcModel = checksums.crc24_ble
 pub const crc32: CrcModel = checksums.crc32
+
+// Recovers a packet from copies that you've grouped yourself. It uses all of them, so one very bad
+// copy makes it refuse, even if another is intact.
+pub fn repair(checksum: Checksum, copies: [[u8]], min_unspent_bits: Size) -> Repair fails Refusal {
+  repairs.repair(checksum, copies, min_unspent_bits)
+}

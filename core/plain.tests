@@ -47,3 +47,31 @@ pub fn valid(model: CrcModel) -> CrcModel {
     final_xor: model.final_xor & mask,
   }
 }
+
+// Returns the positions at which the copies don't all have the same bit.
+pub fn disputed(copies: [[u8]]) -> List<Int> {
+  var positions = List<Int>()
+  for position in 0..copies[0].size * 8 {
+    ones = copies.count(bytes => (bytes[position / 8] >> (position % 8)) & 1 == 1)
+    if 0 < ones < copies.size { positions.push(position) }
+  }
+
+  positions
+}
+
+// Tries every choice of the disputed bits, and returns the packets that pass.
+pub fn solutions(model: CrcModel, copies: [[u8]]) -> List<List<u8>> {
+  positions = disputed(copies)
+  var found = List<List<u8>>()
+  for choice in 0..1 << positions.size {
+    var chosen = List<Int>()
+    for index, position in positions {
+      if (choice >> index) & 1 == 1 { chosen.push(position) }
+    }
+
+    candidate = flipped(copies[0], chosen)
+    if passes(model, candidate) { found.push(candidate) }
+  }
+
+  found
+}
