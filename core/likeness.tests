@@ -1,0 +1,17 @@
+import random
+import ./plain
+
+test "distance counts differing bits, and a sketch never overstates it" (size: u8, seed: u32) {
+  var rng = random.new(seed)
+  first = rng.bytes(Int(size) + 1)
+  second = plain.flipped(first, List.filled_by(rng.below(40), _ => rng.below(first.size * 8)))
+  bits = plain.disputed([first, second]).size
+  expect distance(first, second) == bits
+  expect Sketch(first).least_distance(Sketch(second)) <= bits
+  expect distance_within(first, second, bits) == bits
+  expect distance_within(first, second, bits - 1) is none
+}
+
+test "packets of different sizes are never alike" {
+  expect distance_within([0, 0], [0, 0, 0], 1000) is none
+}
