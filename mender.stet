@@ -3,6 +3,8 @@
 pub module
 
 import ./core/checksum as checksums
+import ./core/combiner
+import ./core/outcome
 import ./core/repair as repairs
 
 pub type Checksum = checksums.Checksum
@@ -10,8 +12,23 @@ pub type CrcModel = checksums.CrcModel
 pub type Width = checksums.Width
 pub type ByteOrder = checksums.ByteOrder
 pub type InvalidModel = checksums.InvalidModel
+
 pub type Repair = repairs.Repair
 pub type Refusal = repairs.Refusal
+
+pub type Combiner = combiner.Combiner
+pub type Settings = combiner.Settings
+pub type InvalidSettings = combiner.InvalidSettings
+pub type Rejected = combiner.Rejected
+
+pub type Gateway = outcome.Gateway
+pub type Reception = outcome.Reception
+pub type Matched = outcome.Matched
+pub type Outcome = outcome.Outcome
+pub type Delivery = outcome.Delivery
+pub type Surplus = outcome.Surplus
+pub type Loss = outcome.Loss
+pub type Cause = outcome.Cause
 
 pub const crc16_xmodem: CrcModel = checksums.crc16_xmodem
 pub const crc16_kermit: CrcModel = checksums.crc16_kermit

@@ -1,0 +1,48 @@
+// What goes into a Combiner, and what comes out. Each reception is in exactly one Outcome.
+
+// Any number that tells gateways apart, such as an EUI-64.
+pub type Gateway = u64
+
+// What one gateway heard, with the checksum at the end. A Combiner numbers these from 0, in the
+// order that they're added.
+pub data Reception { id: Size, gateway: Gateway, time: Moment, bytes: List<u8> }
+
+// A reception, and the number of bits in which it differs from the packet that it's a copy of.
+pub data Matched { reception: Reception, bit_errors: Size }
+
+pub data Delivery {
+  // Packets are numbered from 0, in the order that they're delivered.
+  number: Size,
+
+  // When the earliest source was heard.
+  time: Moment,
+
+  // The payload, and then its checksum.
+  packet: List<u8>,
+  payload_size: Size,
+
+  // One intact reception, or the damaged ones that the packet was solved from.
+  sources: List<Matched>,
+  disputed_bits: Size,
+  unspent_bits: Size,
+} where payload_size <= packet.size
+
+pub fn Delivery.payload(self) -> [u8] { @packet[..@payload_size] }
+
+// One more copy of a packet that has been delivered, which played no part in recovering it.
+pub data Surplus { packet_number: Size, matched: Matched }
+
+pub type Cause = no_close_copy
+
+Cause is Shown {
+  fn text(self) -> Text {
+    match self {
+      :no_close_copy => "no other gateway's copy was close enough to repair it"
+    }
+  }
+}
+
+// A damaged reception that belongs to no delivered packet.
+pub data Loss { reception: Reception, cause: Cause }
+
+pub type Outcome = delivered(Delivery) | surplus(Surplus) | lost(Loss)

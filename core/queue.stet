@@ -1,0 +1,55 @@
+// Puts receptions in order of time, whatever order the network brought them in.
+import ./likeness { Sketch }
+import ./outcome { Reception }
+
+// Microseconds since 1970. A Moment's arithmetic clamps, and this has room for any Moment with a
+// few windows on either side.
+pub type Time = Int where -(1 << 62) <= it <= 1 << 62
+
+pub const start_of_time: Time = -(1 << 62)
+pub const end_of_time: Time = 1 << 62
+
+// A reception, with what every search needs to know about it.
+pub data Entry { reception: Reception, sketch: Sketch, is_intact: Bool }
+
+pub inline fn Entry.time(self) -> Time { @reception.time.micros() }
+
+// Ties go by gateway, so that the order in which gateways report doesn't change any outcome.
+pub fn Entry.is_before(self, other: Entry) -> Bool {
+  (@reception.time, @reception.gateway, @reception.id)
+    < (other.reception.time, other.reception.gateway, other.reception.id)
+}
+
+pub type Queue {
+  // Every reception from before this time has already arrived.
+  pub readonly horizon: Time = start_of_time,
+
+  // The entries from before the horizon, earliest first.
+  pub readonly ready: Deque<Entry> = Deque(),
+  later: Heap<Entry> = Heap(),
+}
+
+pub fn Queue.new() -> Queue { Queue {} }
+
+pub fn Queue.size(self) -> Int { @ready.size + @later.size }
+
+pub fn Queue.add(edit self, take entry: Entry) {
+  require entry.time() >= @horizon
+
+  @later.push(entry, (a, b) => a.is_before(b))
+}
+
+// The horizon never moves back.
+pub fn Queue.advance(edit self, horizon: Time) {
+  @horizon = max(@horizon, horizon)
+  while @later.peek() is some(next) and next.time() < @horizon {
+    entry = @later.pop((a, b) => a.is_before(b)) else never
+    @ready.push_back(entry)
+  }
+}
+
+pub fn Queue.remove(edit self, index: Size) -> Entry {
+  require index < @ready.size
+
+  @ready.remove(index)
+}

@@ -1,0 +1,94 @@
+import ./core/plain { flipped }
+
+const crc16 = Checksum(crc16_xmodem)
+const taken = crc16.seal("bay 17: taken")
+const free = crc16.seal("bay 90: free!")
+const usual = Settings { min_unspent_bits: 8, window: 10ms }
+
+fn ms(count: Int) -> Moment { Moment.from_ms(count) }
+
+// Names each reception by its id, and says how many of its bits were wrong.
+fn describe(outcomes: [Outcome]) -> List<Text> {
+  outcomes.map(each_outcome => match each_outcome {
+    :delivered(delivery) => {
+      sources = delivery.sources.map(source => "{source.reception.id}/{source.bit_errors}")
+      "{delivery.payload().utf8_lossy()} from {sources.join(" ")}"
+    }
+    :surplus(Surplus { packet_number, matched }) => {
+      "{matched.reception.id}/{matched.bit_errors} copies packet {packet_number}"
+    }
+    :lost(loss) => "{loss.reception.id} lost"
+  })
+}
+
+// Each reception is a gateway, a time in milliseconds and the bytes.
+fn combine(heard: [(Gateway, Int, List<u8>)], settings: Settings = usual) -> List<Text> {
+  var mender = Combiner(crc16, settings)
+  for (gateway, time, bytes) in heard { _ = mender.add(gateway, ms(time), bytes) }
+  describe(mender.finish())
+}
+
+test "a packet is delivered once, from its earliest intact copy" {
+  expect combine([(1, 5, taken), (2, 0, taken), (3, 10, taken), (1, 3, free)]) == [
+    "bay 17: taken from 1/0",
+    "bay 90: free! from 3/0",
+    "0/0 copies packet 0",
+    "2/0 copies packet 0",
+  ]
+}
+
+test "a reception that's forwarded twice doesn't deliver its packet twice" {
+  expect combine([(1, 0, taken), (1, 0, taken)])
+    == ["bay 17: taken from 0/0", "1/0 copies packet 0"]
+}
+
+test "the same bytes are a new packet once the window has passed" {
+  expect combine([(1, 0, taken), (2, 11, taken)])
+    == ["bay 17: taken from 0/0", "bay 17: taken from 1/0"]
+}
+
+test "a lone damaged copy is lost" { expect combine([(1, 0, flipped(taken, [4]))]) == ["0 lost"] }
+
+test "a packet waits until its window is complete" {
+  var mender = Combiner(crc16, usual)
+  _ = mender.add(1, ms(100), taken)
+  expect mender.advance(ms(110)).is_empty() and mender.pending() == 1
+  expect describe(mender.advance(ms(110) + 1us)) == ["bay 17: taken from 0/0"]
+  expect mender.pending() == 0
+}
+
+test "a late or short reception is rejected, and uses no id" {
+  var mender = Combiner(crc16, usual)
+  _ = mender.advance(ms(100))
+  _ = mender.advance(ms(50))
+  expect mender.add(1, ms(99), taken) fails :late
+  expect mender.add(1, ms(100), [7]) fails :too_short
+  expect mender.add(1, ms(100), taken) == 0
+  _ = mender.finish()
+  expect mender.add(1, ms(1_000_000), taken) fails :late
+}
+
+test "a gateway whose clock is far ahead holds up nobody else" {
+  var mender = Combiner(crc16, usual)
+  _ = mender.add(1, ms(500_000_000_000_000), free)
+  _ = mender.add(2, ms(0), taken)
+  expect describe(mender.advance(ms(20))) == ["bay 17: taken from 1/0"]
+  expect describe(mender.finish()) == ["bay 90: free! from 0/0"]
+}
+
+test "the widest window spans the earliest and latest times" {
+  forever = Duration.from_seconds(Int.max_value())
+  var mender = Combiner(crc16, Settings { ..usual, window: forever })
+  _ = mender.add(1, ms(0) - forever, taken)
+  _ = mender.add(2, ms(0) + forever, taken)
+  expect describe(mender.finish()) == ["bay 17: taken from 0/0", "1/0 copies packet 0"]
+}
+
+test "settings that can't be met are refused" {
+  expect Combiner(crc16, Settings {
+    ..usual,
+    min_unspent_bits: 17,
+  }) fails :more_unspent_bits_than_width
+
+  expect Combiner(crc16, Settings { ..usual, window: -1us }) fails :negative_window
+}
