@@ -17,12 +17,17 @@ fn describe(outcomes: [Outcome]) -> List<Text> {
     :surplus(Surplus { packet_number, matched }) => {
       "{matched.reception.id}/{matched.bit_errors} copies packet {packet_number}"
     }
-    :lost(loss) => "{loss.reception.id} lost"
+    :lost(loss) => match loss.cause {
+      :no_close_copy => "{loss.reception.id} lost"
+      :refused(refusal) => "{loss.reception.id} lost: {refusal.name}"
+    }
   })
 }
 
-// Each reception is a gateway, a time in milliseconds and the bytes.
-fn combine(heard: [(Gateway, Int, List<u8>)], settings: Settings = usual) -> List<Text> {
+// A gateway, a time in milliseconds and the bytes.
+type Heard = (Gateway, Int, List<u8>)
+
+fn combine(heard: [Heard], settings: Settings = usual) -> List<Text> {
   var mender = Combiner(crc16, settings)
   for (gateway, time, bytes) in heard { _ = mender.add(gateway, ms(time), bytes) }
   describe(mender.finish())
@@ -91,4 +96,62 @@ test "settings that can't be met are refused" {
   }) fails :more_unspent_bits_than_width
 
   expect Combiner(crc16, Settings { ..usual, window: -1us }) fails :negative_window
+}
+
+test "damaged copies are combined into one delivery" {
+  var mender = Combiner(crc16, usual)
+  _ = mender.add(7, ms(4), flipped(taken, [3, 40]))
+  _ = mender.add(8, ms(2), flipped(taken, [17]))
+  _ = mender.add(9, ms(12), flipped(taken, [3, 17, 119]))
+  outcomes = mender.finish()
+  expect describe(outcomes) == ["bay 17: taken from 1/1 0/2 2/3"]
+  expect outcomes[0]
+      is :delivered(Delivery { disputed_bits: 4, unspent_bits: 12, time, packet, .. })
+    and time == ms(2)
+    and packet == taken
+}
+
+test "two packets that overlap in time are told apart by likeness" {
+  expect combine([
+    (1, 0, flipped(taken, [3])),
+    (2, 1, flipped(free, [60, 61])),
+    (1, 2, flipped(free, [9])),
+    (2, 3, flipped(taken, [80])),
+  ]) == ["bay 17: taken from 0/1 3/1", "bay 90: free! from 1/2 2/1"]
+}
+
+test "copies aren't combined across windows, sizes or one gateway's transmissions" {
+  (first, second) = (flipped(taken, [3]), flipped(taken, [80]))
+  expect combine([(1, 0, first), (2, 11, second)]) == ["0 lost", "1 lost"]
+  expect combine([(1, 0, first), (2, 0, second + [0])]) == ["0 lost", "1 lost"]
+  expect combine([(1, 0, first), (1, 5, second)]) == ["0 lost", "1 lost"]
+}
+
+test "copies are combined up to the limits on disputes and distance" {
+  heard: [Heard] = [(1, 0, flipped(taken, [0, 1, 2, 3])), (2, 0, flipped(taken, [4, 5, 6, 7]))]
+  expect combine(heard) == ["bay 17: taken from 0/4 1/4"]
+  expect combine(heard, Settings { ..usual, min_unspent_bits: 9 }) == ["0 lost", "1 lost"]
+  expect combine(heard, Settings { ..usual, max_distance: 8 }) == ["bay 17: taken from 0/4 1/4"]
+  expect combine(heard, Settings { ..usual, max_distance: 7 }) == ["0 lost", "1 lost"]
+}
+
+test "a refused group says why" {
+  expect combine([(1, 0, flipped(taken, [3, 50])), (2, 0, flipped(taken, [9, 50]))])
+    == ["0 lost: no_solution", "1 lost: no_solution"]
+  expect combine([(1, 0, flipped(taken, [0, 12])), (2, 0, flipped(taken, [21, 16]))])
+    == ["0 lost: ambiguous", "1 lost: ambiguous"]
+}
+
+test "one very bad copy doesn't spoil the others" {
+  bad = flipped(taken, [10, 20, 30, 40, 50, 60, 70])
+  expect combine([(1, 0, flipped(taken, [3])), (2, 1, bad), (3, 2, flipped(taken, [80]))])
+    == ["bay 17: taken from 0/1 2/1", "1 lost"]
+}
+
+test "two intact packets that differ in four bits are both delivered" {
+  expect combine([
+    (1, 0, flipped(taken, [0])),
+    (2, 1, taken),
+    (3, 2, flipped(taken, [0, 12, 21, 16])),
+  ]) == ["0 lost", "bay 17: taken from 1/0", "cqX 17: taken from 2/0"]
 }

@@ -3,11 +3,12 @@
 // Receptions take turns in order of time. One's turn comes when everything that was heard up to a
 // window after it has arrived.
 import ./checksum { Checksum }
+import ./grouping { Limits, choose_partners }
 import ./likeness { Sketch, distance }
 import ./outcome { Delivery, Gateway, Loss, Matched, Outcome, Reception, Surplus }
 import ./queue { Entry, Queue, Time, end_of_time }
 import ./recent { Recent }
-import ./repair { Repair }
+import ./repair { Repair, repair }
 
 pub data Settings {
   // A repair has to leave this many check bits unspent. Each one halves the chance that a wrong
@@ -16,6 +17,10 @@ pub data Settings {
 
   // The most by which two gateways' timestamps for one transmission can differ.
   window: Duration,
+
+  // Receptions that differ in more bits than this are never taken for copies of each other. The
+  // default is the checksum's width. Lower it if different sensors send very similar packets.
+  max_distance: Size? = none,
 }
 
 pub type InvalidSettings = more_unspent_bits_than_width | negative_window
@@ -47,6 +52,7 @@ pub type Combiner {
   pub readonly checksum: Checksum,
   pub readonly min_unspent_bits: Size,
   window: Window,
+  max_distance: Size,
   next_id: Size,
   queue: Queue,
   recent: Recent,
@@ -57,6 +63,7 @@ pub fn Combiner.new(take checksum: Checksum, settings: Settings) -> Combiner fai
   if settings.window < 0s { fail :negative_window }
 
   Combiner {
+    max_distance: settings.max_distance else checksum.width,
     checksum,
     min_unspent_bits: settings.min_unspent_bits,
     window: settings.window.micros(),
@@ -106,13 +113,43 @@ fn Combiner.settle(edit self, horizon: Time) -> List<Outcome> {
 }
 
 fn Combiner.take_turn(edit self, take entry: Entry, edit outcomes: List<Outcome>) {
-  if not entry.is_intact {
+  if entry.is_intact {
+    packet = entry.reception.bytes
+    @deliver(
+      Repair { packet, disputed_bits: 0, unspent_bits: @checksum.width },
+      [entry],
+      edit outcomes,
+    )
+    return
+  }
+
+  partners = choose_partners(entry, @queue.ready, @limits_for(entry))
+  if partners.is_empty() {
     outcomes.push(:lost(Loss { reception: entry.reception, cause: :no_close_copy }))
     return
   }
 
-  whole = Repair { packet: entry.reception.bytes, disputed_bits: 0, unspent_bits: @checksum.width }
-  @deliver(whole, [entry], edit outcomes)
+  var group = @queue.remove_all(partners)
+  group.insert(0, entry)
+  copies = group.map(member => member.reception.bytes[..])
+  found = repair(@checksum, copies, @min_unspent_bits) catch refusal {
+    for member in take group {
+      outcomes.push(:lost(Loss { reception: member.reception, cause: :refused(refusal) }))
+    }
+
+    return
+  }
+
+  @deliver(found, group, edit outcomes)
+}
+
+fn Combiner.limits_for(self, seed: Entry) -> Limits {
+  max_disputes = @checksum.width - @min_unspent_bits
+  Limits {
+    until: seed.time() + @window,
+    max_distance: min(@max_distance, max_disputes),
+    max_disputes,
+  }
 }
 
 // Delivers a packet, unless the same one was delivered within a window of the group's first entry.

@@ -1,4 +1,5 @@
 // What goes into a Combiner, and what comes out. Each reception is in exactly one Outcome.
+import ./repair { Refusal }
 
 // Any number that tells gateways apart, such as an EUI-64.
 pub type Gateway = u64
@@ -32,12 +33,13 @@ pub fn Delivery.payload(self) -> [u8] { @packet[..@payload_size] }
 // One more copy of a packet that has been delivered, which played no part in recovering it.
 pub data Surplus { packet_number: Size, matched: Matched }
 
-pub type Cause = no_close_copy
+pub type Cause = no_close_copy | refused(Refusal)
 
 Cause is Shown {
   fn text(self) -> Text {
     match self {
       :no_close_copy => "no other gateway's copy was close enough to repair it"
+      :refused(refusal) => "{refusal}"
     }
   }
 }

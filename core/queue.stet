@@ -53,3 +53,11 @@ pub fn Queue.remove(edit self, index: Size) -> Entry {
 
   @ready.remove(index)
 }
+
+// Removes the ready entries at these indexes, and returns them in order of time.
+pub fn Queue.remove_all(edit self, take indexes: List<Size>) -> List<Entry> {
+  indexes.sort()
+  var entries = List<Entry>()
+  for removed, index in indexes { entries.push(@remove(index - removed)) }
+  entries
+}

@@ -74,7 +74,7 @@ fn mark_disputes(copies: [[u8]]) -> List<u8> {
   disputes
 }
 
-fn mark_differences(edit disputes: [u8], first: [u8], other: [u8]) {
+internal fn mark_differences(edit disputes: [u8], first: [u8], other: [u8]) {
   require first.size == disputes.size, other.size == disputes.size
 
   for at in 0..disputes.size { disputes[at] |= first[at] ^ other[at] }
