@@ -145,7 +145,7 @@ test "a refused group says why" {
 test "one very bad copy doesn't spoil the others" {
   bad = flipped(taken, [10, 20, 30, 40, 50, 60, 70])
   expect combine([(1, 0, flipped(taken, [3])), (2, 1, bad), (3, 2, flipped(taken, [80]))])
-    == ["bay 17: taken from 0/1 2/1", "1 lost"]
+    == ["bay 17: taken from 0/1 2/1", "1/7 copies packet 0"]
 }
 
 test "two intact packets that differ in four bits are both delivered" {
@@ -153,5 +153,35 @@ test "two intact packets that differ in four bits are both delivered" {
     (1, 0, flipped(taken, [0])),
     (2, 1, taken),
     (3, 2, flipped(taken, [0, 12, 21, 16])),
-  ]) == ["0 lost", "bay 17: taken from 1/0", "cqX 17: taken from 2/0"]
+  ]) == ["bay 17: taken from 1/0", "cqX 17: taken from 2/0", "0/1 copies packet 0"]
+}
+
+test "a copy too damaged to help is matched with its packet, before it or after" {
+  bad = flipped(taken, List.filled_by(16, n => 7 * n))
+  expect combine([(1, each(0, 20), bad), (2, 10, taken)])
+    == ["bay 17: taken from 1/0", "0/16 copies packet 0"]
+  expect combine([(1, -1, bad), (2, 10, taken)]) == ["0 lost", "bay 17: taken from 1/0"]
+  expect combine([(1, 21, bad), (2, 10, taken)]) == ["bay 17: taken from 1/0", "0 lost"]
+  expect combine([(1, 10, flipped(bad, [1])), (2, 10, taken)])
+    == ["bay 17: taken from 1/0", "0 lost"]
+}
+
+test "a gateway's two damaged receptions aren't both blamed on one packet" {
+  expect combine([(1, 0, taken), (2, 1, flipped(taken, [3])), (2, 2, flipped(taken, [4]))])
+    == ["bay 17: taken from 0/0", "1/1 copies packet 0", "2 lost"]
+}
+
+test "copies of an intact packet aren't repaired into a second one" {
+  // Alone, these two would be solved by a different packet, which is four bits from the real one.
+  (first, second) = (flipped(taken, [0, 12, 21]), flipped(taken, [0, 12, 16]))
+  expect combine([(1, each(0, 5), taken), (2, 1, first), (3, 2, second)])
+    == ["bay 17: taken from 0/0", "1/3 copies packet 0", "2/3 copies packet 0"]
+}
+
+test "a loss waits for a second window, in case its packet turns up" {
+  var mender = Combiner(crc16, usual)
+  _ = mender.add(1, ms(100), flipped(taken, [3]))
+  expect mender.advance(ms(120)).is_empty() and mender.pending() == 1
+  expect describe(mender.advance(ms(120) + 1us)) == ["0 lost"]
+  expect mender.pending() == 0
 }

@@ -1,11 +1,13 @@
 // Turns a stream of receptions into packets.
 //
 // Receptions take turns in order of time. One's turn comes when everything that was heard up to a
-// window after it has arrived.
+// window after it has arrived. An intact reception is delivered, and a damaged one is repaired with
+// the later ones that are most like it. What's left over waits for one more window, and is then
+// matched with the closest packet that was delivered, or else is lost.
 import ./checksum { Checksum }
 import ./grouping { Limits, choose_partners }
 import ./likeness { Sketch, distance }
-import ./outcome { Delivery, Gateway, Loss, Matched, Outcome, Reception, Surplus }
+import ./outcome { Cause, Delivery, Gateway, Loss, Matched, Outcome, Reception, Surplus }
 import ./queue { Entry, Queue, Time, end_of_time }
 import ./recent { Recent }
 import ./repair { Repair, repair }
@@ -48,6 +50,11 @@ Rejected is Shown {
 // In microseconds.
 type Window = Int where 0 <= it <= 1 << 60
 
+// A damaged reception that has had its turn, and why that gave no packet.
+type Leftover { entry: Entry, cause: Cause }
+
+fn Leftover.is_before(self, other: Leftover) -> Bool { @entry.is_before(other.entry) }
+
 pub type Combiner {
   pub readonly checksum: Checksum,
   pub readonly min_unspent_bits: Size,
@@ -55,6 +62,7 @@ pub type Combiner {
   max_distance: Size,
   next_id: Size,
   queue: Queue,
+  leftovers: Heap<Leftover>,
   recent: Recent,
 } where min_unspent_bits <= checksum.width
 
@@ -69,6 +77,7 @@ pub fn Combiner.new(take checksum: Checksum, settings: Settings) -> Combiner fai
     window: settings.window.micros(),
     next_id: 0,
     queue: Queue(),
+    leftovers: Heap(),
     recent: Recent(),
   }
 }
@@ -91,41 +100,65 @@ pub fn Combiner.add(edit self, gateway: Gateway, time: Moment, take bytes: List<
 }
 
 // Says that every reception from before `time` has been added, and returns the outcomes that this
-// settles. A time earlier than one already given does nothing.
+// settles. A packet comes out once `time` is more than a window after it, and every reception has
+// its outcome after two. A time earlier than one already given does nothing.
 pub fn Combiner.advance(edit self, time: Moment) -> List<Outcome> { @settle(time.micros()) }
 
 // Ends the stream, and returns all of the remaining outcomes. Any reception after this is late.
 pub fn Combiner.finish(edit self) -> List<Outcome> { @settle(end_of_time) }
 
 // Returns the number of receptions that have no outcome yet.
-pub fn Combiner.pending(self) -> Int { @queue.size() }
+pub fn Combiner.pending(self) -> Int { @queue.size() + @leftovers.size }
 
 fn Combiner.settle(edit self, horizon: Time) -> List<Outcome> {
   @queue.advance(horizon)
   var outcomes = List<Outcome>()
   while @queue.ready.first() is some(next) and next.time() + @window < @queue.horizon {
     entry = @queue.remove(0)
-    @recent.forget_before(entry.time() - @window)
+    @expire(entry.time(), edit outcomes)
     @take_turn(entry, edit outcomes)
   }
 
+  @expire(@queue.horizon - @window, edit outcomes)
   outcomes
+}
+
+// Lets go of what can't matter to any turn from `next_turn` on.
+fn Combiner.expire(edit self, next_turn: Int, edit outcomes: List<Outcome>) {
+  while @leftovers.peek() is some(oldest) and oldest.entry.time() + @window < next_turn {
+    leftover = @leftovers.pop((a, b) => a.is_before(b)) else never
+    outcomes.push(@match_leftover(leftover))
+  }
+
+  @recent.forget_before(next_turn - 2 * @window)
+}
+
+// Leftovers expire before any packet from more than a window after them is delivered.
+fn Combiner.match_leftover(edit self, take leftover: Leftover) -> Outcome {
+  Leftover { entry, cause } = take leftover
+  nearest = @recent.nearest(entry, since: entry.time() - @window, max_distance: @max_distance)
+    else return :lost(Loss { reception: entry.reception, cause })
+
+  packet_number = @recent.add_copy(nearest.index, entry.reception.gateway)
+  matched = Matched { reception: entry.reception, bit_errors: nearest.distance }
+  :surplus(Surplus { packet_number, matched })
+}
+
+fn Combiner.leave_over(edit self, take entry: Entry, cause: Cause) {
+  @leftovers.push(Leftover { entry, cause }, (a, b) => a.is_before(b))
 }
 
 fn Combiner.take_turn(edit self, take entry: Entry, edit outcomes: List<Outcome>) {
   if entry.is_intact {
     packet = entry.reception.bytes
-    @deliver(
-      Repair { packet, disputed_bits: 0, unspent_bits: @checksum.width },
-      [entry],
-      edit outcomes,
-    )
+    whole = Repair { packet, disputed_bits: 0, unspent_bits: @checksum.width }
+    @deliver(whole, [entry], edit outcomes)
     return
   }
 
-  partners = choose_partners(entry, @queue.ready, @limits_for(entry))
+  partners = @partners_for(entry)
   if partners.is_empty() {
-    outcomes.push(:lost(Loss { reception: entry.reception, cause: :no_close_copy }))
+    @leave_over(entry, :no_close_copy)
     return
   }
 
@@ -133,23 +166,22 @@ fn Combiner.take_turn(edit self, take entry: Entry, edit outcomes: List<Outcome>
   group.insert(0, entry)
   copies = group.map(member => member.reception.bytes[..])
   found = repair(@checksum, copies, @min_unspent_bits) catch refusal {
-    for member in take group {
-      outcomes.push(:lost(Loss { reception: member.reception, cause: :refused(refusal) }))
-    }
-
+    for member in take group { @leave_over(member, :refused(refusal)) }
     return
   }
 
   @deliver(found, group, edit outcomes)
 }
 
-fn Combiner.limits_for(self, seed: Entry) -> Limits {
+fn Combiner.partners_for(self, seed: Entry) -> List<Size> {
   max_disputes = @checksum.width - @min_unspent_bits
-  Limits {
-    until: seed.time() + @window,
-    max_distance: min(@max_distance, max_disputes),
-    max_disputes,
-  }
+  max_distance = min(@max_distance, max_disputes)
+
+  // A delivered packet that's as close as a partner has to be is already a solution. Solving
+  // without it could only give it again, or give a second one.
+  if @recent.nearest(seed, seed.time() - @window, max_distance) is not none { return [] }
+  limits = Limits { until: seed.time() + @window, max_distance, max_disputes }
+  choose_partners(seed, @queue.ready, limits)
 }
 
 // Delivers a packet, unless the same one was delivered within a window of the group's first entry.
@@ -168,13 +200,18 @@ fn Combiner.deliver(
     sources.push(Matched { reception: entry.reception, bit_errors })
   }
 
-  if @recent.find(found.packet, since: time.micros() - @window) is some(packet_number) {
-    for matched in take sources { outcomes.push(:surplus(Surplus { packet_number, matched })) }
+  if @recent.find(found.packet, since: time.micros() - @window) is some(index) {
+    for matched in take sources {
+      packet_number = @recent.add_copy(index, matched.reception.gateway)
+      outcomes.push(:surplus(Surplus { packet_number, matched }))
+    }
+
     return
   }
 
+  heard_by = sources.map(source => source.reception.gateway)
   outcomes.push(:delivered(Delivery {
-    number: @recent.add(time.micros(), found.packet),
+    number: @recent.add(time.micros(), found.packet, heard_by),
     time,
     payload_size: found.packet.size - @checksum.size(),
     packet: found.packet,

@@ -24,16 +24,18 @@ type Neighbor { index: Size, distance: Size }
 pub fn choose_partners(seed: Entry, candidates: Deque<Entry>, limits: Limits) -> List<Size> {
   var neighbors = find_neighbors(seed, candidates, limits)
   var partners = List<Size>()
-  if neighbors.is_empty() { return partners }
-  neighbors.sort_by(near => (near.distance, not candidates[near.index].is_intact))
+
+  // An intact neighbor is already a solution, and will be delivered in its own turn.
+  if neighbors.is_empty() or neighbors.any(near => candidates[near.index].is_intact) {
+    return partners
+  }
+
+  neighbors.sort_by(near => near.distance)
 
   bytes = seed.reception.bytes
   var disputes = List.filled(bytes.size, u8(0))
   for near in neighbors {
     other = candidates[near.index]
-
-    // An intact copy needs no repair, and explains the seed better than anything further away.
-    if other.is_intact { break }
     if partners.any(index => candidates[index].reception.gateway == other.reception.gateway) {
       continue
     }
