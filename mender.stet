@@ -6,6 +6,7 @@ import ./core/checksum as checksums
 import ./core/combiner
 import ./core/outcome
 import ./core/repair as repairs
+import ./core/tally
 
 pub type Checksum = checksums.Checksum
 pub type CrcModel = checksums.CrcModel
@@ -29,6 +30,7 @@ pub type Delivery = outcome.Delivery
 pub type Surplus = outcome.Surplus
 pub type Loss = outcome.Loss
 pub type Cause = outcome.Cause
+pub type Tally = tally.Tally
 
 pub const crc16_xmodem: CrcModel = checksums.crc16_xmodem
 pub const crc16_kermit: CrcModel = checksums.crc16_kermit

@@ -185,3 +185,23 @@ test "a loss waits for a second window, in case its packet turns up" {
   expect describe(mender.advance(ms(120) + 1us)) == ["0 lost"]
   expect mender.pending() == 0
 }
+
+test "each gateway's tally counts its sources, surplus copies and losses" {
+  var mender = Combiner(crc16, usual)
+  _ = mender.add(1, ms(0), flipped(taken, [3, 40]))
+  _ = mender.add(2, ms(0), flipped(taken, [17]))
+  _ = mender.add(1, ms(50), free)
+  _ = mender.add(2, ms(50), flipped(free, [1, 2, 3, 4, 5, 6, 7, 8, 9]))
+  _ = mender.add(3, ms(90), flipped(free, [1]))
+  expect mender.tallies.is_empty()
+
+  _ = mender.finish()
+  expect mender.tallies == Map.of_pairs([
+    (Gateway(1), Tally { intact: 1, damaged: 1, bits_compared: 240, bit_errors: 2 }),
+    (Gateway(2), Tally { damaged: 2, bits_compared: 240, bit_errors: 10 }),
+    (Gateway(3), Tally { lost: 1 }),
+  ])
+
+  expect mender.tallies.get(2)?.bit_error_rate() == 10.0 / 240.0
+  expect mender.tallies.get(3)?.bit_error_rate() is none
+}

@@ -11,6 +11,7 @@ import ./outcome { Cause, Delivery, Gateway, Loss, Matched, Outcome, Reception, 
 import ./queue { Entry, Queue, Time, end_of_time }
 import ./recent { Recent }
 import ./repair { Repair, repair }
+import ./tally { Tally, record }
 
 pub data Settings {
   // A repair has to leave this many check bits unspent. Each one halves the chance that a wrong
@@ -58,6 +59,10 @@ fn Leftover.is_before(self, other: Leftover) -> Bool { @entry.is_before(other.en
 pub type Combiner {
   pub readonly checksum: Checksum,
   pub readonly min_unspent_bits: Size,
+
+  // Each gateway's errors so far, for the receptions that have an outcome.
+  pub readonly tallies: Map<Gateway, Tally>,
+
   window: Window,
   max_distance: Size,
   next_id: Size,
@@ -75,6 +80,7 @@ pub fn Combiner.new(take checksum: Checksum, settings: Settings) -> Combiner fai
     checksum,
     min_unspent_bits: settings.min_unspent_bits,
     window: settings.window.micros(),
+    tallies: Map(),
     next_id: 0,
     queue: Queue(),
     leftovers: Heap(),
@@ -120,6 +126,7 @@ fn Combiner.settle(edit self, horizon: Time) -> List<Outcome> {
   }
 
   @expire(@queue.horizon - @window, edit outcomes)
+  for settled in outcomes { record(edit @tallies, settled) }
   outcomes
 }
 
