@@ -1,0 +1,223 @@
+// Runs crowded streams through a Combiner, and checks them against the rules in NOTES.md and
+// against a slow model. The packets are tiny and the checksum is weak, so that mix-ups are common.
+import mender {
+  Checksum, Combiner, CrcModel, Gateway, Matched, Outcome, Reception, Settings, Tally,
+}
+import random
+import ../core/plain
+
+const crc8 = CrcModel { ..mender.crc16_xmodem, width: 8, polynomial: 0x07 }
+
+data Stream { settings: Settings, receptions: List<Reception> }
+
+fn draw_stream(seed: u32) -> Stream {
+  var rng = random.new(seed), receptions = List<Reception>()
+  for _ in 0..rng.below(10) {
+    packet = plain.seal(crc8, List.filled_by(1 + rng.below(2), _ => u8(rng.below(4))))
+    sent = rng.below(30)
+    for _ in 0..1 + rng.below(4) {
+      errors = List.filled_by(rng.below(5), _ => rng.below(packet.size * 8))
+      receptions.push(Reception {
+        id: 0,
+        gateway: u64(rng.below(5)),
+        time: Moment.epoch() + (sent + rng.below(4)) * 1us,
+        bytes: plain.flipped(packet, errors),
+      })
+    }
+  }
+
+  rng.shuffle(edit receptions)
+  for id in 0..receptions.size { receptions[id].id = id }
+  settings = Settings {
+    min_unspent_bits: rng.below(7),
+    window: rng.below(5) * 1us,
+    max_distance: if rng.chance(0.5) { none } else { rng.below(10) },
+  }
+
+  Stream { settings, receptions }
+}
+
+// An eager run advances after each reception, as far as the ones still to come allow.
+fn run(stream: Stream, is_eager: Bool) -> (List<Outcome>, Map<Gateway, Tally>) {
+  var combiner = Combiner(Checksum(crc8), stream.settings), outcomes = List<Outcome>()
+  for id, heard in stream.receptions {
+    expect combiner.add(heard.gateway, heard.time, heard.bytes) == id
+    if is_eager and stream.receptions[id + 1..].min_by(other => other.time) is some(earliest) {
+      outcomes.append(combiner.advance(earliest.time))
+    }
+  }
+
+  outcomes.append(combiner.finish())
+  expect combiner.pending() == 0
+  (outcomes, combiner.tallies)
+}
+
+fn differing_bits(first: [u8], second: [u8]) -> Int { plain.disputed([first, second]).size }
+
+fn copies_in(group: [Reception]) -> List<[u8]> { group.map(heard => heard.bytes[..]) }
+
+// Where a reception ended up: the number of its packet if it has one, and whether it was a source.
+type Fate = source_of(Int) | surplus_to(Int) | lost
+
+fn fates(outcomes: [Outcome]) -> Map<Int, Fate> {
+  var found = Map<Int, Fate>()
+  for outcome in outcomes {
+    match outcome {
+      :delivered(delivery) => for source in delivery.sources {
+        found[source.reception.id] = :source_of(delivery.number)
+      }
+      :surplus(surplus) => found[surplus.matched.reception.id] = :surplus_to(surplus.packet_number)
+      :lost(loss) => found[loss.reception.id] = :lost
+    }
+  }
+
+  found
+}
+
+test "every outcome keeps the rules" (seed: u32) {
+  stream = draw_stream(seed)
+  (outcomes, tallies) = run(stream, is_eager: true)
+  var packets = List<List<u8>>(), matches = List<(Matched, Int)>(), lost = List<Reception>()
+  for outcome in outcomes {
+    match outcome {
+      :delivered(delivery) => {
+        sources = delivery.sources.map(source => source.reception)
+        expect plain.solutions(crc8, copies_in(sources)) == [delivery.packet]
+        expect delivery.disputed_bits == plain.disputed(copies_in(sources)).size
+        expect delivery.unspent_bits == 8 - delivery.disputed_bits
+        expect delivery.unspent_bits >= stream.settings.min_unspent_bits
+        expect sources.all(heard => 0s <= heard.time - delivery.time <= stream.settings.window)
+        expect delivery.number == packets.size
+        packets.push(delivery.packet)
+        for source in delivery.sources { matches.push((source, delivery.number)) }
+      }
+      :surplus(surplus) => matches.push((surplus.matched, surplus.packet_number))
+      :lost(loss) => lost.push(loss.reception)
+    }
+  }
+
+  reported = lost + matches.map(((matched, _)) => matched.reception)
+  expect reported.sorted_by(heard => heard.id) == stream.receptions
+  expect not lost.any(heard => plain.passes(crc8, heard.bytes))
+
+  var expected = Map<Gateway, Tally>()
+  for heard in lost { expected.get_or_insert(heard.gateway, Tally {}).lost += 1 }
+  for (matched, number) in matches {
+    bytes = matched.reception.bytes
+    expect matched.bit_errors == differing_bits(bytes, packets[number])
+    expect (bytes == packets[number]) == plain.passes(crc8, bytes)
+    edit tally = expected.get_or_insert(matched.reception.gateway, Tally {})
+    if bytes == packets[number] { tally.intact += 1 } else { tally.damaged += 1 }
+    tally.bits_compared += 8 * bytes.size
+    tally.bit_errors += matched.bit_errors
+  }
+
+  expect tallies == expected
+}
+
+test "how often the caller advances changes nothing" (seed: u32) {
+  var stream = draw_stream(seed)
+  if each(false, true) {
+    stream.receptions.sort_by(heard => heard.time)
+    for id in 0..stream.receptions.size { stream.receptions[id].id = id }
+  }
+
+  expect run(stream, is_eager: true) == run(stream, is_eager: false)
+}
+
+data Packet { time: Moment, bytes: List<u8>, heard_by: List<Gateway> }
+
+// The model sees the whole stream at once, searches plain lists, and solves by trying every choice.
+data Model {
+  settings: Settings,
+  waiting: List<Reception>,
+  leftovers: List<Reception> = [],
+  packets: List<Packet> = [],
+  fates: Map<Int, Fate> = Map(),
+}
+
+fn in_order(receptions: [Reception]) -> List<Reception> {
+  receptions.sorted_by(heard => (heard.time, heard.gateway, heard.id))
+}
+
+fn Model.is_near(self, heard: Reception, time: Moment, bytes: [u8], limit: Int) -> Bool {
+  (heard.time - time).abs() <= @settings.window
+    and bytes.size == heard.bytes.size
+    and differing_bits(bytes, heard.bytes) <= limit
+}
+
+fn Model.closest_packet(self, heard: Reception, limit: Int) -> Int? {
+  List
+    .filled_by(@packets.size, number => number)
+    .filter(number => @is_near(heard, @packets[number].time, @packets[number].bytes, limit))
+    .filter(number => not @packets[number].heard_by.has(heard.gateway))
+    .sorted_by(number => (differing_bits(@packets[number].bytes, heard.bytes), -number))
+    .first()
+}
+
+fn Model.group_for(self, seed: Reception) -> List<Reception> {
+  budget = 8 - @settings.min_unspent_bits
+  limit = min(budget, @settings.max_distance else 8)
+  near = @waiting
+    .filter(
+      other => other.gateway != seed.gateway and @is_near(other, seed.time, seed.bytes, limit)
+    )
+    .sorted_by(other => differing_bits(other.bytes, seed.bytes))
+
+  var group: List<Reception> = [seed]
+  if (near + group).any(heard => plain.passes(crc8, heard.bytes)) { return group }
+  if @closest_packet(seed, limit) is not none { return group }
+  for other in near {
+    is_new = not group.any(member => member.gateway == other.gateway)
+    if is_new and plain.disputed(copies_in(group + [other])).size <= budget { group.push(other) }
+  }
+
+  group
+}
+
+fn Model.take_turn(edit self, seed: Reception) {
+  group = @group_for(seed)
+  @waiting.retain(heard => not group.has(heard))
+  [bytes] = plain.solutions(crc8, copies_in(group)) else {
+    @leftovers.extend(group)
+    return
+  }
+
+  known = @packets.find_where(packet => {
+    packet.bytes == bytes and seed.time - packet.time <= @settings.window
+  })
+
+  number = known else @packets.size
+  if known is none {
+    @packets.push(Packet { time: seed.time, bytes, heard_by: [] })
+  }
+
+  for member in group {
+    @packets[number].heard_by.push(member.gateway)
+    @fates[member.id] = if known is none { :source_of(number) } else { :surplus_to(number) }
+  }
+}
+
+fn Model.expire(edit self, before: Moment) {
+  for heard in in_order(@leftovers.filter(other => other.time + @settings.window < before)) {
+    @leftovers.retain(other => other.id != heard.id)
+    @fates[heard.id] = :lost
+    if @closest_packet(heard, @settings.max_distance else 8) is some(number) {
+      @packets[number].heard_by.push(heard.gateway)
+      @fates[heard.id] = :surplus_to(number)
+    }
+  }
+}
+
+test "each reception ends up where the model puts it" (seed: u32) {
+  stream = draw_stream(seed)
+  var model = Model { settings: stream.settings, waiting: in_order(stream.receptions) }
+  while not model.waiting.is_empty() {
+    next = model.waiting.remove(0)
+    model.expire(next.time)
+    model.take_turn(next)
+  }
+
+  model.expire(Moment.epoch() + 1h)
+  expect fates(run(stream, is_eager: true).0) == model.fates
+}
