@@ -205,3 +205,22 @@ test "each gateway's tally counts its sources, surplus copies and losses" {
   expect mender.tallies.get(2)?.bit_error_rate() == 10.0 / 240.0
   expect mender.tallies.get(3)?.bit_error_rate() is none
 }
+
+test "a wide checksum doesn't make another sensor's packet count as a copy" {
+  checksum = Checksum(crc32)
+  (ours, theirs) = (checksum.seal("bay 17: taken"), checksum.seal("bay 18: taken"))
+  var mender = Combiner(checksum, usual)
+  _ = mender.add(1, ms(0), flipped(ours, [3]))
+  _ = mender.add(2, ms(0), flipped(ours, [80]))
+  _ = mender.add(3, ms(0), theirs)
+  expect describe(mender.finish()) == ["bay 17: taken from 0/1 1/1", "bay 18: taken from 2/0"]
+}
+
+test "a greater max_distance lets a wide checksum repair 24 disputed bits" {
+  checksum = Checksum(crc32)
+  sent = checksum.seal("bay 17: taken")
+  var mender = Combiner(checksum, Settings { ..usual, max_distance: 24 })
+  _ = mender.add(1, ms(0), flipped(sent, List.filled_by(12, n => n)))
+  _ = mender.add(2, ms(0), flipped(sent, List.filled_by(12, n => 12 + n)))
+  expect describe(mender.finish()) == ["bay 17: taken from 0/12 1/12"]
+}

@@ -21,9 +21,10 @@ pub data Settings {
   // The most by which two gateways' timestamps for one transmission can differ.
   window: Duration,
 
-  // Receptions that differ in more bits than this are never taken for copies of each other. The
-  // default is the checksum's width. Lower it if different sensors send very similar packets.
-  max_distance: Size? = none,
+  // A reception isn't taken for a copy of another, or of a packet, that differs from it in more
+  // bits than this. Keep it below the usual distance between two different sensors' packets. If
+  // those look nothing alike, raising it lets a wide checksum repair heavier damage.
+  max_distance: Size = 16,
 }
 
 pub type InvalidSettings = more_unspent_bits_than_width | negative_window
@@ -76,10 +77,10 @@ pub fn Combiner.new(take checksum: Checksum, settings: Settings) -> Combiner fai
   if settings.window < 0s { fail :negative_window }
 
   Combiner {
-    max_distance: settings.max_distance else checksum.width,
     checksum,
     min_unspent_bits: settings.min_unspent_bits,
     window: settings.window.micros(),
+    max_distance: settings.max_distance,
     tallies: Map(),
     next_id: 0,
     queue: Queue(),

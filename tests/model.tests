@@ -31,7 +31,7 @@ fn draw_stream(seed: u32) -> Stream {
   settings = Settings {
     min_unspent_bits: rng.below(7),
     window: rng.below(5) * 1us,
-    max_distance: if rng.chance(0.5) { none } else { rng.below(10) },
+    max_distance: if rng.chance(0.5) { 8 } else { rng.below(17) },
   }
 
   Stream { settings, receptions }
@@ -157,7 +157,7 @@ fn Model.closest_packet(self, heard: Reception, limit: Int) -> Int? {
 
 fn Model.group_for(self, seed: Reception) -> List<Reception> {
   budget = 8 - @settings.min_unspent_bits
-  limit = min(budget, @settings.max_distance else 8)
+  limit = min(budget, @settings.max_distance)
   near = @waiting
     .filter(
       other => other.gateway != seed.gateway and @is_near(other, seed.time, seed.bytes, limit)
@@ -202,7 +202,7 @@ fn Model.expire(edit self, before: Moment) {
   for heard in in_order(@leftovers.filter(other => other.time + @settings.window < before)) {
     @leftovers.retain(other => other.id != heard.id)
     @fates[heard.id] = :lost
-    if @closest_packet(heard, @settings.max_distance else 8) is some(number) {
+    if @closest_packet(heard, @settings.max_distance) is some(number) {
       @packets[number].heard_by.push(heard.gateway)
       @fates[heard.id] = :surplus_to(number)
     }
