@@ -15,7 +15,7 @@ pub inline fn Sketch.least_distance(self, other: Sketch) -> Size {
   (@word ^ other.word).count_ones()
 }
 
-pub fn distance(first: [u8], second: [u8]) -> Size {
+pub inline fn distance(first: [u8], second: [u8]) -> Size {
   require first.size == second.size
 
   whole = first.size - first.size % 8
@@ -28,7 +28,7 @@ pub fn distance(first: [u8], second: [u8]) -> Size {
 }
 
 // Returns none if the packets differ in size, or in more than `limit` bits.
-pub fn distance_within(first: [u8], second: [u8], limit: Int) -> Size? {
+pub inline fn distance_within(first: [u8], second: [u8], limit: Int) -> Size? {
   if first.size != second.size { return none }
   bits = distance(first, second)
   if bits <= limit { bits } else { none }
