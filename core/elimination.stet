@@ -1,5 +1,7 @@
 // Gaussian elimination over bits, for up to 32 equations in up to 32 unknowns.
 
+part proofs/elimination
+
 pub const max_unknowns = 32
 
 // Bit n of a unique solution says whether column n is chosen.
@@ -9,13 +11,28 @@ pub type Solutions = unique_choice(u32) | several | impossible
 pub fn solve(columns: [u32], target: u32) -> Solutions {
   require columns.size <= max_unknowns
 
+  // No solution is overlooked: there's none beside a unique one, and none if it's impossible.
+  claim every choice: u32 {
+    if is_solution(columns, target, choice) {
+      result is :several or (result is :unique_choice(only) and only == choice)
+    }
+  }
+
   // A row's low half is an xor of columns, and its high half records which ones. So one xor keeps
   // both up to date.
   var rows = [u64(0); max_unknowns]
-  for index, column in columns { rows[index] = u64(column) | (u64(1) << (32 + index)) }
+  for index, column in columns {
+    invariant every done in 0..index { rows[done] == first_row(columns[done], done) }
+
+    rows[index] = u64(column) | (u64(1) << (32 + index))
+  }
+
+  proof starts_balanced(columns, target, rows[..columns.size])
 
   var remainder = u64(target), has_free_unknown = false
   for index in 0..columns.size {
+    invariant is_balanced(columns, target, rows[..columns.size], index, remainder, has_free_unknown)
+
     row = rows[index]
     value = u32.wrap(row)
     if value == 0 {
@@ -24,7 +41,24 @@ pub fn solve(columns: [u32], target: u32) -> Solutions {
     }
 
     pivot = value.trailing_zeros()
-    for later in index + 1..columns.size { rows[later] = eliminate(rows[later], row, pivot) }
+    spec before = rows
+    for later in index + 1..columns.size {
+      invariant every done in index + 1..later { rows[done] == eliminate(before[done], row, pivot) }
+      invariant every left in later..columns.size { rows[left] == before[left] }
+
+      rows[later] = eliminate(rows[later], row, pivot)
+    }
+
+    proof stays_balanced(
+      columns,
+      target,
+      before[..columns.size],
+      rows[..columns.size],
+      index,
+      pivot,
+      remainder,
+      has_free_unknown,
+    )
     remainder = eliminate(remainder, row, pivot)
   }
 
@@ -38,4 +72,22 @@ inline fn eliminate(row: u64, pivot_row: u64, pivot: Int) -> u64 {
   require 0 <= pivot < 32
 
   row ^ (pivot_row & (u64(0) -% ((row >> pivot) & 1)))
+}
+
+spec fn is_solution(columns: [u32], target: u32, choice: u32) -> Bool {
+  columns.size <= 32
+    and u64(choice) >> columns.size == 0
+    and xor_columns(columns, choice, 0) == target
+}
+
+// The xor of the chosen columns, from an index on.
+spec fn xor_columns(columns: [u32], choice: u32, from: Int) -> u32 {
+  decreases max(columns.size - from, 0)
+
+  if from < 0 or from >= columns.size { return 0 }
+  xor_columns(columns, choice, from + 1) ^ if is_chosen(choice, from) { columns[from] } else { 0 }
+}
+
+spec fn is_chosen(choice: u32, index: Int) -> Bool {
+  0 <= index < 32 and (choice >> index) & 1 == 1
 }
