@@ -7,8 +7,10 @@
 import ./checksum { Checksum }
 import ./grouping { Limits, choose_partners }
 import ./likeness { Sketch, distance }
-import ./outcome { Cause, Delivery, Gateway, Loss, Matched, Outcome, Reception, Surplus }
-import ./queue { Entry, Queue, Time, end_of_time }
+import ./outcome {
+  Cause, Delivery, Gateway, Loss, Matched, Outcome, Reception, Surplus, count_sources, mentions,
+}
+import ./queue { Entry, Queue, Time, count_id, end_of_time }
 import ./recent { Recent }
 import ./repair { Repair, repair }
 import ./tally { Tally, record }
@@ -66,13 +68,26 @@ pub type Combiner {
 
   window: Window,
   max_distance: Size,
-  next_id: Size,
+  pub readonly next_id: Size,
   queue: Queue,
   leftovers: Heap<Leftover>,
   recent: Recent,
 } where min_unspent_bits <= checksum.width
 
+// How many of the receptions without an outcome have this id.
+pub spec fn Combiner.holds(self, id: Int) -> Int {
+  @queue.holds(id) + @leftovers.items().count(leftover => leftover.entry.reception.id == id)
+}
+
+spec fn Combiner.tracks(self, outcomes: [Outcome], id: Int) -> Int {
+  @holds(id) + mentions(outcomes, id)
+}
+
 pub fn Combiner.new(take checksum: Checksum, settings: Settings) -> Combiner fails InvalidSettings {
+  claim if succeeds {
+    result.next_id == 0 and every id: Int { result.holds(id) == 0 }
+  }
+
   if settings.min_unspent_bits > checksum.width { fail :more_unspent_bits_than_width }
   if settings.window < 0s { fail :negative_window }
 
@@ -93,6 +108,14 @@ pub fn Combiner.new(take checksum: Checksum, settings: Settings) -> Combiner fai
 // Receptions may come in any order.
 pub fn Combiner.add(edit self, gateway: Gateway, time: Moment, take bytes: List<u8>) -> Size
     fails Rejected {
+  claim if succeeds {
+    result == old @next_id
+      and @next_id == result + 1
+      and every id: Int { @holds(id) == (old self).holds(id) + Int(id == result) }
+  } else {
+    identical(self, old self)
+  }
+
   if bytes.size < @checksum.size() { fail :too_short }
 
   // Its packet may have been forgotten, and would then be delivered a second time.
@@ -118,9 +141,13 @@ pub fn Combiner.finish(edit self) -> List<Outcome> { @settle(end_of_time) }
 pub fn Combiner.pending(self) -> Int { @queue.size() + @leftovers.size }
 
 fn Combiner.settle(edit self, horizon: Time) -> List<Outcome> {
+  claim every id: Int { @holds(id) + mentions(result, id) == (old self).holds(id) }
+
   @queue.advance(horizon)
   var outcomes = List<Outcome>()
   while @queue.ready.first() is some(next) and next.time() + @window < @queue.horizon {
+    invariant every id: Int { @holds(id) + mentions(outcomes, id) == (old self).holds(id) }
+
     entry = @queue.remove(0)
     @expire(entry.time(), edit outcomes)
     @take_turn(entry, edit outcomes)
@@ -133,7 +160,11 @@ fn Combiner.settle(edit self, horizon: Time) -> List<Outcome> {
 
 // Lets go of what can't matter to any turn from `next_turn` on.
 fn Combiner.expire(edit self, next_turn: Int, edit outcomes: List<Outcome>) {
+  claim every id: Int { @tracks(outcomes, id) == (old self).tracks(old outcomes, id) }
+
   while @leftovers.peek() is some(oldest) and oldest.entry.time() + @window < next_turn {
+    invariant every id: Int { @tracks(outcomes, id) == (old self).tracks(old outcomes, id) }
+
     leftover = @leftovers.pop((a, b) => a.is_before(b)) else never
     outcomes.push(@match_leftover(leftover))
   }
@@ -143,6 +174,10 @@ fn Combiner.expire(edit self, next_turn: Int, edit outcomes: List<Outcome>) {
 
 // Leftovers expire before any packet from more than a window after them is delivered.
 fn Combiner.match_leftover(edit self, take leftover: Leftover) -> Outcome {
+  claim every id: Int {
+    result.mentions(id) == Int(leftover.entry.reception.id == id)
+  }
+
   Leftover { entry, cause } = take leftover
   nearest = @recent.nearest(entry, since: entry.time() - @window, max_distance: @max_distance)
     else return :lost(Loss { reception: entry.reception, cause })
@@ -152,11 +187,23 @@ fn Combiner.match_leftover(edit self, take leftover: Leftover) -> Outcome {
   :surplus(Surplus { packet_number, matched })
 }
 
-fn Combiner.leave_over(edit self, take entry: Entry, cause: Cause) {
-  @leftovers.push(Leftover { entry, cause }, (a, b) => a.is_before(b))
+fn Combiner.leave_over(edit self, take group: List<Entry>, cause: Cause) {
+  claim every id: Int { @holds(id) == (old self).holds(id) + count_id(old group, id) }
+
+  for done, entry in take group {
+    invariant every id: Int {
+      @holds(id) == (old self).holds(id) + count_id((old group)[..done], id)
+    }
+
+    @leftovers.push(Leftover { entry, cause }, (a, b) => a.is_before(b))
+  }
 }
 
 fn Combiner.take_turn(edit self, take entry: Entry, edit outcomes: List<Outcome>) {
+  claim every id: Int {
+    @tracks(outcomes, id) == (old self).tracks(old outcomes, id) + Int(entry.reception.id == id)
+  }
+
   if entry.is_intact {
     packet = entry.reception.bytes
     whole = Repair { packet, disputed_bits: 0, unspent_bits: @checksum.width }
@@ -166,7 +213,7 @@ fn Combiner.take_turn(edit self, take entry: Entry, edit outcomes: List<Outcome>
 
   partners = @partners_for(entry)
   if partners.is_empty() {
-    @leave_over(entry, :no_close_copy)
+    @leave_over([entry], :no_close_copy)
     return
   }
 
@@ -174,7 +221,7 @@ fn Combiner.take_turn(edit self, take entry: Entry, edit outcomes: List<Outcome>
   group.insert(0, entry)
   copies = group.map(member => member.reception.bytes[..])
   found = repair(@checksum, copies, @min_unspent_bits) catch refusal {
-    for member in take group { @leave_over(member, :refused(refusal)) }
+    @leave_over(group, :refused(refusal))
     return
   }
 
@@ -200,16 +247,19 @@ fn Combiner.deliver(
   edit outcomes: List<Outcome>,
 ) {
   require group.size > 0
-
-  time = group[0].reception.time
-  var sources = List<Matched>()
-  for entry in take group {
-    bit_errors = distance(entry.reception.bytes, found.packet)
-    sources.push(Matched { reception: entry.reception, bit_errors })
+  claim every id: Int {
+    mentions(outcomes, id) == mentions(old outcomes, id) + count_id(old group, id)
   }
 
+  time = group[0].reception.time
+  sources = compare_with(found.packet, group)
   if @recent.find(found.packet, since: time.micros() - @window) is some(index) {
-    for matched in take sources {
+    spec all = sources
+    for done, matched in take sources {
+      invariant every id: Int {
+        mentions(outcomes, id) == mentions(old outcomes, id) + count_sources(all[..done], id)
+      }
+
       packet_number = @recent.add_copy(index, matched.reception.gateway)
       outcomes.push(:surplus(Surplus { packet_number, matched }))
     }
@@ -227,4 +277,20 @@ fn Combiner.deliver(
     disputed_bits: found.disputed_bits,
     unspent_bits: found.unspent_bits,
   }))
+}
+
+fn compare_with(packet: [u8], take group: List<Entry>) -> List<Matched> {
+  claim every id: Int { count_sources(result, id) == count_id(old group, id) }
+
+  var sources = List<Matched>()
+  for done, entry in take group {
+    invariant every id: Int {
+      count_sources(sources, id) == count_id((old group)[..done], id)
+    }
+
+    bit_errors = distance(entry.reception.bytes, packet)
+    sources.push(Matched { reception: entry.reception, bit_errors })
+  }
+
+  sources
 }

@@ -48,3 +48,20 @@ Cause is Shown {
 pub data Loss { reception: Reception, cause: Cause }
 
 pub type Outcome = delivered(Delivery) | surplus(Surplus) | lost(Loss)
+
+// How many times these outcomes name a reception.
+pub spec fn mentions(outcomes: [Outcome], id: Int) -> Int {
+  outcomes.sum(each => each.mentions(id))
+}
+
+pub spec fn Outcome.mentions(self, id: Int) -> Int {
+  match self {
+    :delivered(delivery) => count_sources(delivery.sources, id)
+    :surplus(surplus) => Int(surplus.matched.reception.id == id)
+    :lost(loss) => Int(loss.reception.id == id)
+  }
+}
+
+pub spec fn count_sources(sources: [Matched], id: Int) -> Int {
+  sources.count(source => source.reception.id == id)
+}

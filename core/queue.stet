@@ -29,20 +29,36 @@ pub type Queue {
   later: Heap<Entry> = Heap(),
 }
 
+// How many of the entries are the reception with this id.
+pub spec fn count_id(entries: [Entry], id: Int) -> Int {
+  entries.count(entry => entry.reception.id == id)
+}
+
+pub spec fn Queue.holds(self, id: Int) -> Int {
+  count_id(@ready.items(), id) + count_id(@later.items(), id)
+}
+
 pub fn Queue.new() -> Queue { Queue {} }
 
 pub fn Queue.size(self) -> Int { @ready.size + @later.size }
 
 pub fn Queue.add(edit self, take entry: Entry) {
   require entry.time() >= @horizon
+  claim every id: Int {
+    @holds(id) == (old self).holds(id) + Int(entry.reception.id == id)
+  }
 
   @later.push(entry, (a, b) => a.is_before(b))
 }
 
 // The horizon never moves back.
 pub fn Queue.advance(edit self, horizon: Time) {
+  claim every id: Int { @holds(id) == (old self).holds(id) }
+
   @horizon = max(@horizon, horizon)
   while @later.peek() is some(next) and next.time() < @horizon {
+    invariant every id: Int { @holds(id) == (old self).holds(id) }
+
     entry = @later.pop((a, b) => a.is_before(b)) else never
     @ready.push_back(entry)
   }
@@ -50,14 +66,24 @@ pub fn Queue.advance(edit self, horizon: Time) {
 
 pub fn Queue.remove(edit self, index: Size) -> Entry {
   require index < @ready.size
+  claim every id: Int {
+    @holds(id) + Int(result.reception.id == id) == (old self).holds(id)
+  }
 
   @ready.remove(index)
 }
 
 // Removes the ready entries at these indexes, and returns them in order of time.
 pub fn Queue.remove_all(edit self, take indexes: List<Size>) -> List<Entry> {
+  claim every id: Int { @holds(id) + count_id(result, id) == (old self).holds(id) }
+
   indexes.sort()
   var entries = List<Entry>()
-  for removed, index in indexes { entries.push(@remove(index - removed)) }
+  for removed, index in indexes {
+    invariant every id: Int { @holds(id) + count_id(entries, id) == (old self).holds(id) }
+
+    entries.push(@remove(index - removed))
+  }
+
   entries
 }

@@ -1,0 +1,40 @@
+// Laws about whole streams. This file is only here for its proofs, and users can't import it.
+import ./core/checksum { Checksum }
+import ./core/combiner { Combiner, Settings }
+import ./core/outcome { Gateway, Outcome, mentions }
+
+pub type Call = add(Gateway, Moment, List<u8>) | advance(Moment) | finish
+
+// Makes any series of calls on a new Combiner, and returns it with all of the outcomes.
+pub fn replay(
+  take checksum: Checksum,
+  settings: Settings,
+  calls: [Call],
+) -> (Combiner, List<Outcome>) {
+  // No reception is in two outcomes, or twice in one, so none contributes to two packets.
+  claim if succeeds {
+    every id: Int { mentions(result.1, id) <= 1 }
+  }
+
+  // Each reception that was accepted is either in an outcome, or still waiting for one.
+  claim if succeeds { is_accounted_for(result.0, result.1) }
+
+  var combiner = Combiner(checksum, settings), outcomes = List<Outcome>()
+  for call in calls {
+    invariant is_accounted_for(combiner, outcomes)
+
+    match call {
+      :add(gateway, time, bytes) => _ = combiner.add(gateway, time, bytes) catch _ { continue }
+      :advance(time) => outcomes.append(combiner.advance(time))
+      :finish => outcomes.append(combiner.finish())
+    }
+  }
+
+  (combiner, outcomes)
+}
+
+spec fn is_accounted_for(combiner: Combiner, outcomes: [Outcome]) -> Bool {
+  every id: Int {
+    combiner.holds(id) + mentions(outcomes, id) == Int(0 <= id < combiner.next_id)
+  }
+}
