@@ -1,7 +1,7 @@
 // Laws about whole streams. This file is only here for its proofs, and users can't import it.
 import ./core/checksum { Checksum }
 import ./core/combiner { Combiner, Settings }
-import ./core/outcome { Gateway, Outcome, mentions }
+import ./core/outcome { Gateway, Outcome, are_sound, mentions }
 
 pub type Call = add(Gateway, Moment, List<u8>) | advance(Moment) | finish
 
@@ -19,8 +19,14 @@ pub fn replay(
   // Each reception that was accepted is either in an outcome, or still waiting for one.
   claim if succeeds { is_accounted_for(result.0, result.1) }
 
+  // Each delivery changes only the bits that its sources dispute, and leaves enough unspent.
+  claim if succeeds { are_sound(result.1, old checksum, settings.min_unspent_bits) }
+
   var combiner = Combiner(checksum, settings), outcomes = List<Outcome>()
   for call in calls {
+    invariant identical(combiner.checksum, old checksum)
+      and combiner.min_unspent_bits == settings.min_unspent_bits
+    invariant are_sound(outcomes, combiner.checksum, combiner.min_unspent_bits)
     invariant is_accounted_for(combiner, outcomes)
 
     match call {

@@ -8,11 +8,12 @@ import ./checksum { Checksum }
 import ./grouping { Limits, choose_partners }
 import ./likeness { Sketch, distance }
 import ./outcome {
-  Cause, Delivery, Gateway, Loss, Matched, Outcome, Reception, Surplus, count_sources, mentions,
+  Cause, Delivery, Gateway, Loss, Matched, Outcome, Reception, Surplus, are_sound, count_sources,
+  mentions, source_bytes,
 }
 import ./queue { Entry, Queue, Time, count_id, end_of_time }
 import ./recent { Recent }
-import ./repair { Repair, repair }
+import ./repair { Repair, as_repair, is_sound, repair }
 import ./tally { Tally, record }
 
 pub data Settings {
@@ -79,6 +80,12 @@ pub spec fn Combiner.holds(self, id: Int) -> Int {
   @queue.holds(id) + @leftovers.items().count(leftover => leftover.entry.reception.id == id)
 }
 
+spec fn Combiner.approves(self, outcomes: [Outcome]) -> Bool {
+  are_sound(outcomes, @checksum, @min_unspent_bits)
+}
+
+spec fn entry_bytes(group: [Entry]) -> [[u8]] { group.map(member => member.reception.bytes[..]) }
+
 spec fn Combiner.tracks(self, outcomes: [Outcome], id: Int) -> Int {
   @holds(id) + mentions(outcomes, id)
 }
@@ -141,11 +148,14 @@ pub fn Combiner.finish(edit self) -> List<Outcome> { @settle(end_of_time) }
 pub fn Combiner.pending(self) -> Int { @queue.size() + @leftovers.size }
 
 fn Combiner.settle(edit self, horizon: Time) -> List<Outcome> {
+  claim @approves(result)
   claim every id: Int { @holds(id) + mentions(result, id) == (old self).holds(id) }
 
   @queue.advance(horizon)
   var outcomes = List<Outcome>()
   while @queue.ready.first() is some(next) and next.time() + @window < @queue.horizon {
+    decreases @queue.ready.size
+    invariant @approves(outcomes)
     invariant every id: Int { @holds(id) + mentions(outcomes, id) == (old self).holds(id) }
 
     entry = @queue.remove(0)
@@ -160,9 +170,11 @@ fn Combiner.settle(edit self, horizon: Time) -> List<Outcome> {
 
 // Lets go of what can't matter to any turn from `next_turn` on.
 fn Combiner.expire(edit self, next_turn: Int, edit outcomes: List<Outcome>) {
+  claim if (old self).approves(old outcomes) { @approves(outcomes) }
   claim every id: Int { @tracks(outcomes, id) == (old self).tracks(old outcomes, id) }
 
   while @leftovers.peek() is some(oldest) and oldest.entry.time() + @window < next_turn {
+    invariant if (old self).approves(old outcomes) { @approves(outcomes) }
     invariant every id: Int { @tracks(outcomes, id) == (old self).tracks(old outcomes, id) }
 
     leftover = @leftovers.pop((a, b) => a.is_before(b)) else never
@@ -174,6 +186,7 @@ fn Combiner.expire(edit self, next_turn: Int, edit outcomes: List<Outcome>) {
 
 // Leftovers expire before any packet from more than a window after them is delivered.
 fn Combiner.match_leftover(edit self, take leftover: Leftover) -> Outcome {
+  claim result is not :delivered(_)
   claim every id: Int {
     result.mentions(id) == Int(leftover.entry.reception.id == id)
   }
@@ -200,13 +213,15 @@ fn Combiner.leave_over(edit self, take group: List<Entry>, cause: Cause) {
 }
 
 fn Combiner.take_turn(edit self, take entry: Entry, edit outcomes: List<Outcome>) {
+  claim @queue.ready.size <= old @queue.ready.size
+  claim if (old self).approves(old outcomes) { @approves(outcomes) }
   claim every id: Int {
     @tracks(outcomes, id) == (old self).tracks(old outcomes, id) + Int(entry.reception.id == id)
   }
 
   if entry.is_intact {
-    packet = entry.reception.bytes
-    whole = Repair { packet, disputed_bits: 0, unspent_bits: @checksum.width }
+    whole = as_repair(@checksum, entry.reception.bytes)
+    prove entry_bytes([entry]) == [entry.reception.bytes[..]]
     @deliver(whole, [entry], edit outcomes)
     return
   }
@@ -247,6 +262,8 @@ fn Combiner.deliver(
   edit outcomes: List<Outcome>,
 ) {
   require group.size > 0
+  proved require is_sound(found, @checksum, entry_bytes(group), @min_unspent_bits)
+  claim if (old self).approves(old outcomes) { @approves(outcomes) }
   claim every id: Int {
     mentions(outcomes, id) == mentions(old outcomes, id) + count_id(old group, id)
   }
@@ -256,6 +273,7 @@ fn Combiner.deliver(
   if @recent.find(found.packet, since: time.micros() - @window) is some(index) {
     spec all = sources
     for done, matched in take sources {
+      invariant if (old self).approves(old outcomes) { @approves(outcomes) }
       invariant every id: Int {
         mentions(outcomes, id) == mentions(old outcomes, id) + count_sources(all[..done], id)
       }
@@ -280,10 +298,12 @@ fn Combiner.deliver(
 }
 
 fn compare_with(packet: [u8], take group: List<Entry>) -> List<Matched> {
+  claim source_bytes(result) == entry_bytes(old group)
   claim every id: Int { count_sources(result, id) == count_id(old group, id) }
 
   var sources = List<Matched>()
   for done, entry in take group {
+    invariant source_bytes(sources) == entry_bytes((old group)[..done])
     invariant every id: Int {
       count_sources(sources, id) == count_id((old group)[..done], id)
     }

@@ -1,5 +1,6 @@
 // What goes into a Combiner, and what comes out. Each reception is in exactly one Outcome.
-import ./repair { Refusal }
+import ./checksum { Checksum }
+import ./repair { Refusal, Repair, is_sound }
 
 // Any number that tells gateways apart, such as an EUI-64.
 pub type Gateway = u64
@@ -64,4 +65,22 @@ pub spec fn Outcome.mentions(self, id: Int) -> Int {
 
 pub spec fn count_sources(sources: [Matched], id: Int) -> Int {
   sources.count(source => source.reception.id == id)
+}
+
+// Each delivery is a sound repair of the sources that it lists.
+pub spec fn are_sound(outcomes: [Outcome], checksum: Checksum, min_unspent_bits: Int) -> Bool {
+  every each in outcomes {
+    if each is :delivered(Delivery { packet, disputed_bits, unspent_bits, sources, .. }) {
+      is_sound(
+        Repair { packet, disputed_bits, unspent_bits },
+        checksum,
+        source_bytes(sources),
+        min_unspent_bits,
+      )
+    }
+  }
+}
+
+pub spec fn source_bytes(sources: [Matched]) -> [[u8]] {
+  sources.map(source => source.reception.bytes[..])
 }

@@ -75,6 +75,7 @@ pub fn Queue.remove(edit self, index: Size) -> Entry {
 
 // Removes the ready entries at these indexes, and returns them in order of time.
 pub fn Queue.remove_all(edit self, take indexes: List<Size>) -> List<Entry> {
+  claim @ready.size <= old @ready.size
   claim every id: Int { @holds(id) + count_id(result, id) == (old self).holds(id) }
 
   indexes.sort()
