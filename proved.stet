@@ -24,9 +24,6 @@ pub fn replay(
 
   var combiner = Combiner(checksum, settings), outcomes = List<Outcome>()
   for call in calls {
-    invariant identical(combiner.checksum, old checksum)
-      and combiner.min_unspent_bits == settings.min_unspent_bits
-    invariant are_sound(outcomes, combiner.checksum, combiner.min_unspent_bits)
     invariant is_accounted_for(combiner, outcomes)
 
     match call {

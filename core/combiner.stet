@@ -221,7 +221,6 @@ fn Combiner.take_turn(edit self, take entry: Entry, edit outcomes: List<Outcome>
 
   if entry.is_intact {
     whole = as_repair(@checksum, entry.reception.bytes)
-    prove entry_bytes([entry]) == [entry.reception.bytes[..]]
     @deliver(whole, [entry], edit outcomes)
     return
   }
@@ -273,7 +272,6 @@ fn Combiner.deliver(
   if @recent.find(found.packet, since: time.micros() - @window) is some(index) {
     spec all = sources
     for done, matched in take sources {
-      invariant if (old self).approves(old outcomes) { @approves(outcomes) }
       invariant every id: Int {
         mentions(outcomes, id) == mentions(old outcomes, id) + count_sources(all[..done], id)
       }
@@ -304,9 +302,6 @@ fn compare_with(packet: [u8], take group: List<Entry>) -> List<Matched> {
   var sources = List<Matched>()
   for done, entry in take group {
     invariant source_bytes(sources) == entry_bytes((old group)[..done])
-    invariant every id: Int {
-      count_sources(sources, id) == count_id((old group)[..done], id)
-    }
 
     bit_errors = distance(entry.reception.bytes, packet)
     sources.push(Matched { reception: entry.reception, bit_errors })

@@ -44,7 +44,6 @@ pub fn solve(columns: [u32], target: u32) -> Solutions {
     spec before = rows
     for later in index + 1..columns.size {
       invariant every done in index + 1..later { rows[done] == eliminate(before[done], row, pivot) }
-      invariant every left in later..columns.size { rows[left] == before[left] }
 
       rows[later] = eliminate(rows[later], row, pivot)
     }

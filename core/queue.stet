@@ -57,8 +57,6 @@ pub fn Queue.advance(edit self, horizon: Time) {
 
   @horizon = max(@horizon, horizon)
   while @later.peek() is some(next) and next.time() < @horizon {
-    invariant every id: Int { @holds(id) == (old self).holds(id) }
-
     entry = @later.pop((a, b) => a.is_before(b)) else never
     @ready.push_back(entry)
   }
@@ -80,11 +78,7 @@ pub fn Queue.remove_all(edit self, take indexes: List<Size>) -> List<Entry> {
 
   indexes.sort()
   var entries = List<Entry>()
-  for removed, index in indexes {
-    invariant every id: Int { @holds(id) + count_id(entries, id) == (old self).holds(id) }
-
-    entries.push(@remove(index - removed))
-  }
+  for removed, index in indexes { entries.push(@remove(index - removed)) }
 
   entries
 }

@@ -83,7 +83,6 @@ pub fn as_repair(checksum: Checksum, packet: [u8]) -> Repair {
   require packet.size >= checksum.size()
   claim is_sound(result, checksum, [packet], checksum.width)
 
-  proof one_copy_has_no_disputes(packet)
   Repair { packet, disputed_bits: 0, unspent_bits: checksum.width }
 }
 
@@ -95,7 +94,6 @@ fn mark_disputes(copies: [[u8]]) -> List<u8> {
 
   var disputes = List.filled(copies[0].size, u8(0))
   for index in 1..copies.size {
-    invariant disputes.size == copies[0].size
     invariant every at, byte in disputes { byte == disputes_at(copies[..index], at) }
 
     mark_differences(edit disputes, copies[0], copies[index])

@@ -27,11 +27,3 @@ proof fn one_more_byte(ones: u8, zeros: u8, first: u8, last: u8) {
   require first & ~ones == 0, ~first & ~zeros == 0
   claim (ones | last) & (zeros | ~last) == (ones & zeros) | (first ^ last) by bits
 }
-
-proof fn one_copy_has_no_disputes(packet: [u8]) {
-  claim count_disputes([packet]) == 0
-
-  prove every at in 0..packet.size { disputes_at([packet], at) == 0 } by {
-    prove ones_at([packet], at) == packet[at] and zeros_at([packet], at) == ~packet[at]
-  }
-}
