@@ -1,4 +1,86 @@
 # mender
 
-A package that recovers one packet from the damaged copies that several gateways heard. SPEC.md is
-its brief, and NOTES.md has its rules.
+A Stet package that recovers one packet from the damaged copies that several gateways heard.
+
+It groups receptions by time and likeness, and marks the bits on which they disagree. A CRC is
+linear, so those bits can be solved for by elimination. You get back the packets, what became of
+each reception, and each gateway's error tally. It reads no clock, file or network.
+
+## Using it
+Add it with `stet add PATH_TO_THIS_FOLDER radio/mender`, and then:
+
+```stet
+import radio/mender { Checksum, Combiner, Settings }
+
+fn main() {
+  checksum = Checksum(mender.crc16_xmodem)
+  var combiner = Combiner(checksum, Settings { min_unspent_bits: 8, window: 5ms })
+
+  // Two gateways hear the same packet, and each gets a different bit wrong.
+  var first = checksum.seal("bay 17: taken"), second = copy first
+  first[0] ^= 0x08
+  second[9] ^= 0x40
+  now = Clock.now()
+  _ = combiner.add(1, now, first)
+  _ = combiner.add(2, now + 1ms, second)
+
+  for outcome in combiner.advance(now + 20ms) {
+    if outcome is :delivered(delivery) { Console.print(delivery.payload().utf8_lossy()) }
+  }
+
+  for gateway, tally in combiner.tallies { Console.print("{gateway}: {tally.bit_errors} wrong") }
+}
+```
+
+That prints `bay 17: taken`, `1: 1 wrong` and `2: 1 wrong`. demo/main.stet is a longer example.
+
+| Call | What it does |
+|-|-|
+| `Checksum(model)` | Prepares a CRC of 8, 16, 24 or 32 bits that ends each packet. Use `crc16_xmodem`, `crc16_kermit`, `crc24_ble`, `crc32` or your own `CrcModel`. |
+| `combiner.add(gateway, time, bytes)` | Takes a reception, in any order, and returns its id. It fails if that's late, or shorter than the checksum. |
+| `combiner.advance(time)` | Says that everything heard before `time` has been added, and returns the outcomes that are now settled. Call it often, with the present time less your network's longest delay. |
+| `combiner.finish()` | Ends the stream, and returns the remaining outcomes. |
+| `combiner.tallies` | Each gateway's intact, damaged and lost receptions, and its bit errors. |
+| `mender.repair(checksum, [first, second], 8)` | Repairs copies that you've grouped yourself, or fails and says why. |
+
+Each reception ends up in one outcome. It's a source of a `:delivered` packet, a `:surplus` copy of
+one that was delivered without it, or `:lost`, with the cause.
+
+| Setting | How to choose it |
+|-|-|
+| `min_unspent_bits` | Each disputed bit spends one check bit. With n left, a group that can't be repaired gives a wrong packet about once in 2^n. So 8 of a CRC-16 allows 8 disputed bits, and lets about 1 bad group in 256 through. |
+| `window` | The most by which two gateways' timestamps for one transmission can differ. Keep it shorter than the time between a sensor's transmissions. |
+| `max_distance` | The most bits by which a reception can differ from another, or from a packet, and be taken for its copy. It's 16 unless you set it. Keep it below the usual distance between two sensors' packets. |
+
+A repaired packet is weaker evidence than an intact one, and a CRC stops no forger. If your packets
+are authenticated, check that afterward as usual. NOTES.md has the exact rules for grouping.
+
+## Speed
+`stet build bench/main.stet -o tmp/bench && tmp/bench 200000` simulates a city that sends 5,000
+packets a second, each heard by one to five gateways. On one core:
+
+| Packets | Window | Packets a second | Had an intact copy | Recovered | Wrong |
+|-|-|-:|-:|-:|-:|
+| 22 bytes, CRC-16, 8 bits unspent | 2 ms | 600,000 | 26% | 78% | 16 |
+| 22 bytes, CRC-16, 8 bits unspent | 200 ms | 45,000 | 26% | 78% | 16 |
+| 255 bytes, CRC-16, 8 bits unspent | 2 ms | 400,000 | 26% | 79% | 8 |
+| 24 bytes, CRC-32, 16 bits unspent | 2 ms | 600,000 | 26% | 81% | 0 |
+
+Each reception is compared with the others in its window, so its cost grows with their number.
+
+## What's proved, and what isn't
+Proved, for any series of calls that return (proved.stet):
+- No reception is in two outcomes, so none contributes to two packets. Each one that was accepted is
+  in an outcome or is still waiting.
+- A delivered packet differs from its sources only in bits on which they disagree. It reports how
+  many those are, and they leave at least `min_unspent_bits` check bits unspent. The same holds for
+  `repair`, which refuses for too many disputes only when there are.
+- When elimination calls a solution unique, its equations have no other.
+
+Checked at run time: every packet is tested against the checksum before it's returned.
+
+Only tested:
+- That the CRCs are right, and that the equations describe them. So the uniqueness of a whole repair,
+  and that one is found when it exists, are tested by trying every choice of the disputed bits.
+- Grouping and timing, against a slow model. Also the tallies, that an intact packet is never lost,
+  that `finish` leaves nothing waiting, and that no input causes a panic.
