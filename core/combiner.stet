@@ -148,6 +148,7 @@ pub fn Combiner.finish(edit self) -> List<Outcome> { @settle(end_of_time) }
 pub fn Combiner.pending(self) -> Int { @queue.size() + @leftovers.size }
 
 fn Combiner.settle(edit self, horizon: Time) -> List<Outcome> {
+  claim terminates
   claim @approves(result)
   claim every id: Int { @holds(id) + mentions(result, id) == (old self).holds(id) }
 
