@@ -66,7 +66,8 @@ packets a second, each heard by one to five gateways. On one core:
 | 255 bytes, CRC-16, 8 bits unspent | 2 ms | 400,000 | 26% | 79% | 8 |
 | 24 bytes, CRC-32, 16 bits unspent | 2 ms | 600,000 | 26% | 81% | 0 |
 
-Each reception is compared with the others in its window, so its cost grows with their number.
+Each reception is compared with the others in its window, so its cost grows with their number. A
+burst of 30,000 packets within one window takes about 15 seconds.
 
 ## What's proved, and what isn't
 Proved, for any series of calls that return (proved.stet):
@@ -74,7 +75,8 @@ Proved, for any series of calls that return (proved.stet):
   in an outcome or is still waiting.
 - A delivered packet differs from its sources only in bits on which they disagree. It reports how
   many those are, and they leave at least `min_unspent_bits` check bits unspent. The same holds for
-  `repair`, which refuses for too many disputes only when there are.
+  `repair`, and its refusal for too many disputes comes exactly when they would leave fewer.
+- `advance` and `finish` never loop forever.
 - When elimination calls a solution unique, its equations have no other.
 
 Checked at run time: every packet is tested against the checksum before it's returned.

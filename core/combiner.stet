@@ -67,28 +67,15 @@ pub type Combiner {
   // Each gateway's errors so far, for the receptions that have an outcome.
   pub readonly tallies: Map<Gateway, Tally>,
 
+  // The id that the next reception will get.
+  pub readonly next_id: Size,
+
   window: Window,
   max_distance: Size,
-  pub readonly next_id: Size,
   queue: Queue,
   leftovers: Heap<Leftover>,
   recent: Recent,
 } where min_unspent_bits <= checksum.width
-
-// How many of the receptions without an outcome have this id.
-pub spec fn Combiner.holds(self, id: Int) -> Int {
-  @queue.holds(id) + @leftovers.items().count(leftover => leftover.entry.reception.id == id)
-}
-
-spec fn Combiner.approves(self, outcomes: [Outcome]) -> Bool {
-  are_sound(outcomes, @checksum, @min_unspent_bits)
-}
-
-spec fn entry_bytes(group: [Entry]) -> [[u8]] { group.map(member => member.reception.bytes[..]) }
-
-spec fn Combiner.tracks(self, outcomes: [Outcome], id: Int) -> Int {
-  @holds(id) + mentions(outcomes, id)
-}
 
 pub fn Combiner.new(take checksum: Checksum, settings: Settings) -> Combiner fails InvalidSettings {
   claim if succeeds {
@@ -309,4 +296,21 @@ fn compare_with(packet: [u8], take group: List<Entry>) -> List<Matched> {
   }
 
   sources
+}
+
+// How many of the receptions without an outcome have this id.
+pub spec fn Combiner.holds(self, id: Int) -> Int {
+  @queue.holds(id) + @leftovers.items().count(leftover => leftover.entry.reception.id == id)
+}
+
+// Whether every delivery among these outcomes is a sound repair, by this Combiner's settings.
+spec fn Combiner.approves(self, outcomes: [Outcome]) -> Bool {
+  are_sound(outcomes, @checksum, @min_unspent_bits)
+}
+
+spec fn entry_bytes(group: [Entry]) -> [[u8]] { group.map(member => member.reception.bytes[..]) }
+
+// How many times a reception is either waiting or in an outcome. No step changes this.
+spec fn Combiner.tracks(self, outcomes: [Outcome], id: Int) -> Int {
+  @holds(id) + mentions(outcomes, id)
 }
