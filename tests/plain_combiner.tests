@@ -1,0 +1,195 @@
+// The Combiner as it was before it was tuned, with plain lists for its queues and no shortcuts in
+// its searches. Of the package's code, it calls only `passes` and `repair`.
+import mender {
+  Cause, Checksum, Delivery, Gateway, Loss, Matched, Outcome, Reception, Repair, Settings, Surplus,
+  Tally,
+}
+
+data Known { time: Moment, number: Size, packet: List<u8>, heard_by: List<Gateway> }
+data Leftover { reception: Reception, cause: Cause }
+
+pub data PlainCombiner {
+  checksum: Checksum,
+  settings: Settings,
+  tallies: Map<Gateway, Tally> = Map(),
+  next_id: Size = 0,
+  horizon: Moment? = none,
+  waiting: List<Reception> = [],
+  leftovers: List<Leftover> = [],
+  recent: List<Known> = [],
+  delivered: Size = 0,
+}
+
+fn turn_order(heard: Reception) -> (Moment, Gateway, Size) { (heard.time, heard.gateway, heard.id) }
+
+fn distance(first: [u8], second: [u8]) -> Size? {
+  if first.size != second.size { return none }
+  var bits = 0
+  for at, byte in first { bits += (byte ^ second[at]).count_ones() }
+  bits
+}
+
+fn count_disputes(group: [Reception]) -> Size {
+  var bits = 0
+  for at, byte in group[0].bytes {
+    var disputes = u8(0)
+    for member in group { disputes |= member.bytes[at] ^ byte }
+    bits += disputes.count_ones()
+  }
+
+  bits
+}
+
+// Returns none if the reception is rejected.
+pub fn PlainCombiner.add(edit self, gateway: Gateway, time: Moment, bytes: [u8]) -> Size? {
+  if bytes.size < @checksum.size() or (@horizon is some(horizon) and time < horizon) { return none }
+  reception = Reception { id: @next_id, gateway, time, bytes }
+  place = @waiting.partition_point(other => turn_order(other) < turn_order(reception))
+  @waiting.insert(place, reception)
+  @next_id += 1
+  reception.id
+}
+
+pub fn PlainCombiner.pending(self) -> Int { @waiting.size + @leftovers.size }
+
+pub fn PlainCombiner.advance(edit self, time: Moment) -> List<Outcome> {
+  horizon = max(time, @horizon else time)
+  @horizon = horizon
+  var outcomes = List<Outcome>()
+  while not @waiting.is_empty() and @waiting[0].time + @settings.window < horizon {
+    seed = @waiting.remove(0)
+    @expire(seed.time, edit outcomes)
+    @take_turn(seed, edit outcomes)
+  }
+
+  @expire(horizon - @settings.window, edit outcomes)
+  for outcome in outcomes { @record(outcome) }
+  outcomes
+}
+
+fn PlainCombiner.expire(edit self, next_turn: Moment, edit outcomes: List<Outcome>) {
+  while not @leftovers.is_empty() and @leftovers[0].reception.time + @settings.window < next_turn {
+    Leftover { reception, cause } = take @leftovers.remove(0)
+    if @nearest(reception, @settings.max_distance) is some((index, bit_errors)) {
+      @recent[index].heard_by.push(reception.gateway)
+      matched = Matched { reception, bit_errors }
+      outcomes.push(:surplus(Surplus { packet_number: @recent[index].number, matched }))
+    } else {
+      outcomes.push(:lost(Loss { reception, cause }))
+    }
+  }
+
+  @recent.retain(known => known.time >= next_turn - 2 * @settings.window)
+}
+
+fn PlainCombiner.nearest(self, heard: Reception, limit: Int) -> (Size, Size)? {
+  var best: (Size, Size)? = none
+  for index, known in @recent {
+    if known.time < heard.time - @settings.window or known.heard_by.has(heard.gateway) { continue }
+    bits = distance(heard.bytes, known.packet) else continue
+    if bits <= (if best is some((_, least)) { least } else { limit }) { best = (index, bits) }
+  }
+
+  best
+}
+
+fn PlainCombiner.group_for(self, seed: Reception) -> List<Reception> {
+  max_disputes = @checksum.width - @settings.min_unspent_bits
+  limit = min(max_disputes, @settings.max_distance)
+  var group: List<Reception> = [seed]
+  if @checksum.passes(seed.bytes) or @nearest(seed, limit) is not none { return group }
+
+  neighbors = @waiting.filter(other => {
+    other.time <= seed.time + @settings.window
+      and other.gateway != seed.gateway
+      and distance(seed.bytes, other.bytes) is some(bits)
+      and bits <= limit
+  })
+
+  if neighbors.any(other => @checksum.passes(other.bytes)) { return group }
+  for other in neighbors.sorted_by(near => count_disputes([seed, near])) {
+    if group.any(member => member.gateway == other.gateway) { continue }
+    if count_disputes(group + [other]) <= max_disputes { group.push(other) }
+  }
+
+  group.sorted_by(turn_order)
+}
+
+fn PlainCombiner.take_turn(edit self, seed: Reception, edit outcomes: List<Outcome>) {
+  group = @group_for(seed)
+  @waiting.retain(other => not group.any(member => member.id == other.id))
+  if group.size == 1 and not @checksum.passes(seed.bytes) {
+    @leave_over(group, :no_close_copy)
+    return
+  }
+
+  copies = group.map(member => member.bytes[..])
+  found = mender.repair(@checksum, copies, @settings.min_unspent_bits) catch refusal {
+    @leave_over(group, :refused(refusal))
+    return
+  }
+
+  @deliver(found, group, edit outcomes)
+}
+
+fn PlainCombiner.leave_over(edit self, group: [Reception], cause: Cause) {
+  for reception in group {
+    place = @leftovers.partition_point(other => turn_order(other.reception) < turn_order(reception))
+    @leftovers.insert(place, Leftover { reception, cause })
+  }
+}
+
+fn PlainCombiner.deliver(
+  edit self,
+  found: Repair,
+  group: [Reception],
+  edit outcomes: List<Outcome>,
+) {
+  Repair { packet, disputed_bits, unspent_bits } = found
+  time = group[0].time
+  heard_by = group.map(member => member.gateway)
+  sources = group.map(reception => {
+    Matched { reception, bit_errors: distance(reception.bytes, packet) else panic("same size") }
+  })
+
+  same = @recent.find_last_where(known => {
+    known.time >= time - @settings.window and known.packet == packet
+  })
+
+  if same is some(index) {
+    @recent[index].heard_by.extend(heard_by)
+    for matched in sources {
+      outcomes.push(:surplus(Surplus { packet_number: @recent[index].number, matched }))
+    }
+
+    return
+  }
+
+  @recent.push(Known { time, number: @delivered, packet, heard_by })
+  outcomes.push(:delivered(Delivery {
+    number: @delivered,
+    time,
+    packet,
+    payload_size: packet.size - @checksum.size(),
+    sources,
+    disputed_bits,
+    unspent_bits,
+  }))
+
+  @delivered += 1
+}
+
+fn PlainCombiner.record(edit self, outcome: Outcome) {
+  match outcome {
+    :delivered(delivery) => for source in delivery.sources { @record_match(source) }
+    :surplus(surplus) => @record_match(surplus.matched)
+    :lost(loss) => @tallies.get_or_insert(loss.reception.gateway, Tally {}).lost += 1
+  }
+}
+
+fn PlainCombiner.record_match(edit self, matched: Matched) {
+  edit tally = @tallies.get_or_insert(matched.reception.gateway, Tally {})
+  if matched.bit_errors == 0 { tally.intact += 1 } else { tally.damaged += 1 }
+  tally.bits_compared += 8 * matched.reception.bytes.size
+  tally.bit_errors += matched.bit_errors
+}
