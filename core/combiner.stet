@@ -183,9 +183,9 @@ fn Combiner.match_leftover(edit self, take leftover: Leftover) -> Outcome {
   nearest = @recent.nearest(entry, since: entry.time() - @window, max_distance: @max_distance)
     else return :lost(Loss { reception: entry.reception, cause })
 
-  packet_number = @recent.add_copy(nearest.index, entry.reception.gateway)
+  @recent.add_copy(nearest.number, entry.reception.gateway)
   matched = Matched { reception: entry.reception, bit_errors: nearest.distance }
-  :surplus(Surplus { packet_number, matched })
+  :surplus(Surplus { packet_number: nearest.number, matched })
 }
 
 fn Combiner.leave_over(edit self, take group: List<Entry>, cause: Cause) {
@@ -230,7 +230,7 @@ fn Combiner.take_turn(edit self, take entry: Entry, edit outcomes: List<Outcome>
   @deliver(found, group, edit outcomes)
 }
 
-fn Combiner.partners_for(self, seed: Entry) -> List<Size> {
+fn Combiner.partners_for(edit self, seed: Entry) -> List<Size> {
   max_disputes = @checksum.width - @min_unspent_bits
   max_distance = min(@max_distance, max_disputes)
 
@@ -257,23 +257,25 @@ fn Combiner.deliver(
 
   time = group[0].reception.time
   sources = compare_with(found.packet, group)
-  if @recent.find(found.packet, since: time.micros() - @window) is some(index) {
+  sketch = Sketch(found.packet)
+  if @recent.find(found.packet, sketch, since: time.micros() - @window) is some(packet_number) {
     spec all = sources
     for done, matched in take sources {
       invariant every id: Int {
         mentions(outcomes, id) == mentions(old outcomes, id) + count_sources(all[..done], id)
       }
 
-      packet_number = @recent.add_copy(index, matched.reception.gateway)
+      @recent.add_copy(packet_number, matched.reception.gateway)
       outcomes.push(:surplus(Surplus { packet_number, matched }))
     }
 
     return
   }
 
-  heard_by = sources.map(source => source.reception.gateway)
+  number = @recent.add(time.micros(), found.packet, sketch)
+  for source in sources { @recent.add_copy(number, source.reception.gateway) }
   outcomes.push(:delivered(Delivery {
-    number: @recent.add(time.micros(), found.packet, heard_by),
+    number,
     time,
     payload_size: found.packet.size - @checksum.size(),
     packet: found.packet,

@@ -54,7 +54,7 @@ simd fn find_neighbors(seed: Entry, candidates: Deque<Entry>, limits: Limits) ->
   var neighbors = List<Neighbor>()
   for index, other in candidates {
     if other.time() > limits.until { break }
-    if seed.sketch.least_distance(other.sketch) > limits.max_distance { continue }
+    if (seed.sketch.word ^ other.sketch.word).count_ones() > limits.max_distance { continue }
     if other.reception.gateway == seed.reception.gateway { continue }
     if distance_within(seed.reception.bytes, other.reception.bytes, limits.max_distance)
         is some(bits) {

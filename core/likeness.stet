@@ -1,27 +1,59 @@
 // Measures how alike two packets are, by the number of bits in which they differ.
 
-// A packet's words, xored together. Bits that differ can cancel there but never multiply, so two
-// sketches are no further apart than their packets. That rules out most strangers in one step.
-pub type Sketch { word: u64 }
+// A summary that rules out most strangers without reading their bytes.
+pub data Sketch {
+  // The packet's words, xored together. Bits that differ can cancel there but never multiply, so
+  // two packets' sketches are no further apart than the packets are.
+  word: u64,
 
-pub fn Sketch.new(bytes: [u8]) -> Sketch {
-  whole = bytes.size - bytes.size % 8
-  var word = bytes[whole..].load_le64_padded()
-  for at in 0..whole by 8 { word ^= bytes.load_le64(at) }
-  Sketch { word }
+  // Only packets of one kind can be alike, unless they're near the line between sparse and dense.
+  kind: Kind,
+
+  // A packet on the other side of that line differs from this one in at least this many bits.
+  margin: u8,
 }
 
-pub inline fn Sketch.least_distance(self, other: Sketch) -> Size {
-  (@word ^ other.word).count_ones()
+// Packets are sorted by size into a few classes, and each class into sparse ones, which are mostly
+// zeros, and dense ones, such as those that are encrypted.
+const size_classes = 8
+pub const kind_count = 2 * size_classes
+pub type Kind = u8 where it < kind_count
+
+pub inline fn Sketch.new(bytes: [u8]) -> Sketch {
+  var word = last_word(bytes), ones = word.count_ones()
+  for index in 0..leading_words(bytes) {
+    next = bytes.load_le64(8 * index)
+    word ^= next
+    ones += next.count_ones()
+  }
+
+  // The line is at 5 ones in 16 bits, which few random packets come near.
+  excess = ones - 5 * bytes.size / 2
+  Sketch {
+    // This sets apart the sizes in one class, and doesn't change distances within a size.
+    word: word ^ (u64(bytes.size) *% 0x9e37_79b9_7f4a_7c15),
+    kind: u8(2 * (bytes.size % size_classes) + Int(excess >= 0)),
+    margin: u8(min(max(excess + 1, -excess), 255)),
+  }
+}
+
+// The kind that has the same sizes, on the other side of the line.
+pub inline fn Sketch.other_kind(self) -> Kind { @kind ^ 1 }
+
+// A packet is read as some whole words, and then a last one of up to 8 bytes.
+pub inline fn leading_words(bytes: [u8]) -> Size { max(bytes.size - 1, 0) >> 3 }
+
+pub inline fn last_word(bytes: [u8]) -> u64 {
+  if bytes.size < 8 { return bytes.load_le64_padded() }
+  bytes.load_le64(bytes.size - 8) >> (8 * (-bytes.size & 7))
 }
 
 pub inline fn distance(first: [u8], second: [u8]) -> Size {
   require first.size == second.size
 
-  whole = first.size - first.size % 8
-  var bits = (first[whole..].load_le64_padded() ^ second[whole..].load_le64_padded()).count_ones()
-  for at in 0..whole by 8 {
-    bits += (first.load_le64(at) ^ second.load_le64(at)).count_ones()
+  var bits = (last_word(first) ^ last_word(second)).count_ones()
+  for index in 0..leading_words(first) {
+    bits += (first.load_le64(8 * index) ^ second.load_le64(8 * index)).count_ones()
   }
 
   bits

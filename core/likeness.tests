@@ -7,7 +7,9 @@ test "distance counts differing bits, and a sketch never overstates it" (size: u
   second = plain.flipped(first, List.filled_by(rng.below(40), _ => rng.below(first.size * 8)))
   bits = plain.disputed([first, second]).size
   expect distance(first, second) == bits
-  expect Sketch(first).least_distance(Sketch(second)) <= bits
+  (ours, theirs) = (Sketch(first), Sketch(second))
+  expect (ours.word ^ theirs.word).count_ones() <= bits
+  expect theirs.kind == ours.kind or (theirs.kind == ours.other_kind() and ours.margin <= bits)
   expect distance_within(first, second, bits) == bits
   expect distance_within(first, second, bits - 1) is none
 }

@@ -1,61 +1,87 @@
 // Remembers the packets that were just delivered, so that their other copies can be recognized.
+import ./index { Index }
 import ./likeness { Sketch, distance_within }
 import ./outcome { Gateway }
 import ./queue { Entry, Time }
+import ./ring { Ring }
 
-type Known { time: Time, sketch: Sketch, number: Size, packet: List<u8>, heard_by: List<Gateway> }
+type Known {
+  time: Time = 0,
+  packet: List<u8> = [],
+  heard_by: List<Gateway> = [],
 
-// The packets are in order of time. An index into them is good until `forget_before` is called.
-pub type Recent { packets: Deque<Known>, next_number: Size }
+  // Each of those gateways sets one bit here, so the list seldom has to be read.
+  gateway_bits: u64 = 0,
+}
 
-pub data Nearest { index: Size, distance: Size }
+inline fn gateway_bit(gateway: Gateway) -> u64 {
+  u64(1) << Int((gateway *% 0x9e37_79b9_7f4a_7c15) >> 58)
+}
 
-pub fn Recent.new() -> Recent { Recent { packets: Deque(), next_number: 0 } }
+inline fn Known.was_heard_by(self, gateway: Gateway) -> Bool {
+  @gateway_bits & gateway_bit(gateway) != 0 and @heard_by.has(gateway)
+}
 
-// Returns the new packet's number.
-pub fn Recent.add(edit self, time: Time, packet: [u8], take heard_by: List<Gateway>) -> Size {
-  number = @next_number
-  @next_number += 1
-  @packets.push_back(Known { time, sketch: Sketch(packet), number, packet, heard_by })
+// The packets are in order of time, and their numbers are the ones that they're delivered with.
+pub type Recent { packets: Ring<Known>, index: Index }
+
+pub data Nearest { number: Size, distance: Size }
+
+pub fn Recent.new() -> Recent { Recent { packets: Ring.new(Known {}), index: Index() } }
+
+// Returns the new packet's number. No gateway has heard it yet.
+pub inline fn Recent.add(edit self, time: Time, packet: [u8], sketch: Sketch) -> Size {
+  number = @packets.add()
+  edit known = @packets.at(number)
+  known.time = time
+  known.packet.clear()
+  known.packet.extend(packet)
+  known.heard_by.clear()
+  known.gateway_bits = 0
+  @index.add(sketch, time, number)
   number
 }
 
-// Notes that a gateway heard a packet, and returns the packet's number.
-pub fn Recent.add_copy(edit self, index: Size, gateway: Gateway) -> Size {
-  edit known = @packets[index]
-  known.heard_by.push_unique(gateway)
-  known.number
+// Notes that a gateway heard a packet.
+pub inline fn Recent.add_copy(edit self, number: Size, gateway: Gateway) {
+  edit known = @packets.at(number)
+  if known.was_heard_by(gateway) { return }
+  known.heard_by.push(gateway)
+  known.gateway_bits |= gateway_bit(gateway)
 }
 
-// Returns the index of a packet with just these bytes, from `since` or later.
-pub fn Recent.find(self, packet: [u8], since: Time) -> Size? {
-  sketch = Sketch(packet)
-  for index in reverse 0..@packets.size {
-    known = @packets[index]
-    if known.time < since { break }
-    if known.sketch == sketch and known.packet == packet { return index }
-  }
+// Returns the number of the packet with just these bytes, from `since` or later. There's at most
+// one, since the same bytes aren't delivered twice within a window.
+pub simd fn Recent.find(edit self, packet: [u8], sketch: Sketch, since: Time) -> Size? {
+  var found: Size? = none
+  @index.search(sketch, 0, since, number => {
+    if number < @packets.first { return }
+    known = @packets.at(number)
+    if known.time >= since and known.packet == packet { found = number }
+  })
 
-  none
+  found
 }
 
 // Finds the packet from `since` or later that a damaged reception is most like, or the latest of
 // several. One that its gateway has already heard doesn't count.
-pub simd fn Recent.nearest(self, entry: Entry, since: Time, max_distance: Int) -> Nearest? {
-  var best: Nearest? = none, limit = max_distance
-  for index in reverse 0..@packets.size {
-    known = @packets[index]
-    if known.time < since { break }
-    if entry.sketch.least_distance(known.sketch) > limit { continue }
-    distance = distance_within(entry.reception.bytes, known.packet, limit) else continue
-    if known.heard_by.has(entry.reception.gateway) { continue }
-    best = Nearest { index, distance }
-    limit = distance - 1
-  }
+pub simd fn Recent.nearest(edit self, entry: Entry, since: Time, max_distance: Size) -> Nearest? {
+  var best = -1, least = max_distance
+  @index.search(entry.sketch, max_distance, since, number => {
+    if number < @packets.first { return }
+    known = @packets.at(number)
+    if known.time < since { return }
+    bits = distance_within(entry.reception.bytes, known.packet, least) else return
+    if (bits == least and number < best) or known.was_heard_by(entry.reception.gateway) { return }
+    (best, least) = (number, bits)
+  })
 
-  best
+  if best < 0 { none } else { Nearest { number: best, distance: least } }
 }
 
 pub fn Recent.forget_before(edit self, time: Int) {
-  while @packets.first() is some(oldest) and oldest.time < time { @packets.pop_front() }
+  while @packets.first < @packets.end and @packets.at(@packets.first).time < time {
+    @packets.remove_first()
+    if @packets.first % 64 == 0 { @index.forget_before(time) }
+  }
 }

@@ -1,0 +1,37 @@
+import random
+import ./likeness { distance_within }
+import ./plain
+
+simd fn search_all(edit index: Index, bytes: [u8], limit: Size, since: Int) -> Set<Size> {
+  var found = Set<Size>()
+  index.search(Sketch(bytes), limit, since, number => { expect found.add(number) })
+  found
+}
+
+// These packets are near the line between sparse and dense, and their sizes share a class.
+test "a search visits every packet that's close and recent, once" (seed: u32) {
+  var rng = random.new(seed), index = Index(), packets = List<List<u8>>()
+  for time in 0..rng.below(400) {
+    original = List.filled_by(4 + 8 * rng.below(2), at => if at % 2 == 0 { u8(7) } else { 3 })
+    packets.push(plain.flipped(original, List.filled_by(rng.below(8), _ => rng.below(32))))
+    index.add(Sketch(packets[time]), time, time)
+    if rng.chance(0.95) { continue }
+
+    index.forget_before(time - 150)
+    (limit, since) = (rng.below(10), time - rng.below(150))
+    found = search_all(edit index, packets[time], limit, since)
+    for number in max(since, 0)..=time {
+      expect found.has(number) or distance_within(packets[number], packets[time], limit) is none
+    }
+  }
+}
+
+test "a search passes over strangers, and forgetting frees their room" {
+  var rng = random.new(1), index = Index()
+  packets = List.filled_by(1000, _ => rng.bytes(22))
+  for number, bytes in packets { index.add(Sketch(bytes), number, number) }
+  expect search_all(edit index, packets[500], 8, 0).keys() == [500]
+
+  index.forget_before(1000)
+  expect index.shelves.all(shelf => shelf.blocks.is_empty() and shelf.numbers.is_empty())
+}

@@ -1,0 +1,47 @@
+// A queue whose items are numbered from 0 as they're added, and keep their numbers. It grows in
+// small steps, and reuses its slots along with any memory that they own.
+
+import hint
+
+pub type Ring<T: Owned + Copy> {
+  // The numbers in use are `first..end`.
+  pub readonly first: Size,
+  pub readonly end: Size,
+
+  // The number that belongs in slot 0. The later ones wrap around from the last slot.
+  base: Size,
+  slots: List<T>,
+  blank: T,
+}
+
+pub fn Ring.new(take blank: T) -> Ring<T> { Ring { first: 0, end: 0, base: 0, slots: [], blank } }
+
+pub inline fn Ring.at(self, number: Size) -> edit T {
+  require @first <= number < @end
+
+  offset = number - @base
+  @slots[offset - (@slots.size & -Int(offset >= @slots.size))]
+}
+
+// Returns the new item's number. Its slot is blank, or still holds an item that was removed.
+pub inline fn Ring.add(edit self) -> Size {
+  if @end - @first == @slots.size { @grow() }
+  @end += 1
+  @end - 1
+}
+
+pub inline fn Ring.remove_first(edit self) {
+  require @first < @end
+
+  @first += 1
+  if @first - @base == @slots.size { @base = @first }
+}
+
+fn Ring.grow(edit self) {
+  hint.no_inline()
+  @slots.rotate_left(@first - @base)
+  @base = @first
+  more = @slots.size / 8 + 4
+  @slots.reserve_exact(more)
+  @slots.grow_by(more, @blank)
+}
