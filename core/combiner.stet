@@ -5,15 +5,16 @@
 // the later ones that are most like it. What's left over waits for one more window, and is then
 // matched with the closest packet that was delivered, or else is lost.
 import ./checksum { Checksum }
-import ./grouping { Limits, choose_partners }
+import ./entry { Entry, Time, count_id, end_of_time }
+import ./grouping { Grouper, Limits }
 import ./likeness { Sketch, distance }
 import ./outcome {
-  Cause, Delivery, Gateway, Loss, Matched, Outcome, Reception, Surplus, are_sound, count_sources,
-  mentions, source_bytes,
+  Cause, Delivery, Gateway, Loss, Matched, Outcome, Reception, Surplus, are_sound, mentions,
 }
-import ./queue { Entry, Queue, Time, count_id, end_of_time }
+import ./queue { Queue }
 import ./recent { Recent }
-import ./repair { Repair, as_repair, is_sound, repair }
+import ./repair { Repair, as_repair, repair }
+import ./ring { Ring }
 import ./tally { Tally, record }
 
 pub data Settings {
@@ -55,11 +56,6 @@ Rejected is Shown {
 // In microseconds.
 type Window = Int where 0 <= it <= 1 << 60
 
-// A damaged reception that has had its turn, and why that gave no packet.
-type Leftover { entry: Entry, cause: Cause }
-
-fn Leftover.is_before(self, other: Leftover) -> Bool { @entry.is_before(other.entry) }
-
 pub type Combiner {
   pub readonly checksum: Checksum,
   pub readonly min_unspent_bits: Size,
@@ -73,7 +69,12 @@ pub type Combiner {
   window: Window,
   max_distance: Size,
   queue: Queue,
-  leftovers: Heap<Leftover>,
+
+  // The receptions from before the queue's horizon, in order of time, and whose turn is next.
+  entries: Ring<Entry>,
+  next_turn: Size,
+  reported_count: Size,
+  grouper: Grouper,
   recent: Recent,
 } where min_unspent_bits <= checksum.width
 
@@ -93,7 +94,10 @@ pub fn Combiner.new(take checksum: Checksum, settings: Settings) -> Combiner fai
     tallies: Map(),
     next_id: 0,
     queue: Queue(),
-    leftovers: Heap(),
+    entries: Ring.new(Entry.blank()),
+    next_turn: 0,
+    reported_count: 0,
+    grouper: Grouper(),
     recent: Recent(),
   }
 }
@@ -102,7 +106,7 @@ pub fn Combiner.new(take checksum: Checksum, settings: Settings) -> Combiner fai
 // Receptions may come in any order.
 pub fn Combiner.add(edit self, gateway: Gateway, time: Moment, take bytes: List<u8>) -> Size
     fails Rejected {
-  claim if succeeds {
+  tested claim if succeeds {
     result == old @next_id
       and @next_id == result + 1
       and every id: Int { @holds(id) == (old self).holds(id) + Int(id == result) }
@@ -132,23 +136,23 @@ pub fn Combiner.advance(edit self, time: Moment) -> List<Outcome> { @settle(time
 pub fn Combiner.finish(edit self) -> List<Outcome> { @settle(end_of_time) }
 
 // Returns the number of receptions that have no outcome yet.
-pub fn Combiner.pending(self) -> Int { @queue.size() + @leftovers.size }
+pub fn Combiner.pending(self) -> Int { @next_id - @reported_count }
 
-fn Combiner.settle(edit self, horizon: Time) -> List<Outcome> {
-  claim terminates
-  claim @approves(result)
-  claim every id: Int { @holds(id) + mentions(result, id) == (old self).holds(id) }
+simd fn Combiner.settle(edit self, horizon: Time) -> List<Outcome> {
+  tested claim are_sound(result, @checksum, @min_unspent_bits)
+  tested claim every id: Int { @holds(id) + mentions(result, id) == (old self).holds(id) }
 
-  @queue.advance(horizon)
+  @queue.advance(horizon, edit @entries)
   var outcomes = List<Outcome>()
-  while @queue.ready.first() is some(next) and next.time() + @window < @queue.horizon {
-    decreases @queue.ready.size
-    invariant @approves(outcomes)
-    invariant every id: Int { @holds(id) + mentions(outcomes, id) == (old self).holds(id) }
+  while @next_turn < @entries.end {
+    time = @entries.at(@next_turn).time()
+    if time + @window >= @queue.horizon { break }
+    if @entries.at(@next_turn).stage is :waiting {
+      @expire(time, edit outcomes)
+      @take_turn(@next_turn, edit outcomes)
+    }
 
-    entry = @queue.remove(0)
-    @expire(entry.time(), edit outcomes)
-    @take_turn(entry, edit outcomes)
+    @next_turn += 1
   }
 
   @expire(@queue.horizon - @window, edit outcomes)
@@ -157,114 +161,73 @@ fn Combiner.settle(edit self, horizon: Time) -> List<Outcome> {
 }
 
 // Lets go of what can't matter to any turn from `next_turn` on.
-fn Combiner.expire(edit self, next_turn: Int, edit outcomes: List<Outcome>) {
-  claim if (old self).approves(old outcomes) { @approves(outcomes) }
-  claim every id: Int { @tracks(outcomes, id) == (old self).tracks(old outcomes, id) }
+inline fn Combiner.expire(edit self, next_turn: Int, edit outcomes: List<Outcome>) {
+  while @entries.first < @next_turn and @entries.at(@entries.first).time() + @window < next_turn {
+    if @entries.at(@entries.first).stage is :left_over(cause) {
+      outcomes.push(@match_leftover(@entries.first, cause))
+    }
 
-  while @leftovers.peek() is some(oldest) and oldest.entry.time() + @window < next_turn {
-    invariant if (old self).approves(old outcomes) { @approves(outcomes) }
-    invariant every id: Int { @tracks(outcomes, id) == (old self).tracks(old outcomes, id) }
-
-    leftover = @leftovers.pop((a, b) => a.is_before(b)) else never
-    outcomes.push(@match_leftover(leftover))
+    @entries.remove_first()
   }
 
   @recent.forget_before(next_turn - 2 * @window)
 }
 
 // Leftovers expire before any packet from more than a window after them is delivered.
-fn Combiner.match_leftover(edit self, take leftover: Leftover) -> Outcome {
-  claim result is not :delivered(_)
-  claim every id: Int {
-    result.mentions(id) == Int(leftover.entry.reception.id == id)
-  }
-
-  Leftover { entry, cause } = take leftover
+inline fn Combiner.match_leftover(edit self, number: Size, cause: Cause) -> Outcome {
+  edit entry = @entries.at(number)
+  @reported_count += 1
   nearest = @recent.nearest(entry, since: entry.time() - @window, max_distance: @max_distance)
-    else return :lost(Loss { reception: entry.reception, cause })
+    else return :lost(Loss { reception: entry.report(), cause })
 
   @recent.add_copy(nearest.number, entry.reception.gateway)
-  matched = Matched { reception: entry.reception, bit_errors: nearest.distance }
+  matched = Matched { reception: entry.report(), bit_errors: nearest.distance }
   :surplus(Surplus { packet_number: nearest.number, matched })
 }
 
-fn Combiner.leave_over(edit self, take group: List<Entry>, cause: Cause) {
-  claim every id: Int { @holds(id) == (old self).holds(id) + count_id(old group, id) }
-
-  for done, entry in take group {
-    invariant every id: Int {
-      @holds(id) == (old self).holds(id) + count_id((old group)[..done], id)
-    }
-
-    @leftovers.push(Leftover { entry, cause }, (a, b) => a.is_before(b))
-  }
-}
-
-fn Combiner.take_turn(edit self, take entry: Entry, edit outcomes: List<Outcome>) {
-  claim @queue.ready.size <= old @queue.ready.size
-  claim if (old self).approves(old outcomes) { @approves(outcomes) }
-  claim every id: Int {
-    @tracks(outcomes, id) == (old self).tracks(old outcomes, id) + Int(entry.reception.id == id)
-  }
-
-  if entry.is_intact {
-    whole = as_repair(@checksum, entry.reception.bytes)
-    @deliver(whole, [entry], edit outcomes)
+inline fn Combiner.take_turn(edit self, number: Size, edit outcomes: List<Outcome>) {
+  edit seed = @entries.at(number)
+  if seed.is_intact {
+    whole = as_repair(@checksum, seed.reception.bytes)
+    @grouper.start(number)
+    @deliver(whole, edit outcomes)
     return
   }
 
-  partners = @partners_for(entry)
-  if partners.is_empty() {
-    @leave_over([entry], :no_close_copy)
-    return
-  }
-
-  var group = @queue.remove_all(partners)
-  group.insert(0, entry)
-  copies = group.map(member => member.reception.bytes[..])
-  found = repair(@checksum, copies, @min_unspent_bits) catch refusal {
-    @leave_over(group, :refused(refusal))
-    return
-  }
-
-  @deliver(found, group, edit outcomes)
-}
-
-fn Combiner.partners_for(edit self, seed: Entry) -> List<Size> {
+  seed.stage = :left_over(:no_close_copy)
   max_disputes = @checksum.width - @min_unspent_bits
   max_distance = min(@max_distance, max_disputes)
 
   // A delivered packet that's as close as a partner has to be is already a solution. Solving
   // without it could only give it again, or give a second one.
-  if @recent.nearest(seed, seed.time() - @window, max_distance) is not none { return [] }
+  if @recent.nearest(seed, seed.time() - @window, max_distance) is not none { return }
   limits = Limits { until: seed.time() + @window, max_distance, max_disputes }
-  choose_partners(seed, @queue.ready, limits)
-}
+  @grouper.choose(@entries, number, limits)
+  if @grouper.members.size == 1 { return }
 
-// Delivers a packet, unless the same one was delivered within a window of the group's first entry.
-fn Combiner.deliver(
-  edit self,
-  take found: Repair,
-  take group: List<Entry>,
-  edit outcomes: List<Outcome>,
-) {
-  require group.size > 0
-  proved require is_sound(found, @checksum, entry_bytes(group), @min_unspent_bits)
-  claim if (old self).approves(old outcomes) { @approves(outcomes) }
-  claim every id: Int {
-    mentions(outcomes, id) == mentions(old outcomes, id) + count_id(old group, id)
+  copies = @grouper.members.map(member => @entries.at(member).reception.bytes[..])
+  found = repair(@checksum, copies, @min_unspent_bits) catch refusal {
+    for member in @grouper.members { @entries.at(member).stage = :left_over(:refused(refusal)) }
+    return
   }
 
-  time = group[0].reception.time
-  sources = compare_with(found.packet, group)
+  @deliver(found, edit outcomes)
+}
+
+// Delivers the group's packet, unless the same one was delivered within a window of its seed.
+inline fn Combiner.deliver(edit self, take found: Repair, edit outcomes: List<Outcome>) {
+  time = @entries.at(@grouper.members[0]).reception.time
+  var sources = List<Matched>()
+  sources.reserve_exact(@grouper.members.size)
+  for member in @grouper.members {
+    reception = @entries.at(member).report()
+    sources.push(Matched { bit_errors: distance(reception.bytes, found.packet), reception })
+  }
+
+  @reported_count += sources.size
   sketch = Sketch(found.packet)
   if @recent.find(found.packet, sketch, since: time.micros() - @window) is some(packet_number) {
-    spec all = sources
-    for done, matched in take sources {
-      invariant every id: Int {
-        mentions(outcomes, id) == mentions(old outcomes, id) + count_sources(all[..done], id)
-      }
-
+    for matched in take sources {
       @recent.add_copy(packet_number, matched.reception.gateway)
       outcomes.push(:surplus(Surplus { packet_number, matched }))
     }
@@ -285,34 +248,7 @@ fn Combiner.deliver(
   }))
 }
 
-fn compare_with(packet: [u8], take group: List<Entry>) -> List<Matched> {
-  claim source_bytes(result) == entry_bytes(old group)
-  claim every id: Int { count_sources(result, id) == count_id(old group, id) }
-
-  var sources = List<Matched>()
-  for done, entry in take group {
-    invariant source_bytes(sources) == entry_bytes((old group)[..done])
-
-    bit_errors = distance(entry.reception.bytes, packet)
-    sources.push(Matched { reception: entry.reception, bit_errors })
-  }
-
-  sources
-}
-
 // How many of the receptions without an outcome have this id.
 pub spec fn Combiner.holds(self, id: Int) -> Int {
-  @queue.holds(id) + @leftovers.items().count(leftover => leftover.entry.reception.id == id)
-}
-
-// Whether every delivery among these outcomes is a sound repair, by this Combiner's settings.
-spec fn Combiner.approves(self, outcomes: [Outcome]) -> Bool {
-  are_sound(outcomes, @checksum, @min_unspent_bits)
-}
-
-spec fn entry_bytes(group: [Entry]) -> [[u8]] { group.map(member => member.reception.bytes[..]) }
-
-// How many times a reception is either waiting or in an outcome. No step changes this.
-spec fn Combiner.tracks(self, outcomes: [Outcome], id: Int) -> Int {
-  @holds(id) + mentions(outcomes, id)
+  @queue.holds(id) + count_id(@entries.items(), id)
 }

@@ -1,8 +1,8 @@
 // Remembers the packets that were just delivered, so that their other copies can be recognized.
+import ./entry { Entry, Time }
 import ./index { Index }
 import ./likeness { Sketch, distance_within }
 import ./outcome { Gateway }
-import ./queue { Entry, Time }
 import ./ring { Ring }
 
 type Known {

@@ -37,6 +37,8 @@ pub inline fn Ring.remove_first(edit self) {
   if @first - @base == @slots.size { @base = @first }
 }
 
+pub spec fn Ring.items(self) -> List<T> { range_list(@first, @end).map(number => @at(number)) }
+
 fn Ring.grow(edit self) {
   hint.no_inline()
   @slots.rotate_left(@first - @base)
