@@ -22,7 +22,7 @@ pub fn Entry.blank() -> Entry {
 pub inline fn Entry.time(self) -> Time { @reception.time.micros() }
 
 // Ties go by gateway, so that the order in which gateways report doesn't change any outcome.
-pub fn Entry.is_before(self, other: Entry) -> Bool {
+pub inline fn Entry.is_before(self, other: Entry) -> Bool {
   (@reception.time, @reception.gateway, @reception.id)
     < (other.reception.time, other.reception.gateway, other.reception.id)
 }

@@ -1,31 +1,148 @@
 // Puts receptions in order of time, whatever order the network brought them in.
+//
+// Those of the next second or so are dropped into a wheel of buckets, and each bucket is sorted as
+// the horizon passes it. Later ones wait in a heap until the wheel reaches them.
 import ./entry { Entry, Time, count_id, start_of_time }
 import ./ring { Ring }
+
+// A bucket is 1,024 microseconds wide.
+const bucket_bits = 10
+const bucket_count = 1024
+
+// The most entries that are sorted in vectors. Each one's position takes the rest of a u16.
+const lane_count = 1 << (16 - bucket_bits)
+
+const no_slot = -1
 
 pub type Queue {
   // Every reception from before this time has already arrived, and has left the queue.
   pub readonly horizon: Time = start_of_time,
-  later: Heap<Entry> = Heap(),
+
+  // Each slot is in one chain, which is either a bucket's or that of the free slots.
+  slots: List<Entry> = [],
+  next: List<Int> = [],
+  buckets: List<Int>,
+  first_free: Int = no_slot,
+  count_in_wheel: Size = 0,
+  beyond_wheel: Heap<Entry> = Heap(),
+
+  // Scratch space for the slots that are leaving a bucket.
+  leaving: List<Size> = [],
+} where buckets.size == bucket_count and next.size == slots.size
+  tested claim @first_free == no_slot or @slots.get(@first_free)?.stage == :reported
+
+pub spec fn Queue.holds(self, id: Int) -> Int {
+  count_id(@slots, id) + count_id(@beyond_wheel.items(), id)
 }
 
-pub spec fn Queue.holds(self, id: Int) -> Int { count_id(@later.items(), id) }
+pub fn Queue.new() -> Queue { Queue { buckets: List.filled(bucket_count, no_slot) } }
 
-pub fn Queue.new() -> Queue { Queue {} }
+inline fn Queue.wheel_reaches(self, time: Time) -> Bool {
+  (time >> bucket_bits) - (@horizon >> bucket_bits) < bucket_count
+}
 
-pub fn Queue.add(edit self, take entry: Entry) {
+pub inline fn Queue.add(edit self, take entry: Entry) {
   require entry.time() >= @horizon, entry.stage is :waiting
   tested claim every id: Int {
     @holds(id) == (old self).holds(id) + Int(entry.reception.id == id)
   }
 
-  @later.push(entry, (a, b) => a.is_before(b))
+  if not @wheel_reaches(entry.time()) {
+    @beyond_wheel.push(entry, (a, b) => a.is_before(b))
+    return
+  }
+
+  if @first_free == no_slot { @add_slot() }
+  slot = @first_free
+  @first_free = @next[slot]
+  @next[slot] = replace(edit @buckets[(entry.time() >> bucket_bits) & (bucket_count - 1)], slot)
+  @slots[slot] = entry
+  @count_in_wheel += 1
+}
+
+fn Queue.add_slot(edit self) {
+  @first_free = @slots.size
+  @slots.push(Entry.blank())
+  @next.push(no_slot)
 }
 
 // Moves the entries from before the horizon to `ready`, earliest first. It never moves back.
-pub fn Queue.advance(edit self, horizon: Time, edit ready: Ring<Entry>) {
-  @horizon = max(@horizon, horizon)
-  while @later.peek() is some(next) and next.time() < @horizon {
+pub simd fn Queue.advance(edit self, horizon: Time, edit ready: Ring<Entry>) {
+  if horizon <= @horizon { return }
+
+  // The wheel is empty after one turn at the most.
+  var bucket = @horizon >> bucket_bits
+  @horizon = horizon
+  while @count_in_wheel > 0 and bucket << bucket_bits < horizon {
+    if @buckets[bucket & (bucket_count - 1)] != no_slot {
+      @drain(bucket & (bucket_count - 1), edit ready)
+    }
+
+    bucket += 1
+  }
+
+  while @beyond_wheel.peek() is some(next) and @wheel_reaches(next.time()) {
+    entry = @beyond_wheel.pop((a, b) => a.is_before(b)) else never
+    if entry.time() < horizon {
+      number = ready.add()
+      ready.at(number) = entry
+    } else {
+      @add(entry)
+    }
+  }
+}
+
+inline fn Queue.drain(edit self, bucket: Size, edit ready: Ring<Entry>) {
+  @leaving.clear()
+  var slot = replace(edit @buckets[bucket], no_slot)
+  while slot != no_slot {
+    following = @next[slot]
+    if @slots[slot].time() < @horizon {
+      @leaving.push(slot)
+    } else {
+      @next[slot] = replace(edit @buckets[bucket], slot)
+    }
+
+    slot = following
+  }
+
+  sort_bucket(edit @leaving, @slots)
+  for freed in @leaving {
     number = ready.add()
-    ready.at(number) = @later.pop((a, b) => a.is_before(b)) else never
+    swap(edit ready.at(number), edit @slots[freed])
+    @next[freed] = replace(edit @first_free, freed)
+  }
+
+  @count_in_wheel -= @leaving.size
+}
+
+// Sorts slots whose entries are all in one bucket.
+inline fn sort_bucket(edit order: [Size], slots: [Entry]) {
+  if order.size <= 1 { return }
+  if order.size > lane_count {
+    order.sort_with((a, b) => slots[a].is_before(slots[b]))
+    return
+  }
+
+  // An entry's place is the number of keys below its own, which takes no branches to count.
+  var keys = [u16(0); lane_count], unsorted = [0; lane_count], places = [u16(0); lane_count]
+  for lane, slot in order {
+    keys[lane] = u16((slots[slot].time() & ((1 << bucket_bits) - 1)) * lane_count + lane)
+    unsorted[lane] = slot
+  }
+
+  for key in keys[..order.size] {
+    for lane in 0..lane_count { places[lane] = places[lane] +% u16(key < keys[lane]) }
+  }
+
+  for lane in 0..order.size { order[places[lane]] = unsorted[lane] }
+
+  // That leaves only the ties out of order.
+  for start in 1..order.size {
+    var at = start
+    while at > 0 and slots[order[at]].is_before(slots[order[at - 1]]) {
+      order.swap(at, at - 1)
+      at -= 1
+    }
   }
 }
