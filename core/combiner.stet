@@ -5,7 +5,7 @@
 // the later ones that are most like it. What's left over waits for one more window, and is then
 // matched with the closest packet that was delivered, or else is lost.
 import ./checksum { Checksum }
-import ./entry { Entry, Time, count_id, end_of_time }
+import ./entry { Entry, Nearest, Time, count_id, end_of_time }
 import ./grouping { Grouper, Limits }
 import ./likeness { Sketch, distance }
 import ./outcome {
@@ -163,8 +163,8 @@ simd fn Combiner.settle(edit self, horizon: Time) -> List<Outcome> {
 // Lets go of what can't matter to any turn from `next_turn` on.
 inline fn Combiner.expire(edit self, next_turn: Int, edit outcomes: List<Outcome>) {
   while @entries.first < @next_turn and @entries.at(@entries.first).time() + @window < next_turn {
-    if @entries.at(@entries.first).stage is :left_over(cause) {
-      outcomes.push(@match_leftover(@entries.first, cause))
+    if @entries.at(@entries.first).stage is not :reported {
+      outcomes.push(@match_leftover(@entries.first))
     }
 
     @entries.remove_first()
@@ -174,11 +174,21 @@ inline fn Combiner.expire(edit self, next_turn: Int, edit outcomes: List<Outcome
 }
 
 // Leftovers expire before any packet from more than a window after them is delivered.
-inline fn Combiner.match_leftover(edit self, number: Size, cause: Cause) -> Outcome {
+inline fn Combiner.match_leftover(edit self, number: Size) -> Outcome {
   edit entry = @entries.at(number)
   @reported_count += 1
-  nearest = @recent.nearest(entry, since: entry.time() - @window, max_distance: @max_distance)
-    else return :lost(Loss { reception: entry.report(), cause })
+
+  var found: Nearest? = none
+  if entry.stage is :close_to(earlier) { found = @recent.nearest_after(entry, earlier) }
+
+  // Most copies are close to their packets, and a narrow search turns up far fewer strangers.
+  since = entry.time() - @window
+  if found is none { found = @recent.nearest(entry, since, @max_distance / 2) }
+  if found is none { found = @recent.nearest(entry, since, @max_distance) }
+  nearest = found else {
+    cause: Cause = if entry.stage is :left_over(why) { why } else { :no_close_copy }
+    return :lost(Loss { reception: entry.report(), cause })
+  }
 
   @recent.add_copy(nearest.number, entry.reception.gateway)
   matched = Matched { reception: entry.report(), bit_errors: nearest.distance }
@@ -194,13 +204,17 @@ inline fn Combiner.take_turn(edit self, number: Size, edit outcomes: List<Outcom
     return
   }
 
-  seed.stage = :left_over(:no_close_copy)
   max_disputes = @checksum.width - @min_unspent_bits
   max_distance = min(@max_distance, max_disputes)
 
   // A delivered packet that's as close as a partner has to be is already a solution. Solving
   // without it could only give it again, or give a second one.
-  if @recent.nearest(seed, seed.time() - @window, max_distance) is not none { return }
+  if @recent.nearest(seed, seed.time() - @window, max_distance) is some(nearest) {
+    seed.stage = :close_to(nearest)
+    return
+  }
+
+  seed.stage = :left_over(:no_close_copy)
   limits = Limits { until: seed.time() + @window, max_distance, max_disputes }
   @grouper.choose(@entries, number, limits)
   if @grouper.members.size == 1 { return }

@@ -10,7 +10,16 @@ pub const start_of_time: Time = -(1 << 62)
 pub const end_of_time: Time = 1 << 62
 
 // A leftover is a damaged reception that has had its turn, or was in a group, and gave no packet.
-pub type Stage = waiting | left_over(Cause) | reported
+pub type Stage =
+  | waiting
+  | left_over(Cause)
+
+  // A leftover that wasn't grouped, because this packet had been delivered before its turn.
+  | close_to(Nearest)
+  | reported
+
+// A delivered packet, and how far it is from a reception.
+pub data Nearest { number: Size, distance: Size }
 
 pub data Entry { reception: Reception, sketch: Sketch, is_intact: Bool, stage: Stage = :waiting }
 

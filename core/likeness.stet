@@ -40,12 +40,13 @@ pub inline fn Sketch.new(bytes: [u8]) -> Sketch {
 // The kind that has the same sizes, on the other side of the line.
 pub inline fn Sketch.other_kind(self) -> Kind { @kind ^ 1 }
 
-// A packet is read as some whole words, and then a last one of up to 8 bytes.
+// A packet is read as some whole words, and then a last one with up to 8 bytes at its high end. So
+// in a sketch, the checksum seldom lands on a short header and cancels its differences.
 pub inline fn leading_words(bytes: [u8]) -> Size { max(bytes.size - 1, 0) >> 3 }
 
 pub inline fn last_word(bytes: [u8]) -> u64 {
-  if bytes.size < 8 { return bytes.load_le64_padded() }
-  bytes.load_le64(bytes.size - 8) >> (8 * (-bytes.size & 7))
+  if bytes.size < 8 { return bytes.load_le64_padded() << (8 * (-bytes.size & 7)) }
+  bytes.load_le64(bytes.size - 8) & (u64.max_value() <<% (8 * (-bytes.size & 7)))
 }
 
 pub inline fn distance(first: [u8], second: [u8]) -> Size {

@@ -1,5 +1,5 @@
 // Remembers the packets that were just delivered, so that their other copies can be recognized.
-import ./entry { Entry, Time }
+import ./entry { Entry, Nearest, Time }
 import ./index { Index }
 import ./likeness { Sketch, distance_within }
 import ./outcome { Gateway }
@@ -24,8 +24,6 @@ inline fn Known.was_heard_by(self, gateway: Gateway) -> Bool {
 
 // The packets are in order of time, and their numbers are the ones that they're delivered with.
 pub type Recent { packets: Ring<Known>, index: Index }
-
-pub data Nearest { number: Size, distance: Size }
 
 pub fn Recent.new() -> Recent { Recent { packets: Ring.new(Known {}), index: Index() } }
 
@@ -77,6 +75,14 @@ pub simd fn Recent.nearest(edit self, entry: Entry, since: Time, max_distance: S
   })
 
   if best < 0 { none } else { Nearest { number: best, distance: least } }
+}
+
+// Like `nearest`, for an entry whose nearest packet was `earlier` when it had its turn. Only a
+// newer one can replace that. Returns none if the gateway has heard it since, which takes a whole
+// search.
+pub inline fn Recent.nearest_after(edit self, entry: Entry, earlier: Nearest) -> Nearest? {
+  if @packets.at(earlier.number).was_heard_by(entry.reception.gateway) { return none }
+  @nearest(entry, since: entry.time(), max_distance: earlier.distance) else earlier
 }
 
 pub fn Recent.forget_before(edit self, time: Int) {
