@@ -17,7 +17,7 @@ const packets_per_tick = 50
 // A copy arrives fewer than this many ticks after its packet was sent.
 const max_ticks_in_flight = 52
 
-data Sensor { size: Size, is_encrypted: Bool, first_gateway: Size, counter: u16 }
+data Sensor { size: u8, is_encrypted: Bool, first_gateway: u8, counter: u16 }
 data Heard { gateway: Gateway, time: Moment, bytes: List<u8> }
 
 type City {
@@ -32,9 +32,9 @@ type City {
 fn City.new(take checksum: Checksum) -> City {
   var rng = random.new(1)
   sensors = List.filled_by(sensor_count, _ => Sensor {
-    size: if rng.chance(0.7) { 22 } else { rng.between(12, 51) },
+    size: if rng.chance(0.7) { 22 } else { u8(rng.between(12, 51)) },
     is_encrypted: rng.chance(0.5),
-    first_gateway: rng.below(gateway_count),
+    first_gateway: u8(rng.below(gateway_count)),
     counter: u16(rng.below(1000)),
   })
 

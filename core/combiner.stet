@@ -147,6 +147,7 @@ simd fn Combiner.settle(edit self, horizon: Time) -> List<Outcome> {
   while @next_turn < @entries.end {
     time = @entries.at(@next_turn).time()
     if time + @window >= @queue.horizon { break }
+    @prefetch(@next_turn + prefetch_distance)
     if @entries.at(@next_turn).stage is :waiting {
       @expire(time, edit outcomes)
       @take_turn(@next_turn, edit outcomes)
@@ -160,17 +161,23 @@ simd fn Combiner.settle(edit self, horizon: Time) -> List<Outcome> {
   outcomes
 }
 
-// Lets go of what can't matter to any turn from `next_turn` on.
+// A reception's bytes have usually left the cache by the time that they're needed again.
+const prefetch_distance = 8
+
+inline fn Combiner.prefetch(self, number: Size) {
+  if number < @entries.end { @entries.at(number).reception.bytes.prefetch(0) }
+}
+
+// Reports the leftovers that no packet from `next_turn` on can be matched with.
 inline fn Combiner.expire(edit self, next_turn: Int, edit outcomes: List<Outcome>) {
   while @entries.first < @next_turn and @entries.at(@entries.first).time() + @window < next_turn {
+    @prefetch(@entries.first + prefetch_distance)
     if @entries.at(@entries.first).stage is not :reported {
       outcomes.push(@match_leftover(@entries.first))
     }
 
-    @entries.remove_first()
+    @entries.remove_before(@entries.first + 1)
   }
-
-  @recent.forget_before(next_turn - 2 * @window)
 }
 
 // Leftovers expire before any packet from more than a window after them is delivered.
@@ -249,6 +256,7 @@ inline fn Combiner.deliver(edit self, take found: Repair, edit outcomes: List<Ou
     return
   }
 
+  @recent.forget_before(time.micros() - 2 * @window)
   number = @recent.add(time.micros(), found.packet, sketch)
   for source in sources { @recent.add_copy(number, source.reception.gateway) }
   outcomes.push(:delivered(Delivery {

@@ -83,12 +83,7 @@ pub simd fn Queue.advance(edit self, horizon: Time, edit ready: Ring<Entry>) {
 
   while @beyond_wheel.peek() is some(next) and @wheel_reaches(next.time()) {
     entry = @beyond_wheel.pop((a, b) => a.is_before(b)) else never
-    if entry.time() < horizon {
-      number = ready.add()
-      ready.at(number) = entry
-    } else {
-      @add(entry)
-    }
+    if entry.time() < horizon { ready.push(entry) } else { @add(entry) }
   }
 }
 

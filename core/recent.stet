@@ -7,44 +7,79 @@ import ./ring { Ring }
 
 type Known {
   time: Time = 0,
-  packet: List<u8> = [],
-  heard_by: List<Gateway> = [],
 
-  // Each of those gateways sets one bit here, so the list seldom has to be read.
+  // Where its bytes are, among those of all the packets that were ever delivered.
+  start: Size = 0,
+  size: Size = 0,
+
+  // Each gateway that heard it sets one bit here, so their chain seldom has to be followed.
   gateway_bits: u64 = 0,
+  last_hearing: Int = no_hearing,
 }
+
+// A link in the chain of the gateways that heard one packet.
+type Hearing { gateway: Gateway = 0, previous: Int = no_hearing }
+
+const no_hearing = -1
 
 inline fn gateway_bit(gateway: Gateway) -> u64 {
   u64(1) << Int((gateway *% 0x9e37_79b9_7f4a_7c15) >> 58)
 }
 
-inline fn Known.was_heard_by(self, gateway: Gateway) -> Bool {
-  @gateway_bits & gateway_bit(gateway) != 0 and @heard_by.has(gateway)
+// The packets are in order of time, and their numbers are the ones that they're delivered with.
+type Packets {
+  known: Ring<Known>,
+  hearings: Ring<Hearing>,
+  bytes: List<u8> = [],
+  bytes_dropped: Size = 0,
 }
 
-// The packets are in order of time, and their numbers are the ones that they're delivered with.
-pub type Recent { packets: Ring<Known>, index: Index }
+inline fn Packets.bytes_of(self, known: Known) -> [u8] {
+  start = known.start - @bytes_dropped
+  @bytes[start..start + known.size]
+}
 
-pub fn Recent.new() -> Recent { Recent { packets: Ring.new(Known {}), index: Index() } }
+inline fn Packets.was_heard_by(self, known: Known, gateway: Gateway) -> Bool {
+  known.gateway_bits & gateway_bit(gateway) != 0 and @chain_has(known.last_hearing, gateway)
+}
 
-// Returns the new packet's number. No gateway has heard it yet.
+fn Packets.chain_has(self, last: Int, gateway: Gateway) -> Bool {
+  var number = last
+  while number != no_hearing and @hearings.at(number).gateway != gateway {
+    number = @hearings.at(number).previous
+  }
+
+  number != no_hearing
+}
+
+// Returns the number of the first hearing in a packet's chain.
+fn Packets.first_hearing(self, known: Known) -> Size {
+  var number = known.last_hearing
+  while @hearings.at(number).previous != no_hearing { number = @hearings.at(number).previous }
+  number
+}
+
+pub type Recent { packets: Packets, index: Index }
+
+pub fn Recent.new() -> Recent {
+  packets = Packets { known: Ring.new(Known {}), hearings: Ring.new(Hearing {}) }
+  Recent { packets, index: Index() }
+}
+
+// Returns the new packet's number. The caller must then note the gateways that heard it.
 pub inline fn Recent.add(edit self, time: Time, packet: [u8], sketch: Sketch) -> Size {
-  number = @packets.add()
-  edit known = @packets.at(number)
-  known.time = time
-  known.packet.clear()
-  known.packet.extend(packet)
-  known.heard_by.clear()
-  known.gateway_bits = 0
+  start = @packets.bytes_dropped + @packets.bytes.size
+  number = @packets.known.push(Known { time, start, size: packet.size })
+  @packets.bytes.extend(packet)
   @index.add(sketch, time, number)
   number
 }
 
 // Notes that a gateway heard a packet.
 pub inline fn Recent.add_copy(edit self, number: Size, gateway: Gateway) {
-  edit known = @packets.at(number)
-  if known.was_heard_by(gateway) { return }
-  known.heard_by.push(gateway)
+  if @packets.was_heard_by(@packets.known.at(number), gateway) { return }
+  edit known = @packets.known.at(number)
+  known.last_hearing = @packets.hearings.push(Hearing { gateway, previous: known.last_hearing })
   known.gateway_bits |= gateway_bit(gateway)
 }
 
@@ -53,9 +88,9 @@ pub inline fn Recent.add_copy(edit self, number: Size, gateway: Gateway) {
 pub simd fn Recent.find(edit self, packet: [u8], sketch: Sketch, since: Time) -> Size? {
   var found: Size? = none
   @index.search(sketch, 0, since, number => {
-    if number < @packets.first { return }
-    known = @packets.at(number)
-    if known.time >= since and known.packet == packet { found = number }
+    if number < @packets.known.first { return }
+    known = @packets.known.at(number)
+    if known.time >= since and @packets.bytes_of(known) == packet { found = number }
   })
 
   found
@@ -66,12 +101,12 @@ pub simd fn Recent.find(edit self, packet: [u8], sketch: Sketch, since: Time) ->
 pub simd fn Recent.nearest(edit self, entry: Entry, since: Time, max_distance: Size) -> Nearest? {
   var best = -1, least = max_distance
   @index.search(entry.sketch, max_distance, since, number => {
-    if number < @packets.first { return }
-    known = @packets.at(number)
+    if number < @packets.known.first { return }
+    known = @packets.known.at(number)
     if known.time < since { return }
-    bits = distance_within(entry.reception.bytes, known.packet, least) else return
-    if (bits == least and number < best) or known.was_heard_by(entry.reception.gateway) { return }
-    (best, least) = (number, bits)
+    bits = distance_within(entry.reception.bytes, @packets.bytes_of(known), least) else return
+    if bits == least and number < best { return }
+    if not @packets.was_heard_by(known, entry.reception.gateway) { (best, least) = (number, bits) }
   })
 
   if best < 0 { none } else { Nearest { number: best, distance: least } }
@@ -81,13 +116,28 @@ pub simd fn Recent.nearest(edit self, entry: Entry, since: Time, max_distance: S
 // newer one can replace that. Returns none if the gateway has heard it since, which takes a whole
 // search.
 pub inline fn Recent.nearest_after(edit self, entry: Entry, earlier: Nearest) -> Nearest? {
-  if @packets.at(earlier.number).was_heard_by(entry.reception.gateway) { return none }
+  known = @packets.known.at(earlier.number)
+  if @packets.was_heard_by(known, entry.reception.gateway) { return none }
   @nearest(entry, since: entry.time(), max_distance: earlier.distance) else earlier
 }
 
+// Packets are forgotten this many at a time.
+const batch_size = 64
+
+// Frees some of the room that's taken by packets from before this time.
 pub fn Recent.forget_before(edit self, time: Int) {
-  while @packets.first < @packets.end and @packets.at(@packets.first).time < time {
-    @packets.remove_first()
-    if @packets.first % 64 == 0 { @index.forget_before(time) }
+  edit packets = @packets
+  while packets.known.end - packets.known.first > batch_size {
+    if packets.known.at(packets.known.first + batch_size - 1).time >= time { return }
+    packets.known.remove_before(packets.known.first + batch_size)
+    oldest = packets.known.at(packets.known.first)
+    packets.hearings.remove_before(packets.first_hearing(oldest))
+    @index.forget_before(time)
+
+    // This waits until a quarter of the bytes can go, since the rest have to be moved.
+    stale = oldest.start - packets.bytes_dropped
+    if 4 * stale < packets.bytes.size { continue }
+    packets.bytes.remove_range(0, stale)
+    packets.bytes_dropped += stale
   }
 }

@@ -1,6 +1,5 @@
 // A queue whose items are numbered from 0 as they're added, and keep their numbers. It grows in
-// small steps, and reuses its slots along with any memory that they own.
-
+// small steps.
 import hint
 
 pub type Ring<T: Owned + Copy> {
@@ -30,11 +29,18 @@ pub inline fn Ring.add(edit self) -> Size {
   @end - 1
 }
 
-pub inline fn Ring.remove_first(edit self) {
-  require @first < @end
+// Returns the item's number.
+pub inline fn Ring.push(edit self, take item: T) -> ignorable Size {
+  number = @add()
+  @at(number) = item
+  number
+}
 
-  @first += 1
-  if @first - @base == @slots.size { @base = @first }
+pub inline fn Ring.remove_before(edit self, number: Size) {
+  require @first <= number <= @end
+
+  @first = number
+  if @first - @base >= @slots.size { @base += @slots.size }
 }
 
 pub spec fn Ring.items(self) -> List<T> { range_list(@first, @end).map(number => @at(number)) }
