@@ -4,18 +4,21 @@
 // window after it has arrived. An intact reception is delivered, and a damaged one is repaired with
 // the later ones that are most like it. What's left over waits for one more window, and is then
 // matched with the closest packet that was delivered, or else is lost.
+//
+// Each delivery marks the receptions that are close to it, so few of them have to search for their
+// packets.
 import ./checksum { Checksum }
-import ./entry { Entry, Nearest, Time, count_id, end_of_time }
+import ./entry { Entry, Time, end_of_time, unmarked }
 import ./grouping { Grouper, Limits }
 import ./likeness { Sketch, distance }
 import ./outcome {
-  Cause, Delivery, Gateway, Loss, Matched, Outcome, Reception, Surplus, are_sound, mentions,
+  Delivery, Gateway, Loss, Matched, Outcome, Reception, Surplus, are_sound, mentions,
 }
 import ./queue { Queue }
-import ./recent { Recent }
+import ./recent { Nearest, Recent }
 import ./repair { Repair, as_repair, repair }
-import ./ring { Ring }
 import ./tally { Tally, record }
+import ./timeline { Reach, Timeline }
 
 pub data Settings {
   // A repair has to leave this many check bits unspent. Each one halves the chance that a wrong
@@ -68,10 +71,12 @@ pub type Combiner {
 
   window: Window,
   max_distance: Size,
-  queue: Queue,
 
-  // The receptions from before the queue's horizon, in order of time, and whose turn is next.
-  entries: Ring<Entry>,
+  // The most bits by which a partner can differ from its seed, and a packet from what it marks.
+  partner_distance: Size,
+  mark_radius: u8,
+  queue: Queue,
+  timeline: Timeline,
   next_turn: Size,
   reported_count: Size,
   grouper: Grouper,
@@ -86,15 +91,20 @@ pub fn Combiner.new(take checksum: Checksum, settings: Settings) -> Combiner fai
   if settings.min_unspent_bits > checksum.width { fail :more_unspent_bits_than_width }
   if settings.window < 0s { fail :negative_window }
 
+  // Most copies are within half of max_distance, and a wider mark would turn up many strangers.
+  partner_distance = min(settings.max_distance, checksum.width - settings.min_unspent_bits)
+  mark_radius = u8(max(partner_distance, min(settings.max_distance, 32) / 2))
   Combiner {
     checksum,
     min_unspent_bits: settings.min_unspent_bits,
     window: settings.window.micros(),
     max_distance: settings.max_distance,
+    partner_distance,
+    mark_radius,
     tallies: Map(),
     next_id: 0,
     queue: Queue(),
-    entries: Ring.new(Entry.blank()),
+    timeline: Timeline(),
     next_turn: 0,
     reported_count: 0,
     grouper: Grouper(),
@@ -121,9 +131,7 @@ pub fn Combiner.add(edit self, gateway: Gateway, time: Moment, take bytes: List<
 
   id = @next_id
   @next_id += 1
-  sketch = Sketch(bytes)
-  is_intact = @checksum.passes(bytes)
-  @queue.add(Entry { reception: Reception { id, gateway, time, bytes }, sketch, is_intact })
+  @queue.add(Reception { id, gateway, time, bytes })
   id
 }
 
@@ -142,14 +150,14 @@ simd fn Combiner.settle(edit self, horizon: Time) -> List<Outcome> {
   tested claim are_sound(result, @checksum, @min_unspent_bits)
   tested claim every id: Int { @holds(id) + mentions(result, id) == (old self).holds(id) }
 
-  @queue.advance(horizon, edit @entries)
+  @queue.advance(horizon, edit @timeline.entries)
   var outcomes = List<Outcome>()
-  while @next_turn < @entries.end {
-    time = @entries.at(@next_turn).time()
+  while @next_turn < @timeline.entries.end {
+    time = @timeline.entries.at(@next_turn).time()
     if time + @window >= @queue.horizon { break }
-    @prefetch(@next_turn + prefetch_distance)
-    if @entries.at(@next_turn).stage is :waiting {
+    if @timeline.entries.at(@next_turn).stage is :waiting {
       @expire(time, edit outcomes)
+      @timeline.index_until(time + @window, @checksum)
       @take_turn(@next_turn, edit outcomes)
     }
 
@@ -161,74 +169,73 @@ simd fn Combiner.settle(edit self, horizon: Time) -> List<Outcome> {
   outcomes
 }
 
-// A reception's bytes have usually left the cache by the time that they're needed again.
-const prefetch_distance = 8
-
-inline fn Combiner.prefetch(self, number: Size) {
-  if number < @entries.end { @entries.at(number).reception.bytes.prefetch(0) }
-}
-
 // Reports the leftovers that no packet from `next_turn` on can be matched with.
 inline fn Combiner.expire(edit self, next_turn: Int, edit outcomes: List<Outcome>) {
-  while @entries.first < @next_turn and @entries.at(@entries.first).time() + @window < next_turn {
-    @prefetch(@entries.first + prefetch_distance)
-    if @entries.at(@entries.first).stage is not :reported {
-      outcomes.push(@match_leftover(@entries.first))
-    }
-
-    @entries.remove_before(@entries.first + 1)
+  while @timeline.entries.first < @next_turn {
+    number = @timeline.entries.first
+    oldest = @timeline.entries.at(number)
+    if oldest.time() + @window >= next_turn { break }
+    if oldest.stage is :left_over { outcomes.push(@match_leftover(number)) }
+    @timeline.entries.remove_before(number + 1)
   }
 }
 
 // Leftovers expire before any packet from more than a window after them is delivered.
 inline fn Combiner.match_leftover(edit self, number: Size) -> Outcome {
-  edit entry = @entries.at(number)
+  found = @nearest_packet(number, @max_distance)
+  edit entry = @timeline.entries.at(number)
   @reported_count += 1
-
-  var found: Nearest? = none
-  if entry.stage is :close_to(earlier) { found = @recent.nearest_after(entry, earlier) }
-
-  // Most copies are close to their packets, and a narrow search turns up far fewer strangers.
-  since = entry.time() - @window
-  if found is none { found = @recent.nearest(entry, since, @max_distance / 2) }
-  if found is none { found = @recent.nearest(entry, since, @max_distance) }
-  nearest = found else {
-    cause: Cause = if entry.stage is :left_over(why) { why } else { :no_close_copy }
-    return :lost(Loss { reception: entry.report(), cause })
-  }
+  nearest = found else return :lost(Loss { reception: entry.report(), cause: entry.cause })
 
   @recent.add_copy(nearest.number, entry.reception.gateway)
   matched = Matched { reception: entry.report(), bit_errors: nearest.distance }
   :surplus(Surplus { packet_number: nearest.number, matched })
 }
 
+// Finds the closest packet within a window that the entry's gateway hasn't heard.
+inline fn Combiner.nearest_packet(edit self, number: Size, limit: Size) -> Nearest? {
+  entry = @timeline.entries.at(number)
+  if entry.distance == unmarked {
+    if limit <= @mark_radius { return none }
+  } else {
+    if entry.distance > limit { return none }
+    if not @recent.was_heard_by(entry.packet_number, entry.reception.gateway) {
+      return Nearest { number: entry.packet_number, distance: entry.distance }
+    }
+  }
+
+  @recent.nearest(entry.reception, since: entry.time() - @window, limit)
+}
+
 inline fn Combiner.take_turn(edit self, number: Size, edit outcomes: List<Outcome>) {
-  edit seed = @entries.at(number)
-  if seed.is_intact {
-    whole = as_repair(@checksum, seed.reception.bytes)
+  if @timeline.entries.at(number).is_intact {
+    whole = as_repair(@checksum, @timeline.entries.at(number).reception.bytes)
     @grouper.start(number)
     @deliver(whole, edit outcomes)
     return
   }
 
-  max_disputes = @checksum.width - @min_unspent_bits
-  max_distance = min(@max_distance, max_disputes)
-
   // A delivered packet that's as close as a partner has to be is already a solution. Solving
   // without it could only give it again, or give a second one.
-  if @recent.nearest(seed, seed.time() - @window, max_distance) is some(nearest) {
-    seed.stage = :close_to(nearest)
-    return
+  @timeline.entries.at(number).stage = :left_over
+  if @nearest_packet(number, @partner_distance) is not none { return }
+
+  limits = Limits {
+    until: @timeline.entries.at(number).time() + @window,
+    max_distance: @partner_distance,
+    max_disputes: @checksum.width - @min_unspent_bits,
   }
 
-  seed.stage = :left_over(:no_close_copy)
-  limits = Limits { until: seed.time() + @window, max_distance, max_disputes }
-  @grouper.choose(@entries, number, limits)
+  @grouper.choose(edit @timeline, number, limits)
   if @grouper.members.size == 1 { return }
 
-  copies = @grouper.members.map(member => @entries.at(member).reception.bytes[..])
+  copies = @grouper.members.map(member => @timeline.entries.at(member).reception.bytes[..])
   found = repair(@checksum, copies, @min_unspent_bits) catch refusal {
-    for member in @grouper.members { @entries.at(member).stage = :left_over(:refused(refusal)) }
+    for member in @grouper.members {
+      edit entry = @timeline.entries.at(member)
+      (entry.stage, entry.cause) = (:left_over, :refused(refusal))
+    }
+
     return
   }
 
@@ -237,17 +244,22 @@ inline fn Combiner.take_turn(edit self, number: Size, edit outcomes: List<Outcom
 
 // Delivers the group's packet, unless the same one was delivered within a window of its seed.
 inline fn Combiner.deliver(edit self, take found: Repair, edit outcomes: List<Outcome>) {
-  time = @entries.at(@grouper.members[0]).reception.time
+  seed = @timeline.entries.at(@grouper.members[0])
+  (time, marked_distance) = (seed.reception.time, seed.distance)
   var sources = List<Matched>()
   sources.reserve_exact(@grouper.members.size)
   for member in @grouper.members {
-    reception = @entries.at(member).report()
+    reception = @timeline.entries.at(member).report()
     sources.push(Matched { bit_errors: distance(reception.bytes, found.packet), reception })
   }
 
   @reported_count += sources.size
   sketch = Sketch(found.packet)
-  if @recent.find(found.packet, sketch, since: time.micros() - @window) is some(packet_number) {
+  (since, until) = (time.micros() - @window, time.micros() + @window)
+
+  // If this packet had been delivered, the seed would have a mark at least as close as it.
+  is_new = sources[0].bit_errors <= @mark_radius and sources[0].bit_errors < marked_distance
+  if not is_new and @recent.find(found.packet, sketch, since) is some(packet_number) {
     for matched in take sources {
       @recent.add_copy(packet_number, matched.reception.gateway)
       outcomes.push(:surplus(Surplus { packet_number, matched }))
@@ -256,9 +268,10 @@ inline fn Combiner.deliver(edit self, take found: Repair, edit outcomes: List<Ou
     return
   }
 
-  @recent.forget_before(time.micros() - 2 * @window)
+  @recent.forget_before(since - @window)
   number = @recent.add(time.micros(), found.packet, sketch)
   for source in sources { @recent.add_copy(number, source.reception.gateway) }
+  @timeline.mark_copies(number, found.packet, sketch, Reach { since, until, radius: @mark_radius })
   outcomes.push(:delivered(Delivery {
     number,
     time,
@@ -271,6 +284,4 @@ inline fn Combiner.deliver(edit self, take found: Repair, edit outcomes: List<Ou
 }
 
 // How many of the receptions without an outcome have this id.
-pub spec fn Combiner.holds(self, id: Int) -> Int {
-  @queue.holds(id) + count_id(@entries.items(), id)
-}
+pub spec fn Combiner.holds(self, id: Int) -> Int { @queue.holds(id) + @timeline.holds(id) }

@@ -2,11 +2,9 @@
 //
 // The choice is made once, by time and likeness. Trying one group after another until the checksum
 // passed would give a wrong packet several chances, and so spend check bits without counting them.
-import ./entry { Entry, Time }
-import ./index { Index }
-import ./likeness { distance_within }
+import ./entry { Time }
 import ./repair { mark_differences }
-import ./ring { Ring }
+import ./timeline { Neighbor, Timeline }
 
 pub data Limits {
   // The latest time at which a partner may have been heard.
@@ -19,11 +17,6 @@ pub data Limits {
   max_disputes: Size,
 }
 
-type Neighbor { number: Size, distance: Size }
-
-// Entries are indexed this many at a time, a little before they're needed.
-const batch_size = 64
-
 pub type Grouper {
   // The numbers of the latest group's entries, in order of time.
   pub readonly members: List<Size> = [],
@@ -31,13 +24,9 @@ pub type Grouper {
   // The bits on which they disagree.
   disputes: List<u8> = [],
   neighbors: List<Neighbor> = [],
-  index: Index,
-
-  // The entries before this one are in the index, or have had their turns.
-  indexed: Size = 0,
 }
 
-pub fn Grouper.new() -> Grouper { Grouper { index: Index() } }
+pub fn Grouper.new() -> Grouper { Grouper {} }
 
 // Makes a group of one.
 pub inline fn Grouper.start(edit self, seed: Size) {
@@ -47,14 +36,15 @@ pub inline fn Grouper.start(edit self, seed: Size) {
 
 // Makes a group for the entry whose turn it is. It takes the closest partners first, at most one
 // from each gateway, and passes over any that disputes too much.
-pub simd fn Grouper.choose(edit self, entries: Ring<Entry>, number: Size, limits: Limits) {
+pub simd fn Grouper.choose(edit self, edit timeline: Timeline, number: Size, limits: Limits) {
   @start(number)
-  @index_until(entries, number, limits.until)
 
   // An intact neighbor is already a solution, and will be delivered in its own turn.
-  if @find_neighbors(entries, number, limits) or @neighbors.is_empty() { return }
+  has_intact = timeline.find_neighbors(number, limits.until, limits.max_distance, edit @neighbors)
+  if has_intact or @neighbors.is_empty() { return }
   @neighbors.sort_by(near => (near.distance, near.number))
 
+  entries = timeline.entries
   bytes = entries.at(number).reception.bytes
   @disputes.clear()
   @disputes.grow_by(bytes.size, 0)
@@ -68,47 +58,6 @@ pub simd fn Grouper.choose(edit self, entries: Ring<Entry>, number: Size, limits
   }
 
   @members.sort()
-}
-
-inline fn Grouper.index_until(edit self, entries: Ring<Entry>, seed: Size, until: Time) {
-  @indexed = max(@indexed, seed + 1)
-  while @indexed < entries.end and entries.at(@indexed).time() <= until {
-    @index.forget_before(entries.at(seed).time())
-    end = min(@indexed + batch_size, entries.end)
-    for number in @indexed..end {
-      entry = entries.at(number)
-      @index.add(entry.sketch, entry.time(), number)
-    }
-
-    @indexed = end
-  }
-}
-
-// Returns whether any of them is intact.
-inline fn Grouper.find_neighbors(
-  edit self,
-  entries: Ring<Entry>,
-  seed_number: Size,
-  limits: Limits,
-) -> Bool {
-  seed = entries.at(seed_number)
-  var has_intact = false
-  @neighbors.clear()
-  @index.search(seed.sketch, limits.max_distance, since: seed.time(), number => {
-    if number <= seed_number { return }
-    other = entries.at(number)
-    if other.stage is not :waiting or other.time() > limits.until { return }
-
-    // A gateway hears a transmission only once, so the seed's own has no neighbors to offer.
-    if other.reception.gateway == seed.reception.gateway { return }
-    distance =
-      distance_within(seed.reception.bytes, other.reception.bytes, limits.max_distance) else return
-
-    has_intact = has_intact | other.is_intact
-    @neighbors.push(Neighbor { number, distance })
-  })
-
-  has_intact
 }
 
 // Returns how many bits would be disputed if `other` joined the group.

@@ -1,8 +1,8 @@
 // Remembers the packets that were just delivered, so that their other copies can be recognized.
-import ./entry { Entry, Nearest, Time }
+import ./entry { Time }
 import ./index { Index }
 import ./likeness { Sketch, distance_within }
-import ./outcome { Gateway }
+import ./outcome { Gateway, Reception }
 import ./ring { Ring }
 
 type Known {
@@ -61,6 +61,8 @@ fn Packets.first_hearing(self, known: Known) -> Size {
 
 pub type Recent { packets: Packets, index: Index }
 
+pub data Nearest { number: Size, distance: Size }
+
 pub fn Recent.new() -> Recent {
   packets = Packets { known: Ring.new(Known {}), hearings: Ring.new(Hearing {}) }
   Recent { packets, index: Index() }
@@ -75,9 +77,13 @@ pub inline fn Recent.add(edit self, time: Time, packet: [u8], sketch: Sketch) ->
   number
 }
 
+pub inline fn Recent.was_heard_by(self, number: Size, gateway: Gateway) -> Bool {
+  @packets.was_heard_by(@packets.known.at(number), gateway)
+}
+
 // Notes that a gateway heard a packet.
 pub inline fn Recent.add_copy(edit self, number: Size, gateway: Gateway) {
-  if @packets.was_heard_by(@packets.known.at(number), gateway) { return }
+  if @was_heard_by(number, gateway) { return }
   edit known = @packets.known.at(number)
   known.last_hearing = @packets.hearings.push(Hearing { gateway, previous: known.last_hearing })
   known.gateway_bits |= gateway_bit(gateway)
@@ -98,27 +104,23 @@ pub simd fn Recent.find(edit self, packet: [u8], sketch: Sketch, since: Time) ->
 
 // Finds the packet from `since` or later that a damaged reception is most like, or the latest of
 // several. One that its gateway has already heard doesn't count.
-pub simd fn Recent.nearest(edit self, entry: Entry, since: Time, max_distance: Size) -> Nearest? {
+pub simd fn Recent.nearest(
+  edit self,
+  heard: Reception,
+  since: Time,
+  max_distance: Size,
+) -> Nearest? {
   var best = -1, least = max_distance
-  @index.search(entry.sketch, max_distance, since, number => {
+  @index.search(Sketch(heard.bytes), max_distance, since, number => {
     if number < @packets.known.first { return }
     known = @packets.known.at(number)
     if known.time < since { return }
-    bits = distance_within(entry.reception.bytes, @packets.bytes_of(known), least) else return
+    bits = distance_within(heard.bytes, @packets.bytes_of(known), least) else return
     if bits == least and number < best { return }
-    if not @packets.was_heard_by(known, entry.reception.gateway) { (best, least) = (number, bits) }
+    if not @packets.was_heard_by(known, heard.gateway) { (best, least) = (number, bits) }
   })
 
   if best < 0 { none } else { Nearest { number: best, distance: least } }
-}
-
-// Like `nearest`, for an entry whose nearest packet was `earlier` when it had its turn. Only a
-// newer one can replace that. Returns none if the gateway has heard it since, which takes a whole
-// search.
-pub inline fn Recent.nearest_after(edit self, entry: Entry, earlier: Nearest) -> Nearest? {
-  known = @packets.known.at(earlier.number)
-  if @packets.was_heard_by(known, entry.reception.gateway) { return none }
-  @nearest(entry, since: entry.time(), max_distance: earlier.distance) else earlier
 }
 
 // Packets are forgotten this many at a time.

@@ -22,16 +22,11 @@ pub inline fn Ring.at(self, number: Size) -> edit T {
   @slots[offset - (@slots.size & -Int(offset >= @slots.size))]
 }
 
-// Returns the new item's number. Its slot is blank, or still holds an item that was removed.
-pub inline fn Ring.add(edit self) -> Size {
-  if @end - @first == @slots.size { @grow() }
-  @end += 1
-  @end - 1
-}
-
 // Returns the item's number.
 pub inline fn Ring.push(edit self, take item: T) -> ignorable Size {
-  number = @add()
+  if @end - @first == @slots.size { @grow() }
+  number = @end
+  @end += 1
   @at(number) = item
   number
 }
