@@ -4,6 +4,8 @@
 // passes. Flipping a bit always xors the same number into the syndrome, whatever the other bits
 // are. That number is the bit's *column*.
 import crc
+import masks
+import ./words { first_word, later_word, word_count }
 
 // A checksum fills whole bytes, and its syndrome fits in a u32.
 pub type Width = Int where 8 <= it <= 32 and it % 8 == 0
@@ -68,6 +70,15 @@ pub const crc32 = CrcModel {
 const tabled_bytes = 256
 const zeros = [u8(0); tabled_bytes]
 
+// A short packet's syndrome is worked out straight from the equations, one in each vector lane.
+const short_words = 8
+const short_bytes = 8 * short_words
+const lane_count = 16
+
+// Row n has, for each of 16 check bits, the bits that it depends on in the 4 bytes that are
+// followed by 4 * n more.
+type Equations = [[u32; lane_count]; 2 * short_words]
+
 type Engine = low_bit_first(crc.Crc) | high_bit_first(crc.HighCrc)
 
 fn Engine.update(self, register: u32, bytes: [u8]) -> u32 {
@@ -87,6 +98,12 @@ pub type Checksum {
 
   // Row n has the columns of the byte that's followed by n more bytes of payload.
   columns: List<[u32; 8]>,
+
+  // The equations for the low 16 check bits, and for any others.
+  equations: List<Equations>,
+
+  // The syndromes of short packets that are all zeros, by size.
+  of_zeros: [u32; short_bytes + 1],
 } where columns.size == tabled_bytes
 
 pub fn Checksum.new(model: CrcModel) -> Checksum fails InvalidModel {
@@ -112,20 +129,44 @@ pub fn Checksum.new(model: CrcModel) -> Checksum fails InvalidModel {
     }
   }
 
-  Checksum {
+  var checksum = Checksum {
     width: model.width,
     engine,
     initial: if model.is_reflected { reflect(model.initial, model.width) } else { model.initial },
     final_xor: model.final_xor,
     stored_as: model.stored_as,
     columns,
+    equations: [],
+    of_zeros: [0; short_bytes + 1],
+  }
+
+  checksum.prepare_short_packets()
+  checksum
+}
+
+fn Checksum.prepare_short_packets(edit self) {
+  var register = @initial
+  for size in @size()..=short_bytes {
+    @of_zeros[size] = register ^ @final_xor
+    register = @engine.update(register, [0])
+  }
+
+  for half in 0..@width.ceil_div(lane_count) {
+    var equations = [[u32(0); lane_count]; 2 * short_words]
+    for position in 0..8 * short_bytes {
+      column = @column(short_bytes, position / 8, position % 8) >> (lane_count * half)
+      edit row = equations[2 * short_words - 1 - position / 32]
+      for lane in 0..lane_count { row[lane] |= ((column >> lane) & 1) << (position % 32) }
+    }
+
+    @equations.push(equations)
   }
 }
 
 fn reflect(value: u32, width: Width) -> u32 { value.reverse_bits() >> (32 - width) }
 
 // Returns the number of bytes that the checksum takes up.
-pub fn Checksum.size(self) -> Size { @width / 8 }
+pub inline fn Checksum.size(self) -> Size { @width / 8 }
 
 // Returns a packet: the payload, followed by its checksum.
 pub fn Checksum.seal(self, payload: [u8]) -> List<u8> {
@@ -140,7 +181,46 @@ pub fn Checksum.passes(self, packet: [u8]) -> Bool {
   packet.size >= @size() and @syndrome(packet) == 0
 }
 
-internal fn Checksum.syndrome(self, packet: [u8]) -> u32 {
+internal simd fn Checksum.syndrome(self, packet: [u8]) -> u32 {
+  require packet.size >= @size()
+
+  @syndrome_inline(packet)
+}
+
+// For a caller that's a `simd fn` itself.
+internal inline fn Checksum.syndrome_inline(self, packet: [u8]) -> u32 {
+  require packet.size >= @size()
+
+  if packet.size > short_bytes { return @syndrome_by_division(packet) }
+  var syndrome = @of_zeros[packet.size] ^ u32(parities(@equations[0], packet))
+  if @width > lane_count {
+    syndrome ^= u32(parities(@equations[1], packet)) << lane_count
+  }
+
+  syndrome
+}
+
+// Returns a bit for each equation, which is the xor of the packet's bits that it depends on.
+inline fn parities(equations: Equations, packet: [u8]) -> u16 {
+  require packet.size <= short_bytes
+
+  var sums = [u32(0); lane_count], word = first_word(packet), index = 0
+  loop {
+    index += 1
+    row = 2 * (word_count(packet) - index)
+    (low, high) = (u32.wrap(word), u32(word >> 32))
+    for lane in 0..lane_count {
+      sums[lane] ^= (equations[row + 1][lane] & low) ^ (equations[row][lane] & high)
+    }
+
+    if row == 0 { break }
+    word = later_word(packet, index)
+  }
+
+  masks.bitmask_x16(lane => u32(sums[lane].count_ones()) & 1 != 0)
+}
+
+fn Checksum.syndrome_by_division(self, packet: [u8]) -> u32 {
   require packet.size >= @size()
 
   payload_size = packet.size - @size()

@@ -1,4 +1,5 @@
 // Measures how alike two packets are, by the number of bits in which they differ.
+import ./words { first_word, later_word, padding, word_count }
 
 // A summary that rules out most strangers without reading their bytes.
 pub data Sketch {
@@ -20,9 +21,10 @@ pub const kind_count = 2 * size_classes
 pub type Kind = u8 where it < kind_count
 
 pub inline fn Sketch.new(bytes: [u8]) -> Sketch {
-  var word = last_word(bytes), ones = word.count_ones()
-  for index in 0..leading_words(bytes) {
-    next = bytes.load_le64(8 * index)
+  // The header goes at the low end and the checksum at the high one, so that they seldom cancel.
+  var word = first_word(bytes) >> (8 * padding(bytes)), ones = word.count_ones()
+  for index in 1..word_count(bytes) {
+    next = later_word(bytes, index)
     word ^= next
     ones += next.count_ones()
   }
@@ -40,21 +42,12 @@ pub inline fn Sketch.new(bytes: [u8]) -> Sketch {
 // The kind that has the same sizes, on the other side of the line.
 pub inline fn Sketch.other_kind(self) -> Kind { @kind ^ 1 }
 
-// A packet is read as some whole words, and then a last one with up to 8 bytes at its high end. So
-// in a sketch, the checksum seldom lands on a short header and cancels its differences.
-pub inline fn leading_words(bytes: [u8]) -> Size { max(bytes.size - 1, 0) >> 3 }
-
-pub inline fn last_word(bytes: [u8]) -> u64 {
-  if bytes.size < 8 { return bytes.load_le64_padded() << (8 * (-bytes.size & 7)) }
-  bytes.load_le64(bytes.size - 8) & (u64.max_value() <<% (8 * (-bytes.size & 7)))
-}
-
 pub inline fn distance(first: [u8], second: [u8]) -> Size {
   require first.size == second.size
 
-  var bits = (last_word(first) ^ last_word(second)).count_ones()
-  for index in 0..leading_words(first) {
-    bits += (first.load_le64(8 * index) ^ second.load_le64(8 * index)).count_ones()
+  var bits = (first_word(first) ^ first_word(second)).count_ones()
+  for index in 1..word_count(first) {
+    bits += (later_word(first, index) ^ later_word(second, index)).count_ones()
   }
 
   bits

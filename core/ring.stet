@@ -18,8 +18,9 @@ pub fn Ring.new(take blank: T) -> Ring<T> { Ring { first: 0, end: 0, base: 0, sl
 pub inline fn Ring.at(self, number: Size) -> edit T {
   require @first <= number < @end
 
-  offset = number - @base
-  @slots[offset - (@slots.size & -Int(offset >= @slots.size))]
+  // If the offset is within the slots, the subtraction wraps and the offset is the smaller.
+  offset = u64.wrap(number - @base)
+  @slots[Int.wrap(min(offset, offset -% u64(@slots.size)))]
 }
 
 // Returns the item's number.

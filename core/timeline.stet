@@ -1,5 +1,6 @@
 // The receptions from before the horizon, numbered in the order of their turns, and an index of
 // those that are within a window of the present turn.
+import hint
 import ./checksum { Checksum }
 import ./entry { Entry, Time, count_id, unmarked, vacant }
 import ./index { Index }
@@ -8,6 +9,9 @@ import ./ring { Ring }
 
 // Entries are indexed this many at a time, a little before they're needed.
 const batch_size = 64
+
+// A reception's bytes have usually left the cache by the time that they're indexed.
+const prefetch_distance = 8
 
 pub type Timeline {
   pub entries: Ring<Entry>,
@@ -33,11 +37,16 @@ pub inline fn Timeline.index_until(edit self, until: Time, checksum: Checksum) {
 }
 
 simd fn Timeline.index_batch(edit self, checksum: Checksum) {
+  hint.no_inline()
   @index.forget_before(@entries.at(@entries.first).time())
   end = min(@indexed + batch_size, @entries.end)
   for number in @indexed..end {
+    if number + prefetch_distance < @entries.end {
+      @entries.at(number + prefetch_distance).reception.bytes.prefetch(0)
+    }
+
     edit entry = @entries.at(number)
-    entry.is_intact = checksum.passes(entry.reception.bytes)
+    entry.is_intact = checksum.syndrome_inline(entry.reception.bytes) == 0
     @index.add(Sketch(entry.reception.bytes), entry.time(), number)
   }
 
@@ -82,6 +91,7 @@ pub simd fn Timeline.mark_copies(
   sketch: Sketch,
   reach: Reach,
 ) {
+  hint.no_inline()
   @index.search(sketch, reach.radius, reach.since, number => {
     if number < @entries.first { return }
     edit entry = @entries.at(number)
