@@ -233,7 +233,7 @@ fn Checksum.syndrome_by_division(self, packet: [u8]) -> u32 {
 }
 
 // Returns how the syndrome changes when one bit of the byte at `at` is flipped.
-internal fn Checksum.column(self, packet_size: Size, at: Size, bit: Int) -> u32 {
+internal inline fn Checksum.column(self, packet_size: Size, at: Size, bit: Int) -> u32 {
   require at < packet_size, 0 <= bit < 8
 
   payload_size = packet_size - @size()

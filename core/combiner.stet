@@ -7,18 +7,19 @@
 //
 // Each delivery marks the receptions that are close to it, so few of them have to search for their
 // packets.
+import hint
 import ./checksum { Checksum }
 import ./entry { Entry, Time, end_of_time, unmarked }
-import ./grouping { Grouper, Limits }
+import ./grouping { Group }
 import ./likeness { Sketch, distance }
 import ./outcome {
   Delivery, Gateway, Loss, Matched, Outcome, Reception, Surplus, are_sound, mentions,
 }
 import ./queue { Queue }
 import ./recent { Nearest, Recent }
-import ./repair { Repair, as_repair, repair }
+import ./repair { Repair, as_repair }
 import ./tally { Tally, record }
-import ./timeline { Reach, Timeline }
+import ./timeline { Neighbor, Reach, Timeline }
 
 pub data Settings {
   // A repair has to leave this many check bits unspent. Each one halves the chance that a wrong
@@ -79,8 +80,11 @@ pub type Combiner {
   timeline: Timeline,
   next_turn: Size,
   reported_count: Size,
-  grouper: Grouper,
   recent: Recent,
+
+  // Scratch space for one turn.
+  neighbors: List<Neighbor>,
+  group: Group,
 } where min_unspent_bits <= checksum.width
 
 pub fn Combiner.new(take checksum: Checksum, settings: Settings) -> Combiner fails InvalidSettings {
@@ -107,8 +111,9 @@ pub fn Combiner.new(take checksum: Checksum, settings: Settings) -> Combiner fai
     timeline: Timeline(),
     next_turn: 0,
     reported_count: 0,
-    grouper: Grouper(),
     recent: Recent(),
+    neighbors: [],
+    group: Group(),
   }
 }
 
@@ -208,30 +213,32 @@ inline fn Combiner.nearest_packet(edit self, number: Size, limit: Size) -> Neare
 }
 
 inline fn Combiner.take_turn(edit self, number: Size, edit outcomes: List<Outcome>) {
-  if @timeline.entries.at(number).is_intact {
-    whole = as_repair(@checksum, @timeline.entries.at(number).reception.bytes)
-    @grouper.start(number)
-    @deliver(whole, edit outcomes)
+  edit seed = @timeline.entries.at(number)
+  if seed.is_intact {
+    @group.start(number)
+    @deliver(as_repair(@checksum, seed.reception.bytes), edit outcomes)
     return
   }
 
   // A delivered packet that's as close as a partner has to be is already a solution. Solving
   // without it could only give it again, or give a second one.
-  @timeline.entries.at(number).stage = :left_over
+  seed.stage = :left_over
   if @nearest_packet(number, @partner_distance) is not none { return }
 
-  limits = Limits {
-    until: @timeline.entries.at(number).time() + @window,
-    max_distance: @partner_distance,
-    max_disputes: @checksum.width - @min_unspent_bits,
-  }
+  // So is an intact neighbor, which will be delivered in its own turn.
+  until = @timeline.entries.at(number).time() + @window
+  has_intact = @timeline.find_neighbors(number, until, @partner_distance, edit @neighbors)
+  if not has_intact and not @neighbors.is_empty() { @repair(number, edit outcomes) }
+}
 
-  @grouper.choose(edit @timeline, number, limits)
-  if @grouper.members.size == 1 { return }
-
-  copies = @grouper.members.map(member => @timeline.entries.at(member).reception.bytes[..])
-  found = repair(@checksum, copies, @min_unspent_bits) catch refusal {
-    for member in @grouper.members {
+simd fn Combiner.repair(edit self, seed: Size, edit outcomes: List<Outcome>) {
+  hint.no_inline()
+  @group.choose(@timeline.entries, seed, edit @neighbors, @checksum.width - @min_unspent_bits)
+  found = @group.disputes.solve(
+    @checksum,
+    @timeline.entries.at(seed).reception.bytes,
+  ) catch refusal {
+    for member in @group.members {
       edit entry = @timeline.entries.at(member)
       (entry.stage, entry.cause) = (:left_over, :refused(refusal))
     }
@@ -243,12 +250,13 @@ inline fn Combiner.take_turn(edit self, number: Size, edit outcomes: List<Outcom
 }
 
 // Delivers the group's packet, unless the same one was delivered within a window of its seed.
-inline fn Combiner.deliver(edit self, take found: Repair, edit outcomes: List<Outcome>) {
-  seed = @timeline.entries.at(@grouper.members[0])
+simd fn Combiner.deliver(edit self, take found: Repair, edit outcomes: List<Outcome>) {
+  hint.no_inline()
+  seed = @timeline.entries.at(@group.members[0])
   (time, marked_distance) = (seed.reception.time, seed.distance)
   var sources = List<Matched>()
-  sources.reserve_exact(@grouper.members.size)
-  for member in @grouper.members {
+  sources.reserve_exact(@group.members.size)
+  for member in @group.members {
     reception = @timeline.entries.at(member).report()
     sources.push(Matched { bit_errors: distance(reception.bytes, found.packet), reception })
   }

@@ -105,7 +105,7 @@ fn mark_disputes(copies: [[u8]]) -> List<u8> {
   disputes
 }
 
-internal fn mark_differences(edit disputes: [u8], first: [u8], other: [u8]) {
+fn mark_differences(edit disputes: [u8], first: [u8], other: [u8]) {
   require first.size == disputes.size, other.size == disputes.size
   claim every at, byte in disputes { byte == (old disputes)[at] | (first[at] ^ other[at]) }
 

@@ -54,13 +54,14 @@ simd fn Timeline.index_batch(edit self, checksum: Checksum) {
 }
 
 // Lists the waiting entries that could join the seed's group, and returns whether any is intact.
-pub inline fn Timeline.find_neighbors(
+pub simd fn Timeline.find_neighbors(
   edit self,
   seed_number: Size,
   until: Time,
   max_distance: Size,
   edit neighbors: List<Neighbor>,
 ) -> Bool {
+  hint.no_inline()
   seed = @entries.at(seed_number).reception
   var has_intact = false
   neighbors.clear()
