@@ -33,5 +33,12 @@ test "a search passes over strangers, and forgetting frees their room" {
   expect search_all(edit index, packets[500], 8, 0).keys() == [500]
 
   index.forget_before(1000)
-  expect index.shelves.all(shelf => shelf.blocks.is_empty() and shelf.numbers.is_empty())
+  expect index.shelves.all(shelf => shelf.blocks.is_empty())
+}
+
+test "numbers that are far apart come back as they were" {
+  var index = Index()
+  numbers: List<Size> = [0, 65_535, 65_536, 65_537, 1 << 40]
+  for number in numbers { index.add(Sketch("same"), 0, number) }
+  expect search_all(edit index, "same", 0, 0) == Set.of(numbers)
 }

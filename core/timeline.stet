@@ -5,6 +5,7 @@ import ./checksum { Checksum }
 import ./entry { Entry, Time, count_id, unmarked, vacant }
 import ./index { Index }
 import ./likeness { Sketch, distance_within }
+import ./outcome { Reception }
 import ./ring { Ring }
 
 // Entries are indexed this many at a time, a little before they're needed.
@@ -17,6 +18,9 @@ pub type Timeline {
   pub entries: Ring<Entry>,
   index: Index,
 
+  // The intact entries are in this one too, since finding one of them ends a search.
+  intact: Index,
+
   // The entries before this one have been indexed, and tested against the checksum.
   indexed: Size = 0,
 }
@@ -24,7 +28,11 @@ pub type Timeline {
 pub data Neighbor { number: Size, distance: Size }
 
 pub fn Timeline.new() -> Timeline {
-  Timeline { entries: Ring.new(Entry { reception: vacant, stage: :reported }), index: Index() }
+  Timeline {
+    entries: Ring.new(Entry { reception: vacant, stage: :reported }),
+    index: Index(),
+    intact: Index(),
+  }
 }
 
 pub spec fn Timeline.holds(self, id: Int) -> Int {
@@ -38,7 +46,9 @@ pub inline fn Timeline.index_until(edit self, until: Time, checksum: Checksum) {
 
 simd fn Timeline.index_batch(edit self, checksum: Checksum) {
   hint.no_inline()
-  @index.forget_before(@entries.at(@entries.first).time())
+  oldest = @entries.at(@entries.first).time()
+  @index.forget_before(oldest)
+  @intact.forget_before(oldest)
   end = min(@indexed + batch_size, @entries.end)
   for number in @indexed..end {
     if number + prefetch_distance < @entries.end {
@@ -47,13 +57,15 @@ simd fn Timeline.index_batch(edit self, checksum: Checksum) {
 
     edit entry = @entries.at(number)
     entry.is_intact = checksum.syndrome_inline(entry.reception.bytes) == 0
-    @index.add(Sketch(entry.reception.bytes), entry.time(), number)
+    sketch = Sketch(entry.reception.bytes)
+    @index.add(sketch, entry.time(), number)
+    if entry.is_intact { @intact.add(sketch, entry.time(), number) }
   }
 
   @indexed = end
 }
 
-// Lists the waiting entries that could join the seed's group, and returns whether any is intact.
+// Returns whether the seed has an intact neighbor. If it hasn't, this lists its neighbors.
 pub simd fn Timeline.find_neighbors(
   edit self,
   seed_number: Size,
@@ -63,21 +75,31 @@ pub simd fn Timeline.find_neighbors(
 ) -> Bool {
   hint.no_inline()
   seed = @entries.at(seed_number).reception
+  sketch = Sketch(seed.bytes)
   var has_intact = false
-  neighbors.clear()
-  @index.search(Sketch(seed.bytes), max_distance, since: seed.time.micros(), number => {
+  @intact.search(sketch, max_distance, since: seed.time.micros(), number => {
     if number <= seed_number { return }
-    other = @entries.at(number)
-    if other.stage is not :waiting or other.time() > until { return }
+    if distance_to(@entries.at(number), seed, until, max_distance) is not none { has_intact = true }
+  })
 
-    // A gateway hears a transmission only once, so the seed's own has no neighbors to offer.
-    if other.reception.gateway == seed.gateway { return }
-    distance = distance_within(seed.bytes, other.reception.bytes, max_distance) else return
-    has_intact = has_intact | other.is_intact
+  if has_intact { return true }
+  neighbors.clear()
+  @index.search(sketch, max_distance, since: seed.time.micros(), number => {
+    if number <= seed_number { return }
+    distance = distance_to(@entries.at(number), seed, until, max_distance) else return
     neighbors.push(Neighbor { number, distance })
   })
 
-  has_intact
+  false
+}
+
+// Returns none if a later entry isn't the seed's neighbor.
+inline fn distance_to(other: Entry, seed: Reception, until: Time, max_distance: Size) -> Size? {
+  if other.stage is not :waiting or other.time() > until { return none }
+
+  // A gateway hears a transmission only once, so the seed's own has no neighbors to offer.
+  if other.reception.gateway == seed.gateway { return none }
+  distance_within(seed.bytes, other.reception.bytes, max_distance)
 }
 
 // How far a packet reaches when it marks its copies.
