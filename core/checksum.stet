@@ -5,6 +5,7 @@
 // are. That number is the bit's *column*.
 import crc
 import masks
+import ./packed { Packed }
 import ./words { first_word, later_word, word_count }
 
 // A checksum fills whole bytes, and its syndrome fits in a u32.
@@ -70,14 +71,14 @@ pub const crc32 = CrcModel {
 const tabled_bytes = 256
 const zeros = [u8(0); tabled_bytes]
 
-// A short packet's syndrome is worked out straight from the equations, one in each vector lane.
-const short_words = 8
-const short_bytes = 8 * short_words
+// Up to this size, a syndrome is worked out straight from the equations, one in each vector lane.
+const equation_words = 8
+const equation_bytes = 8 * equation_words
 const lane_count = 16
 
 // Row n has, for each of 16 check bits, the bits that it depends on in the 4 bytes that are
 // followed by 4 * n more.
-type Equations = [[u32; lane_count]; 2 * short_words]
+type Equations = [[u32; lane_count]; 2 * equation_words]
 
 type Engine = low_bit_first(crc.Crc) | high_bit_first(crc.HighCrc)
 
@@ -102,8 +103,8 @@ pub type Checksum {
   // The equations for the low 16 check bits, and for any others.
   equations: List<Equations>,
 
-  // The syndromes of short packets that are all zeros, by size.
-  of_zeros: [u32; short_bytes + 1],
+  // The syndromes of packets that are all zeros, by size.
+  of_zeros: [u32; equation_bytes + 1],
 } where columns.size == tabled_bytes
 
 pub fn Checksum.new(model: CrcModel) -> Checksum fails InvalidModel {
@@ -137,25 +138,25 @@ pub fn Checksum.new(model: CrcModel) -> Checksum fails InvalidModel {
     stored_as: model.stored_as,
     columns,
     equations: [],
-    of_zeros: [0; short_bytes + 1],
+    of_zeros: [0; equation_bytes + 1],
   }
 
-  checksum.prepare_short_packets()
+  checksum.prepare_equations()
   checksum
 }
 
-fn Checksum.prepare_short_packets(edit self) {
+fn Checksum.prepare_equations(edit self) {
   var register = @initial
-  for size in @size()..=short_bytes {
+  for size in @size()..=equation_bytes {
     @of_zeros[size] = register ^ @final_xor
     register = @engine.update(register, [0])
   }
 
   for half in 0..@width.ceil_div(lane_count) {
-    var equations = [[u32(0); lane_count]; 2 * short_words]
-    for position in 0..8 * short_bytes {
-      column = @column(short_bytes, position / 8, position % 8) >> (lane_count * half)
-      edit row = equations[2 * short_words - 1 - position / 32]
+    var equations = [[u32(0); lane_count]; 2 * equation_words]
+    for position in 0..8 * equation_bytes {
+      column = @column(equation_bytes, position / 8, position % 8) >> (lane_count * half)
+      edit row = equations[2 * equation_words - 1 - position / 32]
       for lane in 0..lane_count { row[lane] |= ((column >> lane) & 1) << (position % 32) }
     }
 
@@ -184,40 +185,41 @@ pub fn Checksum.passes(self, packet: [u8]) -> Bool {
 internal simd fn Checksum.syndrome(self, packet: [u8]) -> u32 {
   require packet.size >= @size()
 
-  @syndrome_inline(packet)
+  if packet.size > equation_bytes { return @syndrome_by_division(packet) }
+  @syndrome_of_words(packet.size, word_count(packet), index => {
+    if index == 0 { first_word(packet) } else { later_word(packet, index) }
+  })
 }
 
-// For a caller that's a `simd fn` itself.
-internal inline fn Checksum.syndrome_inline(self, packet: [u8]) -> u32 {
-  require packet.size >= @size()
+internal inline fn Checksum.packed_syndrome(self, packet: Packed) -> u32 {
+  require packet.size() >= @size()
 
-  if packet.size > short_bytes { return @syndrome_by_division(packet) }
-  var syndrome = @of_zeros[packet.size] ^ u32(parities(@equations[0], packet))
-  if @width > lane_count {
-    syndrome ^= u32(parities(@equations[1], packet)) << lane_count
+  match packet {
+    :short(size, held) => @syndrome_of_words(size, packed.short_words, index => held[index])
+    :long(bytes) => @syndrome(bytes)
+  }
+}
+
+// Each check bit is the xor of the packet's bits that it depends on.
+inline fn Checksum.syndrome_of_words(self, size: Size, count: Size, word: fn(Size) -> u64) -> u32 {
+  require size <= 8 * count, count <= equation_words
+
+  var syndrome = @of_zeros[size]
+  for half, equations in @equations {
+    var sums = [u32(0); lane_count]
+    for index in 0..count {
+      row = 2 * (count - 1 - index)
+      (low, high) = (u32.wrap(word(index)), u32(word(index) >> 32))
+      for lane in 0..lane_count {
+        sums[lane] ^= (equations[row + 1][lane] & low) ^ (equations[row][lane] & high)
+      }
+    }
+
+    parities = masks.bitmask_x16(lane => u32(sums[lane].count_ones()) & 1 != 0)
+    syndrome ^= u32(parities) << (lane_count * half)
   }
 
   syndrome
-}
-
-// Returns a bit for each equation, which is the xor of the packet's bits that it depends on.
-inline fn parities(equations: Equations, packet: [u8]) -> u16 {
-  require packet.size <= short_bytes
-
-  var sums = [u32(0); lane_count], word = first_word(packet), index = 0
-  loop {
-    index += 1
-    row = 2 * (word_count(packet) - index)
-    (low, high) = (u32.wrap(word), u32(word >> 32))
-    for lane in 0..lane_count {
-      sums[lane] ^= (equations[row + 1][lane] & low) ^ (equations[row][lane] & high)
-    }
-
-    if row == 0 { break }
-    word = later_word(packet, index)
-  }
-
-  masks.bitmask_x16(lane => u32(sums[lane].count_ones()) & 1 != 0)
 }
 
 fn Checksum.syndrome_by_division(self, packet: [u8]) -> u32 {

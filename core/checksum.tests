@@ -15,11 +15,12 @@ test "any model agrees with long division" (drawn: CrcModel, bytes: List<u8>) {
   expect checksum.passes(bytes) == plain.passes(model, bytes)
 }
 
-test "short and long packets of every size get the same syndrome both ways" (drawn: CrcModel) {
+test "short and long packets of every size get the same syndrome every way" (drawn: CrcModel) {
   checksum = Checksum(plain.valid(drawn))
-  for size in checksum.size()..short_bytes + 10 {
+  for size in checksum.size()..equation_bytes + 10 {
     packet = List.filled_by(size, at => u8.wrap(at * at * 37 + size))
     expect checksum.syndrome(packet) == checksum.syndrome_by_division(packet)
+    expect checksum.packed_syndrome(Packed(packet)) == checksum.syndrome(packet)
   }
 }
 

@@ -9,15 +9,14 @@
 // packets.
 import hint
 import ./checksum { Checksum }
+import ./disputes { Solution }
 import ./entry { Entry, Time, end_of_time, unmarked }
 import ./grouping { Group }
 import ./likeness { Sketch, distance }
-import ./outcome {
-  Delivery, Gateway, Loss, Matched, Outcome, Reception, Surplus, are_sound, mentions,
-}
+import ./outcome { Delivery, Gateway, Loss, Matched, Outcome, Surplus, are_sound, mentions }
+import ./packed { Packed }
 import ./queue { Queue }
 import ./recent { Nearest, Recent }
-import ./repair { Repair, as_repair }
 import ./tally { Tally, record }
 import ./timeline { Neighbor, Reach, Timeline }
 
@@ -136,7 +135,7 @@ pub fn Combiner.add(edit self, gateway: Gateway, time: Moment, take bytes: List<
 
   id = @next_id
   @next_id += 1
-  @queue.add(Reception { id, gateway, time, bytes })
+  @queue.add(Entry { id, gateway, heard_at: time, bytes: Packed(bytes) })
   id
 }
 
@@ -160,7 +159,7 @@ simd fn Combiner.settle(edit self, horizon: Time) -> List<Outcome> {
   while @next_turn < @timeline.entries.end {
     time = @timeline.entries.at(@next_turn).time()
     if time + @window >= @queue.horizon { break }
-    if @timeline.entries.at(@next_turn).stage is :waiting {
+    if @timeline.entries.at(@next_turn).stage is :waiting | :intact {
       @expire(time, edit outcomes)
       @timeline.index_until(time + @window, @checksum)
       @take_turn(@next_turn, edit outcomes)
@@ -192,7 +191,7 @@ inline fn Combiner.match_leftover(edit self, number: Size) -> Outcome {
   @reported_count += 1
   nearest = found else return :lost(Loss { reception: entry.report(), cause: entry.cause })
 
-  @recent.add_copy(nearest.number, entry.reception.gateway)
+  @recent.add_copy(nearest.number, entry.gateway)
   matched = Matched { reception: entry.report(), bit_errors: nearest.distance }
   :surplus(Surplus { packet_number: nearest.number, matched })
 }
@@ -204,19 +203,20 @@ inline fn Combiner.nearest_packet(edit self, number: Size, limit: Size) -> Neare
     if limit <= @mark_radius { return none }
   } else {
     if entry.distance > limit { return none }
-    if not @recent.was_heard_by(entry.packet_number, entry.reception.gateway) {
-      return Nearest { number: entry.packet_number, distance: entry.distance }
+    if @recent.marked(entry.mark) is some(marked)
+        and not @recent.was_heard_by(marked, entry.gateway) {
+      return Nearest { number: marked, distance: entry.distance }
     }
   }
 
-  @recent.nearest(entry.reception, since: entry.time() - @window, limit)
+  @recent.nearest(entry, since: entry.time() - @window, limit)
 }
 
 inline fn Combiner.take_turn(edit self, number: Size, edit outcomes: List<Outcome>) {
   edit seed = @timeline.entries.at(number)
-  if seed.is_intact {
+  if seed.stage is :intact {
     @group.start(number)
-    @deliver(as_repair(@checksum, seed.reception.bytes), edit outcomes)
+    @deliver(Solution { packet: seed.bytes, disputed_bits: 0 }, edit outcomes)
     return
   }
 
@@ -234,10 +234,7 @@ inline fn Combiner.take_turn(edit self, number: Size, edit outcomes: List<Outcom
 simd fn Combiner.repair(edit self, seed: Size, edit outcomes: List<Outcome>) {
   hint.no_inline()
   @group.choose(@timeline.entries, seed, edit @neighbors, @checksum.width - @min_unspent_bits)
-  found = @group.disputes.solve(
-    @checksum,
-    @timeline.entries.at(seed).reception.bytes,
-  ) catch refusal {
+  found = @group.disputes.solve(@checksum, @timeline.entries.at(seed).bytes) catch refusal {
     for member in @group.members {
       edit entry = @timeline.entries.at(member)
       (entry.stage, entry.cause) = (:left_over, :refused(refusal))
@@ -250,15 +247,16 @@ simd fn Combiner.repair(edit self, seed: Size, edit outcomes: List<Outcome>) {
 }
 
 // Delivers the group's packet, unless the same one was delivered within a window of its seed.
-simd fn Combiner.deliver(edit self, take found: Repair, edit outcomes: List<Outcome>) {
+simd fn Combiner.deliver(edit self, take found: Solution, edit outcomes: List<Outcome>) {
   hint.no_inline()
   seed = @timeline.entries.at(@group.members[0])
-  (time, marked_distance) = (seed.reception.time, seed.distance)
+  (time, marked_distance) = (seed.heard_at, seed.distance)
   var sources = List<Matched>()
   sources.reserve_exact(@group.members.size)
   for member in @group.members {
-    reception = @timeline.entries.at(member).report()
-    sources.push(Matched { bit_errors: distance(reception.bytes, found.packet), reception })
+    edit entry = @timeline.entries.at(member)
+    bit_errors = distance(entry.bytes, found.packet) else panic("a group's sizes differ")
+    sources.push(Matched { reception: entry.report(), bit_errors })
   }
 
   @reported_count += sources.size
@@ -280,14 +278,15 @@ simd fn Combiner.deliver(edit self, take found: Repair, edit outcomes: List<Outc
   number = @recent.add(time.micros(), found.packet, sketch)
   for source in sources { @recent.add_copy(number, source.reception.gateway) }
   @timeline.mark_copies(number, found.packet, sketch, Reach { since, until, radius: @mark_radius })
+  packet = found.packet.into_bytes()
   outcomes.push(:delivered(Delivery {
     number,
     time,
-    payload_size: found.packet.size - @checksum.size(),
-    packet: found.packet,
+    payload_size: packet.size - @checksum.size(),
+    packet,
     sources,
     disputed_bits: found.disputed_bits,
-    unspent_bits: found.unspent_bits,
+    unspent_bits: @checksum.width - found.disputed_bits,
   }))
 }
 

@@ -13,17 +13,19 @@ test "solving the marked disputes agrees with repair" (drawn: CrcModel, seed: u3
     })
 
     copies = damaged.map(bytes => bytes[..])
-    disputes.reset(copies[0])
+    first = Packed(copies[0])
+    disputes.reset(first)
     for index, other in copies {
-      expect disputes.count_with(copies[0], other) == plain.disputed(copies[..=index]).size
-      disputes.add(copies[0], other)
+      expect disputes.count_with(first, Packed(other)) == plain.disputed(copies[..=index]).size
+      disputes.add(first, Packed(other))
     }
 
     expected = repair(checksum, copies, 0) catch refusal {
-      expect disputes.solve(checksum, copies[0]) fails refusal
+      expect disputes.solve(checksum, first) fails refusal
       continue
     }
 
-    expect disputes.solve(checksum, copies[0]) == expected
+    expect disputes.solve(checksum, first)
+      == Solution { packet: Packed(expected.packet), disputed_bits: expected.disputed_bits }
   }
 }

@@ -30,14 +30,14 @@ pub inline fn Group.choose(
   edit neighbors: [Neighbor],
   max_disputes: Size,
 ) {
-  bytes = entries.at(seed).reception.bytes
+  bytes = entries.at(seed).bytes
   @start(seed)
   @disputes.reset(bytes)
   neighbors.sort_with((a, b) => (a.distance, a.number) < (b.distance, b.number))
   for near in neighbors {
-    other = entries.at(near.number).reception
+    other = entries.at(near.number)
     if @disputes.count_with(bytes, other.bytes) > max_disputes { continue }
-    if @members.any(member => entries.at(member).reception.gateway == other.gateway) { continue }
+    if @members.any(member => entries.at(member).gateway == other.gateway) { continue }
     @disputes.add(bytes, other.bytes)
 
     var place = @members.size

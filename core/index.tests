@@ -1,8 +1,9 @@
 import random
 import ./likeness { distance_within }
+import ./packed { Packed }
 import ./plain
 
-simd fn search_all(edit index: Index, bytes: [u8], limit: Size, since: Int) -> Set<Size> {
+simd fn search_all(edit index: Index, bytes: Packed, limit: Size, since: Int) -> Set<Size> {
   var found = Set<Size>()
   index.search(Sketch(bytes), limit, since, number => { expect found.add(number) })
   found
@@ -10,10 +11,10 @@ simd fn search_all(edit index: Index, bytes: [u8], limit: Size, since: Int) -> S
 
 // These packets are near the line between sparse and dense, and their sizes share a class.
 test "a search visits every packet that's close and recent, once" (seed: u32) {
-  var rng = random.new(seed), index = Index(), packets = List<List<u8>>()
+  var rng = random.new(seed), index = Index(), packets = List<Packed>()
   for time in 0..rng.below(400) {
     original = List.filled_by(4 + 8 * rng.below(2), at => if at % 2 == 0 { u8(7) } else { 3 })
-    packets.push(plain.flipped(original, List.filled_by(rng.below(8), _ => rng.below(32))))
+    packets.push(Packed(plain.flipped(original, List.filled_by(rng.below(8), _ => rng.below(32)))))
     index.add(Sketch(packets[time]), time, time)
     if rng.chance(0.95) { continue }
 
@@ -28,7 +29,7 @@ test "a search visits every packet that's close and recent, once" (seed: u32) {
 
 test "a search passes over strangers, and forgetting frees their room" {
   var rng = random.new(1), index = Index()
-  packets = List.filled_by(1000, _ => rng.bytes(22))
+  packets = List.filled_by(1000, _ => Packed(rng.bytes(22)))
   for number, bytes in packets { index.add(Sketch(bytes), number, number) }
   expect search_all(edit index, packets[500], 8, 0).keys() == [500]
 
@@ -39,6 +40,6 @@ test "a search passes over strangers, and forgetting frees their room" {
 test "numbers that are far apart come back as they were" {
   var index = Index()
   numbers: List<Size> = [0, 65_535, 65_536, 65_537, 1 << 40]
-  for number in numbers { index.add(Sketch("same"), 0, number) }
-  expect search_all(edit index, "same", 0, 0) == Set.of(numbers)
+  for number in numbers { index.add(Sketch(Packed([7, 7])), 0, number) }
+  expect search_all(edit index, Packed([7, 7]), 0, 0) == Set.of(numbers)
 }

@@ -1,4 +1,5 @@
 // Measures how alike two packets are, by the number of bits in which they differ.
+import ./packed { Packed }
 import ./words { first_word, later_word, padding, word_count }
 
 // A summary that rules out most strangers without reading their bytes.
@@ -20,21 +21,30 @@ const size_classes = 8
 pub const kind_count = 2 * size_classes
 pub type Kind = u8 where it < kind_count
 
-pub inline fn Sketch.new(bytes: [u8]) -> Sketch {
+pub inline fn Sketch.new(packet: Packed) -> Sketch {
   // The header goes at the low end and the checksum at the high one, so that they seldom cancel.
-  var word = first_word(bytes) >> (8 * padding(bytes)), ones = word.count_ones()
-  for index in 1..word_count(bytes) {
-    next = later_word(bytes, index)
-    word ^= next
-    ones += next.count_ones()
+  var word = u64(0), ones = 0
+  match packet {
+    :short(size, [first, second, third]) => {
+      word = (first ^ second).rotate_right(8 * (-Int(size) & 7)) ^ third
+      ones = first.count_ones() + second.count_ones() + third.count_ones()
+    }
+    :long(bytes) => {
+      word = first_word(bytes) >> (8 * padding(bytes))
+      ones = word.count_ones()
+      for index in 1..word_count(bytes) {
+        word ^= later_word(bytes, index)
+        ones += later_word(bytes, index).count_ones()
+      }
+    }
   }
 
   // The line is at 5 ones in 16 bits, which few random packets come near.
-  excess = ones - 5 * bytes.size / 2
+  excess = ones - 5 * packet.size() / 2
   Sketch {
     // This sets apart the sizes in one class, and doesn't change distances within a size.
-    word: word ^ (u64(bytes.size) *% 0x9e37_79b9_7f4a_7c15),
-    kind: u8(2 * (bytes.size % size_classes) + Int(excess >= 0)),
+    word: word ^ (u64(packet.size()) *% 0x9e37_79b9_7f4a_7c15),
+    kind: u8(2 * (packet.size() % size_classes) + Int(excess >= 0)),
     margin: u8(min(max(excess + 1, -excess), 255)),
   }
 }
@@ -42,20 +52,30 @@ pub inline fn Sketch.new(bytes: [u8]) -> Sketch {
 // The kind that has the same sizes, on the other side of the line.
 pub inline fn Sketch.other_kind(self) -> Kind { @kind ^ 1 }
 
-pub inline fn distance(first: [u8], second: [u8]) -> Size {
-  require first.size == second.size
-
-  var bits = (first_word(first) ^ first_word(second)).count_ones()
-  for index in 1..word_count(first) {
-    bits += (later_word(first, index) ^ later_word(second, index)).count_ones()
+// Returns none if the packets differ in size.
+pub inline fn distance(first: Packed, second: Packed) -> Size? {
+  var bits = 0
+  match first {
+    :short(size, ours) => {
+      :short(other_size, theirs) = second else return none
+      if size != other_size { return none }
+      for index in 0..packed.short_words { bits += (ours[index] ^ theirs[index]).count_ones() }
+    }
+    :long(ours) => {
+      :long(theirs) = second else return none
+      if ours.size != theirs.size { return none }
+      bits = (first_word(ours) ^ first_word(theirs)).count_ones()
+      for index in 1..word_count(ours) {
+        bits += (later_word(ours, index) ^ later_word(theirs, index)).count_ones()
+      }
+    }
   }
 
   bits
 }
 
 // Returns none if the packets differ in size, or in more than `limit` bits.
-pub inline fn distance_within(first: [u8], second: [u8], limit: Int) -> Size? {
-  if first.size != second.size { return none }
-  bits = distance(first, second)
+pub inline fn distance_within(first: Packed, second: Packed, limit: Int) -> Size? {
+  bits = try distance(first, second)
   if bits <= limit { bits } else { none }
 }

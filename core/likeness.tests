@@ -3,9 +3,11 @@ import ./plain
 
 test "distance counts differing bits, and a sketch never overstates it" (size: u8, seed: u32) {
   var rng = random.new(seed)
-  first = rng.bytes(Int(size) + 1)
-  second = plain.flipped(first, List.filled_by(rng.below(40), _ => rng.below(first.size * 8)))
-  bits = plain.disputed([first, second]).size
+  original = rng.bytes(Int(size) + 1)
+  damaged =
+    plain.flipped(original, List.filled_by(rng.below(40), _ => rng.below(original.size * 8)))
+  bits = plain.disputed([original, damaged]).size
+  (first, second) = (Packed(original), Packed(damaged))
   expect distance(first, second) == bits
   (ours, theirs) = (Sketch(first), Sketch(second))
   expect (ours.word ^ theirs.word).count_ones() <= bits
@@ -15,5 +17,8 @@ test "distance counts differing bits, and a sketch never overstates it" (size: u
 }
 
 test "packets of different sizes are never alike" {
-  expect distance_within([0, 0], [0, 0, 0], 1000) is none
+  size = each(2, 24, 30)
+  (shorter, longer) = (Packed(List.filled(size, 0)), Packed(List.filled(size + 1, 0)))
+  expect distance_within(shorter, longer, 1000) is none
+  expect distance_within(longer, shorter, 1000) is none
 }

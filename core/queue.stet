@@ -2,8 +2,7 @@
 //
 // Those of the next second or so are dropped into a wheel of buckets, and each bucket is sorted as
 // the horizon passes it. Later ones wait in a heap until the wheel reaches them.
-import ./entry { Entry, Time, count_id, move_out, start_of_time, vacant }
-import ./outcome { Reception }
+import ./entry { Entry, Time, count_id, start_of_time, vacant }
 import ./ring { Ring }
 
 // A bucket is 1,024 microseconds wide.
@@ -15,27 +14,22 @@ const lane_count = 1 << (16 - bucket_bits)
 
 const no_slot = -1
 
-// Ties go by gateway, so that the order in which gateways report doesn't change any outcome.
-inline fn is_before(first: Reception, second: Reception) -> Bool {
-  (first.time, first.gateway, first.id) < (second.time, second.gateway, second.id)
-}
-
 pub type Queue {
   // Every reception from before this time has already arrived, and has left the queue.
   pub readonly horizon: Time = start_of_time,
 
   // Each slot is in one chain, which is either a bucket's or that of the free slots.
-  slots: List<Reception> = [],
+  slots: List<Entry> = [],
   next: List<Int> = [],
   buckets: List<Int>,
   first_free: Int = no_slot,
   count_in_wheel: Size = 0,
-  beyond_wheel: Heap<Reception> = Heap(),
+  beyond_wheel: Heap<Entry> = Heap(),
 
   // Scratch space for the slots that are leaving a bucket.
   leaving: List<Size> = [],
 } where buckets.size == bucket_count and next.size == slots.size
-  tested claim @first_free == no_slot or @slots.get(@first_free)?.bytes.size == 0
+  tested claim @first_free == no_slot or @slots.get(@first_free)?.stage == :reported
 
 pub spec fn Queue.holds(self, id: Int) -> Int {
   count_id(@slots, id) + count_id(@beyond_wheel.items(), id)
@@ -47,21 +41,20 @@ inline fn Queue.wheel_reaches(self, time: Time) -> Bool {
   (time >> bucket_bits) - (@horizon >> bucket_bits) < bucket_count
 }
 
-pub inline fn Queue.add(edit self, take heard: Reception) {
-  require heard.time.micros() >= @horizon, not heard.bytes.is_empty()
-  tested claim every id: Int { @holds(id) == (old self).holds(id) + Int(heard.id == id) }
+pub inline fn Queue.add(edit self, take entry: Entry) {
+  require entry.time() >= @horizon, entry.stage is :waiting
+  tested claim every id: Int { @holds(id) == (old self).holds(id) + Int(entry.id == id) }
 
-  if not @wheel_reaches(heard.time.micros()) {
-    @beyond_wheel.push(heard, is_before)
+  if not @wheel_reaches(entry.time()) {
+    @beyond_wheel.push(entry, (a, b) => a.is_before(b))
     return
   }
 
   if @first_free == no_slot { @add_slot() }
   slot = @first_free
   @first_free = @next[slot]
-  @next[slot] =
-    replace(edit @buckets[(heard.time.micros() >> bucket_bits) & (bucket_count - 1)], slot)
-  @slots[slot] = heard
+  @next[slot] = replace(edit @buckets[(entry.time() >> bucket_bits) & (bucket_count - 1)], slot)
+  @slots[slot] = entry
   @count_in_wheel += 1
 }
 
@@ -86,9 +79,9 @@ pub simd fn Queue.advance(edit self, horizon: Time, edit ready: Ring<Entry>) {
     bucket += 1
   }
 
-  while @beyond_wheel.peek() is some(next) and @wheel_reaches(next.time.micros()) {
-    heard = @beyond_wheel.pop(is_before) else never
-    if heard.time.micros() < horizon { ready.push(Entry { reception: heard }) } else { @add(heard) }
+  while @beyond_wheel.peek() is some(next) and @wheel_reaches(next.time()) {
+    entry = @beyond_wheel.pop((a, b) => a.is_before(b)) else never
+    if entry.time() < horizon { ready.push(entry) } else { @add(entry) }
   }
 }
 
@@ -97,7 +90,7 @@ inline fn Queue.drain(edit self, bucket: Size, edit ready: Ring<Entry>) {
   var slot = replace(edit @buckets[bucket], no_slot)
   while slot != no_slot {
     following = @next[slot]
-    if @slots[slot].time.micros() < @horizon {
+    if @slots[slot].time() < @horizon {
       @leaving.push(slot)
     } else {
       @next[slot] = replace(edit @buckets[bucket], slot)
@@ -108,7 +101,7 @@ inline fn Queue.drain(edit self, bucket: Size, edit ready: Ring<Entry>) {
 
   sort_bucket(edit @leaving, @slots)
   for freed in @leaving {
-    ready.push(Entry { reception: move_out(edit @slots[freed]) })
+    ready.push(replace(edit @slots[freed], vacant))
     @next[freed] = replace(edit @first_free, freed)
   }
 
@@ -116,17 +109,17 @@ inline fn Queue.drain(edit self, bucket: Size, edit ready: Ring<Entry>) {
 }
 
 // Sorts slots whose receptions are all in one bucket.
-inline fn sort_bucket(edit order: [Size], slots: [Reception]) {
+inline fn sort_bucket(edit order: [Size], slots: [Entry]) {
   if order.size <= 1 { return }
   if order.size > lane_count {
-    order.sort_with((a, b) => is_before(slots[a], slots[b]))
+    order.sort_with((a, b) => slots[a].is_before(slots[b]))
     return
   }
 
   // A slot's place is the number of keys below its own, which takes no branches to count.
   var keys = [u16(0); lane_count], unsorted = [0; lane_count], places = [u16(0); lane_count]
   for lane, slot in order {
-    keys[lane] = u16((slots[slot].time.micros() & ((1 << bucket_bits) - 1)) * lane_count + lane)
+    keys[lane] = u16((slots[slot].time() & ((1 << bucket_bits) - 1)) * lane_count + lane)
     unsorted[lane] = slot
   }
 
@@ -139,7 +132,7 @@ inline fn sort_bucket(edit order: [Size], slots: [Reception]) {
   // That leaves only the ties out of order.
   for start in 1..order.size {
     var at = start
-    while at > 0 and is_before(slots[order[at]], slots[order[at - 1]]) {
+    while at > 0 and slots[order[at]].is_before(slots[order[at - 1]]) {
       order.swap(at, at - 1)
       at -= 1
     }

@@ -1,18 +1,19 @@
 import random
 import ./entry { end_of_time }
+import ./packed { Packed }
 
 // The spreads give ties, buckets too full for the vectors, and times beyond the wheel.
 test "receptions leave in order, as soon as the horizon passes them" (seed: u32) {
-  var rng = random.new(seed), queue = Queue(), ready = Ring.new(Entry { reception: vacant })
-  var added = List<Reception>(), horizon = -rng.below(5000)
+  var rng = random.new(seed), queue = Queue(), ready = Ring.new(vacant)
+  var added = List<Entry>(), horizon = -rng.below(5000)
   spread = [2, 900, 5000, 1_100_000, 9_000_000][rng.below(5)]
   for _ in 0..rng.below(6) {
     queue.advance(horizon, edit ready)
-    expect ready.end == added.count(heard => heard.time.micros() < horizon)
+    expect ready.end == added.count(heard => heard.time() < horizon)
 
     for _ in 0..rng.below(100) {
-      time = Moment.epoch() + 1us * (horizon + rng.below(spread))
-      heard = Reception { id: added.size, gateway: u64(rng.below(3)), time, bytes: [1] }
+      heard_at = Moment.epoch() + 1us * (horizon + rng.below(spread))
+      heard = Entry { id: added.size, gateway: u64(rng.below(3)), heard_at, bytes: Packed([1]) }
       added.push(heard)
       queue.add(heard)
     }
@@ -21,6 +22,6 @@ test "receptions leave in order, as soon as the horizon passes them" (seed: u32)
   }
 
   queue.advance(end_of_time, edit ready)
-  added.sort_by(heard => (heard.time, heard.gateway, heard.id))
-  expect List.filled_by(ready.end, number => ready.at(number).reception) == added
+  added.sort_by(heard => (heard.time(), heard.gateway, heard.id))
+  expect List.filled_by(ready.end, number => ready.at(number)) == added
 }

@@ -1,16 +1,14 @@
 // Remembers the packets that were just delivered, so that their other copies can be recognized.
-import ./entry { Time }
+import ./entry { Entry, Time }
 import ./index { Index }
 import ./likeness { Sketch, distance_within }
-import ./outcome { Gateway, Reception }
+import ./outcome { Gateway }
+import ./packed { Packed }
 import ./ring { Ring }
 
 type Known {
   time: Time = 0,
-
-  // Where its bytes are, among those of all the packets that were ever delivered.
-  start: Size = 0,
-  size: Size = 0,
+  bytes: Packed = packed.empty,
 
   // Each gateway that heard it sets one bit here, so their chain seldom has to be followed.
   gateway_bits: u64 = 0,
@@ -27,17 +25,7 @@ inline fn gateway_bit(gateway: Gateway) -> u64 {
 }
 
 // The packets are in order of time, and their numbers are the ones that they're delivered with.
-type Packets {
-  known: Ring<Known>,
-  hearings: Ring<Hearing>,
-  bytes: List<u8> = [],
-  bytes_dropped: Size = 0,
-}
-
-inline fn Packets.bytes_of(self, known: Known) -> [u8] {
-  start = known.start - @bytes_dropped
-  @bytes[start..start + known.size]
-}
+type Packets { known: Ring<Known>, hearings: Ring<Hearing> }
 
 inline fn Packets.was_heard_by(self, known: Known, gateway: Gateway) -> Bool {
   known.gateway_bits & gateway_bit(gateway) != 0 and @chain_has(known.last_hearing, gateway)
@@ -69,12 +57,17 @@ pub fn Recent.new() -> Recent {
 }
 
 // Returns the new packet's number. The caller must then note the gateways that heard it.
-pub inline fn Recent.add(edit self, time: Time, packet: [u8], sketch: Sketch) -> Size {
-  start = @packets.bytes_dropped + @packets.bytes.size
-  number = @packets.known.push(Known { time, start, size: packet.size })
-  @packets.bytes.extend(packet)
+pub inline fn Recent.add(edit self, time: Time, take bytes: Packed, sketch: Sketch) -> Size {
+  number = @packets.known.push(Known { time, bytes })
   @index.add(sketch, time, number)
   number
+}
+
+// Returns the number of the packet with this mark, unless it could be more than one.
+pub inline fn Recent.marked(self, mark: u32) -> Size? {
+  first = @packets.known.first
+  if @packets.known.end - first > u32.max_value() { return none }
+  first + Int(mark -% u32.wrap(first))
 }
 
 pub inline fn Recent.was_heard_by(self, number: Size, gateway: Gateway) -> Bool {
@@ -91,12 +84,12 @@ pub inline fn Recent.add_copy(edit self, number: Size, gateway: Gateway) {
 
 // Returns the number of the packet with just these bytes, from `since` or later. There's at most
 // one, since the same bytes aren't delivered twice within a window.
-pub simd fn Recent.find(edit self, packet: [u8], sketch: Sketch, since: Time) -> Size? {
+pub simd fn Recent.find(edit self, packet: Packed, sketch: Sketch, since: Time) -> Size? {
   var found: Size? = none
   @index.search(sketch, 0, since, number => {
     if number < @packets.known.first { return }
     known = @packets.known.at(number)
-    if known.time >= since and @packets.bytes_of(known) == packet { found = number }
+    if known.time >= since and known.bytes == packet { found = number }
   })
 
   found
@@ -104,18 +97,13 @@ pub simd fn Recent.find(edit self, packet: [u8], sketch: Sketch, since: Time) ->
 
 // Finds the packet from `since` or later that a damaged reception is most like, or the latest of
 // several. One that its gateway has already heard doesn't count.
-pub simd fn Recent.nearest(
-  edit self,
-  heard: Reception,
-  since: Time,
-  max_distance: Size,
-) -> Nearest? {
+pub simd fn Recent.nearest(edit self, heard: Entry, since: Time, max_distance: Size) -> Nearest? {
   var best = -1, least = max_distance
   @index.search(Sketch(heard.bytes), max_distance, since, number => {
     if number < @packets.known.first { return }
     known = @packets.known.at(number)
     if known.time < since { return }
-    bits = distance_within(heard.bytes, @packets.bytes_of(known), least) else return
+    bits = distance_within(heard.bytes, known.bytes, least) else return
     if bits == least and number < best { return }
     if not @packets.was_heard_by(known, heard.gateway) { (best, least) = (number, bits) }
   })
@@ -135,11 +123,5 @@ pub fn Recent.forget_before(edit self, time: Int) {
     oldest = packets.known.at(packets.known.first)
     packets.hearings.remove_before(packets.first_hearing(oldest))
     @index.forget_before(time)
-
-    // This waits until a quarter of the bytes can go, since the rest have to be moved.
-    stale = oldest.start - packets.bytes_dropped
-    if 4 * stale < packets.bytes.size { continue }
-    packets.bytes.remove_range(0, stale)
-    packets.bytes_dropped += stale
   }
 }

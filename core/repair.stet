@@ -78,14 +78,6 @@ pub fn repair(checksum: Checksum, copies: [[u8]], min_unspent_bits: Size) -> Rep
   Repair { packet, disputed_bits, unspent_bits }
 }
 
-// A packet that's known to pass is its own repair, with nothing disputed.
-pub fn as_repair(checksum: Checksum, packet: [u8]) -> Repair {
-  require packet.size >= checksum.size()
-  claim is_sound(result, checksum, [packet], checksum.width)
-
-  Repair { packet, disputed_bits: 0, unspent_bits: checksum.width }
-}
-
 // Returns a mask with a 1 at each bit where some copy differs from the first.
 fn mark_disputes(copies: [[u8]]) -> List<u8> {
   require copies.size > 0

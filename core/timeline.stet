@@ -5,14 +5,11 @@ import ./checksum { Checksum }
 import ./entry { Entry, Time, count_id, unmarked, vacant }
 import ./index { Index }
 import ./likeness { Sketch, distance_within }
-import ./outcome { Reception }
+import ./packed { Packed }
 import ./ring { Ring }
 
 // Entries are indexed this many at a time, a little before they're needed.
 const batch_size = 64
-
-// A reception's bytes have usually left the cache by the time that they're indexed.
-const prefetch_distance = 8
 
 pub type Timeline {
   pub entries: Ring<Entry>,
@@ -28,16 +25,10 @@ pub type Timeline {
 pub data Neighbor { number: Size, distance: Size }
 
 pub fn Timeline.new() -> Timeline {
-  Timeline {
-    entries: Ring.new(Entry { reception: vacant, stage: :reported }),
-    index: Index(),
-    intact: Index(),
-  }
+  Timeline { entries: Ring.new(vacant), index: Index(), intact: Index() }
 }
 
-pub spec fn Timeline.holds(self, id: Int) -> Int {
-  count_id(@entries.items().map(entry => entry.reception), id)
-}
+pub spec fn Timeline.holds(self, id: Int) -> Int { count_id(@entries.items(), id) }
 
 // Makes sure that the index has every entry up to this time.
 pub inline fn Timeline.index_until(edit self, until: Time, checksum: Checksum) {
@@ -51,15 +42,13 @@ simd fn Timeline.index_batch(edit self, checksum: Checksum) {
   @intact.forget_before(oldest)
   end = min(@indexed + batch_size, @entries.end)
   for number in @indexed..end {
-    if number + prefetch_distance < @entries.end {
-      @entries.at(number + prefetch_distance).reception.bytes.prefetch(0)
-    }
-
     edit entry = @entries.at(number)
-    entry.is_intact = checksum.syndrome_inline(entry.reception.bytes) == 0
-    sketch = Sketch(entry.reception.bytes)
+    sketch = Sketch(entry.bytes)
     @index.add(sketch, entry.time(), number)
-    if entry.is_intact { @intact.add(sketch, entry.time(), number) }
+    if checksum.packed_syndrome(entry.bytes) == 0 {
+      entry.stage = :intact
+      @intact.add(sketch, entry.time(), number)
+    }
   }
 
   @indexed = end
@@ -74,17 +63,17 @@ pub simd fn Timeline.find_neighbors(
   edit neighbors: List<Neighbor>,
 ) -> Bool {
   hint.no_inline()
-  seed = @entries.at(seed_number).reception
+  seed = @entries.at(seed_number)
   sketch = Sketch(seed.bytes)
   var has_intact = false
-  @intact.search(sketch, max_distance, since: seed.time.micros(), number => {
+  @intact.search(sketch, max_distance, since: seed.time(), number => {
     if number <= seed_number { return }
     if distance_to(@entries.at(number), seed, until, max_distance) is not none { has_intact = true }
   })
 
   if has_intact { return true }
   neighbors.clear()
-  @index.search(sketch, max_distance, since: seed.time.micros(), number => {
+  @index.search(sketch, max_distance, since: seed.time(), number => {
     if number <= seed_number { return }
     distance = distance_to(@entries.at(number), seed, until, max_distance) else return
     neighbors.push(Neighbor { number, distance })
@@ -94,12 +83,12 @@ pub simd fn Timeline.find_neighbors(
 }
 
 // Returns none if a later entry isn't the seed's neighbor.
-inline fn distance_to(other: Entry, seed: Reception, until: Time, max_distance: Size) -> Size? {
-  if other.stage is not :waiting or other.time() > until { return none }
+inline fn distance_to(other: Entry, seed: Entry, until: Time, max_distance: Size) -> Size? {
+  if other.stage is :left_over | :reported or other.time() > until { return none }
 
   // A gateway hears a transmission only once, so the seed's own has no neighbors to offer.
-  if other.reception.gateway == seed.gateway { return none }
-  distance_within(seed.bytes, other.reception.bytes, max_distance)
+  if other.gateway == seed.gateway { return none }
+  distance_within(seed.bytes, other.bytes, max_distance)
 }
 
 // How far a packet reaches when it marks its copies.
@@ -110,7 +99,7 @@ pub data Reach { since: Time, until: Time, radius: u8 } where radius < unmarked
 pub simd fn Timeline.mark_copies(
   edit self,
   packet_number: Size,
-  packet: [u8],
+  packet: Packed,
   sketch: Sketch,
   reach: Reach,
 ) {
@@ -122,7 +111,7 @@ pub simd fn Timeline.mark_copies(
 
     // An entry that has been reported has no bytes, and so is like no packet.
     limit = min(entry.distance, reach.radius)
-    distance = distance_within(entry.reception.bytes, packet, limit) else return
-    (entry.packet_number, entry.distance) = (packet_number, u8(distance))
+    distance = distance_within(entry.bytes, packet, limit) else return
+    (entry.mark, entry.distance) = (u32.wrap(packet_number), u8(distance))
   })
 }
