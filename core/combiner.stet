@@ -17,7 +17,7 @@ import ./outcome { Delivery, Gateway, Loss, Matched, Outcome, Surplus, are_sound
 import ./packed { Packed }
 import ./queue { Queue }
 import ./recent { Nearest, Recent }
-import ./tally { Tally, record }
+import ./tally { Tallier, Tally }
 import ./timeline { Neighbor, Reach, Timeline }
 
 pub data Settings {
@@ -80,6 +80,7 @@ pub type Combiner {
   next_turn: Size,
   reported_count: Size,
   recent: Recent,
+  tallier: Tallier,
 
   // Scratch space for one turn.
   neighbors: List<Neighbor>,
@@ -111,6 +112,7 @@ pub fn Combiner.new(take checksum: Checksum, settings: Settings) -> Combiner fai
     next_turn: 0,
     reported_count: 0,
     recent: Recent(),
+    tallier: Tallier(),
     neighbors: [],
     group: Group(),
   }
@@ -150,13 +152,21 @@ pub fn Combiner.finish(edit self) -> List<Outcome> { @settle(end_of_time) }
 // Returns the number of receptions that have no outcome yet.
 pub fn Combiner.pending(self) -> Int { @next_id - @reported_count }
 
+// An entry is fetched this many places ahead, since the branches on it are hard to predict.
+const prefetch_distance = 12
+
 simd fn Combiner.settle(edit self, horizon: Time) -> List<Outcome> {
   tested claim are_sound(result, @checksum, @min_unspent_bits)
   tested claim every id: Int { @holds(id) + mentions(result, id) == (old self).holds(id) }
 
+  end = @timeline.entries.end
   @queue.advance(horizon, edit @timeline.entries)
+
+  // In a steady stream, about as many receptions leave the timeline as join it.
   var outcomes = List<Outcome>()
+  if @timeline.entries.end - end > 8 { outcomes.reserve(min(@timeline.entries.end - end, 4096)) }
   while @next_turn < @timeline.entries.end {
+    @timeline.entries.prefetch(@next_turn + prefetch_distance)
     time = @timeline.entries.at(@next_turn).time()
     if time + @window >= @queue.horizon { break }
     if @timeline.entries.at(@next_turn).stage is :waiting | :intact {
@@ -169,7 +179,6 @@ simd fn Combiner.settle(edit self, horizon: Time) -> List<Outcome> {
   }
 
   @expire(@queue.horizon - @window, edit outcomes)
-  for settled in outcomes { record(edit @tallies, settled) }
   outcomes
 }
 
@@ -179,6 +188,7 @@ inline fn Combiner.expire(edit self, next_turn: Int, edit outcomes: List<Outcome
     number = @timeline.entries.first
     oldest = @timeline.entries.at(number)
     if oldest.time() + @window >= next_turn { break }
+    @timeline.entries.prefetch(number + prefetch_distance)
     if oldest.stage is :left_over { outcomes.push(@match_leftover(number)) }
     @timeline.entries.remove_before(number + 1)
   }
@@ -189,10 +199,14 @@ inline fn Combiner.match_leftover(edit self, number: Size) -> Outcome {
   found = @nearest_packet(number, @max_distance)
   edit entry = @timeline.entries.at(number)
   @reported_count += 1
-  nearest = found else return :lost(Loss { reception: entry.report(), cause: entry.cause })
+  nearest = found else {
+    @tallier.record_loss(edit @tallies, entry.gateway)
+    return :lost(Loss { reception: entry.report(), cause: entry.cause })
+  }
 
   @recent.add_copy(nearest.number, entry.gateway)
   matched = Matched { reception: entry.report(), bit_errors: nearest.distance }
+  @tallier.record_match(edit @tallies, matched)
   :surplus(Surplus { packet_number: nearest.number, matched })
 }
 
@@ -256,7 +270,9 @@ simd fn Combiner.deliver(edit self, take found: Solution, edit outcomes: List<Ou
   for member in @group.members {
     edit entry = @timeline.entries.at(member)
     bit_errors = distance(entry.bytes, found.packet) else panic("a group's sizes differ")
-    sources.push(Matched { reception: entry.report(), bit_errors })
+    matched = Matched { reception: entry.report(), bit_errors }
+    @tallier.record_match(edit @tallies, matched)
+    sources.push(matched)
   }
 
   @reported_count += sources.size

@@ -89,23 +89,23 @@ inline fn Queue.drain(edit self, bucket: Size, edit ready: Ring<Entry>) {
   @leaving.clear()
   var slot = replace(edit @buckets[bucket], no_slot)
   while slot != no_slot {
-    following = @next[slot]
-    if @slots[slot].time() < @horizon {
-      @leaving.push(slot)
-    } else {
-      @next[slot] = replace(edit @buckets[bucket], slot)
-    }
-
-    slot = following
+    @slots.prefetch(slot)
+    @leaving.push(slot)
+    slot = @next[slot]
   }
 
   sort_bucket(edit @leaving, @slots)
-  for freed in @leaving {
-    ready.push(replace(edit @slots[freed], vacant))
-    @next[freed] = replace(edit @first_free, freed)
-  }
+  for sorted in @leaving {
+    if @slots[sorted].time() >= @horizon {
+      @next[sorted] = replace(edit @buckets[bucket], sorted)
+      continue
+    }
 
-  @count_in_wheel -= @leaving.size
+    ready.prefetch(ready.end + 8)
+    ready.push(replace(edit @slots[sorted], vacant))
+    @next[sorted] = replace(edit @first_free, sorted)
+    @count_in_wheel -= 1
+  }
 }
 
 // Sorts slots whose receptions are all in one bucket.

@@ -2,7 +2,7 @@
 import ./entry { Entry, Time }
 import ./index { Index }
 import ./likeness { Sketch, distance_within }
-import ./outcome { Gateway }
+import ./outcome { Gateway, hash }
 import ./packed { Packed }
 import ./ring { Ring }
 
@@ -20,9 +20,7 @@ type Hearing { gateway: Gateway = 0, previous: Int = no_hearing }
 
 const no_hearing = -1
 
-inline fn gateway_bit(gateway: Gateway) -> u64 {
-  u64(1) << Int((gateway *% 0x9e37_79b9_7f4a_7c15) >> 58)
-}
+inline fn gateway_bit(gateway: Gateway) -> u64 { u64(1) << hash(gateway, 6) }
 
 // The packets are in order of time, and their numbers are the ones that they're delivered with.
 type Packets { known: Ring<Known>, hearings: Ring<Hearing> }

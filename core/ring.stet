@@ -23,6 +23,11 @@ pub inline fn Ring.at(self, number: Size) -> edit T {
   @slots[Int.wrap(min(offset, offset -% u64(@slots.size)))]
 }
 
+pub inline fn Ring.prefetch(self, number: Size) {
+  offset = u64.wrap(number - @base)
+  @slots.prefetch(Int.wrap(min(offset, offset -% u64(@slots.size))))
+}
+
 // Returns the item's number.
 pub inline fn Ring.push(edit self, take item: T) -> ignorable Size {
   if @end - @first == @slots.size { @grow() }
