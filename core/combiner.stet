@@ -10,13 +10,14 @@
 import hint
 import ./checksum { Checksum }
 import ./disputes { Solution }
-import ./entry { Entry, Time, end_of_time, unmarked }
+import ./entry { Time, end_of_time, start_of_time }
 import ./grouping { Group }
 import ./likeness { Sketch, distance }
-import ./outcome { Delivery, Gateway, Loss, Matched, Outcome, Surplus, are_sound, mentions }
-import ./packed { Packed }
+import ./outcome {
+  Delivery, Gateway, Loss, Matched, Outcome, Reception, Surplus, are_sound, mentions,
+}
 import ./queue { Queue }
-import ./recent { Nearest, Recent }
+import ./recent { Recent }
 import ./tally { Tallier, Tally }
 import ./timeline { Neighbor, Reach, Timeline }
 
@@ -137,7 +138,7 @@ pub fn Combiner.add(edit self, gateway: Gateway, time: Moment, take bytes: List<
 
   id = @next_id
   @next_id += 1
-  @queue.add(Entry { id, gateway, heard_at: time, bytes: Packed(bytes) })
+  @queue.add(Reception { id, gateway, time, bytes })
   id
 }
 
@@ -165,65 +166,60 @@ simd fn Combiner.settle(edit self, horizon: Time) -> List<Outcome> {
   // In a steady stream, about as many receptions leave the timeline as join it.
   var outcomes = List<Outcome>()
   if @timeline.entries.end - end > 8 { outcomes.reserve(min(@timeline.entries.end - end, 4096)) }
+
+  // Most turns have nothing to index, and many have nothing to expire, before these times.
+  var next_expiry: Int = start_of_time, next_indexing: Int = start_of_time
+  last_turn = @queue.horizon - @window
   while @next_turn < @timeline.entries.end {
     @timeline.entries.prefetch(@next_turn + prefetch_distance)
-    time = @timeline.entries.at(@next_turn).time()
-    if time + @window >= @queue.horizon { break }
-    if @timeline.entries.at(@next_turn).stage is :waiting | :intact {
-      @expire(time, edit outcomes)
-      @timeline.index_until(time + @window, @checksum)
+    seed = @timeline.entries.at(@next_turn)
+    time = seed.time()
+    if time >= last_turn { break }
+    if seed.stage is :waiting | :intact {
+      if time > next_expiry { next_expiry = @expire(time, edit outcomes) }
+      if time >= next_indexing {
+        next_indexing = @timeline.index_until(time + @window, @checksum) - @window
+      }
+
       @take_turn(@next_turn, edit outcomes)
     }
 
     @next_turn += 1
   }
 
-  @expire(@queue.horizon - @window, edit outcomes)
+  _ = @expire(last_turn, edit outcomes)
   outcomes
 }
 
-// Reports the leftovers that no packet from `next_turn` on can be matched with.
-inline fn Combiner.expire(edit self, next_turn: Int, edit outcomes: List<Outcome>) {
-  while @timeline.entries.first < @next_turn {
-    number = @timeline.entries.first
-    oldest = @timeline.entries.at(number)
-    if oldest.time() + @window >= next_turn { break }
+// Reports the leftovers that no packet from `next_turn` on can be matched with. Returns a time up
+// to which no more will expire.
+inline fn Combiner.expire(edit self, next_turn: Int, edit outcomes: List<Outcome>) -> Int {
+  for number in @timeline.entries.first..@timeline.entries.end {
     @timeline.entries.prefetch(number + prefetch_distance)
-    if oldest.stage is :left_over { outcomes.push(@match_leftover(number)) }
-    @timeline.entries.remove_before(number + 1)
-  }
-}
+    edit oldest = @timeline.entries.at(number)
+    expiry = oldest.time() + @window
+    if expiry >= next_turn {
+      @timeline.entries.remove_before(number)
+      return expiry
+    }
 
-// Leftovers expire before any packet from more than a window after them is delivered.
-inline fn Combiner.match_leftover(edit self, number: Size) -> Outcome {
-  found = @nearest_packet(number, @max_distance)
-  edit entry = @timeline.entries.at(number)
-  @reported_count += 1
-  nearest = found else {
-    @tallier.record_loss(edit @tallies, entry.gateway)
-    return :lost(Loss { reception: entry.report(), cause: entry.cause })
-  }
+    if oldest.stage is :reported { continue }
 
-  @recent.add_copy(nearest.number, entry.gateway)
-  matched = Matched { reception: entry.report(), bit_errors: nearest.distance }
-  @tallier.record_match(edit @tallies, matched)
-  :surplus(Surplus { packet_number: nearest.number, matched })
-}
-
-// Finds the closest packet within a window that the entry's gateway hasn't heard.
-inline fn Combiner.nearest_packet(edit self, number: Size, limit: Size) -> Nearest? {
-  entry = @timeline.entries.at(number)
-  if entry.distance == unmarked {
-    if limit <= @mark_radius { return none }
-  } else {
-    if entry.distance > limit { return none }
-    if @recent.marked(entry.mark) is some(marked)
-        and not @recent.was_heard_by(marked, entry.gateway) {
-      return Nearest { number: marked, distance: entry.distance }
+    // No packet from more than a window after it has been delivered yet.
+    @reported_count += 1
+    if @recent.nearest_to(oldest, @max_distance, @mark_radius, @window) is some(nearest) {
+      @recent.add_copy(nearest.number, oldest.gateway)
+      matched = Matched { reception: oldest.report(), bit_errors: nearest.distance }
+      @tallier.record_match(edit @tallies, matched)
+      outcomes.push(:surplus(Surplus { packet_number: nearest.number, matched }))
+    } else {
+      @tallier.record_loss(edit @tallies, oldest.gateway)
+      outcomes.push(:lost(Loss { reception: oldest.report(), cause: oldest.cause }))
     }
   }
 
-  @recent.nearest(entry, since: entry.time() - @window, limit)
+  @timeline.entries.remove_before(@timeline.entries.end)
+  next_turn
 }
 
 inline fn Combiner.take_turn(edit self, number: Size, edit outcomes: List<Outcome>) {
@@ -237,10 +233,10 @@ inline fn Combiner.take_turn(edit self, number: Size, edit outcomes: List<Outcom
   // A delivered packet that's as close as a partner has to be is already a solution. Solving
   // without it could only give it again, or give a second one.
   seed.stage = :left_over
-  if @nearest_packet(number, @partner_distance) is not none { return }
+  if @recent.nearest_to(seed, @partner_distance, @mark_radius, @window) is not none { return }
 
   // So is an intact neighbor, which will be delivered in its own turn.
-  until = @timeline.entries.at(number).time() + @window
+  until = seed.time() + @window
   has_intact = @timeline.find_neighbors(number, until, @partner_distance, edit @neighbors)
   if not has_intact and not @neighbors.is_empty() { @repair(number, edit outcomes) }
 }
@@ -283,7 +279,11 @@ simd fn Combiner.deliver(edit self, take found: Solution, edit outcomes: List<Ou
   is_new = sources[0].bit_errors <= @mark_radius and sources[0].bit_errors < marked_distance
   if not is_new and @recent.find(found.packet, sketch, since) is some(packet_number) {
     for matched in take sources {
-      @recent.add_copy(packet_number, matched.reception.gateway)
+      gateway = matched.reception.gateway
+      if not @recent.was_heard_by(packet_number, gateway) {
+        @recent.add_copy(packet_number, gateway)
+      }
+
       outcomes.push(:surplus(Surplus { packet_number, matched }))
     }
 

@@ -38,20 +38,17 @@ pub inline fn Disputes.add(edit self, first: Packed, other: Packed) {
 
 // The caller has seen to it that the disputes leave enough check bits unspent.
 pub inline fn Disputes.solve(self, checksum: Checksum, first: Packed) -> Solution fails Refusal {
-  var positions = [0; max_unknowns], count = 0
-  for at, word in @words {
-    var left = word
-    while left != 0 {
-      positions[count] = 64 * at + left.trailing_zeros()
-      count += 1
-      left &= left - 1
-    }
-  }
-
   (size, padding) = (first.size(), first.padding())
-  var columns = [u32(0); max_unknowns]
-  for index, position in positions[..count] {
-    columns[index] = checksum.column(size, (position >> 3) - padding, position & 7)
+  var positions = [0; max_unknowns], columns = [u32(0); max_unknowns], count = 0
+  for at, word in @words {
+    var bits = word
+    while bits != 0 {
+      position = 64 * at + bits.trailing_zeros()
+      positions[count] = position
+      columns[count] = checksum.column(size, (position >> 3) - padding, position & 7)
+      count += 1
+      bits &= bits - 1
+    }
   }
 
   flips = match elimination.solve(columns[..count], checksum.packed_syndrome(first)) {
@@ -60,8 +57,12 @@ pub inline fn Disputes.solve(self, checksum: Checksum, first: Packed) -> Solutio
     :impossible => fail :no_solution
   }
 
-  var packet = copy first
-  for index, position in positions[..count] { packet.flip(position, u8((flips >> index) & 1)) }
+  var packet = copy first, left = flips
+  while left != 0 {
+    packet.flip(positions[left.trailing_zeros()])
+    left &= left - 1
+  }
+
   if checksum.packed_syndrome(packet) != 0 {
     panic("a solution of the equations fails the checksum")
   }

@@ -13,6 +13,10 @@ pub type Group {
   pub readonly disputes: Disputes,
 }
 
+inline fn is_closer(a: Neighbor, b: Neighbor) -> Bool {
+  (a.distance < b.distance) | ((a.distance == b.distance) & (a.number < b.number))
+}
+
 pub fn Group.new() -> Group { Group { disputes: Disputes() } }
 
 // Starts again, with only the entry whose turn it is.
@@ -33,7 +37,7 @@ pub inline fn Group.choose(
   bytes = entries.at(seed).bytes
   @start(seed)
   @disputes.reset(bytes)
-  neighbors.sort_with((a, b) => (a.distance, a.number) < (b.distance, b.number))
+  if neighbors.size > 1 { neighbors.sort_with(is_closer) }
   for near in neighbors {
     other = entries.at(near.number)
     if @disputes.count_with(bytes, other.bytes) > max_disputes { continue }

@@ -9,14 +9,27 @@ pub type Packed = short(u8, [u64; short_words]) | long(List<u8>)
 
 pub const empty: Packed = :short(0, [0; short_words])
 
-pub inline fn Packed.new(take bytes: List<u8>) -> Packed {
-  if bytes.size > 8 * short_words { return :long(bytes) }
-  (size, first) = (u8(bytes.size), first_word(bytes))
-  if size > 16 {
-    return :short(size, [first, later_word(bytes, 1), later_word(bytes, 2)])
+pub fn Packed.new(take bytes: List<u8>) -> Packed {
+  var packed = empty
+  packed.pack(bytes)
+  packed
+}
+
+// Writing in place is faster than moving a new value, whose parts were only just stored.
+pub inline fn Packed.pack(edit self, take bytes: List<u8>) {
+  if bytes.size > 8 * short_words {
+    self = :long(bytes)
+    return
   }
 
-  :short(size, if size > 8 { [0, first, later_word(bytes, 1)] } else { [0, 0, first] })
+  (size, first) = (u8(bytes.size), first_word(bytes))
+  if size > 16 {
+    self = :short(size, [first, later_word(bytes, 1), later_word(bytes, 2)])
+  } else if size > 8 {
+    self = :short(size, [0, first, later_word(bytes, 1)])
+  } else {
+    self = :short(size, [0, 0, first])
+  }
 }
 
 pub inline fn Packed.into_bytes(take self) -> List<u8> {
@@ -61,12 +74,12 @@ pub inline fn Packed.word(self, index: Size) -> u64 {
 // The number of zero bytes before the packet's own, in its words.
 pub inline fn Packed.padding(self) -> Size { 8 * @word_count() - @size() }
 
-// Xors a bit into the packet. Position 64 * n is the lowest bit of word n.
-pub inline fn Packed.flip(edit self, position: Size, bit: u8) {
-  require position >= 8 * @padding(), bit <= 1
+// Position 64 * n is the lowest bit of word n.
+pub inline fn Packed.flip(edit self, position: Size) {
+  require position >= 8 * @padding()
 
   match edit self {
-    :short(_, packed) => packed[position >> 6] ^= u64(bit) << (position & 63)
-    :long(bytes) => bytes[(position >> 3) - words.padding(bytes)] ^= bit << (position & 7)
+    :short(_, packed) => packed[position >> 6] ^= u64(1) << (position & 63)
+    :long(bytes) => bytes[(position >> 3) - words.padding(bytes)] ^= u8(1) << (position & 7)
   }
 }

@@ -9,7 +9,7 @@ test "a packet of any size comes back as it went in, or with just one bit flippe
     expect packed.size() == size and packed.into_bytes() == bytes
 
     position = rng.below(8 * size)
-    packed.flip(8 * packed.padding() + position, 1)
+    packed.flip(8 * packed.padding() + position)
     expect packed == Packed(plain.flipped(bytes, [position]))
   }
 }

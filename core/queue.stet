@@ -3,6 +3,8 @@
 // Those of the next second or so are dropped into a wheel of buckets, and each bucket is sorted as
 // the horizon passes it. Later ones wait in a heap until the wheel reaches them.
 import ./entry { Entry, Time, count_id, start_of_time, vacant }
+import ./outcome { Reception }
+import ./packed { Packed }
 import ./ring { Ring }
 
 // A bucket is 1,024 microseconds wide.
@@ -29,7 +31,7 @@ pub type Queue {
   // Scratch space for the slots that are leaving a bucket.
   leaving: List<Size> = [],
 } where buckets.size == bucket_count and next.size == slots.size
-  tested claim @first_free == no_slot or @slots.get(@first_free)?.stage == :reported
+  tested claim @first_free == no_slot or @slots.get(@first_free) == vacant
 
 pub spec fn Queue.holds(self, id: Int) -> Int {
   count_id(@slots, id) + count_id(@beyond_wheel.items(), id)
@@ -41,21 +43,34 @@ inline fn Queue.wheel_reaches(self, time: Time) -> Bool {
   (time >> bucket_bits) - (@horizon >> bucket_bits) < bucket_count
 }
 
-pub inline fn Queue.add(edit self, take entry: Entry) {
-  require entry.time() >= @horizon, entry.stage is :waiting
-  tested claim every id: Int { @holds(id) == (old self).holds(id) + Int(entry.id == id) }
+pub inline fn Queue.add(edit self, take heard: Reception) {
+  require heard.time.micros() >= @horizon
+  tested claim every other: Int {
+    @holds(other) == (old self).holds(other) + Int(heard.id == other)
+  }
 
-  if not @wheel_reaches(entry.time()) {
+  Reception { id, gateway, time, bytes } = take heard
+  if not @wheel_reaches(time.micros()) {
+    entry = Entry { id, gateway, heard_at: time, bytes: Packed(bytes) }
     @beyond_wheel.push(entry, (a, b) => a.is_before(b))
     return
   }
 
+  // The rest of a free slot is already as a new entry should be.
+  slot = @take_slot(time.micros())
+  edit entry = @slots[slot]
+  (entry.id, entry.gateway, entry.heard_at, entry.stage) = (id, gateway, time, :waiting)
+  entry.bytes.pack(bytes)
+}
+
+// Moves a free slot to the bucket for this time.
+inline fn Queue.take_slot(edit self, time: Time) -> Size {
   if @first_free == no_slot { @add_slot() }
   slot = @first_free
   @first_free = @next[slot]
-  @next[slot] = replace(edit @buckets[(entry.time() >> bucket_bits) & (bucket_count - 1)], slot)
-  @slots[slot] = entry
+  @next[slot] = replace(edit @buckets[(time >> bucket_bits) & (bucket_count - 1)], slot)
   @count_in_wheel += 1
+  slot
 }
 
 fn Queue.add_slot(edit self) {
@@ -81,7 +96,12 @@ pub simd fn Queue.advance(edit self, horizon: Time, edit ready: Ring<Entry>) {
 
   while @beyond_wheel.peek() is some(next) and @wheel_reaches(next.time()) {
     entry = @beyond_wheel.pop((a, b) => a.is_before(b)) else never
-    if entry.time() < horizon { ready.push(entry) } else { @add(entry) }
+    if entry.time() < horizon {
+      ready.push(entry)
+    } else {
+      slot = @take_slot(entry.time())
+      @slots[slot] = entry
+    }
   }
 }
 

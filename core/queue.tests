@@ -1,6 +1,5 @@
 import random
 import ./entry { end_of_time }
-import ./packed { Packed }
 
 // The spreads give ties, buckets too full for the vectors, and times beyond the wheel.
 test "receptions leave in order, as soon as the horizon passes them" (seed: u32) {
@@ -13,9 +12,9 @@ test "receptions leave in order, as soon as the horizon passes them" (seed: u32)
 
     for _ in 0..rng.below(100) {
       heard_at = Moment.epoch() + 1us * (horizon + rng.below(spread))
-      heard = Entry { id: added.size, gateway: u64(rng.below(3)), heard_at, bytes: Packed([1]) }
-      added.push(heard)
-      queue.add(heard)
+      (id, gateway) = (added.size, u64(rng.below(3)))
+      added.push(Entry { id, gateway, heard_at, bytes: Packed([1]) })
+      queue.add(Reception { id, gateway, time: heard_at, bytes: [1] })
     }
 
     horizon += rng.below(spread)

@@ -1,5 +1,6 @@
 // Remembers the packets that were just delivered, so that their other copies can be recognized.
-import ./entry { Entry, Time }
+import hint
+import ./entry { Entry, Time, unmarked }
 import ./index { Index }
 import ./likeness { Sketch, distance_within }
 import ./outcome { Gateway, hash }
@@ -61,20 +62,12 @@ pub inline fn Recent.add(edit self, time: Time, take bytes: Packed, sketch: Sket
   number
 }
 
-// Returns the number of the packet with this mark, unless it could be more than one.
-pub inline fn Recent.marked(self, mark: u32) -> Size? {
-  first = @packets.known.first
-  if @packets.known.end - first > u32.max_value() { return none }
-  first + Int(mark -% u32.wrap(first))
-}
-
 pub inline fn Recent.was_heard_by(self, number: Size, gateway: Gateway) -> Bool {
   @packets.was_heard_by(@packets.known.at(number), gateway)
 }
 
-// Notes that a gateway heard a packet.
+// Notes that one more gateway heard a packet.
 pub inline fn Recent.add_copy(edit self, number: Size, gateway: Gateway) {
-  if @was_heard_by(number, gateway) { return }
   edit known = @packets.known.at(number)
   known.last_hearing = @packets.hearings.push(Hearing { gateway, previous: known.last_hearing })
   known.gateway_bits |= gateway_bit(gateway)
@@ -93,9 +86,31 @@ pub simd fn Recent.find(edit self, packet: Packed, sketch: Sketch, since: Time) 
   found
 }
 
-// Finds the packet from `since` or later that a damaged reception is most like, or the latest of
-// several. One that its gateway has already heard doesn't count.
-pub simd fn Recent.nearest(edit self, heard: Entry, since: Time, max_distance: Size) -> Nearest? {
+// Finds the packet within a window that a damaged reception is most like, or the latest of several.
+// One that its gateway has already heard doesn't count. Its mark usually has the answer.
+pub inline fn Recent.nearest_to(
+  edit self,
+  entry: Entry,
+  limit: Size,
+  mark_radius: u8,
+  window: Int,
+) -> Nearest? {
+  if entry.distance == unmarked {
+    if limit <= mark_radius { return none }
+  } else if entry.distance > limit {
+    return none
+  } else if @packets.known.end - @packets.known.first <= u32.max_value() {
+    number = @packets.known.first + Int(entry.mark -% u32.wrap(@packets.known.first))
+    if not @was_heard_by(number, entry.gateway) {
+      return Nearest { number, distance: entry.distance }
+    }
+  }
+
+  @search(entry, since: entry.time() - window, limit)
+}
+
+simd fn Recent.search(edit self, heard: Entry, since: Time, max_distance: Size) -> Nearest? {
+  hint.no_inline()
   var best = -1, least = max_distance
   @index.search(Sketch(heard.bytes), max_distance, since, number => {
     if number < @packets.known.first { return }

@@ -2,7 +2,7 @@
 // those that are within a window of the present turn.
 import hint
 import ./checksum { Checksum }
-import ./entry { Entry, Time, count_id, unmarked, vacant }
+import ./entry { Entry, Time, count_id, end_of_time, unmarked, vacant }
 import ./index { Index }
 import ./likeness { Sketch, distance_within }
 import ./packed { Packed }
@@ -30,9 +30,16 @@ pub fn Timeline.new() -> Timeline {
 
 pub spec fn Timeline.holds(self, id: Int) -> Int { count_id(@entries.items(), id) }
 
-// Makes sure that the index has every entry up to this time.
-pub inline fn Timeline.index_until(edit self, until: Time, checksum: Checksum) {
-  while @indexed < @entries.end and @entries.at(@indexed).time() <= until { @index_batch(checksum) }
+// Makes sure that the index has every entry up to this time. Returns the time of the first one
+// that it hasn't.
+pub inline fn Timeline.index_until(edit self, until: Time, checksum: Checksum) -> Time {
+  while @indexed < @entries.end {
+    time = @entries.at(@indexed).time()
+    if time > until { return time }
+    @index_batch(checksum)
+  }
+
+  end_of_time
 }
 
 simd fn Timeline.index_batch(edit self, checksum: Checksum) {
