@@ -87,9 +87,7 @@ pub simd fn Queue.advance(edit self, horizon: Time, edit ready: Ring<Entry>) {
   var bucket = @horizon >> bucket_bits
   @horizon = horizon
   while @count_in_wheel > 0 and bucket << bucket_bits < horizon {
-    if @buckets[bucket & (bucket_count - 1)] != no_slot {
-      @drain(bucket & (bucket_count - 1), edit ready)
-    }
+    if @buckets[bucket & (bucket_count - 1)] != no_slot { @drain(bucket, edit ready) }
 
     bucket += 1
   }
@@ -105,27 +103,30 @@ pub simd fn Queue.advance(edit self, horizon: Time, edit ready: Ring<Entry>) {
   }
 }
 
-inline fn Queue.drain(edit self, bucket: Size, edit ready: Ring<Entry>) {
+inline fn Queue.drain(edit self, bucket: Int, edit ready: Ring<Entry>) {
+  (place, is_whole) = (bucket & (bucket_count - 1), bucket < @horizon >> bucket_bits)
   @leaving.clear()
-  var slot = replace(edit @buckets[bucket], no_slot)
+  var slot = replace(edit @buckets[place], no_slot)
   while slot != no_slot {
-    @slots.prefetch(slot)
-    @leaving.push(slot)
-    slot = @next[slot]
+    following = @next[slot]
+    if is_whole or @slots[slot].time() < @horizon {
+      @slots.prefetch(slot)
+      @leaving.push(slot)
+    } else {
+      @next[slot] = replace(edit @buckets[place], slot)
+    }
+
+    slot = following
   }
 
   sort_bucket(edit @leaving, @slots)
-  for sorted in @leaving {
-    if @slots[sorted].time() >= @horizon {
-      @next[sorted] = replace(edit @buckets[bucket], sorted)
-      continue
-    }
-
+  for freed in @leaving {
     ready.prefetch(ready.end + 8)
-    ready.push(replace(edit @slots[sorted], vacant))
-    @next[sorted] = replace(edit @first_free, sorted)
-    @count_in_wheel -= 1
+    ready.push(replace(edit @slots[freed], vacant))
+    @next[freed] = replace(edit @first_free, freed)
   }
+
+  @count_in_wheel -= @leaving.size
 }
 
 // Sorts slots whose receptions are all in one bucket.

@@ -50,7 +50,8 @@ fn Ring.grow(edit self) {
   hint.no_inline()
   @slots.rotate_left(@first - @base)
   @base = @first
-  more = @slots.size / 8 + 4
-  @slots.reserve_exact(more)
-  @slots.grow_by(more, @blank)
+
+  // Room that's never touched costs no memory, but each small block that it outgrows does.
+  if @slots.size >= 64 { @slots.reserve(max(8192 - @slots.size, 0)) }
+  @slots.grow_by(@slots.size / 16 + 4, @blank)
 }
