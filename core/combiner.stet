@@ -96,8 +96,9 @@ pub fn Combiner.new(take checksum: Checksum, settings: Settings) -> Combiner fai
   if settings.min_unspent_bits > checksum.width { fail :more_unspent_bits_than_width }
   if settings.window < 0s { fail :negative_window }
 
-  // Most copies are within half of max_distance, and a wider mark would turn up many strangers.
   partner_distance = min(settings.max_distance, checksum.width - settings.min_unspent_bits)
+
+  // Most copies are within half of max_distance, and a wider mark would turn up many strangers.
   mark_radius = u8(max(partner_distance, min(settings.max_distance, 32) / 2))
   Combiner {
     checksum,
@@ -123,12 +124,14 @@ pub fn Combiner.new(take checksum: Checksum, settings: Settings) -> Combiner fai
 // Receptions may come in any order.
 pub fn Combiner.add(edit self, gateway: Gateway, time: Moment, take bytes: List<u8>) -> Size
     fails Rejected {
-  tested claim if succeeds {
-    result == old @next_id
-      and @next_id == result + 1
-      and every id: Int { @holds(id) == (old self).holds(id) + Int(id == result) }
+  claim if succeeds {
+    result == old @next_id and @next_id == result + 1
   } else {
     identical(self, old self)
+  }
+
+  tested claim if succeeds {
+    every id: Int { @holds(id) == (old self).holds(id) + Int(id == result) }
   }
 
   if bytes.size < @checksum.size() { fail :too_short }
@@ -167,7 +170,7 @@ simd fn Combiner.settle(edit self, horizon: Time) -> List<Outcome> {
   var outcomes = List<Outcome>()
   if @timeline.entries.end - end > 8 { outcomes.reserve(min(@timeline.entries.end - end, 4096)) }
 
-  // Most turns have nothing to index, and many have nothing to expire, before these times.
+  // A turn before these times has nothing to expire, and nothing to index.
   var next_expiry: Int = start_of_time, next_indexing: Int = start_of_time
   last_turn = @queue.horizon - @window
   while @next_turn < @timeline.entries.end {

@@ -88,7 +88,6 @@ pub simd fn Queue.advance(edit self, horizon: Time, edit ready: Ring<Entry>) {
   @horizon = horizon
   while @count_in_wheel > 0 and bucket << bucket_bits < horizon {
     if @buckets[bucket & (bucket_count - 1)] != no_slot { @drain(bucket, edit ready) }
-
     bucket += 1
   }
 

@@ -87,7 +87,8 @@ pub simd fn Recent.find(edit self, packet: Packed, sketch: Sketch, since: Time) 
 }
 
 // Finds the packet within a window that a damaged reception is most like, or the latest of several.
-// One that its gateway has already heard doesn't count. Its mark usually has the answer.
+// One that its gateway has already heard doesn't count. Its mark usually has the answer, since
+// every packet within the mark radius has tried to mark it.
 pub inline fn Recent.nearest_to(
   edit self,
   entry: Entry,
@@ -100,6 +101,7 @@ pub inline fn Recent.nearest_to(
   } else if entry.distance > limit {
     return none
   } else if @packets.known.end - @packets.known.first <= u32.max_value() {
+    // With no more packets than that, a mark's 32 bits tell them all apart.
     number = @packets.known.first + Int(entry.mark -% u32.wrap(@packets.known.first))
     if not @was_heard_by(number, entry.gateway) {
       return Nearest { number, distance: entry.distance }

@@ -44,7 +44,10 @@ pub inline fn Ring.remove_before(edit self, number: Size) {
   if @first - @base >= @slots.size { @base += @slots.size }
 }
 
-pub spec fn Ring.items(self) -> List<T> { range_list(@first, @end).map(number => @at(number)) }
+pub spec fn Ring.items(self) -> List<T> {
+  twice = @slots + @slots
+  copy (twice.slice(@first - @base, @end - @base) else twice[..0])
+}
 
 fn Ring.grow(edit self) {
   hint.no_inline()

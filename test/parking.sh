@@ -5,5 +5,5 @@ set -e
 folder=$(mktemp -d)
 trap 'rm -r "$folder"' EXIT
 stet build bench/parking.stet -o "$folder/parking" >/dev/null
-"$folder/parking" 50000 >"$folder/report"
-echo "delivered=41541 surplus=133990 lost=9783 digest=2656c663002605d4" | diff - "$folder/report"
+"$folder/parking" 1000000 >"$folder/report"
+echo "delivered=831314 surplus=2677091 lost=194054 digest=f048032e9d3431eb" | diff - "$folder/report"

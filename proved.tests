@@ -1,0 +1,24 @@
+import random
+import ./core/checksum { crc16_xmodem }
+import ./core/plain { flipped }
+
+// Generated calls would almost never hold two copies of a packet, so these give the laws real work.
+test "the laws hold for calls in any order" (seed: u32) {
+  checksum = Checksum(crc16_xmodem)
+  var rng = random.new(seed), calls = List<Call>()
+  packets = List.filled_by(3, _ => checksum.seal(rng.bytes(rng.below(30))))
+  for step in 0..rng.below(30) {
+    time = Moment.from_ms(step + rng.below(8))
+    packet = packets[rng.below(packets.size)]
+    errors = List.filled_by(rng.below(4), _ => rng.below(8 * packet.size))
+    calls.push(match rng.below(20) {
+      0 => :finish
+      1..=3 => :advance(time - 4ms)
+      else => :add(u64(rng.below(6)), time, flipped(packet, errors))
+    })
+  }
+
+  if rng.chance(0.5) { calls.push(:finish) }
+  (combiner, _) = replay(checksum, Settings { min_unspent_bits: 8, window: 5ms }, calls)
+  if calls.last() is some(:finish) { expect combiner.pending() == 0 }
+}
