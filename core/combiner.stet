@@ -7,7 +7,6 @@
 //
 // Each delivery marks the receptions that are close to it, so few of them have to search for their
 // packets.
-import hint
 import ./checksum { Checksum }
 import ./disputes { Solution }
 import ./entry { Time, end_of_time, start_of_time }
@@ -245,7 +244,6 @@ inline fn Combiner.take_turn(edit self, number: Size, edit outcomes: List<Outcom
 }
 
 simd fn Combiner.repair(edit self, seed: Size, edit outcomes: List<Outcome>) {
-  hint.no_inline()
   @group.choose(@timeline.entries, seed, edit @neighbors, @checksum.width - @min_unspent_bits)
   found = @group.disputes.solve(@checksum, @timeline.entries.at(seed).bytes) catch refusal {
     for member in @group.members {
@@ -261,7 +259,6 @@ simd fn Combiner.repair(edit self, seed: Size, edit outcomes: List<Outcome>) {
 
 // Delivers the group's packet, unless the same one was delivered within a window of its seed.
 simd fn Combiner.deliver(edit self, take found: Solution, edit outcomes: List<Outcome>) {
-  hint.no_inline()
   seed = @timeline.entries.at(@group.members[0])
   (time, marked_distance) = (seed.heard_at, seed.distance)
   var sources = List<Matched>()

@@ -1,5 +1,4 @@
 // Finds the packets that may be within some distance of another, by comparing 64 sketches at once.
-import hint
 import masks
 import ./likeness { Kind, Sketch, kind_count }
 
@@ -52,7 +51,6 @@ inline fn Shelf.has_room_for(self, number: Size) -> Bool {
 }
 
 fn Index.open_block(edit self, kind: Kind, first_number: Size) {
-  hint.no_inline()
   edit shelf = @shelves[kind]
   shelf.blocks.push(Block { rows: [[0; block_size]; 8], offsets: [0; block_size] })
   shelf.labels.push(Label { first_number, used: 0, latest: 0 })

@@ -1,5 +1,4 @@
 // Remembers the packets that were just delivered, so that their other copies can be recognized.
-import hint
 import ./entry { Entry, Time, unmarked }
 import ./index { Index }
 import ./likeness { Sketch, distance_within }
@@ -112,7 +111,6 @@ pub inline fn Recent.nearest_to(
 }
 
 simd fn Recent.search(edit self, heard: Entry, since: Time, max_distance: Size) -> Nearest? {
-  hint.no_inline()
   var best = -1, least = max_distance
   @index.search(Sketch(heard.bytes), max_distance, since, number => {
     if number < @packets.known.first { return }

@@ -1,6 +1,5 @@
 // A queue whose items are numbered from 0 as they're added, and keep their numbers. It grows in
 // small steps.
-import hint
 
 pub type Ring<T: Owned + Copy> {
   // The numbers in use are `first..end`.
@@ -50,7 +49,6 @@ pub spec fn Ring.items(self) -> List<T> {
 }
 
 fn Ring.grow(edit self) {
-  hint.no_inline()
   @slots.rotate_left(@first - @base)
   @base = @first
 

@@ -1,6 +1,5 @@
 // The receptions from before the horizon, numbered in the order of their turns, and an index of
 // those that are within a window of the present turn.
-import hint
 import ./checksum { Checksum }
 import ./entry { Entry, Time, count_id, end_of_time, unmarked, vacant }
 import ./index { Index }
@@ -43,7 +42,6 @@ pub inline fn Timeline.index_until(edit self, until: Time, checksum: Checksum) -
 }
 
 simd fn Timeline.index_batch(edit self, checksum: Checksum) {
-  hint.no_inline()
   oldest = @entries.at(@entries.first).time()
   @index.forget_before(oldest)
   @intact.forget_before(oldest)
@@ -69,7 +67,6 @@ pub simd fn Timeline.find_neighbors(
   max_distance: Size,
   edit neighbors: List<Neighbor>,
 ) -> Bool {
-  hint.no_inline()
   seed = @entries.at(seed_number)
   sketch = Sketch(seed.bytes)
   var has_intact = false
@@ -110,7 +107,6 @@ pub simd fn Timeline.mark_copies(
   sketch: Sketch,
   reach: Reach,
 ) {
-  hint.no_inline()
   @index.search(sketch, reach.radius, reach.since, number => {
     if number < @entries.first { return }
     edit entry = @entries.at(number)
