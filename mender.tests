@@ -224,3 +224,21 @@ test "a greater max_distance lets a wide checksum repair 24 disputed bits" {
   _ = mender.add(2, ms(0), flipped(sent, List.filled_by(12, n => 12 + n)))
   expect describe(mender.finish()) == ["bay 17: taken from 0/12 1/12"]
 }
+
+test "a repair that's far from its seed isn't delivered a second time" {
+  expect combine(
+    [
+      (1, 0, taken),
+      (2, 1, flipped(taken, [3, 40, 80])),
+      (3, 2, flipped(taken, [80])),
+      (4, 3, flipped(taken, [3, 40])),
+    ],
+    Settings { ..usual, max_distance: 2 },
+  )
+    == [
+      "bay 17: taken from 0/0",
+      "1/3 copies packet 0",
+      "2/1 copies packet 0",
+      "3/2 copies packet 0",
+    ]
+}
