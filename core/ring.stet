@@ -14,18 +14,19 @@ pub type Ring<T: Owned + Copy> {
 
 pub fn Ring.new(take blank: T) -> Ring<T> { Ring { first: 0, end: 0, base: 0, slots: [], blank } }
 
+// If the offset is within the slots, the subtraction wraps and the offset is the smaller.
+inline fn Ring.slot_of(self, number: Size) -> Int {
+  offset = u64.wrap(number - @base)
+  Int.wrap(min(offset, offset -% u64(@slots.size)))
+}
+
 pub inline fn Ring.at(self, number: Size) -> edit T {
   require @first <= number < @end
 
-  // If the offset is within the slots, the subtraction wraps and the offset is the smaller.
-  offset = u64.wrap(number - @base)
-  @slots[Int.wrap(min(offset, offset -% u64(@slots.size)))]
+  @slots[@slot_of(number)]
 }
 
-pub inline fn Ring.prefetch(self, number: Size) {
-  offset = u64.wrap(number - @base)
-  @slots.prefetch(Int.wrap(min(offset, offset -% u64(@slots.size))))
-}
+pub inline fn Ring.prefetch(self, number: Size) { @slots.prefetch(@slot_of(number)) }
 
 // Returns the item's number.
 pub inline fn Ring.push(edit self, take item: T) -> ignorable Size {
