@@ -56,33 +56,47 @@ A repaired packet is weaker evidence than an intact one, and a CRC stops no forg
 are authenticated, check that afterward as usual. NOTES.md has the exact rules for grouping.
 
 ## Speed
-`stet build bench/main.stet -o tmp/bench && tmp/bench 200000` simulates a city that sends 5,000
-packets a second, each heard by one to five gateways. On one core:
+`stet build bench/parking.stet -o tmp/parking && tmp/parking 1000000` streams a million packets from
+50,000 sensors through one combiner, with a 200 ms window. Their 4.5 million receptions arrive up to
+300 ms out of order. On one core, that takes about 1.35 seconds with AVX-512, or 1.9 with AVX2. The
+process peaks at 3.3 MB, of which the simulation alone needs 1.2.
+
+`stet build bench/main.stet -o tmp/bench && tmp/bench 200000` scores the deliveries. Its city sends
+5,000 packets a second, each heard by one to five gateways, and it advances before every reception:
 
 | Packets | Window | Packets a second | Had an intact copy | Recovered | Wrong |
 |-|-|-:|-:|-:|-:|
-| 22 bytes, CRC-16, 8 bits unspent | 2 ms | 600,000 | 26% | 78% | 16 |
-| 22 bytes, CRC-16, 8 bits unspent | 200 ms | 45,000 | 26% | 78% | 16 |
-| 255 bytes, CRC-16, 8 bits unspent | 2 ms | 400,000 | 26% | 79% | 8 |
-| 24 bytes, CRC-32, 16 bits unspent | 2 ms | 600,000 | 26% | 81% | 0 |
+| 22 bytes, CRC-16, 8 bits unspent | 2 ms | 1,200,000 | 26% | 78% | 16 |
+| 22 bytes, CRC-16, 8 bits unspent | 200 ms | 650,000 | 26% | 78% | 16 |
+| 255 bytes, CRC-16, 8 bits unspent | 2 ms | 700,000 | 26% | 79% | 8 |
+| 24 bytes, CRC-32, 16 bits unspent | 2 ms | 1,200,000 | 26% | 81% | 0 |
 
-Each reception is compared with the others in its window, so its cost grows with their number. A
-burst of 30,000 packets within one window takes about 15 seconds.
+A packet is compared with the receptions in its window, 64 at a time, so its cost still grows with
+their number. A burst of 30,000 packets within one window takes about 0.7 seconds. Payloads that are
+nearly alike can take several times as long as random ones.
+
+package.counts is a profile that saves about 2%. After a change to the busy code, take it again with
+`stet build bench/parking.stet -o tmp/parking --profile --for-package -- tmp/parking 50000`.
 
 ## What's proved, and what isn't
-Proved, for any series of calls that return (proved.stet):
-- No reception is in two outcomes, so none contributes to two packets. Each one that was accepted is
-  in an outcome or is still waiting.
-- A delivered packet differs from its sources only in bits on which they disagree. It reports how
-  many those are, and they leave at least `min_unspent_bits` check bits unspent. The same holds for
-  `repair`, and its refusal for too many disputes comes exactly when they would leave fewer.
-- `advance` and `finish` never loop forever.
-- When elimination calls a solution unique, its equations have no other.
+Proved, for calls that return:
+- A packet from `repair` differs from its copies only in bits on which they disagree. It reports how
+  many those are, and they leave at least `min_unspent_bits` check bits unspent. Its refusal for too
+  many disputes comes exactly when they would leave fewer. A combiner doesn't call `repair`, so this
+  doesn't cover its deliveries.
+- When elimination calls a solution unique, its equations have no other. Both `repair` and a
+  combiner solve by it.
+- `add` gives each reception that it accepts the next id, and one that it rejects changes nothing.
 
 Checked at run time: every packet is tested against the checksum before it's returned.
 
 Only tested:
+- That no reception is in two outcomes, and that each is in an outcome or is still waiting. That a
+  combiner's deliveries change only disputed bits, and leave enough check bits unspent. These are
+  the tested claims in proved.stet.
+- That a combiner's outcomes and tallies are, in order, those of the plain one in tests/, which
+  calls `repair`. Grouping and timing are also tested against a slow model.
 - That the CRCs are right, and that the equations describe them. So the uniqueness of a whole repair,
   and that one is found when it exists, are tested by trying every choice of the disputed bits.
-- Grouping and timing, against a slow model. Also the tallies, that an intact packet is never lost,
-  that `finish` leaves nothing waiting, and that no input causes a panic.
+- That an intact packet is never lost, that `advance` and `finish` end, that `finish` leaves nothing
+  waiting, and that no input causes a panic.
