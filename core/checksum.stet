@@ -194,7 +194,7 @@ internal simd fn Checksum.syndrome(self, packet: [u8]) -> u32 {
 internal inline fn Checksum.packed_syndrome(self, packet: Packed) -> u32 {
   require packet.size() >= @size()
 
-  match packet {
+  match packet.form {
     :short(size, held) => @syndrome_of_words(size, packed.short_words, index => held[index])
     :long(bytes) => @syndrome(bytes)
   }

@@ -1,6 +1,8 @@
 // Measures how alike two packets are, by the number of bits in which they differ.
 import ./packed { Packed }
-import ./words { first_word, later_word, padding, word_count }
+import ./words {
+  differences, differing_bits, first_word, later_word, ones_before, padding, word_count,
+}
 
 // A summary that rules out most strangers without reading their bytes.
 pub data Sketch {
@@ -24,7 +26,7 @@ pub type Kind = u8 where it < kind_count
 pub inline fn Sketch.new(packet: Packed) -> Sketch {
   // The header goes at the low end and the checksum at the high one, so that they seldom cancel.
   var word = u64(0), ones = 0
-  match packet {
+  match packet.form {
     :short(size, [first, second, third]) => {
       word = (first ^ second).rotate_right(8 * (-Int(size) & 7)) ^ third
       ones = first.count_ones() + second.count_ones() + third.count_ones()
@@ -54,18 +56,33 @@ pub inline fn Sketch.other_kind(self) -> Kind { @kind ^ 1 }
 
 // Returns none if the packets differ in size.
 pub inline fn distance(first: Packed, second: Packed) -> Size? {
+  spec size = first.bytes().size
+  claim (result is none) == (second.bytes().size != size)
+  claim if result is some(bits) { bits == differing_bits(first.bytes(), second.bytes()) }
+
   var bits = 0
-  match first {
-    :short(size, ours) => {
-      :short(other_size, theirs) = second else return none
-      if size != other_size { return none }
+  match first.form {
+    :short(our_size, ours) => {
+      :short(other_size, theirs) = second.form else return none
+      if our_size != other_size { return none }
+      proof {
+        words.word_adds_differences(first.bytes(), second.bytes(), size - 24)
+        words.word_adds_differences(first.bytes(), second.bytes(), size - 16)
+        words.word_adds_differences(first.bytes(), second.bytes(), size - 8)
+      }
+
       for index in 0..packed.short_words { bits += (ours[index] ^ theirs[index]).count_ones() }
     }
     :long(ours) => {
-      :long(theirs) = second else return none
+      :long(theirs) = second.form else return none
       if ours.size != theirs.size { return none }
+      proof words.word_adds_differences(ours, theirs, size - 8 * word_count(ours))
       bits = (first_word(ours) ^ first_word(theirs)).count_ones()
       for index in 1..word_count(ours) {
+        invariant bits
+          == ones_before(differences(ours, theirs), size - 8 * (word_count(ours) - index))
+
+        proof words.word_adds_differences(ours, theirs, size - 8 * (word_count(ours) - index))
         bits += (later_word(ours, index) ^ later_word(theirs, index)).count_ones()
       }
     }
