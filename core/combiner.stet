@@ -129,7 +129,7 @@ pub fn Combiner.add(edit self, gateway: Gateway, time: Moment, take bytes: List<
     identical(self, old self)
   }
 
-  tested claim if succeeds {
+  claim if succeeds {
     every id: Int { @holds(id) == (old self).holds(id) + Int(id == result) }
   }
 
@@ -307,4 +307,6 @@ simd fn Combiner.deliver(edit self, take found: Solution, edit outcomes: List<Ou
 }
 
 // How many of the receptions without an outcome have this id.
-pub spec fn Combiner.holds(self, id: Int) -> Int { @queue.holds(id) + @timeline.holds(id) }
+pub spec fn Combiner.holds(self, id: Int) -> Int {
+  @queue.holds(:with_id(id)) + @timeline.holds(:with_id(id))
+}

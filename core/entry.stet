@@ -1,5 +1,5 @@
 // A reception inside a Combiner, with what has been learned about it so far.
-import ./outcome { Cause, Gateway, Reception }
+import ./outcome { Cause, Filter, Gateway, Reception }
 import ./packed { Packed }
 
 // Microseconds since 1970. A Moment's arithmetic clamps, and this has room for any Moment with a
@@ -64,7 +64,14 @@ pub inline fn Entry.report(edit self) -> Reception {
   Reception { id: @id, gateway: @gateway, time: @heard_at, bytes }
 }
 
-// How many of the entries are the reception with this id, and have no outcome yet.
-pub spec fn count_id(entries: [Entry], id: Int) -> Int {
-  entries.count(entry => entry.stage is not :reported and entry.id == id)
+// This is 1 if the filter admits its reception, and that has no outcome yet.
+pub spec fn Entry.count(self, filter: Filter) -> Int {
+  Int(@stage is not :reported and filter.admits(@id, @gateway, @heard_at, @bytes.bytes()))
 }
+
+pub spec fn count_held(entries: [Entry], filter: Filter) -> Int {
+  entries.sum(entry => entry.count(filter))
+}
+
+// Nothing has been learned about it yet.
+pub spec fn Entry.is_new(self) -> Bool { @stage is :waiting and @distance == unmarked }

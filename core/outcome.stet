@@ -57,6 +57,23 @@ pub data Loss { reception: Reception, cause: Cause }
 
 pub type Outcome = delivered(Delivery) | surplus(Surplus) | lost(Loss)
 
+// The receptions that a claim counts.
+pub spec type Filter = all | with_id(Int) | exactly(Reception)
+
+pub spec fn Filter.admits(self, id: Int, gateway: Gateway, time: Moment, bytes: [u8]) -> Bool {
+  match self {
+    :all => true
+    :with_id(wanted) => id == wanted
+    :exactly(heard) => {
+      id == heard.id and gateway == heard.gateway and time == heard.time and bytes == heard.bytes
+    }
+  }
+}
+
+internal spec fn Reception.count(self, filter: Filter) -> Int {
+  Int(filter.admits(@id, @gateway, @time, @bytes))
+}
+
 // How many times these outcomes name a reception.
 pub spec fn mentions(outcomes: [Outcome], id: Int) -> Int {
   outcomes.sum(each => each.mentions(id))

@@ -2,159 +2,191 @@
 //
 // Those of the next second or so are dropped into a wheel of buckets, and each bucket is sorted as
 // the horizon passes it. Later ones wait in a heap until the wheel reaches them.
-import ./entry { Entry, Time, count_id, start_of_time, vacant }
-import ./outcome { Reception }
+import ./entry { Entry, Time, count_held, end_of_time, start_of_time }
+import ./outcome { Filter, Reception }
 import ./packed { Packed }
 import ./ring { Ring }
-
-// A bucket is 1,024 microseconds wide.
-const bucket_bits = 10
-const bucket_count = 1024
-
-// The most receptions that are sorted in vectors. Each one's position takes the rest of a u16.
-const lane_count = 1 << (16 - bucket_bits)
-
-const no_slot = -1
+import ./wheel { Wheel, bucket_bits, bucket_count, follows }
 
 pub type Queue {
   // Every reception from before this time has already arrived, and has left the queue.
   pub readonly horizon: Time = start_of_time,
-
-  // Each slot is in one chain, which is either a bucket's or that of the free slots.
-  slots: List<Entry> = [],
-  next: List<Int> = [],
-  buckets: List<Int>,
-  first_free: Int = no_slot,
-  count_in_wheel: Size = 0,
+  wheel: Wheel,
   beyond_wheel: Heap<Entry> = Heap(),
+}
+  claim @wheel.is_within(@horizon, reach_from(@horizon))
+  claim is_heap_from(@beyond_wheel, reach_from(@horizon))
 
-  // Scratch space for the slots that are leaving a bucket.
-  leaving: List<Size> = [],
-} where buckets.size == bucket_count and next.size == slots.size
-  tested claim @first_free == no_slot or @slots.get(@first_free) == vacant
-
-pub spec fn Queue.holds(self, id: Int) -> Int {
-  count_id(@slots, id) + count_id(@beyond_wheel.items(), id)
+// The time at which a wheel that starts at this horizon ends.
+spec fn reach_from(horizon: Int) -> Int {
+  (horizon.floor_div(1 << bucket_bits) + bucket_count) << bucket_bits
 }
 
-pub fn Queue.new() -> Queue { Queue { buckets: List.filled(bucket_count, no_slot) } }
+spec fn is_heap_from(heap: Heap<Entry>, since: Int) -> Bool {
+  is_heap(heap.items(), (a, b) => a.is_before(b))
+    and every entry in heap.items() { entry.is_new() and entry.time() >= since }
+}
 
-inline fn Queue.wheel_reaches(self, time: Time) -> Bool {
-  (time >> bucket_bits) - (@horizon >> bucket_bits) < bucket_count
+pub spec fn Queue.holds(self, filter: Filter) -> Int {
+  claim result >= 0
+  claim @horizon < end_of_time or result == 0
+
+  @wheel.holds(filter) + count_held(@beyond_wheel.items(), filter)
+}
+
+pub fn Queue.new() -> Queue {
+  claim result.horizon == start_of_time and every filter: Filter { result.holds(filter) == 0 }
+
+  Queue { wheel: Wheel() }
+}
+
+inline fn wheel_reaches(horizon: Time, time: Time) -> Bool {
+  claim result == (time < reach_from(horizon))
+
+  (time >> bucket_bits) - (horizon >> bucket_bits) < bucket_count
 }
 
 pub inline fn Queue.add(edit self, take heard: Reception) {
   require heard.time.micros() >= @horizon
-  tested claim every other: Int {
-    @holds(other) == (old self).holds(other) + Int(heard.id == other)
+  claim @horizon == old @horizon
+  claim every filter: Filter {
+    @holds(filter) == (old self).holds(filter) + heard.count(filter)
   }
 
-  Reception { id, gateway, time, bytes } = take heard
-  if not @wheel_reaches(time.micros()) {
+  if wheel_reaches(@horizon, heard.time.micros()) {
+    @wheel.add(heard)
+  } else {
+    Reception { id, gateway, time, bytes } = take heard
     entry = Entry { id, gateway, heard_at: time, bytes: Packed(bytes) }
     @beyond_wheel.push(entry, (a, b) => a.is_before(b))
-    return
   }
-
-  // The rest of a free slot is already as a new entry should be.
-  slot = @take_slot(time.micros())
-  edit entry = @slots[slot]
-  (entry.id, entry.gateway, entry.heard_at, entry.stage) = (id, gateway, time, :waiting)
-  entry.bytes.pack(bytes)
-}
-
-// Moves a free slot to the bucket for this time.
-inline fn Queue.take_slot(edit self, time: Time) -> Size {
-  if @first_free == no_slot { @add_slot() }
-  slot = @first_free
-  @first_free = @next[slot]
-  @next[slot] = replace(edit @buckets[(time >> bucket_bits) & (bucket_count - 1)], slot)
-  @count_in_wheel += 1
-  slot
-}
-
-fn Queue.add_slot(edit self) {
-  @first_free = @slots.size
-  @slots.push(vacant)
-  @next.push(no_slot)
 }
 
 // Moves the receptions from before the horizon to `ready`, earliest first. It never moves back.
 pub simd fn Queue.advance(edit self, horizon: Time, edit ready: Ring<Entry>) {
-  if horizon <= @horizon { return }
+  claim terminates
+  claim @horizon == max(horizon, old @horizon)
+  claim follows(ready, old ready) and is_within(ready, old ready.end, old @horizon, horizon)
+  claim every filter: Filter {
+    @holds(filter) + count_held(ready.items(), filter)
+      == (old self).holds(filter) + count_held((old ready).items(), filter)
+  }
 
-  // The wheel is empty after one turn at the most.
-  var bucket = @horizon >> bucket_bits
+  if horizon <= @horizon { return }
+  turn_wheel(edit @wheel, @horizon, horizon, edit ready)
+  spec turned = ready
+  refill_wheel(
+    edit @wheel,
+    edit @beyond_wheel,
+    horizon,
+    edit ready,
+    proof_only(reach_from(@horizon)),
+  )
   @horizon = horizon
-  while @count_in_wheel > 0 and bucket << bucket_bits < horizon {
-    if @buckets[bucket & (bucket_count - 1)] != no_slot { @drain(bucket, edit ready) }
+}
+
+// The ring's entries from this number on are from `since` or later, and before `until`.
+pub spec fn is_within(ring: Ring<Entry>, from: Int, since: Int, until: Int) -> Bool {
+  every number in from..ring.end { since <= ring.item(number).time() < until }
+}
+
+// The wheel is empty after one turn at the most.
+inline fn turn_wheel(edit wheel: Wheel, since: Time, horizon: Time, edit ready: Ring<Entry>) {
+  spec reach = reach_from(since)
+  proved require since < horizon and wheel.is_within(since, reach)
+  claim wheel.is_within(horizon, reach)
+  claim follows(ready, old ready) and is_within(ready, old ready.end, since, min(horizon, reach))
+  claim every filter: Filter {
+    wheel.holds(filter) + count_held(ready.items(), filter)
+      == (old wheel).holds(filter) + count_held((old ready).items(), filter)
+  }
+
+  var bucket = since >> bucket_bits
+  while wheel.count > 0 and bucket << bucket_bits < horizon {
+    spec drained = min(bucket << bucket_bits, horizon)
+
+    invariant since >> bucket_bits <= bucket <= (horizon >> bucket_bits) + 1
+    invariant wheel.is_within(max(since, drained), reach)
+    invariant follows(ready, old ready)
+      and is_within(ready, old ready.end, since, min(drained, reach))
+    invariant every filter: Filter {
+      wheel.holds(filter) + count_held(ready.items(), filter)
+        == (old wheel).holds(filter) + count_held((old ready).items(), filter)
+    }
+
+    decreases (horizon >> bucket_bits) + 1 - bucket
+
+    spec before = ready
+    wheel.drain(bucket, horizon, edit ready)
+    prove is_within(
+      ready,
+      before.end,
+      max(since, bucket << bucket_bits),
+      min(min((bucket + 1) << bucket_bits, horizon), reach),
+    )
     bucket += 1
   }
-
-  while @beyond_wheel.peek() is some(next) and @wheel_reaches(next.time()) {
-    entry = @beyond_wheel.pop((a, b) => a.is_before(b)) else never
-    if entry.time() < horizon {
-      ready.push(entry)
-    } else {
-      slot = @take_slot(entry.time())
-      @slots[slot] = entry
-    }
-  }
 }
 
-inline fn Queue.drain(edit self, bucket: Int, edit ready: Ring<Entry>) {
-  (place, is_whole) = (bucket & (bucket_count - 1), bucket < @horizon >> bucket_bits)
-  @leaving.clear()
-  var slot = replace(edit @buckets[place], no_slot)
-  while slot != no_slot {
-    following = @next[slot]
-    if is_whole or @slots[slot].time() < @horizon {
-      @slots.prefetch(slot)
-      @leaving.push(slot)
-    } else {
-      @next[slot] = replace(edit @buckets[place], slot)
+// Takes from the heap all that the wheel now reaches, or has already passed.
+inline fn refill_wheel(
+  edit wheel: Wheel,
+  edit heap: Heap<Entry>,
+  horizon: Time,
+  edit ready: Ring<Entry>,
+  since: ProofOnly<Int>,
+) {
+  spec reach = reach_from(horizon)
+  proved require wheel.is_within(horizon, reach) and is_heap_from(heap, since)
+  claim wheel.is_within(horizon, reach) and is_heap_from(heap, reach)
+  claim follows(ready, old ready) and is_within(ready, old ready.end, since, horizon)
+  claim every filter: Filter {
+    wheel.holds(filter) + count_held(heap.items(), filter) + count_held(ready.items(), filter)
+      == (old wheel).holds(filter)
+        + count_held((old heap).items(), filter)
+        + count_held((old ready).items(), filter)
+  }
+
+  spec var latest: Int = since
+  while heap.peek() is some(next) and wheel_reaches(horizon, next.time()) {
+    invariant wheel.is_within(horizon, reach) and is_heap_from(heap, latest) and latest >= since
+    invariant follows(ready, old ready)
+      and is_within(ready, old ready.end, since, min(latest + 1, horizon))
+    invariant every filter: Filter {
+      wheel.holds(filter) + count_held(heap.items(), filter) + count_held(ready.items(), filter)
+        == (old wheel).holds(filter)
+          + count_held((old heap).items(), filter)
+          + count_held((old ready).items(), filter)
     }
 
-    slot = following
+    decreases heap.size
+
+    entry = pop_earliest(edit heap, proof_only(latest))
+    spec latest = entry.time()
+    if entry.time() < horizon { ready.push(entry) } else { wheel.add_entry(entry) }
   }
 
-  sort_bucket(edit @leaving, @slots)
-  for freed in @leaving {
-    ready.prefetch(ready.end + 8)
-    ready.push(replace(edit @slots[freed], vacant))
-    @next[freed] = replace(edit @first_free, freed)
-  }
-
-  @count_in_wheel -= @leaving.size
+  proof if heap.size > 0 { first_is_earliest(heap.items()) }
 }
 
-// Sorts slots whose receptions are all in one bucket.
-inline fn sort_bucket(edit order: [Size], slots: [Entry]) {
-  if order.size <= 1 { return }
-  if order.size > lane_count {
-    order.sort_with((a, b) => slots[a].is_before(slots[b]))
-    return
+inline fn pop_earliest(edit heap: Heap<Entry>, since: ProofOnly<Int>) -> Entry {
+  proved require heap.size > 0 and is_heap_from(heap, since)
+  claim result == (old heap).items()[0] and heap.size == (old heap).size - 1
+  claim is_heap_from(heap, result.time())
+  claim every filter: Filter {
+    count_held(heap.items(), filter) + result.count(filter)
+      == count_held((old heap).items(), filter)
   }
 
-  // A slot's place is the number of keys below its own, which takes no branches to count.
-  var keys = [u16(0); lane_count], unsorted = [0; lane_count], places = [u16(0); lane_count]
-  for lane, slot in order {
-    keys[lane] = u16((slots[slot].time() & ((1 << bucket_bits) - 1)) * lane_count + lane)
-    unsorted[lane] = slot
-  }
+  proof first_is_earliest(heap.items())
+  heap.pop((a, b) => a.is_before(b)) else never
+}
 
-  for key in keys[..order.size] {
-    for lane in 0..lane_count { places[lane] = places[lane] +% u16(key < keys[lane]) }
-  }
+proof fn first_is_earliest(entries: [Entry]) {
+  require is_heap(entries, (a, b) => a.is_before(b))
+  claim every at in 0..entries.size { entries[0].time() <= entries[at].time() }
 
-  for lane in 0..order.size { order[places[lane]] = unsorted[lane] }
-
-  // That leaves only the ties out of order.
-  for start in 1..order.size {
-    var at = start
-    while at > 0 and slots[order[at]].is_before(slots[order[at - 1]]) {
-      order.swap(at, at - 1)
-      at -= 1
-    }
+  prove every at in 0..entries.size { entries[0].time() <= entries[at].time() } by {
+    if at > 0 { prove entries[(at - 1) / 2].time() <= entries[at].time() }
   }
 }

@@ -1,5 +1,5 @@
 import random
-import ./entry { end_of_time }
+import ./entry { end_of_time, vacant }
 
 // The spreads give ties, buckets too full for the vectors, and times beyond the wheel.
 test "receptions leave in order, as soon as the horizon passes them" (seed: u32) {

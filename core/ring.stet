@@ -11,11 +11,38 @@ pub type Ring<T: Owned + Copy> {
   slots: List<T>,
   blank: T,
 }
+  claim @base <= @first <= @end <= @first + @slots.size
+  claim @first - @base < max(@slots.size, 1)
 
-pub fn Ring.new(take blank: T) -> Ring<T> { Ring { first: 0, end: 0, base: 0, slots: [], blank } }
+// The item with this number, if that's in use.
+pub spec fn Ring.item(self, number: Int) -> T {
+  opaque
+
+  offset = number - @base
+  @slots.get(if offset < @slots.size { offset } else { offset - @slots.size }) else @blank
+}
+
+pub spec fn Ring.items(self) -> [T] {
+  opaque
+
+  claim result.size == @end - @first
+  claim every at in 0..result.size { identical(result[at], @item(@first + at)) }
+
+  range_list(@first, @end).map(number => @item(number))
+}
+
+pub fn Ring.new(take blank: T) -> Ring<T> {
+  claim result.first == 0 and result.end == 0
+
+  Ring { first: 0, end: 0, base: 0, slots: [], blank }
+}
 
 // If the offset is within the slots, the subtraction wraps and the offset is the smaller.
 inline fn Ring.slot_of(self, number: Size) -> Int {
+  claim if @first <= number < @end {
+    result == number - @base - if number - @base < @slots.size { 0 } else { @slots.size }
+  }
+
   offset = u64.wrap(number - @base)
   Int.wrap(min(offset, offset -% u64(@slots.size)))
 }
@@ -30,6 +57,11 @@ pub inline fn Ring.prefetch(self, number: Size) { @slots.prefetch(@slot_of(numbe
 
 // Returns the item's number.
 pub inline fn Ring.push(edit self, take item: T) -> ignorable Size {
+  claim result == old @end and @end == result + 1 and @first == old @first
+  claim identical(@item(result), item)
+  claim every other in @first..result { identical(@item(other), (old self).item(other)) }
+  claim identical(@items(), (old self).items() + [item])
+
   if @end - @first == @slots.size { @grow() }
   number = @end
   @end += 1
@@ -39,17 +71,18 @@ pub inline fn Ring.push(edit self, take item: T) -> ignorable Size {
 
 pub inline fn Ring.remove_before(edit self, number: Size) {
   require @first <= number <= @end
+  claim @first == number and @end == old @end
+  claim every other in @first..@end { identical(@item(other), (old self).item(other)) }
+  claim identical(@items(), (old self).items()[number - old @first..])
 
   @first = number
   if @first - @base >= @slots.size { @base += @slots.size }
 }
 
-pub spec fn Ring.items(self) -> List<T> {
-  twice = @slots + @slots
-  copy (twice.slice(@first - @base, @end - @base) else twice[..0])
-}
-
 fn Ring.grow(edit self) {
+  claim @first == old @first and @end == old @end and @slots.size > old @slots.size
+  claim every number in @first..@end { identical(@item(number), (old self).item(number)) }
+
   @slots.rotate_left(@first - @base)
   @base = @first
 

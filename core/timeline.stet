@@ -1,9 +1,10 @@
 // The receptions from before the horizon, numbered in the order of their turns, and an index of
 // those that are within a window of the present turn.
 import ./checksum { Checksum }
-import ./entry { Entry, Time, count_id, end_of_time, unmarked, vacant }
+import ./entry { Entry, Time, count_held, end_of_time, unmarked, vacant }
 import ./index { Index }
 import ./likeness { Sketch, distance_within }
+import ./outcome { Filter }
 import ./packed { Packed }
 import ./ring { Ring }
 
@@ -27,7 +28,7 @@ pub fn Timeline.new() -> Timeline {
   Timeline { entries: Ring.new(vacant), index: Index(), intact: Index() }
 }
 
-pub spec fn Timeline.holds(self, id: Int) -> Int { count_id(@entries.items(), id) }
+pub spec fn Timeline.holds(self, filter: Filter) -> Int { count_held(@entries.items(), filter) }
 
 // Makes sure that the index has every entry up to this time. Returns the time of the first one
 // that it hasn't.
