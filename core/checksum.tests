@@ -1,3 +1,4 @@
+import random
 import ./plain
 
 test "the ready-made models give the catalogs' check values" {
@@ -47,4 +48,20 @@ test "a model that isn't a CRC is refused" {
   expect Checksum(CrcModel { ..crc16_xmodem, initial: 0x1_0000 }) fails :wider_than_width
   expect Checksum(CrcModel { ..crc16_xmodem, final_xor: 0x1_0000 }) fails :wider_than_width
   expect Checksum(CrcModel { ..crc16_kermit, polynomial: 0x8408 }) fails :even_polynomial
+}
+
+// The proofs about packets of over 64 bytes suppose this. Long inputs take other paths through it.
+test "the library divides truly, from any register" (drawn: CrcModel, start: u32, seed: u32) {
+  model = plain.valid(drawn)
+  var rng = random.new(seed), register = start >> (32 - model.width)
+  bytes = rng.bytes(rng.below(1100))
+  found = Checksum(model).update(register, bytes)
+  for byte in bytes {
+    register = feed_zeros(
+      model,
+      register ^ (u32(byte) << if model.is_reflected { 0 } else { model.width - 8 }),
+    )
+  }
+
+  expect found == register
 }
