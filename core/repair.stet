@@ -5,6 +5,7 @@
 // rest are evidence that it's right.
 import ./checksum { Checksum }
 import ./elimination { max_unknowns }
+import ./puzzle { Candidate, Puzzle, lists_bits, with_choice }
 
 part proofs/repair
 
@@ -45,6 +46,28 @@ pub fn repair(checksum: Checksum, copies: [[u8]], min_unspent_bits: Size) -> Rep
     (fails :too_many_disputes) == (checksum.width - count_disputes(copies) < min_unspent_bits)
   }
 
+  // No other choice of the disputed bits passes the checksum, and a refusal gives the true reason.
+  claim if are_comparable(copies, checksum) and checksum.is_proved_for(copies[0].size) {
+    posed = puzzle_of(checksum, copies)
+    (if succeeds { posed.is_solved_only_by(result.packet) })
+      and (if fails :no_solution { posed.has_no_solution() })
+      and (if fails :ambiguous { posed.is_ambiguous() })
+  }
+
+  // So a packet is found whenever just one choice passes, if it leaves enough unspent.
+  claim every only: Candidate {
+    if are_comparable(copies, checksum)
+        and checksum.is_proved_for(copies[0].size)
+        and checksum.width - count_disputes(copies) >= min_unspent_bits
+        and puzzle_of(checksum, copies).is_solved_only_by(only.bytes) {
+      succeeds and result.packet == only.bytes
+    }
+  }
+
+  // There's no other reason to refuse such copies.
+  claim (fails :no_copies or fails :unequal_sizes or fails :too_short)
+    == not are_comparable(copies, checksum)
+
   first = copies.first() else fail :no_copies
   if copies.any(other => other.size != first.size) { fail :unequal_sizes }
   if first.size < checksum.size() { fail :too_short }
@@ -55,12 +78,24 @@ pub fn repair(checksum: Checksum, copies: [[u8]], min_unspent_bits: Size) -> Rep
   if unspent_bits < min_unspent_bits { fail :too_many_disputes }
 
   positions = list_positions(disputes)
+  spec posed = puzzle_of(checksum, copies)
+  spec unknowns = numbers_of(positions)
+  prove disputes == posed.mask
   var columns = [u32(0); max_unknowns]
   for index, position in positions {
+    invariant if checksum.is_proved_for(first.size) {
+      posed.has_columns(unknowns[..index], columns[..index])
+    }
+
     columns[index] = checksum.column(first.size, position.at, position.bit)
   }
 
-  flips = match elimination.solve(columns[..positions.size], checksum.syndrome(first)) {
+  answer = elimination.solve(columns[..positions.size], checksum.syndrome(first))
+  proof if checksum.is_proved_for(first.size) {
+    puzzle.elimination_solves(posed, unknowns, columns[..positions.size], answer)
+  }
+
+  flips = match answer {
     :unique_choice(choice) => choice
     :several => fail :ambiguous
     :impossible => fail :no_solution
@@ -68,12 +103,12 @@ pub fn repair(checksum: Checksum, copies: [[u8]], min_unspent_bits: Size) -> Rep
 
   var packet = copy first
   for index, position in positions {
-    invariant packet.size == first.size
-    invariant every at in 0..first.size { (packet[at] ^ first[at]) & ~disputes[at] == 0 }
+    invariant packet == with_choice(first, unknowns, flips, index)
 
-    packet[position.at] ^= u8((flips >> index) & 1) << position.bit
+    if (flips >> index) & 1 == 1 { packet[position.at] ^= u8(1) << position.bit }
   }
 
+  proof puzzle.any_choice_is_allowed(posed, unknowns, flips)
   if not checksum.passes(packet) { panic("a solution of the equations fails the checksum") }
   Repair { packet, disputed_bits, unspent_bits }
 }
@@ -105,23 +140,47 @@ fn mark_differences(edit disputes: [u8], first: [u8], other: [u8]) {
 }
 
 fn list_positions(mask: [u8]) -> List<Position> {
-  claim every position in result {
-    position.at < mask.size and (mask[position.at] >> position.bit) & 1 == 1
-  }
+  claim lists_bits(numbers_of(result), mask, 8 * mask.size)
 
   var positions = List<Position>()
   positions.reserve(max_unknowns)
   for at, byte in mask {
-    var left = byte
-    while left != 0 {
-      invariant left & ~byte == 0
+    invariant lists_bits(numbers_of(positions), mask, 8 * at)
 
-      positions.push(Position { at, bit: left.trailing_zeros() })
+    var left = u64(byte)
+    spec var done: Int = 0
+    while left != 0 {
+      invariant 0 <= done <= 8 and left == puzzle.bits_from(byte, done)
+      invariant lists_bits(numbers_of(positions), mask, 8 * at + done)
+
+      bit = left.trailing_zeros()
+      proof {
+        puzzle.lowest_bit_is_next(byte, done)
+        puzzle.next_bit_is_listed(numbers_of(positions), mask, 8 * at + done, 8 * at + bit)
+      }
+
+      positions.push(Position { at, bit })
       left &= left - 1
+      spec done = bit + 1
     }
+
+    proof puzzle.lowest_bit_is_next(byte, done)
   }
 
   positions
+}
+
+pub spec fn puzzle_of(checksum: Checksum, copies: [[u8]]) -> Puzzle {
+  Puzzle { model: checksum.model, first: copies.first() else [], mask: disputes_of(copies) }
+}
+
+pub spec fn disputes_of(copies: [[u8]]) -> [u8] {
+  opaque
+
+  claim result.size == (copies.first() else []).size
+  claim every at in 0..result.size { result[at] == disputes_at(copies, at) }
+
+  range_list(0, (copies.first() else []).size).map(at => disputes_at(copies, at))
 }
 
 // What SPEC.md asks of a repair, apart from being the only one.
@@ -139,7 +198,7 @@ pub spec fn is_sound(
     and found.unspent_bits >= min_unspent_bits
 }
 
-spec fn are_comparable(copies: [[u8]], checksum: Checksum) -> Bool {
+pub spec fn are_comparable(copies: [[u8]], checksum: Checksum) -> Bool {
   copies.size > 0
     and copies[0].size >= checksum.width / 8
     and every other in copies { other.size == copies[0].size }

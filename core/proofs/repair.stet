@@ -27,3 +27,7 @@ proof fn one_more_byte(ones: u8, zeros: u8, first: u8, last: u8) {
   require first & ~ones == 0, ~first & ~zeros == 0
   claim (ones | last) & (zeros | ~last) == (ones & zeros) | (first ^ last) by bits
 }
+
+spec fn numbers_of(positions: [Position]) -> [Int] {
+  positions.map(position => 8 * position.at + position.bit)
+}
