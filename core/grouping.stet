@@ -4,8 +4,10 @@
 // passed would give a wrong packet several chances, and so spend check bits without counting them.
 import ./disputes { Disputes }
 import ./entry { Entry }
+import ./repair { disputes_of }
 import ./ring { Ring }
 import ./timeline { Neighbor }
+import ./words { count_ones }
 
 pub type Group {
   // The numbers of its entries, in order of time.
@@ -21,8 +23,26 @@ pub fn Group.new() -> Group { Group { disputes: Disputes() } }
 
 // Starts again, with only the entry whose turn it is.
 pub inline fn Group.start(edit self, seed: Size) {
+  claim @members == [seed]
+
   @members.clear()
   @members.push(seed)
+}
+
+// The bytes of the entries with these numbers.
+pub spec fn copies_of(members: [Size], entries: Ring<Entry>) -> [[u8]] {
+  members.map(member => entries.item(member).bytes.bytes())
+}
+
+// The seed is first, the copies have one size, and just their disputes have been marked.
+pub spec fn Group.is_marked(self, entries: Ring<Entry>, seed: Int, max_disputes: Int) -> Bool {
+  @members.size > 0
+    and @members[0] == seed
+    and (every member in @members {
+      entries.item(member).bytes.bytes().size == @disputes.mask.size
+    })
+    and @disputes.mask == disputes_of(copies_of(@members, entries))
+    and count_ones(@disputes.mask) <= max_disputes
 }
 
 // Starts again, and takes the seed's closest neighbors first. It takes at most one from each
@@ -34,21 +54,53 @@ pub inline fn Group.choose(
   edit neighbors: [Neighbor],
   max_disputes: Size,
 ) {
+  claim @is_marked(entries, seed, max_disputes)
+  claim every member in @members {
+    member == seed or any near in old neighbors { near.number == member }
+  }
+
   bytes = entries.at(seed).bytes
+  prove bytes == entries.item(seed).bytes
   @start(seed)
   @disputes.reset(bytes)
+  proof repair.one_copy_has_no_disputes(bytes.bytes())
+  prove copies_of(@members, entries) == [bytes.bytes()]
   if neighbors.size > 1 { neighbors.sort_with(is_closer) }
   for near in neighbors {
+    invariant @is_marked(entries, seed, max_disputes)
+    invariant every member in @members {
+      member == seed or any listed in old neighbors { listed.number == member }
+    }
+
     other = entries.at(near.number)
+    prove other == entries.item(near.number)
     if @disputes.count_with(bytes, other.bytes) > max_disputes { continue }
     if @members.any(member => entries.at(member).gateway == other.gateway) { continue }
     @disputes.add(bytes, other.bytes)
-
-    var place = @members.size
-    @members.push(near.number)
-    while @members[place - 1] > near.number {
-      @members.swap(place - 1, place)
-      place -= 1
-    }
+    spec copies = copies_of(@members, entries)
+    _place = insert_in_order(edit @members, near.number)
+    prove copies_of(@members, entries)
+      == copies[.._place] + [other.bytes.bytes()] + copies[_place..]
+    proof repair.inserted_copy_adds_disputes(copies, _place, other.bytes.bytes())
   }
+}
+
+// Returns the number's place. The first member has to be earlier than it.
+inline fn insert_in_order(edit members: List<Size>, number: Size) -> Size {
+  claim 1 <= result <= old members.size
+  claim members == (old members)[..result] + [number] + (old members)[result..]
+
+  var place = members.size
+  members.push(number)
+  while members[place - 1] > number {
+    invariant 0 <= place <= old members.size and members.size == old members.size + 1
+    invariant every at, member in members {
+      member == if at == place { number } else { (old members)[at - Int(at > place)] }
+    }
+
+    members.swap(place - 1, place)
+    place -= 1
+  }
+
+  place
 }

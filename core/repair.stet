@@ -5,6 +5,7 @@
 // rest are evidence that it's right.
 import ./checksum { Checksum }
 import ./elimination { max_unknowns }
+import ./words
 import ./puzzle { Candidate, Puzzle, lists_bits, with_choice }
 
 part proofs/repair
@@ -191,11 +192,16 @@ pub spec fn is_sound(
   min_unspent_bits: Int,
 ) -> Bool {
   are_comparable(copies, checksum)
-    and found.packet.size == copies[0].size
-    and (every at, byte in found.packet { (byte ^ copies[0][at]) & ~disputes_at(copies, at) == 0 })
+    and changes_only_disputes(found.packet, copies)
     and found.disputed_bits == count_disputes(copies)
     and found.unspent_bits == checksum.width - found.disputed_bits
     and found.unspent_bits >= min_unspent_bits
+}
+
+pub spec fn changes_only_disputes(packet: [u8], copies: [[u8]]) -> Bool {
+  copies.size > 0
+    and packet.size == copies[0].size
+    and every at, byte in packet { (byte ^ copies[0][at]) & ~disputes_at(copies, at) == 0 }
 }
 
 pub spec fn are_comparable(copies: [[u8]], checksum: Checksum) -> Bool {
@@ -204,7 +210,7 @@ pub spec fn are_comparable(copies: [[u8]], checksum: Checksum) -> Bool {
     and every other in copies { other.size == copies[0].size }
 }
 
-spec fn count_disputes(copies: [[u8]]) -> Int {
+pub spec fn count_disputes(copies: [[u8]]) -> Int {
   if copies.size == 0 { return 0 }
   range_list(0, copies[0].size).sum(at => disputes_at(copies, at).count_ones())
 }

@@ -31,3 +31,65 @@ proof fn one_more_byte(ones: u8, zeros: u8, first: u8, last: u8) {
 spec fn numbers_of(positions: [Position]) -> [Int] {
   positions.map(position => 8 * position.at + position.bit)
 }
+
+pub proof fn one_copy_has_no_disputes(only: [u8]) {
+  claim every byte in disputes_of([only]) { byte == 0 }
+}
+
+proof fn copies_join(first: [[u8]], second: [[u8]], at: Int) {
+  claim ones_at(first + second, at) == ones_at(first, at) | ones_at(second, at)
+  claim zeros_at(first + second, at) == zeros_at(first, at) | zeros_at(second, at)
+  decreases second.size
+
+  if second.last() is some(last) {
+    rest = second[..second.size - 1]
+    copies_join(first, rest, at)
+    prove (first + second)[..first.size + rest.size] == first + rest
+    or_regroups(ones_at(first, at), ones_at(rest, at), last.get(at) else 0)
+    or_regroups(zeros_at(first, at), zeros_at(rest, at), ~(last.get(at) else 0))
+  }
+}
+
+proof fn or_regroups(first: u8, second: u8, third: u8) {
+  claim (first | second) | third == first | (second | third) by bits
+  claim (first | second) | third == (first | third) | second by bits
+}
+
+// It doesn't matter where a copy is put, if that's after the first one.
+pub proof fn inserted_copy_adds_disputes(copies: [[u8]], place: Int, added: [u8]) {
+  require 1 <= place <= copies.size, added.size == copies[0].size
+
+  spec more = copies[..place] + [added] + copies[place..]
+  claim every at in 0..added.size {
+    disputes_of(more)[at] == disputes_of(copies)[at] | (copies[0][at] ^ added[at])
+  } by {
+    prove more[0] == copies[0]
+    inserted_copy_adds_bits(copies, place, added, at)
+    first_copy_is_counted(copies, at)
+    one_more_byte(ones_at(copies, at), zeros_at(copies, at), copies[0][at], added[at])
+  }
+}
+
+proof fn inserted_copy_adds_bits(copies: [[u8]], place: Int, added: [u8], at: Int) {
+  require 0 <= place <= copies.size, 0 <= at < added.size
+
+  spec more = copies[..place] + [added] + copies[place..]
+  claim ones_at(more, at) == ones_at(copies, at) | added[at]
+  claim zeros_at(more, at) == zeros_at(copies, at) | ~added[at]
+
+  (front, back) = (copies[..place], copies[place..])
+  prove copies == front + back
+  prove ones_at([added], at) == added[at] and zeros_at([added], at) == ~added[at]
+  copies_join(front, back, at)
+  copies_join(front, [added], at)
+  copies_join(front + [added], back, at)
+  or_regroups(ones_at(front, at), ones_at(back, at), added[at])
+  or_regroups(zeros_at(front, at), zeros_at(back, at), ~added[at])
+}
+
+// This is how a combiner's repairs come to be sound.
+pub proof fn allowed_packet_is_sound(packet: [u8], checksum: Checksum, copies: [[u8]]) {
+  require are_comparable(copies, checksum), puzzle_of(checksum, copies).allows(packet)
+  claim changes_only_disputes(packet, copies)
+  claim count_disputes(copies) == words.count_ones(disputes_of(copies))
+}
