@@ -1,8 +1,11 @@
 // Measures how alike two packets are, by the number of bits in which they differ.
-import ./packed { Packed }
+import ./packed { Packed, word_start, words_for }
 import ./words {
-  differences, differing_bits, first_word, later_word, ones_before, padding, word_count,
+  count_ones, word_at, differences, differing_bits, first_word, later_word, ones_before, padding,
+  word_count,
 }
+
+part proofs/likeness
 
 // A summary that rules out most strangers without reading their bytes.
 pub data Sketch {
@@ -24,17 +27,25 @@ pub const kind_count = 2 * size_classes
 pub type Kind = u8 where it < kind_count
 
 pub inline fn Sketch.new(packet: Packed) -> Sketch {
+  claim result.is_of(packet.bytes())
+
   // The header goes at the low end and the checksum at the high one, so that they seldom cancel.
   var word = u64(0), ones = 0
   match packet.form {
     :short(size, [first, second, third]) => {
+      proof short_packet_has_ones(packet.bytes())
       word = (first ^ second).rotate_right(8 * (-Int(size) & 7)) ^ third
       ones = first.count_ones() + second.count_ones() + third.count_ones()
     }
     :long(bytes) => {
       word = first_word(bytes) >> (8 * padding(bytes))
       ones = word.count_ones()
+      proof first_word_has_ones(bytes)
       for index in 1..word_count(bytes) {
+        invariant word == long_fold(bytes, index)
+        invariant ones == ones_before(bytes, word_start(bytes.size, index))
+
+        proof words.word_adds_ones(bytes, word_start(bytes.size, index))
         word ^= later_word(bytes, index)
         ones += later_word(bytes, index).count_ones()
       }
@@ -43,6 +54,7 @@ pub inline fn Sketch.new(packet: Packed) -> Sketch {
 
   // The line is at 5 ones in 16 bits, which few random packets come near.
   excess = ones - 5 * packet.size() / 2
+  prove word == fold(packet.bytes()) and excess == excess_of(packet.bytes())
   Sketch {
     // This sets apart the sizes in one class, and doesn't change distances within a size.
     word: word ^ (u64(packet.size()) *% 0x9e37_79b9_7f4a_7c15),
@@ -53,6 +65,27 @@ pub inline fn Sketch.new(packet: Packed) -> Sketch {
 
 // The kind that has the same sizes, on the other side of the line.
 pub inline fn Sketch.other_kind(self) -> Kind { @kind ^ 1 }
+
+// They have one size, and differ in at most this many bits.
+pub spec fn are_within(first: [u8], second: [u8], limit: Int) -> Bool {
+  first.size == second.size and differing_bits(first, second) <= limit
+}
+
+// A search that goes by sketches passes over no packet that's within its limit.
+pub proof fn sketch_finds_close_packet(sketch: Sketch, ours: [u8], theirs: [u8], limit: Int) {
+  require sketch.is_of(ours), are_within(ours, theirs, limit)
+  claim (sketch.word ^ word_of(theirs)).count_ones() <= limit
+  claim kind_of(theirs) == sketch.kind
+    or (kind_of(theirs) == sketch.kind ^ 1 and sketch.margin <= limit)
+
+  words_are_no_further(ours, theirs)
+  ones_are_no_further(ours, theirs, ours.size)
+  unfold kind_of(theirs)
+  unfold kind_of(ours)
+  prove (excess_of(ours) - excess_of(theirs)).abs() <= differing_bits(ours, theirs)
+  prove sketch.kind ^ 1
+    == if sketch.kind % 2 == 0 { sketch.kind + 1 } else { sketch.kind - 1 } by bits
+}
 
 // Returns none if the packets differ in size.
 pub inline fn distance(first: Packed, second: Packed) -> Size? {

@@ -63,5 +63,9 @@ pub spec fn differences(first: [u8], second: [u8]) -> [u8] {
 }
 
 pub spec fn differing_bits(first: [u8], second: [u8]) -> Int {
+  opaque
+
+  claim result >= 0
+
   count_ones(differences(first, second))
 }

@@ -102,3 +102,19 @@ pub proof fn word_adds_differences(first: [u8], second: [u8], start: Int) {
   words_differ(first, second, start)
   word_adds_ones(differences(first, second), start)
 }
+
+pub proof fn distance_is_symmetric(first: [u8], second: [u8]) {
+  require first.size == second.size
+  claim differing_bits(first, second) == differing_bits(second, first)
+
+  prove differences(first, second) == differences(second, first)
+}
+
+pub proof fn only_equals_have_no_distance(first: [u8], second: [u8]) {
+  require first.size == second.size
+  claim (differing_bits(first, second) == 0) == (first == second)
+
+  unlike = differences(first, second)
+  prove every at in 0..first.size { (unlike[at].count_ones() == 0) == (first[at] == second[at]) }
+  prove (count_ones(unlike) == 0) == every byte in unlike { byte.count_ones() == 0 }
+}
