@@ -1,6 +1,12 @@
 // Finds the packets that may be within some distance of another, by comparing 64 sketches at once.
 import masks
-import ./likeness { Kind, Sketch, kind_count }
+import ./entry { Time, start_of_time }
+import ./likeness { Kind, Sketch, are_within, kind_count, kind_of, word_of }
+import ./packed { Packed }
+import ./puzzle
+import ./words
+
+part proofs/index
 
 const block_size = 64
 
@@ -17,6 +23,11 @@ type Label { first_number: Size, used: u64, latest: Int }
 
 // The sketches of one kind, in order of time.
 type Shelf { blocks: List<Block> = [], labels: List<Label> = [] }
+  claim @labels.size == @blocks.size
+  claim every later, label in @labels {
+    is_filled_in_order(label.used)
+      and every earlier in 0..later { @labels[earlier].latest <= label.latest }
+  }
 
 // The lanes of one block that a search turned up.
 type Hits { block: Size, lanes: u64 }
@@ -26,23 +37,54 @@ pub type Index {
 
   // Scratch space, with room for every block of any shelf.
   hits: List<Hits>,
+
+  // The time of the last packet that was added, and the number after its own.
+  pub readonly latest: ProofOnly<Int>,
+  pub readonly end: ProofOnly<Int>,
+}
+  claim @shelves.size == kind_count
+  claim every shelf in @shelves { shelf.is_before(@latest, @end) }
+
+pub spec data Item { packet: Packed, time: Int, number: Int }
+
+// A search that goes back to the item's time can find its packet, under its number.
+pub spec fn Index.has(self, item: Item) -> Bool {
+  opaque
+
+  @shelves.get(kind_of(item.packet.bytes())) is some(shelf) and shelf.has(record_of(item))
 }
 
 pub fn Index.new() -> Index {
-  Index { shelves: List.filled(kind_count, Shelf {}), hits: [] }
+  claim result.latest == start_of_time and result.end == 0
+
+  Index {
+    shelves: List.filled(kind_count, Shelf {}),
+    hits: [],
+    latest: proof_only(start_of_time),
+    end: proof_only(0),
+  }
 }
 
 // The number is the caller's name for the packet. Neither it nor the time may go backward.
-pub inline fn Index.add(edit self, sketch: Sketch, time: Int, number: Size) {
-  if not @shelves[sketch.kind].has_room_for(number) { @open_block(sketch.kind, number) }
+pub inline fn Index.add(edit self, sketch: Sketch, time: Time, number: Size) {
+  proved require time >= @latest and number >= @end
+  claim @latest == time and @end == number + 1
+  claim every packet: Packed {
+    if sketch.is_of(packet.bytes()) { @has(Item { packet, time, number }) }
+  }
+
+  claim every item: Item {
+    if (old self).has(item) { @has(item) }
+  }
+
   edit shelf = @shelves[sketch.kind]
-  edit label = shelf.labels[shelf.labels.size - 1]
-  edit block = shelf.blocks[shelf.labels.size - 1]
-  lane = label.used.count_ones()
-  for row in 0..8 { block.rows[row][lane] = u8.wrap(sketch.word >> (8 * row)) }
-  block.offsets[lane] = u16(number - label.first_number)
-  label.used = (label.used << 1) | 1
-  label.latest = time
+  if not shelf.has_room_for(number) {
+    shelf.open_block(number, time)
+    @hits.grow_to(shelf.blocks.size, Hits { block: 0, lanes: 0 })
+  }
+
+  shelf.add(sketch.word, time, number)
+  (@latest, @end) = (proof_only(time), proof_only(number + 1))
 }
 
 inline fn Shelf.has_room_for(self, number: Size) -> Bool {
@@ -50,47 +92,198 @@ inline fn Shelf.has_room_for(self, number: Size) -> Bool {
   label.used != u64.max_value() and number - label.first_number <= u16.max_value()
 }
 
-fn Index.open_block(edit self, kind: Kind, first_number: Size) {
-  edit shelf = @shelves[kind]
-  shelf.blocks.push(Block { rows: [[0; block_size]; 8], offsets: [0; block_size] })
-  shelf.labels.push(Label { first_number, used: 0, latest: 0 })
-  @hits.grow_to(shelf.blocks.size, Hits { block: 0, lanes: 0 })
+fn Shelf.open_block(edit self, first_number: Size, time: Time) {
+  proved require @is_before(time, first_number)
+  claim @is_before(time, first_number) and @keeps(old self, none)
+
+  @blocks.push(Block { rows: [[0; block_size]; 8], offsets: [0; block_size] })
+  @labels.push(Label { first_number, used: 0, latest: time })
+  proof blocks_are_kept(self, old self, 0, none)
 }
 
-// Visits every packet from `since` or later that's within `limit` bits of the sketched one, in no
-// set order. It also visits some that are further or earlier, even if they've been forgotten.
-pub inline fn Index.search(edit self, sketch: Sketch, limit: Size, since: Int, visit: fn(Size)) {
+inline fn Shelf.add(edit self, word: u64, time: Time, number: Size) {
+  proved require @is_before(time, number)
+  claim @is_before(time, number + 1)
+    and @keeps(old self, none)
+    and @has(Record { word, time, number })
+
+  last = @labels.size - 1
+  edit label = @labels[last]
+  lane = label.used.count_ones()
+  @blocks[last].put(lane, word, u16(number - label.first_number))
+  proof next_lane_is_free(label.used)
+  label.used = (label.used << 1) | 1
+  label.latest = time
+  proof blocks_are_kept(self, old self, 0, none)
+  prove @has_at(last, lane, Record { word, time, number })
+}
+
+inline fn Block.put(edit self, lane: Size, word: u64, offset: u16) {
+  require lane < block_size
+  claim @holds(lane, word) and @offsets[lane] == offset
+  claim every other in 0..block_size {
+    other == lane
+      or (@offsets[other] == (old @offsets)[other]
+        and every row in 0..8 { @rows[row][other] == (old @rows)[row][other] })
+  }
+
+  for row in 0..8 { @rows[row][lane] = u8.wrap(word >> (8 * row)) }
+  @offsets[lane] = offset
+}
+
+// Lists every packet from `since` or later that's within `limit` bits of the sketched one, in no
+// set order. It also lists some that are further or earlier, even if they've been forgotten.
+pub inline fn Index.search(
+  edit self,
+  sought: ProofOnly<Packed>,
+  sketch: Sketch,
+  limit: Size,
+  since: Int,
+  edit found: List<Int>,
+) {
+  proved require sketch.is_of(sought.bytes())
+  claim every number in found { number < @end }
+  claim every item: Item {
+    if (old self).has(item)
+        and item.time >= since
+        and are_within(sought.bytes(), item.packet.bytes(), limit) {
+      found.has(item.number)
+    }
+  }
+
+  claim @latest == old @latest and @end == old @end
+  claim every item: Item { @has(item) == (old self).has(item) }
+
+  found.clear()
   var kind = sketch.kind
   loop {
-    shelf = @shelves[kind]
-    count = shelf.scan(sketch.word, u8(min(limit, 64)), since, edit @hits)
-    for hits in @hits[..count] {
-      first_number = shelf.labels[hits.block].first_number
-      var lanes = hits.lanes
-      while lanes != 0 {
-        visit(first_number + shelf.blocks[hits.block].offsets[lanes.trailing_zeros()])
-        lanes &= lanes - 1
-      }
+    invariant kind == sketch.kind
+      or (kind == sketch.kind ^ 1
+        and @shelves[sketch.kind].is_listed(sketch.word, min(limit, 64), since, found))
+    invariant every number in found { number < @end }
+    decreases Int(kind == sketch.kind)
+
+    spec before = found
+    @shelves[kind].search(
+      sketch.word,
+      u8(min(limit, 64)),
+      since,
+      edit @hits,
+      edit found,
+      proof_only(@end),
+    )
+    proof if kind != sketch.kind {
+      stay_listed(@shelves[sketch.kind], sketch.word, min(limit, 64), since, before, found)
     }
 
     if limit < sketch.margin or kind != sketch.kind { break }
     kind = sketch.other_kind()
   }
+
+  prove @shelves[sketch.kind].is_listed(sketch.word, min(limit, 64), since, found)
+  prove every item: Item {
+    if (old self).has(item)
+        and item.time >= since
+        and are_within(sought.bytes(), item.packet.bytes(), limit) {
+      found.has(item.number)
+    }
+  } by {
+    item_is_listed(old self, sketch, sought, limit, since, found, item)
+  }
+}
+
+// Adds the numbers of the sketches that are within the limit, and of a few that aren't.
+inline fn Shelf.search(
+  self,
+  word: u64,
+  limit: u8,
+  since: Int,
+  edit hits: [Hits],
+  edit found: List<Int>,
+  end: ProofOnly<Int>,
+) {
+  proved require @has_numbers_below(end) and every number in found { number < end }
+  claim every number in old found { found.has(number) }
+  claim every number in found { number < end }
+  claim @is_listed(word, limit, since, found)
+
+  count = @scan(word, limit, since, edit hits)
+  for done, Hits { block, lanes } in hits[..count] {
+    invariant every number in old found { found.has(number) }
+    invariant every number in found { number < end }
+    invariant every earlier in 0..done {
+      @are_listed(hits[earlier].block, hits[earlier].lanes, found)
+    }
+
+    @list_lanes(block, lanes, edit found, end)
+  }
+
+  proof hits_are_listed(self, word, limit, since, hits[..count], found)
+}
+
+inline fn Shelf.list_lanes(
+  self,
+  block: Size,
+  lanes: u64,
+  edit found: List<Int>,
+  end: ProofOnly<Int>,
+) {
+  proved require @has_numbers_below(end)
+    and @uses(block, lanes)
+    and every number in found { number < end }
+  claim every number in old found { found.has(number) }
+  claim every number in found { number < end }
+  claim @are_listed(block, lanes, found)
+
+  first_number = @labels[block].first_number
+  var left = lanes
+  spec var done: Int = 0
+  while left != 0 {
+    invariant 0 <= done <= 64 and left == puzzle.bits_from(lanes, done)
+    invariant every number in old found { found.has(number) }
+    invariant every number in found { number < end }
+    invariant every lane in 0..done {
+      not has_bit(lanes, lane) or found.has(@number_at(block, lane))
+    }
+
+    decreases 64 - done
+
+    proof puzzle.lowest_bit_is_next(lanes, done)
+    lane = left.trailing_zeros()
+    prove @number_at(block, lane) < end
+    found.push(first_number + @blocks[block].offsets[lane])
+    left &= left - 1
+    spec done = lane + 1
+  }
+
+  proof puzzle.lowest_bit_is_next(lanes, done)
 }
 
 // Returns the number of hits that it wrote. They're stored and not tested, since a branch on each
 // block would often be mispredicted.
 inline fn Shelf.scan(self, word: u64, limit: u8, since: Int, edit hits: [Hits]) -> Size {
   require @labels.size == @blocks.size, @blocks.size <= hits.size
+  claim result <= hits.size and every at in 0..result { @uses(hits[at].block, hits[at].lanes) }
+  claim every block in 0..@blocks.size { @is_scanned(block, word, limit, since, hits[..result]) }
 
-  key = word.le_bytes()
   var count = 0
   for block in reverse 0..@blocks.size {
+    invariant 0 <= count <= @blocks.size - block
+    invariant every at in 0..count { @uses(hits[at].block, hits[at].lanes) }
+    invariant every done in block..@blocks.size {
+      @is_scanned(done, word, limit, since, hits[..count])
+    }
+
     label = @labels[block]
     if label.latest < since { break }
-    lanes = @blocks[block].lanes_within(key, limit) & label.used
+    near = @blocks[block].lanes_within(word, limit)
+    lanes = near & label.used
+    proof lanes_are_shared(near, label.used)
+    spec before = hits[..count]
     hits[count] = Hits { block, lanes }
     count += Int(lanes != 0)
+    prove hits[..count] == if lanes == 0 { before } else { before + [Hits { block, lanes }] }
+    prove @is_scanned(block, word, limit, since, hits[..count])
   }
 
   count
@@ -100,18 +293,37 @@ inline fn Shelf.scan(self, word: u64, limit: u8, since: Int, edit hits: [Hits]) 
 const max_merged_limit = 8
 
 // Returns a bit for each sketch that's within the limit, and for a few that aren't.
-inline fn Block.lanes_within(self, key: [u8; 8], limit: u8) -> u64 {
+inline fn Block.lanes_within(self, word: u64, limit: u8) -> u64 {
+  claim every lane in 0..block_size { @distance_at(lane, word, 8) > limit or has_bit(result, lane) }
+
+  key = word.le_bytes()
+  prove every row in 0..8 { key[row] == byte_of(word, row) }
   var bits = [u8(0); block_size]
   if limit <= max_merged_limit {
     for row in 0..4 {
+      invariant every lane in 0..block_size { bits[lane] <= @merged_distance_at(lane, word, row) }
+
       for lane in 0..block_size {
+        invariant every other in 0..block_size {
+          bits[other] <= @merged_distance_at(other, word, row + Int(other < lane))
+        }
+
         merged = (@rows[row][lane] ^ key[row]) | (@rows[row + 4][lane] ^ key[row + 4])
+        proof merging_adds_no_ones(@rows[row][lane] ^ key[row], @rows[row + 4][lane] ^ key[row + 4])
         bits[lane] += u8(merged.count_ones())
       }
     }
   } else {
     for row in 0..8 {
-      for lane in 0..block_size { bits[lane] += u8((@rows[row][lane] ^ key[row]).count_ones()) }
+      invariant every lane in 0..block_size { bits[lane] == @distance_at(lane, word, row) }
+
+      for lane in 0..block_size {
+        invariant every other in 0..block_size {
+          bits[other] == @distance_at(other, word, row + Int(other < lane))
+        }
+
+        bits[lane] += u8((@rows[row][lane] ^ key[row]).count_ones())
+      }
     }
   }
 
@@ -120,11 +332,35 @@ inline fn Block.lanes_within(self, key: [u8; 8], limit: u8) -> u64 {
 
 // Frees some of the room that's taken by packets from before this time.
 pub fn Index.forget_before(edit self, time: Int) {
-  for edit shelf in @shelves {
-    // It waits until an eighth of a shelf can go, since the rest has to be moved.
-    if shelf.labels.is_empty() or shelf.labels[shelf.labels.size / 8].latest >= time { continue }
-    stale = shelf.labels.partition_point(label => label.latest < time)
-    shelf.blocks.remove_range(0, stale)
-    shelf.labels.remove_range(0, stale)
+  claim @latest == old @latest and @end == old @end
+  claim every item: Item {
+    if item.time >= time and (old self).has(item) { @has(item) }
   }
+
+  for kind in 0..@shelves.size {
+    invariant @shelves.size == kind_count
+    invariant every at, shelf in @shelves {
+      shelf.is_before(@latest, @end) and shelf.keeps((old @shelves)[at], time)
+    }
+
+    invariant every at in kind..kind_count { @shelves[at] == (old @shelves)[at] }
+
+    @shelves[kind].forget_before(time)
+  }
+}
+
+inline fn Shelf.forget_before(edit self, time: Int) {
+  claim @keeps(old self, time)
+  claim every latest: Int {
+    every end: Int {
+      if (old self).is_before(latest, end) { @is_before(latest, end) }
+    }
+  }
+
+  // It waits until an eighth of a shelf can go, since the rest has to be moved.
+  if @labels.is_empty() or @labels[@labels.size / 8].latest >= time { return }
+  stale = @labels.partition_point(label => label.latest < time)
+  @blocks.remove_range(0, stale)
+  @labels.remove_range(0, stale)
+  proof blocks_are_kept(self, old self, stale, time)
 }

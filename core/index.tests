@@ -3,10 +3,11 @@ import ./likeness { distance_within }
 import ./packed { Packed }
 import ./plain
 
-simd fn search_all(edit index: Index, bytes: Packed, limit: Size, since: Int) -> Set<Size> {
-  var found = Set<Size>()
-  index.search(Sketch(bytes), limit, since, number => { expect found.add(number) })
-  found
+simd fn search_all(edit index: Index, bytes: Packed, limit: Size, since: Int) -> Set<Int> {
+  var found = List<Int>()
+  index.search(proof_only(bytes), Sketch(bytes), limit, since, edit found)
+  expect Set.of(found).size == found.size
+  Set.of(found)
 }
 
 // These packets are near the line between sparse and dense, and their sizes share a class.
@@ -39,7 +40,7 @@ test "a search passes over strangers, and forgetting frees their room" {
 
 test "numbers that are far apart come back as they were" {
   var index = Index()
-  numbers: List<Size> = [0, 65_535, 65_536, 65_537, 1 << 40]
+  numbers: List<Int> = [0, 65_535, 65_536, 65_537, 1 << 40]
   for number in numbers { index.add(Sketch(Packed([7, 7])), 0, number) }
   expect search_all(edit index, Packed([7, 7]), 0, 0) == Set.of(numbers)
 }

@@ -45,7 +45,13 @@ fn Packets.first_hearing(self, known: Known) -> Size {
   number
 }
 
-pub type Recent { packets: Packets, index: Index }
+pub type Recent {
+  packets: Packets,
+  index: Index,
+
+  // Scratch space for what a search turns up.
+  found: List<Int> = [],
+}
 
 pub data Nearest { number: Size, distance: Size }
 
@@ -75,14 +81,14 @@ pub inline fn Recent.add_copy(edit self, number: Size, gateway: Gateway) {
 // Returns the number of the packet with just these bytes, from `since` or later. There's at most
 // one, since the same bytes aren't delivered twice within a window.
 pub simd fn Recent.find(edit self, packet: Packed, sketch: Sketch, since: Time) -> Size? {
-  var found: Size? = none
-  @index.search(sketch, 0, since, number => {
-    if number < @packets.known.first { return }
+  @index.search(proof_only(packet), sketch, 0, since, edit @found)
+  for number in @found {
+    if number < @packets.known.first { continue }
     known = @packets.known.at(number)
-    if known.time >= since and known.bytes == packet { found = number }
-  })
+    if known.time >= since and known.bytes == packet { return number }
+  }
 
-  found
+  none
 }
 
 // Finds the packet within a window that a damaged reception is most like, or the latest of several.
@@ -112,14 +118,15 @@ pub inline fn Recent.nearest_to(
 
 simd fn Recent.search(edit self, heard: Entry, since: Time, max_distance: Size) -> Nearest? {
   var best = -1, least = max_distance
-  @index.search(Sketch(heard.bytes), max_distance, since, number => {
-    if number < @packets.known.first { return }
+  @index.search(proof_only(heard.bytes), Sketch(heard.bytes), max_distance, since, edit @found)
+  for number in @found {
+    if number < @packets.known.first { continue }
     known = @packets.known.at(number)
-    if known.time < since { return }
-    bits = distance_within(heard.bytes, known.bytes, least) else return
-    if bits == least and number < best { return }
+    if known.time < since { continue }
+    bits = distance_within(heard.bytes, known.bytes, least) else continue
+    if bits == least and number < best { continue }
     if not @packets.was_heard_by(known, heard.gateway) { (best, least) = (number, bits) }
-  })
+  }
 
   if best < 0 { none } else { Nearest { number: best, distance: least } }
 }

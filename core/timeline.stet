@@ -20,6 +20,9 @@ pub type Timeline {
 
   // The entries before this one have been indexed, and tested against the checksum.
   indexed: Size = 0,
+
+  // Scratch space for what a search turns up.
+  found: List<Int> = [],
 }
 
 pub data Neighbor { number: Size, distance: Size }
@@ -70,19 +73,19 @@ pub simd fn Timeline.find_neighbors(
 ) -> Bool {
   seed = @entries.at(seed_number)
   sketch = Sketch(seed.bytes)
-  var has_intact = false
-  @intact.search(sketch, max_distance, since: seed.time(), number => {
-    if number <= seed_number { return }
-    if distance_to(@entries.at(number), seed, until, max_distance) is not none { has_intact = true }
-  })
+  @intact.search(proof_only(seed.bytes), sketch, max_distance, seed.time(), edit @found)
+  for number in @found {
+    if number <= seed_number { continue }
+    if distance_to(@entries.at(number), seed, until, max_distance) is not none { return true }
+  }
 
-  if has_intact { return true }
   neighbors.clear()
-  @index.search(sketch, max_distance, since: seed.time(), number => {
-    if number <= seed_number { return }
-    distance = distance_to(@entries.at(number), seed, until, max_distance) else return
+  @index.search(proof_only(seed.bytes), sketch, max_distance, seed.time(), edit @found)
+  for number in @found {
+    if number <= seed_number { continue }
+    distance = distance_to(@entries.at(number), seed, until, max_distance) else continue
     neighbors.push(Neighbor { number, distance })
-  })
+  }
 
   false
 }
@@ -108,14 +111,15 @@ pub simd fn Timeline.mark_copies(
   sketch: Sketch,
   reach: Reach,
 ) {
-  @index.search(sketch, reach.radius, reach.since, number => {
-    if number < @entries.first { return }
+  @index.search(proof_only(packet), sketch, reach.radius, reach.since, edit @found)
+  for number in @found {
+    if number < @entries.first { continue }
     edit entry = @entries.at(number)
-    if entry.time() > reach.until { return }
+    if entry.time() > reach.until { continue }
 
     // An entry that has been reported has no bytes, and so is like no packet.
     limit = min(entry.distance, reach.radius)
-    distance = distance_within(entry.bytes, packet, limit) else return
+    distance = distance_within(entry.bytes, packet, limit) else continue
     (entry.mark, entry.distance) = (u32.wrap(packet_number), u8(distance))
-  })
+  }
 }

@@ -80,7 +80,7 @@ pub proof fn word_adds_ones(bytes: [u8], start: Int) {
   }
 }
 
-proof fn ones_by_byte(word: u64) {
+pub proof fn ones_by_byte(word: u64) {
   claim word.count_ones()
     == byte_of(word, 0).count_ones()
       + byte_of(word, 1).count_ones()
