@@ -125,6 +125,11 @@ pub spec fn Checksum.is_proved_for(self, size: Int) -> Bool {
   size <= equation_bytes or divides_truly(@engine, @model)
 }
 
+// The bytes pass the checksum, and have a size that the proofs cover.
+pub spec fn Checksum.is_intact(self, bytes: [u8]) -> Bool {
+  @is_proved_for(bytes.size) and is_packet(@model, bytes)
+}
+
 spec fn divides_truly(engine: Engine, model: CrcModel) -> Bool {
   opaque
 

@@ -163,7 +163,7 @@ simd fn Combiner.settle(edit self, horizon: Time) -> List<Outcome> {
   tested claim every id: Int { @holds(id) + mentions(result, id) == (old self).holds(id) }
 
   end = @timeline.entries.end
-  @queue.advance(horizon, edit @timeline.entries)
+  @timeline.receive(edit @queue, horizon)
 
   // In a steady stream, about as many receptions leave the timeline as join it.
   var outcomes = List<Outcome>()
@@ -198,10 +198,10 @@ simd fn Combiner.settle(edit self, horizon: Time) -> List<Outcome> {
 inline fn Combiner.expire(edit self, next_turn: Int, edit outcomes: List<Outcome>) -> Int {
   for number in @timeline.entries.first..@timeline.entries.end {
     @timeline.entries.prefetch(number + prefetch_distance)
-    edit oldest = @timeline.entries.at(number)
+    oldest = @timeline.entries.at(number)
     expiry = oldest.time() + @window
     if expiry >= next_turn {
-      @timeline.entries.remove_before(number)
+      @timeline.remove_before(number)
       return expiry
     }
 
@@ -211,30 +211,34 @@ inline fn Combiner.expire(edit self, next_turn: Int, edit outcomes: List<Outcome
     @reported_count += 1
     if @recent.nearest_to(oldest, @max_distance, @mark_radius, @window) is some(nearest) {
       @recent.add_copy(nearest.number, oldest.gateway)
-      matched = Matched { reception: oldest.report(), bit_errors: nearest.distance }
+      matched = Matched { reception: @timeline.report(number), bit_errors: nearest.distance }
       @tallier.record_match(edit @tallies, matched)
       outcomes.push(:surplus(Surplus { packet_number: nearest.number, matched }))
     } else {
       @tallier.record_loss(edit @tallies, oldest.gateway)
-      outcomes.push(:lost(Loss { reception: oldest.report(), cause: oldest.cause }))
+      cause = oldest.cause
+      outcomes.push(:lost(Loss { reception: @timeline.report(number), cause }))
     }
   }
 
-  @timeline.entries.remove_before(@timeline.entries.end)
+  @timeline.remove_before(@timeline.entries.end)
   next_turn
 }
 
 inline fn Combiner.take_turn(edit self, number: Size, edit outcomes: List<Outcome>) {
-  edit seed = @timeline.entries.at(number)
-  if seed.stage is :intact {
+  if @timeline.entries.at(number).stage is :intact {
     @group.start(number)
-    @deliver(Solution { packet: seed.bytes, disputed_bits: 0 }, edit outcomes)
+    @deliver(
+      Solution { packet: @timeline.entries.at(number).bytes, disputed_bits: 0 },
+      edit outcomes,
+    )
     return
   }
 
   // A delivered packet that's as close as a partner has to be is already a solution. Solving
   // without it could only give it again, or give a second one.
-  seed.stage = :left_over
+  @timeline.leave_over(number, :no_close_copy)
+  seed = @timeline.entries.at(number)
   if @recent.nearest_to(seed, @partner_distance, @mark_radius, @window) is not none { return }
 
   // So is an intact neighbor, which will be delivered in its own turn.
@@ -246,10 +250,7 @@ inline fn Combiner.take_turn(edit self, number: Size, edit outcomes: List<Outcom
 simd fn Combiner.repair(edit self, seed: Size, edit outcomes: List<Outcome>) {
   @group.choose(@timeline.entries, seed, edit @neighbors, @checksum.width - @min_unspent_bits)
   found = @group.disputes.solve(@checksum, @timeline.entries.at(seed).bytes) catch refusal {
-    for member in @group.members {
-      edit entry = @timeline.entries.at(member)
-      (entry.stage, entry.cause) = (:left_over, :refused(refusal))
-    }
+    for member in @group.members { @timeline.leave_over(member, :refused(refusal)) }
 
     return
   }
@@ -264,9 +265,9 @@ simd fn Combiner.deliver(edit self, take found: Solution, edit outcomes: List<Ou
   var sources = List<Matched>()
   sources.reserve_exact(@group.members.size)
   for member in @group.members {
-    edit entry = @timeline.entries.at(member)
+    entry = @timeline.entries.at(member)
     bit_errors = distance(entry.bytes, found.packet) else panic("a group's sizes differ")
-    matched = Matched { reception: entry.report(), bit_errors }
+    matched = Matched { reception: @timeline.report(member), bit_errors }
     @tallier.record_match(edit @tallies, matched)
     sources.push(matched)
   }

@@ -1,4 +1,5 @@
 // A reception inside a Combiner, with what has been learned about it so far.
+import ./checksum { Checksum }
 import ./outcome { Cause, Filter, Gateway, Reception }
 import ./packed { Packed }
 
@@ -58,10 +59,28 @@ pub inline fn Entry.is_before(self, other: Entry) -> Bool {
 // Gives up the reception, for its outcome.
 pub inline fn Entry.report(edit self) -> Reception {
   require @stage is not :reported
+  claim is_report_of(result, old self) and @stage is :reported and @heard_at == old @heard_at
 
   @stage = :reported
   bytes = replace(edit @bytes, packed.empty).into_bytes()
   Reception { id: @id, gateway: @gateway, time: @heard_at, bytes }
+}
+
+pub spec fn is_report_of(heard: Reception, entry: Entry) -> Bool {
+  entry.stage is not :reported
+    and (heard.id, heard.gateway, heard.time) == (entry.id, entry.gateway, entry.heard_at)
+    and heard.bytes == entry.bytes.bytes()
+}
+
+// Its stage says truly whether it passes the checksum.
+pub spec fn Entry.is_tested(self, checksum: Checksum) -> Bool {
+  bytes = @bytes.bytes()
+  match @stage {
+    :reported => true
+    :intact => bytes.size >= checksum.width / 8
+      and (checksum.is_intact(bytes) or not checksum.is_proved_for(bytes.size))
+    :waiting | :left_over => not checksum.is_intact(bytes)
+  }
 }
 
 // This is 1 if the filter admits its reception, and that has no outcome yet.

@@ -74,6 +74,9 @@ internal spec fn Reception.count(self, filter: Filter) -> Int {
   Int(filter.admits(@id, @gateway, @time, @bytes))
 }
 
+// What claims remember of a delivery. The time is in microseconds.
+pub spec data Sent { time: Int, bytes: List<u8> }
+
 // How many times these outcomes name a reception.
 pub spec fn mentions(outcomes: [Outcome], id: Int) -> Int {
   outcomes.sum(each => each.mentions(id))

@@ -1,43 +1,168 @@
 // The receptions from before the horizon, numbered in the order of their turns, and an index of
 // those that are within a window of the present turn.
 import ./checksum { Checksum }
-import ./entry { Entry, Time, count_held, end_of_time, unmarked, vacant }
-import ./index { Index }
-import ./likeness { Sketch, distance_within }
-import ./outcome { Filter }
+import ./entry {
+  Entry, Time, count_held, end_of_time, is_report_of, start_of_time, unmarked, vacant,
+}
+import ./index { Index, Item }
+import ./likeness { Sketch, are_within, distance_within }
+import ./marks { is_remarked, takes_mark }
+import ./outcome { Cause, Filter, Reception }
 import ./packed { Packed }
+import ./queue { Queue }
 import ./ring { Ring }
+import ./words { differing_bits }
+
+part proofs/timeline
 
 // Entries are indexed this many at a time, a little before they're needed.
 const batch_size = 64
 
 pub type Timeline {
-  pub entries: Ring<Entry>,
+  pub readonly entries: Ring<Entry>,
   index: Index,
 
   // The intact entries are in this one too, since finding one of them ends a search.
   intact: Index,
 
   // The entries before this one have been indexed, and tested against the checksum.
-  indexed: Size = 0,
+  pub readonly indexed: Size = 0,
 
   // Scratch space for what a search turns up.
   found: List<Int> = [],
+  pub readonly horizon: ProofOnly<Int> = proof_only(start_of_time),
 }
+  claim @entries.first <= @indexed <= @entries.end
+  claim @index.end <= @indexed and @intact.end <= @indexed
+  claim @index.latest <= @horizon and @intact.latest <= @index.latest
+  claim is_in_order(@entries, @horizon)
+  claim every number in @indexed..@entries.end {
+    @entries.item(number).is_new() and @entries.item(number).time() >= @index.latest
+  }
+  claim every number in @entries.first..@indexed {
+    is_indexed(@entries.item(number), number, @index, @intact)
+  }
 
 pub data Neighbor { number: Size, distance: Size }
 
 pub fn Timeline.new() -> Timeline {
+  claim result.entries.end == 0 and result.horizon == start_of_time
+
   Timeline { entries: Ring.new(vacant), index: Index(), intact: Index() }
 }
 
 pub spec fn Timeline.holds(self, filter: Filter) -> Int { count_held(@entries.items(), filter) }
 
+// It has the same entries at the same times, though more may be known of them.
+pub spec fn Timeline.is_like(self, before: Timeline) -> Bool {
+  @entries.first == before.entries.first
+    and @entries.end == before.entries.end
+    and @indexed == before.indexed
+    and @horizon == before.horizon
+    and every number in @entries.first..@entries.end {
+      @entries.item(number).heard_at == before.entries.item(number).heard_at
+    }
+}
+
+// Takes the queue's receptions from before the horizon.
+pub inline fn Timeline.receive(edit self, edit queue: Queue, horizon: Time) {
+  proved require queue.horizon == @horizon
+  claim queue.horizon == max(horizon, old queue.horizon) and @horizon == queue.horizon
+  claim @entries.first == old @entries.first
+    and @entries.end >= old @entries.end
+    and @indexed == old @indexed
+  claim every number in @entries.first..@entries.end {
+    if number < old @entries.end {
+      @entries.item(number) == (old @entries).item(number)
+    } else {
+      @entries.item(number).time() >= old @horizon
+    }
+  }
+
+  claim every filter: Filter {
+    @holds(filter) + queue.holds(filter) == (old self).holds(filter) + (old queue).holds(filter)
+  }
+
+  queue.advance(horizon, edit @entries)
+  @horizon = proof_only(queue.horizon)
+}
+
+// Drops the entries before this one, which all have their outcomes.
+pub inline fn Timeline.remove_before(edit self, end: Size) {
+  proved require end <= @indexed
+    and every number in @entries.first..end { @entries.item(number).stage is :reported }
+  claim @entries.first == end and @entries.end == old @entries.end
+  claim @indexed == old @indexed and @horizon == old @horizon
+  claim every number in end..@entries.end { @entries.item(number) == (old @entries).item(number) }
+  claim every filter: Filter { @holds(filter) == (old self).holds(filter) }
+
+  @entries.remove_before(end)
+  prove every filter: Filter { @holds(filter) == (old self).holds(filter) } by {
+    reported_entries_hold_nothing((old @entries).items(), end - old @entries.first, filter)
+  }
+}
+
+// Gives up an entry's reception, for its outcome.
+pub inline fn Timeline.report(edit self, number: Size) -> Reception {
+  proved require @entries.first <= number < @indexed
+  claim is_report_of(result, (old @entries).item(number))
+  claim @is_like(old self) and differ_only_at(@entries, old @entries, number)
+  claim @entries.item(number).stage is :reported
+  claim every filter: Filter {
+    @holds(filter) + result.count(filter) == (old self).holds(filter)
+  }
+
+  prove @entries.at(number) == @entries.item(number)
+  heard = @entries.at(number).report()
+  prove @entries.at(number) == @entries.item(number)
+  proof one_entry_changes(@entries, old @entries, number)
+  heard
+}
+
+// Notes that an entry has given no packet, and why.
+pub inline fn Timeline.leave_over(edit self, number: Size, cause: Cause) {
+  proved require @entries.first <= number < @indexed
+    and @entries.item(number).stage is :waiting | :left_over
+  claim @is_like(old self) and differ_only_at(@entries, old @entries, number)
+  claim @entries.item(number) == Entry { ..(old @entries).item(number), stage: :left_over, cause }
+  claim every filter: Filter { @holds(filter) == (old self).holds(filter) }
+
+  edit entry = @entries.at(number)
+  (entry.stage, entry.cause) = (:left_over, cause)
+  proof one_entry_changes(@entries, old @entries, number)
+}
+
+// Since `before`, some more entries have been tested against the checksum, and nothing else has
+// changed.
+pub spec fn Timeline.has_tested_more(self, before: Timeline, checksum: Checksum) -> Bool {
+  @entries.first == before.entries.first
+    and @entries.end == before.entries.end
+    and @indexed >= before.indexed
+    and @horizon == before.horizon
+    and (every filter: Filter { @holds(filter) == before.holds(filter) })
+    and every number in @entries.first..@entries.end {
+      (entry, earlier) = (@entries.item(number), before.entries.item(number))
+      if before.indexed <= number < @indexed {
+        entry.is_tested(checksum)
+          and (entry == earlier or entry == Entry { ..earlier, stage: :intact })
+      } else {
+        entry == earlier
+      }
+    }
+}
+
 // Makes sure that the index has every entry up to this time. Returns the time of the first one
 // that it hasn't.
 pub inline fn Timeline.index_until(edit self, until: Time, checksum: Checksum) -> Time {
+  claim @has_tested_more(old self, checksum)
+  claim every number in @indexed..@entries.end { until < result <= @entries.item(number).time() }
+
   while @indexed < @entries.end {
+    invariant @has_tested_more(old self, checksum)
+    decreases @entries.end - @indexed
+
     time = @entries.at(@indexed).time()
+    prove time == @entries.item(@indexed).time()
     if time > until { return time }
     @index_batch(checksum)
   }
@@ -46,21 +171,44 @@ pub inline fn Timeline.index_until(edit self, until: Time, checksum: Checksum) -
 }
 
 simd fn Timeline.index_batch(edit self, checksum: Checksum) {
+  claim @has_tested_more(old self, checksum)
+    and @indexed == min(old @indexed + batch_size, @entries.end)
+
   oldest = @entries.at(@entries.first).time()
+  prove oldest == @entries.item(@entries.first).time()
   @index.forget_before(oldest)
   @intact.forget_before(oldest)
-  end = min(@indexed + batch_size, @entries.end)
-  for number in @indexed..end {
-    edit entry = @entries.at(number)
-    sketch = Sketch(entry.bytes)
-    @index.add(sketch, entry.time(), number)
-    if checksum.packed_syndrome(entry.bytes) == 0 {
-      entry.stage = :intact
-      @intact.add(sketch, entry.time(), number)
-    }
+  for number in @indexed..min(@indexed + batch_size, @entries.end) {
+    invariant @indexed == number and @has_tested_more(old self, checksum)
+
+    @index_next(checksum)
+  }
+}
+
+inline fn Timeline.index_next(edit self, checksum: Checksum) {
+  claim @has_tested_more(old self, checksum) and @indexed == old @indexed + 1
+
+  number = @indexed
+  edit entry = @entries.at(number)
+  prove entry == (old @entries).item(number)
+  sketch = Sketch(entry.bytes)
+  @index.add(sketch, entry.time(), number)
+  if checksum.packed_syndrome(entry.bytes) == 0 {
+    entry.stage = :intact
+    @intact.add(sketch, entry.time(), number)
   }
 
-  @indexed = end
+  prove entry.is_tested(checksum)
+  @indexed = number + 1
+  proof one_entry_changes(@entries, old @entries, number)
+}
+
+// A later entry that the seed could be repaired with, if neither were intact.
+pub spec fn is_neighbor(other: Entry, seed: Entry, until: Int, max_distance: Int) -> Bool {
+  other.stage is :waiting | :intact
+    and other.time() <= until
+    and other.gateway != seed.gateway
+    and are_within(seed.bytes.bytes(), other.bytes.bytes(), max_distance)
 }
 
 // Returns whether the seed has an intact neighbor. If it hasn't, this lists its neighbors.
@@ -71,18 +219,73 @@ pub simd fn Timeline.find_neighbors(
   max_distance: Size,
   edit neighbors: List<Neighbor>,
 ) -> Bool {
+  spec ours = (old @entries).item(seed_number)
+  proved require every number in @indexed..@entries.end { @entries.item(number).time() > until }
+  claim @entries == old @entries and @indexed == old @indexed and @horizon == old @horizon
+  claim result == any number in seed_number + 1..@entries.end {
+    @entries.item(number).stage is :intact
+      and is_neighbor(@entries.item(number), ours, until, max_distance)
+  }
+
+  claim if not result {
+    every near in neighbors {
+      is_listed_truly(near, @entries, seed_number, until, max_distance)
+    }
+  }
+
+  claim if not result {
+    every number in seed_number + 1..@entries.end {
+      if is_neighbor(@entries.item(number), ours, until, max_distance) {
+        any near in neighbors { near.number == number }
+      }
+    }
+  }
+
   seed = @entries.at(seed_number)
+  prove seed == ours
   sketch = Sketch(seed.bytes)
   @intact.search(proof_only(seed.bytes), sketch, max_distance, seed.time(), edit @found)
-  for number in @found {
+  prove every number in seed_number + 1..@entries.end {
+    if @entries.item(number).stage is :intact
+        and is_neighbor(@entries.item(number), ours, until, max_distance) {
+      @found.has(number)
+    }
+  }
+
+  for done, number in @found {
+    invariant every earlier in @found[..done] {
+      earlier <= seed_number
+        or @entries.item(earlier).stage is not :intact
+        or not is_neighbor(@entries.item(earlier), ours, until, max_distance)
+    }
+
     if number <= seed_number { continue }
-    if distance_to(@entries.at(number), seed, until, max_distance) is not none { return true }
+    other = @entries.at(number)
+    prove other == @entries.item(number)
+    if other.stage is :intact and distance_to(other, seed, until, max_distance) is not none {
+      return true
+    }
   }
 
   neighbors.clear()
   @index.search(proof_only(seed.bytes), sketch, max_distance, seed.time(), edit @found)
-  for number in @found {
+  prove every number in seed_number + 1..@entries.end {
+    if is_neighbor(@entries.item(number), ours, until, max_distance) { @found.has(number) }
+  }
+
+  for done, number in @found {
+    invariant every near in neighbors {
+      is_listed_truly(near, @entries, seed_number, until, max_distance)
+    }
+
+    invariant every earlier in @found[..done] {
+      if earlier > seed_number and is_neighbor(@entries.item(earlier), ours, until, max_distance) {
+        any near in neighbors { near.number == earlier }
+      }
+    }
+
     if number <= seed_number { continue }
+    prove @entries.at(number) == @entries.item(number)
     distance = distance_to(@entries.at(number), seed, until, max_distance) else continue
     neighbors.push(Neighbor { number, distance })
   }
@@ -90,8 +293,26 @@ pub simd fn Timeline.find_neighbors(
   false
 }
 
+pub spec fn is_listed_truly(
+  near: Neighbor,
+  entries: Ring<Entry>,
+  seed_number: Int,
+  until: Int,
+  max_distance: Int,
+) -> Bool {
+  (other, seed) = (entries.item(near.number), entries.item(seed_number))
+  seed_number < near.number < entries.end
+    and is_neighbor(other, seed, until, max_distance)
+    and near.distance == differing_bits(seed.bytes.bytes(), other.bytes.bytes())
+}
+
 // Returns none if a later entry isn't the seed's neighbor.
 inline fn distance_to(other: Entry, seed: Entry, until: Time, max_distance: Size) -> Size? {
+  claim (result is not none) == is_neighbor(other, seed, until, max_distance)
+  claim if result is some(bits) {
+    bits == differing_bits(seed.bytes.bytes(), other.bytes.bytes())
+  }
+
   if other.stage is :left_over | :reported or other.time() > until { return none }
 
   // A gateway hears a transmission only once, so the seed's own has no neighbors to offer.
@@ -111,15 +332,72 @@ pub simd fn Timeline.mark_copies(
   sketch: Sketch,
   reach: Reach,
 ) {
-  @index.search(proof_only(packet), sketch, reach.radius, reach.since, edit @found)
-  for number in @found {
-    if number < @entries.first { continue }
-    edit entry = @entries.at(number)
-    if entry.time() > reach.until { continue }
-
-    // An entry that has been reported has no bytes, and so is like no packet.
-    limit = min(entry.distance, reach.radius)
-    distance = distance_within(entry.bytes, packet, limit) else continue
-    (entry.mark, entry.distance) = (u32.wrap(packet_number), u8(distance))
+  proved require sketch.is_of(packet.bytes())
+  proved require every number in @entries.first..@entries.end {
+    time = @entries.item(number).time()
+    time >= reach.since and (number < @indexed or time > reach.until)
   }
+
+  claim @is_like(old self) and every filter: Filter { @holds(filter) == (old self).holds(filter) }
+  claim every number in @entries.first..@entries.end {
+    is_offered(@entries.item(number), (old @entries).item(number), packet_number, packet, reach)
+  }
+
+  @index.search(proof_only(packet), sketch, reach.radius, reach.since, edit @found)
+  prove every number in @entries.first..@entries.end {
+    entry = @entries.item(number)
+    if entry.stage is not :reported
+        and takes_mark(packet.bytes(), reach.until, reach.radius, entry) {
+      @found.has(number)
+    }
+  } by {
+    words.distance_is_symmetric(@entries.item(number).bytes.bytes(), packet.bytes())
+  }
+
+  for done, number in @found {
+    invariant @entries.first == old @entries.first and @entries.end == old @entries.end
+    invariant every filter: Filter {
+      count_held(@entries.items(), filter) == (old self).holds(filter)
+    }
+
+    invariant every other in @entries.first..@entries.end {
+      (entry, before) = (@entries.item(other), (old @entries).item(other))
+      is_offered(entry, before, packet_number, packet, reach)
+        or (entry == before and not @found[..done].has(other))
+    }
+
+    if number < @entries.first { continue }
+    spec before = @entries
+    edit entry = @entries.at(number)
+    prove entry == before.item(number)
+    offer_mark(edit entry, packet_number, packet, reach)
+    proof one_entry_changes(@entries, before, number)
+    prove @entries.at(number) == @entries.item(number)
+  }
+}
+
+// The packet has taken over the entry's mark if it should have. A reported one's doesn't matter.
+pub spec fn is_offered(
+  after: Entry,
+  before: Entry,
+  packet_number: Int,
+  packet: Packed,
+  reach: Reach,
+) -> Bool {
+  if takes_mark(packet.bytes(), reach.until, reach.radius, before) {
+    is_remarked(after, before, packet_number, packet.bytes())
+      or (after == before and before.stage is :reported)
+  } else {
+    after == before
+  }
+}
+
+inline fn offer_mark(edit entry: Entry, packet_number: Size, packet: Packed, reach: Reach) {
+  claim is_offered(entry, old entry, packet_number, packet, reach)
+
+  if entry.time() > reach.until { return }
+
+  // An entry that has been reported has no bytes, and so is like no packet.
+  distance = distance_within(entry.bytes, packet, min(entry.distance, reach.radius)) else return
+  (entry.mark, entry.distance) = (u32.wrap(packet_number), u8(distance))
 }

@@ -1,0 +1,22 @@
+part of recent
+
+spec fn remembers(known: Known, sent: Sent) -> Bool {
+  known.time == sent.time and known.bytes.bytes() == sent.bytes
+}
+
+// The packet is noted as heard by this gateway.
+spec fn Packets.records(self, known: Known, gateway: Gateway) -> Bool {
+  known.gateway_bits & gateway_bit(gateway) != 0 and @is_in_chain(known.last_hearing, gateway)
+}
+
+spec fn Packets.is_in_chain(self, last: Int, gateway: Gateway) -> Bool {
+  decreases max(last + 1, 0)
+
+  if last < @hearings.first or last >= @hearings.end { return false }
+  @hearings.item(last).gateway == gateway or @is_in_chain(@hearings.item(last).previous, gateway)
+}
+
+proof fn low_bits_give_number(first: Size, number: Int, mark: u32) {
+  require first <= number <= first + u32.max_value(), mark == number % (1 << 32)
+  claim first + Int(mark -% u32.wrap(first)) == number
+}

@@ -1,0 +1,39 @@
+part of timeline
+
+spec fn is_in_order(entries: Ring<Entry>, horizon: Int) -> Bool {
+  every later in entries.first..entries.end {
+    entries.item(later).time() < horizon and every earlier in entries.first..later {
+      entries.item(earlier).time() <= entries.item(later).time()
+    }
+  }
+}
+
+spec fn is_indexed(entry: Entry, number: Int, index: Index, intact: Index) -> Bool {
+  item = Item { packet: entry.bytes, time: entry.time(), number }
+  (entry.stage is :reported or index.has(item)) and (entry.stage is not :intact or intact.has(item))
+}
+
+pub spec fn differ_only_at(after: Ring<Entry>, before: Ring<Entry>, number: Int) -> Bool {
+  after.first == before.first
+    and after.end == before.end
+    and every other in after.first..after.end {
+      other == number or after.item(other) == before.item(other)
+    }
+}
+
+proof fn one_entry_changes(after: Ring<Entry>, before: Ring<Entry>, number: Int) {
+  require before.first <= number < before.end, differ_only_at(after, before, number)
+  claim every filter: Filter {
+    count_held(after.items(), filter) - after.item(number).count(filter)
+      == count_held(before.items(), filter) - before.item(number).count(filter)
+  }
+
+  prove after.items() == before.items().with_item_at(number - before.first, after.item(number))
+}
+
+proof fn reported_entries_hold_nothing(entries: [Entry], count: Int, filter: Filter) {
+  require 0 <= count <= entries.size, every at in 0..count { entries[at].stage is :reported }
+  claim count_held(entries[count..], filter) == count_held(entries, filter)
+
+  prove count_held(entries[..count], filter) == 0
+}
