@@ -9,16 +9,22 @@
 // packets.
 import ./checksum { Checksum }
 import ./disputes { Solution }
-import ./entry { Time, end_of_time, start_of_time }
+import ./entry { Entry, Time, end_of_time, is_report_of, start_of_time, unmarked }
 import ./grouping { Group }
 import ./likeness { Sketch, distance }
+import ./marks { is_marked }
 import ./outcome {
-  Delivery, Gateway, Loss, Matched, Outcome, Reception, Surplus, are_sound, mentions,
+  Cause, Delivery, Filter, Gateway, Loss, Matched, Outcome, Reception, Sent, Surplus, are_sound,
+  count_receptions, count_sources, mentions,
 }
+import ./packed { Packed }
 import ./queue { Queue }
 import ./recent { Recent }
 import ./tally { Tallier, Tally }
-import ./timeline { Neighbor, Reach, Timeline }
+import ./timeline { Neighbor, Reach, Timeline, differ_only_at }
+import ./words { differing_bits }
+
+part proofs/combiner
 
 pub data Settings {
   // A repair has to leave this many check bits unspent. Each one halves the chance that a wrong
@@ -85,11 +91,25 @@ pub type Combiner {
   // Scratch space for one turn.
   neighbors: List<Neighbor>,
   group: Group,
+
+  // Claims can see every reception that it has accepted, and every outcome that it has returned.
+  pub readonly accepted: ProofOnly<List<Reception>> = proof_only([]),
+  pub readonly reported: History = proof_only([]),
 } where min_unspent_bits <= checksum.width
+  claim @accepted.size == @next_id and every id, heard in @accepted { heard.id == id }
+  // Each reception is either held or in one outcome, just as it was added.
+  claim every filter: Filter {
+    holds(self, filter) + mentions(@reported, filter) == count_receptions(@accepted, filter)
+  }
+  claim @reported_count == mentions(@reported, :all)
+  claim @is_in_step()
+
+type History = ProofOnly<List<Outcome>>
 
 pub fn Combiner.new(take checksum: Checksum, settings: Settings) -> Combiner fails InvalidSettings {
+  claim if succeeds { result.accepted.size == 0 and result.reported.size == 0 }
   claim if succeeds {
-    result.next_id == 0 and every id: Int { result.holds(id) == 0 }
+    result.checksum == checksum and result.min_unspent_bits == settings.min_unspent_bits
   }
 
   if settings.min_unspent_bits > checksum.width { fail :more_unspent_bits_than_width }
@@ -130,8 +150,11 @@ pub fn Combiner.add(edit self, gateway: Gateway, time: Moment, take bytes: List<
   }
 
   claim if succeeds {
-    every id: Int { @holds(id) == (old self).holds(id) + Int(id == result) }
+    @accepted == old @accepted + [Reception { id: result, gateway, time, bytes }]
   }
+
+  claim @reported == old @reported
+  claim fails == (bytes.size < @checksum.width / 8 or time.micros() < (old self).horizon())
 
   if bytes.size < @checksum.size() { fail :too_short }
 
@@ -140,30 +163,52 @@ pub fn Combiner.add(edit self, gateway: Gateway, time: Moment, take bytes: List<
 
   id = @next_id
   @next_id += 1
-  @queue.add(Reception { id, gateway, time, bytes })
+  heard = Reception { id, gateway, time, bytes }
+  @accepted = proof_only(@accepted + [heard])
+  @queue.add(heard)
   id
 }
 
 // Says that every reception from before `time` has been added, and returns the outcomes that this
 // settles. A packet comes out once `time` is more than a window after it, and every reception has
 // its outcome after two. A time earlier than one already given does nothing.
-pub fn Combiner.advance(edit self, time: Moment) -> List<Outcome> { @settle(time.micros()) }
+pub fn Combiner.advance(edit self, time: Moment) -> List<Outcome> {
+  claim terminates
+  claim @reported == old @reported + result and @accepted == old @accepted
+  claim @horizon() == max(time.micros(), (old self).horizon())
+
+  @settle(time.micros())
+}
 
 // Ends the stream, and returns all of the remaining outcomes. Any reception after this is late.
-pub fn Combiner.finish(edit self) -> List<Outcome> { @settle(end_of_time) }
+pub fn Combiner.finish(edit self) -> List<Outcome> {
+  claim terminates
+  claim @reported == old @reported + result and @accepted == old @accepted
+  claim @horizon() == end_of_time and every filter: Filter { holds(self, filter) == 0 }
+
+  @settle(end_of_time)
+}
 
 // Returns the number of receptions that have no outcome yet.
-pub fn Combiner.pending(self) -> Int { @next_id - @reported_count }
+pub fn Combiner.pending(self) -> Int {
+  claim result == holds(self, :all)
+
+  prove count_receptions(@accepted, :all) == @accepted.size
+  @next_id - @reported_count
+}
 
 // An entry is fetched this many places ahead, since the branches on it are hard to predict.
 const prefetch_distance = 12
 
 simd fn Combiner.settle(edit self, horizon: Time) -> List<Outcome> {
+  spec earlier = old @reported
+  claim terminates
+  claim @reported == earlier + result and @horizon() == max(horizon, (old self).horizon())
+  claim @has_nothing_before(@horizon() - 2 * @window)
   tested claim are_sound(result, @checksum, @min_unspent_bits)
-  tested claim every id: Int { @holds(id) + mentions(result, id) == (old self).holds(id) }
 
   end = @timeline.entries.end
-  @timeline.receive(edit @queue, horizon)
+  @receive(horizon)
 
   // In a steady stream, about as many receptions leave the timeline as join it.
   var outcomes = List<Outcome>()
@@ -173,130 +218,267 @@ simd fn Combiner.settle(edit self, horizon: Time) -> List<Outcome> {
   var next_expiry: Int = start_of_time, next_indexing: Int = start_of_time
   last_turn = @queue.horizon - @window
   while @next_turn < @timeline.entries.end {
+    invariant @reported == earlier + outcomes
+    invariant @has_nothing_before(next_expiry - @window)
+      and @is_indexed_before(next_indexing + @window)
+    decreases @timeline.entries.end - @next_turn
+
     @timeline.entries.prefetch(@next_turn + prefetch_distance)
     seed = @timeline.entries.at(@next_turn)
+    prove seed == @entry(@next_turn)
     time = seed.time()
     if time >= last_turn { break }
     if seed.stage is :waiting | :intact {
-      if time > next_expiry { next_expiry = @expire(time, edit outcomes) }
-      if time >= next_indexing {
-        next_indexing = @timeline.index_until(time + @window, @checksum) - @window
+      if time > next_expiry {
+        next_expiry = @expire(time, edit outcomes, proof_only(earlier))
       }
 
-      @take_turn(@next_turn, edit outcomes)
+      if time >= next_indexing { next_indexing = @index_until(time + @window) - @window }
+      @take_turn(edit outcomes, proof_only(earlier))
     }
 
-    @next_turn += 1
+    @end_turn()
   }
 
-  _ = @expire(last_turn, edit outcomes)
+  _ = @expire(last_turn, edit outcomes, proof_only(earlier))
   outcomes
+}
+
+inline fn Combiner.receive(edit self, horizon: Time) {
+  claim @horizon() == max(horizon, (old self).horizon())
+
+  @timeline.receive(edit @queue, horizon)
+  prove every number in old @timeline.entries.end..@timeline.entries.end {
+    is_marked(@timeline.entries.item(number), @recent.history, @mark_radius, @window)
+  } by {
+    marks.late_entry_needs_no_mark(
+      @timeline.entries.item(number),
+      @recent.history,
+      @mark_radius,
+      @window,
+    )
+  }
+}
+
+inline fn Combiner.index_until(edit self, until: Time) -> Time {
+  claim @timeline.has_tested_more(old @timeline, @checksum)
+  claim @is_indexed_before(result) and @is_indexed_before(until + 1)
+
+  @timeline.index_until(until, @checksum)
+}
+
+inline fn Combiner.end_turn(edit self) {
+  proved require @next_turn < @timeline.entries.end
+    and @entry(@next_turn).stage is :left_over | :reported
+
+  @next_turn += 1
 }
 
 // Reports the leftovers that no packet from `next_turn` on can be matched with. Returns a time up
 // to which no more will expire.
-inline fn Combiner.expire(edit self, next_turn: Int, edit outcomes: List<Outcome>) -> Int {
+inline fn Combiner.expire(
+  edit self,
+  next_turn: Int,
+  edit outcomes: List<Outcome>,
+  earlier: History,
+) -> Int {
+  proved require @reported == earlier + outcomes
+  proved require @next_turn == @timeline.entries.end or @entry(@next_turn).time() >= next_turn
+  claim @reported == earlier + outcomes
+  claim result >= next_turn and @has_nothing_before(result - @window)
+  claim @timeline.entries.end == old @timeline.entries.end
+    and @timeline.indexed == old @timeline.indexed
+  claim every number in @next_turn..@timeline.entries.end {
+    @entry(number) == (old self).entry(number)
+  }
+
   for number in @timeline.entries.first..@timeline.entries.end {
+    invariant @reported == earlier + outcomes
+      and @timeline.is_like(old @timeline)
+      and number <= @next_turn
+    invariant every other in @timeline.entries.first..@timeline.entries.end {
+      if other < number {
+        @entry(other).stage is :reported
+      } else {
+        @entry(other) == (old self).entry(other)
+      }
+    }
+
     @timeline.entries.prefetch(number + prefetch_distance)
     oldest = @timeline.entries.at(number)
+    prove oldest == @entry(number)
     expiry = oldest.time() + @window
     if expiry >= next_turn {
       @timeline.remove_before(number)
       return expiry
     }
 
-    if oldest.stage is :reported { continue }
-
-    // No packet from more than a window after it has been delivered yet.
-    @reported_count += 1
-    if @recent.nearest_to(oldest, @max_distance, @mark_radius, @window) is some(nearest) {
-      @recent.add_copy(nearest.number, oldest.gateway)
-      matched = Matched { reception: @timeline.report(number), bit_errors: nearest.distance }
-      @tallier.record_match(edit @tallies, matched)
-      outcomes.push(:surplus(Surplus { packet_number: nearest.number, matched }))
-    } else {
-      @tallier.record_loss(edit @tallies, oldest.gateway)
-      cause = oldest.cause
-      outcomes.push(:lost(Loss { reception: @timeline.report(number), cause }))
-    }
+    if oldest.stage is not :reported { @report_leftover(number, edit outcomes, earlier) }
   }
 
   @timeline.remove_before(@timeline.entries.end)
   next_turn
 }
 
-inline fn Combiner.take_turn(edit self, number: Size, edit outcomes: List<Outcome>) {
+// No packet from more than a window after it has been delivered yet.
+inline fn Combiner.report_leftover(
+  edit self,
+  number: Size,
+  edit outcomes: List<Outcome>,
+  earlier: History,
+) {
+  proved require @reported == earlier + outcomes
+  proved require @timeline.entries.first <= number < @next_turn
+    and @entry(number).stage is :left_over
+  claim @reported == earlier + outcomes and @entry(number).stage is :reported
+  claim @timeline.is_like(old @timeline)
+    and differ_only_at(@timeline.entries, old @timeline.entries, number)
+
+  leftover = @timeline.entries.at(number)
+  prove leftover == @entry(number)
+  (gateway, cause) = (leftover.gateway, leftover.cause)
+  if @recent.nearest_to(leftover, @max_distance, @mark_radius, @window) is some(nearest) {
+    @recent.add_copy(nearest.number, gateway)
+    matched = Matched { reception: @timeline.report(number), bit_errors: nearest.distance }
+    @tallier.record_match(edit @tallies, matched)
+    outcomes.push(:surplus(Surplus { packet_number: nearest.number, matched }))
+  } else {
+    @tallier.record_loss(edit @tallies, gateway)
+    outcomes.push(:lost(Loss { reception: @timeline.report(number), cause }))
+  }
+
+  @reported_count += 1
+  spec outcome = outcomes[outcomes.size - 1]
+  @reported = proof_only(@reported + [outcome])
+}
+
+inline fn Combiner.take_turn(edit self, edit outcomes: List<Outcome>, earlier: History) {
+  proved require @reported == earlier + outcomes
+  proved require @is_ready_for_turn() and @entry(@next_turn).stage is :waiting | :intact
+  claim @reported == earlier + outcomes and @timeline.is_like(old @timeline)
+  claim @entry(@next_turn).stage is :left_over | :reported
+
+  number = @next_turn
+  prove @timeline.entries.at(number) == @entry(number)
   if @timeline.entries.at(number).stage is :intact {
     @group.start(number)
     @deliver(
       Solution { packet: @timeline.entries.at(number).bytes, disputed_bits: 0 },
       edit outcomes,
+      earlier,
     )
-    return
+  } else if @find_partners() {
+    @repair(edit outcomes, earlier)
   }
+}
+
+// Returns whether a damaged seed should be repaired with `neighbors`. Until then, it's left over.
+inline fn Combiner.find_partners(edit self) -> Bool {
+  proved require @is_ready_for_turn() and @entry(@next_turn).stage is :waiting
+  claim @timeline.is_like(old @timeline) and @recent.is_like(old @recent)
+  claim @entry(@next_turn).stage is :left_over
+  claim if result { @has_damaged_neighbors() }
+
+  @timeline.leave_over(@next_turn, :no_close_copy)
+  seed = @timeline.entries.at(@next_turn)
+  prove seed == @timeline.entries.item(@next_turn)
 
   // A delivered packet that's as close as a partner has to be is already a solution. Solving
   // without it could only give it again, or give a second one.
-  @timeline.leave_over(number, :no_close_copy)
-  seed = @timeline.entries.at(number)
-  if @recent.nearest_to(seed, @partner_distance, @mark_radius, @window) is not none { return }
+  if @recent.nearest_to(seed, @partner_distance, @mark_radius, @window) is not none { return false }
 
   // So is an intact neighbor, which will be delivered in its own turn.
   until = seed.time() + @window
-  has_intact = @timeline.find_neighbors(number, until, @partner_distance, edit @neighbors)
-  if not has_intact and not @neighbors.is_empty() { @repair(number, edit outcomes) }
+  has_intact = @timeline.find_neighbors(@next_turn, until, @partner_distance, edit @neighbors)
+  not has_intact and not @neighbors.is_empty()
 }
 
-simd fn Combiner.repair(edit self, seed: Size, edit outcomes: List<Outcome>) {
-  @group.choose(@timeline.entries, seed, edit @neighbors, @checksum.width - @min_unspent_bits)
-  found = @group.disputes.solve(@checksum, @timeline.entries.at(seed).bytes) catch refusal {
-    for member in @group.members { @timeline.leave_over(member, :refused(refusal)) }
+simd fn Combiner.repair(edit self, edit outcomes: List<Outcome>, earlier: History) {
+  proved require @reported == earlier + outcomes
+  proved require @is_ready_for_turn()
+    and @entry(@next_turn).stage is :left_over
+    and @has_damaged_neighbors()
+  claim @reported == earlier + outcomes and @timeline.is_like(old @timeline)
+  claim @entry(@next_turn).stage is :left_over | :reported
 
+  @group.choose(@timeline.entries, @next_turn, edit @neighbors, @checksum.width - @min_unspent_bits)
+  prove @timeline.entries.at(@next_turn) == @entry(@next_turn)
+  found = @group.disputes.solve(@checksum, @timeline.entries.at(@next_turn).bytes) catch refusal {
+    leave_all_over(edit @timeline, @group.members, :refused(refusal))
     return
   }
 
-  @deliver(found, edit outcomes)
+  @deliver(found, edit outcomes, earlier)
+}
+
+inline fn leave_all_over(edit timeline: Timeline, members: [Size], cause: Cause) {
+  proved require every member in members {
+    timeline.entries.first <= member < timeline.indexed
+      and timeline.entries.item(member).stage is :waiting | :left_over
+  }
+
+  claim timeline.is_like(old timeline) and are_left_over(timeline, old timeline, cause)
+
+  for member in members {
+    invariant timeline.is_like(old timeline) and are_left_over(timeline, old timeline, cause)
+
+    timeline.leave_over(member, cause)
+  }
 }
 
 // Delivers the group's packet, unless the same one was delivered within a window of its seed.
-simd fn Combiner.deliver(edit self, take found: Solution, edit outcomes: List<Outcome>) {
-  seed = @timeline.entries.at(@group.members[0])
-  (time, marked_distance) = (seed.heard_at, seed.distance)
-  var sources = List<Matched>()
-  sources.reserve_exact(@group.members.size)
-  for member in @group.members {
-    entry = @timeline.entries.at(member)
-    bit_errors = distance(entry.bytes, found.packet) else panic("a group's sizes differ")
-    matched = Matched { reception: @timeline.report(member), bit_errors }
-    @tallier.record_match(edit @tallies, matched)
-    sources.push(matched)
-  }
+simd fn Combiner.deliver(
+  edit self,
+  take found: Solution,
+  edit outcomes: List<Outcome>,
+  earlier: History,
+) {
+  proved require @reported == earlier + outcomes and @is_ready_for_turn()
+  proved require @group.members.first() == @next_turn
+    and every member in @group.members { @next_turn <= member < @timeline.indexed }
+  claim @reported == earlier + outcomes and @timeline.is_like(old @timeline)
+  claim @entry(@next_turn).stage is :reported
 
+  seed = @timeline.entries.at(@next_turn)
+  prove seed == @entry(@next_turn)
+  (time, marked_distance) = (seed.heard_at, seed.distance)
+  sources = take_sources(edit @timeline, @group.members, found.packet, edit @tallier, edit @tallies)
   @reported_count += sources.size
+  prove count_sources(sources, :all) == sources.size
   sketch = Sketch(found.packet)
   (since, until) = (time.micros() - @window, time.micros() + @window)
 
   // If this packet had been delivered, the seed would have a mark at least as close as it.
   is_new = sources[0].bit_errors <= @mark_radius and sources[0].bit_errors < marked_distance
   if not is_new and @recent.find(found.packet, sketch, since) is some(packet_number) {
-    for matched in take sources {
-      gateway = matched.reception.gateway
-      if not @recent.was_heard_by(packet_number, gateway) {
-        @recent.add_copy(packet_number, gateway)
-      }
-
-      outcomes.push(:surplus(Surplus { packet_number, matched }))
-    }
-
+    spec repeats = as_surplus(sources, packet_number)
+    report_repeats(edit @recent, packet_number, sources, edit outcomes)
+    @reported = proof_only(@reported + repeats)
     return
   }
 
   @recent.forget_before(since - @window)
   number = @recent.add(time.micros(), found.packet, sketch)
-  for source in sources { @recent.add_copy(number, source.reception.gateway) }
+  note_sources(edit @recent, number, sources)
+  spec unmarked_timeline = @timeline
   @timeline.mark_copies(number, found.packet, sketch, Reach { since, until, radius: @mark_radius })
+  prove every other in @timeline.entries.first..@timeline.entries.end {
+    entry = @timeline.entries.item(other)
+    entry.stage is :reported or is_marked(entry, @recent.history, @mark_radius, @window)
+  } by {
+    prove unmarked_timeline.entries.item(other) == (old self).entry(other)
+    marks.marks_stay_true(
+      @timeline.entries.item(other),
+      (old self).entry(other),
+      old @recent.history,
+      Sent { time: time.micros(), bytes: found.packet.bytes() },
+      @mark_radius,
+      @window,
+    )
+  }
+
   packet = found.packet.into_bytes()
-  outcomes.push(:delivered(Delivery {
+  outcome: Outcome = :delivered(Delivery {
     number,
     time,
     payload_size: packet.size - @checksum.size(),
@@ -304,10 +486,73 @@ simd fn Combiner.deliver(edit self, take found: Solution, edit outcomes: List<Ou
     sources,
     disputed_bits: found.disputed_bits,
     unspent_bits: @checksum.width - found.disputed_bits,
-  }))
+  })
+
+  @reported = proof_only(@reported + [outcome])
+  outcomes.push(outcome)
 }
 
-// How many of the receptions without an outcome have this id.
-pub spec fn Combiner.holds(self, id: Int) -> Int {
-  @queue.holds(:with_id(id)) + @timeline.holds(:with_id(id))
+// Gives up the members' receptions, as copies of this packet, and tallies them.
+inline fn take_sources(
+  edit timeline: Timeline,
+  members: [Size],
+  packet: Packed,
+  edit tallier: Tallier,
+  edit tallies: Map<Gateway, Tally>,
+) -> List<Matched> {
+  proved require every member in members { timeline.entries.first <= member < timeline.indexed }
+  claim timeline.is_like(old timeline)
+    and are_taken(result, members, packet, timeline, old timeline)
+
+  var sources = List<Matched>()
+  sources.reserve_exact(members.size)
+  for done, member in members {
+    invariant timeline.is_like(old timeline)
+      and are_taken(sources, members[..done], packet, timeline, old timeline)
+
+    prove timeline.entries.at(member) == timeline.entries.item(member)
+    bit_errors =
+      distance(timeline.entries.at(member).bytes, packet) else panic("a group's sizes differ")
+    matched = Matched { reception: timeline.report(member), bit_errors }
+    tallier.record_match(edit tallies, matched)
+    sources.push(matched)
+  }
+
+  sources
 }
+
+inline fn note_sources(edit recent: Recent, packet_number: Size, sources: [Matched]) {
+  claim recent.is_like(old recent)
+
+  for source in sources {
+    invariant recent.is_like(old recent)
+
+    recent.add_copy(packet_number, source.reception.gateway)
+  }
+}
+
+inline fn report_repeats(
+  edit recent: Recent,
+  packet_number: Size,
+  take sources: List<Matched>,
+  edit outcomes: List<Outcome>,
+) {
+  claim recent.is_like(old recent) and outcomes == old outcomes + as_surplus(sources, packet_number)
+
+  for done, matched in take sources {
+    invariant recent.is_like(old recent)
+      and outcomes == old outcomes + as_surplus((old sources)[..done], packet_number)
+
+    gateway = matched.reception.gateway
+    if not recent.was_heard_by(packet_number, gateway) { recent.add_copy(packet_number, gateway) }
+    outcomes.push(:surplus(Surplus { packet_number, matched }))
+  }
+}
+
+// How many of the receptions that it has, which have no outcome yet, the filter admits.
+pub spec fn holds(combiner: Combiner, filter: Filter) -> Int {
+  combiner.queue.holds(filter) + combiner.timeline.holds(filter)
+}
+
+// The latest time that it has advanced to, in microseconds.
+pub spec fn Combiner.horizon(self) -> Int { @queue.horizon }

@@ -77,21 +77,29 @@ internal spec fn Reception.count(self, filter: Filter) -> Int {
 // What claims remember of a delivery. The time is in microseconds.
 pub spec data Sent { time: Int, bytes: List<u8> }
 
-// How many times these outcomes name a reception.
-pub spec fn mentions(outcomes: [Outcome], id: Int) -> Int {
-  outcomes.sum(each => each.mentions(id))
+// How many times these outcomes name a reception that the filter admits.
+pub spec fn mentions(outcomes: [Outcome], filter: Filter) -> Int {
+  claim result >= 0
+
+  outcomes.sum(each => each.mentions(filter))
 }
 
-pub spec fn Outcome.mentions(self, id: Int) -> Int {
+internal spec fn Outcome.mentions(self, filter: Filter) -> Int {
+  claim result >= 0
+
   match self {
-    :delivered(delivery) => count_sources(delivery.sources, id)
-    :surplus(surplus) => Int(surplus.matched.reception.id == id)
-    :lost(loss) => Int(loss.reception.id == id)
+    :delivered(delivery) => count_sources(delivery.sources, filter)
+    :surplus(surplus) => surplus.matched.reception.count(filter)
+    :lost(loss) => loss.reception.count(filter)
   }
 }
 
-pub spec fn count_sources(sources: [Matched], id: Int) -> Int {
-  sources.count(source => source.reception.id == id)
+pub spec fn count_sources(sources: [Matched], filter: Filter) -> Int {
+  sources.sum(source => source.reception.count(filter))
+}
+
+pub spec fn count_receptions(receptions: [Reception], filter: Filter) -> Int {
+  receptions.sum(heard => heard.count(filter))
 }
 
 // Each delivery is a sound repair of the sources that it lists.

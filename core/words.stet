@@ -34,7 +34,9 @@ pub inline fn later_word(bytes: [u8], index: Size) -> u64 {
 }
 
 // There are zeros on both sides of a packet.
-pub spec fn byte_at(bytes: [u8], at: Int) -> u8 { bytes.get(at) else 0 }
+pub spec fn byte_at(bytes: [u8], at: Int) -> u8 {
+  if 0 <= at < bytes.size { bytes[at] } else { 0 }
+}
 
 pub spec fn word_at(bytes: [u8], start: Int) -> u64 {
   opaque

@@ -1,0 +1,109 @@
+part of combiner
+
+spec fn Combiner.entry(self, number: Int) -> Entry { @timeline.entries.item(number) }
+
+// The queue, the timeline and the recent packets agree on how far the stream has got.
+spec fn Combiner.is_in_step(self) -> Bool {
+  latest = @recent.latest()
+  @queue.horizon == @timeline.horizon
+    and @timeline.entries.first <= @next_turn <= @timeline.indexed
+    and @mark_radius < unmarked
+    and @recent.forgotten + 2 * @window <= latest
+    and (latest == start_of_time or latest + @window < @queue.horizon)
+    and every number in @timeline.entries.first..@timeline.entries.end {
+      entry = @timeline.entries.item(number)
+      entry.time() + @window >= latest
+        and (if number < @next_turn {
+          entry.stage is :left_over | :reported
+        } else {
+          entry.time() >= latest
+        })
+        and (if number < @timeline.indexed {
+          entry.is_tested(@checksum)
+        } else {
+          entry.time() > latest + @window
+        })
+        and (entry.stage is :reported or is_marked(entry, @recent.history, @mark_radius, @window))
+    }
+}
+
+spec fn Combiner.has_nothing_before(self, time: Int) -> Bool {
+  every number in @timeline.entries.first..@timeline.entries.end { @entry(number).time() >= time }
+}
+
+spec fn Combiner.is_indexed_before(self, time: Int) -> Bool {
+  every number in @timeline.indexed..@timeline.entries.end { @entry(number).time() >= time }
+}
+
+// All that's within a window of the seed has been indexed, and all that's earlier has expired.
+spec fn Combiner.is_ready_for_turn(self) -> Bool {
+  time = @entry(@next_turn).time()
+  @next_turn < @timeline.indexed
+    and time + @window < @queue.horizon
+    and @has_nothing_before(time - @window)
+    and @is_indexed_before(time + @window + 1)
+}
+
+spec fn Combiner.has_damaged_neighbors(self) -> Bool {
+  every near in @neighbors {
+    @next_turn < near.number < @timeline.indexed and @entry(near.number).stage is :waiting
+  }
+}
+
+spec fn are_left_over(after: Timeline, before: Timeline, cause: Cause) -> Bool {
+  (every filter: Filter { after.holds(filter) == before.holds(filter) })
+    and every number in after.entries.first..after.entries.end {
+      (entry, earlier) = (after.entries.item(number), before.entries.item(number))
+      entry == earlier
+        or (earlier.stage is :waiting | :left_over
+          and entry == Entry { ..earlier, stage: :left_over, cause })
+    }
+}
+
+// The members' receptions have moved from the timeline to the sources, in order.
+spec fn are_taken(
+  sources: [Matched],
+  members: [Size],
+  packet: Packed,
+  after: Timeline,
+  before: Timeline,
+) -> Bool {
+  sources.size == members.size
+    and (every filter: Filter {
+      after.holds(filter) + count_sources(sources, filter) == before.holds(filter)
+    })
+    and (every at, source in sources {
+      is_report_of(source.reception, before.entries.item(members[at]))
+        and after.entries.item(members[at]).stage is :reported
+        and source.reception.bytes.size == packet.bytes().size
+        and source.bit_errors == differing_bits(source.reception.bytes, packet.bytes())
+    })
+    and every number in after.entries.first..after.entries.end {
+      after.entries.item(number).stage is :reported
+        or after.entries.item(number) == before.entries.item(number)
+    }
+}
+
+spec fn as_surplus(sources: [Matched], packet_number: Size) -> [Outcome] {
+  claim every filter: Filter { mentions(result, filter) == count_sources(sources, filter) }
+
+  sources.map(matched => Outcome.surplus(Surplus { packet_number, matched }))
+}
+
+pub proof fn ids_are_used_once(combiner: Combiner) {
+  claim every filter: Filter { holds(combiner, filter) >= 0 }
+  claim every id: Int {
+    holds(combiner, :with_id(id)) + mentions(combiner.reported, :with_id(id))
+      == Int(0 <= id < combiner.next_id)
+  } by {
+    id_is_counted_once(combiner.accepted, id)
+  }
+}
+
+proof fn id_is_counted_once(accepted: [Reception], id: Int) {
+  require every at, heard in accepted { heard.id == at }
+  claim count_receptions(accepted, :with_id(id)) == Int(0 <= id < accepted.size)
+  decreases accepted.size
+
+  if accepted.size > 0 { id_is_counted_once(accepted[..accepted.size - 1], id) }
+}
