@@ -1,7 +1,13 @@
 // Laws about whole streams. This file is only here for its proofs, and users can't import it.
 import ./core/checksum { Checksum }
-import ./core/combiner { Combiner, Settings, holds, ids_are_used_once }
-import ./core/outcome { Gateway, Outcome, are_sound, mentions }
+import ./core/combiner { Combiner, Settings, finished_combiner_is_empty, holds, ids_are_used_once }
+import ./core/division { is_packet }
+import ./core/entry { end_of_time }
+import ./core/outcome {
+  Delivery, Filter, Gateway, Outcome, are_sound, has_no_repeats, is_matched_truly, is_right,
+  mentions, packets_in, source_bytes,
+}
+import ./core/repair { puzzle_of }
 
 pub type Call = add(Gateway, Moment, List<u8>) | advance(Moment) | finish
 
@@ -20,11 +26,41 @@ pub fn replay(
   claim if succeeds { is_accounted_for(result.0, result.1) }
 
   // Each delivery changes only the bits that its sources dispute, and leaves enough unspent.
-  tested claim if succeeds { are_sound(result.1, old checksum, settings.min_unspent_bits) }
+  claim if succeeds { are_sound(result.1, old checksum, settings.min_unspent_bits) }
+
+  // Each delivery passes the checksum, and no other choice of those bits does.
+  claim if succeeds {
+    every each in result.1 {
+      if each is :delivered(Delivery { packet, sources, .. })
+          and checksum.is_proved_for(packet.size) {
+        is_packet(checksum.model, packet)
+          and puzzle_of(checksum, source_bytes(sources)).is_solved_only_by(packet)
+      }
+    }
+  }
+
+  // An intact reception is never lost, and its packet has the same bytes. Each reception that isn't
+  // lost names a packet that was delivered, and has its true distance from that one.
+  claim if succeeds {
+    every each in result.1 { is_matched_truly(each, checksum, packets_in(result.1)) }
+  }
+
+  // The same bytes aren't delivered twice within a window.
+  claim if succeeds {
+    has_no_repeats(packets_in(result.1), settings.window.micros())
+  }
+
+  // Nothing is left waiting once the stream has been finished.
+  claim if succeeds and calls.has(:finish) {
+    every filter: Filter { holds(result.0, filter) == 0 }
+  }
 
   var combiner = Combiner(checksum, settings), outcomes = List<Outcome>()
-  for call in calls {
+  for done, call in calls {
     invariant combiner.reported == outcomes
+    invariant if calls[..done].has(:finish) {
+      combiner.horizon() == end_of_time and combiner.is_settled()
+    }
 
     match call {
       :add(gateway, time, bytes) => _ = combiner.add(gateway, time, bytes) catch _ { continue }
@@ -34,6 +70,11 @@ pub fn replay(
   }
 
   proof ids_are_used_once(combiner)
+  proof if calls.has(:finish) { finished_combiner_is_empty(combiner) }
+  prove every each in outcomes {
+    is_right(each, combiner.checksum, combiner.min_unspent_bits, packets_in(outcomes))
+  }
+
   (combiner, outcomes)
 }
 

@@ -10,19 +10,22 @@
 import ./checksum { Checksum }
 import ./disputes { Solution }
 import ./entry { Entry, Time, end_of_time, is_report_of, start_of_time, unmarked }
-import ./grouping { Group }
+import ./grouping { Group, copies_of }
 import ./likeness { Sketch, distance }
 import ./marks { is_marked }
 import ./outcome {
-  Cause, Delivery, Filter, Gateway, Loss, Matched, Outcome, Reception, Sent, Surplus, are_sound,
+  Cause, Delivery, Filter, Gateway, Loss, Matched, Outcome, Reception, Sent, Surplus,
+  has_no_repeats, is_copy_of, is_right, is_sound_delivery, packet_in, packets_in, source_bytes,
   count_receptions, count_sources, mentions,
 }
 import ./packed { Packed }
+import ./puzzle { Candidate }
 import ./queue { Queue }
 import ./recent { Recent }
+import ./repair { are_comparable, disputes_of, is_only_solution, puzzle_of }
 import ./tally { Tallier, Tally }
 import ./timeline { Neighbor, Reach, Timeline, differ_only_at }
-import ./words { differing_bits }
+import ./words { count_ones, differing_bits }
 
 part proofs/combiner
 
@@ -102,6 +105,8 @@ pub type Combiner {
     holds(self, filter) + mentions(@reported, filter) == count_receptions(@accepted, filter)
   }
   claim @reported_count == mentions(@reported, :all)
+  claim are_right(@reported, @checksum, @min_unspent_bits, @recent.history)
+  claim @recent.history == packets_in(@reported) and has_no_repeats(@recent.history, @window)
   claim @is_in_step()
 
 type History = ProofOnly<List<Outcome>>
@@ -109,7 +114,9 @@ type History = ProofOnly<List<Outcome>>
 pub fn Combiner.new(take checksum: Checksum, settings: Settings) -> Combiner fails InvalidSettings {
   claim if succeeds { result.accepted.size == 0 and result.reported.size == 0 }
   claim if succeeds {
-    result.checksum == checksum and result.min_unspent_bits == settings.min_unspent_bits
+    result.checksum == checksum
+      and result.min_unspent_bits == settings.min_unspent_bits
+      and result.window == settings.window.micros()
   }
 
   if settings.min_unspent_bits > checksum.width { fail :more_unspent_bits_than_width }
@@ -153,7 +160,7 @@ pub fn Combiner.add(edit self, gateway: Gateway, time: Moment, take bytes: List<
     @accepted == old @accepted + [Reception { id: result, gateway, time, bytes }]
   }
 
-  claim @reported == old @reported
+  claim @reported == old @reported and @horizon() == (old self).horizon()
   claim fails == (bytes.size < @checksum.width / 8 or time.micros() < (old self).horizon())
 
   if bytes.size < @checksum.size() { fail :too_short }
@@ -175,7 +182,7 @@ pub fn Combiner.add(edit self, gateway: Gateway, time: Moment, take bytes: List<
 pub fn Combiner.advance(edit self, time: Moment) -> List<Outcome> {
   claim terminates
   claim @reported == old @reported + result and @accepted == old @accepted
-  claim @horizon() == max(time.micros(), (old self).horizon())
+  claim @horizon() == max(time.micros(), (old self).horizon()) and @is_settled()
 
   @settle(time.micros())
 }
@@ -184,7 +191,8 @@ pub fn Combiner.advance(edit self, time: Moment) -> List<Outcome> {
 pub fn Combiner.finish(edit self) -> List<Outcome> {
   claim terminates
   claim @reported == old @reported + result and @accepted == old @accepted
-  claim @horizon() == end_of_time and every filter: Filter { holds(self, filter) == 0 }
+  claim @horizon() == end_of_time and @is_settled()
+  claim every filter: Filter { holds(self, filter) == 0 }
 
   @settle(end_of_time)
 }
@@ -204,8 +212,7 @@ simd fn Combiner.settle(edit self, horizon: Time) -> List<Outcome> {
   spec earlier = old @reported
   claim terminates
   claim @reported == earlier + result and @horizon() == max(horizon, (old self).horizon())
-  claim @has_nothing_before(@horizon() - 2 * @window)
-  tested claim are_sound(result, @checksum, @min_unspent_bits)
+  claim @is_settled()
 
   end = @timeline.entries.end
   @receive(horizon)
@@ -349,6 +356,11 @@ inline fn Combiner.report_leftover(
 
   @reported_count += 1
   spec outcome = outcomes[outcomes.size - 1]
+  prove is_right(outcome, @checksum, @min_unspent_bits, @recent.history) by {
+    unfold is_right(outcome, @checksum, @min_unspent_bits, @recent.history)
+  }
+
+  prove packets_in(@reported + [outcome]) == packets_in(@reported)
   @reported = proof_only(@reported + [outcome])
 }
 
@@ -362,6 +374,8 @@ inline fn Combiner.take_turn(edit self, edit outcomes: List<Outcome>, earlier: H
   prove @timeline.entries.at(number) == @entry(number)
   if @timeline.entries.at(number).stage is :intact {
     @group.start(number)
+    prove copies_of(@group.members, @timeline.entries) == [@entry(number).bytes.bytes()]
+    proof intact_copy_is_a_repair(@entry(number).bytes.bytes(), @checksum, @min_unspent_bits)
     @deliver(
       Solution { packet: @timeline.entries.at(number).bytes, disputed_bits: 0 },
       edit outcomes,
@@ -401,6 +415,14 @@ simd fn Combiner.repair(edit self, edit outcomes: List<Outcome>, earlier: Histor
   claim @reported == earlier + outcomes and @timeline.is_like(old @timeline)
   claim @entry(@next_turn).stage is :left_over | :reported
 
+  // The group's packet is found whenever just one choice of its disputed bits passes.
+  claim every only: Candidate {
+    posed = puzzle_of(@checksum, copies_of(@group.members, old @timeline.entries))
+    if @checksum.is_proved_for(posed.first.size) and posed.is_solved_only_by(only.bytes) {
+      @recent.has_since(only.bytes, @entry(@next_turn).time() - @window)
+    }
+  }
+
   @group.choose(@timeline.entries, @next_turn, edit @neighbors, @checksum.width - @min_unspent_bits)
   prove @timeline.entries.at(@next_turn) == @entry(@next_turn)
   found = @group.disputes.solve(@checksum, @timeline.entries.at(@next_turn).bytes) catch refusal {
@@ -408,6 +430,7 @@ simd fn Combiner.repair(edit self, edit outcomes: List<Outcome>, earlier: Histor
     return
   }
 
+  prove are_comparable(copies_of(@group.members, @timeline.entries), @checksum)
   @deliver(found, edit outcomes, earlier)
 }
 
@@ -436,8 +459,10 @@ simd fn Combiner.deliver(
   proved require @reported == earlier + outcomes and @is_ready_for_turn()
   proved require @group.members.first() == @next_turn
     and every member in @group.members { @next_turn <= member < @timeline.indexed }
+  proved require @is_solved_by(found)
   claim @reported == earlier + outcomes and @timeline.is_like(old @timeline)
   claim @entry(@next_turn).stage is :reported
+  claim @recent.has_since(found.packet.bytes(), @entry(@next_turn).time() - @window)
 
   seed = @timeline.entries.at(@next_turn)
   prove seed == @entry(@next_turn)
@@ -445,6 +470,8 @@ simd fn Combiner.deliver(
   sources = take_sources(edit @timeline, @group.members, found.packet, edit @tallier, edit @tallies)
   @reported_count += sources.size
   prove count_sources(sources, :all) == sources.size
+  prove source_bytes(sources) == copies_of(@group.members, old @timeline.entries)
+  prove every source in sources { is_copy_of(source, found.packet.bytes(), @checksum) }
   sketch = Sketch(found.packet)
   (since, until) = (time.micros() - @window, time.micros() + @window)
 
@@ -452,9 +479,15 @@ simd fn Combiner.deliver(
   is_new = sources[0].bit_errors <= @mark_radius and sources[0].bit_errors < marked_distance
   if not is_new and @recent.find(found.packet, sketch, since) is some(packet_number) {
     spec repeats = as_surplus(sources, packet_number)
+    proof repeats_are_right(sources, packet_number, @checksum, @min_unspent_bits, @recent.history)
+    prove packets_in(@reported + repeats) == packets_in(@reported)
     report_repeats(edit @recent, packet_number, sources, edit outcomes)
     @reported = proof_only(@reported + repeats)
     return
+  }
+
+  prove not @recent.has_since(found.packet.bytes(), since) by {
+    marks.mark_is_closest((old self).entry(@next_turn), @recent.history, @mark_radius, @window)
   }
 
   @recent.forget_before(since - @window)
@@ -488,6 +521,7 @@ simd fn Combiner.deliver(
     unspent_bits: @checksum.width - found.disputed_bits,
   })
 
+  proof delivery_is_right(@reported, outcome, @checksum, @min_unspent_bits)
   @reported = proof_only(@reported + [outcome])
   outcomes.push(outcome)
 }
@@ -553,6 +587,9 @@ inline fn report_repeats(
 pub spec fn holds(combiner: Combiner, filter: Filter) -> Int {
   combiner.queue.holds(filter) + combiner.timeline.holds(filter)
 }
+
+// Each reception from more than two windows before the horizon has its outcome.
+pub spec fn Combiner.is_settled(self) -> Bool { @has_nothing_before(@queue.horizon - 2 * @window) }
 
 // The latest time that it has advanced to, in microseconds.
 pub spec fn Combiner.horizon(self) -> Int { @queue.horizon }

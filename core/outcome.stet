@@ -1,6 +1,7 @@
 // What goes into a Combiner, and what comes out. Each reception is in exactly one Outcome.
 import ./checksum { Checksum }
-import ./repair { Refusal, Repair, is_sound }
+import ./repair { Refusal, Repair, is_only_solution, is_sound }
+import ./words { differing_bits }
 
 // Any number that tells gateways apart, such as an EUI-64.
 pub type Gateway = u64
@@ -102,18 +103,85 @@ pub spec fn count_receptions(receptions: [Reception], filter: Filter) -> Int {
   receptions.sum(heard => heard.count(filter))
 }
 
+// The packets that these outcomes deliver, in order.
+pub spec fn packets_in(outcomes: [Outcome]) -> [Sent] { outcomes.flat_map(each => packet_in(each)) }
+
+pub spec fn packet_in(outcome: Outcome) -> [Sent] {
+  :delivered(delivery) = outcome else return []
+  [Sent { time: delivery.time.micros(), bytes: delivery.packet }]
+}
+
+// No two packets within a window of each other have the same bytes.
+pub spec fn has_no_repeats(packets: [Sent], window: Int) -> Bool {
+  every later, sent in packets {
+    every earlier in 0..later {
+      packets[earlier].bytes != sent.bytes or packets[earlier].time + window < sent.time
+    }
+  }
+}
+
+// What an outcome says is true of its receptions, and of the packets that have been delivered.
+pub spec fn is_right(
+  outcome: Outcome,
+  checksum: Checksum,
+  min_unspent_bits: Int,
+  packets: [Sent],
+) -> Bool {
+  opaque
+
+  is_matched_truly(outcome, checksum, packets)
+    and if outcome is :delivered(delivery) {
+      is_sound_delivery(delivery, checksum, min_unspent_bits)
+        and is_only_solution(delivery.packet, checksum, source_bytes(delivery.sources))
+    }
+}
+
+pub spec fn is_matched_truly(outcome: Outcome, checksum: Checksum, packets: [Sent]) -> Bool {
+  match outcome {
+    :delivered(delivery) => {
+      is_numbered(delivery, packets)
+        and every source in delivery.sources { is_copy_of(source, delivery.packet, checksum) }
+    }
+    :surplus(surplus) => packets.get(surplus.packet_number) is some(sent)
+      and is_copy_of(surplus.matched, sent.bytes, checksum)
+    :lost(loss) => not checksum.is_intact(loss.reception.bytes)
+  }
+}
+
+pub spec fn is_numbered(delivery: Delivery, packets: [Sent]) -> Bool {
+  packets.get(delivery.number) is some(sent)
+    and sent.time == delivery.time.micros()
+    and sent.bytes == delivery.packet
+}
+
+// Its bit errors are the bits in which it differs from the packet. An intact reception is only
+// ever a copy of the packet that has its own bytes.
+pub spec fn is_copy_of(matched: Matched, packet: [u8], checksum: Checksum) -> Bool {
+  bytes = matched.reception.bytes
+  bytes.size == packet.size
+    and matched.bit_errors == differing_bits(bytes, packet)
+    and (bytes == packet or not checksum.is_intact(bytes))
+}
+
 // Each delivery is a sound repair of the sources that it lists.
 pub spec fn are_sound(outcomes: [Outcome], checksum: Checksum, min_unspent_bits: Int) -> Bool {
   every each in outcomes {
-    if each is :delivered(Delivery { packet, disputed_bits, unspent_bits, sources, .. }) {
-      is_sound(
-        Repair { packet, disputed_bits, unspent_bits },
-        checksum,
-        source_bytes(sources),
-        min_unspent_bits,
-      )
-    }
+    if each is :delivered(delivery) { is_sound_delivery(delivery, checksum, min_unspent_bits) }
   }
+}
+
+pub spec fn is_sound_delivery(
+  delivery: Delivery,
+  checksum: Checksum,
+  min_unspent_bits: Int,
+) -> Bool {
+  Delivery { packet, payload_size, disputed_bits, unspent_bits, sources, .. } = delivery
+  is_sound(
+    Repair { packet, disputed_bits, unspent_bits },
+    checksum,
+    source_bytes(sources),
+    min_unspent_bits,
+  ) and payload_size == packet.size - checksum.width / 8
 }
 
 pub spec fn source_bytes(sources: [Matched]) -> [[u8]] {

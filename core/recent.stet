@@ -105,6 +105,11 @@ pub spec fn Recent.is_like(self, before: Recent) -> Bool {
   @history == before.history and @forgotten == before.forgotten and @latest() == before.latest()
 }
 
+// A packet with these bytes has been delivered, from `since` or later.
+pub spec fn Recent.has_since(self, bytes: [u8], since: Int) -> Bool {
+  any sent in @history { sent.time >= since and sent.bytes == bytes }
+}
+
 // The packet is near a reception, and isn't noted as heard by its gateway.
 pub spec fn Recent.may_match(self, number: Int, heard: Entry, since: Int, limit: Int) -> Bool {
   @history.get(number) is some(sent)

@@ -171,6 +171,11 @@ fn list_positions(mask: [u8]) -> List<Position> {
   positions
 }
 
+// The packet passes the checksum, and no other choice of the copies' disputed bits does.
+pub spec fn is_only_solution(packet: [u8], checksum: Checksum, copies: [[u8]]) -> Bool {
+  not checksum.is_proved_for(packet.size) or puzzle_of(checksum, copies).is_solved_only_by(packet)
+}
+
 pub spec fn puzzle_of(checksum: Checksum, copies: [[u8]]) -> Puzzle {
   Puzzle { model: checksum.model, first: copies.first() else [], mask: disputes_of(copies) }
 }

@@ -107,3 +107,110 @@ proof fn id_is_counted_once(accepted: [Reception], id: Int) {
 
   if accepted.size > 0 { id_is_counted_once(accepted[..accepted.size - 1], id) }
 }
+
+pub proof fn finished_combiner_is_empty(combiner: Combiner) {
+  require combiner.horizon() == end_of_time, combiner.is_settled()
+  claim every filter: Filter { holds(combiner, filter) == 0 }
+}
+
+spec fn are_right(
+  outcomes: [Outcome],
+  checksum: Checksum,
+  min_unspent_bits: Int,
+  packets: [Sent],
+) -> Bool {
+  every each in outcomes { is_right(each, checksum, min_unspent_bits, packets) }
+}
+
+spec fn is_repair(
+  packet: [u8],
+  disputed_bits: Int,
+  checksum: Checksum,
+  copies: [[u8]],
+  min_unspent_bits: Int,
+) -> Bool {
+  are_comparable(copies, checksum)
+    and puzzle_of(checksum, copies).allows(packet)
+    and is_only_solution(packet, checksum, copies)
+    and disputed_bits == count_ones(disputes_of(copies))
+    and checksum.width - disputed_bits >= min_unspent_bits
+}
+
+// It's the repair of the group's copies, and any of those that's intact has its bytes.
+spec fn Combiner.is_solved_by(self, found: Solution) -> Bool {
+  (packet, copies) = (found.packet.bytes(), copies_of(@group.members, @timeline.entries))
+  is_repair(packet, found.disputed_bits, @checksum, copies, @min_unspent_bits)
+    and every bytes in copies { bytes == packet or not @checksum.is_intact(bytes) }
+}
+
+proof fn intact_copy_is_a_repair(bytes: [u8], checksum: Checksum, min_unspent_bits: Int) {
+  require bytes.size >= checksum.width / 8, min_unspent_bits <= checksum.width
+  require checksum.is_intact(bytes) or not checksum.is_proved_for(bytes.size)
+  claim is_repair(bytes, 0, checksum, [bytes], min_unspent_bits)
+
+  repair.one_copy_has_no_disputes(bytes)
+  prove every other: Candidate {
+    if puzzle_of(checksum, [bytes]).allows(other.bytes) { other.bytes == bytes }
+  } by {
+    prove every at in 0..bytes.size { other.bytes[at] == bytes[at] }
+  }
+}
+
+proof fn repeats_are_right(
+  sources: [Matched],
+  packet_number: Size,
+  checksum: Checksum,
+  min_unspent_bits: Int,
+  packets: [Sent],
+) {
+  require packet_number < packets.size,
+    every source in sources { is_copy_of(source, packets[packet_number].bytes, checksum) }
+
+  spec repeats = as_surplus(sources, packet_number)
+  claim are_right(repeats, checksum, min_unspent_bits, packets) and packets_in(repeats).size == 0
+
+  prove every each in repeats { is_right(each, checksum, min_unspent_bits, packets) } by {
+    unfold is_right(each, checksum, min_unspent_bits, packets)
+  }
+
+  prove every each in repeats { packet_in(each).size == 0 }
+}
+
+proof fn delivery_is_right(
+  reported: [Outcome],
+  added: Outcome,
+  checksum: Checksum,
+  min_unspent_bits: Int,
+) {
+  spec packets = packets_in(reported)
+
+  require are_right(reported, checksum, min_unspent_bits, packets)
+  require added is :delivered(delivery)
+    and is_repair(
+      delivery.packet,
+      delivery.disputed_bits,
+      checksum,
+      source_bytes(delivery.sources),
+      min_unspent_bits,
+    )
+    and delivery.unspent_bits == checksum.width - delivery.disputed_bits
+    and delivery.payload_size == delivery.packet.size - checksum.width / 8
+    and delivery.number == packets.size
+    and every source in delivery.sources { is_copy_of(source, delivery.packet, checksum) }
+
+  claim packets_in(reported + [added]) == packets + packet_in(added)
+  claim are_right(reported + [added], checksum, min_unspent_bits, packets + packet_in(added))
+
+  more = packets + packet_in(added)
+  prove every each in reported { is_right(each, checksum, min_unspent_bits, more) } by {
+    unfold is_right(each, checksum, min_unspent_bits, packets)
+    unfold is_right(each, checksum, min_unspent_bits, more)
+  }
+
+  if added is :delivered(delivery) {
+    repair.allowed_packet_is_sound(delivery.packet, checksum, source_bytes(delivery.sources))
+    prove is_sound_delivery(delivery, checksum, min_unspent_bits)
+  }
+
+  unfold is_right(added, checksum, min_unspent_bits, more)
+}
