@@ -8,6 +8,7 @@ import ./core/outcome {
   mentions, packets_in, source_bytes,
 }
 import ./core/repair { puzzle_of }
+import ./core/tally { Cell, score, tallied }
 
 pub type Call = add(Gateway, Moment, List<u8>) | advance(Moment) | finish
 
@@ -44,6 +45,13 @@ pub fn replay(
   claim if succeeds {
     every each in result.1 { is_matched_truly(each, checksum, packets_in(result.1)) }
   }
+
+  // The tallies count just what the outcomes say, and `pending` the receptions that have none.
+  claim if succeeds {
+    every cell: Cell { tallied(result.0.tallies, cell) == score(result.1, cell) }
+  }
+
+  claim if succeeds { result.0.pending() == holds(result.0, :all) }
 
   // The same bytes aren't delivered twice within a window.
   claim if succeeds {

@@ -23,7 +23,7 @@ import ./puzzle { Candidate }
 import ./queue { Queue }
 import ./recent { Recent }
 import ./repair { are_comparable, disputes_of, is_only_solution, puzzle_of }
-import ./tally { Tallier, Tally }
+import ./tally { Cell, Tallier, Tally, score, score_sources, tallied }
 import ./timeline { Neighbor, Reach, Timeline, differ_only_at }
 import ./words { count_ones, differing_bits }
 
@@ -105,6 +105,7 @@ pub type Combiner {
     holds(self, filter) + mentions(@reported, filter) == count_receptions(@accepted, filter)
   }
   claim @reported_count == mentions(@reported, :all)
+  claim every cell: Cell { tallied(@tallies, cell) == score(@reported, cell) }
   claim are_right(@reported, @checksum, @min_unspent_bits, @recent.history)
   claim @recent.history == packets_in(@reported) and has_no_repeats(@recent.history, @window)
   claim @is_in_step()
@@ -537,12 +538,18 @@ inline fn take_sources(
   proved require every member in members { timeline.entries.first <= member < timeline.indexed }
   claim timeline.is_like(old timeline)
     and are_taken(result, members, packet, timeline, old timeline)
+  claim every cell: Cell {
+    tallied(tallies, cell) == tallied(old tallies, cell) + score_sources(result, cell)
+  }
 
   var sources = List<Matched>()
   sources.reserve_exact(members.size)
   for done, member in members {
     invariant timeline.is_like(old timeline)
       and are_taken(sources, members[..done], packet, timeline, old timeline)
+    invariant every cell: Cell {
+      tallied(tallies, cell) == tallied(old tallies, cell) + score_sources(sources, cell)
+    }
 
     prove timeline.entries.at(member) == timeline.entries.item(member)
     bit_errors =

@@ -86,6 +86,7 @@ spec fn are_taken(
 
 spec fn as_surplus(sources: [Matched], packet_number: Size) -> [Outcome] {
   claim every filter: Filter { mentions(result, filter) == count_sources(sources, filter) }
+  claim every cell: Cell { score(result, cell) == score_sources(sources, cell) }
 
   sources.map(matched => Outcome.surplus(Surplus { packet_number, matched }))
 }
