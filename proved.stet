@@ -1,11 +1,14 @@
 // Laws about whole streams. This file is only here for its proofs, and users can't import it.
 import ./core/checksum { Checksum }
-import ./core/combiner { Combiner, Settings, finished_combiner_is_empty, holds, ids_are_used_once }
+import ./core/combiner {
+  Combiner, Settings, finished_combiner_is_empty, holds, ids_are_used_once,
+  intact_reception_is_delivered, terms_for, terms_of,
+}
 import ./core/division { is_packet }
 import ./core/entry { end_of_time }
 import ./core/outcome {
-  Delivery, Filter, Gateway, Outcome, are_sound, has_no_repeats, is_matched_truly, is_right,
-  mentions, packets_in, source_bytes,
+  Delivery, Filter, Gateway, Outcome, Reception, are_sound, count_receptions, has_no_repeats,
+  is_matched_truly, is_right, mentions, packets_in, source_bytes, stands_for,
 }
 import ./core/repair { puzzle_of }
 import ./core/tally { Cell, score, tallied }
@@ -26,6 +29,13 @@ pub fn replay(
   // Each reception that was accepted is either in an outcome, or still waiting for one.
   claim if succeeds { is_accounted_for(result.0, result.1) }
 
+  // An outcome has a reception just as it was accepted, with the same gateway, time and bytes.
+  claim if succeeds {
+    every heard: Reception {
+      if mentions(result.1, :exactly(heard)) > 0 { result.0.accepted.has(heard) }
+    }
+  }
+
   // Each delivery changes only the bits that its sources dispute, and leaves enough unspent.
   claim if succeeds { are_sound(result.1, old checksum, settings.min_unspent_bits) }
 
@@ -40,10 +50,12 @@ pub fn replay(
     }
   }
 
-  // An intact reception is never lost, and its packet has the same bytes. Each reception that isn't
-  // lost names a packet that was delivered, and has its true distance from that one.
+  // Each reception that isn't lost names a packet that was delivered, and has its true distance
+  // from that one. An intact reception isn't lost, and its packet has the same bytes.
   claim if succeeds {
-    every each in result.1 { is_matched_truly(each, checksum, packets_in(result.1)) }
+    every each in result.1 {
+      is_matched_truly(each, terms_for(checksum, settings), packets_in(result.1))
+    }
   }
 
   // The tallies count just what the outcomes say, and `pending` the receptions that have none.
@@ -63,6 +75,16 @@ pub fn replay(
     every filter: Filter { holds(result.0, filter) == 0 }
   }
 
+  // By then, each packet that was heard intact has been delivered, at that time or up to a window
+  // before it.
+  claim if succeeds and calls.has(:finish) {
+    every heard in result.0.accepted {
+      if checksum.is_intact(heard.bytes) {
+        any sent in packets_in(result.1) { stands_for(sent, heard, settings.window.micros()) }
+      }
+    }
+  }
+
   var combiner = Combiner(checksum, settings), outcomes = List<Outcome>()
   for done, call in calls {
     invariant combiner.reported == outcomes
@@ -78,10 +100,24 @@ pub fn replay(
   }
 
   proof ids_are_used_once(combiner)
-  proof if calls.has(:finish) { finished_combiner_is_empty(combiner) }
-  prove every each in outcomes {
-    is_right(each, combiner.checksum, combiner.min_unspent_bits, packets_in(outcomes))
+  prove every heard: Reception {
+    if mentions(outcomes, :exactly(heard)) > 0 { combiner.accepted.has(heard) }
+  } by {
+    prove count_receptions(combiner.accepted, :exactly(heard)) > 0
   }
+
+  proof if calls.has(:finish) {
+    finished_combiner_is_empty(combiner)
+    prove every heard in combiner.accepted {
+      if combiner.checksum.is_intact(heard.bytes) {
+        any sent in packets_in(outcomes) { stands_for(sent, heard, terms_of(combiner).window) }
+      }
+    } by {
+      intact_reception_is_delivered(combiner, heard)
+    }
+  }
+
+  prove every each in outcomes { is_right(each, terms_of(combiner), packets_in(outcomes)) }
 
   (combiner, outcomes)
 }

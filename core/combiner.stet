@@ -14,9 +14,9 @@ import ./grouping { Group, copies_of }
 import ./likeness { Sketch, distance }
 import ./marks { is_marked }
 import ./outcome {
-  Cause, Delivery, Filter, Gateway, Loss, Matched, Outcome, Reception, Sent, Surplus,
-  has_no_repeats, is_copy_of, is_right, is_sound_delivery, packet_in, packets_in, source_bytes,
-  count_receptions, count_sources, mentions,
+  Cause, Delivery, Filter, Gateway, Loss, Matched, Outcome, Reception, Sent, Surplus, Terms,
+  count_receptions, count_sources, has_no_repeats, is_copy_of, is_right, is_sound_delivery,
+  mentions, packet_in, packets_in, sent_as, source_bytes, stands_for,
 }
 import ./packed { Packed }
 import ./puzzle { Candidate }
@@ -41,6 +41,10 @@ pub data Settings {
   // bits than this. Keep it below the usual distance between two different sensors' packets. If
   // those look nothing alike, raising it lets a wide checksum repair heavier damage.
   max_distance: Size = 16,
+}
+
+pub spec fn terms_for(checksum: Checksum, settings: Settings) -> Terms {
+  Terms { checksum, min_unspent_bits: settings.min_unspent_bits, window: settings.window.micros() }
 }
 
 pub type InvalidSettings = more_unspent_bits_than_width | negative_window
@@ -106,19 +110,16 @@ pub type Combiner {
   }
   claim @reported_count == mentions(@reported, :all)
   claim every cell: Cell { tallied(@tallies, cell) == score(@reported, cell) }
-  claim are_right(@reported, @checksum, @min_unspent_bits, @recent.history)
+  claim are_right(@reported, terms_of(self), @recent.history)
   claim @recent.history == packets_in(@reported) and has_no_repeats(@recent.history, @window)
   claim @is_in_step()
 
 type History = ProofOnly<List<Outcome>>
 
 pub fn Combiner.new(take checksum: Checksum, settings: Settings) -> Combiner fails InvalidSettings {
+  claim fails == (settings.min_unspent_bits > checksum.width or settings.window < 0s)
   claim if succeeds { result.accepted.size == 0 and result.reported.size == 0 }
-  claim if succeeds {
-    result.checksum == checksum
-      and result.min_unspent_bits == settings.min_unspent_bits
-      and result.window == settings.window.micros()
-  }
+  claim if succeeds { terms_of(result) == terms_for(checksum, settings) }
 
   if settings.min_unspent_bits > checksum.width { fail :more_unspent_bits_than_width }
   if settings.window < 0s { fail :negative_window }
@@ -357,8 +358,8 @@ inline fn Combiner.report_leftover(
 
   @reported_count += 1
   spec outcome = outcomes[outcomes.size - 1]
-  prove is_right(outcome, @checksum, @min_unspent_bits, @recent.history) by {
-    unfold is_right(outcome, @checksum, @min_unspent_bits, @recent.history)
+  prove is_right(outcome, terms_of(old self), @recent.history) by {
+    unfold is_right(outcome, terms_of(old self), @recent.history)
   }
 
   prove packets_in(@reported + [outcome]) == packets_in(@reported)
@@ -472,7 +473,9 @@ simd fn Combiner.deliver(
   @reported_count += sources.size
   prove count_sources(sources, :all) == sources.size
   prove source_bytes(sources) == copies_of(@group.members, old @timeline.entries)
-  prove every source in sources { is_copy_of(source, found.packet.bytes(), @checksum) }
+  spec sent = Sent { time: time.micros(), bytes: found.packet.bytes() }
+  spec terms = terms_of(old self)
+  prove every source in sources { is_copy_of(source, sent, terms) }
   sketch = Sketch(found.packet)
   (since, until) = (time.micros() - @window, time.micros() + @window)
 
@@ -480,7 +483,7 @@ simd fn Combiner.deliver(
   is_new = sources[0].bit_errors <= @mark_radius and sources[0].bit_errors < marked_distance
   if not is_new and @recent.find(found.packet, sketch, since) is some(packet_number) {
     spec repeats = as_surplus(sources, packet_number)
-    proof repeats_are_right(sources, packet_number, @checksum, @min_unspent_bits, @recent.history)
+    proof repeats_are_right(sources, packet_number, terms, @recent.history)
     prove packets_in(@reported + repeats) == packets_in(@reported)
     report_repeats(edit @recent, packet_number, sources, edit outcomes)
     @reported = proof_only(@reported + repeats)
@@ -505,7 +508,7 @@ simd fn Combiner.deliver(
       @timeline.entries.item(other),
       (old self).entry(other),
       old @recent.history,
-      Sent { time: time.micros(), bytes: found.packet.bytes() },
+      sent,
       @mark_radius,
       @window,
     )
@@ -522,7 +525,7 @@ simd fn Combiner.deliver(
     unspent_bits: @checksum.width - found.disputed_bits,
   })
 
-  proof delivery_is_right(@reported, outcome, @checksum, @min_unspent_bits)
+  proof delivery_is_right(@reported, outcome, terms)
   @reported = proof_only(@reported + [outcome])
   outcomes.push(outcome)
 }
@@ -597,6 +600,14 @@ pub spec fn holds(combiner: Combiner, filter: Filter) -> Int {
 
 // Each reception from more than two windows before the horizon has its outcome.
 pub spec fn Combiner.is_settled(self) -> Bool { @has_nothing_before(@queue.horizon - 2 * @window) }
+
+pub spec fn terms_of(combiner: Combiner) -> Terms {
+  Terms {
+    checksum: combiner.checksum,
+    min_unspent_bits: combiner.min_unspent_bits,
+    window: combiner.window,
+  }
+}
 
 // The latest time that it has advanced to, in microseconds.
 pub spec fn Combiner.horizon(self) -> Int { @queue.horizon }

@@ -108,7 +108,11 @@ pub spec fn packets_in(outcomes: [Outcome]) -> [Sent] { outcomes.flat_map(each =
 
 pub spec fn packet_in(outcome: Outcome) -> [Sent] {
   :delivered(delivery) = outcome else return []
-  [Sent { time: delivery.time.micros(), bytes: delivery.packet }]
+  [sent_as(delivery)]
+}
+
+pub spec fn sent_as(delivery: Delivery) -> Sent {
+  Sent { time: delivery.time.micros(), bytes: delivery.packet }
 }
 
 // No two packets within a window of each other have the same bytes.
@@ -120,47 +124,45 @@ pub spec fn has_no_repeats(packets: [Sent], window: Int) -> Bool {
   }
 }
 
+// What a Combiner was made with. The window is in microseconds.
+pub spec data Terms { checksum: Checksum, min_unspent_bits: Int, window: Int }
+
 // What an outcome says is true of its receptions, and of the packets that have been delivered.
-pub spec fn is_right(
-  outcome: Outcome,
-  checksum: Checksum,
-  min_unspent_bits: Int,
-  packets: [Sent],
-) -> Bool {
+pub spec fn is_right(outcome: Outcome, terms: Terms, packets: [Sent]) -> Bool {
   opaque
 
-  is_matched_truly(outcome, checksum, packets)
+  is_matched_truly(outcome, terms, packets)
     and if outcome is :delivered(delivery) {
-      is_sound_delivery(delivery, checksum, min_unspent_bits)
-        and is_only_solution(delivery.packet, checksum, source_bytes(delivery.sources))
+      is_sound_delivery(delivery, terms.checksum, terms.min_unspent_bits)
+        and is_only_solution(delivery.packet, terms.checksum, source_bytes(delivery.sources))
     }
 }
 
-pub spec fn is_matched_truly(outcome: Outcome, checksum: Checksum, packets: [Sent]) -> Bool {
+pub spec fn is_matched_truly(outcome: Outcome, terms: Terms, packets: [Sent]) -> Bool {
   match outcome {
     :delivered(delivery) => {
-      is_numbered(delivery, packets)
-        and every source in delivery.sources { is_copy_of(source, delivery.packet, checksum) }
+      packets.get(delivery.number) == sent_as(delivery)
+        and every source in delivery.sources { is_copy_of(source, sent_as(delivery), terms) }
     }
-    :surplus(surplus) => packets.get(surplus.packet_number) is some(sent)
-      and is_copy_of(surplus.matched, sent.bytes, checksum)
-    :lost(loss) => not checksum.is_intact(loss.reception.bytes)
+    :surplus(Surplus { packet_number, matched }) => {
+      packets.get(packet_number) is some(sent) and is_copy_of(matched, sent, terms)
+    }
+    :lost(loss) => not terms.checksum.is_intact(loss.reception.bytes)
   }
 }
 
-pub spec fn is_numbered(delivery: Delivery, packets: [Sent]) -> Bool {
-  packets.get(delivery.number) is some(sent)
-    and sent.time == delivery.time.micros()
-    and sent.bytes == delivery.packet
+// Its bit errors are the bits in which it differs from the packet, and an intact one is only
+// a copy of a packet that stands for it.
+pub spec fn is_copy_of(matched: Matched, sent: Sent, terms: Terms) -> Bool {
+  heard = matched.reception
+  heard.bytes.size == sent.bytes.size
+    and matched.bit_errors == differing_bits(heard.bytes, sent.bytes)
+    and if terms.checksum.is_intact(heard.bytes) { stands_for(sent, heard, terms.window) }
 }
 
-// Its bit errors are the bits in which it differs from the packet. An intact reception is only
-// ever a copy of the packet that has its own bytes.
-pub spec fn is_copy_of(matched: Matched, packet: [u8], checksum: Checksum) -> Bool {
-  bytes = matched.reception.bytes
-  bytes.size == packet.size
-    and matched.bit_errors == differing_bits(bytes, packet)
-    and (bytes == packet or not checksum.is_intact(bytes))
+// The packet has the reception's bytes, and is from the same time or up to a window earlier.
+pub spec fn stands_for(sent: Sent, heard: Reception, window: Int) -> Bool {
+  sent.bytes == heard.bytes and 0 <= heard.time.micros() - sent.time <= window
 }
 
 // Each delivery is a sound repair of the sources that it lists.

@@ -114,13 +114,8 @@ pub proof fn finished_combiner_is_empty(combiner: Combiner) {
   claim every filter: Filter { holds(combiner, filter) == 0 }
 }
 
-spec fn are_right(
-  outcomes: [Outcome],
-  checksum: Checksum,
-  min_unspent_bits: Int,
-  packets: [Sent],
-) -> Bool {
-  every each in outcomes { is_right(each, checksum, min_unspent_bits, packets) }
+spec fn are_right(outcomes: [Outcome], terms: Terms, packets: [Sent]) -> Bool {
+  every each in outcomes { is_right(each, terms, packets) }
 }
 
 spec fn is_repair(
@@ -137,11 +132,14 @@ spec fn is_repair(
     and checksum.width - disputed_bits >= min_unspent_bits
 }
 
-// It's the repair of the group's copies, and any of those that's intact has its bytes.
+// It's the repair of the group's copies, and is the seed itself if any of them is intact.
 spec fn Combiner.is_solved_by(self, found: Solution) -> Bool {
   (packet, copies) = (found.packet.bytes(), copies_of(@group.members, @timeline.entries))
   is_repair(packet, found.disputed_bits, @checksum, copies, @min_unspent_bits)
-    and every bytes in copies { bytes == packet or not @checksum.is_intact(bytes) }
+    and every member in @group.members {
+      bytes = @entry(member).bytes.bytes()
+      (member == @next_turn and bytes == packet) or not @checksum.is_intact(bytes)
+    }
 }
 
 proof fn intact_copy_is_a_repair(bytes: [u8], checksum: Checksum, min_unspent_bits: Int) {
@@ -157,61 +155,69 @@ proof fn intact_copy_is_a_repair(bytes: [u8], checksum: Checksum, min_unspent_bi
   }
 }
 
-proof fn repeats_are_right(
-  sources: [Matched],
-  packet_number: Size,
-  checksum: Checksum,
-  min_unspent_bits: Int,
-  packets: [Sent],
-) {
+proof fn repeats_are_right(sources: [Matched], packet_number: Size, terms: Terms, packets: [Sent]) {
   require packet_number < packets.size,
-    every source in sources { is_copy_of(source, packets[packet_number].bytes, checksum) }
+    every source in sources { is_copy_of(source, packets[packet_number], terms) }
 
   spec repeats = as_surplus(sources, packet_number)
-  claim are_right(repeats, checksum, min_unspent_bits, packets) and packets_in(repeats).size == 0
+  claim are_right(repeats, terms, packets) and packets_in(repeats).size == 0
 
-  prove every each in repeats { is_right(each, checksum, min_unspent_bits, packets) } by {
-    unfold is_right(each, checksum, min_unspent_bits, packets)
+  prove every each in repeats { is_right(each, terms, packets) } by {
+    unfold is_right(each, terms, packets)
   }
 
   prove every each in repeats { packet_in(each).size == 0 }
 }
 
-proof fn delivery_is_right(
-  reported: [Outcome],
-  added: Outcome,
-  checksum: Checksum,
-  min_unspent_bits: Int,
-) {
+proof fn delivery_is_right(reported: [Outcome], added: Outcome, terms: Terms) {
   spec packets = packets_in(reported)
 
-  require are_right(reported, checksum, min_unspent_bits, packets)
+  require are_right(reported, terms, packets)
   require added is :delivered(delivery)
     and is_repair(
       delivery.packet,
       delivery.disputed_bits,
-      checksum,
+      terms.checksum,
       source_bytes(delivery.sources),
-      min_unspent_bits,
+      terms.min_unspent_bits,
     )
-    and delivery.unspent_bits == checksum.width - delivery.disputed_bits
-    and delivery.payload_size == delivery.packet.size - checksum.width / 8
+    and delivery.unspent_bits == terms.checksum.width - delivery.disputed_bits
+    and delivery.payload_size == delivery.packet.size - terms.checksum.width / 8
     and delivery.number == packets.size
-    and every source in delivery.sources { is_copy_of(source, delivery.packet, checksum) }
+    and every source in delivery.sources { is_copy_of(source, sent_as(delivery), terms) }
 
   claim packets_in(reported + [added]) == packets + packet_in(added)
-  claim are_right(reported + [added], checksum, min_unspent_bits, packets + packet_in(added))
+  claim are_right(reported + [added], terms, packets + packet_in(added))
 
   more = packets + packet_in(added)
-  prove every each in reported { is_right(each, checksum, min_unspent_bits, more) } by {
-    unfold is_right(each, checksum, min_unspent_bits, packets)
-    unfold is_right(each, checksum, min_unspent_bits, more)
+  prove every each in reported { is_right(each, terms, more) } by {
+    unfold is_right(each, terms, packets)
+    unfold is_right(each, terms, more)
   }
 
   if added is :delivered(delivery) {
-    repair.allowed_packet_is_sound(delivery.packet, checksum, source_bytes(delivery.sources))
-    prove is_sound_delivery(delivery, checksum, min_unspent_bits)
+    repair.allowed_packet_is_sound(delivery.packet, terms.checksum, source_bytes(delivery.sources))
+    prove is_sound_delivery(delivery, terms.checksum, terms.min_unspent_bits)
   }
 
-  unfold is_right(added, checksum, min_unspent_bits, more)
+  unfold is_right(added, terms, more)
+}
+
+// Once the stream is finished, each intact reception's bytes have been delivered.
+pub proof fn intact_reception_is_delivered(combiner: Combiner, heard: Reception) {
+  spec terms = terms_of(combiner)
+
+  require combiner.accepted.has(heard), terms.checksum.is_intact(heard.bytes)
+  require holds(combiner, :exactly(heard)) == 0
+
+  claim any sent in packets_in(combiner.reported) { stands_for(sent, heard, terms.window) }
+
+  prove count_receptions(combiner.accepted, :exactly(heard)) > 0
+  prove any each in combiner.reported { each.mentions(:exactly(heard)) > 0 }
+  if combiner.reported.first_where(each => each.mentions(:exactly(heard)) > 0) is some(outcome) {
+    unfold is_right(outcome, terms, packets_in(combiner.reported))
+    if outcome is :delivered(delivery) {
+      prove any source in delivery.sources { source.reception.count(:exactly(heard)) > 0 }
+    }
+  }
 }
