@@ -45,6 +45,14 @@ pub spec fn Group.is_marked(self, entries: Ring<Entry>, seed: Int, max_disputes:
     and count_ones(@disputes.mask) <= max_disputes
 }
 
+pub spec fn has_each_gateway_once(members: [Size], entries: Ring<Entry>) -> Bool {
+  every later, member in members {
+    every earlier in 0..later {
+      entries.item(members[earlier]).gateway != entries.item(member).gateway
+    }
+  }
+}
+
 // Starts again, and takes the seed's closest neighbors first. It takes at most one from each
 // gateway, and passes over any that disputes too much.
 pub inline fn Group.choose(
@@ -59,6 +67,8 @@ pub inline fn Group.choose(
     member == seed or any near in old neighbors { near.number == member }
   }
 
+  claim has_each_gateway_once(@members, entries)
+
   bytes = entries.at(seed).bytes
   prove bytes == entries.item(seed).bytes
   @start(seed)
@@ -67,7 +77,7 @@ pub inline fn Group.choose(
   prove copies_of(@members, entries) == [bytes.bytes()]
   if neighbors.size > 1 { neighbors.sort_with(is_closer) }
   for near in neighbors {
-    invariant @is_marked(entries, seed, max_disputes)
+    invariant @is_marked(entries, seed, max_disputes) and has_each_gateway_once(@members, entries)
     invariant every member in @members {
       member == seed or any listed in old neighbors { listed.number == member }
     }
@@ -76,6 +86,7 @@ pub inline fn Group.choose(
     prove other == entries.item(near.number)
     if @disputes.count_with(bytes, other.bytes) > max_disputes { continue }
     if @members.any(member => entries.at(member).gateway == other.gateway) { continue }
+    prove every member in @members { entries.item(member).gateway != other.gateway }
     @disputes.add(bytes, other.bytes)
     spec copies = copies_of(@members, entries)
     _place = insert_in_order(edit @members, near.number)
