@@ -59,10 +59,6 @@ pub fn Chains.add_slot(edit self) -> Size {
 pub inline fn Chains.is_empty(self, chain: Size) -> Bool {
   claim result == every home in @homes() { home != chain }
 
-  proof if chain < @heads.size and @heads[chain] != no_slot {
-    prove @homes()[@heads[chain]] == chain
-  }
-
   @heads[chain] == no_slot
 }
 
@@ -100,7 +96,6 @@ pub inline fn Chains.move_all(edit self, from: Size, to: Size) {
     @homes()[slot] == if home == from { to } else { home }
   }
 
-  prove every slot, link in @links { link.home == before[slot] }
   head = replace(edit @heads[from], no_slot)
   @heads[to] = head
   @links =

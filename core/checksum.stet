@@ -182,7 +182,7 @@ inline fn feed_zeros(model: CrcModel, register: u32) -> u32 {
 }
 
 inline fn feed_zero_bit(model: CrcModel, register: u32) -> u32 {
-  claim result == shifted_once(model, register) by { unfold shifted_once(model, register) }
+  claim result == shifted_once(model, register)
 
   mask = u32.max_value() >> (32 - model.width)
   if model.is_reflected {
@@ -197,15 +197,10 @@ fn make_columns(model: CrcModel) -> List<[u32; 8]> {
 
   var columns = List<[u32; 8]>(), row = [u32(0); 8]
   for bit in 0..8 {
-    invariant every done in 0..bit { row[done] == placed(model, u8(1) << done) }
-
     row[bit] = u32(1) << if model.is_reflected { bit } else { model.width - 8 + bit }
   }
 
   for count in 0..tabled_bytes {
-    invariant columns.size == count and is_row_of_columns(row, model, count)
-    invariant every done, earlier in columns { is_row_of_columns(earlier, model, done + 1) }
-
     for bit in 0..8 {
       invariant every other in 0..8 {
         row[other] == shifted(model, placed(model, u8(1) << other), 8 * (count + Int(other < bit)))
@@ -235,9 +230,6 @@ fn make_equations(model: CrcModel, columns: [[u32; 8]], half: Int) -> Equations 
     add_terms(edit equations[row], column >> (lane_count * half), position % 32)
     prove every lane in 0..lane_count {
       equations[row][lane] == equation(model, 16 * half + lane, row, position % 32 + 1)
-    } by {
-      prove has_bit(column >> (lane_count * half), lane) == has_bit(column, 16 * half + lane)
-      unfold equation(model, 16 * half + lane, row, position % 32 + 1)
     }
   }
 
@@ -265,9 +257,6 @@ fn make_syndromes_of_zeros(model: CrcModel, initial: u32) -> [u32; equation_byte
   var syndromes = [u32(0); equation_bytes + 1], register = initial
   for size in model.width / 8..equation_bytes + 1 {
     invariant register == shifted(model, initial, 8 * (size - model.width / 8))
-    invariant every done in model.width / 8..size {
-      syndromes[done] == syndrome_of_zeros(model, done)
-    }
 
     syndromes[size] = register ^ model.final_xor
     proof division.shifts_add_up(model, initial, 8 * (size - model.width / 8), 8)
@@ -398,7 +387,6 @@ fn Checksum.syndrome_by_division(self, packet: [u8]) -> u32 {
 
   proof {
     division.later_bytes_are_ignored(@model, @initial, packet, payload_size, payload_size)
-    unfold syndrome_of(@model, packet)
   }
 
   computed ^ found
@@ -428,9 +416,7 @@ internal inline fn Checksum.column(self, packet_size: Size, at: Size, bit: Int) 
 inline fn tabled_column(model: CrcModel, columns: [[u32; 8]], following: Size, bit: Int) -> u32 {
   require 0 <= bit < 8
   proved require are_columns(columns, model)
-  claim result == effect(model, following, u8(1) << bit) by {
-    unfold effect(model, following, u8(1) << bit)
-  }
+  claim result == effect(model, following, u8(1) << bit)
 
   size = model.width / 8
   if following >= size { return columns[following - size][bit] }
@@ -440,8 +426,6 @@ inline fn tabled_column(model: CrcModel, columns: [[u32; 8]], following: Size, b
 inline fn Checksum.update(self, register: u32, bytes: [u8]) -> u32 {
   claim if divides_truly(@engine, @model) and fits(@model, register) {
     result == divide(@model, register, bytes, bytes.size)
-  } by {
-    unfold divides_truly(@engine, @model)
   }
 
   @engine.update(register, bytes)

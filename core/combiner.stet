@@ -15,8 +15,8 @@ import ./likeness { Sketch, distance }
 import ./marks { is_marked }
 import ./outcome {
   Cause, Delivery, Filter, Gateway, Loss, Matched, Outcome, Reception, Sent, Surplus, Terms,
-  count_receptions, count_sources, has_no_repeats, is_copy_of, is_right, is_sound_delivery,
-  mentions, packet_in, packets_in, sent_as, source_bytes, stands_for,
+  count_receptions, count_sources, has_no_repeats, is_copy_of, is_right, mentions, packet_in,
+  packets_in, sent_as, source_bytes, stands_for,
 }
 import ./packed { Packed }
 import ./puzzle { Candidate }
@@ -108,12 +108,15 @@ pub type Combiner {
   claim every filter: Filter {
     holds(self, filter) + mentions(@reported, filter) == count_receptions(@accepted, filter)
   }
+  // The counters and the tallies agree with the outcomes.
   claim @reported_count == mentions(@reported, :all)
   claim every cell: Cell { tallied(@tallies, cell) == score(@reported, cell) }
+  // Each outcome is true of its receptions, and no packet is delivered twice.
   claim are_right(@reported, terms_of(self), @recent.history)
   claim @recent.history == packets_in(@reported) and has_no_repeats(@recent.history, @window)
   claim @is_in_step()
 
+// The methods that add to a call's outcomes are told which ones were returned before that call.
 type History = ProofOnly<List<Outcome>>
 
 pub fn Combiner.new(take checksum: Checksum, settings: Settings) -> Combiner fails InvalidSettings {
@@ -257,16 +260,6 @@ inline fn Combiner.receive(edit self, horizon: Time) {
   claim @horizon() == max(horizon, (old self).horizon())
 
   @timeline.receive(edit @queue, horizon)
-  prove every number in old @timeline.entries.end..@timeline.entries.end {
-    is_marked(@timeline.entries.item(number), @recent.history, @mark_radius, @window)
-  } by {
-    marks.late_entry_needs_no_mark(
-      @timeline.entries.item(number),
-      @recent.history,
-      @mark_radius,
-      @window,
-    )
-  }
 }
 
 inline fn Combiner.index_until(edit self, until: Time) -> Time {
@@ -305,13 +298,9 @@ inline fn Combiner.expire(
     invariant @reported == earlier + outcomes
       and @timeline.is_like(old @timeline)
       and number <= @next_turn
-    invariant every other in @timeline.entries.first..@timeline.entries.end {
-      if other < number {
-        @entry(other).stage is :reported
-      } else {
-        @entry(other) == (old self).entry(other)
-      }
-    }
+
+    // The entries that it has passed have their outcomes, and so can be dropped.
+    invariant every other in @timeline.entries.first..number { @entry(other).stage is :reported }
 
     @timeline.entries.prefetch(number + prefetch_distance)
     oldest = @timeline.entries.at(number)
@@ -376,7 +365,6 @@ inline fn Combiner.take_turn(edit self, edit outcomes: List<Outcome>, earlier: H
   prove @timeline.entries.at(number) == @entry(number)
   if @timeline.entries.at(number).stage is :intact {
     @group.start(number)
-    prove copies_of(@group.members, @timeline.entries) == [@entry(number).bytes.bytes()]
     proof intact_copy_is_a_repair(@entry(number).bytes.bytes(), @checksum, @min_unspent_bits)
     @deliver(
       Solution { packet: @timeline.entries.at(number).bytes, disputed_bits: 0 },
@@ -444,11 +432,7 @@ inline fn leave_all_over(edit timeline: Timeline, members: [Size], cause: Cause)
 
   claim timeline.is_like(old timeline) and are_left_over(timeline, old timeline, cause)
 
-  for member in members {
-    invariant timeline.is_like(old timeline) and are_left_over(timeline, old timeline, cause)
-
-    timeline.leave_over(member, cause)
-  }
+  for member in members { timeline.leave_over(member, cause) }
 }
 
 // Delivers the group's packet, unless the same one was delivered within a window of its seed.
@@ -550,11 +534,7 @@ inline fn take_sources(
   for done, member in members {
     invariant timeline.is_like(old timeline)
       and are_taken(sources, members[..done], packet, timeline, old timeline)
-    invariant every cell: Cell {
-      tallied(tallies, cell) == tallied(old tallies, cell) + score_sources(sources, cell)
-    }
 
-    prove timeline.entries.at(member) == timeline.entries.item(member)
     bit_errors =
       distance(timeline.entries.at(member).bytes, packet) else panic("a group's sizes differ")
     matched = Matched { reception: timeline.report(member), bit_errors }
@@ -568,11 +548,7 @@ inline fn take_sources(
 inline fn note_sources(edit recent: Recent, packet_number: Size, sources: [Matched]) {
   claim recent.is_like(old recent)
 
-  for source in sources {
-    invariant recent.is_like(old recent)
-
-    recent.add_copy(packet_number, source.reception.gateway)
-  }
+  for source in sources { recent.add_copy(packet_number, source.reception.gateway) }
 }
 
 inline fn report_repeats(
@@ -583,10 +559,7 @@ inline fn report_repeats(
 ) {
   claim recent.is_like(old recent) and outcomes == old outcomes + as_surplus(sources, packet_number)
 
-  for done, matched in take sources {
-    invariant recent.is_like(old recent)
-      and outcomes == old outcomes + as_surplus((old sources)[..done], packet_number)
-
+  for matched in take sources {
     gateway = matched.reception.gateway
     if not recent.was_heard_by(packet_number, gateway) { recent.add_copy(packet_number, gateway) }
     outcomes.push(:surplus(Surplus { packet_number, matched }))

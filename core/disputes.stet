@@ -1,7 +1,7 @@
 // Repairs a group as `repair` would, but from the disputes that were marked as the group was
 // chosen, and a word at a time.
 import ./checksum { Checksum }
-import ./elimination { is_chosen, max_unknowns }
+import ./elimination { max_unknowns }
 import ./packed { Packed, word_start, words_for }
 import ./puzzle { Puzzle, bit_at, bits_from, lists_bits, with_choice }
 import ./repair { Refusal }
@@ -24,9 +24,7 @@ pub inline fn Disputes.reset(edit self, first: Packed) {
   @words.clear()
   for _ in 0..first.word_count() { @words.push(0) }
   @mask = proof_only(repeated_byte(0, first.bytes().size))
-  prove every index, word in @words { word == word_at(@mask, word_start(@mask.size, index)) } by {
-    words.word_is_known(0, @mask, word_start(@mask.size, index))
-  }
+  prove every index, word in @words { word == word_at(@mask, word_start(@mask.size, index)) }
 }
 
 // The mask, with the bits in which two more copies differ.
@@ -102,7 +100,6 @@ pub inline fn Disputes.solve(self, checksum: Checksum, first: Packed) -> Solutio
 
     invariant count == ones_before(@mask, start) and lists_bits(unknowns, @mask, 8 * start)
     invariant are_listed(unknowns, positions, count, padding)
-    invariant if checksum.is_proved_for(size) { posed.has_columns(unknowns, columns[..count]) }
 
     prove word == word_at(@mask, start)
     proof puzzle.word_has_bits(@mask, start)
@@ -113,7 +110,6 @@ pub inline fn Disputes.solve(self, checksum: Checksum, first: Packed) -> Solutio
       invariant 0 <= done <= 64 and bits == bits_from(word, done)
       invariant count + bits.count_ones() == ones_before(@mask, start + 8)
       invariant lists_bits(unknowns, @mask, 8 * start + done)
-      invariant are_listed(unknowns, positions, count, padding)
       invariant if checksum.is_proved_for(size) { posed.has_columns(unknowns, columns[..count]) }
       decreases 64 - done
 
@@ -127,7 +123,6 @@ pub inline fn Disputes.solve(self, checksum: Checksum, first: Packed) -> Solutio
         }
 
         puzzle.next_bit_is_listed(unknowns, @mask, 8 * start + done, unknown)
-        prove (position >> 3) - padding == unknown / 8 and position & 7 == unknown % 8
       }
 
       positions[count] = position
@@ -173,10 +168,6 @@ inline fn apply_choice(
 
   var packet = copy first, left = u64(choice)
   spec var done: Int = 0
-  prove every index in 0..64 { is_chosen(choice, index) == has_bit(choice, index) } by bits
-  prove every index in 0..64 { index < unknowns.size or not has_bit(choice, index) } by {
-    choice_ends(choice, unknowns.size)
-  }
 
   while left != 0 {
     invariant 0 <= done <= unknowns.size and left == bits_from(choice, done)
@@ -187,9 +178,6 @@ inline fn apply_choice(
     proof {
       puzzle.lowest_bit_is_next(choice, done)
       puzzle.unchosen_bits_stay(first.bytes(), unknowns, choice, done, next)
-      prove positions[next] / 8 + word_start(first.bytes().size, 0) == unknowns[next] / 8
-      prove positions[next] % 8 == unknowns[next] % 8
-      unfold with_choice(first.bytes(), unknowns, choice, next + 1)
     }
 
     packet.flip(positions[next])
@@ -197,7 +185,6 @@ inline fn apply_choice(
     spec done = next + 1
   }
 
-  proof puzzle.lowest_bit_is_next(choice, done)
   proof puzzle.unchosen_bits_stay(first.bytes(), unknowns, choice, done, unknowns.size)
   packet
 }

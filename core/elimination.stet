@@ -25,11 +25,7 @@ pub fn solve(columns: [u32], target: u32) -> Solutions {
   // A row's low half is an xor of columns, and its high half records which ones. So one xor keeps
   // both up to date.
   var rows = [u64(0); max_unknowns]
-  for index, column in columns {
-    invariant every done in 0..index { rows[done] == first_row(columns[done], done) }
-
-    rows[index] = u64(column) | (u64(1) << (32 + index))
-  }
+  for index, column in columns { rows[index] = u64(column) | (u64(1) << (32 + index)) }
 
   proof starts_balanced(columns, target, rows[..columns.size])
   proof start_as_sums(columns, target, rows[..columns.size])
@@ -37,6 +33,7 @@ pub fn solve(columns: [u32], target: u32) -> Solutions {
   var remainder = u64(target), has_free_unknown = false
   spec var free_row: u64 = 0
   for index in 0..columns.size {
+    // No solution has been lost so far, and each row is still the xor that it says it is.
     invariant is_balanced(columns, target, rows[..columns.size], index, remainder, has_free_unknown)
     invariant are_sums(columns, rows[..columns.size], index) and is_sum(columns, remainder, target)
     invariant if has_free_unknown { cancels(columns, free_row) }
@@ -59,11 +56,7 @@ pub fn solve(columns: [u32], target: u32) -> Solutions {
 
     pivot = value.trailing_zeros()
     spec before = rows
-    for later in index + 1..columns.size {
-      invariant every done in index + 1..later { rows[done] == eliminate(before[done], row, pivot) }
-
-      rows[later] = eliminate(rows[later], row, pivot)
-    }
+    for later in index + 1..columns.size { rows[later] = eliminate(rows[later], row, pivot) }
 
     proof stays_balanced(
       columns,

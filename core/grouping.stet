@@ -104,11 +104,6 @@ inline fn insert_in_order(edit members: List<Size>, number: Size) -> Size {
   var place = members.size
   members.push(number)
   while members[place - 1] > number {
-    invariant 0 <= place <= old members.size and members.size == old members.size + 1
-    invariant every at, member in members {
-      member == if at == place { number } else { (old members)[at - Int(at > place)] }
-    }
-
     members.swap(place - 1, place)
     place -= 1
   }

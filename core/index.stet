@@ -1,7 +1,7 @@
 // Finds the packets that may be within some distance of another, by comparing 64 sketches at once.
 import masks
 import ./entry { Time, start_of_time }
-import ./likeness { Kind, Sketch, are_within, kind_count, kind_of, word_of }
+import ./likeness { Sketch, are_within, kind_count, kind_of, word_of }
 import ./packed { Packed }
 import ./puzzle
 import ./words
@@ -160,10 +160,8 @@ pub inline fn Index.search(
     invariant kind == sketch.kind
       or (kind == sketch.kind ^ 1
         and @shelves[sketch.kind].is_listed(sketch.word, min(limit, 64), since, found))
-    invariant every number in found { number < @end }
     decreases Int(kind == sketch.kind)
 
-    spec before = found
     @shelves[kind].search(
       sketch.word,
       u8(min(limit, 64)),
@@ -172,15 +170,11 @@ pub inline fn Index.search(
       edit found,
       proof_only(@end),
     )
-    proof if kind != sketch.kind {
-      stay_listed(@shelves[sketch.kind], sketch.word, min(limit, 64), since, before, found)
-    }
 
     if limit < sketch.margin or kind != sketch.kind { break }
     kind = sketch.other_kind()
   }
 
-  prove @shelves[sketch.kind].is_listed(sketch.word, min(limit, 64), since, found)
   prove every item: Item {
     if (old self).has(item)
         and item.time >= since
@@ -208,15 +202,7 @@ inline fn Shelf.search(
   claim @is_listed(word, limit, since, found)
 
   count = @scan(word, limit, since, edit hits)
-  for done, Hits { block, lanes } in hits[..count] {
-    invariant every number in old found { found.has(number) }
-    invariant every number in found { number < end }
-    invariant every earlier in 0..done {
-      @are_listed(hits[earlier].block, hits[earlier].lanes, found)
-    }
-
-    @list_lanes(block, lanes, edit found, end)
-  }
+  for Hits { block, lanes } in hits[..count] { @list_lanes(block, lanes, edit found, end) }
 
   proof hits_are_listed(self, word, limit, since, hits[..count], found)
 }
@@ -240,8 +226,6 @@ inline fn Shelf.list_lanes(
   spec var done: Int = 0
   while left != 0 {
     invariant 0 <= done <= 64 and left == puzzle.bits_from(lanes, done)
-    invariant every number in old found { found.has(number) }
-    invariant every number in found { number < end }
     invariant every lane in 0..done {
       not has_bit(lanes, lane) or found.has(@number_at(block, lane))
     }
@@ -255,8 +239,6 @@ inline fn Shelf.list_lanes(
     left &= left - 1
     spec done = lane + 1
   }
-
-  proof puzzle.lowest_bit_is_next(lanes, done)
 }
 
 // Returns the number of hits that it wrote. They're stored and not tested, since a branch on each
@@ -268,8 +250,6 @@ inline fn Shelf.scan(self, word: u64, limit: u8, since: Int, edit hits: [Hits]) 
 
   var count = 0
   for block in reverse 0..@blocks.size {
-    invariant 0 <= count <= @blocks.size - block
-    invariant every at in 0..count { @uses(hits[at].block, hits[at].lanes) }
     invariant every done in block..@blocks.size {
       @is_scanned(done, word, limit, since, hits[..count])
     }
@@ -278,7 +258,6 @@ inline fn Shelf.scan(self, word: u64, limit: u8, since: Int, edit hits: [Hits]) 
     if label.latest < since { break }
     near = @blocks[block].lanes_within(word, limit)
     lanes = near & label.used
-    proof lanes_are_shared(near, label.used)
     spec before = hits[..count]
     hits[count] = Hits { block, lanes }
     count += Int(lanes != 0)
@@ -297,17 +276,12 @@ inline fn Block.lanes_within(self, word: u64, limit: u8) -> u64 {
   claim every lane in 0..block_size { @distance_at(lane, word, 8) > limit or has_bit(result, lane) }
 
   key = word.le_bytes()
-  prove every row in 0..8 { key[row] == byte_of(word, row) }
   var bits = [u8(0); block_size]
   if limit <= max_merged_limit {
     for row in 0..4 {
       invariant every lane in 0..block_size { bits[lane] <= @merged_distance_at(lane, word, row) }
 
       for lane in 0..block_size {
-        invariant every other in 0..block_size {
-          bits[other] <= @merged_distance_at(other, word, row + Int(other < lane))
-        }
-
         merged = (@rows[row][lane] ^ key[row]) | (@rows[row + 4][lane] ^ key[row + 4])
         proof merging_adds_no_ones(@rows[row][lane] ^ key[row], @rows[row + 4][lane] ^ key[row + 4])
         bits[lane] += u8(merged.count_ones())
@@ -317,13 +291,7 @@ inline fn Block.lanes_within(self, word: u64, limit: u8) -> u64 {
     for row in 0..8 {
       invariant every lane in 0..block_size { bits[lane] == @distance_at(lane, word, row) }
 
-      for lane in 0..block_size {
-        invariant every other in 0..block_size {
-          bits[other] == @distance_at(other, word, row + Int(other < lane))
-        }
-
-        bits[lane] += u8((@rows[row][lane] ^ key[row]).count_ones())
-      }
+      for lane in 0..block_size { bits[lane] += u8((@rows[row][lane] ^ key[row]).count_ones()) }
     }
   }
 
@@ -337,16 +305,7 @@ pub fn Index.forget_before(edit self, time: Int) {
     if item.time >= time and (old self).has(item) { @has(item) }
   }
 
-  for kind in 0..@shelves.size {
-    invariant @shelves.size == kind_count
-    invariant every at, shelf in @shelves {
-      shelf.is_before(@latest, @end) and shelf.keeps((old @shelves)[at], time)
-    }
-
-    invariant every at in kind..kind_count { @shelves[at] == (old @shelves)[at] }
-
-    @shelves[kind].forget_before(time)
-  }
+  for kind in 0..@shelves.size { @shelves[kind].forget_before(time) }
 }
 
 inline fn Shelf.forget_before(edit self, time: Int) {

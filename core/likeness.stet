@@ -1,7 +1,7 @@
 // Measures how alike two packets are, by the number of bits in which they differ.
 import ./packed { Packed, word_start, words_for }
 import ./words {
-  count_ones, word_at, differences, differing_bits, first_word, later_word, ones_before, padding,
+  count_ones, differences, differing_bits, first_word, later_word, ones_before, padding, word_at,
   word_count,
 }
 
@@ -83,8 +83,6 @@ pub proof fn sketch_finds_close_packet(sketch: Sketch, ours: [u8], theirs: [u8],
   unfold kind_of(theirs)
   unfold kind_of(ours)
   prove (excess_of(ours) - excess_of(theirs)).abs() <= differing_bits(ours, theirs)
-  prove sketch.kind ^ 1
-    == if sketch.kind % 2 == 0 { sketch.kind + 1 } else { sketch.kind - 1 } by bits
 }
 
 // Returns none if the packets differ in size.

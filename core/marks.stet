@@ -71,20 +71,6 @@ pub spec fn is_remarked(after: Entry, before: Entry, number: Int, packet: [u8]) 
     and after.distance == differing_bits(before.bytes.bytes(), packet)
 }
 
-pub proof fn late_entry_needs_no_mark(entry: Entry, packets: [Sent], radius: Int, window: Int) {
-  require entry.distance == unmarked, every sent in packets { sent.time + window < entry.time() }
-  claim is_marked(entry, packets, radius, window)
-
-  unfold has_mark(
-    entry.mark,
-    entry.distance,
-    entry.bytes.bytes(),
-    entry.time() - window,
-    packets,
-    radius,
-  )
-}
-
 pub proof fn marks_stay_true(
   after: Entry,
   before: Entry,
@@ -101,12 +87,6 @@ pub proof fn marks_stay_true(
   }
 
   claim is_marked(after, packets + [sent], radius, window)
-
-  (bytes, since) = (before.bytes.bytes(), before.time() - window)
-  unfold has_mark(before.mark, before.distance, bytes, since, packets, radius)
-  unfold has_mark(after.mark, after.distance, bytes, since, packets + [sent], radius)
-  prove (packets + [sent])[..packets.size] == packets
-  unfold closest(packets + [sent], bytes, since, radius)
 }
 
 // No packet that's within the radius is closer than the mark says.
@@ -117,13 +97,4 @@ pub proof fn mark_is_closest(entry: Entry, packets: [Sent], radius: Int, window:
       entry.distance <= differing_bits(entry.bytes.bytes(), sent.bytes)
     }
   }
-
-  unfold has_mark(
-    entry.mark,
-    entry.distance,
-    entry.bytes.bytes(),
-    entry.time() - window,
-    packets,
-    radius,
-  )
 }

@@ -38,12 +38,8 @@ pub inline fn Packed.pack(edit self, take bytes: List<u8>) {
   if size > 16 {
     @form = :short(size, [first, later_word(bytes, 1), later_word(bytes, 2)])
   } else if size > 8 {
-    proof words.word_is_outside(bytes, size - 24)
     @form = :short(size, [0, first, later_word(bytes, 1)])
   } else {
-    proof words.word_is_outside(bytes, size - 24)
-    proof words.word_is_outside(bytes, size - 16)
-    proof if size == 0 { words.word_is_outside(bytes, -8) }
     @form = :short(size, [0, 0, first])
   }
 

@@ -109,21 +109,10 @@ inline fn turn_wheel(edit wheel: Wheel, since: Time, horizon: Time, edit ready: 
     invariant wheel.is_within(max(since, drained), reach)
     invariant follows(ready, old ready)
       and is_within(ready, old ready.end, since, min(drained, reach))
-    invariant every filter: Filter {
-      wheel.holds(filter) + count_held(ready.items(), filter)
-        == (old wheel).holds(filter) + count_held((old ready).items(), filter)
-    }
 
     decreases (horizon >> bucket_bits) + 1 - bucket
 
-    spec before = ready
     wheel.drain(bucket, horizon, edit ready)
-    prove is_within(
-      ready,
-      before.end,
-      max(since, bucket << bucket_bits),
-      min(min((bucket + 1) << bucket_bits, horizon), reach),
-    )
     bucket += 1
   }
 }
@@ -152,12 +141,6 @@ inline fn refill_wheel(
     invariant wheel.is_within(horizon, reach) and is_heap_from(heap, latest) and latest >= since
     invariant follows(ready, old ready)
       and is_within(ready, old ready.end, since, min(latest + 1, horizon))
-    invariant every filter: Filter {
-      wheel.holds(filter) + count_held(heap.items(), filter) + count_held(ready.items(), filter)
-        == (old wheel).holds(filter)
-          + count_held((old heap).items(), filter)
-          + count_held((old ready).items(), filter)
-    }
 
     decreases heap.size
 
@@ -165,8 +148,6 @@ inline fn refill_wheel(
     spec latest = entry.time()
     if entry.time() < horizon { ready.push(entry) } else { wheel.add_entry(entry) }
   }
-
-  proof if heap.size > 0 { first_is_earliest(heap.items()) }
 }
 
 inline fn pop_earliest(edit heap: Heap<Entry>, since: ProofOnly<Int>) -> Entry {
@@ -178,15 +159,5 @@ inline fn pop_earliest(edit heap: Heap<Entry>, since: ProofOnly<Int>) -> Entry {
       == count_held((old heap).items(), filter)
   }
 
-  proof first_is_earliest(heap.items())
   heap.pop((a, b) => a.is_before(b)) else never
-}
-
-proof fn first_is_earliest(entries: [Entry]) {
-  require is_heap(entries, (a, b) => a.is_before(b))
-  claim every at in 0..entries.size { entries[0].time() <= entries[at].time() }
-
-  prove every at in 0..entries.size { entries[0].time() <= entries[at].time() } by {
-    if at > 0 { prove entries[(at - 1) / 2].time() <= entries[at].time() }
-  }
 }

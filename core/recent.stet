@@ -2,7 +2,7 @@
 import ./entry { Entry, Time, start_of_time, unmarked }
 import ./index { Index, Item }
 import ./likeness { Sketch, distance_within }
-import ./marks { closest, has_mark, is_as_good, is_marked, is_near }
+import ./marks { closest, is_as_good, is_marked, is_near }
 import ./outcome { Gateway, Sent, hash }
 import ./packed { Packed }
 import ./ring { Ring }
@@ -44,10 +44,8 @@ fn Packets.chain_has(self, last: Int, gateway: Gateway) -> Bool {
 
   var number = last
   while number != no_hearing and @hearings.at(number).gateway != gateway {
-    invariant @is_in_chain(number, gateway) == @is_in_chain(last, gateway)
     decreases max(number + 1, 0)
 
-    prove @hearings.at(number) == @hearings.item(number)
     number = @hearings.at(number).previous
   }
 
@@ -196,9 +194,6 @@ pub simd fn Recent.find(edit self, packet: Packed, sketch: Sketch, since: Time) 
 
   @index.search(proof_only(packet), sketch, 0, since, edit @found)
   proof words.only_equals_have_no_distance(packet.bytes(), packet.bytes())
-  prove every number, sent in @history {
-    not is_near(sent, packet.bytes(), since, 0) or @found.has(number)
-  }
 
   for done, number in @found {
     invariant every earlier in @found[..done] {
@@ -208,7 +203,6 @@ pub simd fn Recent.find(edit self, packet: Packed, sketch: Sketch, since: Time) 
     if number < @packets.known.first { continue }
     known = @packets.known.at(number)
     prove known == @packets.known.item(number)
-    proof packed.same_bytes_are_equal(known.bytes, packet)
     if known.time >= since and known.bytes == packet { return number }
   }
 
@@ -230,14 +224,6 @@ pub inline fn Recent.nearest_to(
   claim @is_like(old self) and (old self).is_best(result, entry, entry.time() - window, limit)
 
   spec marker = closest(@history, entry.bytes.bytes(), entry.time() - window, mark_radius)
-  proof unfold has_mark(
-    entry.mark,
-    entry.distance,
-    entry.bytes.bytes(),
-    entry.time() - window,
-    @history,
-    mark_radius,
-  )
   if entry.distance == unmarked {
     if limit <= mark_radius { return none }
   } else if entry.distance > limit {
@@ -245,9 +231,7 @@ pub inline fn Recent.nearest_to(
   } else if @packets.known.end - @packets.known.first <= u32.max_value() {
     // With no more packets than that, a mark's 32 bits tell them all apart.
     number = @packets.known.first + Int(entry.mark -% u32.wrap(@packets.known.first))
-    prove number == marker by {
-      low_bits_give_number(@packets.known.first, marker, entry.mark)
-    }
+    prove number == marker
 
     if not @was_heard_by(number, entry.gateway) {
       return Nearest { number, distance: entry.distance }
@@ -309,11 +293,9 @@ pub fn Recent.forget_before(edit self, time: Int) {
 
   @forgotten = proof_only(max(@forgotten, time))
   while @packets.known.end - @packets.known.first > batch_size {
-    invariant @latest() == (old self).latest()
     decreases @packets.known.end - @packets.known.first
 
     last = @packets.known.first + batch_size - 1
-    prove @packets.known.at(last) == @packets.known.item(last)
     if @packets.known.at(last).time >= time { return }
     @forget_batch(time)
   }

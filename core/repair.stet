@@ -5,8 +5,8 @@
 // rest are evidence that it's right.
 import ./checksum { Checksum }
 import ./elimination { max_unknowns }
-import ./words
 import ./puzzle { Candidate, Puzzle, lists_bits, with_choice }
+import ./words
 
 part proofs/repair
 
@@ -164,8 +164,6 @@ fn list_positions(mask: [u8]) -> List<Position> {
       left &= left - 1
       spec done = bit + 1
     }
-
-    proof puzzle.lowest_bit_is_next(byte, done)
   }
 
   positions

@@ -112,9 +112,7 @@ pub inline fn Timeline.report(edit self, number: Size) -> Reception {
     @holds(filter) + result.count(filter) == (old self).holds(filter)
   }
 
-  prove @entries.at(number) == @entries.item(number)
   heard = @entries.at(number).report()
-  prove @entries.at(number) == @entries.item(number)
   proof one_entry_changes(@entries, old @entries, number)
   heard
 }
@@ -158,7 +156,6 @@ pub inline fn Timeline.index_until(edit self, until: Time, checksum: Checksum) -
   claim every number in @indexed..@entries.end { until < result <= @entries.item(number).time() }
 
   while @indexed < @entries.end {
-    invariant @has_tested_more(old self, checksum)
     decreases @entries.end - @indexed
 
     time = @entries.at(@indexed).time()
@@ -274,10 +271,6 @@ pub simd fn Timeline.find_neighbors(
   }
 
   for done, number in @found {
-    invariant every near in neighbors {
-      is_listed_truly(near, @entries, seed_number, until, max_distance)
-    }
-
     invariant every earlier in @found[..done] {
       if earlier > seed_number and is_neighbor(@entries.item(earlier), ours, until, max_distance) {
         any near in neighbors { near.number == earlier }
@@ -355,11 +348,6 @@ pub simd fn Timeline.mark_copies(
   }
 
   for done, number in @found {
-    invariant @entries.first == old @entries.first and @entries.end == old @entries.end
-    invariant every filter: Filter {
-      count_held(@entries.items(), filter) == (old self).holds(filter)
-    }
-
     invariant every other in @entries.first..@entries.end {
       (entry, before) = (@entries.item(other), (old @entries).item(other))
       is_offered(entry, before, packet_number, packet, reach)

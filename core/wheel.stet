@@ -129,15 +129,9 @@ pub inline fn Wheel.drain(edit self, bucket: Int, horizon: Time, edit ready: Rin
       == (old self).holds(filter) + count_held((old ready).items(), filter)
   }
 
-  prove every entry in @slots {
-    is_due(entry, until) == (home_of(entry) == place_of(bucket) and entry.time() < horizon)
-  }
-
   if @chains.is_empty(place_of(bucket)) { return }
   unlink(edit @chains, @slots, bucket, horizon, edit @leaving)
-  spec unsorted = @leaving
   sort_bucket(edit @leaving, @slots)
-  proof rearranging_keeps_members(@leaving, unsorted)
   prove every slot, entry in @slots { @leaving.has(slot) == is_due(entry, until) }
   release(edit @chains, edit @slots, @leaving, edit ready)
   @count -= @leaving.size
@@ -188,7 +182,6 @@ inline fn unlink(
   leaving.clear()
   chains.move_all(place, draining_chain)
   loop {
-    invariant chains.homes().size == slots.size and is_distinct(leaving)
     invariant every slot in leaving { slot < slots.size and chains.homes()[slot] == loose }
     invariant every slot, home in before {
       if chains.homes()[slot] == draining_chain {
@@ -246,7 +239,6 @@ inline fn release(
   }
 
   for done, freed in leaving {
-    invariant chains.homes().size == before.size
     invariant every at in 0..done {
       slots[leaving[at]] == vacant and chains.homes()[leaving[at]] == free_chain
     }
@@ -256,24 +248,9 @@ inline fn release(
         or (slots[slot] == entry and chains.homes()[slot] == before[slot])
     }
 
-    invariant ready.first == old ready.first and ready.end == old ready.end + done
-    invariant every number in ready.first..ready.end {
-      ready.item(number)
-        == if number < old ready.end {
-          (old ready).item(number)
-        } else {
-          (old slots)[leaving[number - old ready.end]]
-        }
-    }
-
     invariant slots.count(entry => entry.stage is not :reported) + done
       == (old slots).count(entry => entry.stage is not :reported)
-    invariant every filter: Filter {
-      count_held(slots, filter) + count_held(ready.items(), filter)
-        == count_held(old slots, filter) + count_held((old ready).items(), filter)
-    }
 
-    prove slots[freed] == (old slots)[freed] and chains.homes()[freed] == loose
     ready.prefetch(ready.end + 8)
     ready.push(replace(edit slots[freed], vacant))
     chains.push(free_chain, freed)
@@ -296,8 +273,6 @@ inline fn sort_bucket(edit order: [Size], slots: [Entry]) {
 
   // That leaves only the ties out of order.
   for start in 1..order.size {
-    invariant is_permutation(order, old order) and is_in_time_order(order, slots, start)
-
     var at = start
     while at > 0 and slots[order[at]].is_before(slots[order[at - 1]]) {
       invariant is_permutation(order, old order)
@@ -320,17 +295,11 @@ inline fn sort_by_rank(edit order: [Size], slots: [Entry]) {
 
   var keys = [u16(0); lane_count], unsorted = [0; lane_count], places = [u16(0); lane_count]
   for lane, slot in order {
-    invariant every done in 0..lane {
-      keys[done] % lane_count == done and unsorted[done] == order[done]
-    }
-
     keys[lane] = u16((slots[slot].time() & ((1 << bucket_bits) - 1)) * lane_count + lane)
     unsorted[lane] = slot
   }
 
   for done, key in keys[..order.size] {
-    invariant every lane in 0..lane_count { places[lane] == rank(keys, done, keys[lane]) }
-
     for lane in 0..lane_count {
       invariant every other in 0..lane_count {
         places[other] == rank(keys, done + Int(other < lane), keys[other])
@@ -352,8 +321,5 @@ inline fn sort_by_rank(edit order: [Size], slots: [Entry]) {
     order[places[lane]] = unsorted[lane]
   }
 
-  proof {
-    prove every lane, slot in old order { order.get(places[lane]) == slot }
-    same_members_are_rearranged(order, old order)
-  }
+  proof { same_members_are_rearranged(order, old order) }
 }

@@ -12,7 +12,6 @@ pub inline fn first_word(bytes: [u8]) -> u64 {
 
   whole = if bytes.size >= 8 { bytes.load_le64(0) } else { bytes.load_le64_padded() }
   proof {
-    if bytes.size >= 8 { loaded_word_has_bytes(bytes, 0) }
     word_is_known(whole, bytes, 0)
     shift_adds_zeros(bytes, padding(bytes))
   }
@@ -23,12 +22,6 @@ pub inline fn first_word(bytes: [u8]) -> u64 {
 pub inline fn later_word(bytes: [u8], index: Size) -> u64 {
   require 1 <= index < word_count(bytes)
   claim result == word_at(bytes, bytes.size - 8 * (word_count(bytes) - index))
-
-  proof {
-    start = 8 * index - padding(bytes)
-    loaded_word_has_bytes(bytes, start)
-    word_is_known(bytes.load_le64(start), bytes, start)
-  }
 
   bytes.load_le64(8 * index - padding(bytes))
 }

@@ -78,6 +78,4 @@ proof fn zeros_move_effect(model: CrcModel, following: Int, byte: u8, run: [u8])
     8 * (following - model.width / 8 + 1),
     8 * run.size,
   )
-  unfold effect(model, following, byte)
-  unfold effect(model, following + run.size, byte)
 }

@@ -161,12 +161,6 @@ proof fn repeats_are_right(sources: [Matched], packet_number: Size, terms: Terms
 
   spec repeats = as_surplus(sources, packet_number)
   claim are_right(repeats, terms, packets) and packets_in(repeats).size == 0
-
-  prove every each in repeats { is_right(each, terms, packets) } by {
-    unfold is_right(each, terms, packets)
-  }
-
-  prove every each in repeats { packet_in(each).size == 0 }
 }
 
 proof fn delivery_is_right(reported: [Outcome], added: Outcome, terms: Terms) {
@@ -189,18 +183,9 @@ proof fn delivery_is_right(reported: [Outcome], added: Outcome, terms: Terms) {
   claim packets_in(reported + [added]) == packets + packet_in(added)
   claim are_right(reported + [added], terms, packets + packet_in(added))
 
-  more = packets + packet_in(added)
-  prove every each in reported { is_right(each, terms, more) } by {
-    unfold is_right(each, terms, packets)
-    unfold is_right(each, terms, more)
-  }
-
   if added is :delivered(delivery) {
     repair.allowed_packet_is_sound(delivery.packet, terms.checksum, source_bytes(delivery.sources))
-    prove is_sound_delivery(delivery, terms.checksum, terms.min_unspent_bits)
   }
-
-  unfold is_right(added, terms, more)
 }
 
 // Once the stream is finished, each intact reception's bytes have been delivered.
@@ -213,9 +198,7 @@ pub proof fn intact_reception_is_delivered(combiner: Combiner, heard: Reception)
   claim any sent in packets_in(combiner.reported) { stands_for(sent, heard, terms.window) }
 
   prove count_receptions(combiner.accepted, :exactly(heard)) > 0
-  prove any each in combiner.reported { each.mentions(:exactly(heard)) > 0 }
   if combiner.reported.first_where(each => each.mentions(:exactly(heard)) > 0) is some(outcome) {
-    unfold is_right(outcome, terms, packets_in(combiner.reported))
     if outcome is :delivered(delivery) {
       prove any source in delivery.sources { source.reception.count(:exactly(heard)) > 0 }
     }

@@ -30,8 +30,3 @@ proof fn words_merge(mask: [u8], first: [u8], other: [u8], start: Int) {
   words.bytes_combine(word_at(mask, start), unlike)
   words.word_is_known(word_at(mask, start) | unlike, merged(mask, first, other), start)
 }
-
-proof fn choice_ends(choice: u32, count: Int) {
-  require 0 <= count <= 32, u64(choice) >> count == 0
-  claim every index in 0..64 { index < count or not has_bit(choice, index) } by bits
-}

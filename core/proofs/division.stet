@@ -37,12 +37,7 @@ pub proof fn xor_regroups(first: u32, second: u32, third: u32) {
 
 proof fn one_shift_is_linear(model: CrcModel, first: u32, second: u32) {
   claim shifted_once(model, first ^ second)
-      == shifted_once(model, first) ^ shifted_once(model, second) by {
-    unfold shifted_once(model, first ^ second)
-    unfold shifted_once(model, first)
-    unfold shifted_once(model, second)
-    cases model.is_reflected
-  }
+    == shifted_once(model, first) ^ shifted_once(model, second)
 }
 
 proof fn shifts_are_linear(model: CrcModel, first: u32, second: u32, count: Int) {
@@ -63,13 +58,6 @@ pub proof fn shifts_add_up(model: CrcModel, register: u32, first: Int, second: I
   decreases second
 
   if second > 0 { shifts_add_up(model, register, first, second - 1) }
-}
-
-pub proof fn shifts_fit(model: CrcModel, register: u32, count: Int) {
-  require count > 0
-  claim fits(model, shifted(model, register, count))
-
-  unfold shifted_once(model, shifted(model, register, count - 1))
 }
 
 pub proof fn zeros_only_shift(model: CrcModel, register: u32, zeros: [u8], count: Int) {
@@ -104,10 +92,8 @@ proof fn effect_is_linear(model: CrcModel, following: Int, first: u8, second: u8
   claim effect(model, following, first ^ second)
     == effect(model, following, first) ^ effect(model, following, second)
 
-  unfold effect(model, following, first ^ second)
-  unfold effect(model, following, first)
-  unfold effect(model, following, second)
   prove placed(model, first ^ second) == placed(model, first) ^ placed(model, second)
+
   index = model.width / 8 - 1 - following
   prove stored_byte(model, index, first ^ second)
     == stored_byte(model, index, first) ^ stored_byte(model, index, second)
@@ -138,11 +124,7 @@ pub proof fn effects_fit(model: CrcModel, packet: [u8], end: Int) {
 pub proof fn effect_fits(model: CrcModel, following: Int, byte: u8) {
   claim fits(model, effect(model, following, byte))
 
-  unfold effect(model, following, byte)
   prove fits(model, stored_byte(model, model.width / 8 - 1 - following, byte))
-  if following >= model.width / 8 {
-    shifts_fit(model, placed(model, byte), 8 * (following - model.width / 8 + 1))
-  }
 }
 
 proof fn payload_adds_effects(model: CrcModel, register: u32, packet: [u8], count: Int) {
@@ -160,16 +142,9 @@ proof fn payload_adds_effects(model: CrcModel, register: u32, packet: [u8], coun
     (before, byte) = (divide(model, register, packet, count - 1), byte_at(packet, count - 1))
     shifts_add_up(model, before ^ placed(model, byte), 8, 8 * (payload_size - count))
     shifts_are_linear(model, before, placed(model, byte), 8 * (payload_size - count + 1))
-    unfold effect(model, packet.size - count, byte)
     added = effect(model, packet.size - count, byte)
     prove shifted(model, divide(model, register, packet, count), 8 * (payload_size - count))
       == shifted(model, before, 8 * (payload_size - count + 1)) ^ added
-    prove effects(model, packet, count) == effects(model, packet, count - 1) ^ added
-    xor_regroups(
-      shifted(model, register, 8 * payload_size),
-      effects(model, packet, count - 1),
-      added,
-    )
   }
 }
 
@@ -186,12 +161,9 @@ proof fn checksum_adds_effects(model: CrcModel, packet: [u8], count: Int) {
   if count > 0 {
     checksum_adds_effects(model, packet, count - 1)
     byte = byte_at(packet, payload_size + count - 1)
-    unfold effect(model, model.width / 8 - count, byte)
     added = stored_byte(model, count - 1, byte)
     prove effects(model, packet, payload_size + count)
       == effects(model, packet, payload_size + count - 1) ^ added
-    prove stored(model, packet, count) == stored(model, packet, count - 1) ^ added
-    xor_regroups(effects(model, packet, payload_size), stored(model, packet, count - 1), added)
   }
 }
 
@@ -200,7 +172,6 @@ pub proof fn syndrome_adds_effects(model: CrcModel, packet: [u8]) {
   claim syndrome_of(model, packet)
     == syndrome_of_zeros(model, packet.size) ^ effects(model, packet, packet.size)
 
-  unfold syndrome_of(model, packet)
   payload_adds_effects(model, first_register(model), packet, packet.size - model.width / 8)
   checksum_adds_effects(model, packet, model.width / 8)
 }
@@ -216,11 +187,6 @@ pub proof fn flip_adds_column(model: CrcModel, packet: [u8], at: Int, bit: Int) 
   change_adds_effect(model, packet, at, u8(1) << bit, packet.size)
   prove effects(model, with_flip(packet, at, bit), packet.size)
     == effects(model, packet, packet.size) ^ column_of(model, packet.size, at, bit)
-  xor_regroups(
-    syndrome_of_zeros(model, packet.size),
-    effects(model, packet, packet.size),
-    column_of(model, packet.size, at, bit),
-  )
 }
 
 proof fn change_adds_effect(model: CrcModel, packet: [u8], at: Int, change: u8, end: Int) {
@@ -298,14 +264,8 @@ proof fn row_effect_of_one_bit(model: CrcModel, row: Int, bit: Int) {
   claim row_effect(model, row, u32(1) << bit)
     == effect(model, 4 * row + 3 - bit / 8, u8(1) << (bit % 8))
 
-  unfold row_effect(model, row, u32(1) << bit)
   prove every k in 0..4 { effect(model, 4 * row + k, 0) == 0 } by {
     zero_has_no_effect(model, 4 * row + k)
-  }
-
-  prove row_effect(model, row, u32(1) << bit)
-      == effect(model, 4 * row + 3 - bit / 8, u8(1) << (bit % 8)) by {
-    cases bit
   }
 }
 
@@ -368,7 +328,6 @@ proof fn bytes_add_effects(model: CrcModel, packet: [u8], row: Int, bytes: u32) 
   claim effects(model, packet, start + 4)
     == effects(model, packet, start) ^ row_effect(model, row, bytes)
 
-  unfold row_effect(model, row, bytes)
   prove every k in 0..4 {
     effects(model, packet, start + k + 1)
       == effects(model, packet, start + k)
@@ -387,9 +346,6 @@ pub proof fn word_adds_effects(model: CrcModel, check_bit: Int, packet: [u8], ro
       != is_odd(word_terms(model, check_bit, row, word)))
 
   (low, high) = (u32.wrap(word), u32.wrap(word >> 32))
-  words.word_has_bytes(packet, start)
-  prove every k in 0..4 { u8.wrap(low >> (8 * k)) == byte_of(word, k) } by bits
-  prove every k in 0..4 { u8.wrap(high >> (8 * k)) == byte_of(word, k + 4) } by bits
   bytes_add_effects(model, packet, row + 1, low)
   bytes_add_effects(model, packet, row, high)
   equation_gives_check_bit(model, check_bit, row + 1, low, 32)

@@ -113,7 +113,6 @@ proof fn free_row_is_passed(
     }
   } by {
     prove balances(xor_rows(rows, choice, index), remainder, choice, true)
-    unfold xor_rows(rows, choice, index)
   }
 }
 
@@ -130,13 +129,9 @@ proof fn ends_solved(
     if is_solution(columns, target, choice) {
       u32.wrap(remainder) == 0 and (has_free_unknown or choice == choice_in(remainder))
     }
-  } by {
-    prove balances(0, remainder, choice, has_free_unknown)
   }
 
-  claim if u32.wrap(remainder) == 0 { is_solution(columns, target, choice_in(remainder)) } by {
-    equal_if_xor_is_zero(target, xor_columns(columns, choice_in(remainder), 0))
-  }
+  claim if u32.wrap(remainder) == 0 { is_solution(columns, target, choice_in(remainder)) }
 }
 
 proof fn equal_if_xor_is_zero(first: u32, second: u32) {
@@ -274,19 +269,9 @@ proof fn start_as_sums(columns: [u32], target: u32, rows: [u64]) {
   claim are_sums(columns, rows, 0) and is_sum(columns, u64(target), target)
 
   choices_add_up(columns, 0, 0, 0)
-  prove choice_in(u64(target)) == 0
   prove every index, row in rows { is_sum(columns, row, 0) and choice_in(row) >> index == 1 } by {
-    first_row_has_halves(columns[index], index, columns.size)
     one_column_is_chosen(columns, index, 0)
   }
-}
-
-proof fn first_row_has_halves(column: u32, index: Int, count: Int) {
-  require 0 <= index < count <= 32
-
-  spec row = first_row(column, index)
-  claim u32.wrap(row) == column and choice_in(row) == u32(1) << index by bits
-  claim choice_in(row) >> index == 1 and u64(choice_in(row)) >> count == 0 by bits
 }
 
 proof fn halves_add_up(first: u64, second: u64, count: Int) {
@@ -352,7 +337,4 @@ proof fn free_row_gives_another(columns: [u32], target: u32, remainder: u64, fre
   halves_add_up(remainder, free_row, 0)
   equal_if_xor_is_zero(target, xor_columns(columns, choice_in(remainder), 0))
   equal_if_xor_is_zero(target, xor_columns(columns, choice_in(remainder ^ free_row), 0))
-  prove choice_in(remainder ^ free_row) != choice_in(remainder)
-  prove is_solution(columns, target, choice_in(remainder))
-  prove is_solution(columns, target, choice_in(remainder ^ free_row))
 }

@@ -21,19 +21,9 @@ proof fn low_lanes_are_counted(count: Int) {
   require 0 <= count < 64
 
   spec used = ~(u64.max_value() <<% count)
-  claim used.count_ones() == count by { cases count }
+  claim used.count_ones() == count
   claim every lane in 0..64 { has_bit(used, lane) == (lane < count) } by bits
   claim every lane in 0..64 { has_bit((used <<% 1) | 1, lane) == (lane <= count) } by bits
-}
-
-proof fn lanes_are_shared(first: u64, second: u64) {
-  claim every lane in 0..64 {
-    has_bit(first & second, lane) == (has_bit(first, lane) and has_bit(second, lane))
-  } by bits
-
-  claim if first & second == 0 {
-    every lane in 0..64 { not has_bit(first & second, lane) }
-  } by bits
 }
 
 spec fn Block.holds(self, lane: Int, word: u64) -> Bool {
@@ -150,14 +140,12 @@ proof fn blocks_are_kept(shelf: Shelf, before: Shelf, stale: Int, cutoff: Int?) 
   prove every record: Record {
     if before.has(record) and record.time >= (cutoff else record.time) { shelf.has(record) }
   } by {
-    unfold before.has(record)
     prove every block in 0..before.labels.size {
       every lane in 0..block_size {
         if before.has_at(block, lane, record) { shelf.has(record) }
       }
     } by {
       prove shelf.has_at(block - stale, lane, record)
-      unfold shelf.has(record)
     }
   }
 }
@@ -213,16 +201,12 @@ proof fn hits_are_listed(
       found.has(record.number)
     }
   } by {
-    unfold shelf.has(record)
     if range_list(0, shelf.labels.size)
           .first_where(block => any lane in 0..block_size { shelf.has_at(block, lane, record) })
         is some(block) {
       if range_list(0, block_size).first_where(lane => shelf.has_at(block, lane, record))
           is some(lane) {
         lane_has_distance(shelf.blocks[block], lane, record.word, word)
-        prove shelf.is_scanned(block, word, limit, since, hits)
-        prove any hit in hits { hit.block == block and has_bit(hit.lanes, lane) }
-        prove found.has(shelf.number_at(block, lane))
       }
     }
   }
@@ -251,16 +235,4 @@ proof fn item_is_listed(
   claim found.has(item.number)
 
   likeness.sketch_finds_close_packet(sketch, sought.bytes(), item.packet.bytes(), limit)
-  unfold index.has(item)
-  shelf = index.shelves[kind_of(item.packet.bytes())]
-  prove shelf.is_listed(sketch.word, word_limit, since, found) and shelf.has(record_of(item))
-  prove (sketch.word ^ record_of(item).word).count_ones() <= word_limit
-}
-
-proof fn stay_listed(shelf: Shelf, word: u64, limit: Int, since: Int, before: [Int], after: [Int]) {
-  require shelf.is_listed(word, limit, since, before), every number in before { after.has(number) }
-  claim shelf.is_listed(word, limit, since, after)
-
-  unfold shelf.is_listed(word, limit, since, before)
-  unfold shelf.is_listed(word, limit, since, after)
 }

@@ -59,8 +59,6 @@ proof fn short_packet_has_ones(packet: [u8]) {
       + word_at(packet, size - 8).count_ones()
 
   words.word_adds_ones(packet, size - 24)
-  words.word_adds_ones(packet, size - 16)
-  words.word_adds_ones(packet, size - 8)
 }
 
 proof fn first_word_has_ones(packet: [u8]) {
@@ -68,7 +66,6 @@ proof fn first_word_has_ones(packet: [u8]) {
   claim long_fold(packet, 1).count_ones() == ones_before(packet, word_start(packet.size, 1))
 
   zeros = -packet.size & 7
-  prove word_start(packet.size, 0) == -zeros
   words.word_adds_ones(packet, -zeros)
   words.shift_adds_zeros(packet, zeros)
   zeros_are_dropped(word_at(packet, 0), zeros)
@@ -85,14 +82,6 @@ proof fn zeros_are_dropped(word: u64, zeros: Int) {
 // Bits that differ can cancel, but never multiply.
 proof fn differences_add_up(a: u64, b: u64, c: u64, d: u64) {
   claim ((a ^ b) ^ (c ^ d)).count_ones() <= (a ^ c).count_ones() + (b ^ d).count_ones()
-
-  prove (a ^ b) ^ (c ^ d) == (a ^ c) ^ (b ^ d) by bits
-
-  ones_add_up(a ^ c, b ^ d)
-}
-
-proof fn ones_add_up(first: u64, second: u64) {
-  claim (first ^ second).count_ones() <= first.count_ones() + second.count_ones()
 }
 
 proof fn moving_adds_no_differences(first: u64, second: u64, zeros: Int) {
@@ -151,8 +140,6 @@ proof fn words_are_no_further(ours: [u8], theirs: [u8]) {
   claim (word_of(ours) ^ word_of(theirs)).count_ones() <= differing_bits(ours, theirs)
 
   size = ours.size
-  unfold word_of(ours)
-  unfold word_of(theirs)
   salt_cancels(fold(ours), fold(theirs), u64.wrap(size) *% 0x9e37_79b9_7f4a_7c15)
   if size > 24 {
     long_folds_are_no_further(ours, theirs, words_for(size))

@@ -34,18 +34,11 @@ proof fn form_unpacks(form: Form, bytes: [u8]) {
   claim unpacked(form) == bytes
 
   if form is :short(size, held) {
-    unfold last_bytes(held, size)
     prove every at in 0..Int(size) { last_bytes(held, size)[at] == bytes[at] } by {
       place = 24 - size + at
       words.word_has_bytes(bytes, size - 24 + 8 * (place / 8))
-      prove held[place / 8] == word_at(bytes, size - 24 + 8 * (place / 8)) by { cases place / 8 }
-      prove byte_of(held[place / 8], place % 8) == bytes[at]
     }
   }
-}
-
-pub proof fn same_bytes_are_equal(first: Packed, second: Packed) {
-  claim (first == second) == (first.bytes() == second.bytes())
 }
 
 proof fn shifted_word_has_bytes(bytes: [u8], start: Int) {
@@ -53,11 +46,6 @@ proof fn shifted_word_has_bytes(bytes: [u8], start: Int) {
 
   spec word = word_at(bytes, start) >> (8 * max(-start, 0))
   claim every k in 0..min(8, 8 + start) { byte_of(word, k) == byte_at(bytes, max(start, 0) + k) }
-
-  words.word_has_bytes(bytes, start)
-  prove every k in 0..min(8, 8 + start) {
-    byte_of(word, k) == byte_of(word_at(bytes, start), k + max(-start, 0))
-  }
 }
 
 // The position counts from the word's lowest bit, and may be outside it.

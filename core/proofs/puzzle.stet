@@ -53,19 +53,6 @@ pub proof fn unchosen_bits_stay(bytes: [u8], positions: [Int], choice: u32, from
   if from < to { unchosen_bits_stay(bytes, positions, choice, from, to - 1) }
 }
 
-proof fn flip_changes_one_bit(bytes: [u8], position: Int, other: Int) {
-  require 0 <= position < 8 * bytes.size
-  claim bit_at(with_flip(bytes, position / 8, position % 8), other)
-    == (bit_at(bytes, other) != (other == position))
-
-  if other >= 0 { byte_flips(bytes[position / 8], position % 8, other % 8) }
-}
-
-proof fn byte_flips(byte: u8, bit: Int, other: Int) {
-  require 0 <= bit < 8, 0 <= other < 8
-  claim has_bit(byte ^ (u8(1) << bit), other) == (has_bit(byte, other) != (other == bit)) by bits
-}
-
 proof fn chosen_bit_is_flipped(
   puzzle: Puzzle,
   positions: [Int],
@@ -81,11 +68,6 @@ proof fn chosen_bit_is_flipped(
 
   if count > 0 {
     chosen_bit_is_flipped(puzzle, positions, choice, count - 1, position)
-    flip_changes_one_bit(
-      with_choice(puzzle.first, positions, choice, count - 1),
-      positions[count - 1],
-      position,
-    )
   }
 }
 
@@ -130,10 +112,7 @@ pub proof fn any_choice_is_allowed(puzzle: Puzzle, positions: [Int], choice: u32
   }
 
   prove every at, byte in packet { (byte ^ puzzle.first[at]) & ~byte_at(puzzle.mask, at) == 0 } by {
-    bytes_have_bits(packet, at)
-    bytes_have_bits(puzzle.first, at)
     bytes_have_bits(puzzle.mask, at)
-    byte_is_within(byte, puzzle.first[at], byte_at(puzzle.mask, at))
   }
 }
 
@@ -164,13 +143,6 @@ proof fn flips_add_columns(
       )
       prove syndrome_of(puzzle.model, with_choice(puzzle.first, positions, choice, count))
         == syndrome_of(puzzle.model, before) ^ columns[count - 1]
-      prove xor_columns(columns, choice, count - 1)
-        == xor_columns(columns, choice, count) ^ columns[count - 1]
-      division.xor_regroups(
-        syndrome_of(puzzle.model, before),
-        xor_columns(columns, choice, count),
-        columns[count - 1],
-      )
     } else {
       prove xor_columns(columns, choice, count - 1) == xor_columns(columns, choice, count)
     }
@@ -184,7 +156,6 @@ proof fn choice_passes(puzzle: Puzzle, positions: [Int], columns: [u32], choice:
 
   any_choice_is_allowed(puzzle, positions, choice)
   flips_add_columns(puzzle, positions, columns, choice, positions.size)
-  prove xor_columns(columns, choice, positions.size) == 0
 }
 
 // Chooses those of the first `count` positions at which the packet differs from `first`.
@@ -208,22 +179,7 @@ proof fn choice_has_differences(packet: [u8], first: [u8], positions: [Int], cou
 
   decreases count
 
-  if count > 0 {
-    choice_has_differences(packet, first, positions, count - 1)
-    one_more_is_chosen(choice_for(packet, first, positions, count - 1), count - 1)
-  }
-}
-
-proof fn one_more_is_chosen(choice: u32, next: Int) {
-  require 0 <= next < 32, u64(choice) >> next == 0
-
-  spec more = choice | (u32(1) << next)
-  claim not is_chosen(choice, next)
-    and u64(choice) >> (next + 1) == 0
-    and u64(more) >> (next + 1) == 0 by bits
-  claim every index in 0..32 {
-    is_chosen(more, index) == (index == next or is_chosen(choice, index))
-  } by bits
+  if count > 0 { choice_has_differences(packet, first, positions, count - 1) }
 }
 
 proof fn allowed_packet_is_a_choice(puzzle: Puzzle, positions: [Int], packet: [u8]) {
@@ -239,8 +195,6 @@ proof fn allowed_packet_is_a_choice(puzzle: Puzzle, positions: [Int], packet: [u
     bit_at(made, position) == bit_at(packet, position)
   } by {
     chosen_bit_is_flipped(puzzle, positions, choice, positions.size, position)
-    at = position / 8
-    byte_is_within(packet[at], puzzle.first[at], byte_at(puzzle.mask, at))
     prove bit_at(puzzle.mask, position)
       or bit_at(packet, position) == bit_at(puzzle.first, position)
   }
@@ -260,7 +214,6 @@ proof fn choices_differ(puzzle: Puzzle, positions: [Int], first: u32, second: u3
   }
 
   chosen_bit_is_flipped(puzzle, positions, first, positions.size, positions[index])
-  chosen_bit_is_flipped(puzzle, positions, second, positions.size, positions[index])
 }
 
 proof fn lowest_difference(first: u32, second: u32, count: Int) {
@@ -310,10 +263,8 @@ pub proof fn elimination_solves(
     choice = choice_for(other.bytes, puzzle.first, positions, positions.size)
     allowed_packet_is_a_choice(puzzle, positions, other.bytes)
     choice_passes(puzzle, positions, columns, choice)
-    prove is_solution(columns, target, choice)
   }
 
-  if answer is :unique_choice(only) { choice_passes(puzzle, positions, columns, only) }
   prove every first: u32 {
     every second: u32 {
       if first != second
@@ -323,22 +274,8 @@ pub proof fn elimination_solves(
       }
     }
   } by {
-    choice_passes(puzzle, positions, columns, first)
-    choice_passes(puzzle, positions, columns, second)
     choices_differ(puzzle, positions, first, second)
-    two_are_ambiguous(
-      puzzle,
-      Candidate { bytes: with_choice(puzzle.first, positions, first, positions.size) },
-      Candidate { bytes: with_choice(puzzle.first, positions, second, positions.size) },
-    )
   }
-}
-
-proof fn two_are_ambiguous(puzzle: Puzzle, first: Candidate, second: Candidate) {
-  require first.bytes != second.bytes,
-    puzzle.is_solved_by(first.bytes),
-    puzzle.is_solved_by(second.bytes)
-  claim puzzle.is_ambiguous()
 }
 
 // The bits of a word that are left, once those before `done` have been cleared.
@@ -380,9 +317,7 @@ pub proof fn word_has_bits(bytes: [u8], start: Int) {
     bit_at(bytes, position) == has_bit(words.word_at(bytes, start), position - 8 * start)
   } by {
     bit = position - 8 * start
-    words.word_has_bytes(bytes, start)
     bit_is_in_a_byte(words.word_at(bytes, start), bit)
-    prove byte_of(words.word_at(bytes, start), bit / 8) == byte_at(bytes, start + bit / 8)
   }
 }
 

@@ -15,8 +15,3 @@ spec fn Packets.is_in_chain(self, last: Int, gateway: Gateway) -> Bool {
   if last < @hearings.first or last >= @hearings.end { return false }
   @hearings.item(last).gateway == gateway or @is_in_chain(@hearings.item(last).previous, gateway)
 }
-
-proof fn low_bits_give_number(first: Size, number: Int, mark: u32) {
-  require first <= number <= first + u32.max_value(), mark == number % (1 << 32)
-  claim first + Int(mark -% u32.wrap(first)) == number
-}

@@ -44,7 +44,6 @@ proof fn copies_join(first: [[u8]], second: [[u8]], at: Int) {
   if second.last() is some(last) {
     rest = second[..second.size - 1]
     copies_join(first, rest, at)
-    prove (first + second)[..first.size + rest.size] == first + rest
     or_regroups(ones_at(first, at), ones_at(rest, at), last.get(at) else 0)
     or_regroups(zeros_at(first, at), zeros_at(rest, at), ~(last.get(at) else 0))
   }
@@ -63,10 +62,8 @@ pub proof fn inserted_copy_adds_disputes(copies: [[u8]], place: Int, added: [u8]
   claim every at in 0..added.size {
     disputes_of(more)[at] == disputes_of(copies)[at] | (copies[0][at] ^ added[at])
   } by {
-    prove more[0] == copies[0]
     inserted_copy_adds_bits(copies, place, added, at)
     first_copy_is_counted(copies, at)
-    one_more_byte(ones_at(copies, at), zeros_at(copies, at), copies[0][at], added[at])
   }
 }
 
@@ -78,13 +75,10 @@ proof fn inserted_copy_adds_bits(copies: [[u8]], place: Int, added: [u8], at: In
   claim zeros_at(more, at) == zeros_at(copies, at) | ~added[at]
 
   (front, back) = (copies[..place], copies[place..])
-  prove copies == front + back
   prove ones_at([added], at) == added[at] and zeros_at([added], at) == ~added[at]
   copies_join(front, back, at)
   copies_join(front, [added], at)
   copies_join(front + [added], back, at)
-  or_regroups(ones_at(front, at), ones_at(back, at), added[at])
-  or_regroups(zeros_at(front, at), zeros_at(back, at), ~added[at])
 }
 
 // This is how a combiner's repairs come to be sound.

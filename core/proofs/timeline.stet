@@ -34,6 +34,4 @@ proof fn one_entry_changes(after: Ring<Entry>, before: Ring<Entry>, number: Int)
 proof fn reported_entries_hold_nothing(entries: [Entry], count: Int, filter: Filter) {
   require 0 <= count <= entries.size, every at in 0..count { entries[at].stage is :reported }
   claim count_held(entries[count..], filter) == count_held(entries, filter)
-
-  prove count_held(entries[..count], filter) == 0
 }

@@ -3,22 +3,12 @@ part of words
 pub proof fn word_has_bytes(bytes: [u8], start: Int) {
   claim every k in 0..8 {
     byte_of(word_at(bytes, start), k) == byte_at(bytes, start + k)
-  } by {
-    unfold word_at(bytes, start)
-    cases k
   }
 }
 
 pub proof fn word_is_known(word: u64, bytes: [u8], start: Int) {
   require every k in 0..8 { byte_of(word, k) == byte_at(bytes, start + k) }
   claim word == word_at(bytes, start)
-
-  word_has_bytes(bytes, start)
-  same_bytes_are_equal(word, word_at(bytes, start))
-}
-
-proof fn same_bytes_are_equal(first: u64, second: u64) {
-  claim if every k in 0..8 { byte_of(first, k) == byte_of(second, k) } { first == second } by bits
 }
 
 pub proof fn bytes_combine(first: u64, second: u64) {
@@ -31,28 +21,15 @@ pub proof fn bytes_combine(first: u64, second: u64) {
   } by bits
 }
 
-pub proof fn word_is_outside(bytes: [u8], start: Int) {
-  require start <= -8 or start >= bytes.size
-  claim word_at(bytes, start) == 0
-
-  word_is_known(0, bytes, start)
-}
-
 pub proof fn shift_adds_zeros(bytes: [u8], count: Int) {
   require 0 <= count < 8
-  claim word_at(bytes, 0) <<% (8 * count) == word_at(bytes, -count) by {
-    unfold word_at(bytes, 0)
-    unfold word_at(bytes, -count)
-    cases count
-  }
+  claim word_at(bytes, 0) <<% (8 * count) == word_at(bytes, -count)
 }
 
 pub proof fn words_differ(first: [u8], second: [u8], start: Int) {
   require first.size == second.size
   claim word_at(first, start) ^ word_at(second, start) == word_at(differences(first, second), start)
 
-  word_has_bytes(first, start)
-  word_has_bytes(second, start)
   word_is_known(word_at(first, start) ^ word_at(second, start), differences(first, second), start)
 }
 
@@ -106,8 +83,6 @@ pub proof fn word_adds_differences(first: [u8], second: [u8], start: Int) {
 pub proof fn distance_is_symmetric(first: [u8], second: [u8]) {
   require first.size == second.size
   claim differing_bits(first, second) == differing_bits(second, first)
-
-  prove differences(first, second) == differences(second, first)
 }
 
 pub proof fn only_equals_have_no_distance(first: [u8], second: [u8]) {
@@ -116,5 +91,4 @@ pub proof fn only_equals_have_no_distance(first: [u8], second: [u8]) {
 
   unlike = differences(first, second)
   prove every at in 0..first.size { (unlike[at].count_ones() == 0) == (first[at] == second[at]) }
-  prove (count_ones(unlike) == 0) == every byte in unlike { byte.count_ones() == 0 }
 }
