@@ -40,5 +40,7 @@ pub const crc32: CrcModel = checksums.crc32
 // Recovers a packet from copies that you've grouped yourself. It uses all of them, so one very bad
 // copy makes it refuse, even if another is intact.
 pub fn repair(checksum: Checksum, copies: [[u8]], min_unspent_bits: Size) -> Repair fails Refusal {
+  claim same as repairs.repair
+
   repairs.repair(checksum, copies, min_unspent_bits)
 }

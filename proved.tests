@@ -2,8 +2,9 @@ import random
 import ./core/checksum { crc16_xmodem }
 import ./core/plain { flipped }
 
-// Generated calls would almost never hold two copies of a packet, so these give the laws real work.
-test "the laws hold for calls in any order" (seed: u32) {
+// The laws are proved for calls that return, so this looks for a call that doesn't. Generated calls
+// would almost never hold two copies of a packet.
+test "calls in any order all return, and finishing leaves nothing" (seed: u32) {
   checksum = Checksum(crc16_xmodem)
   var rng = random.new(seed), calls = List<Call>()
   packets = List.filled_by(3, _ => checksum.seal(rng.bytes(rng.below(30))))
