@@ -79,24 +79,48 @@ package.counts is a profile that saves about 2%. After a change to the busy code
 `stet build bench/parking.stet -o tmp/parking --profile --for-package -- tmp/parking 50000`.
 
 ## What's proved, and what isn't
-Proved, for calls that return:
-- A packet from `repair` differs from its copies only in bits on which they disagree. It reports how
-  many those are, and they leave at least `min_unspent_bits` check bits unspent. Its refusal for too
-  many disputes comes exactly when they would leave fewer. A combiner doesn't call `repair`, so this
-  doesn't cover its deliveries.
-- When elimination calls a solution unique, its equations have no other. Both `repair` and a
-  combiner solve by it.
-- `add` gives each reception that it accepts the next id, and one that it rejects changes nothing.
+Proved, for any series of calls on a combiner that return (proved.stet has these laws):
+- Each reception that `add` accepts is either still waiting or in exactly one outcome, with the
+  gateway, time and bytes that it came with. `pending` counts the waiting ones, and `finish` leaves
+  none.
+- A delivery differs from its sources only in bits on which they disagree. It reports how many those
+  are, and they leave at least `min_unspent_bits` check bits unspent.
+- A delivery passes the checksum, and no other choice of those bits does. (*)
+- An intact reception is never reported lost. By `finish`, its bytes have been delivered, with its
+  time or one up to a window earlier. (*)
+- The same bytes aren't delivered twice within a window.
+- A source or a surplus copy belongs to a packet that was delivered, and its `bit_errors` are the
+  bits in which it differs from that packet. The tallies add up just what the outcomes say.
+- `add` refuses just the receptions that are late or too short, and then changes nothing. It gives
+  the others ids in order.
+- `advance` and `finish` never loop forever.
 
-Checked at run time: every packet is tested against the checksum before it's returned.
+Proved of the parts, for calls that return:
+- A packet from `repair` changes only disputed bits, leaves enough unspent, and is the only choice
+  of those bits that passes. If there's such a packet, `repair` returns it. Its refusals for too
+  many disputes, for no solution and for several are true. (*)
+- A combiner also finds the packet whenever just one choice passes for the group that it chose. (*)
+  That group has at most one copy from each gateway.
+- A search for neighbors finds all of them, unless it finds an intact one. A search for a
+  reception's packet finds the closest that isn't noted as heard by its gateway, whether it goes by
+  sketches or by a mark.
+- `passes` agrees with dividing one bit at a time, as core/division.stet defines that. (*)
+
+(*) For packets of over 64 bytes, what these say about passing the checksum supposes that Stet's crc
+library, as `Checksum` sets it up, divides correctly. That's only tested. The proofs suppose nothing
+of it for shorter packets.
+
+Checked at run time, too: every packet is tested against the checksum before it's returned.
 
 Only tested:
-- That no reception is in two outcomes, and that each is in an outcome or is still waiting. That a
-  combiner's deliveries change only disputed bits, and leave enough check bits unspent. These are
-  the tested claims in proved.stet.
-- That a combiner's outcomes and tallies are, in order, those of the plain one in tests/, which
-  calls `repair`. Grouping and timing are also tested against a slow model.
-- That the CRCs are right, and that the equations describe them. So the uniqueness of a whole repair,
-  and that one is found when it exists, are tested by trying every choice of the disputed bits.
-- That an intact packet is never lost, that `advance` and `finish` end, that `finish` leaves nothing
-  waiting, and that no input causes a panic.
+- That core/division.stet's CRC is the catalogs' one, and that `seal` makes packets that pass.
+- The rest of NOTES.md's rules for grouping and timing: the order of turns that tie, which limits a
+  search is given, when a damaged reception is repaired at all, which neighbors its group takes,
+  which gateways have heard a packet, the cause of a loss, and when each outcome comes out. So a
+  combiner that repaired too little would pass the proofs. Its outcomes and tallies are compared, in
+  order, with those of the plain one in tests/, and with a slow model. Scripts check how many
+  packets it recovers.
+- That no input causes a panic.
+
+The proofs take about two minutes from scratch. Their lemmas are in core/proofs/. division.stet,
+puzzle.stet and marks.stet in core/ only define words for claims, and are never built.
