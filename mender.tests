@@ -242,3 +242,19 @@ test "a repair that's far from its seed isn't delivered a second time" {
       "3/2 copies packet 0",
     ]
 }
+
+// The next bay's packet differs from this one's in 10 to 14 bits, most of them in the checksum.
+test "a damaged reception isn't tallied as a copy of the next bay's packet" {
+  expect combine([(1, 0, taken), (2, 0, flipped(crc16.seal("bay 16: taken"), [80]))])
+    == ["bay 17: taken from 0/0", "1 lost"]
+}
+
+test "the next bay's packet doesn't stop a wide checksum's repair" {
+  checksum = Checksum(each(crc24_ble, crc32))
+  (ours, theirs) = (checksum.seal("bay 17: taken"), checksum.seal("bay 16: taken"))
+  var mender = Combiner(checksum, usual)
+  _ = mender.add(1, ms(0), flipped(ours, [3]))
+  _ = mender.add(2, ms(0), flipped(ours, [80]))
+  _ = mender.add(3, ms(0), theirs)
+  expect describe(mender.finish()) == ["bay 17: taken from 0/1 1/1", "bay 16: taken from 2/0"]
+}
