@@ -15,7 +15,8 @@
 4. A repair is accepted only if it leaves as many check bits unspent as I asked for.
 5. No reception contributes to two delivered packets, and none vanishes without a report.
 6. A packet that any gateway heard intact is never lost.
-7. A gateway's tally counts each of its receptions once, with the bits that it really got wrong.
+7. A gateway's tally counts each of its receptions once, with the bits that it really got wrong, so
+   long as no other sensor's packet in the window is within `max_distance` of them.
 
 ## Other rules
 - Receptions take turns in order of time, then gateway, then id. How often `advance` is called

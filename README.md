@@ -50,7 +50,7 @@ one that was delivered without it, or `:lost`, with the cause.
 |-|-|
 | `min_unspent_bits` | Each disputed bit spends one check bit. With n left, a group that can't be repaired gives a wrong packet about once in 2^n. So 8 of a CRC-16 allows 8 disputed bits, and lets about 1 bad group in 256 through. |
 | `window` | The most by which two gateways' timestamps for one transmission can differ. Keep it shorter than the time between a sensor's transmissions. |
-| `max_distance` | The most bits by which a reception can differ from another, or from a packet, and be taken for its copy. It's 16 unless you set it. Keep it below the usual distance between two sensors' packets. |
+| `max_distance` | The most bits by which a reception can differ from another, or from a packet, and be taken for its copy. It's 8 unless you set it. Keep it below the distance between the *closest* two sensors' packets in a window, which is often only 10 bits if they aren't encrypted. Otherwise one's receptions pass for the other's, which hides losses, inflates tallies and stops repairs. With encrypted payloads, 16 is safe, and lets a wide checksum repair more. |
 
 A repaired packet is weaker evidence than an intact one, and a CRC stops no forger. If your packets
 are authenticated, check that afterward as usual. NOTES.md has the exact rules for grouping.
@@ -69,7 +69,8 @@ process peaks at 3.3 MB, of which the simulation alone needs 1.2.
 | 22 bytes, CRC-16, 8 bits unspent | 2 ms | 1,200,000 | 26% | 78% | 16 |
 | 22 bytes, CRC-16, 8 bits unspent | 200 ms | 650,000 | 26% | 78% | 16 |
 | 255 bytes, CRC-16, 8 bits unspent | 2 ms | 700,000 | 26% | 79% | 8 |
-| 24 bytes, CRC-32, 16 bits unspent | 2 ms | 1,200,000 | 26% | 81% | 0 |
+| 24 bytes, CRC-32, 16 bits unspent | 2 ms | 1,200,000 | 26% | 79% | 0 |
+| The same, with a `max_distance` of 16 | 2 ms | 1,100,000 | 26% | 81% | 0 |
 
 A packet is compared with the receptions in its window, 64 at a time, so its cost still grows with
 their number. A burst of 30,000 packets within one window takes about 0.7 seconds. Payloads that are
@@ -120,6 +121,9 @@ Only tested:
   combiner that repaired too little would pass the proofs. Its outcomes and tallies are compared, in
   order, with those of the plain one in tests/, and with a slow model. Scripts check how many
   packets it recovers.
+- That a reception is matched with the packet that it really came from, and so that a tally has the
+  errors that really happened. That's a guess from likeness. tests/truth.tests compares it with what
+  a city's sensors sent.
 - That no input causes a panic.
 
 The proofs take about two minutes from scratch. Their lemmas are in core/proofs/. division.stet,

@@ -4,6 +4,7 @@ const crc16 = Checksum(crc16_xmodem)
 const taken = crc16.seal("bay 17: taken")
 const free = crc16.seal("bay 90: free!")
 const usual = Settings { min_unspent_bits: 8, window: 10ms }
+const lenient = Settings { ..usual, max_distance: 16 }
 
 fn ms(count: Int) -> Moment { Moment.from_ms(count) }
 
@@ -158,11 +159,11 @@ test "two intact packets that differ in four bits are both delivered" {
 
 test "a copy too damaged to help is matched with its packet, before it or after" {
   bad = flipped(taken, List.filled_by(16, n => 7 * n))
-  expect combine([(1, each(0, 20), bad), (2, 10, taken)])
+  expect combine([(1, each(0, 20), bad), (2, 10, taken)], lenient)
     == ["bay 17: taken from 1/0", "0/16 copies packet 0"]
-  expect combine([(1, -1, bad), (2, 10, taken)]) == ["0 lost", "bay 17: taken from 1/0"]
-  expect combine([(1, 21, bad), (2, 10, taken)]) == ["bay 17: taken from 1/0", "0 lost"]
-  expect combine([(1, 10, flipped(bad, [1])), (2, 10, taken)])
+  expect combine([(1, -1, bad), (2, 10, taken)], lenient) == ["0 lost", "bay 17: taken from 1/0"]
+  expect combine([(1, 21, bad), (2, 10, taken)], lenient) == ["bay 17: taken from 1/0", "0 lost"]
+  expect combine([(1, 10, flipped(bad, [1])), (2, 10, taken)], lenient)
     == ["bay 17: taken from 1/0", "0 lost"]
 }
 
@@ -187,7 +188,7 @@ test "a loss waits for a second window, in case its packet turns up" {
 }
 
 test "each gateway's tally counts its sources, surplus copies and losses" {
-  var mender = Combiner(crc16, usual)
+  var mender = Combiner(crc16, lenient)
   _ = mender.add(1, ms(0), flipped(taken, [3, 40]))
   _ = mender.add(2, ms(0), flipped(taken, [17]))
   _ = mender.add(1, ms(50), free)
@@ -209,7 +210,7 @@ test "each gateway's tally counts its sources, surplus copies and losses" {
 test "a wide checksum doesn't make another sensor's packet count as a copy" {
   checksum = Checksum(crc32)
   (ours, theirs) = (checksum.seal("bay 17: taken"), checksum.seal("bay 18: taken"))
-  var mender = Combiner(checksum, usual)
+  var mender = Combiner(checksum, each(usual, lenient))
   _ = mender.add(1, ms(0), flipped(ours, [3]))
   _ = mender.add(2, ms(0), flipped(ours, [80]))
   _ = mender.add(3, ms(0), theirs)

@@ -105,6 +105,7 @@ fn main() -> u8 {
 
   wide = Settings { min_unspent_bits: 8, window: 200ms }
   strong = Settings { min_unspent_bits: 16, window: 2ms }
+  lenient = Settings { ..strong, max_distance: 16 }
   for scenario in [
     Scenario { name: "crc16" },
     Scenario { name: "crc16, 255 bytes", payload_size: 253 },
@@ -112,6 +113,7 @@ fn main() -> u8 {
     Scenario { name: "crc16, plain", is_plain: true },
     Scenario { name: "crc16, plain, 200 ms window", is_plain: true, settings: wide },
     Scenario { name: "crc32", model: mender.crc32, settings: strong },
+    Scenario { name: "crc32, 16 bits apart", model: mender.crc32, settings: lenient },
     Scenario { name: "crc32, plain", model: mender.crc32, settings: strong, is_plain: true },
     Scenario { name: "crc32, plain, 8 unspent", model: mender.crc32, is_plain: true },
   ] {

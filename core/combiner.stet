@@ -38,9 +38,10 @@ pub data Settings {
   window: Duration,
 
   // A reception isn't taken for a copy of another, or of a packet, that differs from it in more
-  // bits than this. Keep it below the usual distance between two different sensors' packets. If
-  // those look nothing alike, raising it lets a wide checksum repair heavier damage.
-  max_distance: Size = 16,
+  // bits than this. Keep it below the distance between the closest two sensors' packets in a
+  // window, which is often only 10 bits if they aren't encrypted. If they are, raising it lets a
+  // wide checksum repair heavier damage.
+  max_distance: Size = 8,
 }
 
 pub spec fn terms_for(checksum: Checksum, settings: Settings) -> Terms {

@@ -33,7 +33,7 @@ fn main() {
   _ = combiner.add(1, start + 3ms, damaged(free, [12]))
   _ = combiner.add(2, start + 1ms, damaged(taken, [17, 66, 119]))
   _ = combiner.add(2, start + 3ms, damaged(free, [50, 51]))
-  _ = combiner.add(3, start + 1ms, damaged(taken, [5, 6, 20, 21, 33, 34, 70, 71, 90]))
+  _ = combiner.add(3, start + 1ms, damaged(taken, [5, 6, 20, 21, 33, 34, 70, 71]))
   _ = combiner.add(3, start + 40ms, damaged(checksum.seal("bay 55: taken"), [8]))
 
   // A server would do this every few milliseconds, with the time less the network's longest delay.

@@ -11,6 +11,6 @@ test "the demo recovers both packets" {
     "gateway 3 lost one: no other gateway's copy was close enough to repair it",
     "gateway 1: 3 of 240 bits wrong, 0 lost",
     "gateway 2: 5 of 240 bits wrong, 0 lost",
-    "gateway 3: 9 of 120 bits wrong, 1 lost",
+    "gateway 3: 8 of 120 bits wrong, 1 lost",
   ]
 }

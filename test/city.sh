@@ -13,5 +13,5 @@ sed 's/.*: //; s/[a-z_]*=//g; s/%//g' "$folder/report" | awk '
   $3 < 77 { print "too few recovered in scenario " NR; bad = 1 }
   $4 > 10 { print "too many wrong packets in scenario " NR; bad = 1 }
   $5 > 0 { print "a packet was repeated in scenario " NR; bad = 1 }
-  END { exit bad || NR != 8 }
+  END { exit bad || NR != 9 }
 '

@@ -98,7 +98,7 @@ fn draw_traffic(edit rng: random.Rng, packet_count: Size) -> Traffic {
     settings: Settings {
       min_unspent_bits: one_of(edit rng, [model.width / 2, rng.between(0, model.width)]),
       window: 1us * window,
-      max_distance: one_of(edit rng, [16, 16, rng.below(40), 300]),
+      max_distance: one_of(edit rng, [8, 16, rng.below(40), 300]),
     },
     packet_count,
     payload_sizes: List.filled_by(rng.between(1, 3), _ => {
@@ -130,7 +130,7 @@ test "so does parking traffic" {
   set_time_limit(120s)
   var rng = random.new(1)
   compare(edit rng, Traffic {
-    settings: Settings { min_unspent_bits: 8, window: 200ms },
+    settings: Settings { min_unspent_bits: 8, window: 200ms, max_distance: each(8, 16) },
     packet_count: 1500,
     payload_sizes: [20, 20, 20, 20, 20, 10, 36, 49],
     gateways: List.filled_by(200, number => u64(number)),
