@@ -259,3 +259,15 @@ test "the next bay's packet doesn't stop a wide checksum's repair" {
   _ = mender.add(3, ms(0), theirs)
   expect describe(mender.finish()) == ["bay 17: taken from 0/1 1/1", "bay 16: taken from 2/0"]
 }
+
+test "a loss isn't blamed on a lack of copies when it had a close one" {
+  // This passes the checksum too, and is only four bits from the other.
+  twin = flipped(taken, [0, 12, 21, 16])
+  expect not combine([
+    (1, 0, taken),
+    (2, 0, flipped(taken, [50])),
+    (3, 0, flipped(taken, [60])),
+    (2, 5, flipped(twin, [70])),
+    (3, 5, flipped(twin, [80])),
+  ]).has("3 lost")
+}
