@@ -1,7 +1,7 @@
 // Runs crowded streams through a Combiner, and checks them against the rules in NOTES.md and
 // against a slow model. The packets are tiny and the checksum is weak, so that mix-ups are common.
 import mender {
-  Checksum, Combiner, CrcModel, Gateway, Matched, Outcome, Reception, Settings, Tally,
+  Checksum, Combiner, CrcModel, Gateway, Loss, Matched, Outcome, Reception, Settings, Tally,
 }
 import random
 import ../core/plain
@@ -113,6 +113,23 @@ test "every outcome keeps the rules" (seed: u32) {
   }
 
   expect tallies == expected
+}
+
+test "two receptions that could be grouped aren't both lost for lack of a copy" (seed: u32) {
+  stream = draw_stream(seed)
+  Settings { min_unspent_bits, window, max_distance } = stream.settings
+  lonely = run(stream, is_eager: true).0.filter_map(outcome => {
+    if outcome is :lost(Loss { reception, cause: :no_close_copy }) { reception } else { none }
+  })
+
+  for heard in lonely {
+    expect not lonely.any(other => {
+      other.gateway != heard.gateway
+        and (other.time - heard.time).abs() <= window
+        and other.bytes.size == heard.bytes.size
+        and differing_bits(other.bytes, heard.bytes) <= min(max_distance, 8 - min_unspent_bits)
+    })
+  }
 }
 
 test "how often the caller advances changes nothing" (seed: u32) {
