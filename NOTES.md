@@ -30,7 +30,10 @@
 - Its group takes neighbors closest first, at most one from each gateway, and passes over any that
   would dispute too many bits. A group is solved once, and its members are never tried again.
 - It isn't repaired at all if a neighbor is intact, or if a packet that close was delivered within
-  the window and its gateway hasn't heard that one.
+  the window and its gateway hasn't heard that one. If it's then lost, the cause is
+  `like_heard_packet`.
+- A gateway counts as having heard a packet once one of its receptions has come out as that packet's
+  source or surplus copy. A damaged one that's still waiting for its outcome doesn't count.
 - A damaged reception that gave no packet is a surplus copy of the closest packet within a window
   and `max_distance` that its gateway hasn't heard, or of the latest if several tie. Otherwise it's
   lost.

@@ -20,6 +20,7 @@ fn describe(outcomes: [Outcome]) -> List<Text> {
     }
     :lost(loss) => match loss.cause {
       :no_close_copy => "{loss.reception.id} lost"
+      :like_heard_packet => "{loss.reception.id} lost: like_heard_packet"
       :refused(refusal) => "{loss.reception.id} lost: {refusal.name}"
     }
   })
@@ -169,7 +170,7 @@ test "a copy too damaged to help is matched with its packet, before it or after"
 
 test "a gateway's two damaged receptions aren't both blamed on one packet" {
   expect combine([(1, 0, taken), (2, 1, flipped(taken, [3])), (2, 2, flipped(taken, [4]))])
-    == ["bay 17: taken from 0/0", "1/1 copies packet 0", "2 lost"]
+    == ["bay 17: taken from 0/0", "1/1 copies packet 0", "2 lost: like_heard_packet"]
 }
 
 test "copies of an intact packet aren't repaired into a second one" {
@@ -263,11 +264,11 @@ test "the next bay's packet doesn't stop a wide checksum's repair" {
 test "a loss isn't blamed on a lack of copies when it had a close one" {
   // This passes the checksum too, and is only four bits from the other.
   twin = flipped(taken, [0, 12, 21, 16])
-  expect not combine([
+  expect combine([
     (1, 0, taken),
     (2, 0, flipped(taken, [50])),
     (3, 0, flipped(taken, [60])),
     (2, 5, flipped(twin, [70])),
     (3, 5, flipped(twin, [80])),
-  ]).has("3 lost")
+  ])[3..] == ["3 lost: like_heard_packet", "4 lost: like_heard_packet"]
 }

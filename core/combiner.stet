@@ -384,7 +384,7 @@ inline fn Combiner.find_partners(edit self) -> Bool {
   claim @entry(@next_turn).stage is :left_over
   claim if result { @has_damaged_neighbors() }
 
-  @timeline.leave_over(@next_turn, :no_close_copy)
+  @timeline.leave_over(@next_turn, :like_heard_packet)
   seed = @timeline.entries.at(@next_turn)
   prove seed == @timeline.entries.item(@next_turn)
 
@@ -394,8 +394,13 @@ inline fn Combiner.find_partners(edit self) -> Bool {
 
   // So is an intact neighbor, which will be delivered in its own turn.
   until = seed.time() + @window
-  has_intact = @timeline.find_neighbors(@next_turn, until, @partner_distance, edit @neighbors)
-  not has_intact and not @neighbors.is_empty()
+  if @timeline.find_neighbors(@next_turn, until, @partner_distance, edit @neighbors) {
+    return false
+  }
+
+  if not @neighbors.is_empty() { return true }
+  @timeline.leave_over(@next_turn, :no_close_copy)
+  false
 }
 
 simd fn Combiner.repair(edit self, edit outcomes: List<Outcome>, earlier: History) {

@@ -42,12 +42,20 @@ pub fn Delivery.payload(self) -> [u8] { @packet[..@payload_size] }
 // One more copy of a packet that has been delivered, which played no part in recovering it.
 pub data Surplus { packet_number: Size, matched: Matched }
 
-pub type Cause = no_close_copy | refused(Refusal)
+pub type Cause =
+  // Any close copy had already been in a group, or had its own turn.
+  | no_close_copy
+
+  // It wasn't repaired, since it looked like a copy of a packet that was intact or delivered. But
+  // its gateway turned out to have another copy of that one.
+  | like_heard_packet
+  | refused(Refusal)
 
 Cause is Shown {
   fn text(self) -> Text {
     match self {
-      :no_close_copy => "no other gateway's copy was close enough to repair it"
+      :no_close_copy => "no unused copy from another gateway was close enough to repair it"
+      :like_heard_packet => "it was too like a packet that its gateway had another copy of"
       :refused(refusal) => "{refusal}"
     }
   }

@@ -132,6 +132,26 @@ test "two receptions that could be grouped aren't both lost for lack of a copy" 
   }
 }
 
+test "a loss that's blamed on a packet is close to one that its gateway heard" (seed: u32) {
+  stream = draw_stream(seed)
+  (outcomes, _) = run(stream, is_eager: true)
+  found = fates(outcomes)
+  for outcome in outcomes {
+    :lost(Loss { reception: heard, cause: :like_heard_packet }) = outcome else continue
+    expect outcomes.any(other => {
+      other is :delivered(delivery)
+        and (delivery.time - heard.time).abs() <= stream.settings.window
+        and delivery.packet.size == heard.bytes.size
+        and differing_bits(delivery.packet, heard.bytes) <= stream.settings.max_distance
+        and stream.receptions.any(own => {
+          own.gateway == heard.gateway
+            and found.get(own.id) is some(:source_of(number) | :surplus_to(number))
+            and number == delivery.number
+        })
+    })
+  }
+}
+
 test "how often the caller advances changes nothing" (seed: u32) {
   var stream = draw_stream(seed)
   if each(false, true) {

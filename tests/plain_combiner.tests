@@ -93,11 +93,13 @@ fn PlainCombiner.nearest(self, heard: Reception, limit: Int) -> (Size, Size)? {
   best
 }
 
-fn PlainCombiner.group_for(self, seed: Reception) -> List<Reception> {
+// Returns none if a damaged seed is too like an intact or delivered packet to be repaired.
+fn PlainCombiner.group_for(self, seed: Reception) -> List<Reception>? {
   max_disputes = @checksum.width - @settings.min_unspent_bits
   limit = min(max_disputes, @settings.max_distance)
   var group: List<Reception> = [seed]
-  if @checksum.passes(seed.bytes) or @nearest(seed, limit) is not none { return group }
+  if @checksum.passes(seed.bytes) { return group }
+  if @nearest(seed, limit) is not none { return none }
 
   neighbors = @waiting.filter(other => {
     other.time <= seed.time + @settings.window
@@ -106,7 +108,7 @@ fn PlainCombiner.group_for(self, seed: Reception) -> List<Reception> {
       and bits <= limit
   })
 
-  if neighbors.any(other => @checksum.passes(other.bytes)) { return group }
+  if neighbors.any(other => @checksum.passes(other.bytes)) { return none }
   for other in neighbors.sorted_by(near => count_disputes([seed, near])) {
     if group.any(member => member.gateway == other.gateway) { continue }
     if count_disputes(group + [other]) <= max_disputes { group.push(other) }
@@ -116,7 +118,11 @@ fn PlainCombiner.group_for(self, seed: Reception) -> List<Reception> {
 }
 
 fn PlainCombiner.take_turn(edit self, seed: Reception, edit outcomes: List<Outcome>) {
-  group = @group_for(seed)
+  group = @group_for(seed) else {
+    @leave_over([seed], :like_heard_packet)
+    return
+  }
+
   @waiting.retain(other => not group.any(member => member.id == other.id))
   if group.size == 1 and not @checksum.passes(seed.bytes) {
     @leave_over(group, :no_close_copy)
