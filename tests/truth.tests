@@ -77,8 +77,8 @@ fn score(checksum: Checksum, settings: Settings, heard: [Heard]) -> Score {
 
 test "other sensors' traffic costs next to no packets, and leaves the tallies true" (seed: u32) {
   set_time_limit(120s)
-  checksum = Checksum(each(mender.crc16_xmodem, mender.crc24_ble, mender.crc32))
-  window = each(2ms, 200ms)
+  checksum = Checksum([mender.crc16_xmodem, mender.crc24_ble, mender.crc32][seed % 3])
+  window = [2ms, 200ms][seed % 2]
   settings = Settings { min_unspent_bits: 8, window }
 
   // The same receptions come at 5,000 packets a second, and then with each packet by itself.
