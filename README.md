@@ -92,8 +92,9 @@ Proved, for any series of calls on a combiner that return (proved.stet has these
 - The same bytes aren't delivered twice within a window.
 - A source or a surplus copy belongs to a packet that was delivered, and its `bit_errors` are the
   bits in which it differs from that packet. The tallies add up just what the outcomes say.
-- `add` refuses just the receptions that are late or too short, and then changes nothing. It gives
-  the others ids in order.
+- `add` refuses just the receptions that are too short, or are from before a time that was given to
+  `advance`, or come after `finish`. It says which, and changes nothing. It gives the others ids in
+  order.
 - `advance` and `finish` never loop forever.
 
 Proved of the parts, for calls that return:

@@ -5,7 +5,7 @@ import ./core/combiner {
   intact_reception_is_delivered, terms_for, terms_of,
 }
 import ./core/division { is_packet }
-import ./core/entry { end_of_time }
+import ./core/entry { end_of_time, start_of_time }
 import ./core/outcome {
   Delivery, Filter, Gateway, Outcome, Reception, are_sound, count_receptions, has_no_repeats,
   is_matched_truly, is_right, mentions, packets_in, source_bytes, stands_for,
@@ -21,6 +21,10 @@ pub fn replay(
   settings: Settings,
   calls: [Call],
 ) -> (Combiner, List<Outcome>) {
+  // The laws below are about just the receptions that were long enough and in time.
+  claim fails == (settings.min_unspent_bits > checksum.width or settings.window < 0s)
+  claim if succeeds { result.0.accepted == acceptable(calls, checksum.width / 8) }
+
   // No reception is in two outcomes, or twice in one, so none contributes to two packets.
   claim if succeeds {
     every id: Int { mentions(result.1, :with_id(id)) <= 1 }
@@ -88,6 +92,8 @@ pub fn replay(
   var combiner = Combiner(checksum, settings), outcomes = List<Outcome>()
   for done, call in calls {
     invariant combiner.reported == outcomes
+    invariant combiner.accepted == acceptable(calls[..done], combiner.checksum.width / 8)
+    invariant combiner.horizon() == horizon_after(calls[..done])
     invariant if calls[..done].has(:finish) {
       combiner.horizon() == end_of_time and combiner.is_settled()
     }
@@ -120,6 +126,31 @@ pub fn replay(
   prove every each in outcomes { is_right(each, terms_of(combiner), packets_in(outcomes)) }
 
   (combiner, outcomes)
+}
+
+// The receptions that have at least this size, and aren't from before an earlier call's horizon.
+spec fn acceptable(calls: [Call], min_size: Int) -> [Reception] {
+  decreases calls.size
+
+  last = calls.last() else return []
+  earlier = calls[..calls.size - 1]
+  taken = acceptable(earlier, min_size)
+  :add(gateway, time, bytes) = last else return taken
+  if bytes.size < min_size or time.micros() < horizon_after(earlier) { return taken }
+  id = Size.of(taken.size) else return taken
+  taken + [Reception { id, gateway, time, bytes }]
+}
+
+spec fn horizon_after(calls: [Call]) -> Int {
+  decreases calls.size
+
+  last = calls.last() else return start_of_time
+  earlier = horizon_after(calls[..calls.size - 1])
+  match last {
+    :add(_, _, _) => earlier
+    :advance(time) => max(earlier, time.micros())
+    :finish => end_of_time
+  }
 }
 
 spec fn is_accounted_for(combiner: Combiner, outcomes: [Outcome]) -> Bool {

@@ -124,6 +124,7 @@ pub fn Combiner.new(take checksum: Checksum, settings: Settings) -> Combiner fai
   claim fails == (settings.min_unspent_bits > checksum.width or settings.window < 0s)
   claim if succeeds { result.accepted.size == 0 and result.reported.size == 0 }
   claim if succeeds { terms_of(result) == terms_for(checksum, settings) }
+  claim if succeeds { result.horizon() == start_of_time }
 
   if settings.min_unspent_bits > checksum.width { fail :more_unspent_bits_than_width }
   if settings.window < 0s { fail :negative_window }
@@ -168,6 +169,7 @@ pub fn Combiner.add(edit self, gateway: Gateway, time: Moment, take bytes: List<
 
   claim @reported == old @reported and @horizon() == (old self).horizon()
   claim fails == (bytes.size < @checksum.width / 8 or time.micros() < (old self).horizon())
+  claim (fails :too_short) == (bytes.size < @checksum.width / 8)
 
   if bytes.size < @checksum.size() { fail :too_short }
 
