@@ -87,6 +87,8 @@ Proved, for any series of calls on a combiner that return (proved.stet has these
 - A delivery differs from its sources only in bits on which they disagree. It reports how many those
   are, and they leave at least `min_unspent_bits` check bits unspent.
 - A delivery passes the checksum, and no other choice of those bits does. (*)
+- A delivery's sources come from different gateways within one window, and its time is the
+  earliest one's.
 - An intact reception is never reported lost. By `finish`, its bytes have been delivered, with its
   time or one up to a window earlier. (*)
 - The same bytes aren't delivered twice within a window.
@@ -102,7 +104,6 @@ Proved of the parts, for calls that return:
   of those bits that passes. If there's such a packet, `repair` returns it. Its refusals for too
   many disputes, for no solution and for several are true. (*)
 - A combiner also finds the packet whenever just one choice passes for the group that it chose. (*)
-  That group has at most one copy from each gateway.
 - A search for neighbors finds all of them, unless it finds an intact one. A search for a
   reception's packet finds the closest that isn't noted as heard by its gateway, whether it goes by
   sketches or by a mark.

@@ -7,8 +7,8 @@ import ./core/combiner {
 import ./core/division { is_packet }
 import ./core/entry { end_of_time, start_of_time }
 import ./core/outcome {
-  Delivery, Filter, Gateway, Outcome, Reception, are_sound, count_receptions, has_no_repeats,
-  is_matched_truly, is_right, mentions, packets_in, source_bytes, stands_for,
+  Delivery, Filter, Gateway, Outcome, Reception, are_heard_together, are_sound, count_receptions,
+  has_no_repeats, is_matched_truly, is_right, mentions, packets_in, source_bytes, stands_for,
 }
 import ./core/repair { puzzle_of }
 import ./core/tally { Cell, score, tallied }
@@ -50,6 +50,15 @@ pub fn replay(
           and checksum.is_proved_for(packet.size) {
         is_packet(checksum.model, packet)
           and puzzle_of(checksum, source_bytes(sources)).is_solved_only_by(packet)
+      }
+    }
+  }
+
+  // Its sources come from different gateways within one window, and it has the first one's time.
+  claim if succeeds {
+    every each in result.1 {
+      if each is :delivered(Delivery { sources, time, .. }) {
+        are_heard_together(sources, time, settings.window.micros())
       }
     }
   }

@@ -10,13 +10,13 @@
 import ./checksum { Checksum }
 import ./disputes { Solution }
 import ./entry { Entry, Time, end_of_time, is_report_of, start_of_time, unmarked }
-import ./grouping { Group, copies_of }
+import ./grouping { Group, copies_of, has_each_gateway_once }
 import ./likeness { Sketch, distance }
 import ./marks { is_marked }
 import ./outcome {
   Cause, Delivery, Filter, Gateway, Loss, Matched, Outcome, Reception, Sent, Surplus, Terms,
-  count_receptions, count_sources, has_no_repeats, is_copy_of, is_right, mentions, packet_in,
-  packets_in, sent_as, source_bytes, stands_for,
+  are_heard_together, count_receptions, count_sources, has_no_repeats, is_copy_of, is_right,
+  mentions, packet_in, packets_in, sent_as, source_bytes, stands_for,
 }
 import ./packed { Packed }
 import ./puzzle { Candidate }
@@ -453,6 +453,8 @@ simd fn Combiner.deliver(
   proved require @reported == earlier + outcomes and @is_ready_for_turn()
   proved require @group.members.first() == @next_turn
     and every member in @group.members { @next_turn <= member < @timeline.indexed }
+  proved require has_each_gateway_once(@group.members, @timeline.entries)
+    and every member in @group.members { @is_within_window(member) }
   proved require @is_solved_by(found)
   claim @reported == earlier + outcomes and @timeline.is_like(old @timeline)
   claim @entry(@next_turn).stage is :reported
@@ -465,6 +467,7 @@ simd fn Combiner.deliver(
   @reported_count += sources.size
   prove count_sources(sources, :all) == sources.size
   prove source_bytes(sources) == copies_of(@group.members, old @timeline.entries)
+  prove are_heard_together(sources, time, @window)
   spec sent = Sent { time: time.micros(), bytes: found.packet.bytes() }
   spec terms = terms_of(old self)
   prove every source in sources { is_copy_of(source, sent, terms) }

@@ -143,7 +143,17 @@ pub spec fn is_right(outcome: Outcome, terms: Terms, packets: [Sent]) -> Bool {
     and if outcome is :delivered(delivery) {
       is_sound_delivery(delivery, terms.checksum, terms.min_unspent_bits)
         and is_only_solution(delivery.packet, terms.checksum, source_bytes(delivery.sources))
+        and are_heard_together(delivery.sources, delivery.time, terms.window)
     }
+}
+
+// Different gateways heard them, the first at this time and the rest up to a window later.
+pub spec fn are_heard_together(sources: [Matched], time: Moment, window: Int) -> Bool {
+  sources.size > 0 and sources[0].reception.time == time and every later, source in sources {
+    0 <= source.reception.time.micros() - time.micros() <= window and every earlier in 0..later {
+      sources[earlier].reception.gateway != source.reception.gateway
+    }
+  }
 }
 
 pub spec fn is_matched_truly(outcome: Outcome, terms: Terms, packets: [Sent]) -> Bool {

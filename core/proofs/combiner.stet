@@ -46,8 +46,14 @@ spec fn Combiner.is_ready_for_turn(self) -> Bool {
 
 spec fn Combiner.has_damaged_neighbors(self) -> Bool {
   every near in @neighbors {
-    @next_turn < near.number < @timeline.indexed and @entry(near.number).stage is :waiting
+    @next_turn < near.number < @timeline.indexed
+      and @entry(near.number).stage is :waiting
+      and @is_within_window(near.number)
   }
+}
+
+spec fn Combiner.is_within_window(self, number: Int) -> Bool {
+  @entry(number).time() <= @entry(@next_turn).time() + @window
 }
 
 spec fn are_left_over(after: Timeline, before: Timeline, cause: Cause) -> Bool {
@@ -178,6 +184,7 @@ proof fn delivery_is_right(reported: [Outcome], added: Outcome, terms: Terms) {
     and delivery.unspent_bits == terms.checksum.width - delivery.disputed_bits
     and delivery.payload_size == delivery.packet.size - terms.checksum.width / 8
     and delivery.number == packets.size
+    and are_heard_together(delivery.sources, delivery.time, terms.window)
     and every source in delivery.sources { is_copy_of(source, sent_as(delivery), terms) }
 
   claim packets_in(reported + [added]) == packets + packet_in(added)
