@@ -108,6 +108,9 @@ Proved of the parts, for calls that return:
   reception's packet finds the closest that isn't noted as heard by its gateway, whether it goes by
   sketches or by a mark.
 - `passes` agrees with dividing one bit at a time, as core/division.stet defines that. (*)
+- `seal` keeps the payload, and makes a packet that passes. That supposes the crc library is right,
+  as in (*), for packets of any size.
+- `Checksum` accepts just the models that fit their width and have an odd polynomial.
 
 (*) For packets of over 64 bytes, what these say about passing the checksum supposes that Stet's crc
 library, as `Checksum` sets it up, divides correctly. That's only tested. The proofs suppose nothing
@@ -116,7 +119,7 @@ of it for shorter packets.
 Checked at run time, too: every packet is tested against the checksum before it's returned.
 
 Only tested:
-- That core/division.stet's CRC is the catalogs' one, and that `seal` makes packets that pass.
+- That core/division.stet's CRC is the catalogs' one.
 - The rest of NOTES.md's rules for grouping and timing: the order of turns that tie, which limits a
   search is given, when a damaged reception is repaired at all, which neighbors its group takes,
   which gateways have heard a packet, the cause of a loss, and when each outcome comes out. So a

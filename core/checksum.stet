@@ -7,7 +7,7 @@ import crc
 import masks
 import ./division {
   column_of, divide, effect, effects, equation, first_register, fits, is_odd, is_packet, low_bits,
-  placed, shifted, shifted_once, stored, syndrome_of, syndrome_of_zeros, word_terms,
+  placed, shifted, shifted_once, stored, stored_byte, syndrome_of, syndrome_of_zeros, word_terms,
 }
 import ./packed { Packed }
 import ./words { first_word, later_word, word_at, word_count }
@@ -112,7 +112,7 @@ pub type Checksum {
   of_zeros: [u32; equation_bytes + 1],
 } where columns.size == tabled_bytes
   claim @width == @model.width and @initial == first_register(@model) and fits(@model, @initial)
-  claim are_columns(@columns, @model)
+  claim fits(@model, @model.final_xor) and are_columns(@columns, @model)
   claim @equations.size == (@width + 15) / 16
   claim every half, equations in @equations { are_equations(equations, @model, half, 512) }
   claim every size in @width / 8..=equation_bytes {
@@ -144,6 +144,11 @@ spec fn divides_truly(engine: Engine, model: CrcModel) -> Bool {
 
 pub fn Checksum.new(model: CrcModel) -> Checksum fails InvalidModel {
   claim if succeeds { result.model == model }
+  claim succeeds
+    == (fits(model, model.polynomial)
+      and fits(model, model.initial)
+      and fits(model, model.final_xor)
+      and has_bit(model.polynomial, 0))
 
   if u64(model.polynomial | model.initial | model.final_xor).bit_width() > model.width {
     fail :wider_than_width
@@ -273,9 +278,21 @@ pub inline fn Checksum.size(self) -> Size { @width / 8 }
 
 // Returns a packet: the payload, followed by its checksum.
 pub fn Checksum.seal(self, payload: [u8]) -> List<u8> {
+  claim result.size == payload.size + @width / 8 and result[..payload.size] == payload
+  claim if divides_truly(@engine, @model) { is_packet(@model, result) }
+
   value = @update(@initial, payload) ^ @model.final_xor
   var packet = copy payload
-  for index in 0..@size() { packet.push(u8.wrap(value >> shift_of(@model, index))) }
+  for index in 0..@size() {
+    invariant packet.size == payload.size + index and packet[..payload.size] == payload
+    invariant every done in 0..index {
+      packet[payload.size + done] == byte_to_store(@model, value, done)
+    }
+
+    packet.push(u8.wrap(value >> shift_of(@model, index)))
+  }
+
+  proof if divides_truly(@engine, @model) { sealed_packet_passes(@model, packet, payload, value) }
   packet
 }
 

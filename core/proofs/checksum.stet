@@ -79,3 +79,67 @@ proof fn zeros_move_effect(model: CrcModel, following: Int, byte: u8, run: [u8])
     8 * run.size,
   )
 }
+
+spec fn byte_to_store(model: CrcModel, value: u32, index: Int) -> u8 {
+  if index < 0 or index >= model.width / 8 { return 0 }
+  u8.wrap(value >> shift_of(model, index))
+}
+
+proof fn sealed_packet_passes(model: CrcModel, packet: [u8], payload: [u8], value: u32) {
+  spec size = model.width / 8
+  spec remainder = divide(model, first_register(model), payload, payload.size)
+
+  require fits(model, first_register(model)), fits(model, model.final_xor)
+  require value == remainder ^ model.final_xor
+  require packet.size == payload.size + size, packet[..payload.size] == payload
+  require every index in 0..size {
+    packet[payload.size + index] == byte_to_store(model, value, index)
+  }
+
+  claim is_packet(model, packet)
+
+  division.later_bytes_are_ignored(model, first_register(model), packet, payload.size, payload.size)
+  prove divide(model, first_register(model), packet, payload.size) == remainder
+  division.remainder_fits(model, first_register(model), payload, payload.size)
+  prove fits(model, value)
+  bytes_store_value(model, packet, value, size)
+  prove stored_mask(model, size) == division.width_mask(model)
+  prove stored(model, packet, size) == value
+  unfold syndrome_of(model, packet)
+}
+
+proof fn bytes_store_value(model: CrcModel, packet: [u8], value: u32, count: Int) {
+  spec size = model.width / 8
+
+  require 0 <= count <= size <= packet.size
+  require every index in 0..size {
+    packet[packet.size - size + index] == byte_to_store(model, value, index)
+  }
+
+  claim stored(model, packet, count) == value & stored_mask(model, count)
+
+  decreases count
+
+  if count > 0 {
+    bytes_store_value(model, packet, value, count - 1)
+    byte_adds_bits(model, value, count - 1)
+  }
+}
+
+// The bits of a checksum that its first `count` bytes hold.
+spec fn stored_mask(model: CrcModel, count: Int) -> u32 {
+  if count <= 0 or count > model.width / 8 { return 0 }
+  low = u32.max_value() >> (32 - 8 * count)
+  if model.stored_as is :little_endian { low } else { low <<% (model.width - 8 * count) }
+}
+
+proof fn byte_adds_bits(model: CrcModel, value: u32, index: Int) {
+  require 0 <= index < model.width / 8
+
+  spec added = stored_byte(model, index, byte_to_store(model, value, index))
+  claim (value & stored_mask(model, index)) ^ added == value & stored_mask(model, index + 1) by {
+    unfold stored_byte(model, index, byte_to_store(model, value, index))
+    cases model.width / 8
+    cases index
+  }
+}

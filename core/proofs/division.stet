@@ -72,6 +72,16 @@ pub proof fn zeros_only_shift(model: CrcModel, register: u32, zeros: [u8], count
   }
 }
 
+pub proof fn remainder_fits(model: CrcModel, register: u32, bytes: [u8], count: Int) {
+  require fits(model, register)
+  claim fits(model, divide(model, register, bytes, count))
+
+  if count > 0 {
+    mixed = divide(model, register, bytes, count - 1) ^ placed(model, byte_at(bytes, count - 1))
+    prove fits(model, shifted_once(model, shifted(model, mixed, 7)))
+  }
+}
+
 pub proof fn later_bytes_are_ignored(
   model: CrcModel,
   register: u32,
