@@ -98,14 +98,9 @@ proof fn sealed_packet_passes(model: CrcModel, packet: [u8], payload: [u8], valu
 
   claim is_packet(model, packet)
 
-  division.later_bytes_are_ignored(model, first_register(model), packet, payload.size, payload.size)
   prove divide(model, first_register(model), packet, payload.size) == remainder
   division.remainder_fits(model, first_register(model), payload, payload.size)
-  prove fits(model, value)
   bytes_store_value(model, packet, value, size)
-  prove stored_mask(model, size) == division.width_mask(model)
-  prove stored(model, packet, size) == value
-  unfold syndrome_of(model, packet)
 }
 
 proof fn bytes_store_value(model: CrcModel, packet: [u8], value: u32, count: Int) {
@@ -137,9 +132,5 @@ proof fn byte_adds_bits(model: CrcModel, value: u32, index: Int) {
   require 0 <= index < model.width / 8
 
   spec added = stored_byte(model, index, byte_to_store(model, value, index))
-  claim (value & stored_mask(model, index)) ^ added == value & stored_mask(model, index + 1) by {
-    unfold stored_byte(model, index, byte_to_store(model, value, index))
-    cases model.width / 8
-    cases index
-  }
+  claim (value & stored_mask(model, index)) ^ added == value & stored_mask(model, index + 1)
 }
