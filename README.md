@@ -129,7 +129,7 @@ Only tested:
 - That a reception is matched with the packet that it really came from, and so that a tally has the
   errors that really happened. That's a guess from likeness. tests/truth.tests compares it with what
   a city's sensors sent.
-- That no input causes a panic.
+- That no input causes a panic, and that a steady stream takes no more memory as it goes on.
 
 The proofs take about two minutes from scratch. Their lemmas are in core/proofs/. division.stet,
 puzzle.stet and marks.stet in core/ only define words for claims, and are never built.

@@ -1,0 +1,31 @@
+// No outcome shows whether a Combiner forgets what it's done with, and no claim says that it does.
+import mender { Checksum, Combiner, Settings }
+import sim
+import ../core/plain
+
+// Each millisecond has an intact packet, a repair and a loss, whose outcomes always take the same
+// room.
+fn stream(edit combiner: Combiner, from: Int, until: Int) {
+  intact = combiner.checksum.seal("bay 17: taken")
+  damaged = combiner.checksum.seal("bay 90: free!")
+  for ms in from..until {
+    time = Moment.from_ms(ms)
+    _ = combiner.add(1, time, intact)
+    _ = combiner.add(2, time, plain.flipped(intact, [3]))
+    _ = combiner.add(1, time, plain.flipped(damaged, [3]))
+    _ = combiner.add(2, time, plain.flipped(damaged, [80]))
+    _ = combiner.add(3, time, "only noise")
+    _ = combiner.advance(time + 1ms)
+  }
+}
+
+test "a steady stream takes no more room as it goes on" {
+  settings = Settings { min_unspent_bits: 8, window: 100us }
+  var combiner = Combiner(Checksum(mender.crc16_xmodem), settings)
+  stream(edit combiner, 0, 1000)
+
+  // Anything that still grew would make a long stretch cost more than its share.
+  setup = sim.bytes_allocated(() => stream(edit combiner, 1000, 1000))
+  one = sim.bytes_allocated(() => stream(edit combiner, 1000, 1001)) - setup
+  expect sim.bytes_allocated(() => stream(edit combiner, 1001, 11_001)) == setup + 10_000 * one
+}
