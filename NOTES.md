@@ -7,6 +7,19 @@
   it took. They're chosen by likeness, before any equation is solved.
 - **Should a majority vote count as a repair?** It would save more packets that three gateways
   heard, but its answer needn't be the only one. It isn't used.
+- **What should happen when two sensors' packets are within `max_distance` of each other?** One's
+  damaged receptions are taken for copies of the other, and aren't repaired. With payloads like
+  "bay 01234: taken", a CRC-16 and 1,000 packets in a window, 72% are recovered in place of 78%, and
+  the tallies are 12% too high. Solving those groups anyway would save more, but would deliver more
+  wrong packets. The default of 8 bits suits plain payloads. Encrypted ones could use 16.
+- **Is a reception that's forwarded twice one reception, or two?** It's two, so it's tallied twice,
+  and each can be a source of a different packet. `add` could refuse the same gateway, time and bytes
+  a second time, but would have to search for them on every call.
+- **Should a combiner defend itself from a faulty gateway?** It doesn't. Receptions from the far
+  future are all kept, and a flood of alike ones takes quadratic time. A quota would need a limit
+  from you, and could refuse good receptions.
+- **Should `repair` return an intact copy when another copy is very bad?** It refuses, since too few
+  check bits would be left over all of the copies. A combiner delivers the intact one.
 
 ## Rules that must always hold
 1. A repair never changes a bit on which its copies agree.
@@ -14,7 +27,7 @@
 3. A repair is accepted only if no other choice of the disputed bits passes the checksum.
 4. A repair is accepted only if it leaves as many check bits unspent as I asked for.
 5. No reception contributes to two delivered packets, and none vanishes without a report.
-6. A packet that any gateway heard intact is never lost.
+6. A combiner never loses a packet that any gateway heard intact.
 7. A gateway's tally counts each of its receptions once, with the bits that it really got wrong, so
    long as no other sensor's packet in the window is within `max_distance` of them.
 

@@ -41,7 +41,7 @@ That prints `bay 17: taken`, `1: 1 wrong` and `2: 1 wrong`. demo/main.stet is a 
 | `combiner.advance(time)` | Says that everything heard before `time` has been added, and returns the outcomes that are now settled. Call it often, with the present time less your network's longest delay. |
 | `combiner.finish()` | Ends the stream, and returns the remaining outcomes. |
 | `combiner.tallies` | Each gateway's intact, damaged and lost receptions, and its bit errors. |
-| `mender.repair(checksum, [first, second], 8)` | Repairs copies that you've grouped yourself, or fails and says why. |
+| `mender.repair(checksum, [first, second], 8)` | Repairs copies that you've grouped yourself, or fails and says why. It uses all of them, so try `checksum.passes` on each first. |
 
 Each reception ends up in one outcome. It's a source of a `:delivered` packet, a `:surplus` copy of
 one that was delivered without it, or `:lost`, with the cause.
@@ -49,7 +49,7 @@ one that was delivered without it, or `:lost`, with the cause.
 | Setting | How to choose it |
 |-|-|
 | `min_unspent_bits` | Each disputed bit spends one check bit. With n left, a group that can't be repaired gives a wrong packet about once in 2^n. So 8 of a CRC-16 allows 8 disputed bits, and lets about 1 bad group in 256 through. |
-| `window` | The most by which two gateways' timestamps for one transmission can differ. Keep it shorter than the time between a sensor's transmissions. |
+| `window` | The most by which two gateways' timestamps for one transmission can differ. Keep it under half of the time between a sensor's transmissions, or the same bytes sent again can pass for a copy. |
 | `max_distance` | The most bits by which a reception can differ from another, or from a packet, and be taken for its copy. It's 8 unless you set it. Keep it below the distance between the *closest* two sensors' packets in a window, which is often only 10 bits if they aren't encrypted. Otherwise one's receptions pass for the other's, which hides losses, inflates tallies and stops repairs. With encrypted payloads, 16 is safe, and lets a wide checksum repair more. |
 
 A repaired packet is weaker evidence than an intact one, and a CRC stops no forger. If your packets
@@ -74,7 +74,9 @@ process peaks at 3.3 MB, of which the simulation alone needs 1.2.
 
 A packet is compared with the receptions in its window, 64 at a time, so its cost still grows with
 their number. A burst of 30,000 packets within one window takes about 0.7 seconds. Payloads that are
-nearly alike can take several times as long as random ones.
+nearly alike can take several times as long as random ones. Damaged receptions that are all alike are
+compared pair by pair, so 40,000 in one window take 4 to 7 seconds. A combiner sets no quotas, so
+limit each gateway's rate, and how far ahead its times may be, before you call `add`.
 
 package.counts is a profile that saves about 2%. After a change to the busy code, take it again with
 `stet build bench/parking.stet -o tmp/parking --profile --for-package -- tmp/parking 50000`.

@@ -34,7 +34,8 @@ pub data Settings {
   // packet is accepted, and leaves room for one fewer disputed bit.
   min_unspent_bits: Size,
 
-  // The most by which two gateways' timestamps for one transmission can differ.
+  // The most by which two gateways' timestamps for one transmission can differ. Keep it under half
+  // of the time between a sensor's transmissions.
   window: Duration,
 
   // A reception isn't taken for a copy of another, or of a packet, that differs from it in more
