@@ -50,7 +50,7 @@ one that was delivered without it, or `:lost`, with the cause.
 |-|-|
 | `min_unspent_bits` | Each disputed bit spends one check bit. With n left, a group that can't be repaired gives a wrong packet about once in 2^n. So 8 of a CRC-16 allows 8 disputed bits, and lets about 1 bad group in 256 through. |
 | `window` | The most by which two gateways' timestamps for one transmission can differ. Keep it under half of the time between a sensor's transmissions, or the same bytes sent again can pass for a copy. |
-| `max_distance` | The most bits by which a reception can differ from another, or from a packet, and be taken for its copy. It's 8 unless you set it. Keep it below the distance between the *closest* two sensors' packets in a window, which is often only 10 bits if they aren't encrypted. Otherwise one's receptions pass for the other's, which hides losses, inflates tallies and stops repairs. With encrypted payloads, 16 is safe, and lets a wide checksum repair more. |
+| `max_distance` | The most bits by which a reception can differ from another, or from a packet, and be taken for its copy. It's 8 unless you set it. Keep it below the distance between the *closest* two sensors' packets in a window, which is often only 10 bits if they aren't encrypted. Otherwise one's receptions pass for the other's, which hides losses, inflates tallies and stops repairs. With encrypted payloads of 10 bytes or more, 16 is safe, and lets a wide checksum repair more. |
 
 A repaired packet is weaker evidence than an intact one, and a CRC stops no forger. If your packets
 are authenticated, check that afterward as usual. NOTES.md has the exact rules for grouping.
