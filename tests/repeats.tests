@@ -1,0 +1,37 @@
+// A gateway forwards a reception again when its acknowledgment goes missing.
+import codec
+import mender { Checksum, Combiner, Gateway, Outcome, Settings }
+
+const crc16 = Checksum(mender.crc16_xmodem)
+const settings = Settings { min_unspent_bits: 8, window: 5ms }
+
+data Heard { gateway: Gateway, time: Moment, bytes: List<u8> }
+
+fn heard(gateway: Gateway, ms: Int, hex: Str) -> Heard {
+  Heard { gateway, time: Moment.from_ms(ms), bytes: codec.from_hex(hex) else panic("not hex") }
+}
+
+// "bay 17: taken", and then three copies of it with 1, 3 and 6 wrong bits.
+const intact = heard(1, 0, "6261792031373a2074616b656e1d56")
+const a = heard(1, 0, "6261792030373a2074616b656e1d56")
+const b = heard(2, 1, "6261692031373a2070616b656e1d5e")
+const c = heard(3, 2, "6361792030373b2074617b676f1d56")
+
+fn forward(edit combiner: Combiner, reception: Heard) -> Size {
+  combiner.add(reception.gateway, reception.time, reception.bytes)
+}
+
+fn packets_in(outcomes: [Outcome]) -> List<List<u8>> {
+  outcomes.filter_map(outcome => {
+    if outcome is :delivered(delivery) { delivery.packet } else { none }
+  })
+}
+
+test "a reception that's forwarded twice gives no packet that nobody sent" {
+  var combiner = Combiner(crc16, settings)
+  for reception in [a, a, b, c] {
+    _ = forward(edit combiner, reception) catch _ { continue }
+  }
+
+  expect packets_in(combiner.finish()) == [intact.bytes]
+}
