@@ -7,8 +7,9 @@ import ./core/combiner {
 import ./core/division { is_packet }
 import ./core/entry { end_of_time, start_of_time }
 import ./core/outcome {
-  Delivery, Filter, Gateway, Outcome, Reception, are_heard_together, are_sound, count_receptions,
-  has_no_repeats, is_matched_truly, is_right, mentions, packets_in, source_bytes, stands_for,
+  Delivery, Filter, Gateway, Identity, Outcome, Reception, are_heard_together, are_sound,
+  count_receptions, has_no_repeats, is_matched_truly, is_right, mentions, packets_in, source_bytes,
+  stands_for,
 }
 import ./core/repair { puzzle_of }
 import ./core/tally { Cell, score, tallied }
@@ -21,13 +22,18 @@ pub fn replay(
   settings: Settings,
   calls: [Call],
 ) -> (Combiner, List<Outcome>) {
-  // The laws below are about just the receptions that were long enough and in time.
+  // The laws below are about just the receptions that were long enough, in time and not repeats.
   claim fails == (settings.min_unspent_bits > checksum.width or settings.window < 0s)
   claim if succeeds { result.0.accepted == acceptable(calls, checksum.width / 8) }
 
   // No reception is in two outcomes, or twice in one, so none contributes to two packets.
   claim if succeeds {
     every id: Int { mentions(result.1, :with_id(id)) <= 1 }
+  }
+
+  // That's so however often it was forwarded, whatever ids its repeats might have been given.
+  claim if succeeds {
+    every identity: Identity { mentions(result.1, :with_identity(identity)) <= 1 }
   }
 
   // Each reception that was accepted is either in an outcome, or still waiting for one.
@@ -137,7 +143,17 @@ pub fn replay(
   (combiner, outcomes)
 }
 
-// The receptions that have at least this size, and aren't from before an earlier call's horizon.
+// Forwarding a reception again changes no id, outcome or tally, now or later, since it leaves the
+// combiner just as it was.
+pub fn forward_again(edit combiner: Combiner, heard: Reception) {
+  proved require combiner.accepted.has(heard)
+  claim fails and identical(combiner, old combiner)
+
+  _ = combiner.add(heard.gateway, heard.time, heard.bytes)
+}
+
+// The receptions that have at least this size, aren't from before an earlier call's horizon, and
+// don't have the gateway, time and bytes of an earlier one.
 spec fn acceptable(calls: [Call], min_size: Int) -> [Reception] {
   decreases calls.size
 
@@ -146,6 +162,10 @@ spec fn acceptable(calls: [Call], min_size: Int) -> [Reception] {
   taken = acceptable(earlier, min_size)
   :add(gateway, time, bytes) = last else return taken
   if bytes.size < min_size or time.micros() < horizon_after(earlier) { return taken }
+  if taken.any(heard => heard.gateway == gateway and heard.time == time and heard.bytes == bytes) {
+    return taken
+  }
+
   id = Size.of(taken.size) else return taken
   taken + [Reception { id, gateway, time, bytes }]
 }

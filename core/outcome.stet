@@ -66,13 +66,19 @@ pub data Loss { reception: Reception, cause: Cause }
 
 pub type Outcome = delivered(Delivery) | surplus(Surplus) | lost(Loss)
 
+// What makes a reception the same one, however often it's forwarded.
+pub spec data Identity { gateway: Gateway, time: Moment, bytes: List<u8> }
+
 // The receptions that a claim counts.
-pub spec type Filter = all | with_id(Int) | exactly(Reception)
+pub spec type Filter = all | with_id(Int) | with_identity(Identity) | exactly(Reception)
 
 pub spec fn Filter.admits(self, id: Int, gateway: Gateway, time: Moment, bytes: [u8]) -> Bool {
   match self {
     :all => true
     :with_id(wanted) => id == wanted
+    :with_identity(wanted) => {
+      gateway == wanted.gateway and time == wanted.time and bytes == wanted.bytes
+    }
     :exactly(heard) => {
       id == heard.id and gateway == heard.gateway and time == heard.time and bytes == heard.bytes
     }
