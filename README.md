@@ -37,7 +37,7 @@ That prints `bay 17: taken`, `1: 1 wrong` and `2: 1 wrong`. demo/main.stet is a 
 | Call | What it does |
 |-|-|
 | `Checksum(model)` | Prepares a CRC of 8, 16, 24 or 32 bits that ends each packet. Use `crc16_xmodem`, `crc16_kermit`, `crc24_ble`, `crc32` or your own `CrcModel`. |
-| `combiner.add(gateway, time, bytes)` | Takes a reception, in any order, and returns its id. It fails if that's late, or shorter than the checksum. |
+| `combiner.add(gateway, time, bytes)` | Takes a reception, in any order, and returns its id. It fails as `:too_short` if that's shorter than the checksum, or else as `:late` or `:repeated`. |
 | `combiner.advance(time)` | Says that everything heard before `time` has been added, and returns the outcomes that are now settled. Call it often, with the present time less your network's longest delay. |
 | `combiner.finish()` | Ends the stream, and returns the remaining outcomes. |
 | `combiner.tallies` | Each gateway's intact, damaged and lost receptions, and its bit errors. |
@@ -45,6 +45,12 @@ That prints `bay 17: taken`, `1: 1 wrong` and `2: 1 wrong`. demo/main.stet is a 
 
 Each reception ends up in one outcome. It's a source of a `:delivered` packet, a `:surplus` copy of
 one that was delivered without it, or `:lost`, with the cause.
+
+A gateway forwards a reception again when its acknowledgment goes missing, so expect repeats, and
+pass over them with `catch :repeated { continue }`. A repeat has the same gateway, time and bytes as
+a reception that was accepted, and changes nothing. One that was stamped with a new time can't be
+recognized. It's taken for another reception, so it's tallied again and can be a source of another
+packet. Give `add` the time that the gateway heard it, and not the time that it arrived.
 
 | Setting | How to choose it |
 |-|-|

@@ -44,8 +44,8 @@ test "a packet is delivered once, from its earliest intact copy" {
   ]
 }
 
-test "a reception that's forwarded twice doesn't deliver its packet twice" {
-  expect combine([(1, 0, taken), (1, 0, taken)])
+test "a repeat that's stamped with a new time doesn't deliver its packet twice" {
+  expect combine([(1, 0, taken), (1, 1, taken)])
     == ["bay 17: taken from 0/0", "1/0 copies packet 0"]
 }
 

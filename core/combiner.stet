@@ -60,13 +60,14 @@ InvalidSettings is Shown {
   }
 }
 
-pub type Rejected = too_short | late
+pub type Rejected = too_short | late | repeated
 
 Rejected is Shown {
   fn text(self) -> Text {
     match self {
       :too_short => "the reception is shorter than the checksum"
       :late => "the reception is from before a time that the combiner has advanced to"
+      :repeated => "a reception with the same gateway, time and bytes has already been accepted"
     }
   }
 }
@@ -155,9 +156,15 @@ pub fn Combiner.new(take checksum: Checksum, settings: Settings) -> Combiner fai
 }
 
 // Takes what a gateway heard, with the checksum at its end, and returns the reception's id.
-// Receptions may come in any order.
+// Receptions may come in any order. One that's forwarded again is refused, as late or as repeated.
 pub fn Combiner.add(edit self, gateway: Gateway, time: Moment, take bytes: List<u8>) -> Size
     fails Rejected {
+  spec is_short = (old bytes).size < old @checksum.width / 8
+  spec is_late = time.micros() < (old self).horizon()
+  spec is_repeat = any earlier in old @accepted {
+    earlier.gateway == gateway and earlier.time == time and earlier.bytes == old bytes
+  }
+
   claim if succeeds {
     result == old @next_id and @next_id == result + 1
   } else {
@@ -169,19 +176,21 @@ pub fn Combiner.add(edit self, gateway: Gateway, time: Moment, take bytes: List<
   }
 
   claim @reported == old @reported and @horizon() == (old self).horizon()
-  claim fails == (bytes.size < @checksum.width / 8 or time.micros() < (old self).horizon())
-  claim (fails :too_short) == (bytes.size < @checksum.width / 8)
+  claim fails == (is_short or is_late or is_repeat)
+  claim (fails :too_short) == is_short and (fails :late) == (is_late and not is_short)
 
   if bytes.size < @checksum.size() { fail :too_short }
 
   // Its packet may have been forgotten, and would then be delivered a second time.
   if time.micros() < @queue.horizon { fail :late }
 
+  // It isn't late, so if it was accepted before, it's still in the queue.
   id = @next_id
-  @next_id += 1
   heard = Reception { id, gateway, time, bytes }
-  @accepted = proof_only(@accepted + [heard])
-  @queue.add(heard)
+  spec accepted = @accepted + [heard]
+  if not @queue.add(heard) { fail :repeated }
+  @next_id += 1
+  @accepted = proof_only(accepted)
   id
 }
 

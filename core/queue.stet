@@ -6,6 +6,7 @@ import ./entry { Entry, Time, count_held, end_of_time, start_of_time }
 import ./outcome { Filter, Reception }
 import ./packed { Packed }
 import ./ring { Ring }
+import ./roster { Key, Roster }
 import ./wheel { Wheel, bucket_bits, bucket_count, follows }
 
 pub type Queue {
@@ -13,6 +14,7 @@ pub type Queue {
   pub readonly horizon: Time = start_of_time,
   wheel: Wheel,
   beyond_wheel: Heap<Entry> = Heap(),
+  roster: Roster,
 }
   claim @wheel.is_within(@horizon, reach_from(@horizon))
   claim is_heap_from(@beyond_wheel, reach_from(@horizon))
@@ -37,7 +39,7 @@ pub spec fn Queue.holds(self, filter: Filter) -> Int {
 pub fn Queue.new() -> Queue {
   claim result.horizon == start_of_time and every filter: Filter { result.holds(filter) == 0 }
 
-  Queue { wheel: Wheel() }
+  Queue { wheel: Wheel(), roster: Roster() }
 }
 
 inline fn wheel_reaches(horizon: Time, time: Time) -> Bool {
@@ -46,13 +48,16 @@ inline fn wheel_reaches(horizon: Time, time: Time) -> Bool {
   (time >> bucket_bits) - (horizon >> bucket_bits) < bucket_count
 }
 
-pub inline fn Queue.add(edit self, take heard: Reception) {
+// Returns false, and changes nothing, if it has a reception with the same gateway, time and bytes.
+pub inline fn Queue.add(edit self, take heard: Reception) -> Bool {
   require heard.time.micros() >= @horizon
   claim @horizon == old @horizon
   claim every filter: Filter {
-    @holds(filter) == (old self).holds(filter) + heard.count(filter)
+    @holds(filter) == (old self).holds(filter) + if result { heard.count(filter) } else { 0 }
   }
 
+  key = Key { gateway: heard.gateway, time: heard.time, bytes: Packed(heard.bytes) }
+  if not @roster.add(key, @horizon) { return false }
   if wheel_reaches(@horizon, heard.time.micros()) {
     @wheel.add(heard)
   } else {
@@ -60,6 +65,8 @@ pub inline fn Queue.add(edit self, take heard: Reception) {
     entry = Entry { id, gateway, heard_at: time, bytes: Packed(bytes) }
     @beyond_wheel.push(entry, (a, b) => a.is_before(b))
   }
+
+  true
 }
 
 // Moves the receptions from before the horizon to `ready`, earliest first. It never moves back.

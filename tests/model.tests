@@ -8,7 +8,19 @@ import ../core/plain
 
 const crc8 = CrcModel { ..mender.crc16_xmodem, width: 8, polynomial: 0x07 }
 
-data Stream { settings: Settings, receptions: List<Reception> }
+// A repeat is forwarded with its original's id, and isn't among the receptions.
+data Stream { settings: Settings, forwarded: List<Reception>, receptions: List<Reception> }
+
+fn Stream.new(settings: Settings, take forwarded: List<Reception>) -> Stream {
+  var receptions = List<Reception>()
+  for edit heard in forwarded {
+    original = receptions.find_where(other => Reception { ..other, id: heard.id } == heard)
+    heard.id = original else receptions.size
+    if original is none { receptions.push(heard) }
+  }
+
+  Stream { settings, forwarded, receptions }
+}
 
 fn draw_stream(seed: u32) -> Stream {
   var rng = random.new(seed), receptions = List<Reception>()
@@ -27,22 +39,26 @@ fn draw_stream(seed: u32) -> Stream {
   }
 
   rng.shuffle(edit receptions)
-  for id in 0..receptions.size { receptions[id].id = id }
   settings = Settings {
     min_unspent_bits: rng.below(7),
     window: rng.below(5) * 1us,
     max_distance: if rng.chance(0.5) { 8 } else { rng.below(17) },
   }
 
-  Stream { settings, receptions }
+  Stream(settings, receptions)
 }
 
 // An eager run advances after each reception, as far as the ones still to come allow.
 fn run(stream: Stream, is_eager: Bool) -> (List<Outcome>, Map<Gateway, Tally>) {
   var combiner = Combiner(Checksum(crc8), stream.settings), outcomes = List<Outcome>()
-  for id, heard in stream.receptions {
-    expect combiner.add(heard.gateway, heard.time, heard.bytes) == id
-    if is_eager and stream.receptions[id + 1..].min_by(other => other.time) is some(earliest) {
+  for at, heard in stream.forwarded {
+    if stream.forwarded[..at].has(heard) {
+      expect combiner.add(heard.gateway, heard.time, heard.bytes) fails :repeated
+    } else {
+      expect combiner.add(heard.gateway, heard.time, heard.bytes) == heard.id
+    }
+
+    if is_eager and stream.forwarded[at + 1..].min_by(other => other.time) is some(earliest) {
       outcomes.append(combiner.advance(earliest.time))
     }
   }
@@ -155,8 +171,7 @@ test "a loss that's blamed on a packet is close to one that its gateway heard" (
 test "how often the caller advances changes nothing" (seed: u32) {
   var stream = draw_stream(seed)
   if each(false, true) {
-    stream.receptions.sort_by(heard => heard.time)
-    for id in 0..stream.receptions.size { stream.receptions[id].id = id }
+    stream = Stream(stream.settings, stream.forwarded.sorted_by(heard => heard.time))
   }
 
   expect run(stream, is_eager: true) == run(stream, is_eager: false)

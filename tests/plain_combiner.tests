@@ -1,8 +1,8 @@
 // The Combiner as it was before it was tuned, with plain lists for its queues and no shortcuts in
 // its searches. Of the package's code, it calls only `passes` and `repair`.
 import mender {
-  Cause, Checksum, Delivery, Gateway, Loss, Matched, Outcome, Reception, Repair, Settings, Surplus,
-  Tally,
+  Cause, Checksum, Delivery, Gateway, Loss, Matched, Outcome, Reception, Rejected, Repair, Settings,
+  Surplus, Tally,
 }
 
 data Known { time: Moment, number: Size, packet: List<u8>, heard_by: List<Gateway> }
@@ -14,6 +14,7 @@ pub data PlainCombiner {
   tallies: Map<Gateway, Tally> = Map(),
   next_id: Size = 0,
   horizon: Moment? = none,
+  accepted: Set<(Gateway, Moment, List<u8>)> = Set(),
   waiting: List<Reception> = [],
   leftovers: List<Leftover> = [],
   recent: List<Known> = [],
@@ -40,9 +41,11 @@ fn count_disputes(group: [Reception]) -> Size {
   bits
 }
 
-// Returns none if the reception is rejected.
-pub fn PlainCombiner.add(edit self, gateway: Gateway, time: Moment, bytes: [u8]) -> Size? {
-  if bytes.size < @checksum.size() or (@horizon is some(horizon) and time < horizon) { return none }
+pub fn PlainCombiner.add(edit self, gateway: Gateway, time: Moment, bytes: [u8]) -> Size
+    fails Rejected {
+  if bytes.size < @checksum.size() { fail :too_short }
+  if @horizon is some(horizon) and time < horizon { fail :late }
+  if not @accepted.put((gateway, time, copy bytes)) { fail :repeated }
   reception = Reception { id: @next_id, gateway, time, bytes }
   place = @waiting.partition_point(other => turn_order(other) < turn_order(reception))
   @waiting.insert(place, reception)

@@ -1,6 +1,6 @@
 // A gateway forwards a reception again when its acknowledgment goes missing.
 import codec
-import mender { Checksum, Combiner, Gateway, Outcome, Settings }
+import mender { Checksum, Combiner, Gateway, Outcome, Settings, Tally }
 import random
 import ../core/plain
 
@@ -32,10 +32,110 @@ fn packets_in(outcomes: [Outcome]) -> List<List<u8>> {
 test "a reception that's forwarded twice gives no packet that nobody sent" {
   var combiner = Combiner(crc16, settings)
   for reception in [a, a, b, c] {
-    _ = forward(edit combiner, reception) catch _ { continue }
+    _ = forward(edit combiner, reception) catch :repeated { continue }
   }
 
   expect packets_in(combiner.finish()) == [intact.bytes]
+}
+
+const tallies_of_abc = Map.of_pairs([
+  (Gateway(1), Tally { damaged: 1, bits_compared: 120, bit_errors: 1 }),
+  (Gateway(2), Tally { damaged: 1, bits_compared: 120, bit_errors: 3 }),
+  (Gateway(3), Tally { damaged: 1, bits_compared: 120, bit_errors: 6 }),
+])
+
+test "a repeat gets no id, and has no outcome or tally" {
+  var combiner = Combiner(crc16, settings)
+  expect forward(edit combiner, a) == 0
+  expect forward(edit combiner, a) fails :repeated
+  expect forward(edit combiner, b) == 1
+  expect forward(edit combiner, c) == 2
+
+  [:delivered(delivery), :surplus(surplus)] = combiner.finish() else panic("other outcomes")
+  expect delivery.packet == intact.bytes and delivery.disputed_bits == 4
+  expect delivery.sources.map(source => source.reception.id) == [0, 1]
+  expect surplus.packet_number == 0 and surplus.matched.reception.id == 2
+  expect combiner.tallies == tallies_of_abc
+}
+
+test "repeats are refused in any order, and aren't pending" {
+  var combiner = Combiner(crc16, settings)
+  if each(false, true) { _ = combiner.advance(Moment.epoch()) }
+  for reception in [c, a, b] { _ = forward(edit combiner, reception) }
+  for reception in [c, b, a] { expect forward(edit combiner, reception) fails :repeated }
+  expect combiner.pending() == 3
+  expect packets_in(combiner.finish()) == [intact.bytes]
+  expect combiner.tallies == tallies_of_abc
+}
+
+test "an intact reception's repeat isn't a surplus copy" {
+  var combiner = Combiner(crc16, settings)
+  _ = forward(edit combiner, intact)
+  expect forward(edit combiner, intact) fails :repeated
+  expect combiner.finish() is [:delivered(_)]
+  expect combiner.tallies[1] == Tally { intact: 1, bits_compared: 120 }
+}
+
+test "another gateway, time or packet makes another reception" {
+  var combiner = Combiner(crc16, settings)
+  if each(false, true) { _ = combiner.advance(Moment.epoch()) }
+  free = heard(1, 0, "6261792031383a2066726565b475")
+  expect forward(edit combiner, intact) == 0
+  expect forward(edit combiner, Heard { ..intact, gateway: 2 }) == 1
+  expect forward(edit combiner, Heard { ..intact, time: intact.time + 1us }) == 2
+  expect forward(edit combiner, free) == 3
+
+  outcomes = combiner.finish()
+  expect packets_in(outcomes) == [intact.bytes, free.bytes]
+  expect outcomes.count(outcome => outcome is :surplus(copied) and copied.packet_number == 0) == 2
+  expect combiner.tallies[1].intact == 3
+}
+
+test "so does any one bit, or a zero at either end" {
+  var combiner = Combiner(crc16, settings)
+  if each(false, true) { _ = combiner.advance(Moment.epoch()) }
+  bytes = List.filled(each(2, 8, 23, 24, 25, 70), u8(7))
+  variants = [bytes, concat([[0], bytes]), bytes + [0]]
+    + List.filled_by(8 * bytes.size, bit => plain.flipped(bytes, [bit]))
+  for id, variant in variants { expect combiner.add(1, Moment.epoch(), variant) == id }
+  for variant in variants {
+    expect combiner.add(1, Moment.epoch(), variant) fails :repeated
+  }
+}
+
+test "a repeat that's late fails as late" {
+  var combiner = Combiner(crc16, settings)
+  reception = Heard { ..intact, time: Moment.from_ms(10) }
+  _ = forward(edit combiner, reception)
+  _ = combiner.advance(reception.time)
+  expect forward(edit combiner, reception) fails :repeated
+  _ = combiner.advance(reception.time + 1us)
+  expect forward(edit combiner, reception) fails :late
+  _ = combiner.finish()
+  expect forward(edit combiner, reception) fails :late
+  expect combiner.tallies[1].intact == 1
+}
+
+test "a reception from a year ahead is remembered, whatever is added in between" {
+  var combiner = Combiner(crc16, settings)
+  ahead = Heard { ..intact, time: Moment.epoch() + 365 * 24h }
+  _ = forward(edit combiner, ahead)
+  for second in 0..1000 {
+    _ = combiner.add(1, Moment.from_seconds(second), crc16.seal("bay {second}: free"))
+    _ = combiner.advance(Moment.from_seconds(second))
+  }
+
+  expect forward(edit combiner, ahead) fails :repeated
+  _ = combiner.advance(ahead.time)
+  expect forward(edit combiner, ahead) fails :repeated
+}
+
+test "a reception that's forwarded 40,000 times is lost once" {
+  var combiner = Combiner(crc16, settings)
+  _ = forward(edit combiner, a)
+  for _ in 1..40_000 { expect forward(edit combiner, a) fails :repeated }
+  expect combiner.finish() is [:lost(_)]
+  expect combiner.tallies[1] == Tally { lost: 1 }
 }
 
 // Some clocks are coarse, stuck or far ahead, and some packets are too long to be kept in place.

@@ -1,5 +1,5 @@
 // Makes the same calls on a Combiner and on the plain one, and compares all that they return.
-import mender { Checksum, Combiner, CrcModel, Gateway, Settings }
+import mender { Checksum, Combiner, CrcModel, Gateway, Rejected, Settings }
 import random
 import ../core/plain
 import ./plain_combiner { PlainCombiner }
@@ -55,16 +55,30 @@ fn draw_arrivals(edit rng: random.Rng, traffic: Traffic) -> List<Arrival> {
 
       // A few gateways' clocks are far off.
       skew = if rng.chance(0.02) { rng.between(-1_000_000, 100_000_000) } else { 0 }
-      arrivals.push(Arrival {
+      arrival = Arrival {
         at: time + rng.between(0, traffic.max_delay),
         gateway: one_of(edit rng, traffic.gateways),
         time: moment(time + skew),
         bytes: plain.flipped(packet, errors),
-      })
+      }
+
+      arrivals.push(arrival)
+
+      // Some are forwarded again, which may be too late.
+      while rng.chance(0.1) {
+        arrivals.push(Arrival { ..arrival, at: arrival.at + rng.between(0, traffic.max_delay) })
+      }
     }
   }
 
   arrivals.sorted_by(arrival => arrival.at)
+}
+
+type Answer = accepted(Size) | rejected(Rejected)
+
+fn answer(add: fn() -> Size fails Rejected) -> Answer {
+  id = add() catch reason { return :rejected(reason) }
+  :accepted(id)
 }
 
 fn compare(edit rng: random.Rng, traffic: Traffic) {
@@ -79,10 +93,8 @@ fn compare(edit rng: random.Rng, traffic: Traffic) {
       expect fast.tallies.entry_list() == slow.tallies.entry_list()
     }
 
-    match slow.add(gateway, time, bytes) {
-      some(id) => expect fast.add(gateway, time, bytes) == id
-      none => expect fast.add(gateway, time, bytes) fails :late
-    }
+    expect answer(() => fast.add(gateway, time, bytes))
+      == answer(() => slow.add(gateway, time, bytes))
   }
 
   expect fast.finish() == slow.advance(Moment.epoch() + 1_000_000h)

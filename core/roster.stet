@@ -1,0 +1,31 @@
+// Lists receptions by their gateway, time and bytes, so that a repeat can be recognized.
+import ./entry { Time }
+import ./outcome { Gateway }
+import ./packed { Packed }
+
+pub data Key { gateway: Gateway, time: Moment, bytes: Packed }
+
+pub type Roster {
+  keys: Set<Key> = Set(),
+
+  // Old keys are swept out each time that the set doubles, which is when it passes this size.
+  limit: Int = 0,
+}
+
+pub fn Roster.new() -> Roster { Roster {} }
+
+// Returns false if it already has the key. It may forget those from before the horizon.
+pub fn Roster.add(edit self, key: Key, horizon: Time) -> ignorable Bool {
+  if not @keys.add(key) { return false }
+  if @keys.size > @limit { @sweep(horizon) }
+  true
+}
+
+// This works in place, where `retain` would allocate a new set each time.
+fn Roster.sweep(edit self, horizon: Time) {
+  for at in reverse 0..@keys.size {
+    if @keys.key_at(at).time.micros() < horizon { @keys.swap_remove(@keys.key_at(at)) }
+  }
+
+  @limit = 2 * @keys.size
+}
