@@ -62,6 +62,10 @@ pub inline fn Chains.is_empty(self, chain: Size) -> Bool {
   @heads[chain] == no_slot
 }
 
+pub inline fn Chains.slots_in(self, chain: Size) -> Walk {
+  Walk { chains: self, slot: @heads[chain] }
+}
+
 pub inline fn Chains.push(edit self, chain: Size, slot: Size) {
   proved require @homes().get(slot) == loose
   claim @homes() == (old self).homes().with_item_at(slot, chain)
@@ -100,4 +104,16 @@ pub inline fn Chains.move_all(edit self, from: Size, to: Size) {
   @heads[to] = head
   @links =
     proof_only(@links.map(link => if link.home == from { Link { ..link, home: to } } else { link }))
+}
+
+// Goes through one chain's slots.
+pub type Walk { chains: read Chains, slot: Int }
+
+pub Walk is Iterator {
+  fn next(edit self) -> Size? {
+    slot = @slot
+    if slot == no_slot { return none }
+    @slot = @chains.next[slot]
+    slot
+  }
 }

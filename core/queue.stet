@@ -7,6 +7,7 @@ import ./outcome { Filter, Reception }
 import ./packed { Packed }
 import ./ring { Ring }
 import ./roster { Key, Roster }
+import ./sieve { Sieve }
 import ./wheel { Wheel, bucket_bits, bucket_count, follows }
 
 pub type Queue {
@@ -14,6 +15,9 @@ pub type Queue {
   pub readonly horizon: Time = start_of_time,
   wheel: Wheel,
   beyond_wheel: Heap<Entry> = Heap(),
+
+  // A reception is in the sieve if that covers its bucket, and otherwise on the roster.
+  sieve: Sieve,
   roster: Roster,
 }
   claim @wheel.is_within(@horizon, reach_from(@horizon))
@@ -39,7 +43,7 @@ pub spec fn Queue.holds(self, filter: Filter) -> Int {
 pub fn Queue.new() -> Queue {
   claim result.horizon == start_of_time and every filter: Filter { result.holds(filter) == 0 }
 
-  Queue { wheel: Wheel(), roster: Roster() }
+  Queue { wheel: Wheel(), sieve: Sieve(), roster: Roster() }
 }
 
 inline fn wheel_reaches(horizon: Time, time: Time) -> Bool {
@@ -56,13 +60,36 @@ pub inline fn Queue.add(edit self, take heard: Reception) -> Bool {
     @holds(filter) == (old self).holds(filter) + if result { heard.count(filter) } else { 0 }
   }
 
-  key = Key { gateway: heard.gateway, time: heard.time, bytes: Packed(heard.bytes) }
+  time = heard.time.micros()
+  if wheel_reaches(@horizon, time) {
+    if @wheel.is_empty_at(time) { @sieve.start(time) }
+    if @sieve.covers(time) and not @sieve.may_have(heard.gateway, time) {
+      @sieve.add(heard.gateway, time)
+      @wheel.add(heard)
+      return true
+    }
+  }
+
+  Reception { id, gateway, time: heard_at, bytes } = take heard
+  @add_doubtful(Entry { id, gateway, heard_at, bytes: Packed(bytes) })
+}
+
+// Adds a reception that the sieve couldn't show to be new, unless it's a repeat.
+fn Queue.add_doubtful(edit self, take entry: Entry) -> Bool {
+  (key, time) = (Key(entry), entry.time())
+  if @sieve.covers(time) {
+    // This bucket is small, since each of its receptions set a new bit in its filter.
+    if @wheel.slots_at(time).any(slot => key.is_of(@wheel.slots[slot])) { return false }
+
+    // To keep that so, it goes on the roster from now on.
+    for slot in @wheel.slots_at(time) { @roster.add(Key(@wheel.slots[slot]), @horizon) }
+    @sieve.stop(time)
+  }
+
   if not @roster.add(key, @horizon) { return false }
-  if wheel_reaches(@horizon, heard.time.micros()) {
-    @wheel.add(heard)
+  if wheel_reaches(@horizon, time) {
+    @wheel.add_entry(entry)
   } else {
-    Reception { id, gateway, time, bytes } = take heard
-    entry = Entry { id, gateway, heard_at: time, bytes: Packed(bytes) }
     @beyond_wheel.push(entry, (a, b) => a.is_before(b))
   }
 

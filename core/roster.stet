@@ -1,9 +1,17 @@
 // Lists receptions by their gateway, time and bytes, so that a repeat can be recognized.
-import ./entry { Time }
+import ./entry { Entry, Time }
 import ./outcome { Gateway }
 import ./packed { Packed }
 
 pub data Key { gateway: Gateway, time: Moment, bytes: Packed }
+
+pub inline fn Key.new(entry: Entry) -> Key {
+  Key { gateway: entry.gateway, time: entry.heard_at, bytes: entry.bytes }
+}
+
+pub inline fn Key.is_of(self, entry: Entry) -> Bool {
+  @time == entry.heard_at and @gateway == entry.gateway and @bytes == entry.bytes
+}
 
 pub type Roster {
   keys: Set<Key> = Set(),

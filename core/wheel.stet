@@ -1,5 +1,5 @@
 // Drops receptions into buckets by time, and sorts each bucket as it's emptied.
-import ./chains { Chains, loose }
+import ./chains { Chains, Walk, loose }
 import ./entry { Entry, Time, count_held, vacant }
 import ./outcome { Filter, Reception }
 import ./ring { Ring }
@@ -51,6 +51,15 @@ pub fn Wheel.new() -> Wheel {
   claim result.slots.size == 0
 
   Wheel { chains: Chains(draining_chain + 1) }
+}
+
+pub inline fn Wheel.is_empty_at(self, time: Time) -> Bool {
+  @chains.is_empty(place_of(time >> bucket_bits))
+}
+
+// The slots in this time's bucket.
+pub inline fn Wheel.slots_at(self, time: Time) -> Walk {
+  @chains.slots_in(place_of(time >> bucket_bits))
 }
 
 pub inline fn Wheel.add(edit self, take heard: Reception) {

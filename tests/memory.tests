@@ -29,3 +29,25 @@ test "a steady stream takes no more room as it goes on" {
   one = sim.bytes_allocated(() => stream(edit combiner, 1000, 1001)) - setup
   expect sim.bytes_allocated(() => stream(edit combiner, 1001, 11_001)) == setup + 10_000 * one
 }
+
+// Each millisecond has two receptions with one stamp, and a repeat. They wait for `delay`.
+fn forward_twice(edit combiner: Combiner, delay: Duration, from: Int, until: Int) {
+  for ms in from..until {
+    time = Moment.from_ms(ms)
+    _ = combiner.add(1, time, "only noise")
+    _ = combiner.add(1, time, "more noise")
+    expect combiner.add(1, time, "only noise") fails :repeated
+    _ = combiner.advance(time - delay)
+  }
+}
+
+test "nor does what it remembers to recognize repeats" {
+  settings = Settings { min_unspent_bits: 8, window: 100us }
+  var combiner = Combiner(Checksum(mender.crc16_xmodem), settings)
+  delay = each(0ms, 300ms, 1500ms)
+  forward_twice(edit combiner, delay, 0, 5000)
+
+  one = sim.bytes_allocated(() => forward_twice(edit combiner, delay, 5000, 5001))
+  expect sim.bytes_allocated(() => forward_twice(edit combiner, delay, 5001, 15_001))
+    == 10_000 * one
+}

@@ -1,0 +1,48 @@
+// Shows that most receptions are new from their gateway and time alone, which is much quicker than
+// keeping them in a Roster. Each of the wheel's buckets can have a Bloom filter of those stamps.
+import ./entry { Time }
+import ./outcome { Gateway }
+import ./wheel { bucket_bits, bucket_count, place_of }
+
+// With the number of its bucket, a filter fills one cache line.
+const filter_words = 7
+
+const no_bucket = Int.min_value()
+
+data Row { bucket: Int = no_bucket, filter: [u64; filter_words] = [0; filter_words] }
+
+pub type Sieve { rows: List<Row> } where rows.size == bucket_count
+
+pub fn Sieve.new() -> Sieve { Sieve { rows: List.filled(bucket_count, Row {}) } }
+
+inline fn row_of(time: Time) -> Size { place_of(time >> bucket_bits) }
+
+// A stamp sets up to three bits, in one word of its filter.
+inline fn bits_of(gateway: Gateway, time: Time) -> (Size, u64) {
+  mixed = (gateway *% 0x9e37_79b9_7f4a_7c15 +% u64.wrap(time)) *% 0x9e37_79b9_7f4a_7c15
+  var bits = u64(0)
+  for shift in [43, 49, 55] { bits |= u64(1) << Int((mixed >> shift) & 63) }
+  (Int(mixed.mul_high(filter_words)), bits)
+}
+
+// Returns whether this time's bucket has a filter.
+pub inline fn Sieve.covers(self, time: Time) -> Bool {
+  @rows[row_of(time)].bucket == time >> bucket_bits
+}
+
+// Gives this time's bucket an empty filter.
+pub inline fn Sieve.start(edit self, time: Time) {
+  @rows[row_of(time)] = Row { bucket: time >> bucket_bits }
+}
+
+pub fn Sieve.stop(edit self, time: Time) { @rows[row_of(time)].bucket = no_bucket }
+
+pub inline fn Sieve.may_have(self, gateway: Gateway, time: Time) -> Bool {
+  (word, bits) = bits_of(gateway, time)
+  @rows[row_of(time)].filter[word] & bits == bits
+}
+
+pub inline fn Sieve.add(edit self, gateway: Gateway, time: Time) {
+  (word, bits) = bits_of(gateway, time)
+  @rows[row_of(time)].filter[word] |= bits
+}
