@@ -63,6 +63,9 @@ pub inline fn Chains.is_empty(self, chain: Size) -> Bool {
 }
 
 pub inline fn Chains.slots_in(self, chain: Size) -> Walk {
+  claim every slot in result.remaining() { @homes().get(slot) == chain }
+  claim every slot, home in @homes() { home != chain or result.remaining().has(slot) }
+
   Walk { chains: self, slot: @heads[chain] }
 }
 
@@ -108,9 +111,36 @@ pub inline fn Chains.move_all(edit self, from: Size, to: Size) {
 
 // Goes through one chain's slots.
 pub type Walk { chains: read Chains, slot: Int }
+  claim @slot == no_slot or (@chains.links.get(@slot) is some(link) and link.home != loose)
+
+pub spec fn Walk.remaining(self) -> [Int] { @chains.slots_from(@slot) }
+
+// This slot, and those that follow it in its chain.
+spec fn Chains.slots_from(self, slot: Int) -> [Int] {
+  claim every other in result {
+    @links.get(slot) is some(link) and @links.get(other) is some(its) and its.home == link.home
+  }
+
+  claim if @links.get(slot) is some(link) and link.home != loose {
+    every other, its in @links {
+      its.home != link.home or its.depth > link.depth or result.has(other)
+    }
+  }
+
+  decreases if @links.get(slot) is some(link) { link.depth + 1 } else { 0 }
+
+  link = @links.get(slot) else return []
+  if link.home == loose { [] } else { [slot] + @slots_from(@next[slot]) }
+}
 
 pub Walk is Iterator {
   fn next(edit self) -> Size? {
+    claim if result is some(slot) {
+      (old self).remaining() == [slot] + @remaining()
+    } else {
+      (old self).remaining().size == 0 and @remaining().size == 0
+    }
+
     slot = @slot
     if slot == no_slot { return none }
     @slot = @chains.next[slot]

@@ -14,8 +14,8 @@ import ./grouping { Group, copies_of, has_each_gateway_once }
 import ./likeness { Sketch, distance }
 import ./marks { is_marked }
 import ./outcome {
-  Cause, Delivery, Filter, Gateway, Loss, Matched, Outcome, Reception, Sent, Surplus, Terms,
-  are_heard_together, count_receptions, count_sources, has_no_repeats, is_copy_of, is_right,
+  Cause, Delivery, Filter, Gateway, Identity, Loss, Matched, Outcome, Reception, Sent, Surplus,
+  Terms, are_heard_together, count_receptions, count_sources, has_no_repeats, is_copy_of, is_right,
   mentions, packet_in, packets_in, sent_as, source_bytes, stands_for,
 }
 import ./packed { Packed }
@@ -110,6 +110,13 @@ pub type Combiner {
   // Each reception is either held or in one outcome, just as it was added.
   claim every filter: Filter {
     holds(self, filter) + mentions(@reported, filter) == count_receptions(@accepted, filter)
+  }
+  // None was accepted twice, and those whose repeats wouldn't be late are all in the queue.
+  claim every identity: Identity {
+    count = count_receptions(@accepted, :with_identity(identity))
+    count <= 1
+      and (identity.time.micros() < @queue.horizon
+        or @queue.holds(:with_identity(identity)) == count)
   }
   // The counters and the tallies agree with the outcomes.
   claim @reported_count == mentions(@reported, :all)

@@ -69,6 +69,10 @@ pub type Outcome = delivered(Delivery) | surplus(Surplus) | lost(Loss)
 // What makes a reception the same one, however often it's forwarded.
 pub spec data Identity { gateway: Gateway, time: Moment, bytes: List<u8> }
 
+internal spec fn Reception.identity(self) -> Identity {
+  Identity { gateway: @gateway, time: @time, bytes: @bytes }
+}
+
 // The receptions that a claim counts.
 pub spec type Filter = all | with_id(Int) | with_identity(Identity) | exactly(Reception)
 

@@ -3,12 +3,14 @@
 // Those of the next second or so are dropped into a wheel of buckets, and each bucket is sorted as
 // the horizon passes it. Later ones wait in a heap until the wheel reaches them.
 import ./entry { Entry, Time, count_held, end_of_time, start_of_time }
-import ./outcome { Filter, Reception }
+import ./outcome { Filter, Gateway, Identity, Reception }
 import ./packed { Packed }
 import ./ring { Ring }
 import ./roster { Key, Roster }
-import ./sieve { Sieve }
+import ./sieve { Sieve, row_of }
 import ./wheel { Wheel, bucket_bits, bucket_count, follows }
+
+part proofs/queue
 
 pub type Queue {
   // Every reception from before this time has already arrived, and has left the queue.
@@ -22,6 +24,22 @@ pub type Queue {
 }
   claim @wheel.is_within(@horizon, reach_from(@horizon))
   claim is_heap_from(@beyond_wheel, reach_from(@horizon))
+  claim every time: Time {
+    if @sieve.covers(time) { time < reach_from(@horizon) }
+  }
+  // Each reception that it holds can be found, and the roster has no others that are in time.
+  claim every identity: Identity {
+    time = identity.time.micros()
+    if time >= @horizon and @sieve.covers(time) and @holds(:with_identity(identity)) > 0 {
+      @sieve.has_bits(identity.gateway, time)
+    }
+  }
+  claim every key: Key {
+    (time, is_held) = (key.time.micros(), @holds(:with_identity(key.identity())) > 0)
+    if time >= @horizon {
+      if @roster.has(key) { is_held } else { @sieve.covers(time) or not is_held }
+    }
+  }
 
 // The time at which a wheel that starts at this horizon ends.
 spec fn reach_from(horizon: Int) -> Int {
@@ -40,6 +58,15 @@ pub spec fn Queue.holds(self, filter: Filter) -> Int {
   @wheel.holds(filter) + count_held(@beyond_wheel.items(), filter)
 }
 
+// It still holds all that it held from its horizon on.
+pub spec fn Queue.has_kept(self, before: Queue) -> Bool {
+  every identity: Identity {
+    if identity.time.micros() >= @horizon {
+      @holds(:with_identity(identity)) == before.holds(:with_identity(identity))
+    }
+  }
+}
+
 pub fn Queue.new() -> Queue {
   claim result.horizon == start_of_time and every filter: Filter { result.holds(filter) == 0 }
 
@@ -55,14 +82,15 @@ inline fn wheel_reaches(horizon: Time, time: Time) -> Bool {
 // Returns false, and changes nothing, if it has a reception with the same gateway, time and bytes.
 pub inline fn Queue.add(edit self, take heard: Reception) -> Bool {
   require heard.time.micros() >= @horizon
-  claim @horizon == old @horizon
+  claim result == ((old self).holds(:with_identity(heard.identity())) == 0)
+  claim @horizon == old @horizon and (result or identical(self, old self))
   claim every filter: Filter {
     @holds(filter) == (old self).holds(filter) + if result { heard.count(filter) } else { 0 }
   }
 
   time = heard.time.micros()
   if wheel_reaches(@horizon, time) {
-    if @wheel.is_empty_at(time) { @sieve.start(time) }
+    if @wheel.is_empty_at(time) { @start_bucket(time) }
     if @sieve.covers(time) and not @sieve.may_have(heard.gateway, time) {
       @sieve.add(heard.gateway, time)
       @wheel.add(heard)
@@ -74,16 +102,28 @@ pub inline fn Queue.add(edit self, take heard: Reception) -> Bool {
   @add_doubtful(Entry { id, gateway, heard_at, bytes: Packed(bytes) })
 }
 
+inline fn Queue.start_bucket(edit self, time: Time) {
+  proved require @horizon <= time < reach_from(@horizon) and @wheel.has_none_at(time)
+  claim identical(self, Queue { ..old self, sieve: @sieve })
+  claim @sieve.covers(time) and every gateway: Gateway { not @sieve.has_bits(gateway, time) }
+
+  @sieve.start(time)
+}
+
 // Adds a reception that the sieve couldn't show to be new, unless it's a repeat.
 fn Queue.add_doubtful(edit self, take entry: Entry) -> Bool {
+  proved require entry.is_new() and entry.time() >= @horizon
+  claim result == ((old self).holds(:with_identity(Key(entry).identity())) == 0)
+  claim @horizon == old @horizon and (result or identical(self, old self))
+  claim every filter: Filter {
+    @holds(filter) == (old self).holds(filter) + if result { entry.count(filter) } else { 0 }
+  }
+
   (key, time) = (Key(entry), entry.time())
   if @sieve.covers(time) {
     // This bucket is small, since each of its receptions set a new bit in its filter.
-    if @wheel.slots_at(time).any(slot => key.is_of(@wheel.slots[slot])) { return false }
-
-    // To keep that so, it goes on the roster from now on.
-    for slot in @wheel.slots_at(time) { @roster.add(Key(@wheel.slots[slot]), @horizon) }
-    @sieve.stop(time)
+    if @wheel.has(key) { return false }
+    @move_to_roster(time)
   }
 
   if not @roster.add(key, @horizon) { return false }
@@ -96,6 +136,40 @@ fn Queue.add_doubtful(edit self, take entry: Entry) -> Bool {
   true
 }
 
+// The sieve stops covering this time's bucket, until that's empty again.
+fn Queue.move_to_roster(edit self, time: Time) {
+  claim not @sieve.covers(time)
+  claim identical(self, Queue { ..old self, sieve: @sieve, roster: @roster })
+
+  list_bucket(edit @roster, @wheel, time, @horizon)
+  @sieve.stop(time)
+}
+
+inline fn list_bucket(edit roster: Roster, wheel: Wheel, time: Time, horizon: Time) {
+  claim every key: Key {
+    if key.time.micros() >= horizon {
+      roster.has(key)
+        == ((old roster).has(key)
+          or (row_of(key.time.micros()) == row_of(time)
+            and wheel.holds(:with_identity(key.identity())) > 0))
+    }
+  }
+
+  spec var done: [Int] = []
+  for slot in wheel.slots_at(time) {
+    invariant done + _rest.remaining() == wheel.slots_at(time).remaining()
+    invariant every key: Key {
+      if key.time.micros() >= horizon {
+        roster.has(key)
+          == ((old roster).has(key) or any listed in done { key.is_of(wheel.slots[listed]) })
+      }
+    }
+
+    roster.add(Key(wheel.slots[slot]), horizon)
+    spec done = done + [slot]
+  }
+}
+
 // Moves the receptions from before the horizon to `ready`, earliest first. It never moves back.
 pub simd fn Queue.advance(edit self, horizon: Time, edit ready: Ring<Entry>) {
   claim terminates
@@ -105,6 +179,8 @@ pub simd fn Queue.advance(edit self, horizon: Time, edit ready: Ring<Entry>) {
     @holds(filter) + count_held(ready.items(), filter)
       == (old self).holds(filter) + count_held((old ready).items(), filter)
   }
+
+  claim @has_kept(old self)
 
   if horizon <= @horizon { return }
   turn_wheel(edit @wheel, @horizon, horizon, edit ready)
@@ -117,6 +193,16 @@ pub simd fn Queue.advance(edit self, horizon: Time, edit ready: Ring<Entry>) {
     proof_only(reach_from(@horizon)),
   )
   @horizon = horizon
+  prove @has_kept(old self) by {
+    prove every identity: Identity {
+      if identity.time.micros() >= horizon {
+        count_held(ready.items(), :with_identity(identity))
+          == count_held((old ready).items(), :with_identity(identity))
+      }
+    } by {
+      earlier_entries_count_for_nothing(ready, old ready, identity)
+    }
+  }
 }
 
 // The ring's entries from this number on are from `since` or later, and before `until`.

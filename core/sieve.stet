@@ -13,12 +13,18 @@ data Row { bucket: Int = no_bucket, filter: [u64; filter_words] = [0; filter_wor
 
 pub type Sieve { rows: List<Row> } where rows.size == bucket_count
 
-pub fn Sieve.new() -> Sieve { Sieve { rows: List.filled(bucket_count, Row {}) } }
+pub fn Sieve.new() -> Sieve {
+  claim every time: Time { not result.covers(time) }
 
-inline fn row_of(time: Time) -> Size { place_of(time >> bucket_bits) }
+  Sieve { rows: List.filled(bucket_count, Row {}) }
+}
+
+pub inline fn row_of(time: Time) -> Size { place_of(time >> bucket_bits) }
 
 // A stamp sets up to three bits, in one word of its filter.
 inline fn bits_of(gateway: Gateway, time: Time) -> (Size, u64) {
+  claim result.0 < filter_words and result.1 != 0
+
   mixed = (gateway *% 0x9e37_79b9_7f4a_7c15 +% u64.wrap(time)) *% 0x9e37_79b9_7f4a_7c15
   var bits = u64(0)
   for shift in [43, 49, 55] { bits |= u64(1) << Int((mixed >> shift) & 63) }
@@ -30,19 +36,51 @@ pub inline fn Sieve.covers(self, time: Time) -> Bool {
   @rows[row_of(time)].bucket == time >> bucket_bits
 }
 
-// Gives this time's bucket an empty filter.
-pub inline fn Sieve.start(edit self, time: Time) {
-  @rows[row_of(time)] = Row { bucket: time >> bucket_bits }
-}
-
-pub fn Sieve.stop(edit self, time: Time) { @rows[row_of(time)].bucket = no_bucket }
-
 pub inline fn Sieve.may_have(self, gateway: Gateway, time: Time) -> Bool {
+  claim result == @has_bits(gateway, time)
+
   (word, bits) = bits_of(gateway, time)
   @rows[row_of(time)].filter[word] & bits == bits
 }
 
+pub spec fn Sieve.has_bits(self, gateway: Gateway, time: Time) -> Bool {
+  opaque
+
+  (word, bits) = bits_of(gateway, time)
+  @rows[row_of(time)].filter[word] & bits == bits
+}
+
+// Gives this time's bucket an empty filter, in place of any from an earlier turn of the wheel.
+pub inline fn Sieve.start(edit self, time: Time) {
+  claim @covers(time) and every gateway: Gateway { not @has_bits(gateway, time) }
+  claim @differs_only_at(old self, time)
+
+  @rows[row_of(time)] = Row { bucket: time >> bucket_bits }
+}
+
+pub fn Sieve.stop(edit self, time: Time) {
+  claim every other: Time { row_of(other) != row_of(time) or not @covers(other) }
+  claim @differs_only_at(old self, time)
+
+  @rows[row_of(time)].bucket = no_bucket
+}
+
 pub inline fn Sieve.add(edit self, gateway: Gateway, time: Time) {
+  claim @has_bits(gateway, time)
+  claim every other: Time {
+    @covers(other) == (old self).covers(other) and every sender: Gateway {
+      if (old self).has_bits(sender, other) { @has_bits(sender, other) }
+    }
+  }
+
   (word, bits) = bits_of(gateway, time)
   @rows[row_of(time)].filter[word] |= bits
+}
+
+pub spec fn Sieve.differs_only_at(self, before: Sieve, time: Time) -> Bool {
+  every other: Time {
+    row_of(other) == row_of(time)
+      or (@covers(other) == before.covers(other)
+        and every gateway: Gateway { @has_bits(gateway, other) == before.has_bits(gateway, other) })
+  }
 }

@@ -68,6 +68,7 @@ pub spec fn Timeline.is_like(self, before: Timeline) -> Bool {
 pub inline fn Timeline.receive(edit self, edit queue: Queue, horizon: Time) {
   proved require queue.horizon == @horizon
   claim queue.horizon == max(horizon, old queue.horizon) and @horizon == queue.horizon
+  claim queue.has_kept(old queue)
   claim @entries.first == old @entries.first
     and @entries.end >= old @entries.end
     and @indexed == old @indexed

@@ -1,8 +1,9 @@
 // Drops receptions into buckets by time, and sorts each bucket as it's emptied.
 import ./chains { Chains, Walk, loose }
 import ./entry { Entry, Time, count_held, vacant }
-import ./outcome { Filter, Reception }
+import ./outcome { Filter, Identity, Reception }
 import ./ring { Ring }
+import ./roster { Key }
 
 part proofs/wheel
 
@@ -53,13 +54,33 @@ pub fn Wheel.new() -> Wheel {
   Wheel { chains: Chains(draining_chain + 1) }
 }
 
+pub spec fn Wheel.has_none_at(self, time: Time) -> Bool {
+  every entry in @slots { home_of(entry) != place_of(time >> bucket_bits) }
+}
+
 pub inline fn Wheel.is_empty_at(self, time: Time) -> Bool {
+  claim result == @has_none_at(time)
+
   @chains.is_empty(place_of(time >> bucket_bits))
 }
 
 // The slots in this time's bucket.
 pub inline fn Wheel.slots_at(self, time: Time) -> Walk {
+  spec place = place_of(time >> bucket_bits)
+  claim every slot in result.remaining() {
+    @slots.get(slot) is some(entry) and home_of(entry) == place
+  }
+
+  claim every slot, entry in @slots { home_of(entry) != place or result.remaining().has(slot) }
+
   @chains.slots_in(place_of(time >> bucket_bits))
+}
+
+// This goes through all of the key's bucket.
+pub fn Wheel.has(self, key: Key) -> Bool {
+  claim result == (@holds(:with_identity(key.identity())) > 0)
+
+  @slots_at(key.time.micros()).any(slot => key.is_of(@slots[slot]))
 }
 
 pub inline fn Wheel.add(edit self, take heard: Reception) {
