@@ -11,6 +11,5 @@ proof fn earlier_entries_count_for_nothing(
     == count_held(before.items(), :with_identity(identity))
 
   count = before.end - before.first
-  prove ring.items()[..count] == before.items()
   prove count_held(ring.items()[count..], :with_identity(identity)) == 0
 }
