@@ -23,7 +23,7 @@ pub spec fn Key.identity(self) -> Identity {
 pub type Roster {
   keys: Set<Key> = Set(),
 
-  // Old keys are swept out each time that the set doubles, which is when it passes this size.
+  // Old keys are swept out when the set passes this size, a quarter more than the last sweep left.
   limit: Int = 0,
 }
 
@@ -57,5 +57,5 @@ fn Roster.sweep(edit self, horizon: Time) {
     if @keys.key_at(at).time.micros() < horizon { @keys.swap_remove(@keys.key_at(at)) }
   }
 
-  @limit = 2 * @keys.size
+  @limit = @keys.size + @keys.size / 4
 }
