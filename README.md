@@ -64,25 +64,31 @@ are authenticated, check that afterward as usual. NOTES.md has the exact rules f
 ## Speed
 `stet build bench/parking.stet -o tmp/parking && tmp/parking 1000000` streams a million packets from
 50,000 sensors through one combiner, with a 200 ms window. Their 4.5 million receptions arrive up to
-300 ms out of order. On one core, that takes about 1.35 seconds with AVX-512, or 1.9 with AVX2. The
-process peaks at 3.3 MB, of which the simulation alone needs 1.2.
+300 ms out of order. On one core, that takes about 1.15 seconds with AVX-512, or 1.45 with AVX2. The
+process peaks at 3.5 MB, of which the simulation alone needs 1.2. Looking for repeats accounts for
+about 3% of the time. It costs more, about 25% in time and 30% in memory, if `advance` stays over a
+second behind the receptions, since each one then has to be kept in a hash set.
 
 `stet build bench/main.stet -o tmp/bench && tmp/bench 200000` scores the deliveries. Its city sends
 5,000 packets a second, each heard by one to five gateways, and it advances before every reception:
 
 | Packets | Window | Packets a second | Had an intact copy | Recovered | Wrong |
 |-|-|-:|-:|-:|-:|
-| 22 bytes, CRC-16, 8 bits unspent | 2 ms | 1,200,000 | 26% | 78% | 16 |
-| 22 bytes, CRC-16, 8 bits unspent | 200 ms | 650,000 | 26% | 78% | 16 |
-| 255 bytes, CRC-16, 8 bits unspent | 2 ms | 700,000 | 26% | 79% | 8 |
-| 24 bytes, CRC-32, 16 bits unspent | 2 ms | 1,200,000 | 26% | 79% | 0 |
-| The same, with a `max_distance` of 16 | 2 ms | 1,100,000 | 26% | 81% | 0 |
+| 22 bytes, CRC-16, 8 bits unspent | 2 ms | 1,700,000 | 26% | 78% | 16 |
+| 22 bytes, CRC-16, 8 bits unspent | 200 ms | 900,000 | 26% | 78% | 16 |
+| 255 bytes, CRC-16, 8 bits unspent | 2 ms | 750,000 | 26% | 79% | 8 |
+| 24 bytes, CRC-32, 16 bits unspent | 2 ms | 1,700,000 | 26% | 79% | 0 |
+| The same, with a `max_distance` of 16 | 2 ms | 1,700,000 | 26% | 81% | 0 |
 
 A packet is compared with the receptions in its window, 64 at a time, so its cost still grows with
 their number. A burst of 30,000 packets within one window takes about 0.7 seconds. Payloads that are
 nearly alike can take several times as long as random ones. Damaged receptions that are all alike are
 compared pair by pair, so 40,000 in one window take 4 to 7 seconds. A combiner sets no quotas, so
 limit each gateway's rate, and how far ahead its times may be, before you call `add`.
+
+`stet build bench/flood.stet -o tmp/flood && tmp/flood` times `add` for a faulty gateway. 40,000
+repeats of one reception take under a millisecond, and 400,000 different receptions from a clock
+that's stuck take about 50 ms.
 
 package.counts is a profile that saves about 2%. After a change to the busy code, take it again with
 `stet build bench/parking.stet -o tmp/parking --profile --for-package -- tmp/parking 50000`.
@@ -92,6 +98,8 @@ Proved, for any series of calls on a combiner that return (proved.stet has these
 - Each reception that `add` accepts is either still waiting or in exactly one outcome, with the
   gateway, time and bytes that it came with. `pending` counts the waiting ones, and `finish` leaves
   none.
+- However often a reception is forwarded, it's accepted at most once, and is in at most one outcome.
+  Forwarding it again leaves the combiner just as it was, and so changes no id, outcome or tally.
 - A delivery differs from its sources only in bits on which they disagree. It reports how many those
   are, and they leave at least `min_unspent_bits` check bits unspent.
 - A delivery passes the checksum, and no other choice of those bits does. (*)
@@ -103,8 +111,8 @@ Proved, for any series of calls on a combiner that return (proved.stet has these
 - A source or a surplus copy belongs to a packet that was delivered, and its `bit_errors` are the
   bits in which it differs from that packet. The tallies add up just what the outcomes say.
 - `add` refuses just the receptions that are too short, or are from before a time that was given to
-  `advance`, or come after `finish`. It says which, and changes nothing. It gives the others ids in
-  order.
+  `advance`, or come after `finish`, or have the gateway, time and bytes of one that it accepted. It
+  gives the first reason that applies, and changes nothing. It gives the others ids in order.
 - `advance` and `finish` never loop forever.
 
 Proved of the parts, for calls that return:
@@ -137,7 +145,8 @@ Only tested:
 - That a reception is matched with the packet that it really came from, and so that a tally has the
   errors that really happened. That's a guess from likeness. tests/truth.tests compares it with what
   a city's sensors sent.
-- That no input causes a panic, and that a steady stream takes no more memory as it goes on.
+- That no input causes a panic, that a steady stream takes no more memory as it goes on, and that
+  `add` stays quick when a gateway's clock is stuck.
 
 The proofs take about two minutes from scratch. Their lemmas are in core/proofs/. division.stet,
 puzzle.stet and marks.stet in core/ only define words for claims, and are never built.

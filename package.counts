@@ -37,8 +37,8 @@
 =Recent_forget_before#d2196ded d8a74f51 32768 585b8054c8804dc7800000801be574bb346a65c374dafb74bb346a585b7400000100006d
 =Recent_search#82848cd6 43cf4c8a 2 abc380819e8010dd01cb1001000101585b01965a011b7401d60001000380c93b8000010183d380c93b80000101246a80c93b80000101fca48091c9801b748454c8845950841b74881b7494e38e94bb34881b74011b74014f7901bb34010001841b7490cb109038b980e04090c776840001801b7482988c80a3b882f37380bb3480af2080a3b8010001801b74821b7480cb10800ad88027ae8000038010dd80a3b8800001011b7484b41c8300010110dd01a3b801000101cb1001000101585b01827d01000101585b01b2b4011b740194e30100018000010110dd80cb108000018000010100010110dd8010dd801b7401e67780585b80000101000280000180bb34800000010000010000011b7480000080000001747901000001000001000001000001
 @./core/roster
-=Roster_add#a2b3220b 3eacf158 8192 3e80801b7480585b74000080000001
-=Roster_sweep#f4dc63ee 0e5d6613 128 0001801b748e54c88e585b8c00018e5c5180
+=Roster_add#a2b3220b 3eacf158 8192 3e80801b7480585b78000080000001
+=Roster_sweep#f4dc63ee 005998ba 512 0001801b748c54c88c585b8800018ce6d180
 @./core/timeline
 =Timeline_find_neighbors#a857c27e 6d1650fb 65536 cb10805f1e80819e7f10dd7bcb107b00017b585b01965a7b1b7480d6007f000380c93b7f00017b83d380c93b7f00017b246a80c93b7f00017b1b968091c9801b748454c8845950831b74881b7493e38e93bb34871b74011b74014f7901bb34010001831b748fcb108f38b97ee0408fc776830001801b7481988c7ea3b880f3737ebb347eaf2080a3b8730001801b7480cb107ecb107e0ad87e5f1e7e10dd7e10dd7e1b747e00016310dd7e00016300037e10dd7da3b87d0001011b7481b41c8000010110dd79a3b879000101cb1079000179585b01827d79000179585b01b2b4791b747e94e37d00017e00010110dd7ecb107e00017e00017000010100017e10dd7e00007e000001bb3471000001000001585b7e91c97e1b748754c8875950871b748b1b7497e38e97bb348b1b74011b74014f7901bb34010001871b7493cb109338b982e04093c7768700017e1b7482988c81a3b883f37382bb3481af207ea3b87100017e1b7482cb1082cb10810ad8815f1e8110dd811b748100017310dd8100016500038110dd80a3b8800001011b7484b41c8300010110dd7ca3b87c000101cb107c00017c585b01827d7c00017c585b01b2b47c1b748194e38000018100016010dd81cb108100018000017b00016000018110dd81000180bb348200000100000100000100007e74796f747971000001000001000001000001000001
 =Timeline_index_batch#dc2e57cd 606454c5 2048 cb1080c7e0801b748ccb108c5f1e8c819e8b10dd87cb1087000187585b01965a871b748cd6008b00038cc93b8b00018783d38cc93b8b000187246a8cc93b8b00018758aa8c5cbb8c0e158c00018000017000028c121680725d7400018083f38c1b7492719c92d8228c58848b1b748d00018b1b748f5dc78e1b7496267996bb348e00018b1b749305859338b991e04093b5c28b00018b585b8710dd8c5de0855cbb850e1585000179000170000285121679725d6e00017983f3851b748b719c8bf18a853f7e8c000001000001000001000001000001000001000080000001
