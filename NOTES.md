@@ -28,20 +28,20 @@ None.
   may dispute.
 - Its group takes neighbors closest first, at most one from each gateway, and passes over any that
   would dispute too many bits. A group is solved once, and its members are never tried again.
-- A solution has to be unique over the copies that its group took, and not over all that were heard.
-  They're chosen by likeness, before any equation is solved.
-- A majority vote doesn't stand in for a repair.
-- `repair` uses all of the copies that it's given, and may refuse although one is intact.
 - It isn't repaired at all if a neighbor is intact, or if a packet that close was delivered within
   the window and its gateway hasn't heard that one. If it's then lost, the cause is
   `like_heard_packet`.
+- A solution has to be unique over the copies that the group took, and not over all that were heard.
+  They're chosen by likeness, before any equation is solved.
+- A majority vote doesn't stand in for a repair.
+- `repair` uses all of the copies that it's given, and may refuse although one is intact.
 - A gateway counts as having heard a packet once one of its receptions has come out as that packet's
   source or surplus copy. A damaged one that's still waiting for its outcome doesn't count.
 - A damaged reception that gave no packet is a surplus copy of the closest packet within a window
   and `max_distance` that its gateway hasn't heard, or of the latest if several tie. Otherwise it's
   lost.
-- When two sensors' packets are within `max_distance`, likeness decides. One's damaged receptions can
-  be taken for copies of the other, and then aren't repaired.
+- When two sensors' packets are within `max_distance`, likeness decides. One's damaged receptions
+  can be taken for copies of the other, and then aren't repaired.
 - The same bytes within a window of a delivery are that packet again, even from the same gateway,
   and are surplus. Later than that, they're a new packet.
 - A repeat has the same gateway, time and bytes as a reception that was accepted, whether or not

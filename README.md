@@ -75,7 +75,7 @@ second behind the receptions, since each one then has to be kept in a hash set.
 | Packets | Window | Packets a second | Had an intact copy | Recovered | Wrong |
 |-|-|-:|-:|-:|-:|
 | 22 bytes, CRC-16, 8 bits unspent | 2 ms | 1,700,000 | 26% | 78% | 16 |
-| 22 bytes, CRC-16, 8 bits unspent | 200 ms | 900,000 | 26% | 78% | 16 |
+| 22 bytes, CRC-16, 8 bits unspent | 200 ms | 850,000 | 26% | 78% | 16 |
 | 255 bytes, CRC-16, 8 bits unspent | 2 ms | 750,000 | 26% | 79% | 8 |
 | 24 bytes, CRC-32, 16 bits unspent | 2 ms | 1,700,000 | 26% | 79% | 0 |
 | The same, with a `max_distance` of 16 | 2 ms | 1,700,000 | 26% | 81% | 0 |
