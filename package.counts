@@ -10,7 +10,7 @@
 =make_equations#f472b792 12251c3c 1 0001801b74924d0a9216ec928cc68895b801d3c088b90b88bb43921b749a31d09ad0e398e0409abb3492000001000080
 =make_syndromes_of_zeros#bfea0e64 ac27225a 1 3a2f801b748c74798c1b7492aaf392032901ad0492bb3492bb348c000080
 @./core/combiner
-=Combiner_add#c60444a0 6d6f1ba9 131072 96c8800000011b748000000130fd8025e4803b1877e83d804cee801b7484da1c834cf7804cee801b7484da1c83152d80000174a3118010dd80000180585b7413238000017b909d7f00017f585b0170367febcf7f1b747664217600010100017600017f93a280cdcb8000000143af7300028093a2806f9480000001000001
+=Combiner_add#c60444a0 a2e393c9 131072 96c8800000011b748000000130fd8025e4803b1877e83d80b67280d7e180000174a3118010dd80000180585b7413238000017b909d7f00017f585b0170367febcf7f1b747664217600010100017600017f93a280cdcb8000000143af7300028093a2806f9480000001000001
 =Combiner_advance#25fd1a7c 4f99c18e 1024 2a3280
 =Combiner_deliver#56bae976 36734a92 32768 cb10802e0f801b7483cb10821dd98210dd81a3b8810001011b7485b41c8400010110dd7da3b87d000101cb107d00017d585b01827d7d00017d585b01b2b47d1b748294e38100018200010110dd82f1ec8200017d0001811b7485048c84ab0e84000184585b01000184bb3484000181674282cad982c93b82d78270cc688200000100000100000100000193a28086b980819e7f10dd7bcb107b00017b585b01965a7b1b7480d60080000380c93b7f00017b83d380c93b7f00017b246a80c93b7f00017b14ac80475a80000280abc379dbd3791b74792273010001791b747b70f679aa2e79585b0100017900027924df79585b6493a2790ad879a66979bb34790000010000010000012a3279ed0280585b6d93a2800ad8805a2f805cbb800e1580000174000169000280121674725d6800017483f3801b7486719c86f18a801b748324df82585b6d93a2820ad88214858200000100000109878000017b00017f1b7483048c82ab0e82000182585b01000182bb348200017f2aa480dafb806f9480000001000001000001000001000001000001000001000001000001000001000001
 =Combiner_repair#e56df8b9 38f0966c 16384 70f6801dd98000017fc12a7b0001801b7484bb3484121680585b7f0001801b7484cb108322bb831b748700038700018610dd83cb107e00017e585b01b1127e642183000387988c8610dd83cb107e00017e585b01b1127ecb1083254e83cf20870000010000010000011b74830001811b74843daf83000101bb34830001810002810001811b748600038500018410dd82cb107d00017d585b01b1127d642181000385988c8410dd82cb107d00017d585b01b1127dcb1081254e81b48685000001000001000001585b8114dc82f0807c000181bb34830000011d1a80c93b7f00017b00038000017fc12a7b71fa80c93b7f00017b70f680cdcb801b7484000184a3b887a9e18585b98516ec858cc67e95b801d3c07eb90b7e0001851b7485c6410102ba85000001000001bb3484000380d7827f1b748100017f1b74835dc7831b748b26798bbb348300017f1b748805858738b985e04087b5c27f00017f585b7b933680d78280a3b884295083acb4832e037fcb1d83000001000380d7827f1b748100017f1b74835dc7821b748a26798abb348200017f1b748705858738b901e04087b5c27f00017f585b7ba3b88000000100018000000100016e00017810dd802a32800001781b747ba2c17a000078000001000001000001000001000001000001000001000001

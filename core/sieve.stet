@@ -26,10 +26,11 @@ inline fn bits_of(gateway: Gateway, time: Time) -> (Size, u64) {
   claim result.0 < filter_words and result.1 != 0
 
   mixed = (gateway *% 0x9e37_79b9_7f4a_7c15 +% u64.wrap(time)) *% 0x9e37_79b9_7f4a_7c15
-  var bits = u64(0)
-  for shift in [43, 49, 55] { bits |= u64(1) << Int((mixed >> shift) & 63) }
+  bits = bit_at(mixed >> 43) | bit_at(mixed >> 49) | bit_at(mixed >> 55)
   (Int(mixed.mul_high(filter_words)), bits)
 }
+
+inline fn bit_at(position: u64) -> u64 { u64(1) << Int(position & 63) }
 
 // Returns whether this time's bucket has a filter.
 pub inline fn Sieve.covers(self, time: Time) -> Bool {
