@@ -4,42 +4,50 @@
 None.
 
 ## Rules that must always hold
-1. A repair never changes a bit on which its copies agree.
+1. A repair or a vote never changes a bit on which its copies agree.
 2. Every delivered packet passes the checksum.
-3. A repair is accepted only if no other choice of the disputed bits passes the checksum.
-4. A repair is accepted only if it leaves as many check bits unspent as I asked for.
-5. No reception contributes to two delivered packets, and none vanishes without a report.
+3. A repair is accepted only if no other choice of the disputed bits passes the checksum, and a vote
+   only if no other choice of the open bits does.
+4. A repair or a vote is accepted only if it leaves as many check bits unspent as I asked for.
+5. No reception contributes to two delivered packets, and none vanishes without a report. Each has
+   exactly one outcome, with voting or without.
 6. A combiner never loses a packet that any gateway heard intact.
 7. A gateway's tally counts each of its receptions once, with the bits that it really got wrong, so
-   long as no other sensor's packet in the window is within `max_distance` of them.
+   long as no other sensor's packet in the window is within `max_distance` or `vote_distance` of
+   them.
 8. However often a reception is forwarded, it's accepted at most once, and so contributes to at most
    one delivered packet.
 9. Forwarding receptions again changes no id, outcome or tally.
 10. A reception that's long enough, in time and not a repeat is always accepted.
+11. A voted packet follows the majority on every bit that isn't open.
+12. Turning voting on takes nothing away. A reception that isn't lost without it has the same outcome
+    with it, apart from packet numbers.
+13. The same bytes aren't delivered twice within a window, with voting or without.
 
 ## Other rules
 - Receptions take turns in order of time, then gateway, then id. How often `advance` is called
   changes no outcome.
 - A packet comes out once `advance` is more than one window past its earliest source. A damaged
-  reception that isn't a source may take two.
+  reception that isn't a source may take two, or three if it gets a second chance.
 - An intact reception is delivered by itself, with no disputed bits.
 - A damaged reception's neighbors are the waiting ones of the same size, from other gateways, up to
   a window later. They differ from it in at most `max_distance` bits, and in no more than a repair
   may dispute.
 - Its group takes neighbors closest first, at most one from each gateway, and passes over any that
-  would dispute too many bits. A group is solved once, and its members are never tried again.
+  would dispute too many bits. A group is solved once, and its members join no other group.
 - It isn't repaired at all if a neighbor is intact, or if a packet that close was delivered within
   the window and its gateway hasn't heard that one. If it's then lost, the cause is
   `like_heard_packet`.
 - A solution has to be unique over the copies that the group took, and not over all that were heard.
   They're chosen by likeness, before any equation is solved.
-- A majority vote doesn't stand in for a repair.
+- A vote doesn't stand in for a repair. A combiner only votes on what it would otherwise lose.
 - `repair` uses all of the copies that it's given, and may refuse although one is intact.
 - A gateway counts as having heard a packet once one of its receptions has come out as that packet's
-  source or surplus copy. A damaged one that's still waiting for its outcome doesn't count.
+  source or surplus copy. A damaged one that's still waiting for its outcome doesn't count, and nor
+  does one that a vote placed.
 - A damaged reception that gave no packet is a surplus copy of the closest packet within a window
   and `max_distance` that its gateway hasn't heard, or of the latest if several tie. Otherwise it's
-  lost.
+  lost, or gets a second chance. Voted packets don't count here, and hold back no repair.
 - When two sensors' packets are within `max_distance`, likeness decides. One's damaged receptions
   can be taken for copies of the other, and then aren't repaired.
 - The same bytes within a window of a delivery are that packet again, even from the same gateway,
@@ -51,3 +59,35 @@ None.
 - A reception with a time far in the future waits for that time or for `finish`, and delays no other.
 - A combiner sets no quotas. Its caller limits each gateway's rate, and how far ahead its times may
   be.
+
+### A vote
+- `vote` refuses as `repair` does for `no_copies`, `unequal_sizes` and `too_short`, and then as
+  `too_few_copies` for fewer than three.
+- A disputed bit's margin is the difference between how many copies have 1 and how many have 0.
+- Tied bits are open, and each open bit spends a check bit. If that leaves too few unspent, the vote
+  is refused as `too_many_disputes`.
+- Then the bits of each greater margin are opened, smallest margin first, all of them or none. This
+  stops at the first margin that would leave too few unspent.
+- The other disputed bits are voted. They take the majority's value, and spend nothing.
+- It solves once for the open bits, and is refused as `no_solution` or `ambiguous` unless just one
+  choice passes.
+- `disputed_bits` counts the open bits and the voted ones. `voted_bits` is 0 where there was no vote,
+  and also where a vote could open every disputed bit.
+
+### A second chance
+- With a `vote_distance` above 0, the receptions that would have been lost take turns again, in the
+  usual order. One's turn comes once `advance` is more than three windows past it, or at `finish`.
+  Until it has an outcome, it's pending and isn't tallied.
+- It heads a panel. Candidates are the others that have had no such turn and sat on no panel, have
+  its size, are up to a window later, and differ from it in at most `vote_distance` bits. It takes
+  them closest first, then in turn order, and keeps to one member for each gateway.
+- With fewer than three members there's no panel. It alone is lost, and the others keep their turns.
+- A panel votes once. If that's refused, its members are all lost. A lost reception always keeps the
+  cause that it would have had.
+- Otherwise the packet is delivered, with the head's time and the members as its sources. But if
+  those bytes have been delivered within a window of that time, before or after it, the members are
+  surplus copies of that packet. Of two, it's the one with the later time, whatever their numbers.
+- A vote decides only its members' outcomes. They all come out at the head's turn, in turn order.
+- Outcomes come out in the order that they fall due, so a voted packet may follow one with a later
+  time. Packets are numbered as they come out. A second chance comes after any other outcome that's
+  due at the same moment, such as a packet from exactly two windows after its head.
