@@ -69,19 +69,37 @@ pub fn repair(checksum: Checksum, copies: [[u8]], min_unspent_bits: Size) -> Rep
   claim (fails :no_copies or fails :unequal_sizes or fails :too_short)
     == not are_comparable(copies, checksum)
 
-  first = copies.first() else fail :no_copies
-  if copies.any(other => other.size != first.size) { fail :unequal_sizes }
-  if first.size < checksum.size() { fail :too_short }
-
+  check_sizes(checksum, copies)
   disputes = mark_disputes(copies)
   disputed_bits = disputes.sum(byte => byte.count_ones())
   unspent_bits = checksum.width - disputed_bits
   if unspent_bits < min_unspent_bits { fail :too_many_disputes }
 
-  positions = list_positions(disputes)
-  spec posed = puzzle_of(checksum, copies)
+  prove disputes == puzzle_of(checksum, copies).mask
+  Repair { packet: solve(checksum, copies[0], disputes), disputed_bits, unspent_bits }
+}
+
+// Refuses copies that can't be compared.
+pub inline fn check_sizes(checksum: Checksum, copies: [[u8]]) fails Refusal {
+  first = copies.first() else fail :no_copies
+  if copies.any(other => other.size != first.size) { fail :unequal_sizes }
+  if first.size < checksum.size() { fail :too_short }
+}
+
+// Returns the one packet that passes, of those that differ from `first` only in the mask's bits.
+pub inline fn solve(checksum: Checksum, first: [u8], mask: [u8]) -> List<u8> fails Refusal {
+  proved require mask.size == first.size and first.size >= checksum.width / 8
+  spec posed = Puzzle { model: checksum.model, first, mask }
+  claim if succeeds { posed.allows(result) and checksum.passes(result) }
+  claim succeeds or fails :no_solution or fails :ambiguous
+  claim if checksum.is_proved_for(first.size) {
+    (if succeeds { posed.is_solved_only_by(result) })
+      and (if fails :no_solution { posed.has_no_solution() })
+      and (if fails :ambiguous { posed.is_ambiguous() })
+  }
+
+  positions = list_positions(mask)
   spec unknowns = numbers_of(positions)
-  prove disputes == posed.mask
   var columns = [u32(0); max_unknowns]
   for index, position in positions {
     invariant if checksum.is_proved_for(first.size) {
@@ -111,7 +129,7 @@ pub fn repair(checksum: Checksum, copies: [[u8]], min_unspent_bits: Size) -> Rep
 
   proof puzzle.any_choice_is_allowed(posed, unknowns, flips)
   if not checksum.passes(packet) { panic("a solution of the equations fails the checksum") }
-  Repair { packet, disputed_bits, unspent_bits }
+  packet
 }
 
 // Returns a mask with a 1 at each bit where some copy differs from the first.
