@@ -7,6 +7,7 @@ import ./core/combiner
 import ./core/outcome
 import ./core/repair as repairs
 import ./core/tally
+import ./core/voting
 
 pub type Checksum = checksums.Checksum
 pub type CrcModel = checksums.CrcModel
@@ -43,4 +44,12 @@ pub fn repair(checksum: Checksum, copies: [[u8]], min_unspent_bits: Size) -> Rep
   claim same as repairs.repair
 
   repairs.repair(checksum, copies, min_unspent_bits)
+}
+
+// Recovers a packet from three or more copies, which may dispute too many bits for `repair`. It
+// solves for the bits with the narrowest majorities, and lets the majority settle the rest.
+pub fn vote(checksum: Checksum, copies: [[u8]], min_unspent_bits: Size) -> Repair fails Refusal {
+  claim same as voting.vote
+
+  voting.vote(checksum, copies, min_unspent_bits)
 }

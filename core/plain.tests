@@ -48,12 +48,15 @@ pub fn valid(model: CrcModel) -> CrcModel {
   }
 }
 
+fn ones_at(copies: [[u8]], position: Int) -> Int {
+  copies.count(bytes => (bytes[position / 8] >> (position % 8)) & 1 == 1)
+}
+
 // Returns the positions at which the copies don't all have the same bit.
 pub fn disputed(copies: [[u8]]) -> List<Int> {
   var positions = List<Int>()
   for position in 0..copies[0].size * 8 {
-    ones = copies.count(bytes => (bytes[position / 8] >> (position % 8)) & 1 == 1)
-    if 0 < ones < copies.size { positions.push(position) }
+    if 0 < ones_at(copies, position) < copies.size { positions.push(position) }
   }
 
   positions
@@ -61,7 +64,11 @@ pub fn disputed(copies: [[u8]]) -> List<Int> {
 
 // Tries every choice of the disputed bits, and returns the packets that pass.
 pub fn solutions(model: CrcModel, copies: [[u8]]) -> List<List<u8>> {
-  positions = disputed(copies)
+  choices(model, copies[0], disputed(copies))
+}
+
+// Tries every choice of the bits at these positions, and returns the packets that pass.
+pub fn choices(model: CrcModel, bytes: [u8], positions: [Int]) -> List<List<u8>> {
   var found = List<List<u8>>()
   for choice in 0..1 << positions.size {
     var chosen = List<Int>()
@@ -69,9 +76,37 @@ pub fn solutions(model: CrcModel, copies: [[u8]]) -> List<List<u8>> {
       if (choice >> index) & 1 == 1 { chosen.push(position) }
     }
 
-    candidate = flipped(copies[0], chosen)
+    candidate = flipped(bytes, chosen)
     if passes(model, candidate) { found.push(candidate) }
   }
 
   found
+}
+
+// A tied bit is 0.
+pub fn majority(copies: [[u8]]) -> List<u8> {
+  ones = List
+    .filled_by(copies[0].size * 8, position => position)
+    .filter(position => 2 * ones_at(copies, position) > copies.size)
+  flipped(List.filled(copies[0].size, u8(0)), ones)
+}
+
+fn with_margin(copies: [[u8]], margin: Int) -> List<Int> {
+  disputed(copies).filter(position => {
+    ones = ones_at(copies, position)
+    (ones - (copies.size - ones)).abs() == margin
+  })
+}
+
+// Returns the positions that a vote opens, or none if it has more ties than check bits to spend.
+pub fn open_bits(copies: [[u8]], budget: Int) -> List<Int>? {
+  var open = with_margin(copies, 0)
+  if open.size > budget { return none }
+  for margin in 1..copies.size {
+    more = with_margin(copies, margin)
+    if open.size + more.size > budget { break }
+    open.append(more)
+  }
+
+  open
 }

@@ -10,8 +10,9 @@ import ./words
 
 part proofs/repair
 
-// The packet ends with its checksum.
-pub data Repair { packet: List<u8>, disputed_bits: Size, unspent_bits: Size }
+// The packet ends with its checksum. The voted bits are the disputed ones that a majority settled,
+// and each of the others spent a check bit.
+pub data Repair { packet: List<u8>, disputed_bits: Size, voted_bits: Size = 0, unspent_bits: Size }
 
 pub type Refusal =
   | no_copies
@@ -20,6 +21,7 @@ pub type Refusal =
   | too_many_disputes
   | no_solution
   | ambiguous
+  | too_few_copies
 
 Refusal is Shown {
   fn text(self) -> Text {
@@ -30,13 +32,14 @@ Refusal is Shown {
       :too_many_disputes => "the disputed bits would leave fewer than min_unspent_bits check bits"
       :no_solution => "no choice of the disputed bits passes the checksum"
       :ambiguous => "more than one choice of the disputed bits passes the checksum"
+      :too_few_copies => "a vote needs at least three copies"
     }
   }
 }
 
 // One bit of a packet. Bit 0 is the lowest in its byte.
-type Position { at: Size, bit: BitNumber }
-type BitNumber = Int where 0 <= it < 8
+pub data Position { at: Size, bit: BitNumber }
+pub type BitNumber = Int where 0 <= it < 8
 
 pub fn repair(checksum: Checksum, copies: [[u8]], min_unspent_bits: Size) -> Repair fails Refusal {
   claim if succeeds { is_sound(result, checksum, copies, min_unspent_bits) }
@@ -68,6 +71,7 @@ pub fn repair(checksum: Checksum, copies: [[u8]], min_unspent_bits: Size) -> Rep
   // There's no other reason to refuse such copies.
   claim (fails :no_copies or fails :unequal_sizes or fails :too_short)
     == not are_comparable(copies, checksum)
+  claim never (fails :too_few_copies)
 
   check_sizes(checksum, copies)
   disputes = mark_disputes(copies)
@@ -133,7 +137,7 @@ pub inline fn solve(checksum: Checksum, first: [u8], mask: [u8]) -> List<u8> fai
 }
 
 // Returns a mask with a 1 at each bit where some copy differs from the first.
-fn mark_disputes(copies: [[u8]]) -> List<u8> {
+pub fn mark_disputes(copies: [[u8]]) -> List<u8> {
   require copies.size > 0
   claim result.size == copies[0].size
   claim every at, byte in result { byte == disputes_at(copies, at) }
@@ -158,7 +162,7 @@ fn mark_differences(edit disputes: [u8], first: [u8], other: [u8]) {
   for at in 0..disputes.size { disputes[at] |= first[at] ^ other[at] }
 }
 
-fn list_positions(mask: [u8]) -> List<Position> {
+pub fn list_positions(mask: [u8]) -> List<Position> {
   claim lists_bits(numbers_of(result), mask, 8 * mask.size)
 
   var positions = List<Position>()
@@ -215,6 +219,7 @@ pub spec fn is_sound(
   are_comparable(copies, checksum)
     and changes_only_disputes(found.packet, copies)
     and found.disputed_bits == count_disputes(copies)
+    and found.voted_bits == 0
     and found.unspent_bits == checksum.width - found.disputed_bits
     and found.unspent_bits >= min_unspent_bits
 }

@@ -154,7 +154,7 @@ fn PlainCombiner.deliver(
   group: [Reception],
   edit outcomes: List<Outcome>,
 ) {
-  Repair { packet, disputed_bits, unspent_bits } = found
+  Repair { packet, disputed_bits, unspent_bits, .. } = found
   time = group[0].time
   heard_by = group.map(member => member.gateway)
   sources = group.map(reception => {
