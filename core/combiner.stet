@@ -95,6 +95,7 @@ pub type Combiner {
   timeline: Timeline,
   next_turn: Size,
   reported_count: Size,
+  packet_count: Size,
   recent: Recent,
   tallier: Tallier,
 
@@ -119,7 +120,7 @@ pub type Combiner {
         or @queue.holds(:with_identity(identity)) == count)
   }
   // The counters and the tallies agree with the outcomes.
-  claim @reported_count == mentions(@reported, :all)
+  claim @reported_count == mentions(@reported, :all) and @packet_count == packets_in(@reported).size
   claim every cell: Cell { tallied(@tallies, cell) == score(@reported, cell) }
   // Each outcome is true of its receptions, and no packet is delivered twice.
   claim are_right(@reported, terms_of(self), @recent.history)
@@ -155,6 +156,7 @@ pub fn Combiner.new(take checksum: Checksum, settings: Settings) -> Combiner fai
     timeline: Timeline(),
     next_turn: 0,
     reported_count: 0,
+    packet_count: 0,
     recent: Recent(),
     tallier: Tallier(),
     neighbors: [],
@@ -359,7 +361,10 @@ inline fn Combiner.report_leftover(
     @recent.add_copy(nearest.number, gateway)
     matched = Matched { reception: @timeline.report(number), bit_errors: nearest.distance }
     @tallier.record_match(edit @tallies, matched)
-    outcomes.push(:surplus(Surplus { packet_number: nearest.number, matched }))
+    outcomes.push(:surplus(Surplus {
+      packet_number: @recent.packet_number(nearest.number),
+      matched,
+    }))
   } else {
     @tallier.record_loss(edit @tallies, gateway)
     outcomes.push(:lost(Loss { reception: @timeline.report(number), cause }))
@@ -485,7 +490,7 @@ simd fn Combiner.deliver(
   prove count_sources(sources, :all) == sources.size
   prove source_bytes(sources) == copies_of(@group.members, old @timeline.entries)
   prove are_heard_together(sources, time, @window)
-  spec sent = Sent { time: time.micros(), bytes: found.packet.bytes() }
+  spec sent = Sent { number: @packet_count, time: time.micros(), bytes: found.packet.bytes() }
   spec terms = terms_of(old self)
   prove every source in sources { is_copy_of(source, sent, terms) }
   sketch = Sketch(found.packet)
@@ -493,11 +498,13 @@ simd fn Combiner.deliver(
 
   // If this packet had been delivered, the seed would have a mark at least as close as it.
   is_new = sources[0].bit_errors <= @mark_radius and sources[0].bit_errors < marked_distance
-  if not is_new and @recent.find(found.packet, sketch, since) is some(packet_number) {
+  if not is_new and @recent.find(found.packet, sketch, since, until) is some(same) {
+    packet_number = @recent.packet_number(same)
+    note_repeats(edit @recent, same, sources)
     spec repeats = as_surplus(sources, packet_number)
     proof repeats_are_right(sources, packet_number, terms, @recent.history)
     prove packets_in(@reported + repeats) == packets_in(@reported)
-    report_repeats(edit @recent, packet_number, sources, edit outcomes)
+    report_repeats(packet_number, sources, edit outcomes)
     @reported = proof_only(@reported + repeats)
     return
   }
@@ -507,7 +514,7 @@ simd fn Combiner.deliver(
   }
 
   @recent.forget_before(since - @window)
-  number = @recent.add(time.micros(), found.packet, sketch)
+  number = @recent.add(@packet_count, time.micros(), found.packet, sketch)
   note_sources(edit @recent, number, sources)
   spec unmarked_timeline = @timeline
   @timeline.mark_copies(number, found.packet, sketch, Reach { since, until, radius: @mark_radius })
@@ -528,7 +535,7 @@ simd fn Combiner.deliver(
 
   packet = found.packet.into_bytes()
   outcome: Outcome = :delivered(Delivery {
-    number,
+    number: @packet_count,
     time,
     payload_size: packet.size - @checksum.size(),
     packet,
@@ -539,6 +546,7 @@ simd fn Combiner.deliver(
 
   proof delivery_is_right(@reported, outcome, terms)
   @reported = proof_only(@reported + [outcome])
+  @packet_count += 1
   outcomes.push(outcome)
 }
 
@@ -573,25 +581,29 @@ inline fn take_sources(
   sources
 }
 
-inline fn note_sources(edit recent: Recent, packet_number: Size, sources: [Matched]) {
+inline fn note_sources(edit recent: Recent, number: Size, sources: [Matched]) {
   claim recent.is_like(old recent)
 
-  for source in sources { recent.add_copy(packet_number, source.reception.gateway) }
+  for source in sources { recent.add_copy(number, source.reception.gateway) }
+}
+
+inline fn note_repeats(edit recent: Recent, number: Size, sources: [Matched]) {
+  claim recent.is_like(old recent)
+
+  for source in sources {
+    gateway = source.reception.gateway
+    if not recent.was_heard_by(number, gateway) { recent.add_copy(number, gateway) }
+  }
 }
 
 inline fn report_repeats(
-  edit recent: Recent,
   packet_number: Size,
   take sources: List<Matched>,
   edit outcomes: List<Outcome>,
 ) {
-  claim recent.is_like(old recent) and outcomes == old outcomes + as_surplus(sources, packet_number)
+  claim outcomes == old outcomes + as_surplus(sources, packet_number)
 
-  for matched in take sources {
-    gateway = matched.reception.gateway
-    if not recent.was_heard_by(packet_number, gateway) { recent.add_copy(packet_number, gateway) }
-    outcomes.push(:surplus(Surplus { packet_number, matched }))
-  }
+  for matched in take sources { outcomes.push(:surplus(Surplus { packet_number, matched })) }
 }
 
 // How many of the receptions that it has, which have no outcome yet, the filter admits.

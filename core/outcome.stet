@@ -94,7 +94,7 @@ internal spec fn Reception.count(self, filter: Filter) -> Int {
 }
 
 // What claims remember of a delivery. The time is in microseconds.
-pub spec data Sent { time: Int, bytes: List<u8> }
+pub spec data Sent { number: Int, time: Int, bytes: List<u8> }
 
 // How many times these outcomes name a reception that the filter admits.
 pub spec fn mentions(outcomes: [Outcome], filter: Filter) -> Int {
@@ -130,7 +130,7 @@ pub spec fn packet_in(outcome: Outcome) -> [Sent] {
 }
 
 pub spec fn sent_as(delivery: Delivery) -> Sent {
-  Sent { time: delivery.time.micros(), bytes: delivery.packet }
+  Sent { number: delivery.number, time: delivery.time.micros(), bytes: delivery.packet }
 }
 
 // No two packets within a window of each other have the same bytes.

@@ -11,6 +11,7 @@ import ./words { differing_bits }
 part proofs/recent
 
 type Known {
+  packet_number: Size = 0,
   time: Time = 0,
   bytes: Packed = packed.empty,
 
@@ -26,7 +27,8 @@ const no_hearing = -1
 
 inline fn gateway_bit(gateway: Gateway) -> u64 { u64(1) << hash(gateway, 6) }
 
-// The packets are in order of time, and their numbers are the ones that they're delivered with.
+// The packets are numbered here in order of time. Each also has the `packet_number` that it was
+// delivered with, which counts packets that aren't here too.
 type Packets { known: Ring<Known>, hearings: Ring<Hearing> }
   claim every number in @hearings.first..@hearings.end { @hearings.item(number).previous < number }
   claim every number in @known.first..@known.end {
@@ -145,16 +147,29 @@ pub fn Recent.new() -> Recent {
 }
 
 // Returns the new packet's number. The caller must then note the gateways that heard it.
-pub inline fn Recent.add(edit self, time: Time, take bytes: Packed, sketch: Sketch) -> Size {
+pub inline fn Recent.add(
+  edit self,
+  packet_number: Size,
+  time: Time,
+  take bytes: Packed,
+  sketch: Sketch,
+) -> Size {
+  spec sent = Sent { number: packet_number, time, bytes: (old bytes).bytes() }
   proved require time >= @latest() and sketch.is_of(bytes.bytes())
-  claim result == old @history.size
-    and @history == old @history + [Sent { time, bytes: bytes.bytes() }]
+  claim result == old @history.size and @history == old @history + [sent]
   claim @latest() == time and @forgotten == old @forgotten
 
-  @history = proof_only(@history + [Sent { time, bytes: bytes.bytes() }])
-  number = @packets.known.push(Known { time, bytes })
+  @history = proof_only(@history + [sent])
+  number = @packets.known.push(Known { packet_number, time, bytes })
   @index.add(sketch, time, number)
   number
+}
+
+pub inline fn Recent.packet_number(self, number: Size) -> Size {
+  claim @history.get(number) is some(sent) and result == sent.number
+
+  prove @packets.known.at(number) == @packets.known.item(number)
+  @packets.known.at(number).packet_number
 }
 
 pub inline fn Recent.was_heard_by(self, number: Size, gateway: Gateway) -> Bool {
@@ -171,7 +186,8 @@ pub inline fn Recent.add_copy(edit self, number: Size, gateway: Gateway) {
 inline fn Packets.add_hearing(edit self, number: Size, gateway: Gateway) {
   claim @known.first == old @known.first and @known.end == old @known.end
   claim every other in @known.first..@known.end {
-    @known.item(other).time == (old @known).item(other).time
+    @known.item(other).packet_number == (old @known).item(other).packet_number
+      and @known.item(other).time == (old @known).item(other).time
       and @known.item(other).bytes == (old @known).item(other).bytes
   }
 
@@ -181,32 +197,49 @@ inline fn Packets.add_hearing(edit self, number: Size, gateway: Gateway) {
   known.gateway_bits |= gateway_bit(gateway)
 }
 
-// Returns the number of the packet with just these bytes, from `since` or later. There's at most
-// one, since the same bytes aren't delivered twice within a window.
-pub simd fn Recent.find(edit self, packet: Packed, sketch: Sketch, since: Time) -> Size? {
+// Returns the number of the latest packet with just these bytes, from `since` up to `until`.
+pub simd fn Recent.find(
+  edit self,
+  packet: Packed,
+  sketch: Sketch,
+  since: Time,
+  until: Time,
+) -> Size? {
   proved require since >= @forgotten and sketch.is_of(packet.bytes())
   claim @is_like(old self)
   claim if result is some(number) {
-    @history.get(number) is some(sent) and sent.time >= since and sent.bytes == packet.bytes()
-  } else {
-    every sent in @history { sent.time < since or sent.bytes != packet.bytes() }
+    @history.get(number) is some(sent) and is_same(sent, packet.bytes(), since, until)
+  }
+
+  claim every number, sent in @history {
+    if is_same(sent, packet.bytes(), since, until) { result is some(latest) and number <= latest }
   }
 
   @index.search(proof_only(packet), sketch, 0, since, edit @found)
   proof words.only_equals_have_no_distance(packet.bytes(), packet.bytes())
 
+  var latest = -1
   for done, number in @found {
+    invariant latest < 0
+      or (@history.get(latest) is some(sent) and is_same(sent, packet.bytes(), since, until))
     invariant every earlier in @found[..done] {
-      if @history.get(earlier) is some(sent) { sent.time < since or sent.bytes != packet.bytes() }
+      if @history.get(earlier) is some(sent) and is_same(sent, packet.bytes(), since, until) {
+        earlier <= latest
+      }
     }
 
     if number < @packets.known.first { continue }
     known = @packets.known.at(number)
     prove known == @packets.known.item(number)
-    if known.time >= since and known.bytes == packet { return number }
+    if since <= known.time <= until and known.bytes == packet { latest = max(latest, number) }
   }
 
-  none
+  Size.of(latest)
+}
+
+// The packet has these bytes, and is from `since` up to `until`.
+pub spec fn is_same(sent: Sent, bytes: [u8], since: Int, until: Int) -> Bool {
+  since <= sent.time <= until and sent.bytes == bytes
 }
 
 // Finds the packet within a window that a damaged reception is most like, or the latest of several.

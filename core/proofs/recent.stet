@@ -1,7 +1,9 @@
 part of recent
 
 spec fn remembers(known: Known, sent: Sent) -> Bool {
-  known.time == sent.time and known.bytes.bytes() == sent.bytes
+  known.packet_number == sent.number
+    and known.time == sent.time
+    and known.bytes.bytes() == sent.bytes
 }
 
 // The packet is noted as heard by this gateway.
