@@ -3,7 +3,8 @@
 // Receptions take turns in order of time. One's turn comes when everything that was heard up to a
 // window after it has arrived. An intact reception is delivered, and a damaged one is repaired with
 // the later ones that are most like it. What's left over waits for one more window, and is then
-// matched with the closest packet that was delivered, or else is lost.
+// matched with the closest packet that was delivered, or else is lost. With voting, it gets a
+// second chance first.
 //
 // Each delivery marks the receptions that are close to it, so few of them have to search for their
 // packets.
@@ -22,12 +23,13 @@ import ./packed { Packed }
 import ./puzzle { Candidate }
 import ./queue { Queue }
 import ./recent { Recent }
-import ./repair { are_comparable, disputes_of, is_only_solution, puzzle_of }
+import ./repair { Repair, are_comparable, disputes_of, is_only_solution, puzzle_of }
 import ./tally { Cell, Tallier, Tally, score, score_sources, tallied }
 import ./timeline { Neighbor, Reach, Timeline, differ_only_at }
+import ./voting { is_sound_vote, min_voters, vote }
 import ./words { count_ones, differing_bits }
 
-part proofs/combiner
+part second_chance, proofs/combiner, proofs/second_chance
 
 pub data Settings {
   // A repair has to leave this many check bits unspent. Each one halves the chance that a wrong
@@ -43,6 +45,11 @@ pub data Settings {
   // window, which is often only 10 bits if they aren't encrypted. If they are, raising it lets a
   // wide checksum repair heavier damage.
   max_distance: Size = 8,
+
+  // Above 0, the receptions that would have been lost vote among themselves, a window later. One
+  // votes with others that differ from it in at most this many bits. About four times a damaged
+  // copy's wrong bits is enough. Keep it below the distance between sensors' packets, too.
+  vote_distance: Size = 0,
 }
 
 pub spec fn terms_for(checksum: Checksum, settings: Settings) -> Terms {
@@ -87,6 +94,7 @@ pub type Combiner {
 
   window: Window,
   max_distance: Size,
+  vote_distance: Size,
 
   // The most bits by which a partner can differ from its seed, and a packet from what it marks.
   partner_distance: Size,
@@ -98,6 +106,10 @@ pub type Combiner {
   packet_count: Size,
   recent: Recent,
   tallier: Tallier,
+
+  // The receptions that are waiting for a second chance, and the packets that votes have given.
+  voters: Timeline,
+  voted: Recent,
 
   // Scratch space for one turn.
   neighbors: List<Neighbor>,
@@ -148,6 +160,7 @@ pub fn Combiner.new(take checksum: Checksum, settings: Settings) -> Combiner fai
     min_unspent_bits: settings.min_unspent_bits,
     window: settings.window.micros(),
     max_distance: settings.max_distance,
+    vote_distance: settings.vote_distance,
     partner_distance,
     mark_radius,
     tallies: Map(),
@@ -159,6 +172,8 @@ pub fn Combiner.new(take checksum: Checksum, settings: Settings) -> Combiner fai
     packet_count: 0,
     recent: Recent(),
     tallier: Tallier(),
+    voters: Timeline(),
+    voted: Recent(),
     neighbors: [],
     group: Group(),
   }
@@ -205,7 +220,7 @@ pub fn Combiner.add(edit self, gateway: Gateway, time: Moment, take bytes: List<
 
 // Says that every reception from before `time` has been added, and returns the outcomes that this
 // settles. A packet comes out once `time` is more than a window after it, and every reception has
-// its outcome after two. A time earlier than one already given does nothing.
+// its outcome after two, or three with voting. A time earlier than one already given does nothing.
 pub fn Combiner.advance(edit self, time: Moment) -> List<Outcome> {
   claim terminates
   claim @reported == old @reported + result and @accepted == old @accepted
@@ -230,6 +245,11 @@ pub fn Combiner.pending(self) -> Int {
 
   prove count_receptions(@accepted, :all) == @accepted.size
   @next_id - @reported_count
+}
+
+// Once `advance` is further than this past a reception, that has its outcome.
+inline fn Combiner.longest_wait(self) -> Int {
+  @window * if @vote_distance > 0 { 3 } else { 2 }
 }
 
 // An entry is fetched this many places ahead, since the branches on it are hard to predict.
@@ -267,6 +287,7 @@ simd fn Combiner.settle(edit self, horizon: Time) -> List<Outcome> {
         next_expiry = @expire(time, edit outcomes, proof_only(earlier))
       }
 
+      @hold_votes(time - 2 * @window, edit outcomes, proof_only(earlier))
       if time >= next_indexing { next_indexing = @index_until(time + @window) - @window }
       @take_turn(edit outcomes, proof_only(earlier))
     }
@@ -275,6 +296,7 @@ simd fn Combiner.settle(edit self, horizon: Time) -> List<Outcome> {
   }
 
   _ = @expire(last_turn, edit outcomes, proof_only(earlier))
+  @hold_votes(last_turn - 2 * @window, edit outcomes, proof_only(earlier))
   outcomes
 }
 
@@ -333,7 +355,11 @@ inline fn Combiner.expire(
       return expiry
     }
 
-    if oldest.stage is not :reported { @report_leftover(number, edit outcomes, earlier) }
+    if oldest.stage is not :reported {
+      // Outcomes keep the order that they fall due in, however seldom the caller advances.
+      @hold_votes(oldest.time() - @window, edit outcomes, earlier)
+      @report_leftover(number, edit outcomes, earlier)
+    }
   }
 
   @timeline.remove_before(@timeline.entries.end)
@@ -365,6 +391,9 @@ inline fn Combiner.report_leftover(
       packet_number: @recent.packet_number(nearest.number),
       matched,
     }))
+  } else if @vote_distance > 0 {
+    @voters.add_damaged(@timeline.report(number), cause)
+    return
   } else {
     @tallier.record_loss(edit @tallies, gateway)
     outcomes.push(:lost(Loss { reception: @timeline.report(number), cause }))
@@ -513,7 +542,7 @@ simd fn Combiner.deliver(
     marks.mark_is_closest((old self).entry(@next_turn), @recent.history, @mark_radius, @window)
   }
 
-  @recent.forget_before(since - @window)
+  @recent.forget_before(time.micros() - @longest_wait())
   number = @recent.add(@packet_count, time.micros(), found.packet, sketch)
   note_sources(edit @recent, number, sources)
   spec unmarked_timeline = @timeline
@@ -608,11 +637,15 @@ inline fn report_repeats(
 
 // How many of the receptions that it has, which have no outcome yet, the filter admits.
 pub spec fn holds(combiner: Combiner, filter: Filter) -> Int {
-  combiner.queue.holds(filter) + combiner.timeline.holds(filter)
+  combiner.queue.holds(filter) + combiner.timeline.holds(filter) + combiner.voters.holds(filter)
 }
 
-// Each reception from more than two windows before the horizon has its outcome.
-pub spec fn Combiner.is_settled(self) -> Bool { @has_nothing_before(@queue.horizon - 2 * @window) }
+// Each reception from more than two windows before the horizon has its outcome, or with voting
+// three.
+pub spec fn Combiner.is_settled(self) -> Bool {
+  @has_nothing_before(@queue.horizon - 2 * @window)
+    and @has_voted_before(@queue.horizon - 3 * @window)
+}
 
 pub spec fn terms_of(combiner: Combiner) -> Terms {
   Terms {

@@ -34,6 +34,9 @@ pub data Delivery {
   // One intact reception, or the damaged ones that the packet was solved from.
   sources: List<Matched>,
   disputed_bits: Size,
+
+  // The disputed bits that a majority of the sources settled, which spent no check bits.
+  voted_bits: Size = 0,
   unspent_bits: Size,
 } where payload_size <= packet.size
 

@@ -14,3 +14,11 @@ pub const d: List<u8> = from_hex("2261712031373a2074616b44661d56")
 pub const e: List<u8> = from_hex("2261792021373b2074716b656e1d46")
 pub const f: List<u8> = from_hex("ea71f92031373a2074616b456e1d56")
 pub const g: List<u8> = from_hex("ea71f92031373a2074616b65661d56")
+
+// These each have 9.
+pub const x: List<u8> = from_hex("e241712231b71a287661eb656e1d56")
+pub const y: List<u8> = from_hex("7265782071273e2174217b656e1d56")
+pub const z: List<u8> = from_hex("6061f90039353aa0546969656e1d56")
+
+// "bay 18: free", which is intact.
+pub const free: List<u8> = from_hex("6261792031383a2066726565b475")

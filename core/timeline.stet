@@ -35,6 +35,7 @@ pub type Timeline {
   claim @entries.first <= @indexed <= @entries.end
   claim @index.end <= @indexed and @intact.end <= @indexed
   claim @index.latest <= @horizon and @intact.latest <= @index.latest
+  claim @index.latest < @horizon or @index.latest == start_of_time
   claim is_in_order(@entries, @horizon)
   claim every number in @indexed..@entries.end {
     @entries.item(number).is_new() and @entries.item(number).time() >= @index.latest
@@ -86,6 +87,29 @@ pub inline fn Timeline.receive(edit self, edit queue: Queue, horizon: Time) {
 
   queue.advance(horizon, edit @entries)
   @horizon = proof_only(queue.horizon)
+}
+
+// Adds a reception that's known to be damaged, with the cause that it would be lost for.
+pub fn Timeline.add_damaged(edit self, take heard: Reception, cause: Cause) {
+  proved require @indexed == @entries.end and heard.time.micros() + 1 >= @horizon
+  claim @entries.first == old @entries.first and @entries.end == old @entries.end + 1
+  claim @indexed == @entries.end and @horizon == heard.time.micros() + 1
+  claim every number in @entries.first..old @entries.end {
+    @entries.item(number) == (old @entries).item(number)
+  }
+
+  claim is_report_of(heard, @entries.item(old @entries.end))
+    and @entries.item(old @entries.end).stage is :waiting
+  claim every filter: Filter {
+    @holds(filter) == (old self).holds(filter) + heard.count(filter)
+  }
+
+  Reception { id, gateway, time, bytes } = take heard
+  entry = Entry { id, gateway, heard_at: time, bytes: Packed(bytes), cause }
+  @index.add(Sketch(entry.bytes), entry.time(), @indexed)
+  @horizon = proof_only(entry.time() + 1)
+  @indexed = @entries.push(entry) + 1
+  if @indexed % batch_size == 0 { @index.forget_before(@entries.at(@entries.first).time()) }
 }
 
 // Drops the entries before this one, which all have their outcomes.

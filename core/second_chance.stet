@@ -1,0 +1,135 @@
+// The receptions that would have been lost take turns again, and vote in panels.
+//
+// One's turn comes after three windows, when it's known which of those up to a window later would
+// have been lost too. Voted packets are kept apart from the others, and no vote marks a reception
+// or notes who heard one of the others. So nothing here can change an outcome that isn't a loss.
+part of combiner
+
+// Gives their turns to the receptions from before this time.
+inline fn Combiner.hold_votes(
+  edit self,
+  before: Int,
+  edit outcomes: List<Outcome>,
+  earlier: History,
+) {
+  proved require @reported == earlier + outcomes and @has_sorted_out(before + @window)
+  claim @reported == earlier + outcomes and @has_voted_before(before)
+  claim @differs_only_by_votes(old self)
+
+  while @voters.entries.first < @voters.entries.end {
+    invariant @reported == earlier + outcomes and @differs_only_by_votes(old self)
+    decreases @voters.entries.end - @voters.entries.first
+
+    number = @voters.entries.first
+    head = @voters.entries.at(number)
+    prove head == @voter(number)
+    if head.time() >= before { break }
+    if head.stage is not :reported {
+      @choose_panel()
+      @hold_vote(edit outcomes, earlier)
+    }
+
+    @voters.remove_before(number + 1)
+  }
+}
+
+// The first voter heads the group, which has only that one if there are too few for a panel.
+simd fn Combiner.choose_panel(edit self) {
+  proved require @voters.entries.first < @voters.entries.end
+  claim @differs_only_by_votes(old self) and @reported == old @reported
+  claim identical(@voters.entries, old @voters.entries) and @has_panel()
+
+  number = @voters.entries.first
+  prove @voters.entries.at(number) == @voter(number)
+  (time, size) = (@voters.entries.at(number).time(), @voters.entries.at(number).bytes.size())
+
+  // No voter is intact, and a panel may dispute every bit.
+  _ = @voters.find_neighbors(number, time + @window, @vote_distance, edit @neighbors)
+  @group.choose(@voters.entries, number, edit @neighbors, max_disputes: 8 * size)
+  if @group.members.size < min_voters { @group.start(number) }
+}
+
+simd fn Combiner.hold_vote(edit self, edit outcomes: List<Outcome>, earlier: History) {
+  proved require @reported == earlier + outcomes and @is_ready_for_vote()
+  claim @reported == earlier + outcomes and @differs_only_by_votes(old self)
+  claim @voters.is_like(old @voters) and @voter(@voters.entries.first).stage is :reported
+
+  copies = @group.members.map(member => @voters.entries.at(member).bytes.into_bytes())
+  found = vote(@checksum, copies.map(bytes => bytes[..]), @min_unspent_bits) catch _ {
+    @lose_panel(edit outcomes, earlier)
+    return
+  }
+
+  @deliver_voted(found, edit outcomes, earlier)
+}
+
+inline fn Combiner.lose_panel(edit self, edit outcomes: List<Outcome>, earlier: History) {
+  proved require @reported == earlier + outcomes and @is_ready_for_vote()
+  claim @reported == earlier + outcomes and @differs_only_by_votes(old self)
+  claim @voters.is_like(old @voters) and @voter(@voters.entries.first).stage is :reported
+
+  for at in 0..@group.members.size {
+    member = @group.members[at]
+    cause = @voters.entries.at(member).cause
+    reception = @voters.report(member)
+    @tallier.record_loss(edit @tallies, reception.gateway)
+    outcome: Outcome = :lost(Loss { reception, cause })
+    @reported_count += 1
+    @reported = proof_only(@reported + [outcome])
+    outcomes.push(outcome)
+  }
+}
+
+// Delivers the panel's packet, unless the same one was delivered within a window of its head.
+inline fn Combiner.deliver_voted(
+  edit self,
+  take found: Repair,
+  edit outcomes: List<Outcome>,
+  earlier: History,
+) {
+  proved require @reported == earlier + outcomes and @is_ready_for_vote()
+  proved require is_sound_vote(
+    found,
+    @checksum,
+    copies_of(@group.members, @voters.entries),
+    @min_unspent_bits,
+  )
+  claim @reported == earlier + outcomes and @differs_only_by_votes(old self)
+  claim @voters.is_like(old @voters) and @voter(@voters.entries.first).stage is :reported
+
+  time = @voters.entries.at(@voters.entries.first).heard_at
+  (since, until) = (time.micros() - @window, time.micros() + @window)
+  packet = Packed(found.packet)
+  sources = take_sources(edit @voters, @group.members, packet, edit @tallier, edit @tallies)
+  @reported_count += sources.size
+  sketch = Sketch(packet)
+
+  // No voted packet is later than the head. So if there's one of each, the voted one is the
+  // earlier.
+  same = @recent.find(packet, sketch, since, until).map(number => @recent.packet_number(number))
+    else @voted.find(packet, sketch, since, until).map(number => @voted.packet_number(number))
+  if same is some(packet_number) {
+    spec repeats = as_surplus(sources, packet_number)
+    report_repeats(packet_number, sources, edit outcomes)
+    @reported = proof_only(@reported + repeats)
+    return
+  }
+
+  @voted.forget_before(since)
+  number = @voted.add(@packet_count, time.micros(), packet, sketch)
+  note_sources(edit @voted, number, sources)
+  outcome: Outcome = :delivered(Delivery {
+    number: @packet_count,
+    time,
+    payload_size: found.packet.size - @checksum.size(),
+    packet: found.packet,
+    sources,
+    disputed_bits: found.disputed_bits,
+    voted_bits: found.voted_bits,
+    unspent_bits: found.unspent_bits,
+  })
+
+  @reported = proof_only(@reported + [outcome])
+  @packet_count += 1
+  outcomes.push(outcome)
+}

@@ -1,0 +1,142 @@
+// With a vote_distance, the receptions that would have been lost vote among themselves.
+import mender { Checksum, Combiner, Delivery, Gateway, Outcome, Settings, Surplus, Tally }
+import ../core/samples { a, b, c, d, free, p, x, y, z }
+
+const crc16 = Checksum(mender.crc16_xmodem)
+const usual = Settings { min_unspent_bits: 8, window: 5ms }
+
+type Heard = (Gateway, Duration, List<u8>)
+
+const abc: List<Heard> = [(1, 0ms, a), (2, 1ms, b), (3, 2ms, c)]
+const xyz: List<Heard> = [(1, 0ms, x), (2, 1ms, y), (3, 2ms, z)]
+
+fn at(time: Duration) -> Moment { Moment.epoch() + time }
+
+fn fed(heard: [Heard], vote_distance: Size) -> Combiner {
+  var combiner = Combiner(crc16, Settings { ..usual, vote_distance })
+  for (gateway, time, bytes) in heard { _ = combiner.add(gateway, at(time), bytes) }
+  combiner
+}
+
+// Names each reception by its gateway, and says how many of its bits were wrong.
+fn describe(outcomes: [Outcome]) -> List<Text> {
+  outcomes.map(outcome => match outcome {
+    :delivered(delivery) => {
+      Delivery { number, time, sources, voted_bits, .. } = delivery
+      names = sources.map(source => "{source.reception.gateway}/{source.bit_errors}")
+      "packet {number} at {(time - at(0s)).micros()}: {delivery.payload().utf8_lossy()}"
+        + " from {names.join(" ")}, {voted_bits} voted"
+    }
+    :surplus(Surplus { packet_number, matched }) => {
+      "{matched.reception.gateway}/{matched.bit_errors} copies packet {packet_number}"
+    }
+    :lost(loss) => match loss.cause {
+      :no_close_copy => "{loss.reception.gateway} lost"
+      :like_heard_packet => "{loss.reception.gateway} lost: like_heard_packet"
+      :refused(refusal) => "{loss.reception.gateway} lost: {refusal.name}"
+    }
+  })
+}
+
+fn combine(heard: [Heard], vote_distance: Size) -> List<Text> {
+  var combiner = fed(heard, vote_distance)
+  describe(combiner.finish())
+}
+
+test "a panel recovers a packet that's too damaged to repair" {
+  var combiner = fed([(1, 0ms, a), (2, 1ms, b), (3, each(2ms, 5ms), c)], 10)
+  expect describe(combiner.finish()) == ["packet 0 at 0: bay 17: taken from 1/5 2/5 3/5, 15 voted"]
+
+  tally = Tally { damaged: 1, bits_compared: 120, bit_errors: 5 }
+  expect combiner.tallies == Map.of([Gateway(1), 2, 3], gateway => (gateway, tally))
+}
+
+test "a panel needs three gateways within the distance and the window" {
+  expect combine(abc, each(9, usual.vote_distance)) == ["1 lost", "2 lost", "3 lost"]
+  expect combine(abc[..2] + [(3, 5001us, c)], 10) == ["1 lost", "2 lost", "3 lost"]
+  expect combine(abc[..2] + [(2, 2ms, c)], 10) == ["1 lost", "2 lost", "2 lost"]
+}
+
+test "a vote waits for three windows, and its packet is numbered as it comes out" {
+  heard = abc + [(4, 3ms, free)]
+  first = "packet 0 at 3000: bay 18: free from 4/0, 0 voted"
+  second = "packet 1 at 0: bay 17: taken from 1/5 2/5 3/5, 15 voted"
+  var combiner = fed(heard, 10)
+  expect describe(combiner.advance(at(15ms))) == [first] and combiner.pending() == 3
+  expect combiner.tallies.keys() == [4]
+  expect describe(combiner.advance(at(15001us))) == [second] and combiner.pending() == 0
+  expect combine(heard, 10) == [first, second]
+}
+
+test "a vote comes after a packet that's due at the same moment" {
+  expect combine(abc + [(4, 10ms, free)], 10)[0].contains("bay 18: free")
+  expect combine(abc + [(4, 10001us, free)], 10)[0].contains("bay 17: taken")
+}
+
+test "a panel's packet isn't delivered again within a window" {
+  expect combine(xyz + [(4, each(5ms, -5ms), p)], 24)[1..]
+    == ["1/9 copies packet 0", "2/9 copies packet 0", "3/9 copies packet 0"]
+  expect combine(xyz + [(4, 5ms, p)], 24)[0] == "packet 0 at 5000: bay 17: taken from 4/0, 0 voted"
+  expect combine(xyz + [(4, 5001us, p)], 24) == [
+    "packet 0 at 5001: bay 17: taken from 4/0, 0 voted",
+    "packet 1 at 0: bay 17: taken from 1/9 2/9 3/9, 27 voted",
+  ]
+
+  expect combine(xyz + [(4, -5001us, p)], 24)[1]
+    == "packet 1 at 0: bay 17: taken from 1/9 2/9 3/9, 27 voted"
+}
+
+test "a second panel's members are copies of the first one's packet" {
+  expect combine(xyz + [(1, 3ms, x), (2, 4ms, y), (3, 5ms, z)], 24)[1..]
+    == ["1/9 copies packet 0", "2/9 copies packet 0", "3/9 copies packet 0"]
+}
+
+test "of two packets, they're copies of the one with the later time" {
+  expect combine(xyz + [(4, -3ms, p), (4, 3ms, p)], 24)[2..]
+    == ["1/9 copies packet 1", "2/9 copies packet 1", "3/9 copies packet 1"]
+
+  // The voted packet is the earlier one here, but has the greater number.
+  expect combine(xyz + [(1, 3ms, x), (2, 4ms, y), (3, 5ms, z), (4, 7ms, p)], 24) == [
+    "packet 0 at 7000: bay 17: taken from 4/0, 0 voted",
+    "packet 1 at 0: bay 17: taken from 1/9 2/9 3/9, 27 voted",
+    "1/9 copies packet 0",
+    "2/9 copies packet 0",
+    "3/9 copies packet 0",
+  ]
+}
+
+test "a refused panel's members keep their causes, and one more member can turn the vote" {
+  abd = abc[..2] + [(3, 2ms, d)]
+  expect combine(abd, each(0, 24)) == ["1 lost: no_solution", "2 lost", "3 lost: no_solution"]
+
+  var combiner = fed(abd + [(4, 3ms, c)], 24)
+  outcomes = combiner.finish()
+  expect describe(outcomes) == ["packet 0 at 0: bay 17: taken from 1/5 2/5 3/5 4/5, 16 voted"]
+  expect outcomes[0] is :delivered(Delivery { disputed_bits: 18, unspent_bits: 14, .. })
+}
+
+test "a head without a panel leaves the others their turns" {
+  // X is close to A, but no third copy is within its window.
+  expect combine([(4, -5ms, x)] + abc, 10)
+    == ["4 lost: no_solution", "packet 0 at 0: bay 17: taken from 1/5 2/5 3/5, 15 voted"]
+}
+
+test "a vote decides only its members' outcomes" {
+  // The last is as close to the voted packet as its sources are, but there's no room on the panel.
+  expect combine(abc + [(1, 4ms, d)], 10)
+    == ["packet 0 at 0: bay 17: taken from 1/5 2/5 3/5, 15 voted", "1 lost"]
+
+  // Gateway 1 still counts as not having heard the packet, when its next reception is matched.
+  expect combine(xyz + [(4, 5ms, p), (1, 10ms, a)], 24)[1..]
+    == ["1/9 copies packet 0", "2/9 copies packet 0", "3/9 copies packet 0", "1/5 copies packet 0"]
+}
+
+test "a panel votes at the earliest and latest times, with the widest window" {
+  forever = Duration.from_seconds(Int.max_value())
+  var combiner = Combiner(crc16, Settings { ..usual, window: forever, vote_distance: 1 << 56 })
+  _ = combiner.advance(at(0s) - forever)
+  _ = combiner.add(1, at(0s) + each(-forever, forever), a)
+  _ = combiner.add(2, at(0s), b)
+  _ = combiner.add(3, at(0s) + forever, c)
+  expect combiner.finish() is [:delivered(delivery)] and delivery.packet == p
+}
