@@ -2,6 +2,11 @@ import random
 import ./core/checksum { crc16_xmodem }
 import ./core/plain { flipped }
 
+const usual = Settings { min_unspent_bits: 8, window: 5ms }
+
+// This repairs nothing, so that more is left to vote on.
+const voting = Settings { ..usual, max_distance: 0, vote_distance: 24 }
+
 // The laws are proved for calls that return, so this looks for a call that doesn't. Generated calls
 // would almost never hold two copies of a packet.
 test "calls in any order all return, and finishing leaves nothing" (seed: u32) {
@@ -20,6 +25,6 @@ test "calls in any order all return, and finishing leaves nothing" (seed: u32) {
   }
 
   if rng.chance(0.5) { calls.push(:finish) }
-  (combiner, _) = replay(checksum, Settings { min_unspent_bits: 8, window: 5ms }, calls)
+  (combiner, _) = replay(checksum, each(usual, voting), calls)
   if calls.last() is some(:finish) { expect combiner.pending() == 0 }
 }

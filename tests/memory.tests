@@ -2,6 +2,7 @@
 import mender { Checksum, Combiner, Settings }
 import sim
 import ../core/plain
+import ../core/samples { a, b, c }
 
 // Each millisecond has an intact packet, a repair and a loss, whose outcomes always take the same
 // room.
@@ -28,6 +29,28 @@ test "a steady stream takes no more room as it goes on" {
   setup = sim.bytes_allocated(() => stream(edit combiner, 1000, 1000))
   one = sim.bytes_allocated(() => stream(edit combiner, 1000, 1001)) - setup
   expect sim.bytes_allocated(() => stream(edit combiner, 1001, 11_001)) == setup + 10_000 * one
+}
+
+// Each millisecond also has a panel that votes.
+fn stream_with_votes(edit combiner: Combiner, from: Int, until: Int) {
+  for ms in from..until {
+    for gateway, bytes in [a, b, c] {
+      _ = combiner.add(u64(gateway), Moment.from_ms(ms) + 500us, bytes)
+    }
+
+    stream(edit combiner, ms, ms + 1)
+  }
+}
+
+test "nor does a steady stream with votes" {
+  set_time_limit(120s)
+  settings = Settings { min_unspent_bits: 8, window: 100us, vote_distance: 10 }
+  var combiner = Combiner(Checksum(mender.crc16_xmodem), settings)
+  stream_with_votes(edit combiner, 0, 1000)
+  expect combiner.tallies.get(0)?.damaged == 1000
+
+  one = sim.bytes_allocated(() => stream_with_votes(edit combiner, 1000, 1001))
+  expect sim.bytes_allocated(() => stream_with_votes(edit combiner, 1001, 11_001)) == 10_000 * one
 }
 
 // Each millisecond has two receptions with one stamp, and a repeat. They wait for `delay`.

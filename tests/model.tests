@@ -1,7 +1,8 @@
 // Runs crowded streams through a Combiner, and checks them against the rules in NOTES.md and
 // against a slow model. The packets are tiny and the checksum is weak, so that mix-ups are common.
 import mender {
-  Checksum, Combiner, CrcModel, Gateway, Loss, Matched, Outcome, Reception, Settings, Tally,
+  Checksum, Combiner, CrcModel, Delivery, Gateway, Loss, Matched, Outcome, Reception, Settings,
+  Surplus, Tally,
 }
 import random
 import ../core/plain
@@ -48,6 +49,35 @@ fn draw_stream(seed: u32) -> Stream {
   Stream(settings, receptions)
 }
 
+// More gateways hear each packet here, and get more of it wrong, so that panels are common.
+fn draw_voting_stream(seed: u32) -> Stream {
+  var rng = random.new(seed), receptions = List<Reception>()
+  window = rng.below(5)
+  for _ in 0..rng.below(10) {
+    packet = plain.seal(crc8, List.filled(1 + 2 * rng.below(2), u8(rng.below(2))))
+    sent = rng.below(6 * window + 2)
+    for _ in 0..1 + rng.below(7) {
+      errors = List.filled_by(rng.below(7), _ => rng.below(packet.size * 8))
+      receptions.push(Reception {
+        id: 0,
+        gateway: u64(rng.below(8)),
+        time: Moment.epoch() + (sent + rng.below(window + 2)) * 1us,
+        bytes: plain.flipped(packet, errors),
+      })
+    }
+  }
+
+  receptions.sort_by(heard => heard.time)
+  settings = Settings {
+    min_unspent_bits: rng.between(2, 8),
+    window: window * 1us,
+    max_distance: rng.below(6),
+    vote_distance: rng.between(1, 16),
+  }
+
+  Stream(settings, receptions)
+}
+
 // An eager run advances after each reception, as far as the ones still to come allow.
 fn run(stream: Stream, is_eager: Bool) -> (List<Outcome>, Map<Gateway, Tally>) {
   var combiner = Combiner(Checksum(crc8), stream.settings), outcomes = List<Outcome>()
@@ -72,6 +102,12 @@ fn differing_bits(first: [u8], second: [u8]) -> Int { plain.disputed([first, sec
 
 fn copies_in(group: [Reception]) -> List<[u8]> { group.map(heard => heard.bytes[..]) }
 
+// The packets that pass, and follow the panel's majority on each bit that isn't open.
+fn winners(settings: Settings, panel: [Reception]) -> List<List<u8>> {
+  open = plain.open_bits(copies_in(panel), 8 - settings.min_unspent_bits) else return []
+  if panel.size < 3 { [] } else { plain.choices(crc8, plain.majority(copies_in(panel)), open) }
+}
+
 // Where a reception ended up: the number of its packet if it has one, and whether it was a source.
 type Fate = source_of(Int) | surplus_to(Int) | lost
 
@@ -91,16 +127,24 @@ fn fates(outcomes: [Outcome]) -> Map<Int, Fate> {
 }
 
 test "every outcome keeps the rules" (seed: u32) {
-  stream = draw_stream(seed)
+  stream = each(draw_stream(seed), draw_voting_stream(seed))
   (outcomes, tallies) = run(stream, is_eager: true)
   var packets = List<List<u8>>(), matches = List<(Matched, Int)>(), lost = List<Reception>()
   for outcome in outcomes {
     match outcome {
       :delivered(delivery) => {
         sources = delivery.sources.map(source => source.reception)
-        expect plain.solutions(crc8, copies_in(sources)) == [delivery.packet]
+        if delivery.voted_bits == 0 {
+          expect plain.solutions(crc8, copies_in(sources)) == [delivery.packet]
+        } else {
+          expect stream.settings.vote_distance > 0
+          expect winners(stream.settings, sources) == [delivery.packet]
+          expect plain.open_bits(copies_in(sources), 8 - stream.settings.min_unspent_bits)?.size
+            == delivery.disputed_bits - delivery.voted_bits
+        }
+
         expect delivery.disputed_bits == plain.disputed(copies_in(sources)).size
-        expect delivery.unspent_bits == 8 - delivery.disputed_bits
+        expect delivery.unspent_bits == 8 - delivery.disputed_bits + delivery.voted_bits
         expect delivery.unspent_bits >= stream.settings.min_unspent_bits
         expect sources.all(heard => 0s <= heard.time - delivery.time <= stream.settings.window)
         expect delivery.number == packets.size
@@ -169,12 +213,57 @@ test "a loss that's blamed on a packet is close to one that its gateway heard" (
 }
 
 test "how often the caller advances changes nothing" (seed: u32) {
-  var stream = draw_stream(seed)
+  var stream = each(draw_stream(seed), draw_voting_stream(seed))
   if each(false, true) {
     stream = Stream(stream.settings, stream.forwarded.sorted_by(heard => heard.time))
   }
 
   expect run(stream, is_eager: true) == run(stream, is_eager: false)
+}
+
+fn deliveries(outcomes: [Outcome]) -> List<Delivery> {
+  outcomes.filter_map(outcome => if outcome is :delivered(delivery) { delivery } else { none })
+}
+
+// Leaves out the outcomes of these receptions, and numbers the packets that remain from 0.
+fn without(outcomes: [Outcome], ids: [Int]) -> List<Outcome> {
+  var kept = List<Outcome>(), numbers = List<Size>()
+  for outcome in outcomes {
+    if fates([outcome]).all((id, _) => ids.has(id)) { continue }
+    kept.push(match outcome {
+      :delivered(delivery) => {
+        numbers.push(delivery.number)
+        :delivered(Delivery { ..delivery, number: numbers.size - 1 })
+      }
+      :surplus(Surplus { packet_number, matched }) => :surplus(Surplus {
+        packet_number: numbers.find(packet_number) else panic("a copy of a voted packet"),
+        matched,
+      })
+      :lost(_) => outcome
+    })
+  }
+
+  kept
+}
+
+test "turning voting on takes nothing away, and changes no loss's cause" (seed: u32) {
+  stream = draw_voting_stream(seed)
+  (voting, _) = run(stream, is_eager: true)
+  settings = Settings { ..stream.settings, vote_distance: 0 }
+  (before, _) = run(Stream { ..stream, settings }, is_eager: true)
+  lost = fates(before).filter_map((id, fate) => if fate is :lost { id } else { none })
+  expect without(voting, lost) == without(before, lost)
+  expect voting.all(outcome => outcome is not :lost(_) or before.has(outcome))
+}
+
+test "the same bytes aren't delivered twice within a window, with voting" (seed: u32) {
+  stream = draw_voting_stream(seed)
+  delivered = deliveries(run(stream, is_eager: true).0)
+  for at, later in delivered {
+    expect not delivered[..at].any(earlier => {
+      earlier.packet == later.packet and (earlier.time - later.time).abs() <= stream.settings.window
+    })
+  }
 }
 
 data Packet { time: Moment, bytes: List<u8>, heard_by: List<Gateway> }
@@ -261,8 +350,61 @@ fn Model.expire(edit self, before: Moment) {
   }
 }
 
+fn Model.panel_for(self, head: Reception, others: [Reception]) -> List<Reception> {
+  var panel: List<Reception> = [head]
+  near = others.filter(other => @is_near(other, head.time, head.bytes, @settings.vote_distance))
+  for other in near.sorted_by(each_one => differing_bits(each_one.bytes, head.bytes)) {
+    if not panel.any(member => member.gateway == other.gateway) { panel.push(other) }
+  }
+
+  if panel.size < 3 { [head] } else { panel }
+}
+
+// The model holds all of its votes at the end, once it knows every other outcome.
+fn Model.hold_votes(edit self, receptions: [Reception]) {
+  var voters = in_order(receptions.filter(heard => @fates.get(heard.id) is some(:lost)))
+  while not voters.is_empty() {
+    head = voters.remove(0)
+    panel = @panel_for(head, voters)
+    voters.retain(heard => not panel.has(heard))
+    [bytes] = winners(@settings, panel) else continue
+    known = List
+      .filled_by(@packets.size, number => number)
+      .filter(number => @packets[number].bytes == bytes)
+      .filter(number => (@packets[number].time - head.time).abs() <= @settings.window)
+      .max_by(number => @packets[number].time)
+
+    for member in panel {
+      @fates[member.id] = if known is some(number) {
+        :surplus_to(number)
+      } else {
+        :source_of(@packets.size)
+      }
+    }
+
+    if known is none {
+      @packets.push(Packet { time: head.time, bytes, heard_by: [] })
+    }
+  }
+}
+
+// Numbers the packets in the order that they fall due, which is two windows later for a voted one.
+fn Model.renumber(edit self, first_voted: Size) {
+  order = List.filled_by(@packets.size, number => number).sorted_by(number => {
+    @packets[number].time + @settings.window * if number < first_voted { 1 } else { 3 }
+  })
+
+  for id, fate in copy @fates {
+    @fates[id] = match fate {
+      :source_of(number) => :source_of(order.find(number) else panic("no such packet"))
+      :surplus_to(number) => :surplus_to(order.find(number) else panic("no such packet"))
+      :lost => :lost
+    }
+  }
+}
+
 test "each reception ends up where the model puts it" (seed: u32) {
-  stream = draw_stream(seed)
+  stream = each(draw_stream(seed), draw_voting_stream(seed))
   var model = Model { settings: stream.settings, waiting: in_order(stream.receptions) }
   while not model.waiting.is_empty() {
     next = model.waiting.remove(0)
@@ -271,5 +413,8 @@ test "each reception ends up where the model puts it" (seed: u32) {
   }
 
   model.expire(Moment.epoch() + 1h)
+  first_voted = model.packets.size
+  if stream.settings.vote_distance > 0 { model.hold_votes(stream.receptions) }
+  model.renumber(first_voted)
   expect fates(run(stream, is_eager: true).0) == model.fates
 }

@@ -1,5 +1,5 @@
 // The Combiner as it was before it was tuned, with plain lists for its queues and no shortcuts in
-// its searches. Of the package's code, it calls only `passes` and `repair`.
+// its searches. Of the package's code, it calls only `passes`, `repair` and `vote`.
 import mender {
   Cause, Checksum, Delivery, Gateway, Loss, Matched, Outcome, Reception, Rejected, Repair, Settings,
   Surplus, Tally,
@@ -19,6 +19,10 @@ pub data PlainCombiner {
   leftovers: List<Leftover> = [],
   recent: List<Known> = [],
   delivered: Size = 0,
+
+  // Those that are waiting for a second chance, and every packet's number, time and bytes.
+  voters: List<Leftover> = [],
+  packets: List<(Size, Moment, List<u8>)> = [],
 }
 
 fn turn_order(heard: Reception) -> (Moment, Gateway, Size) { (heard.time, heard.gateway, heard.id) }
@@ -53,7 +57,7 @@ pub fn PlainCombiner.add(edit self, gateway: Gateway, time: Moment, bytes: [u8])
   reception.id
 }
 
-pub fn PlainCombiner.pending(self) -> Int { @waiting.size + @leftovers.size }
+pub fn PlainCombiner.pending(self) -> Int { @waiting.size + @leftovers.size + @voters.size }
 
 pub fn PlainCombiner.advance(edit self, time: Moment) -> List<Outcome> {
   horizon = max(time, @horizon else time)
@@ -73,16 +77,63 @@ pub fn PlainCombiner.advance(edit self, time: Moment) -> List<Outcome> {
 fn PlainCombiner.expire(edit self, next_turn: Moment, edit outcomes: List<Outcome>) {
   while not @leftovers.is_empty() and @leftovers[0].reception.time + @settings.window < next_turn {
     Leftover { reception, cause } = take @leftovers.remove(0)
+    @hold_votes(reception.time + 2 * @settings.window, edit outcomes)
     if @nearest(reception, @settings.max_distance) is some((index, bit_errors)) {
       @recent[index].heard_by.push(reception.gateway)
       matched = Matched { reception, bit_errors }
       outcomes.push(:surplus(Surplus { packet_number: @recent[index].number, matched }))
+    } else if @settings.vote_distance > 0 {
+      @voters.push(Leftover { reception, cause })
     } else {
       outcomes.push(:lost(Loss { reception, cause }))
     }
   }
 
+  @hold_votes(next_turn + @settings.window, edit outcomes)
   @recent.retain(known => known.time >= next_turn - 2 * @settings.window)
+}
+
+// Gives their turns to those that fall due before `now`.
+fn PlainCombiner.hold_votes(edit self, now: Moment, edit outcomes: List<Outcome>) {
+  while not @voters.is_empty() and @voters[0].reception.time + 3 * @settings.window < now {
+    panel = @panel_for(@voters[0])
+    @voters.retain(voter => not panel.any(member => member.reception.id == voter.reception.id))
+    members = panel.map(member => member.reception)
+    copies = members.map(member => member.bytes[..])
+    found = mender.vote(@checksum, copies, @settings.min_unspent_bits) catch _ {
+      for Leftover { reception, cause } in panel { outcomes.push(:lost(Loss { reception, cause })) }
+      continue
+    }
+
+    same = @packets.filter(((_, time, packet)) => {
+      packet == found.packet and (time - members[0].time).abs() <= @settings.window
+    })
+
+    if same.max_by(((_, time, _)) => time) is some((packet_number, _, _)) {
+      for matched in matched_with(found.packet, members) {
+        outcomes.push(:surplus(Surplus { packet_number, matched }))
+      }
+    } else {
+      @number_packet(found, members, edit outcomes)
+    }
+  }
+}
+
+fn PlainCombiner.panel_for(self, head: Leftover) -> List<Leftover> {
+  candidates = @voters[1..].filter(other => {
+    other.reception.time <= head.reception.time + @settings.window
+      and distance(head.reception.bytes, other.reception.bytes) is some(bits)
+      and bits <= @settings.vote_distance
+  })
+
+  var panel: List<Leftover> = [head]
+  for other in candidates.sorted_by(near => count_disputes([head.reception, near.reception])) {
+    if panel.all(member => member.reception.gateway != other.reception.gateway) {
+      panel.push(other)
+    }
+  }
+
+  if panel.size < 3 { [head] } else { panel.sorted_by(member => turn_order(member.reception)) }
 }
 
 fn PlainCombiner.nearest(self, heard: Reception, limit: Int) -> (Size, Size)? {
@@ -154,20 +205,15 @@ fn PlainCombiner.deliver(
   group: [Reception],
   edit outcomes: List<Outcome>,
 ) {
-  Repair { packet, disputed_bits, unspent_bits, .. } = found
-  time = group[0].time
+  (packet, time) = (found.packet, group[0].time)
   heard_by = group.map(member => member.gateway)
-  sources = group.map(reception => {
-    Matched { reception, bit_errors: distance(reception.bytes, packet) else panic("same size") }
-  })
-
   same = @recent.find_last_where(known => {
     known.time >= time - @settings.window and known.packet == packet
   })
 
   if same is some(index) {
     @recent[index].heard_by.extend(heard_by)
-    for matched in sources {
+    for matched in matched_with(packet, group) {
       outcomes.push(:surplus(Surplus { packet_number: @recent[index].number, matched }))
     }
 
@@ -175,13 +221,32 @@ fn PlainCombiner.deliver(
   }
 
   @recent.push(Known { time, number: @delivered, packet, heard_by })
+  @number_packet(found, group, edit outcomes)
+}
+
+fn matched_with(packet: [u8], group: [Reception]) -> List<Matched> {
+  group.map(reception => {
+    Matched { reception, bit_errors: distance(reception.bytes, packet) else panic("same size") }
+  })
+}
+
+fn PlainCombiner.number_packet(
+  edit self,
+  found: Repair,
+  group: [Reception],
+  edit outcomes: List<Outcome>,
+) {
+  Repair { packet, disputed_bits, voted_bits, unspent_bits } = found
+  time = group[0].time
+  @packets.push((@delivered, time, packet))
   outcomes.push(:delivered(Delivery {
     number: @delivered,
     time,
     packet,
     payload_size: packet.size - @checksum.size(),
-    sources,
+    sources: matched_with(packet, group),
     disputed_bits,
+    voted_bits,
     unspent_bits,
   }))
 

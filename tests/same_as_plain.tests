@@ -16,6 +16,7 @@ data Traffic {
   // Each payload has one of these chances that a byte is random, and isn't 0.
   densities: List<F64> = [0.2, 1.0],
   max_errors: Size = 6,
+  intact_share: F64 = 0.1,
   gateways: List<Gateway>,
   start: Int = 0,
   duration: Size,
@@ -48,7 +49,12 @@ fn draw_arrivals(edit rng: random.Rng, traffic: Traffic) -> List<Arrival> {
     packet = plain.seal(traffic.model, payload)
     sent = traffic.start + rng.between(0, traffic.duration)
     for _ in 0..rng.between(1, 8) {
-      error_count = if rng.chance(0.1) { 0 } else { rng.between(1, traffic.max_errors) }
+      error_count = if rng.chance(traffic.intact_share) {
+        0
+      } else {
+        rng.between(1, traffic.max_errors)
+      }
+
       errors = List.filled_by(error_count, _ => rng.below(packet.size * 8))
       heard = sent + rng.between(0, traffic.settings.window.micros())
       time = heard - heard.floor_mod(traffic.precision)
@@ -136,6 +142,29 @@ test "so does traffic that's long and crowded" {
   set_time_limit(120s)
   var rng = random.new(each(0..24))
   compare(edit rng, draw_traffic(edit rng, packet_count: 400))
+}
+
+fn with_voting(edit rng: random.Rng, traffic: Traffic) -> Traffic {
+  vote_distance = one_of(edit rng, [12, 24, 40, rng.between(1, 40), 300])
+  Traffic {
+    ..traffic,
+    settings: Settings { ..traffic.settings, vote_distance },
+    max_errors: one_of(edit rng, [6, 12, 20]),
+    intact_share: one_of(edit rng, [0.01, 0.1]),
+  }
+}
+
+test "so does any kind of traffic, with voting" (seed: u32) {
+  var rng = random.new(seed)
+  traffic = draw_traffic(edit rng, packet_count: rng.below(40))
+  compare(edit rng, with_voting(edit rng, traffic))
+}
+
+test "so does long and crowded traffic, with voting" {
+  set_time_limit(120s)
+  var rng = random.new(each(0..24))
+  traffic = draw_traffic(edit rng, packet_count: 400)
+  compare(edit rng, with_voting(edit rng, traffic))
 }
 
 test "so does parking traffic" {
