@@ -1,7 +1,8 @@
 // Simulates a city's parking sensors, times a Combiner on what its gateways hear, and compares the
 // deliveries with what was sent. The argument is the number of packets in each scenario.
-import mender { Checksum, Combiner, CrcModel, Gateway, Settings }
+import mender { Checksum, CrcModel, Settings }
 import random
+import ./scoring { Heard, Traffic, measure, packet_count }
 
 const gateway_count = 200
 const packets_per_second = 5000
@@ -20,18 +21,8 @@ data Scenario {
   is_plain: Bool = false,
 }
 
-data Heard { gateway: Gateway, time: Moment, bytes: List<u8> }
-
-data Traffic {
-  sent: Set<List<u8>> = Set(),
-  heard: List<Heard> = [],
-
-  // How many packets had an intact copy, which is all that a plain receiver would deliver.
-  with_intact_copy: Int = 0,
-}
-
 fn simulate_city(scenario: Scenario, checksum: Checksum, count: Size) -> Traffic {
-  var rng = random.new(1), traffic = Traffic {}
+  var rng = random.new(1), traffic = Traffic { count }
   for number in 0..count {
     var payload = rng.bytes(scenario.payload_size)
     if scenario.is_plain {
@@ -65,40 +56,8 @@ fn simulate_city(scenario: Scenario, checksum: Checksum, count: Size) -> Traffic
   traffic
 }
 
-fn percent(part: Int, whole: Int) -> Text { (100.0 * F64(part) / F64(whole)).to_fixed(2) }
-
-fn measure(scenario: Scenario, count: Size) {
-  checksum = Checksum(scenario.model)
-  Traffic { sent, heard, with_intact_copy } = take simulate_city(scenario, checksum, count)
-  var combiner = Combiner(checksum, scenario.settings), packets = List<List<u8>>()
-  start = Clock.monotonic()
-  for reception in take heard {
-    keep_packets(combiner.advance(reception.time), edit packets)
-    _ = combiner.add(reception.gateway, reception.time, reception.bytes)
-  }
-
-  keep_packets(combiner.finish(), edit packets)
-  seconds = (Clock.monotonic() - start).float_seconds()
-
-  right = packets.filter(packet => sent.has(packet))
-  recovered = Set.of(right).size
-  Console.print(
-    "{scenario.name}: per_second={(F64(count) / seconds).to_fixed(0)}"
-      + " intact={percent(with_intact_copy, count)}% recovered={percent(recovered, count)}%"
-      + " wrong={packets.size - right.size} repeated={right.size - recovered}"
-  )
-}
-
-fn keep_packets(take outcomes: List<mender.Outcome>, edit packets: List<List<u8>>) {
-  for outcome in take outcomes {
-    if take outcome is :delivered(delivery) { packets.push(delivery.packet) }
-  }
-}
-
 fn main() -> u8 {
-  args = Env.args()
-  count = if args is [arg] { arg.to_int() } else { none }
-  if count is not some(1..=100_000_000) {
+  count = packet_count() else {
     Log.line("usage: bench PACKETS")
     return 2
   }
@@ -117,7 +76,8 @@ fn main() -> u8 {
     Scenario { name: "crc32, plain", model: mender.crc32, settings: strong, is_plain: true },
     Scenario { name: "crc32, plain, 8 unspent", model: mender.crc32, is_plain: true },
   ] {
-    measure(scenario, count else never)
+    checksum = Checksum(scenario.model)
+    measure(scenario.name, checksum, scenario.settings, simulate_city(scenario, checksum, count))
   }
 
   0

@@ -54,7 +54,7 @@ simd fn Combiner.hold_vote(edit self, edit outcomes: List<Outcome>, earlier: His
   claim @reported == earlier + outcomes and @differs_only_by_votes(old self)
   claim @voters.is_like(old @voters) and @voter(@voters.entries.first).stage is :reported
 
-  copies = @group.members.map(member => @voters.entries.at(member).bytes.into_bytes())
+  copies = @group.members.map(member => (copy @voters.entries.at(member).bytes).into_bytes())
   found = vote(@checksum, copies.map(bytes => bytes[..]), @min_unspent_bits) catch _ {
     @lose_panel(edit outcomes, earlier)
     return
