@@ -46,17 +46,28 @@ pub fn replay(
     }
   }
 
-  // Each delivery changes only the bits that its sources dispute, and leaves enough unspent.
+  // Each delivery changes only the bits that its sources dispute, and leaves enough unspent. One
+  // with voted bits follows their majority on every bit that isn't open, and is the only packet
+  // that does.
   claim if succeeds { are_sound(result.1, old checksum, settings.min_unspent_bits) }
 
-  // Each delivery passes the checksum, and no other choice of those bits does.
+  // Each delivery passes the checksum. If it has no voted bits, no other choice of the disputed
+  // ones does.
   claim if succeeds {
     every each in result.1 {
-      if each is :delivered(Delivery { packet, sources, .. })
+      if each is :delivered(Delivery { packet, sources, voted_bits, .. })
           and checksum.is_proved_for(packet.size) {
         is_packet(checksum.model, packet)
-          and puzzle_of(checksum, source_bytes(sources)).is_solved_only_by(packet)
+          and (voted_bits > 0
+            or puzzle_of(checksum, source_bytes(sources)).is_solved_only_by(packet))
       }
+    }
+  }
+
+  // No bit is voted unless the caller asked for that.
+  claim if succeeds and settings.vote_distance == 0 {
+    every each in result.1 {
+      if each is :delivered(delivery) { delivery.voted_bits == 0 }
     }
   }
 

@@ -17,12 +17,12 @@ import ./marks { is_marked }
 import ./outcome {
   Cause, Delivery, Filter, Gateway, Identity, Loss, Matched, Outcome, Reception, Sent, Surplus,
   Terms, are_heard_together, count_receptions, count_sources, has_no_repeats, is_copy_of, is_right,
-  mentions, packet_in, packets_in, sent_as, source_bytes, stands_for,
+  is_sound_delivery, mentions, packet_in, packets_in, repair_in, sent_as, source_bytes, stands_for,
 }
 import ./packed { Packed }
 import ./puzzle { Candidate }
 import ./queue { Queue }
-import ./recent { Recent }
+import ./recent { Recent, is_same }
 import ./repair { Repair, are_comparable, disputes_of, is_only_solution, puzzle_of }
 import ./tally { Cell, Tallier, Tally, score, score_sources, tallied }
 import ./timeline { Neighbor, Reach, Timeline, differ_only_at }
@@ -53,7 +53,12 @@ pub data Settings {
 }
 
 pub spec fn terms_for(checksum: Checksum, settings: Settings) -> Terms {
-  Terms { checksum, min_unspent_bits: settings.min_unspent_bits, window: settings.window.micros() }
+  Terms {
+    checksum,
+    min_unspent_bits: settings.min_unspent_bits,
+    window: settings.window.micros(),
+    may_vote: settings.vote_distance > 0,
+  }
 }
 
 pub type InvalidSettings = more_unspent_bits_than_width | negative_window
@@ -135,9 +140,11 @@ pub type Combiner {
   claim @reported_count == mentions(@reported, :all) and @packet_count == packets_in(@reported).size
   claim every cell: Cell { tallied(@tallies, cell) == score(@reported, cell) }
   // Each outcome is true of its receptions, and no packet is delivered twice.
-  claim are_right(@reported, terms_of(self), @recent.history)
-  claim @recent.history == packets_in(@reported) and has_no_repeats(@recent.history, @window)
+  claim are_right(@reported, terms_of(self), packets_in(@reported))
+  claim are_shared_out(packets_in(@reported), @recent.history, @voted.history)
+  claim has_no_repeats(packets_in(@reported), @window)
   claim @is_in_step()
+  claim @has_voters_in_step()
 
 // The methods that add to a call's outcomes are told which ones were returned before that call.
 type History = ProofOnly<List<Outcome>>
@@ -245,11 +252,6 @@ pub fn Combiner.pending(self) -> Int {
 
   prove count_receptions(@accepted, :all) == @accepted.size
   @next_id - @reported_count
-}
-
-// Once `advance` is further than this past a reception, that has its outcome.
-inline fn Combiner.longest_wait(self) -> Int {
-  @window * if @vote_distance > 0 { 3 } else { 2 }
 }
 
 // An entry is fetched this many places ahead, since the branches on it are hard to predict.
@@ -376,12 +378,14 @@ inline fn Combiner.report_leftover(
   proved require @reported == earlier + outcomes
   proved require @timeline.entries.first <= number < @next_turn
     and @entry(number).stage is :left_over
+  proved require @has_sorted_out(@entry(number).time())
   claim @reported == earlier + outcomes and @entry(number).stage is :reported
   claim @timeline.is_like(old @timeline)
     and differ_only_at(@timeline.entries, old @timeline.entries, number)
 
   leftover = @timeline.entries.at(number)
   prove leftover == @entry(number)
+  proof packets_keep_their_numbers(packets_in(@reported), @recent.history, @voted.history)
   (gateway, cause) = (leftover.gateway, leftover.cause)
   if @recent.nearest_to(leftover, @max_distance, @mark_radius, @window) is some(nearest) {
     @recent.add_copy(nearest.number, gateway)
@@ -401,8 +405,8 @@ inline fn Combiner.report_leftover(
 
   @reported_count += 1
   spec outcome = outcomes[outcomes.size - 1]
-  prove is_right(outcome, terms_of(old self), @recent.history) by {
-    unfold is_right(outcome, terms_of(old self), @recent.history)
+  prove is_right(outcome, terms_of(old self), packets_in(@reported)) by {
+    unfold is_right(outcome, terms_of(old self), packets_in(@reported))
   }
 
   prove packets_in(@reported + [outcome]) == packets_in(@reported)
@@ -531,7 +535,8 @@ simd fn Combiner.deliver(
     packet_number = @recent.packet_number(same)
     note_repeats(edit @recent, same, sources)
     spec repeats = as_surplus(sources, packet_number)
-    proof repeats_are_right(sources, packet_number, terms, @recent.history)
+    proof packets_keep_their_numbers(packets_in(@reported), @recent.history, @voted.history)
+    proof repeats_are_right(sources, packet_number, terms, packets_in(@reported))
     prove packets_in(@reported + repeats) == packets_in(@reported)
     report_repeats(packet_number, sources, edit outcomes)
     @reported = proof_only(@reported + repeats)
@@ -542,7 +547,8 @@ simd fn Combiner.deliver(
     marks.mark_is_closest((old self).entry(@next_turn), @recent.history, @mark_radius, @window)
   }
 
-  @recent.forget_before(time.micros() - @longest_wait())
+  // A leftover may still be a window earlier than this, and a voter two. Each looks back one more.
+  @recent.forget_before(since - if @vote_distance > 0 { 2 * @window } else { @window })
   number = @recent.add(@packet_count, time.micros(), found.packet, sketch)
   note_sources(edit @recent, number, sources)
   spec unmarked_timeline = @timeline
@@ -573,7 +579,12 @@ simd fn Combiner.deliver(
     unspent_bits: @checksum.width - found.disputed_bits,
   })
 
-  proof delivery_is_right(@reported, outcome, terms)
+  proof {
+    repair_is_right(outcome, terms)
+    delivery_is_right(@reported, outcome, terms)
+    packet_is_new(packets_in(@reported), old @recent.history, @voted.history, sent, @window)
+  }
+
   @reported = proof_only(@reported + [outcome])
   @packet_count += 1
   outcomes.push(outcome)
@@ -652,6 +663,7 @@ pub spec fn terms_of(combiner: Combiner) -> Terms {
     checksum: combiner.checksum,
     min_unspent_bits: combiner.min_unspent_bits,
     window: combiner.window,
+    may_vote: combiner.vote_distance > 0,
   }
 }
 

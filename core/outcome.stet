@@ -1,6 +1,7 @@
 // What goes into a Combiner, and what comes out. Each reception is in exactly one Outcome.
 import ./checksum { Checksum }
 import ./repair { Refusal, Repair, is_only_solution, is_sound }
+import ./voting { is_sound_vote }
 import ./words { differing_bits }
 
 // Any number that tells gateways apart, such as an EUI-64.
@@ -138,15 +139,17 @@ pub spec fn sent_as(delivery: Delivery) -> Sent {
 
 // No two packets within a window of each other have the same bytes.
 pub spec fn has_no_repeats(packets: [Sent], window: Int) -> Bool {
+  opaque
+
   every later, sent in packets {
     every earlier in 0..later {
-      packets[earlier].bytes != sent.bytes or packets[earlier].time + window < sent.time
+      packets[earlier].bytes != sent.bytes or (packets[earlier].time - sent.time).abs() > window
     }
   }
 }
 
 // What a Combiner was made with. The window is in microseconds.
-pub spec data Terms { checksum: Checksum, min_unspent_bits: Int, window: Int }
+pub spec data Terms { checksum: Checksum, min_unspent_bits: Int, window: Int, may_vote: Bool }
 
 // What an outcome says is true of its receptions, and of the packets that have been delivered.
 pub spec fn is_right(outcome: Outcome, terms: Terms, packets: [Sent]) -> Bool {
@@ -155,7 +158,11 @@ pub spec fn is_right(outcome: Outcome, terms: Terms, packets: [Sent]) -> Bool {
   is_matched_truly(outcome, terms, packets)
     and if outcome is :delivered(delivery) {
       is_sound_delivery(delivery, terms.checksum, terms.min_unspent_bits)
-        and is_only_solution(delivery.packet, terms.checksum, source_bytes(delivery.sources))
+        and (if delivery.voted_bits == 0 {
+          is_only_solution(delivery.packet, terms.checksum, source_bytes(delivery.sources))
+        } else {
+          terms.may_vote
+        })
         and are_heard_together(delivery.sources, delivery.time, terms.window)
     }
 }
@@ -196,7 +203,8 @@ pub spec fn stands_for(sent: Sent, heard: Reception, window: Int) -> Bool {
   sent.bytes == heard.bytes and 0 <= heard.time.micros() - sent.time <= window
 }
 
-// Each delivery is a sound repair of the sources that it lists.
+// Each delivery is a sound repair of the sources that it lists, or a sound vote if it has voted
+// bits.
 pub spec fn are_sound(outcomes: [Outcome], checksum: Checksum, min_unspent_bits: Int) -> Bool {
   every each in outcomes {
     if each is :delivered(delivery) { is_sound_delivery(delivery, checksum, min_unspent_bits) }
@@ -208,13 +216,18 @@ pub spec fn is_sound_delivery(
   checksum: Checksum,
   min_unspent_bits: Int,
 ) -> Bool {
-  Delivery { packet, payload_size, disputed_bits, unspent_bits, sources, .. } = delivery
-  is_sound(
-    Repair { packet, disputed_bits, unspent_bits },
-    checksum,
-    source_bytes(sources),
-    min_unspent_bits,
-  ) and payload_size == packet.size - checksum.width / 8
+  (found, copies) = (repair_in(delivery), source_bytes(delivery.sources))
+  delivery.payload_size == found.packet.size - checksum.width / 8
+    and if found.voted_bits == 0 {
+      is_sound(found, checksum, copies, min_unspent_bits)
+    } else {
+      is_sound_vote(found, checksum, copies, min_unspent_bits)
+    }
+}
+
+pub spec fn repair_in(delivery: Delivery) -> Repair {
+  Delivery { packet, disputed_bits, voted_bits, unspent_bits, .. } = delivery
+  Repair { packet, disputed_bits, voted_bits, unspent_bits }
 }
 
 pub spec fn source_bytes(sources: [Matched]) -> [[u8]] {

@@ -76,7 +76,7 @@ pub type Recent {
 
   // Every packet so far. Those from before `forgotten` may have left the ring and the index.
   pub readonly history: ProofOnly<List<Sent>> = proof_only([]),
-  pub readonly forgotten: ProofOnly<Int> = proof_only(start_of_time - (1 << 61)),
+  pub readonly forgotten: ProofOnly<Int> = proof_only(start_of_time - (3 << 60)),
 }
   claim @history.size == @packets.known.end and @index.end == @history.size
   claim every later, sent in @history {
@@ -103,6 +103,11 @@ pub spec fn Recent.latest(self) -> Int {
 
 pub spec fn Recent.is_like(self, before: Recent) -> Bool {
   @history == before.history and @forgotten == before.forgotten and @latest() == before.latest()
+}
+
+// It's also unchanged in which gateways it has noted.
+pub spec fn Recent.is_just_like(self, before: Recent) -> Bool {
+  @is_like(before) and identical(@packets, before.packets)
 }
 
 // A packet with these bytes has been delivered, from `since` or later.
@@ -140,7 +145,7 @@ pub data Nearest { number: Size, distance: Size }
 
 pub fn Recent.new() -> Recent {
   claim result.history.size == 0 and result.latest() == start_of_time
-  claim result.forgotten == start_of_time - (1 << 61)
+  claim result.forgotten == start_of_time - (3 << 60)
 
   packets = Packets { known: Ring.new(Known {}), hearings: Ring.new(Hearing {}) }
   Recent { packets, index: Index() }
@@ -168,8 +173,9 @@ pub inline fn Recent.add(
 pub inline fn Recent.packet_number(self, number: Size) -> Size {
   claim @history.get(number) is some(sent) and result == sent.number
 
-  prove @packets.known.at(number) == @packets.known.item(number)
-  @packets.known.at(number).packet_number
+  known = @packets.known.at(number)
+  prove known == @packets.known.item(number)
+  known.packet_number
 }
 
 pub inline fn Recent.was_heard_by(self, number: Size, gateway: Gateway) -> Bool {
@@ -206,7 +212,7 @@ pub simd fn Recent.find(
   until: Time,
 ) -> Size? {
   proved require since >= @forgotten and sketch.is_of(packet.bytes())
-  claim @is_like(old self)
+  claim @is_just_like(old self)
   claim if result is some(number) {
     @history.get(number) is some(sent) and is_same(sent, packet.bytes(), since, until)
   }

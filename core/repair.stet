@@ -5,7 +5,7 @@
 // rest are evidence that it's right.
 import ./checksum { Checksum }
 import ./elimination { max_unknowns }
-import ./puzzle { Candidate, Puzzle, lists_bits, with_choice }
+import ./puzzle { Candidate, Puzzle, bit_at, lists_bits, with_choice }
 import ./words
 
 part proofs/repair

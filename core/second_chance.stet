@@ -56,28 +56,46 @@ simd fn Combiner.hold_vote(edit self, edit outcomes: List<Outcome>, earlier: His
 
   copies = @group.members.map(member => (copy @voters.entries.at(member).bytes).into_bytes())
   found = vote(@checksum, copies.map(bytes => bytes[..]), @min_unspent_bits) catch _ {
-    @lose_panel(edit outcomes, earlier)
+    for at in 0..@group.members.size {
+      invariant @reported == earlier + outcomes and @differs_only_by_votes(old self)
+      invariant @voters.is_like(old @voters)
+      invariant at == 0 or @voter(@voters.entries.first).stage is :reported
+
+      @lose_voter(@group.members[at], edit outcomes, earlier)
+    }
+
     return
   }
 
+  prove copies.map(bytes => bytes[..]) == copies_of(@group.members, @voters.entries)
   @deliver_voted(found, edit outcomes, earlier)
 }
 
-inline fn Combiner.lose_panel(edit self, edit outcomes: List<Outcome>, earlier: History) {
-  proved require @reported == earlier + outcomes and @is_ready_for_vote()
+inline fn Combiner.lose_voter(
+  edit self,
+  number: Size,
+  edit outcomes: List<Outcome>,
+  earlier: History,
+) {
+  proved require @reported == earlier + outcomes
+  proved require @voters.entries.first <= number < @voters.entries.end
   claim @reported == earlier + outcomes and @differs_only_by_votes(old self)
-  claim @voters.is_like(old @voters) and @voter(@voters.entries.first).stage is :reported
+  claim @voters.is_like(old @voters)
+    and differ_only_at(@voters.entries, old @voters.entries, number)
+  claim @voter(number).stage is :reported
 
-  for at in 0..@group.members.size {
-    member = @group.members[at]
-    cause = @voters.entries.at(member).cause
-    reception = @voters.report(member)
-    @tallier.record_loss(edit @tallies, reception.gateway)
-    outcome: Outcome = :lost(Loss { reception, cause })
-    @reported_count += 1
-    @reported = proof_only(@reported + [outcome])
-    outcomes.push(outcome)
+  cause = @voters.entries.at(number).cause
+  reception = @voters.report(number)
+  @tallier.record_loss(edit @tallies, reception.gateway)
+  outcome: Outcome = :lost(Loss { reception, cause })
+  prove is_right(outcome, terms_of(old self), packets_in(@reported)) by {
+    unfold is_right(outcome, terms_of(old self), packets_in(@reported))
   }
+
+  prove packets_in(@reported + [outcome]) == packets_in(@reported)
+  @reported = proof_only(@reported + [outcome])
+  @reported_count += 1
+  outcomes.push(outcome)
 }
 
 // Delivers the panel's packet, unless the same one was delivered within a window of its head.
@@ -98,10 +116,18 @@ inline fn Combiner.deliver_voted(
   claim @voters.is_like(old @voters) and @voter(@voters.entries.first).stage is :reported
 
   time = @voters.entries.at(@voters.entries.first).heard_at
+  prove @voters.entries.at(@voters.entries.first) == @voter(@voters.entries.first)
   (since, until) = (time.micros() - @window, time.micros() + @window)
   packet = Packed(found.packet)
   sources = take_sources(edit @voters, @group.members, packet, edit @tallier, edit @tallies)
   @reported_count += sources.size
+  prove count_sources(sources, :all) == sources.size
+  prove source_bytes(sources) == copies_of(@group.members, old @voters.entries)
+  prove are_heard_together(sources, time, @window)
+  spec sent = Sent { number: @packet_count, time: time.micros(), bytes: found.packet }
+  spec terms = terms_of(old self)
+  prove every source in sources { not terms.checksum.is_intact(source.reception.bytes) }
+  prove every source in sources { is_copy_of(source, sent, terms) }
   sketch = Sketch(packet)
 
   // No voted packet is later than the head. So if there's one of each, the voted one is the
@@ -110,6 +136,9 @@ inline fn Combiner.deliver_voted(
     else @voted.find(packet, sketch, since, until).map(number => @voted.packet_number(number))
   if same is some(packet_number) {
     spec repeats = as_surplus(sources, packet_number)
+    proof packets_keep_their_numbers(packets_in(@reported), @recent.history, @voted.history)
+    proof repeats_are_right(sources, packet_number, terms, packets_in(@reported))
+    prove packets_in(@reported + repeats) == packets_in(@reported)
     report_repeats(packet_number, sources, edit outcomes)
     @reported = proof_only(@reported + repeats)
     return
@@ -128,6 +157,12 @@ inline fn Combiner.deliver_voted(
     voted_bits: found.voted_bits,
     unspent_bits: found.unspent_bits,
   })
+
+  proof {
+    vote_is_right(outcome, terms)
+    delivery_is_right(@reported, outcome, terms)
+    packet_is_new(packets_in(@reported), @recent.history, old @voted.history, sent, @window)
+  }
 
   @reported = proof_only(@reported + [outcome])
   @packet_count += 1

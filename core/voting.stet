@@ -4,11 +4,15 @@
 // passed would give a wrong packet several chances, and so spend check bits without counting them.
 import ./checksum { Checksum }
 import ./division { is_packet }
-import ./puzzle { Candidate, bit_at }
+import ./puzzle { Candidate, Puzzle, bit_at, lists_bits }
 import ./repair {
   Position, Refusal, Repair, are_comparable, changes_only_disputes, check_sizes, count_disputes,
-  list_positions, mark_disputes, solve,
+  disputes_of, is_only_solution, is_sound, list_positions, mark_disputes, numbers_of, puzzle_of,
+  solve,
 }
+import ./words
+
+part proofs/voting
 
 // Any fewer can only tie.
 pub const min_voters = 3
@@ -41,20 +45,52 @@ pub fn vote(checksum: Checksum, copies: [[u8]], min_unspent_bits: Size) -> Repai
   check_sizes(checksum, copies)
   if copies.size < min_voters { fail :too_few_copies }
 
-  positions = list_positions(mark_disputes(copies))
+  disputes = mark_disputes(copies)
+  prove disputes == disputes_of(copies)
+  positions = list_positions(disputes)
   leads = positions.map(position => count_lead(copies, position))
+  spec numbers = numbers_of(positions)
+  prove are_counted(numbers, leads, copies)
+  proof leads_count_close_bits(numbers, leads, copies, 0)
   widest = widest_open_margin(leads, copies.size, checksum.width - min_unspent_bits)
     else fail :too_many_disputes
 
+  proof {
+    leads_count_close_bits(numbers, leads, copies, widest)
+    leads_count_close_bits(numbers, leads, copies, widest + 1)
+    bits_open_up_to_widest(copies, budget, widest)
+    disputes_have_narrow_leads(copies)
+  }
+
   var majority = copy copies[0], open = List.filled(majority.size, u8(0))
   for index, position in positions {
+    invariant majority.size == size_of(copies) and open.size == size_of(copies)
+    invariant every bit in 0..8 * size_of(copies) {
+      if numbers[..index].has(bit) {
+        bit_at(majority, bit) == (lead_at(copies, bit) > 0)
+          and bit_at(open, bit) == (lead_at(copies, bit).abs() <= widest)
+      } else {
+        bit_at(majority, bit) == bit_at(copies[0], bit) and not bit_at(open, bit)
+      }
+    }
+
     put_bit(edit majority, position, leads[index] > 0)
     put_bit(edit open, position, leads[index].abs() <= widest)
   }
 
+  spec posed = Puzzle { model: checksum.model, first: majority, mask: open }
+  prove is_ballot(posed, copies, budget)
+  proof ballot_allows_followers(posed, copies, budget)
+  packet = solve(checksum, majority, open)
+  proof follower_changes_only_disputes(packet, checksum, copies, budget)
+  prove positions.size == count_disputes(copies) by {
+    disputes_are_counted(checksum, copies)
+    puzzle.listed_bits_are_filtered(numbers, disputes_of(copies), 8 * size_of(copies))
+  }
+
   open_bits = count_within(leads, widest)
   Repair {
-    packet: solve(checksum, majority, open),
+    packet,
     disputed_bits: positions.size,
     voted_bits: positions.size - open_bits,
     unspent_bits: checksum.width - open_bits,
@@ -63,13 +99,28 @@ pub fn vote(checksum: Checksum, copies: [[u8]], min_unspent_bits: Size) -> Repai
 
 // Returns how many more copies have a 1 here than have a 0. The margin is that without its sign.
 inline fn count_lead(copies: [[u8]], position: Position) -> Int {
+  proved require every bytes in copies { position.at < bytes.size }
+  spec number = 8 * position.at + position.bit
+  claim result == lead_at(copies, number)
+
+  proof leads_add_up(copies, number)
   2 * copies.count(bytes => (bytes[position.at] >> position.bit) & 1 == 1) - copies.size
 }
 
 // Returns none if even the ties would spend more check bits than the budget.
 fn widest_open_margin(leads: [Int], voters: Size, budget: Int) -> Size? {
+  claim if result is some(widest) {
+    leads.count(lead => lead.abs() <= 0) <= budget
+      and leads.count(lead => lead.abs() <= widest) <= budget
+      and (widest == voters or leads.count(lead => lead.abs() <= widest + 1) > budget)
+  } else {
+    leads.count(lead => lead.abs() <= 0) > budget
+  }
+
   if count_within(leads, 0) > budget { return none }
   for margin in 0..voters {
+    invariant leads.count(lead => lead.abs() <= margin) <= budget
+
     if count_within(leads, margin + 1) > budget { return margin }
   }
 
@@ -81,6 +132,11 @@ inline fn count_within(leads: [Int], margin: Size) -> Size {
 }
 
 inline fn put_bit(edit bytes: [u8], position: Position, is_one: Bool) {
+  claim every bit in 0..8 * bytes.size {
+    bit_at(bytes, bit)
+      == if bit == 8 * position.at + position.bit { is_one } else { bit_at(old bytes, bit) }
+  }
+
   edit byte = bytes[position.at]
   byte = (byte & ~(u8(1) << position.bit)) | (u8(is_one) << position.bit)
 }

@@ -8,7 +8,7 @@ spec fn Combiner.is_in_step(self) -> Bool {
   @queue.horizon == @timeline.horizon
     and @timeline.entries.first <= @next_turn <= @timeline.indexed
     and @mark_radius < unmarked
-    and @recent.forgotten + 2 * @window <= latest
+    and @recent.forgotten + @window * (if @vote_distance > 0 { 3 } else { 2 }) <= latest
     and (latest == start_of_time or latest + @window < @queue.horizon)
     and every number in @timeline.entries.first..@timeline.entries.end {
       entry = @timeline.entries.item(number)
@@ -42,6 +42,7 @@ spec fn Combiner.is_ready_for_turn(self) -> Bool {
     and time + @window < @queue.horizon
     and @has_nothing_before(time - @window)
     and @is_indexed_before(time + @window + 1)
+    and @has_voted_before(time - 2 * @window)
 }
 
 spec fn Combiner.has_damaged_neighbors(self) -> Bool {
@@ -169,10 +170,19 @@ proof fn repeats_are_right(sources: [Matched], packet_number: Size, terms: Terms
   claim are_right(repeats, terms, packets) and packets_in(repeats).size == 0
 }
 
-proof fn delivery_is_right(reported: [Outcome], added: Outcome, terms: Terms) {
-  spec packets = packets_in(reported)
+// It's a sound repair that no other choice matches, or a sound vote where those are allowed.
+spec fn is_recovered(delivery: Delivery, terms: Terms) -> Bool {
+  opaque
 
-  require are_right(reported, terms, packets)
+  is_sound_delivery(delivery, terms.checksum, terms.min_unspent_bits)
+    and if delivery.voted_bits == 0 {
+      is_only_solution(delivery.packet, terms.checksum, source_bytes(delivery.sources))
+    } else {
+      terms.may_vote
+    }
+}
+
+proof fn repair_is_right(added: Outcome, terms: Terms) {
   require added is :delivered(delivery)
     and is_repair(
       delivery.packet,
@@ -183,16 +193,56 @@ proof fn delivery_is_right(reported: [Outcome], added: Outcome, terms: Terms) {
     )
     and delivery.unspent_bits == terms.checksum.width - delivery.disputed_bits
     and delivery.payload_size == delivery.packet.size - terms.checksum.width / 8
+    and delivery.voted_bits == 0
+  claim added is :delivered(delivery) and is_recovered(delivery, terms)
+
+  if added is :delivered(delivery) {
+    repair.allowed_packet_is_sound(delivery.packet, terms.checksum, source_bytes(delivery.sources))
+  }
+}
+
+proof fn delivery_is_right(reported: [Outcome], added: Outcome, terms: Terms) {
+  spec packets = packets_in(reported)
+
+  require are_right(reported, terms, packets)
+  require added is :delivered(delivery)
+    and is_recovered(delivery, terms)
     and delivery.number == packets.size
     and are_heard_together(delivery.sources, delivery.time, terms.window)
     and every source in delivery.sources { is_copy_of(source, sent_as(delivery), terms) }
 
   claim packets_in(reported + [added]) == packets + packet_in(added)
   claim are_right(reported + [added], terms, packets + packet_in(added))
+}
 
-  if added is :delivered(delivery) {
-    repair.allowed_packet_is_sound(delivery.packet, terms.checksum, source_bytes(delivery.sources))
+// Each packet is in one of two histories, and those have no others.
+spec fn are_shared_out(packets: [Sent], first: [Sent], second: [Sent]) -> Bool {
+  opaque
+
+  (every sent in first { packets.get(sent.number) == sent })
+    and (every sent in second { packets.get(sent.number) == sent })
+    and every sent in packets { first.has(sent) or second.has(sent) }
+}
+
+spec fn has_none_like(history: [Sent], sent: Sent, window: Int) -> Bool {
+  every other in history {
+    not is_same(other, sent.bytes, sent.time - window, sent.time + window)
   }
+}
+
+proof fn packet_is_new(packets: [Sent], first: [Sent], second: [Sent], sent: Sent, window: Int) {
+  require are_shared_out(packets, first, second), has_no_repeats(packets, window)
+  require sent.number == packets.size
+  require has_none_like(first, sent, window), has_none_like(second, sent, window)
+  claim are_shared_out(packets + [sent], first + [sent], second)
+  claim are_shared_out(packets + [sent], first, second + [sent])
+  claim has_no_repeats(packets + [sent], window)
+}
+
+proof fn packets_keep_their_numbers(packets: [Sent], first: [Sent], second: [Sent]) {
+  require are_shared_out(packets, first, second)
+  claim every sent in first { packets.get(sent.number) == sent }
+  claim every sent in second { packets.get(sent.number) == sent }
 }
 
 // Once the stream is finished, each intact reception's bytes have been delivered.

@@ -99,6 +99,78 @@ proof fn same_bits_are_equal(first: [u8], second: [u8]) {
   }
 }
 
+pub proof fn allowed_bits_are_in_mask(puzzle: Puzzle, packet: [u8]) {
+  spec keeps_bits = packet.size == puzzle.first.size and every position in 0..8 * packet.size {
+    bit_at(puzzle.mask, position) or bit_at(packet, position) == bit_at(puzzle.first, position)
+  }
+
+  claim if puzzle.allows(packet) { keeps_bits } by {
+    prove every position in 0..8 * packet.size {
+      bit_at(puzzle.mask, position) or bit_at(packet, position) == bit_at(puzzle.first, position)
+    } by {
+      at = position / 8
+      byte_is_within(packet[at], puzzle.first[at], byte_at(puzzle.mask, at))
+    }
+  }
+
+  claim if keeps_bits { puzzle.allows(packet) } by {
+    prove every at, byte in packet {
+      (byte ^ puzzle.first[at]) & ~byte_at(puzzle.mask, at) == 0
+    } by {
+      bytes_have_bits(puzzle.mask, at)
+      bytes_have_bits(puzzle.first, at)
+      bytes_have_bits(packet, at)
+      byte_is_within(packet[at], puzzle.first[at], byte_at(puzzle.mask, at))
+    }
+  }
+}
+
+pub proof fn listed_bits_are_filtered(positions: [Int], mask: [u8], end: Int) {
+  require lists_bits(positions, mask, end)
+  claim positions == range_list(0, end).filter(position => bit_at(mask, position))
+  decreases max(end, 0)
+
+  if end <= 0 {
+    prove positions.first() is none
+  } else if bit_at(mask, end - 1) {
+    prove positions.has(end - 1)
+    prove positions[positions.size - 1] == end - 1
+    listed_bits_are_filtered(positions[..positions.size - 1], mask, end - 1)
+  } else {
+    listed_bits_are_filtered(positions, mask, end - 1)
+  }
+}
+
+pub proof fn bits_add_up(mask: [u8], end: Int) {
+  require 0 <= end <= mask.size
+  claim range_list(0, 8 * end).count(position => bit_at(mask, position))
+    == words.ones_before(mask, end)
+  decreases end
+
+  if end > 0 {
+    bits_add_up(mask, end - 1)
+    bytes_have_bits(mask, end - 1)
+    byte_adds_bits(byte_at(mask, end - 1))
+    prove every bit in 0..8 {
+      range_list(0, 8 * (end - 1) + bit + 1).count(position => bit_at(mask, position))
+        == range_list(0, 8 * (end - 1) + bit).count(position => bit_at(mask, position))
+          + Int(has_bit(byte_at(mask, end - 1), bit))
+    }
+  }
+}
+
+proof fn byte_adds_bits(byte: u8) {
+  claim byte.count_ones()
+    == Int(has_bit(byte, 0))
+      + Int(has_bit(byte, 1))
+      + Int(has_bit(byte, 2))
+      + Int(has_bit(byte, 3))
+      + Int(has_bit(byte, 4))
+      + Int(has_bit(byte, 5))
+      + Int(has_bit(byte, 6))
+      + Int(has_bit(byte, 7)) by bits
+}
+
 pub proof fn any_choice_is_allowed(puzzle: Puzzle, positions: [Int], choice: u32) {
   require puzzle.has_unknowns(positions)
 

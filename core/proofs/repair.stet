@@ -28,7 +28,7 @@ proof fn one_more_byte(ones: u8, zeros: u8, first: u8, last: u8) {
   claim (ones | last) & (zeros | ~last) == (ones & zeros) | (first ^ last) by bits
 }
 
-spec fn numbers_of(positions: [Position]) -> [Int] {
+pub spec fn numbers_of(positions: [Position]) -> [Int] {
   positions.map(position => 8 * position.at + position.bit)
 }
 
@@ -86,4 +86,38 @@ pub proof fn allowed_packet_is_sound(packet: [u8], checksum: Checksum, copies: [
   require are_comparable(copies, checksum), puzzle_of(checksum, copies).allows(packet)
   claim changes_only_disputes(packet, copies)
   claim count_disputes(copies) == words.count_ones(disputes_of(copies))
+}
+
+pub proof fn disputed_bit_has_both_values(copies: [[u8]], position: Int) {
+  require copies.size > 0, 0 <= position < 8 * copies[0].size
+  require every bytes in copies { bytes.size == copies[0].size }
+  claim bit_at(disputes_of(copies), position)
+    == (0 < copies.count(bytes => bit_at(bytes, position)) < copies.size)
+
+  ones_and_zeros_are_counted(copies, position)
+  bits_combine(ones_at(copies, position / 8), zeros_at(copies, position / 8), position % 8)
+}
+
+proof fn ones_and_zeros_are_counted(copies: [[u8]], position: Int) {
+  require position >= 0
+
+  spec ones = copies.count(bytes => bit_at(bytes, position))
+  claim has_bit(ones_at(copies, position / 8), position % 8) == (ones > 0)
+  claim has_bit(zeros_at(copies, position / 8), position % 8) == (ones < copies.size)
+
+  decreases copies.size
+
+  if copies.last() is some(last) {
+    (earlier, at) = (copies[..copies.size - 1], position / 8)
+    ones_and_zeros_are_counted(earlier, position)
+    bits_combine(ones_at(earlier, at), last.get(at) else 0, position % 8)
+    bits_combine(zeros_at(earlier, at), ~(last.get(at) else 0), position % 8)
+  }
+}
+
+proof fn bits_combine(first: u8, second: u8, bit: Int) {
+  require 0 <= bit < 8
+  claim has_bit(first | second, bit) == (has_bit(first, bit) or has_bit(second, bit)) by bits
+  claim has_bit(first & second, bit) == (has_bit(first, bit) and has_bit(second, bit)) by bits
+  claim has_bit(~second, bit) != has_bit(second, bit) by bits
 }

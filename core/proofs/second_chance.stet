@@ -2,6 +2,29 @@ part of combiner
 
 spec fn Combiner.voter(self, number: Int) -> Entry { @voters.entries.item(number) }
 
+// The voters are damaged, and keep behind the other receptions. The voted packets are so far behind
+// those that none of them can give the same packet within a window.
+spec fn Combiner.has_voters_in_step(self) -> Bool {
+  latest = @voted.latest()
+  @voters.indexed == @voters.entries.end
+    and (@vote_distance > 0 or @voters.entries.end == 0)
+    and @voters.horizon <= @queue.horizon
+    and @voted.forgotten + @window <= latest
+    and (latest == start_of_time or latest + @window < @queue.horizon)
+    and (every number in @timeline.entries.first..@timeline.entries.end {
+      entry = @timeline.entries.item(number)
+      entry.stage is :reported
+        or (entry.time() + 1 >= @voters.horizon and entry.time() > latest + @window)
+    })
+    and every number in @voters.entries.first..@voters.entries.end {
+      voter = @voters.entries.item(number)
+      voter.time() >= latest
+        and voter.time() + 2 * @window >= @recent.latest()
+        and (voter.stage is :reported
+          or (voter.stage is :waiting and not @checksum.is_intact(voter.bytes.bytes())))
+    }
+}
+
 // Each reception from before this time has its outcome, or is a voter.
 spec fn Combiner.has_sorted_out(self, time: Int) -> Bool {
   time <= @queue.horizon and every number in @timeline.entries.first..@timeline.entries.end {
@@ -19,7 +42,7 @@ spec fn Combiner.differs_only_by_votes(self, before: Combiner) -> Bool {
   identical(@timeline, before.timeline)
     and identical(@queue, before.queue)
     and @next_turn == before.next_turn
-    and @recent.is_like(before.recent)
+    and @recent.is_just_like(before.recent)
 }
 
 // The first voter heads the group, and other gateways heard the rest up to a window later.
@@ -35,4 +58,26 @@ spec fn Combiner.has_panel(self) -> Bool {
 
 spec fn Combiner.is_ready_for_vote(self) -> Bool {
   @has_panel() and @has_sorted_out(@voter(@voters.entries.first).time() + @window + 1)
+}
+
+proof fn vote_is_right(added: Outcome, terms: Terms) {
+  require terms.may_vote
+  require added is :delivered(delivery)
+    and is_sound_vote(
+      repair_in(delivery),
+      terms.checksum,
+      source_bytes(delivery.sources),
+      terms.min_unspent_bits,
+    )
+    and delivery.payload_size == delivery.packet.size - terms.checksum.width / 8
+  claim added is :delivered(delivery) and is_recovered(delivery, terms)
+
+  if added is :delivered(delivery) and delivery.voted_bits == 0 {
+    voting.open_vote_is_a_repair(
+      repair_in(delivery),
+      terms.checksum,
+      source_bytes(delivery.sources),
+      terms.min_unspent_bits,
+    )
+  }
 }
