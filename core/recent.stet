@@ -173,9 +173,7 @@ pub inline fn Recent.add(
 pub inline fn Recent.packet_number(self, number: Size) -> Size {
   claim @history.get(number) is some(sent) and result == sent.number
 
-  known = @packets.known.at(number)
-  prove known == @packets.known.item(number)
-  known.packet_number
+  @packets.known.at(number).packet_number
 }
 
 pub inline fn Recent.was_heard_by(self, number: Size, gateway: Gateway) -> Bool {

@@ -88,9 +88,7 @@ inline fn Combiner.lose_voter(
   reception = @voters.report(number)
   @tallier.record_loss(edit @tallies, reception.gateway)
   outcome: Outcome = :lost(Loss { reception, cause })
-  prove is_right(outcome, terms_of(old self), packets_in(@reported)) by {
-    unfold is_right(outcome, terms_of(old self), packets_in(@reported))
-  }
+  prove is_right(outcome, terms_of(old self), packets_in(@reported))
 
   prove packets_in(@reported + [outcome]) == packets_in(@reported)
   @reported = proof_only(@reported + [outcome])

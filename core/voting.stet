@@ -100,10 +100,8 @@ pub fn vote(checksum: Checksum, copies: [[u8]], min_unspent_bits: Size) -> Repai
 // Returns how many more copies have a 1 here than have a 0. The margin is that without its sign.
 inline fn count_lead(copies: [[u8]], position: Position) -> Int {
   proved require every bytes in copies { position.at < bytes.size }
-  spec number = 8 * position.at + position.bit
-  claim result == lead_at(copies, number)
+  claim result == lead_at(copies, 8 * position.at + position.bit)
 
-  proof leads_add_up(copies, number)
   2 * copies.count(bytes => (bytes[position.at] >> position.bit) & 1 == 1) - copies.size
 }
 

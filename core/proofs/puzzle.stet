@@ -104,23 +104,13 @@ pub proof fn allowed_bits_are_in_mask(puzzle: Puzzle, packet: [u8]) {
     bit_at(puzzle.mask, position) or bit_at(packet, position) == bit_at(puzzle.first, position)
   }
 
-  claim if puzzle.allows(packet) { keeps_bits } by {
-    prove every position in 0..8 * packet.size {
-      bit_at(puzzle.mask, position) or bit_at(packet, position) == bit_at(puzzle.first, position)
-    } by {
-      at = position / 8
-      byte_is_within(packet[at], puzzle.first[at], byte_at(puzzle.mask, at))
-    }
-  }
+  claim if puzzle.allows(packet) { keeps_bits }
 
   claim if keeps_bits { puzzle.allows(packet) } by {
     prove every at, byte in packet {
       (byte ^ puzzle.first[at]) & ~byte_at(puzzle.mask, at) == 0
     } by {
       bytes_have_bits(puzzle.mask, at)
-      bytes_have_bits(puzzle.first, at)
-      bytes_have_bits(packet, at)
-      byte_is_within(packet[at], puzzle.first[at], byte_at(puzzle.mask, at))
     }
   }
 }
@@ -130,13 +120,9 @@ pub proof fn listed_bits_are_filtered(positions: [Int], mask: [u8], end: Int) {
   claim positions == range_list(0, end).filter(position => bit_at(mask, position))
   decreases max(end, 0)
 
-  if end <= 0 {
-    prove positions.first() is none
-  } else if bit_at(mask, end - 1) {
-    prove positions.has(end - 1)
-    prove positions[positions.size - 1] == end - 1
+  if bit_at(mask, end - 1) {
     listed_bits_are_filtered(positions[..positions.size - 1], mask, end - 1)
-  } else {
+  } else if end > 0 {
     listed_bits_are_filtered(positions, mask, end - 1)
   }
 }
@@ -149,7 +135,6 @@ pub proof fn bits_add_up(mask: [u8], end: Int) {
 
   if end > 0 {
     bits_add_up(mask, end - 1)
-    bytes_have_bits(mask, end - 1)
     byte_adds_bits(byte_at(mask, end - 1))
     prove every bit in 0..8 {
       range_list(0, 8 * (end - 1) + bit + 1).count(position => bit_at(mask, position))

@@ -110,7 +110,6 @@ proof fn ones_and_zeros_are_counted(copies: [[u8]], position: Int) {
   if copies.last() is some(last) {
     (earlier, at) = (copies[..copies.size - 1], position / 8)
     ones_and_zeros_are_counted(earlier, position)
-    bits_combine(ones_at(earlier, at), last.get(at) else 0, position % 8)
     bits_combine(zeros_at(earlier, at), ~(last.get(at) else 0), position % 8)
   }
 }

@@ -29,13 +29,7 @@ proof fn disputes_have_narrow_leads(copies: [[u8]]) {
           == if bit_at(copies[0], position) { copies.size } else { -copies.size })
   } by {
     repair.disputed_bit_has_both_values(copies, position)
-    leads_add_up(copies, position)
   }
-}
-
-proof fn leads_add_up(copies: [[u8]], position: Int) {
-  claim lead_at(copies, position)
-    == 2 * copies.count(bytes => bit_at(bytes, position)) - copies.size
 }
 
 proof fn leads_count_close_bits(positions: [Int], leads: [Int], copies: [[u8]], margin: Int) {
@@ -45,11 +39,6 @@ proof fn leads_count_close_bits(positions: [Int], leads: [Int], copies: [[u8]], 
   disputes_have_narrow_leads(copies)
   puzzle.listed_bits_are_filtered(positions, disputes_of(copies), 8 * size_of(copies))
   prove leads == positions.map(position => lead_at(copies, position))
-}
-
-proof fn wider_margin_has_more(copies: [[u8]], narrow: Int, wide: Int) {
-  require narrow <= wide
-  claim count_close(copies, narrow) <= count_close(copies, wide)
 }
 
 // The disputed bits are open up to this margin, and no further.
@@ -63,13 +52,6 @@ proof fn bits_open_up_to_widest(copies: [[u8]], budget: Int, widest: Int) {
   claim every position in 0..8 * size_of(copies) {
     is_open(copies, budget, position)
       == (is_disputed(copies, position) and lead_at(copies, position).abs() <= widest)
-  } by {
-    margin = lead_at(copies, position).abs()
-    if margin <= widest {
-      wider_margin_has_more(copies, margin, widest)
-    } else {
-      wider_margin_has_more(copies, widest + 1, margin)
-    }
   }
 
   claim count_open(copies, budget) == count_close(copies, widest)
@@ -95,7 +77,6 @@ proof fn follower_changes_only_disputes(
 
   disputes_have_narrow_leads(copies)
   puzzle.allowed_bits_are_in_mask(puzzle_of(checksum, copies), packet)
-  repair.allowed_packet_is_sound(packet, checksum, copies)
 }
 
 proof fn disputes_are_counted(checksum: Checksum, copies: [[u8]]) {
@@ -105,7 +86,6 @@ proof fn disputes_are_counted(checksum: Checksum, copies: [[u8]]) {
 
   disputes_have_narrow_leads(copies)
   puzzle.bits_add_up(disputes_of(copies), size_of(copies))
-  prove count_disputes(copies) == words.count_ones(disputes_of(copies))
 }
 
 // A vote that opened every disputed bit keeps all of a repair's promises.
@@ -123,7 +103,6 @@ pub proof fn open_vote_is_a_repair(
   disputes_are_counted(checksum, copies)
   disputes_have_narrow_leads(copies)
   open_bits_are_disputed(copies, budget, 8 * size_of(copies))
-  prove is_ballot(puzzle_of(checksum, copies), copies, budget)
   ballot_allows_followers(puzzle_of(checksum, copies), copies, budget)
 }
 
