@@ -86,6 +86,11 @@ test "a panel's packet isn't delivered again within a window" {
     == "packet 1 at 0: bay 17: taken from 1/9 2/9 3/9, 27 voted"
 }
 
+test "that packet is remembered however many have been delivered since" {
+  others: List<Heard> = List.filled_by(200, n => (Gateway(5), -4ms, crc16.seal("bay {n}")))
+  expect combine(xyz + [(4, -5ms, p), (4, 10ms, free)] + others, 24).last() == "3/9 copies packet 0"
+}
+
 test "a second panel's members are copies of the first one's packet" {
   expect combine(xyz + [(1, 3ms, x), (2, 4ms, y), (3, 5ms, z)], 24)[1..]
     == ["1/9 copies packet 0", "2/9 copies packet 0", "3/9 copies packet 0"]
