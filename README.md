@@ -3,8 +3,9 @@
 A Stet package that recovers one packet from the damaged copies that several gateways heard.
 
 It groups receptions by time and likeness, and marks the bits on which they disagree. A CRC is
-linear, so those bits can be solved for by elimination. You get back the packets, what became of
-each reception, and each gateway's error tally. It reads no clock, file or network.
+linear, so those bits can be solved for by elimination. If you ask, a clear majority can settle
+some of them. You get back the packets, what became of each reception, and each gateway's error
+tally. It reads no clock, file or network.
 
 ## Using it
 Add it with `stet add PATH_TO_THIS_FOLDER radio/mender`, and then:
@@ -42,6 +43,7 @@ That prints `bay 17: taken`, `1: 1 wrong` and `2: 1 wrong`. demo/main.stet is a 
 | `combiner.finish()` | Ends the stream, and returns the remaining outcomes. |
 | `combiner.tallies` | Each gateway's intact, damaged and lost receptions, and its bit errors. |
 | `mender.repair(checksum, [first, second], 8)` | Repairs copies that you've grouped yourself, or fails and says why. It uses all of them, so try `checksum.passes` on each first. |
+| `mender.vote(checksum, [first, second, third], 8)` | The same for three or more copies, which may dispute more bits than a repair can. |
 
 Each reception ends up in one outcome. It's a source of a `:delivered` packet, a `:surplus` copy of
 one that was delivered without it, or `:lost`, with the cause.
@@ -54,14 +56,51 @@ packet. Give `add` the time that the gateway heard it, and not the time that it 
 
 | Setting | How to choose it |
 |-|-|
-| `min_unspent_bits` | Each disputed bit spends one check bit. With n left, a group that can't be repaired gives a wrong packet about once in 2^n. So 8 of a CRC-16 allows 8 disputed bits, and lets about 1 bad group in 256 through. |
+| `min_unspent_bits` | Each disputed bit spends one check bit, unless it's voted. With n left, a group that can't be repaired gives a wrong packet about once in 2^n. So 8 of a CRC-16 allows 8 disputed bits, and lets about 1 bad group in 256 through. |
 | `window` | The most by which two gateways' timestamps for one transmission can differ. Keep it under half of the time between a sensor's transmissions, or the same bytes sent again can pass for a copy. |
 | `max_distance` | The most bits by which a reception can differ from another, or from a packet, and be taken for its copy. It's 8 unless you set it. Keep it below the distance between the *closest* two sensors' packets in a window, which is often only 10 bits if they aren't encrypted. Otherwise one's receptions pass for the other's, which hides losses, inflates tallies and stops repairs. With encrypted payloads of 10 bytes or more, 16 is safe, and lets a wide checksum repair more. |
+| `vote_distance` | The most bits by which a reception can differ from another, and vote with it. It's 0 unless you set it, which means no voting. Set it if three or more gateways often hear a packet, and many copies are lost. Two copies differ by both of their errors, so about four times a copy's usual wrong bits takes in nearly all of them. But keep it below the distance between two sensors' packets in a window, as with `max_distance`. Otherwise they vote together, which recovers fewer and inflates tallies. With encrypted payloads of 20 bytes, 24 is safe. |
 
 A repaired packet is weaker evidence than an intact one, and a CRC stops no forger. If your packets
 are authenticated, check that afterward as usual. NOTES.md has the exact rules for grouping.
 
+## Voting
+A vote solves for the tied bits, and for as many of the narrowest majorities as `min_unspent_bits`
+allows. Those are its *open* bits. The other disputed bits take the majority's value and spend
+nothing, and a result or a delivery counts them in `voted_bits`.
+
+With a `vote_distance`, a combiner votes among just the receptions that it would have lost. Their
+outcomes take three windows in place of two, so a voted packet may follow a later one. The other
+outcomes are the same, and come as soon, but packets are numbered as they come out. A refused vote
+leaves each reception with the cause that it already had. A vote is one more chance of a wrong
+packet, with the same odds as a repair that leaves as many check bits unspent.
+
+`stet build bench/votes.stet -o tmp/votes && tmp/votes 200000` sends 200 packets a second, of 20
+bytes and a CRC-16, with a 50 ms window and 8 bits unspent. Each bit of a copy is wrong 6 times in
+176, so about 1% of the packets have an intact copy:
+
+| Payloads | Gateways | `vote_distance` | Packets a second | Recovered | Wrong, of 200,000 |
+|-|-|-:|-:|-:|-:|
+| Random | 3 to 5 | 0 | 1,150,000 | 40% | 81 |
+| Random | 3 to 5 | 12 | 700,000 | 60% | 81 |
+| Random | 3 to 5 | 16 | 650,000 | 81% | 81 |
+| Random | 3 to 5 | 24 | 650,000 | 86% | 81 |
+| Random | 3 to 5 | 48 | 600,000 | 86% | 81 |
+| Random | 5 to 8 | 0 | 650,000 | 62% | 128 |
+| Random | 5 to 8 | 24 | 430,000 | 99.9% | 128 |
+| Plain | 3 to 5 | 0 | 1,150,000 | 40% | 81 |
+| Plain | 3 to 5 | 16 | 650,000 | 80% | 81 |
+| Plain | 3 to 5 | 24 | 550,000 | 62% | 92 |
+
+The plain payloads are mostly zeros, and two sensors' packets are about 18 bits apart. So 24 is too
+wide for them, and also gives 6 packets a second time, over a window from the first.
+
+These speeds are from a slower machine than those below. There, the next table's first row is
+1,300,000.
+
 ## Speed
+These figures are without voting, which costs nothing measurable when it's off.
+
 `stet build bench/parking.stet -o tmp/parking && tmp/parking 1000000` streams a million packets from
 50,000 sensors through one combiner, with a 200 ms window. Their 4.5 million receptions arrive up to
 300 ms out of order. On one core, that takes about 1.15 seconds with AVX-512, or 1.45 with AVX2. The
@@ -82,9 +121,10 @@ second behind the receptions, since each one then has to be kept in a hash set.
 
 A packet is compared with the receptions in its window, 64 at a time, so its cost still grows with
 their number. A burst of 30,000 packets within one window takes about 0.7 seconds. Payloads that are
-nearly alike can take several times as long as random ones. Damaged receptions that are all alike are
-compared pair by pair, so 40,000 in one window take 4 to 7 seconds. A combiner sets no quotas, so
-limit each gateway's rate, and how far ahead its times may be, before you call `add`.
+nearly alike can take several times as long as random ones. Damaged receptions that are all alike
+are compared pair by pair, so 40,000 in one window take 4 to 7 seconds, or up to 20 if they wait for
+a vote. A combiner sets no quotas, so limit each gateway's rate, and how far ahead its times may be,
+before you call `add`.
 
 `stet build bench/flood.stet -o tmp/flood && tmp/flood` times `add` for a faulty gateway. 40,000
 repeats of one reception take under a millisecond, and 400,000 different receptions from a clock
@@ -94,15 +134,20 @@ package.counts is a profile that saves about 2%. After a change to the busy code
 `stet build bench/parking.stet -o tmp/parking --profile --for-package -- tmp/parking 50000`.
 
 ## What's proved, and what isn't
-Proved, for any series of calls on a combiner that return (proved.stet has these laws):
+Proved, for any series of calls on a combiner that return, with voting or without (proved.stet has
+these laws):
 - Each reception that `add` accepts is either still waiting or in exactly one outcome, with the
   gateway, time and bytes that it came with. `pending` counts the waiting ones, and `finish` leaves
   none.
 - However often a reception is forwarded, it's accepted at most once, and is in at most one outcome.
   Forwarding it again leaves the combiner just as it was, and so changes no id, outcome or tally.
 - A delivery differs from its sources only in bits on which they disagree. It reports how many those
-  are, and they leave at least `min_unspent_bits` check bits unspent.
-- A delivery passes the checksum, and no other choice of those bits does. (*)
+  are. The ones that aren't voted leave at least `min_unspent_bits` check bits unspent.
+- A delivery passes the checksum. If it has no voted bits, no other choice of the disputed ones
+  does. (*)
+- No delivery has voted bits unless `vote_distance` is set. One that does has at least three
+  sources, and follows their majority on every bit that isn't open. It's the only such packet that
+  passes. (*)
 - A delivery's sources come from different gateways within one window, and its time is the
   earliest one's.
 - An intact reception is never reported lost. By `finish`, its bytes have been delivered, with its
@@ -119,7 +164,14 @@ Proved of the parts, for calls that return:
 - A packet from `repair` changes only disputed bits, leaves enough unspent, and is the only choice
   of those bits that passes. If there's such a packet, `repair` returns it. Its refusals for too
   many disputes, for no solution and for several are true. (*)
-- A combiner also finds the packet whenever just one choice passes for the group that it chose. (*)
+- A packet from `vote` follows the majority on every bit that isn't open, leaves enough unspent, and
+  is the only such packet that passes. The open bits are just those that NOTES.md says, and its
+  counts are true. Its refusals for too few copies, too many ties, no solution and several are true,
+  and it has no others for copies that can be compared. (*)
+- A combiner also finds the packet whenever just one choice passes for the group that it chose to
+  repair. (*)
+- A combiner's votes leave its other waiting receptions as they were, and what it has noted about
+  the packets that weren't voted.
 - A search for neighbors finds all of them, unless it finds an intact one. A search for a
   reception's packet finds the closest that isn't noted as heard by its gateway, whether it goes by
   sketches or by a mark.
@@ -142,6 +194,11 @@ Only tested:
   combiner that repaired too little would pass the proofs. Its outcomes and tallies are compared, in
   order, with those of the plain one in tests/, and with a slow model. Scripts check how many
   packets it recovers.
+- That turning voting on takes nothing away, and changes no loss's cause. tests/model.tests runs
+  each of its voting streams both ways, and compares the outcomes.
+- Which receptions get a second chance and when, which of them a panel takes, that a vote that
+  succeeds is used, and which of two packets its members are copies of. The plain combiner and the
+  slow model vote too.
 - That a reception is matched with the packet that it really came from, and so that a tally has the
   errors that really happened. That's a guess from likeness. tests/truth.tests compares it with what
   a city's sensors sent.
