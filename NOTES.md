@@ -20,15 +20,15 @@ None.
 9. Forwarding receptions again changes no id, outcome or tally.
 10. A reception that's long enough, in time and not a repeat is always accepted.
 11. A voted packet follows the majority on every bit that isn't open.
-12. Turning voting on takes nothing away. A reception that isn't lost without it has the same outcome
-    with it, apart from packet numbers.
+12. Turning voting on takes nothing away. A reception that isn't lost without it has the same
+    outcome with it, apart from packet numbers.
 13. The same bytes aren't delivered twice within a window, with voting or without.
 
 ## Other rules
 - Receptions take turns in order of time, then gateway, then id. How often `advance` is called
   changes no outcome.
 - A packet comes out once `advance` is more than one window past its earliest source. A damaged
-  reception that isn't a source may take two, or three if it gets a second chance.
+  reception that isn't a source may take two. A second chance, and so a voted packet, takes three.
 - An intact reception is delivered by itself, with no disputed bits.
 - A damaged reception's neighbors are the waiting ones of the same size, from other gateways, up to
   a window later. They differ from it in at most `max_distance` bits, and in no more than a repair
@@ -56,7 +56,8 @@ None.
   that's intact. A microsecond, a bit or a different length makes it another reception.
 - `add` gives the first reason that applies, of `too_short`, `late` and `repeated`. A rejected
   reception gets no id, isn't pending, has no outcome and isn't tallied.
-- A reception with a time far in the future waits for that time or for `finish`, and delays no other.
+- A reception with a time far in the future waits for that time or for `finish`, and delays no
+  other.
 - A combiner sets no quotas. Its caller limits each gateway's rate, and how far ahead its times may
   be.
 
@@ -71,8 +72,8 @@ None.
 - The other disputed bits are voted. They take the majority's value, and spend nothing.
 - It solves once for the open bits, and is refused as `no_solution` or `ambiguous` unless just one
   choice passes.
-- `disputed_bits` counts the open bits and the voted ones. `voted_bits` is 0 where there was no vote,
-  and also where a vote could open every disputed bit.
+- `disputed_bits` counts the open bits and the voted ones. `voted_bits` is 0 where there was no
+  vote, and also where a vote could open every disputed bit.
 
 ### A second chance
 - With a `vote_distance` above 0, the receptions that would have been lost take turns again, in the

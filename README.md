@@ -93,7 +93,7 @@ bytes and a CRC-16, with a 50 ms window and 8 bits unspent. Each bit of a copy i
 | Plain | 3 to 5 | 24 | 550,000 | 62% | 92 |
 
 The plain payloads are mostly zeros, and two sensors' packets are about 18 bits apart. So 24 is too
-wide for them, and also gives 6 packets a second time, over a window from the first.
+wide for them. It also delivers 6 of their packets twice, over a window apart.
 
 These speeds are from a slower machine than those below. There, the next table's first row is
 1,300,000.
