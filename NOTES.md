@@ -1,7 +1,10 @@
 # Notes
 
 ## Open questions
-None.
+- Should a packet that only a muted gateway heard intact be delivered? The ticket for muting would
+  have it lost as `muted`, but rule 6 forbids that, and the ticket doesn't name the rule. So it's
+  delivered, as a last resort: see "A muted gateway". Muting therefore doesn't keep a gateway's
+  packets out. If it should, rule 6 needs an exception.
 
 ## Rules that must always hold
 1. A repair or a vote never changes a bit on which its copies agree.
@@ -23,12 +26,15 @@ None.
 12. Turning voting on takes nothing away. A reception that isn't lost without it has the same
     outcome with it, apart from packet numbers.
 13. The same bytes aren't delivered twice within a window, with voting or without.
+14. No packet is solved or voted from copies that include a muted gateway's.
+15. Each of a muted gateway's receptions has exactly one outcome, and is tallied once.
 
 ## Other rules
 - Receptions take turns in order of time, then gateway, then id. How often `advance` is called
   changes no outcome.
 - A packet comes out once `advance` is more than one window past its earliest source. A damaged
-  reception that isn't a source may take two. A second chance, and so a voted packet, takes three.
+  reception that isn't a source may take two, and so does a muted one. A second chance, and so a
+  voted packet, takes three.
 - An intact reception is delivered by itself, with no disputed bits.
 - A damaged reception's neighbors are the waiting ones of the same size, from other gateways, up to
   a window later. They differ from it in at most `max_distance` bits, and in no more than a repair
@@ -92,3 +98,18 @@ None.
 - Outcomes come out in the order that they fall due, so a voted packet may follow one with a later
   time. Packets are numbered as they come out. A second chance comes after any other outcome that's
   due at the same moment, such as a packet from exactly two windows after its head.
+
+### A muted gateway
+- The order of `muted_gateways` doesn't matter, and nor does a gateway that's listed twice or never
+  heard from.
+- A muted gateway's receptions are accepted, refused, numbered and tallied like any others. They
+  start no group or panel, and are nobody's neighbor or candidate, even if they're intact.
+- Each gets its outcome once `advance` is more than two windows past it, with voting or without.
+- A damaged one is a surplus copy if it can be, by the rule for a reception that gave no packet.
+  Otherwise it's lost as `muted`, with no second chance.
+- An intact one is never lost, and is only a copy of a packet with just its bytes, up to a window
+  before or after it. Of two, it takes one that its gateway hasn't heard, and then the later.
+- If there's no such packet, it's *rescued*: delivered by itself, with its own time. So a rescued
+  packet comes out a window later than others do, and may follow one with a later time.
+- From then on, a rescued packet counts like any that wasn't voted. A damaged copy that's earlier in
+  turn order has already been lost or become a voter by then.
