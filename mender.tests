@@ -20,6 +20,7 @@ fn describe(outcomes: [Outcome]) -> List<Text> {
     }
     :lost(loss) => match loss.cause {
       :no_close_copy => "{loss.reception.id} lost"
+      :muted => "{loss.reception.id} lost: muted"
       :like_heard_packet => "{loss.reception.id} lost: like_heard_packet"
       :refused(refusal) => "{loss.reception.id} lost: {refusal.name}"
     }

@@ -50,6 +50,10 @@ pub data Settings {
   // votes with others that differ from it in at most this many bits. About four times a damaged
   // copy's wrong bits is enough. Keep it below the distance between sensors' packets, too.
   vote_distance: Size = 0,
+
+  // These gateways' receptions are tallied, but take no part in a repair or a vote. A packet that
+  // only they heard intact is still delivered.
+  muted_gateways: List<Gateway> = [],
 }
 
 pub spec fn terms_for(checksum: Checksum, settings: Settings) -> Terms {
@@ -100,6 +104,7 @@ pub type Combiner {
   window: Window,
   max_distance: Size,
   vote_distance: Size,
+  muted: Set<Gateway>,
 
   // The most bits by which a partner can differ from its seed, and a packet from what it marks.
   partner_distance: Size,
@@ -168,6 +173,7 @@ pub fn Combiner.new(take checksum: Checksum, settings: Settings) -> Combiner fai
     window: settings.window.micros(),
     max_distance: settings.max_distance,
     vote_distance: settings.vote_distance,
+    muted: Set.of(settings.muted_gateways),
     partner_distance,
     mark_radius,
     tallies: Map(),
@@ -312,7 +318,7 @@ inline fn Combiner.index_until(edit self, until: Time) -> Time {
   claim @timeline.has_tested_more(old @timeline, @checksum)
   claim @is_indexed_before(result) and @is_indexed_before(until + 1)
 
-  @timeline.index_until(until, @checksum)
+  @timeline.index_until(until, @checksum, @muted)
 }
 
 inline fn Combiner.end_turn(edit self) {
@@ -395,7 +401,7 @@ inline fn Combiner.report_leftover(
       packet_number: @recent.packet_number(nearest.number),
       matched,
     }))
-  } else if @vote_distance > 0 {
+  } else if @vote_distance > 0 and cause is not :muted {
     @voters.add_damaged(@timeline.report(number), cause)
     return
   } else {
@@ -413,15 +419,17 @@ inline fn Combiner.report_leftover(
   @reported = proof_only(@reported + [outcome])
 }
 
+// A seed that has only just been indexed may have turned out to be muted, and then has no turn.
 inline fn Combiner.take_turn(edit self, edit outcomes: List<Outcome>, earlier: History) {
   proved require @reported == earlier + outcomes
-  proved require @is_ready_for_turn() and @entry(@next_turn).stage is :waiting | :intact
+  proved require @is_ready_for_turn()
   claim @reported == earlier + outcomes and @timeline.is_like(old @timeline)
   claim @entry(@next_turn).stage is :left_over | :reported
 
   number = @next_turn
   prove @timeline.entries.at(number) == @entry(number)
-  if @timeline.entries.at(number).stage is :intact {
+  stage = @timeline.entries.at(number).stage
+  if stage is :intact {
     @group.start(number)
     proof intact_copy_is_a_repair(@entry(number).bytes.bytes(), @checksum, @min_unspent_bits)
     @deliver(
@@ -429,7 +437,7 @@ inline fn Combiner.take_turn(edit self, edit outcomes: List<Outcome>, earlier: H
       edit outcomes,
       earlier,
     )
-  } else if @find_partners() {
+  } else if stage is :waiting and @find_partners() {
     @repair(edit outcomes, earlier)
   }
 }

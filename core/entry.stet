@@ -16,7 +16,7 @@ pub type Stage =
   // It's waiting too, and has been found to pass the checksum.
   | intact
 
-  // It's damaged, and has had its turn or been in a group, which gave no packet.
+  // It's damaged, and either is muted, or has had a turn or been in a group that gave no packet.
   | left_over
 
   // It has an outcome, or this is an empty slot.

@@ -55,12 +55,16 @@ pub type Cause =
   | like_heard_packet
   | refused(Refusal)
 
+  // Its gateway is muted, so it could only have been a surplus copy.
+  | muted
+
 Cause is Shown {
   fn text(self) -> Text {
     match self {
       :no_close_copy => "no unused copy from another gateway was close enough to repair it"
       :like_heard_packet => "it was too like a packet that its gateway had another copy of"
       :refused(refusal) => "{refusal}"
+      :muted => "its gateway is muted, and it matched no packet"
     }
   }
 }

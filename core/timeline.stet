@@ -7,7 +7,7 @@ import ./entry {
 import ./index { Index, Item }
 import ./likeness { Sketch, are_within, distance_within }
 import ./marks { is_remarked, takes_mark }
-import ./outcome { Cause, Filter, Reception }
+import ./outcome { Cause, Filter, Gateway, Reception }
 import ./packed { Packed }
 import ./queue { Queue }
 import ./ring { Ring }
@@ -176,7 +176,12 @@ pub spec fn Timeline.has_tested_more(self, before: Timeline, checksum: Checksum)
 
 // Makes sure that the index has every entry up to this time. Returns the time of the first one
 // that it hasn't.
-pub inline fn Timeline.index_until(edit self, until: Time, checksum: Checksum) -> Time {
+pub inline fn Timeline.index_until(
+  edit self,
+  until: Time,
+  checksum: Checksum,
+  muted: Set<Gateway>,
+) -> Time {
   claim @has_tested_more(old self, checksum)
   claim every number in @indexed..@entries.end { until < result <= @entries.item(number).time() }
 
@@ -186,13 +191,13 @@ pub inline fn Timeline.index_until(edit self, until: Time, checksum: Checksum) -
     time = @entries.at(@indexed).time()
     prove time == @entries.item(@indexed).time()
     if time > until { return time }
-    @index_batch(checksum)
+    @index_batch(checksum, muted)
   }
 
   end_of_time
 }
 
-simd fn Timeline.index_batch(edit self, checksum: Checksum) {
+simd fn Timeline.index_batch(edit self, checksum: Checksum, muted: Set<Gateway>) {
   claim @has_tested_more(old self, checksum)
     and @indexed == min(old @indexed + batch_size, @entries.end)
 
@@ -203,11 +208,12 @@ simd fn Timeline.index_batch(edit self, checksum: Checksum) {
   for number in @indexed..min(@indexed + batch_size, @entries.end) {
     invariant @indexed == number and @has_tested_more(old self, checksum)
 
-    @index_next(checksum)
+    @index_next(checksum, muted)
   }
 }
 
-inline fn Timeline.index_next(edit self, checksum: Checksum) {
+// A muted entry is indexed so that packets can mark it, but never waits for a turn or a group.
+inline fn Timeline.index_next(edit self, checksum: Checksum, muted: Set<Gateway>) {
   claim @has_tested_more(old self, checksum) and @indexed == old @indexed + 1
 
   number = @indexed
@@ -218,6 +224,8 @@ inline fn Timeline.index_next(edit self, checksum: Checksum) {
   if checksum.packed_syndrome(entry.bytes) == 0 {
     entry.stage = :intact
     @intact.add(sketch, entry.time(), number)
+  } else if muted.has(entry.gateway) {
+    (entry.stage, entry.cause) = (:left_over, :muted)
   }
 
   prove entry.is_tested(checksum)

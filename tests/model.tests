@@ -177,7 +177,7 @@ test "every outcome keeps the rules" (seed: u32) {
 
 test "two receptions that could be grouped aren't both lost for lack of a copy" (seed: u32) {
   stream = draw_stream(seed)
-  Settings { min_unspent_bits, window, max_distance, vote_distance: _ } = stream.settings
+  Settings { min_unspent_bits, window, max_distance, .. } = stream.settings
   lonely = run(stream, is_eager: true).0.filter_map(outcome => {
     if outcome is :lost(Loss { reception, cause: :no_close_copy }) { reception } else { none }
   })

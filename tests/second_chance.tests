@@ -1,41 +1,18 @@
 // With a vote_distance, the receptions that would have been lost vote among themselves.
-import mender { Checksum, Combiner, Delivery, Gateway, Outcome, Settings, Surplus, Tally }
+import mender { Checksum, Combiner, Delivery, Gateway, Settings, Tally }
 import ../core/samples { a, b, c, d, free, p, x, y, z }
+import ./cases { Heard, at, describe }
 
 const crc16 = Checksum(mender.crc16_xmodem)
 const usual = Settings { min_unspent_bits: 8, window: 5ms }
 
-type Heard = (Gateway, Duration, List<u8>)
-
 const abc: List<Heard> = [(1, 0ms, a), (2, 1ms, b), (3, 2ms, c)]
 const xyz: List<Heard> = [(1, 0ms, x), (2, 1ms, y), (3, 2ms, z)]
-
-fn at(time: Duration) -> Moment { Moment.epoch() + time }
 
 fn fed(heard: [Heard], vote_distance: Size) -> Combiner {
   var combiner = Combiner(crc16, Settings { ..usual, vote_distance })
   for (gateway, time, bytes) in heard { _ = combiner.add(gateway, at(time), bytes) }
   combiner
-}
-
-// Names each reception by its gateway, and says how many of its bits were wrong.
-fn describe(outcomes: [Outcome]) -> List<Text> {
-  outcomes.map(outcome => match outcome {
-    :delivered(delivery) => {
-      Delivery { number, time, sources, voted_bits, .. } = delivery
-      names = sources.map(source => "{source.reception.gateway}/{source.bit_errors}")
-      "packet {number} at {(time - at(0s)).micros()}: {delivery.payload().utf8_lossy()}"
-        + " from {names.join(" ")}, {voted_bits} voted"
-    }
-    :surplus(Surplus { packet_number, matched }) => {
-      "{matched.reception.gateway}/{matched.bit_errors} copies packet {packet_number}"
-    }
-    :lost(loss) => match loss.cause {
-      :no_close_copy => "{loss.reception.gateway} lost"
-      :like_heard_packet => "{loss.reception.gateway} lost: like_heard_packet"
-      :refused(refusal) => "{loss.reception.gateway} lost: {refusal.name}"
-    }
-  })
 }
 
 fn combine(heard: [Heard], vote_distance: Size) -> List<Text> {

@@ -1,0 +1,94 @@
+// A muted gateway's receptions are tallied, and take no part in a repair or a vote.
+import codec
+import mender { Checksum, Combiner, Delivery, Gateway, Settings, Tally }
+import ../core/samples { a, b, c, d, f, g, h, j, k, p, x }
+import ./cases { Heard, at, describe }
+
+const crc16 = Checksum(mender.crc16_xmodem)
+const usual = Settings { min_unspent_bits: 8, window: 5ms }
+
+fn fed(heard: [Heard], muted: [Gateway], vote_distance: Size = 0) -> Combiner {
+  var combiner = Combiner(crc16, Settings { ..usual, vote_distance, muted_gateways: muted })
+  for (gateway, time, bytes) in heard { _ = combiner.add(gateway, at(time), bytes) }
+  combiner
+}
+
+fn combine(heard: [Heard], muted: [Gateway], vote_distance: Size = 0) -> List<Text> {
+  var combiner = fed(heard, muted, vote_distance)
+  describe(combiner.finish())
+}
+
+const hjk: List<Heard> = [(1, 0ms, h), (2, 1ms, j), (3, 2ms, k)]
+
+test "two gateways that get the same bits wrong pair off, and their repair fails" {
+  expected: List<Text> = ["1 lost: no_solution", "2 lost: no_solution", "3 lost"]
+  expect combine(hjk, usual.muted_gateways) == expected and combine(hjk, muted: [9]) == expected
+}
+
+test "muting one of them lets a third repair the packet, and keeps its tally" {
+  muted: List<Gateway> = if each(false, true) { [2, 9, 2] } else { [2] }
+  var combiner = fed(hjk, muted)
+  outcomes = combiner.finish()
+  expect describe(outcomes)
+    == ["packet 0 at 0: bay 17: taken from 1/4 3/4, 0 voted", "2/5 copies packet 0"]
+  expect outcomes[0] is :delivered(Delivery { disputed_bits: 8, .. })
+  expect combiner.tallies.get(2) == Tally { damaged: 1, bits_compared: 120, bit_errors: 5 }
+}
+
+test "a muted reception starts no group" {
+  expect combine([(2, 0ms, j), (1, 1ms, h), (3, 2ms, k)], muted: [2])
+    == ["packet 0 at 1000: bay 17: taken from 1/4 3/4, 0 voted", "2/5 copies packet 0"]
+}
+
+test "it's nobody's neighbor, even if there's no other" {
+  hk: List<Heard> = [(1, 0ms, h), (3, 2ms, k)]
+  expect combine(hk, muted: [1]) == ["1 lost: muted", "3 lost"]
+  expect combine(hk, muted: [3]) == ["1 lost", "3 lost: muted"]
+  expect combine(hk, muted: [1, 3]) == ["1 lost: muted", "3 lost: muted"]
+}
+
+test "it's a surplus copy of a packet within the window and max_distance" {
+  delivered = "packet 0 at 5000: bay 17: taken from 1/0, 0 voted"
+  expect combine([(2, 0ms, j), (1, 5ms, p)], muted: [2]) == [delivered, "2/5 copies packet 0"]
+  expect combine([(2, 0ms, x), (1, 5ms, p)], muted: [2]) == [delivered, "2 lost: muted"]
+  expect combine([(2, 0ms, j), (1, 5001us, p)], muted: [2])
+    == ["2 lost: muted", "packet 0 at 5001: bay 17: taken from 1/0, 0 voted"]
+}
+
+test "a muted gateway has one damaged copy of a packet, and its receptions are refused as usual" {
+  var combiner = fed([(1, 0ms, p), (2, 1ms, j), (2, 2ms, h)], muted: [2])
+  expect combiner.add(2, at(1ms), j) fails :repeated
+  expect combiner.add(2, at(1ms), [0]) fails :too_short
+  expect combiner.pending() == 3
+  expect describe(combiner.finish())[1..] == ["2/5 copies packet 0", "2 lost: muted"]
+  expect combiner.tallies.get(2) == Tally { damaged: 1, lost: 1, bits_compared: 120, bit_errors: 5 }
+  expect combiner.add(2, at(3ms), j) fails :late
+}
+
+const bcfg: List<Heard> = [(1, 0ms, b), (2, 1ms, c), (3, 2ms, f), (4, 3ms, g)]
+
+test "two gateways that get the same bits wrong can give a wrong packet" {
+  var combiner = fed(bcfg, muted: [], vote_distance: 24)
+  expect combiner.finish() is [:delivered(delivery), :lost(_), :lost(_)]
+    and codec.hex(delivery.packet) == "ea71f92031373a2074616b656e1d56"
+    and delivery.sources.map(source => source.reception.gateway) == [3, 4]
+}
+
+test "a muted reception gets no second chance, and the others vote without it" {
+  var combiner = fed(bcfg, muted: [4], vote_distance: 24)
+  expect combiner.advance(at(13ms)).is_empty() and combiner.pending() == 4
+  expect describe(combiner.advance(at(13001us))) == ["4 lost: muted"] and combiner.pending() == 3
+  expect describe(combiner.advance(at(15001us)))
+    == ["packet 0 at 0: bay 17: taken from 1/5 2/5 3/5, 15 voted"]
+}
+
+test "it doesn't make up a panel's numbers" {
+  expect combine(bcfg, muted: [3, 4], vote_distance: 24)
+    == ["3 lost: muted", "4 lost: muted", "1 lost", "2 lost"]
+}
+
+test "it isn't a copy of a voted packet" {
+  heard: List<Heard> = [(1, 0ms, a), (2, 1ms, b), (3, 2ms, c), (4, 5ms, d)]
+  expect combine(heard, muted: [4], vote_distance: 24)
+    == ["4 lost: muted", "packet 0 at 0: bay 17: taken from 1/5 2/5 3/5, 15 voted"]
+}
