@@ -4,7 +4,7 @@
 // window after it has arrived. An intact reception is delivered, and a damaged one is repaired with
 // the later ones that are most like it. What's left over waits for one more window, and is then
 // matched with the closest packet that was delivered, or else is lost. With voting, it gets a
-// second chance first.
+// second chance first. A muted gateway's receptions get no turn and no second chance.
 //
 // Each delivery marks the receptions that are close to it, so few of them have to search for their
 // packets.
@@ -22,14 +22,14 @@ import ./outcome {
 import ./packed { Packed }
 import ./puzzle { Candidate }
 import ./queue { Queue }
-import ./recent { Recent, is_same }
+import ./recent { Nearest, Recent, is_same }
 import ./repair { Repair, are_comparable, disputes_of, is_only_solution, puzzle_of }
 import ./tally { Cell, Tallier, Tally, score, score_sources, tallied }
 import ./timeline { Neighbor, Reach, Timeline, differ_only_at }
 import ./voting { is_sound_vote, min_voters, vote }
 import ./words { count_ones, differing_bits }
 
-part second_chance, proofs/combiner, proofs/second_chance
+part rescue, second_chance, proofs/combiner, proofs/second_chance
 
 pub data Settings {
   // A repair has to leave this many check bits unspent. Each one halves the chance that a wrong
@@ -121,6 +121,9 @@ pub type Combiner {
   voters: Timeline,
   voted: Recent,
 
+  // The packets that were delivered from a muted gateway's intact reception.
+  rescued: Recent,
+
   // Scratch space for one turn.
   neighbors: List<Neighbor>,
   group: Group,
@@ -187,6 +190,7 @@ pub fn Combiner.new(take checksum: Checksum, settings: Settings) -> Combiner fai
     tallier: Tallier(),
     voters: Timeline(),
     voted: Recent(),
+    rescued: Recent(),
     neighbors: [],
     group: Group(),
   }
@@ -366,7 +370,11 @@ inline fn Combiner.expire(
     if oldest.stage is not :reported {
       // Outcomes keep the order that they fall due in, however seldom the caller advances.
       @hold_votes(oldest.time() - @window, edit outcomes, earlier)
-      @report_leftover(number, edit outcomes, earlier)
+      if @timeline.entries.at(number).stage is :in_reserve {
+        @report_reserve(number, edit outcomes, earlier)
+      } else {
+        @report_leftover(number, edit outcomes, earlier)
+      }
     }
   }
 
@@ -393,14 +401,11 @@ inline fn Combiner.report_leftover(
   prove leftover == @entry(number)
   proof packets_keep_their_numbers(packets_in(@reported), @recent.history, @voted.history)
   (gateway, cause) = (leftover.gateway, leftover.cause)
-  if @recent.nearest_to(leftover, @max_distance, @mark_radius, @window) is some(nearest) {
-    @recent.add_copy(nearest.number, gateway)
-    matched = Matched { reception: @timeline.report(number), bit_errors: nearest.distance }
+  placed = place_copy(edit @recent, edit @rescued, leftover, @max_distance, @mark_radius, @window)
+  if placed is some(Placed { packet_number, bit_errors }) {
+    matched = Matched { reception: @timeline.report(number), bit_errors }
     @tallier.record_match(edit @tallies, matched)
-    outcomes.push(:surplus(Surplus {
-      packet_number: @recent.packet_number(nearest.number),
-      matched,
-    }))
+    outcomes.push(:surplus(Surplus { packet_number, matched }))
   } else if @vote_distance > 0 and cause is not :muted {
     @voters.add_damaged(@timeline.report(number), cause)
     return

@@ -19,6 +19,9 @@ pub type Stage =
   // It's damaged, and either is muted, or has had a turn or been in a group that gave no packet.
   | left_over
 
+  // It passes the checksum, but is muted. It's only delivered if the others miss its packet.
+  | in_reserve
+
   // It has an outcome, or this is an empty slot.
   | reported
 
@@ -77,7 +80,7 @@ pub spec fn Entry.is_tested(self, checksum: Checksum) -> Bool {
   bytes = @bytes.bytes()
   match @stage {
     :reported => true
-    :intact => bytes.size >= checksum.width / 8
+    :intact | :in_reserve => bytes.size >= checksum.width / 8
       and (checksum.is_intact(bytes) or not checksum.is_proved_for(bytes.size))
     :waiting | :left_over => not checksum.is_intact(bytes)
   }

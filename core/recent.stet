@@ -176,6 +176,10 @@ pub inline fn Recent.packet_number(self, number: Size) -> Size {
   @packets.known.at(number).packet_number
 }
 
+pub inline fn Recent.time(self, number: Size) -> Time { @packets.known.at(number).time }
+
+pub inline fn Recent.is_empty(self) -> Bool { @packets.known.first == @packets.known.end }
+
 pub inline fn Recent.was_heard_by(self, number: Size, gateway: Gateway) -> Bool {
   @packets.was_heard_by(@packets.known.at(number), gateway)
 }
@@ -278,7 +282,8 @@ pub inline fn Recent.nearest_to(
   @search(entry, since: entry.time() - window, limit)
 }
 
-simd fn Recent.search(edit self, heard: Entry, since: Time, max_distance: Size) -> Nearest? {
+// Finds the same packet as `nearest_to`, without a mark.
+pub simd fn Recent.search(edit self, heard: Entry, since: Time, max_distance: Size) -> Nearest? {
   proved require since >= @forgotten
   claim @is_like(old self) and (old self).is_best(result, heard, since, max_distance)
 

@@ -130,7 +130,7 @@ inline fn Combiner.deliver_voted(
 
   // No voted packet is later than the head. So if there's one of each, the voted one is the
   // earlier.
-  same = @recent.find(packet, sketch, since, until).map(number => @recent.packet_number(number))
+  same = find_same(edit @recent, edit @rescued, packet, sketch, since, until)
     else @voted.find(packet, sketch, since, until).map(number => @voted.packet_number(number))
   if same is some(packet_number) {
     spec repeats = as_surplus(sources, packet_number)

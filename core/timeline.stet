@@ -221,11 +221,12 @@ inline fn Timeline.index_next(edit self, checksum: Checksum, muted: Set<Gateway>
   prove entry == (old @entries).item(number)
   sketch = Sketch(entry.bytes)
   @index.add(sketch, entry.time(), number)
-  if checksum.packed_syndrome(entry.bytes) == 0 {
+  is_intact = checksum.packed_syndrome(entry.bytes) == 0
+  if muted.has(entry.gateway) {
+    (entry.stage, entry.cause) = (if is_intact { :in_reserve } else { :left_over }, :muted)
+  } else if is_intact {
     entry.stage = :intact
     @intact.add(sketch, entry.time(), number)
-  } else if muted.has(entry.gateway) {
-    (entry.stage, entry.cause) = (:left_over, :muted)
   }
 
   prove entry.is_tested(checksum)
@@ -339,7 +340,7 @@ inline fn distance_to(other: Entry, seed: Entry, until: Time, max_distance: Size
     bits == differing_bits(seed.bytes.bytes(), other.bytes.bytes())
   }
 
-  if other.stage is :left_over | :reported or other.time() > until { return none }
+  if other.stage is not :waiting | :intact or other.time() > until { return none }
 
   // A gateway hears a transmission only once, so the seed's own has no neighbors to offer.
   if other.gateway == seed.gateway { return none }

@@ -1,7 +1,8 @@
 // A muted gateway's receptions are tallied, and take no part in a repair or a vote.
 import codec
 import mender { Checksum, Combiner, Delivery, Gateway, Settings, Tally }
-import ../core/samples { a, b, c, d, f, g, h, j, k, p, x }
+import ../core/plain
+import ../core/samples { a, b, c, d, f, g, h, j, k, p, x, y, z }
 import ./cases { Heard, at, describe }
 
 const crc16 = Checksum(mender.crc16_xmodem)
@@ -91,4 +92,82 @@ test "it isn't a copy of a voted packet" {
   heard: List<Heard> = [(1, 0ms, a), (2, 1ms, b), (3, 2ms, c), (4, 5ms, d)]
   expect combine(heard, muted: [4], vote_distance: 24)
     == ["4 lost: muted", "packet 0 at 0: bay 17: taken from 1/5 2/5 3/5, 15 voted"]
+}
+
+test "an intact one is a surplus copy, if the others deliver its packet" {
+  expect combine([(2, 0ms, p), (1, 5ms, p)], muted: [2])
+    == ["packet 0 at 5000: bay 17: taken from 1/0, 0 voted", "2/0 copies packet 0"]
+
+  // Nor does it hold back their repair.
+  expect combine([(2, each(0ms, 2ms), p), (1, 1ms, h), (3, 6ms, k)], muted: [2])
+    == ["packet 0 at 1000: bay 17: taken from 1/4 3/4, 0 voted", "2/0 copies packet 0"]
+}
+
+const rescued = "packet 0 at 0: bay 17: taken from 2/0, 0 voted"
+
+test "a packet that only a muted gateway heard intact is rescued, after two windows" {
+  var combiner = fed([(2, 0ms, p)], muted: [2], vote_distance: each(0, 24))
+  expect combiner.advance(at(10ms)).is_empty() and combiner.pending() == 1
+  expect describe(combiner.advance(at(10001us))) == [rescued] and combiner.pending() == 0
+  expect combiner.tallies.get(2) == Tally { intact: 1, bits_compared: 120 }
+}
+
+test "it isn't taken for a copy of other bytes, or of the same ones over a window away" {
+  expect combine([(1, 0ms, crc16.seal("bay 16: taken")), (2, 1ms, p)], muted: [2])[1]
+    == "packet 1 at 1000: bay 17: taken from 2/0, 0 voted"
+
+  // These two give a wrong packet, 4 bits from the true one.
+  expect combine([(3, 0ms, f), (4, 0ms, g), (2, 1ms, p)], muted: [2])[1]
+    == "packet 1 at 1000: bay 17: taken from 2/0, 0 voted"
+  expect combine([(2, 0ms, p), (1, 5001us, p)], muted: [2])
+    == [rescued, "packet 1 at 5001: bay 17: taken from 1/0, 0 voted"]
+}
+
+test "a rescued packet isn't delivered again, by a muted gateway or by a vote" {
+  gateway: Gateway = each(2, 4)
+  expect combine([(2, 0ms, p), (gateway, 5ms, p)], muted: [2, 4])
+    == [rescued, "{gateway}/0 copies packet 0"]
+
+  time = each(-5ms, 5ms)
+  heard: List<Heard> = [(2, 0ms, p), (1, time, x), (3, time, y), (4, time, z)]
+  expect combine(heard, muted: [2], vote_distance: 24)
+    == [rescued, "1/9 copies packet 0", "3/9 copies packet 0", "4/9 copies packet 0"]
+}
+
+const xyz: List<Heard> = [(1, 0ms, x), (3, 0ms, y), (4, 0ms, z)]
+
+test "it's remembered for a vote, however many have been rescued since" {
+  others: List<Heard> = List.filled_by(200, n => {
+    (Gateway(2), if n < 100 { -4ms } else { 5ms }, crc16.seal("bay {n}"))
+  })
+
+  expect combine(xyz + [(2, -5ms, p)] + others, muted: [2], vote_distance: 24).last()
+    == "4/9 copies packet 0"
+}
+
+test "damaged receptions are its copies, unless their outcomes came first" {
+  expect combine([(2, 0ms, p), (1, 1ms, h), (4, 5ms, j), (2, 5ms, k)], muted: [2, 4])
+    == [rescued, "1/4 copies packet 0", "2 lost: muted", "4/5 copies packet 0"]
+  expect combine([(1, -1ms, h), (2, 0ms, p)], muted: [2]) == ["1 lost", rescued]
+}
+
+test "of a rescued packet and another, a copy takes the later" {
+  (ours, theirs) = each((-3ms, 3ms), (3ms, -3ms))
+  both: List<Heard> = [(2, ours, p), (5, theirs, p)]
+  expect combine(both + xyz, muted: [2], vote_distance: 24)[2..]
+    == ["1/9 copies packet 1", "3/9 copies packet 1", "4/9 copies packet 1"]
+}
+
+test "or the earlier, if its gateway has heard the later" {
+  bytes = plain.flipped(p, List.filled(each(0, 1), 3))
+  outcomes = combine([(2, -3ms, p), (5, 3ms, p), (4, 0ms, bytes), (4, 1ms, bytes)], muted: [2, 4])
+  expect outcomes[2].ends_with("copies packet 1") and outcomes[3].ends_with("copies packet 0")
+}
+
+test "a packet is rescued at the earliest and latest times, with the widest window" {
+  forever = Duration.from_seconds(Int.max_value())
+  var combiner = Combiner(crc16, Settings { ..usual, window: forever, muted_gateways: [2] })
+  _ = combiner.add(2, at(0s) + each(-forever, forever), p)
+  _ = combiner.add(2, at(0s), p)
+  expect combiner.finish() is [:delivered(delivery), :surplus(_)] and delivery.packet == p
 }

@@ -1,0 +1,90 @@
+// A muted gateway's intact reception is held in reserve, while the others recover what they can. If
+// they don't deliver its packet, it's rescued: delivered by itself, so that the packet isn't lost.
+//
+// That's only known after two windows, when later packets may have come out. A Recent keeps its
+// packets in order of time, so the rescued ones have their own.
+part of combiner
+
+simd fn Combiner.report_reserve(
+  edit self,
+  number: Size,
+  edit outcomes: List<Outcome>,
+  earlier: History,
+) {
+  reserve = @timeline.entries.at(number)
+  (time, packet) = (reserve.heard_at, reserve.bytes)
+  (since, until) = (time.micros() - @window, time.micros() + @window)
+  sketch = Sketch(packet)
+
+  // It's only a copy of the same bytes, but is one even if its gateway has heard them already.
+  same = place_copy(edit @recent, edit @rescued, reserve, 0, @mark_radius, @window)?.packet_number
+    else find_same(edit @recent, edit @rescued, packet, sketch, since, until)
+  sources = take_sources(edit @timeline, [number], packet, edit @tallier, edit @tallies)
+  @reported_count += 1
+  if same is some(packet_number) {
+    report_repeats(packet_number, sources, edit outcomes)
+    return
+  }
+
+  // A voter may still be a window earlier than this, and looks back one more.
+  @rescued.forget_before(since - @window)
+  place = @rescued.add(@packet_count, time.micros(), packet, sketch)
+  note_sources(edit @rescued, place, sources)
+  outcome: Outcome = :delivered(Delivery {
+    number: @packet_count,
+    time,
+    payload_size: packet.size() - @checksum.size(),
+    packet: packet.into_bytes(),
+    sources,
+    disputed_bits: 0,
+    unspent_bits: @checksum.width,
+  })
+
+  @packet_count += 1
+  outcomes.push(outcome)
+}
+
+data Placed { packet_number: Size, bit_errors: Size }
+
+// Finds the closest packet that the entry's gateway hasn't heard, rescued or not, or the latest of
+// several. That gateway then counts as having heard it.
+inline fn place_copy(
+  edit recent: Recent,
+  edit rescued: Recent,
+  entry: Entry,
+  limit: Size,
+  mark_radius: u8,
+  window: Window,
+) -> Placed? {
+  usual = recent.nearest_to(entry, limit, mark_radius, window)
+  if not rescued.is_empty() and rescued.search(entry, entry.time() - window, limit) is some(found) {
+    is_beaten = usual is some(rival)
+      and (rival.distance, -recent.time(rival.number))
+        < (found.distance, -rescued.time(found.number))
+    if not is_beaten { return note_copy(edit rescued, found, entry.gateway) }
+  }
+
+  note_copy(edit recent, try usual, entry.gateway)
+}
+
+inline fn note_copy(edit packets: Recent, nearest: Nearest, gateway: Gateway) -> Placed {
+  packets.add_copy(nearest.number, gateway)
+  Placed { packet_number: packets.packet_number(nearest.number), bit_errors: nearest.distance }
+}
+
+// Returns the number that the latest packet with these bytes was delivered with, rescued or not.
+inline fn find_same(
+  edit recent: Recent,
+  edit rescued: Recent,
+  packet: Packed,
+  sketch: Sketch,
+  since: Time,
+  until: Time,
+) -> Size? {
+  usual = recent.find(packet, sketch, since, until).map(number => recent.packet_number(number))
+  found = rescued.find(packet, sketch, since, until) else return usual
+  packet_number = rescued.packet_number(found)
+
+  // Two of them are over a window apart, so the later one came out last.
+  if usual is some(rival) { max(rival, packet_number) } else { packet_number }
+}
