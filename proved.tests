@@ -6,6 +6,7 @@ const usual = Settings { min_unspent_bits: 8, window: 5ms }
 
 // This repairs nothing, so that more is left to vote on.
 const voting = Settings { ..usual, max_distance: 0, vote_distance: 24 }
+const muting = Settings { ..voting, muted_gateways: [0, 1] }
 
 // The laws are proved for calls that return, so this looks for a call that doesn't. Generated calls
 // would almost never hold two copies of a packet.
@@ -25,6 +26,6 @@ test "calls in any order all return, and finishing leaves nothing" (seed: u32) {
   }
 
   if rng.chance(0.5) { calls.push(:finish) }
-  (combiner, _) = replay(checksum, each(usual, voting), calls)
+  (combiner, _) = replay(checksum, each(usual, voting, muting), calls)
   if calls.last() is some(:finish) { expect combiner.pending() == 0 }
 }

@@ -53,6 +53,18 @@ test "nor does a steady stream with votes" {
   expect sim.bytes_allocated(() => stream_with_votes(edit combiner, 1001, 11_001)) == 10_000 * one
 }
 
+test "nor does a steady stream of rescued packets" {
+  set_time_limit(120s)
+  settings = Settings { min_unspent_bits: 8, window: 100us, muted_gateways: [1] }
+  var combiner = Combiner(Checksum(mender.crc16_xmodem), settings)
+  stream(edit combiner, 0, 1000)
+  expect combiner.tallies.get(1)?.intact == 1000
+
+  setup = sim.bytes_allocated(() => stream(edit combiner, 1000, 1000))
+  one = sim.bytes_allocated(() => stream(edit combiner, 1000, 1001)) - setup
+  expect sim.bytes_allocated(() => stream(edit combiner, 1001, 11_001)) == setup + 10_000 * one
+}
+
 // Each millisecond has two receptions with one stamp, and a repeat. They wait for `delay`.
 fn forward_twice(edit combiner: Combiner, delay: Duration, from: Int, until: Int) {
   for ms in from..until {

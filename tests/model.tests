@@ -78,6 +78,16 @@ fn draw_voting_stream(seed: u32) -> Stream {
   Stream(settings, receptions)
 }
 
+fn with_muting(take stream: Stream, seed: u32) -> Stream {
+  var rng = random.new(~seed)
+  stream.settings.muted_gateways = List.filled_by(rng.between(1, 4), _ => u64(rng.below(6)))
+  stream
+}
+
+fn draw_muted_stream(seed: u32) -> Stream {
+  with_muting(if seed % 2 == 0 { draw_stream(seed) } else { draw_voting_stream(seed) }, seed)
+}
+
 // An eager run advances after each reception, as far as the ones still to come allow.
 fn run(stream: Stream, is_eager: Bool) -> (List<Outcome>, Map<Gateway, Tally>) {
   var combiner = Combiner(Checksum(crc8), stream.settings), outcomes = List<Outcome>()
@@ -127,7 +137,7 @@ fn fates(outcomes: [Outcome]) -> Map<Int, Fate> {
 }
 
 test "every outcome keeps the rules" (seed: u32) {
-  stream = each(draw_stream(seed), draw_voting_stream(seed))
+  stream = each(draw_stream(seed), draw_voting_stream(seed), draw_muted_stream(seed))
   (outcomes, tallies) = run(stream, is_eager: true)
   var packets = List<List<u8>>(), matches = List<(Matched, Int)>(), lost = List<Reception>()
   for outcome in outcomes {
@@ -213,7 +223,7 @@ test "a loss that's blamed on a packet is close to one that its gateway heard" (
 }
 
 test "how often the caller advances changes nothing" (seed: u32) {
-  var stream = each(draw_stream(seed), draw_voting_stream(seed))
+  var stream = each(draw_stream(seed), draw_voting_stream(seed), draw_muted_stream(seed))
   if each(false, true) {
     stream = Stream(stream.settings, stream.forwarded.sorted_by(heard => heard.time))
   }
@@ -247,7 +257,7 @@ fn without(outcomes: [Outcome], ids: [Int]) -> List<Outcome> {
 }
 
 test "turning voting on takes nothing away, and changes no loss's cause" (seed: u32) {
-  stream = draw_voting_stream(seed)
+  stream = each(draw_voting_stream(seed), with_muting(draw_voting_stream(seed), seed))
   (voting, _) = run(stream, is_eager: true)
   settings = Settings { ..stream.settings, vote_distance: 0 }
   (before, _) = run(Stream { ..stream, settings }, is_eager: true)
@@ -257,7 +267,7 @@ test "turning voting on takes nothing away, and changes no loss's cause" (seed: 
 }
 
 test "the same bytes aren't delivered twice within a window, with voting" (seed: u32) {
-  stream = draw_voting_stream(seed)
+  stream = each(draw_voting_stream(seed), with_muting(draw_voting_stream(seed), seed))
   delivered = deliveries(run(stream, is_eager: true).0)
   for at, later in delivered {
     expect not delivered[..at].any(earlier => {
@@ -266,7 +276,29 @@ test "the same bytes aren't delivered twice within a window, with voting" (seed:
   }
 }
 
-data Packet { time: Moment, bytes: List<u8>, heard_by: List<Gateway> }
+test "the other gateways fare as if a muted one's receptions weren't added, but for rescues" (
+  seed: u32,
+) {
+  drawn = draw_muted_stream(seed)
+  muted = drawn.settings.muted_gateways
+  rescued = deliveries(run(drawn, is_eager: true).0)
+    .filter(delivery => delivery.sources.any(source => muted.has(source.reception.gateway)))
+  expect rescued.all(delivery => delivery.sources is [source] and source.bit_errors == 0)
+
+  // The muted ones are added last, so that the others have the same ids without them.
+  others = drawn.receptions.filter(heard => not muted.has(heard.gateway))
+  quiet = drawn.receptions.filter(heard => {
+    muted.has(heard.gateway) and not rescued.any(delivery => delivery.packet == heard.bytes)
+  })
+
+  (outcomes, _) = run(Stream(drawn.settings, others + quiet), is_eager: true)
+  unmuted = Stream(Settings { ..drawn.settings, muted_gateways: [] }, others)
+  expect outcomes.filter(outcome => fates([outcome]).any((id, _) => id < others.size))
+    == run(unmuted, is_eager: true).0
+}
+
+// It falls due this many windows after its time.
+data Packet { time: Moment, bytes: List<u8>, heard_by: List<Gateway> = [], windows: Int }
 
 // The model sees the whole stream at once, searches plain lists, and solves by trying every choice.
 data Model {
@@ -292,8 +324,10 @@ fn Model.closest_packet(self, heard: Reception, limit: Int) -> Int? {
     .filled_by(@packets.size, number => number)
     .filter(number => @is_near(heard, @packets[number].time, @packets[number].bytes, limit))
     .filter(number => not @packets[number].heard_by.has(heard.gateway))
-    .sorted_by(number => (differing_bits(@packets[number].bytes, heard.bytes), -number))
-    .first()
+    .sorted_by(number => {
+      (-differing_bits(@packets[number].bytes, heard.bytes), @packets[number].time)
+    })
+    .last()
 }
 
 fn Model.group_for(self, seed: Reception) -> List<Reception> {
@@ -329,9 +363,7 @@ fn Model.take_turn(edit self, seed: Reception) {
   })
 
   number = known else @packets.size
-  if known is none {
-    @packets.push(Packet { time: seed.time, bytes, heard_by: [] })
-  }
+  if known is none { @packets.push(Packet { time: seed.time, bytes, windows: 1 }) }
 
   for member in group {
     @packets[number].heard_by.push(member.gateway)
@@ -343,11 +375,30 @@ fn Model.expire(edit self, before: Moment) {
   for heard in in_order(@leftovers.filter(other => other.time + @settings.window < before)) {
     @leftovers.retain(other => other.id != heard.id)
     @fates[heard.id] = :lost
-    if @closest_packet(heard, @settings.max_distance) is some(number) {
+    is_intact = plain.passes(crc8, heard.bytes)
+    closest = if is_intact {
+      @closest_packet(heard, 0) else @same_packet(heard.bytes, heard.time)
+    } else {
+      @closest_packet(heard, @settings.max_distance)
+    }
+
+    if closest is some(number) {
       @packets[number].heard_by.push(heard.gateway)
       @fates[heard.id] = :surplus_to(number)
+    } else if is_intact {
+      @fates[heard.id] = :source_of(@packets.size)
+      Reception { gateway, time, bytes, .. } = heard
+      @packets.push(Packet { time, bytes, heard_by: [gateway], windows: 2 })
     }
   }
+}
+
+fn Model.same_packet(self, bytes: [u8], time: Moment) -> Int? {
+  List
+    .filled_by(@packets.size, number => number)
+    .filter(number => @packets[number].bytes == bytes)
+    .filter(number => (@packets[number].time - time).abs() <= @settings.window)
+    .max_by(number => @packets[number].time)
 }
 
 fn Model.panel_for(self, head: Reception, others: [Reception]) -> List<Reception> {
@@ -368,12 +419,7 @@ fn Model.hold_votes(edit self, receptions: [Reception]) {
     panel = @panel_for(head, voters)
     voters.retain(heard => not panel.has(heard))
     [bytes] = winners(@settings, panel) else continue
-    known = List
-      .filled_by(@packets.size, number => number)
-      .filter(number => @packets[number].bytes == bytes)
-      .filter(number => (@packets[number].time - head.time).abs() <= @settings.window)
-      .max_by(number => @packets[number].time)
-
+    known = @same_packet(bytes, head.time)
     for member in panel {
       @fates[member.id] = if known is some(number) {
         :surplus_to(number)
@@ -382,16 +428,14 @@ fn Model.hold_votes(edit self, receptions: [Reception]) {
       }
     }
 
-    if known is none {
-      @packets.push(Packet { time: head.time, bytes, heard_by: [] })
-    }
+    if known is none { @packets.push(Packet { time: head.time, bytes, windows: 3 }) }
   }
 }
 
-// Numbers the packets in the order that they fall due, which is two windows later for a voted one.
-fn Model.renumber(edit self, first_voted: Size) {
+// Numbers the packets in the order that they fall due.
+fn Model.renumber(edit self) {
   order = List.filled_by(@packets.size, number => number).sorted_by(number => {
-    @packets[number].time + @settings.window * if number < first_voted { 1 } else { 3 }
+    @packets[number].time + @settings.window * @packets[number].windows
   })
 
   for id, fate in copy @fates {
@@ -404,8 +448,10 @@ fn Model.renumber(edit self, first_voted: Size) {
 }
 
 test "each reception ends up where the model puts it" (seed: u32) {
-  stream = each(draw_stream(seed), draw_voting_stream(seed))
-  var model = Model { settings: stream.settings, waiting: in_order(stream.receptions) }
+  stream = each(draw_stream(seed), draw_voting_stream(seed), draw_muted_stream(seed))
+  muted = stream.receptions.filter(heard => stream.settings.muted_gateways.has(heard.gateway))
+  others = stream.receptions.filter(heard => not muted.has(heard))
+  var model = Model { settings: stream.settings, waiting: in_order(others), leftovers: muted }
   while not model.waiting.is_empty() {
     next = model.waiting.remove(0)
     model.expire(next.time)
@@ -413,8 +459,7 @@ test "each reception ends up where the model puts it" (seed: u32) {
   }
 
   model.expire(Moment.epoch() + 1h)
-  first_voted = model.packets.size
-  if stream.settings.vote_distance > 0 { model.hold_votes(stream.receptions) }
-  model.renumber(first_voted)
+  if stream.settings.vote_distance > 0 { model.hold_votes(others) }
+  model.renumber()
   expect fates(run(stream, is_eager: true).0) == model.fates
 }

@@ -51,8 +51,13 @@ pub fn PlainCombiner.add(edit self, gateway: Gateway, time: Moment, bytes: [u8])
   if @horizon is some(horizon) and time < horizon { fail :late }
   if not @accepted.put((gateway, time, copy bytes)) { fail :repeated }
   reception = Reception { id: @next_id, gateway, time, bytes }
-  place = @waiting.partition_point(other => turn_order(other) < turn_order(reception))
-  @waiting.insert(place, reception)
+  if @settings.muted_gateways.has(gateway) {
+    @leave_over([reception], :muted)
+  } else {
+    place = @waiting.partition_point(other => turn_order(other) < turn_order(reception))
+    @waiting.insert(place, reception)
+  }
+
   @next_id += 1
   reception.id
 }
@@ -78,11 +83,16 @@ fn PlainCombiner.expire(edit self, next_turn: Moment, edit outcomes: List<Outcom
   while not @leftovers.is_empty() and @leftovers[0].reception.time + @settings.window < next_turn {
     Leftover { reception, cause } = take @leftovers.remove(0)
     @hold_votes(reception.time + 2 * @settings.window, edit outcomes)
-    if @nearest(reception, @settings.max_distance) is some((index, bit_errors)) {
+    is_intact = @checksum.passes(reception.bytes)
+    limit = if is_intact { 0 } else { @settings.max_distance }
+    if @nearest(reception, limit) is some((index, bit_errors)) {
       @recent[index].heard_by.push(reception.gateway)
       matched = Matched { reception, bit_errors }
       outcomes.push(:surplus(Surplus { packet_number: @recent[index].number, matched }))
-    } else if @settings.vote_distance > 0 {
+    } else if is_intact {
+      found = Repair { packet: reception.bytes, disputed_bits: 0, unspent_bits: @checksum.width }
+      @deliver(found, [reception], edit outcomes)
+    } else if @settings.vote_distance > 0 and cause is not :muted {
       @voters.push(Leftover { reception, cause })
     } else {
       outcomes.push(:lost(Loss { reception, cause }))
@@ -220,7 +230,8 @@ fn PlainCombiner.deliver(
     return
   }
 
-  @recent.push(Known { time, number: @delivered, packet, heard_by })
+  place = @recent.partition_point(known => known.time <= time)
+  @recent.insert(place, Known { time, number: @delivered, packet, heard_by })
   @number_packet(found, group, edit outcomes)
 }
 

@@ -167,6 +167,27 @@ test "so does long and crowded traffic, with voting" {
   compare(edit rng, with_voting(edit rng, traffic))
 }
 
+fn with_muting(edit rng: random.Rng, traffic: Traffic) -> Traffic {
+  share = one_of(edit rng, [0.1, 0.5, 0.9])
+  var muted = if rng.chance(0.5) { with_voting(edit rng, traffic) } else { traffic }
+  muted.settings.muted_gateways = traffic.gateways.filter(_ => rng.chance(share))
+  muted.intact_share = one_of(edit rng, [0.01, 0.1, 0.5])
+  muted
+}
+
+test "so does any kind of traffic, with muted gateways" (seed: u32) {
+  var rng = random.new(seed)
+  traffic = draw_traffic(edit rng, packet_count: rng.below(40))
+  compare(edit rng, with_muting(edit rng, traffic))
+}
+
+test "so does long and crowded traffic, with muted gateways" {
+  set_time_limit(120s)
+  var rng = random.new(each(0..24))
+  traffic = draw_traffic(edit rng, packet_count: 400)
+  compare(edit rng, with_muting(edit rng, traffic))
+}
+
 test "so does parking traffic" {
   set_time_limit(120s)
   var rng = random.new(1)
