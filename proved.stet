@@ -2,7 +2,7 @@
 import ./core/checksum { Checksum }
 import ./core/combiner {
   Combiner, Settings, finished_combiner_is_empty, holds, ids_are_used_once,
-  intact_reception_is_delivered, terms_for, terms_of,
+  intact_reception_is_delivered, muted_reception_is_settled, terms_for, terms_of,
 }
 import ./core/division { is_packet }
 import ./core/entry { end_of_time, start_of_time }
@@ -71,7 +71,31 @@ pub fn replay(
     }
   }
 
-  // Its sources come from different gateways within one window, and it has the first one's time.
+  // No packet is solved or voted from copies that include a muted gateway's. One of those is only
+  // ever delivered by itself, just as it was heard.
+  claim if succeeds {
+    every each in result.1 {
+      if each is :delivered(Delivery { packet, sources, .. }) {
+        every source in sources {
+          if settings.muted_gateways.has(source.reception.gateway) {
+            sources.size == 1 and source.reception.bytes == packet
+          }
+        }
+      }
+    }
+  }
+
+  // A loss has the cause `muted` just if its gateway is.
+  claim if succeeds {
+    every each in result.1 {
+      if each is :lost(loss) {
+        (loss.cause is :muted) == settings.muted_gateways.has(loss.reception.gateway)
+      }
+    }
+  }
+
+  // A delivery's sources come from different gateways within one window, and it has the first one's
+  // time.
   claim if succeeds {
     every each in result.1 {
       if each is :delivered(Delivery { sources, time, .. }) {
@@ -106,11 +130,11 @@ pub fn replay(
   }
 
   // By then, each packet that was heard intact has been delivered, at that time or up to a window
-  // before it.
+  // before it. If the gateway is muted, it may also be up to a window after.
   claim if succeeds and calls.has(:finish) {
     every heard in result.0.accepted {
       if checksum.is_intact(heard.bytes) {
-        any sent in packets_in(result.1) { stands_for(sent, heard, settings.window.micros()) }
+        any sent in packets_in(result.1) { stands_for(sent, heard, terms_for(checksum, settings)) }
       }
     }
   }
@@ -142,7 +166,7 @@ pub fn replay(
     finished_combiner_is_empty(combiner)
     prove every heard in combiner.accepted {
       if combiner.checksum.is_intact(heard.bytes) {
-        any sent in packets_in(outcomes) { stands_for(sent, heard, terms_of(combiner).window) }
+        any sent in packets_in(outcomes) { stands_for(sent, heard, terms_of(combiner)) }
       }
     } by {
       intact_reception_is_delivered(combiner, heard)
@@ -161,6 +185,18 @@ pub fn forward_again(edit combiner: Combiner, heard: Reception) {
   claim fails and identical(combiner, old combiner)
 
   _ = combiner.add(heard.gateway, heard.time, heard.bytes)
+}
+
+// A muted gateway's reception has its outcome once `advance` is more than two windows past it, with
+// voting or without.
+pub fn advance_past_muted(edit combiner: Combiner, heard: Reception, time: Moment) {
+  proved require combiner.accepted.has(heard) and terms_of(combiner).muted.has(heard.gateway)
+  proved require time.micros() > heard.time.micros() + 2 * terms_of(combiner).window
+  claim mentions(combiner.reported, :exactly(heard)) > 0
+
+  _ = combiner.advance(time)
+  proof muted_reception_is_settled(combiner, heard)
+  prove count_receptions(combiner.accepted, :exactly(heard)) > 0
 }
 
 // The receptions that have at least this size, aren't from before an earlier call's horizon, and

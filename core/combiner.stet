@@ -17,7 +17,8 @@ import ./marks { is_marked }
 import ./outcome {
   Cause, Delivery, Filter, Gateway, Identity, Loss, Matched, Outcome, Reception, Sent, Surplus,
   Terms, are_heard_together, count_receptions, count_sources, has_no_repeats, is_copy_of, is_right,
-  is_sound_delivery, mentions, packet_in, packets_in, repair_in, sent_as, source_bytes, stands_for,
+  is_sound_delivery, mentions, packet_in, packets_in, repair_in, respects_muting, sent_as,
+  source_bytes, stands_for,
 }
 import ./packed { Packed }
 import ./puzzle { Candidate }
@@ -29,7 +30,7 @@ import ./timeline { Neighbor, Reach, Timeline, differ_only_at }
 import ./voting { is_sound_vote, min_voters, vote }
 import ./words { count_ones, differing_bits }
 
-part rescue, second_chance, proofs/combiner, proofs/second_chance
+part rescue, second_chance, proofs/combiner, proofs/rescue, proofs/second_chance
 
 pub data Settings {
   // A repair has to leave this many check bits unspent. Each one halves the chance that a wrong
@@ -62,6 +63,7 @@ pub spec fn terms_for(checksum: Checksum, settings: Settings) -> Terms {
     min_unspent_bits: settings.min_unspent_bits,
     window: settings.window.micros(),
     may_vote: settings.vote_distance > 0,
+    muted: Set.of(settings.muted_gateways),
   }
 }
 
@@ -149,10 +151,11 @@ pub type Combiner {
   claim every cell: Cell { tallied(@tallies, cell) == score(@reported, cell) }
   // Each outcome is true of its receptions, and no packet is delivered twice.
   claim are_right(@reported, terms_of(self), packets_in(@reported))
-  claim are_shared_out(packets_in(@reported), @recent.history, @voted.history)
+  claim are_shared_out(packets_in(@reported), @recent.history, @voted.history, @rescued.history)
   claim has_no_repeats(packets_in(@reported), @window)
   claim @is_in_step()
   claim @has_voters_in_step()
+  claim @has_rescues_in_step()
 
 // The methods that add to a call's outcomes are told which ones were returned before that call.
 type History = ProofOnly<List<Outcome>>
@@ -160,7 +163,7 @@ type History = ProofOnly<List<Outcome>>
 pub fn Combiner.new(take checksum: Checksum, settings: Settings) -> Combiner fails InvalidSettings {
   claim fails == (settings.min_unspent_bits > checksum.width or settings.window < 0s)
   claim if succeeds { result.accepted.size == 0 and result.reported.size == 0 }
-  claim if succeeds { terms_of(result) == terms_for(checksum, settings) }
+  claim if succeeds { identical(terms_of(result), terms_for(checksum, settings)) }
   claim if succeeds { result.horizon() == start_of_time }
 
   if settings.min_unspent_bits > checksum.width { fail :more_unspent_bits_than_width }
@@ -319,7 +322,7 @@ inline fn Combiner.receive(edit self, horizon: Time) {
 }
 
 inline fn Combiner.index_until(edit self, until: Time) -> Time {
-  claim @timeline.has_tested_more(old @timeline, @checksum)
+  claim @timeline.has_tested_more(old @timeline, @checksum, @muted)
   claim @is_indexed_before(result) and @is_indexed_before(until + 1)
 
   @timeline.index_until(until, @checksum, @muted)
@@ -327,7 +330,7 @@ inline fn Combiner.index_until(edit self, until: Time) -> Time {
 
 inline fn Combiner.end_turn(edit self) {
   proved require @next_turn < @timeline.entries.end
-    and @entry(@next_turn).stage is :left_over | :reported
+    and @entry(@next_turn).stage is not :waiting | :intact
 
   @next_turn += 1
 }
@@ -340,7 +343,7 @@ inline fn Combiner.expire(
   edit outcomes: List<Outcome>,
   earlier: History,
 ) -> Int {
-  proved require @reported == earlier + outcomes
+  proved require @reported == earlier + outcomes and next_turn <= @queue.horizon
   proved require @next_turn == @timeline.entries.end or @entry(@next_turn).time() >= next_turn
   claim @reported == earlier + outcomes
   claim result >= next_turn and @has_nothing_before(result - @window)
@@ -399,7 +402,12 @@ inline fn Combiner.report_leftover(
 
   leftover = @timeline.entries.at(number)
   prove leftover == @entry(number)
-  proof packets_keep_their_numbers(packets_in(@reported), @recent.history, @voted.history)
+  proof packets_keep_their_numbers(
+    packets_in(@reported),
+    @recent.history,
+    @voted.history,
+    @rescued.history,
+  )
   (gateway, cause) = (leftover.gateway, leftover.cause)
   placed = place_copy(edit @recent, edit @rescued, leftover, @max_distance, @mark_radius, @window)
   if placed is some(Placed { packet_number, bit_errors }) {
@@ -429,7 +437,7 @@ inline fn Combiner.take_turn(edit self, edit outcomes: List<Outcome>, earlier: H
   proved require @reported == earlier + outcomes
   proved require @is_ready_for_turn()
   claim @reported == earlier + outcomes and @timeline.is_like(old @timeline)
-  claim @entry(@next_turn).stage is :left_over | :reported
+  claim @entry(@next_turn).stage is not :waiting | :intact
 
   number = @next_turn
   prove @timeline.entries.at(number) == @entry(number)
@@ -451,7 +459,7 @@ inline fn Combiner.take_turn(edit self, edit outcomes: List<Outcome>, earlier: H
 inline fn Combiner.find_partners(edit self) -> Bool {
   proved require @is_ready_for_turn() and @entry(@next_turn).stage is :waiting
   claim @timeline.is_like(old @timeline) and @recent.is_like(old @recent)
-  claim @entry(@next_turn).stage is :left_over
+  claim @entry(@next_turn).stage is :left_over and not @is_muted(@next_turn)
   claim if result { @has_damaged_neighbors() }
 
   @timeline.leave_over(@next_turn, :like_heard_packet)
@@ -477,6 +485,7 @@ simd fn Combiner.repair(edit self, edit outcomes: List<Outcome>, earlier: Histor
   proved require @reported == earlier + outcomes
   proved require @is_ready_for_turn()
     and @entry(@next_turn).stage is :left_over
+    and not @is_muted(@next_turn)
     and @has_damaged_neighbors()
   claim @reported == earlier + outcomes and @timeline.is_like(old @timeline)
   claim @entry(@next_turn).stage is :left_over | :reported
@@ -506,7 +515,7 @@ inline fn leave_all_over(edit timeline: Timeline, members: [Size], cause: Cause)
       and timeline.entries.item(member).stage is :waiting | :left_over
   }
 
-  claim timeline.is_like(old timeline) and are_left_over(timeline, old timeline, cause)
+  claim timeline.is_like(old timeline) and are_left_over(timeline, old timeline, members, cause)
 
   for member in members { timeline.leave_over(member, cause) }
 }
@@ -523,7 +532,7 @@ simd fn Combiner.deliver(
     and every member in @group.members { @next_turn <= member < @timeline.indexed }
   proved require has_each_gateway_once(@group.members, @timeline.entries)
     and every member in @group.members { @is_within_window(member) }
-  proved require @is_solved_by(found)
+  proved require @is_solved_by(found) and every member in @group.members { not @is_muted(member) }
   claim @reported == earlier + outcomes and @timeline.is_like(old @timeline)
   claim @entry(@next_turn).stage is :reported
   claim @recent.has_since(found.packet.bytes(), @entry(@next_turn).time() - @window)
@@ -548,7 +557,12 @@ simd fn Combiner.deliver(
     packet_number = @recent.packet_number(same)
     note_repeats(edit @recent, same, sources)
     spec repeats = as_surplus(sources, packet_number)
-    proof packets_keep_their_numbers(packets_in(@reported), @recent.history, @voted.history)
+    proof packets_keep_their_numbers(
+      packets_in(@reported),
+      @recent.history,
+      @voted.history,
+      @rescued.history,
+    )
     proof repeats_are_right(sources, packet_number, terms, packets_in(@reported))
     prove packets_in(@reported + repeats) == packets_in(@reported)
     report_repeats(packet_number, sources, edit outcomes)
@@ -595,7 +609,14 @@ simd fn Combiner.deliver(
   proof {
     repair_is_right(outcome, terms)
     delivery_is_right(@reported, outcome, terms)
-    packet_is_new(packets_in(@reported), old @recent.history, @voted.history, sent, @window)
+    packet_is_new(
+      packets_in(@reported),
+      old @recent.history,
+      @voted.history,
+      @rescued.history,
+      sent,
+      @window,
+    )
   }
 
   @reported = proof_only(@reported + [outcome])
@@ -677,6 +698,7 @@ pub spec fn terms_of(combiner: Combiner) -> Terms {
     min_unspent_bits: combiner.min_unspent_bits,
     window: combiner.window,
     may_vote: combiner.vote_distance > 0,
+    muted: combiner.muted,
   }
 }
 

@@ -86,6 +86,16 @@ pub spec fn Entry.is_tested(self, checksum: Checksum) -> Bool {
   }
 }
 
+// Just a muted gateway's entries have that cause, and none of those is waiting for a group.
+pub spec fn Entry.is_screened(self, muted: Set<Gateway>) -> Bool {
+  @stage is :reported
+    or if muted.has(@gateway) {
+      @cause is :muted and @stage is :left_over | :in_reserve
+    } else {
+      @cause is not :muted and @stage is not :in_reserve
+    }
+}
+
 // This is 1 if the filter admits its reception, and that has no outcome yet.
 pub spec fn Entry.count(self, filter: Filter) -> Int {
   Int(@stage is not :reported and filter.admits(@id, @gateway, @heard_at, @bytes.bytes()))
@@ -96,4 +106,6 @@ pub spec fn count_held(entries: [Entry], filter: Filter) -> Int {
 }
 
 // Nothing has been learned about it yet.
-pub spec fn Entry.is_new(self) -> Bool { @stage is :waiting and @distance == unmarked }
+pub spec fn Entry.is_new(self) -> Bool {
+  @stage is :waiting and @distance == unmarked and @cause is not :muted
+}

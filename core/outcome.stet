@@ -153,13 +153,20 @@ pub spec fn has_no_repeats(packets: [Sent], window: Int) -> Bool {
 }
 
 // What a Combiner was made with. The window is in microseconds.
-pub spec data Terms { checksum: Checksum, min_unspent_bits: Int, window: Int, may_vote: Bool }
+pub spec data Terms {
+  checksum: Checksum,
+  min_unspent_bits: Int,
+  window: Int,
+  may_vote: Bool,
+  muted: Set<Gateway>,
+}
 
 // What an outcome says is true of its receptions, and of the packets that have been delivered.
 pub spec fn is_right(outcome: Outcome, terms: Terms, packets: [Sent]) -> Bool {
   opaque
 
   is_matched_truly(outcome, terms, packets)
+    and respects_muting(outcome, terms.muted)
     and if outcome is :delivered(delivery) {
       is_sound_delivery(delivery, terms.checksum, terms.min_unspent_bits)
         and (if delivery.voted_bits == 0 {
@@ -169,6 +176,20 @@ pub spec fn is_right(outcome: Outcome, terms: Terms, packets: [Sent]) -> Bool {
         })
         and are_heard_together(delivery.sources, delivery.time, terms.window)
     }
+}
+
+// A muted gateway's reception is only a source by itself, of just the bytes that it has. Its
+// losses have the cause `muted`, and no others do.
+pub spec fn respects_muting(outcome: Outcome, muted: Set<Gateway>) -> Bool {
+  match outcome {
+    :delivered(Delivery { packet, sources, .. }) => every source in sources {
+      if muted.has(source.reception.gateway) {
+        sources.size == 1 and source.reception.bytes == packet
+      }
+    }
+    :surplus(_) => true
+    :lost(loss) => (loss.cause is :muted) == muted.has(loss.reception.gateway)
+  }
 }
 
 // Different gateways heard them, the first at this time and the rest up to a window later.
@@ -199,12 +220,14 @@ pub spec fn is_copy_of(matched: Matched, sent: Sent, terms: Terms) -> Bool {
   heard = matched.reception
   heard.bytes.size == sent.bytes.size
     and matched.bit_errors == differing_bits(heard.bytes, sent.bytes)
-    and if terms.checksum.is_intact(heard.bytes) { stands_for(sent, heard, terms.window) }
+    and if terms.checksum.is_intact(heard.bytes) { stands_for(sent, heard, terms) }
 }
 
-// The packet has the reception's bytes, and is from the same time or up to a window earlier.
-pub spec fn stands_for(sent: Sent, heard: Reception, window: Int) -> Bool {
-  sent.bytes == heard.bytes and 0 <= heard.time.micros() - sent.time <= window
+// The packet has the reception's bytes, and is from the same time or up to a window earlier. A
+// muted reception leaves its packet to the others, so that may also be up to a window later.
+pub spec fn stands_for(sent: Sent, heard: Reception, terms: Terms) -> Bool {
+  max_delay = if terms.muted.has(heard.gateway) { terms.window } else { 0 }
+  sent.bytes == heard.bytes and -terms.window <= sent.time - heard.time.micros() <= max_delay
 }
 
 // Each delivery is a sound repair of the sources that it lists, or a sound vote if it has voted

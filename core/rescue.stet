@@ -11,8 +11,14 @@ simd fn Combiner.report_reserve(
   edit outcomes: List<Outcome>,
   earlier: History,
 ) {
+  proved require @reported == earlier + outcomes and @is_ready_for_rescue(number)
+  claim @reported == earlier + outcomes and @entry(number).stage is :reported
+  claim @timeline.is_like(old @timeline)
+    and differ_only_at(@timeline.entries, old @timeline.entries, number)
+
   reserve = @timeline.entries.at(number)
-  (time, packet) = (reserve.heard_at, reserve.bytes)
+  prove reserve == @entry(number)
+  (time, packet) = (reserve.heard_at, copy reserve.bytes)
   (since, until) = (time.micros() - @window, time.micros() + @window)
   sketch = Sketch(packet)
 
@@ -21,8 +27,26 @@ simd fn Combiner.report_reserve(
     else find_same(edit @recent, edit @rescued, packet, sketch, since, until)
   sources = take_sources(edit @timeline, [number], packet, edit @tallier, edit @tallies)
   @reported_count += 1
+  prove count_sources(sources, :all) == 1
+  prove source_bytes(sources) == [packet.bytes()]
+  spec sent = Sent { number: @packet_count, time: time.micros(), bytes: packet.bytes() }
+  spec terms = terms_of(old self)
   if same is some(packet_number) {
+    spec repeats = as_surplus(sources, packet_number)
+    proof packets_keep_their_numbers(
+      packets_in(@reported),
+      @recent.history,
+      @voted.history,
+      @rescued.history,
+    )
+    proof words.only_equals_have_no_distance(
+      packet.bytes(),
+      packets_in(@reported)[packet_number].bytes,
+    )
+    proof repeats_are_right(sources, packet_number, terms, packets_in(@reported))
+    prove packets_in(@reported + repeats) == packets_in(@reported)
     report_repeats(packet_number, sources, edit outcomes)
+    @reported = proof_only(@reported + repeats)
     return
   }
 
@@ -40,6 +64,21 @@ simd fn Combiner.report_reserve(
     unspent_bits: @checksum.width,
   })
 
+  proof {
+    intact_copy_is_a_repair(sent.bytes, @checksum, @min_unspent_bits)
+    repair_is_right(outcome, terms)
+    delivery_is_right(@reported, outcome, terms)
+    packet_is_new(
+      packets_in(@reported),
+      @recent.history,
+      @voted.history,
+      old @rescued.history,
+      sent,
+      @window,
+    )
+  }
+
+  @reported = proof_only(@reported + [outcome])
   @packet_count += 1
   outcomes.push(outcome)
 }
@@ -56,6 +95,15 @@ inline fn place_copy(
   mark_radius: u8,
   window: Window,
 ) -> Placed? {
+  spec since = entry.time() - window
+  proved require since >= recent.forgotten and since >= rescued.forgotten
+  proved require mark_radius < unmarked and is_marked(entry, recent.history, mark_radius, window)
+  claim recent.is_like(old recent) and rescued.is_like(old rescued)
+  claim if result is some(placed) {
+    is_placed_in(recent.history, placed, entry, since, limit)
+      or is_placed_in(rescued.history, placed, entry, since, limit)
+  }
+
   usual = recent.nearest_to(entry, limit, mark_radius, window)
   if not rescued.is_empty() and rescued.search(entry, entry.time() - window, limit) is some(found) {
     is_beaten = usual is some(rival)
@@ -81,6 +129,10 @@ inline fn find_same(
   since: Time,
   until: Time,
 ) -> Size? {
+  proved require since >= recent.forgotten and since >= rescued.forgotten
+  proved require sketch.is_of(packet.bytes())
+  claim recent.is_just_like(old recent) and rescued.is_just_like(old rescued)
+
   usual = recent.find(packet, sketch, since, until).map(number => recent.packet_number(number))
   found = rescued.find(packet, sketch, since, until) else return usual
   packet_number = rescued.packet_number(found)

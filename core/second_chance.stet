@@ -134,7 +134,12 @@ inline fn Combiner.deliver_voted(
     else @voted.find(packet, sketch, since, until).map(number => @voted.packet_number(number))
   if same is some(packet_number) {
     spec repeats = as_surplus(sources, packet_number)
-    proof packets_keep_their_numbers(packets_in(@reported), @recent.history, @voted.history)
+    proof packets_keep_their_numbers(
+      packets_in(@reported),
+      @recent.history,
+      @voted.history,
+      @rescued.history,
+    )
     proof repeats_are_right(sources, packet_number, terms, packets_in(@reported))
     prove packets_in(@reported + repeats) == packets_in(@reported)
     report_repeats(packet_number, sources, edit outcomes)
@@ -159,7 +164,14 @@ inline fn Combiner.deliver_voted(
   proof {
     vote_is_right(outcome, terms)
     delivery_is_right(@reported, outcome, terms)
-    packet_is_new(packets_in(@reported), @recent.history, old @voted.history, sent, @window)
+    packet_is_new(
+      packets_in(@reported),
+      @recent.history,
+      old @voted.history,
+      @rescued.history,
+      sent,
+      @window,
+    )
   }
 
   @reported = proof_only(@reported + [outcome])

@@ -155,9 +155,14 @@ pub inline fn Timeline.leave_over(edit self, number: Size, cause: Cause) {
   proof one_entry_changes(@entries, old @entries, number)
 }
 
-// Since `before`, some more entries have been tested against the checksum, and nothing else has
-// changed.
-pub spec fn Timeline.has_tested_more(self, before: Timeline, checksum: Checksum) -> Bool {
+// Since `before`, some more entries have been tested against the checksum and the muted gateways,
+// and nothing else has changed.
+pub spec fn Timeline.has_tested_more(
+  self,
+  before: Timeline,
+  checksum: Checksum,
+  muted: Set<Gateway>,
+) -> Bool {
   @entries.first == before.entries.first
     and @entries.end == before.entries.end
     and @indexed >= before.indexed
@@ -167,7 +172,8 @@ pub spec fn Timeline.has_tested_more(self, before: Timeline, checksum: Checksum)
       (entry, earlier) = (@entries.item(number), before.entries.item(number))
       if before.indexed <= number < @indexed {
         entry.is_tested(checksum)
-          and (entry == earlier or entry == Entry { ..earlier, stage: :intact })
+          and entry.is_screened(muted)
+          and entry == Entry { ..earlier, stage: entry.stage, cause: entry.cause }
       } else {
         entry == earlier
       }
@@ -182,7 +188,7 @@ pub inline fn Timeline.index_until(
   checksum: Checksum,
   muted: Set<Gateway>,
 ) -> Time {
-  claim @has_tested_more(old self, checksum)
+  claim @has_tested_more(old self, checksum, muted)
   claim every number in @indexed..@entries.end { until < result <= @entries.item(number).time() }
 
   while @indexed < @entries.end {
@@ -198,7 +204,7 @@ pub inline fn Timeline.index_until(
 }
 
 simd fn Timeline.index_batch(edit self, checksum: Checksum, muted: Set<Gateway>) {
-  claim @has_tested_more(old self, checksum)
+  claim @has_tested_more(old self, checksum, muted)
     and @indexed == min(old @indexed + batch_size, @entries.end)
 
   oldest = @entries.at(@entries.first).time()
@@ -206,7 +212,7 @@ simd fn Timeline.index_batch(edit self, checksum: Checksum, muted: Set<Gateway>)
   @index.forget_before(oldest)
   @intact.forget_before(oldest)
   for number in @indexed..min(@indexed + batch_size, @entries.end) {
-    invariant @indexed == number and @has_tested_more(old self, checksum)
+    invariant @indexed == number and @has_tested_more(old self, checksum, muted)
 
     @index_next(checksum, muted)
   }
@@ -214,7 +220,7 @@ simd fn Timeline.index_batch(edit self, checksum: Checksum, muted: Set<Gateway>)
 
 // A muted entry is indexed so that packets can mark it, but never waits for a turn or a group.
 inline fn Timeline.index_next(edit self, checksum: Checksum, muted: Set<Gateway>) {
-  claim @has_tested_more(old self, checksum) and @indexed == old @indexed + 1
+  claim @has_tested_more(old self, checksum, muted) and @indexed == old @indexed + 1
 
   number = @indexed
   edit entry = @entries.at(number)

@@ -2,6 +2,8 @@ part of combiner
 
 spec fn Combiner.entry(self, number: Int) -> Entry { @timeline.entries.item(number) }
 
+spec fn Combiner.is_muted(self, number: Int) -> Bool { @muted.has(@entry(number).gateway) }
+
 // The queue, the timeline and the recent packets agree on how far the stream has got.
 spec fn Combiner.is_in_step(self) -> Bool {
   latest = @recent.latest()
@@ -14,12 +16,12 @@ spec fn Combiner.is_in_step(self) -> Bool {
       entry = @timeline.entries.item(number)
       entry.time() + @window >= latest
         and (if number < @next_turn {
-          entry.stage is :left_over | :reported
+          entry.stage is not :waiting | :intact
         } else {
           entry.time() >= latest
         })
         and (if number < @timeline.indexed {
-          entry.is_tested(@checksum)
+          entry.is_tested(@checksum) and entry.is_screened(@muted)
         } else {
           entry.time() > latest + @window
         })
@@ -57,12 +59,13 @@ spec fn Combiner.is_within_window(self, number: Int) -> Bool {
   @entry(number).time() <= @entry(@next_turn).time() + @window
 }
 
-spec fn are_left_over(after: Timeline, before: Timeline, cause: Cause) -> Bool {
+spec fn are_left_over(after: Timeline, before: Timeline, members: [Size], cause: Cause) -> Bool {
   (every filter: Filter { after.holds(filter) == before.holds(filter) })
     and every number in after.entries.first..after.entries.end {
       (entry, earlier) = (after.entries.item(number), before.entries.item(number))
       entry == earlier
-        or (earlier.stage is :waiting | :left_over
+        or (members.has(number)
+          and earlier.stage is :waiting | :left_over
           and entry == Entry { ..earlier, stage: :left_over, cause })
     }
 }
@@ -86,7 +89,7 @@ spec fn are_taken(
         and source.bit_errors == differing_bits(source.reception.bytes, packet.bytes())
     })
     and every number in after.entries.first..after.entries.end {
-      after.entries.item(number).stage is :reported
+      (members.has(number) and after.entries.item(number).stage is :reported)
         or after.entries.item(number) == before.entries.item(number)
     }
 }
@@ -119,6 +122,12 @@ proof fn id_is_counted_once(accepted: [Reception], id: Int) {
 pub proof fn finished_combiner_is_empty(combiner: Combiner) {
   require combiner.horizon() == end_of_time, combiner.is_settled()
   claim every filter: Filter { holds(combiner, filter) == 0 }
+}
+
+pub proof fn muted_reception_is_settled(combiner: Combiner, heard: Reception) {
+  require combiner.is_settled(), terms_of(combiner).muted.has(heard.gateway)
+  require heard.time.micros() + 2 * terms_of(combiner).window < combiner.horizon()
+  claim holds(combiner, :exactly(heard)) == 0
 }
 
 spec fn are_right(outcomes: [Outcome], terms: Terms, packets: [Sent]) -> Bool {
@@ -204,7 +213,7 @@ proof fn repair_is_right(added: Outcome, terms: Terms) {
 proof fn delivery_is_right(reported: [Outcome], added: Outcome, terms: Terms) {
   spec packets = packets_in(reported)
 
-  require are_right(reported, terms, packets)
+  require are_right(reported, terms, packets), respects_muting(added, terms.muted)
   require added is :delivered(delivery)
     and is_recovered(delivery, terms)
     and delivery.number == packets.size
@@ -215,13 +224,14 @@ proof fn delivery_is_right(reported: [Outcome], added: Outcome, terms: Terms) {
   claim are_right(reported + [added], terms, packets + packet_in(added))
 }
 
-// Each packet is in one of two histories, and those have no others.
-spec fn are_shared_out(packets: [Sent], first: [Sent], second: [Sent]) -> Bool {
+// Each packet is in one of three histories, and those have no others.
+spec fn are_shared_out(packets: [Sent], first: [Sent], second: [Sent], third: [Sent]) -> Bool {
   opaque
 
   (every sent in first { packets.get(sent.number) == sent })
     and (every sent in second { packets.get(sent.number) == sent })
-    and every sent in packets { first.has(sent) or second.has(sent) }
+    and (every sent in third { packets.get(sent.number) == sent })
+    and every sent in packets { first.has(sent) or second.has(sent) or third.has(sent) }
 }
 
 spec fn has_none_like(history: [Sent], sent: Sent, window: Int) -> Bool {
@@ -230,19 +240,30 @@ spec fn has_none_like(history: [Sent], sent: Sent, window: Int) -> Bool {
   }
 }
 
-proof fn packet_is_new(packets: [Sent], first: [Sent], second: [Sent], sent: Sent, window: Int) {
-  require are_shared_out(packets, first, second), has_no_repeats(packets, window)
+proof fn packet_is_new(
+  packets: [Sent],
+  first: [Sent],
+  second: [Sent],
+  third: [Sent],
+  sent: Sent,
+  window: Int,
+) {
+  require are_shared_out(packets, first, second, third), has_no_repeats(packets, window)
   require sent.number == packets.size
-  require has_none_like(first, sent, window), has_none_like(second, sent, window)
-  claim are_shared_out(packets + [sent], first + [sent], second)
-  claim are_shared_out(packets + [sent], first, second + [sent])
+  require has_none_like(first, sent, window),
+    has_none_like(second, sent, window),
+    has_none_like(third, sent, window)
+  claim are_shared_out(packets + [sent], first + [sent], second, third)
+  claim are_shared_out(packets + [sent], first, second + [sent], third)
+  claim are_shared_out(packets + [sent], first, second, third + [sent])
   claim has_no_repeats(packets + [sent], window)
 }
 
-proof fn packets_keep_their_numbers(packets: [Sent], first: [Sent], second: [Sent]) {
-  require are_shared_out(packets, first, second)
+proof fn packets_keep_their_numbers(packets: [Sent], first: [Sent], second: [Sent], third: [Sent]) {
+  require are_shared_out(packets, first, second, third)
   claim every sent in first { packets.get(sent.number) == sent }
   claim every sent in second { packets.get(sent.number) == sent }
+  claim every sent in third { packets.get(sent.number) == sent }
 }
 
 // Once the stream is finished, each intact reception's bytes have been delivered.
@@ -252,7 +273,7 @@ pub proof fn intact_reception_is_delivered(combiner: Combiner, heard: Reception)
   require combiner.accepted.has(heard), terms.checksum.is_intact(heard.bytes)
   require holds(combiner, :exactly(heard)) == 0
 
-  claim any sent in packets_in(combiner.reported) { stands_for(sent, heard, terms.window) }
+  claim any sent in packets_in(combiner.reported) { stands_for(sent, heard, terms) }
 
   prove count_receptions(combiner.accepted, :exactly(heard)) > 0
   if combiner.reported.first_where(each => each.mentions(:exactly(heard)) > 0) is some(outcome) {

@@ -2,8 +2,8 @@ part of combiner
 
 spec fn Combiner.voter(self, number: Int) -> Entry { @voters.entries.item(number) }
 
-// The voters are damaged, and keep behind the other receptions. The voted packets are so far behind
-// those that none of them can give the same packet within a window.
+// The voters are damaged, aren't muted, and keep behind the other receptions. The voted packets are
+// so far behind those that none of them can give the same packet within a window.
 spec fn Combiner.has_voters_in_step(self) -> Bool {
   latest = @voted.latest()
   @voters.indexed == @voters.entries.end
@@ -21,7 +21,9 @@ spec fn Combiner.has_voters_in_step(self) -> Bool {
       voter.time() >= latest
         and voter.time() + 2 * @window >= @recent.latest()
         and (voter.stage is :reported
-          or (voter.stage is :waiting and not @checksum.is_intact(voter.bytes.bytes())))
+          or (voter.stage is :waiting
+            and voter.is_screened(@muted)
+            and not @checksum.is_intact(voter.bytes.bytes())))
     }
 }
 
@@ -43,6 +45,7 @@ spec fn Combiner.differs_only_by_votes(self, before: Combiner) -> Bool {
     and identical(@queue, before.queue)
     and @next_turn == before.next_turn
     and @recent.is_just_like(before.recent)
+    and @rescued.is_just_like(before.rescued)
 }
 
 // The first voter heads the group, and other gateways heard the rest up to a window later.
