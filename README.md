@@ -60,6 +60,7 @@ packet. Give `add` the time that the gateway heard it, and not the time that it 
 | `window` | The most by which two gateways' timestamps for one transmission can differ. Keep it under half of the time between a sensor's transmissions, or the same bytes sent again can pass for a copy. |
 | `max_distance` | The most bits by which a reception can differ from another, or from a packet, and be taken for its copy. It's 8 unless you set it. Keep it below the distance between the *closest* two sensors' packets in a window, which is often only 10 bits if they aren't encrypted. Otherwise one's receptions pass for the other's, which hides losses, inflates tallies and stops repairs. With encrypted payloads of 10 bytes or more, 16 is safe, and lets a wide checksum repair more. |
 | `vote_distance` | The most bits by which a reception can differ from another, and vote with it. It's 0 unless you set it, which means no voting. Set it if three or more gateways often hear a packet, and many copies are lost. Two copies differ by both of their errors, so about four times a copy's usual wrong bits takes in nearly all of them. But keep it below the distance between two sensors' packets in a window, as with `max_distance`. Otherwise they vote together, which recovers fewer and inflates tallies. With encrypted payloads of 20 bytes, 24 is safe. |
+| `muted_gateways` | The gateways whose receptions are tallied, but take no part in a repair or a vote. It's empty unless you set it, and its order and any repeats don't matter. Mute one of two gateways that get nearly the same bits wrong, as when they share an antenna. But read Muting, below, first. |
 
 A repaired packet is weaker evidence than an intact one, and a CRC stops no forger. If your packets
 are authenticated, check that afterward as usual. NOTES.md has the exact rules for grouping.
@@ -98,8 +99,36 @@ wide for them. It also delivers 6 of their packets twice, over a window apart.
 These speeds are from a slower machine than those below. There, the next table's first row is
 1,300,000.
 
+## Muting
+Two gateways that get the same bits wrong pair off, and their repair fails where a third gateway's
+copy would have worked. With `muted_gateways: [2]`, the others are repaired and vote without gateway
+2. Keep adding its receptions, and it keeps its tally. Each has its outcome after two windows, with
+voting or without. A damaged one is a surplus copy of a close packet that wasn't voted, or else is
+lost as `:muted`. Lost receptions add no bit errors, so expect more losses in its tally, and fewer
+bits compared.
+
+Muting doesn't keep a gateway's packets out. If it hears one intact that the others haven't
+delivered after two windows, that reception is delivered by itself, and may follow a later packet.
+Damaged copies from before it aren't matched with it, unless they vote. To shut a gateway out, don't
+add its receptions.
+
+**With voting on, muting a gateway that's merely noisy loses packets.** Its errors are its own, so
+its copies still help to make up a panel and a majority. Here's what
+`stet build bench/muting.stet -o tmp/muting && tmp/muting 200000` recovers with four gateways, of
+which three get about 3 bits in 176 wrong:
+
+| The fourth gateway | `vote_distance` | Not muted | Muted |
+|-|-:|-:|-:|
+| Shares another's antenna | 0 | 91.9% | 93.5% |
+| Shares another's antenna | 24 | 96.0% | 95.3% |
+| Is twice as noisy | 0 | 94.7% | 93.5% |
+| Is twice as noisy | 24 | 99.7% | 95.3% |
+
+So with voting, measure before you mute even a shared antenna.
+
 ## Speed
-These figures are without voting, which costs nothing measurable when it's off.
+These figures are without voting, which costs nothing measurable when it's off. No gateway is muted
+either, and looking for muted ones adds under 1% to the instructions that these benchmarks run.
 
 `stet build bench/parking.stet -o tmp/parking && tmp/parking 1000000` streams a million packets from
 50,000 sensors through one combiner, with a 200 ms window. Their 4.5 million receptions arrive up to
@@ -134,7 +163,7 @@ package.counts is a profile that saves about 2%. After a change to the busy code
 `stet build bench/parking.stet -o tmp/parking --profile --for-package -- tmp/parking 50000`.
 
 ## What's proved, and what isn't
-Proved, for any series of calls on a combiner that return, with voting or without (proved.stet has
+Proved, for any series of calls on a combiner that return, whatever its settings (proved.stet has
 these laws):
 - Each reception that `add` accepts is either still waiting or in exactly one outcome, with the
   gateway, time and bytes that it came with. `pending` counts the waiting ones, and `finish` leaves
@@ -151,7 +180,11 @@ these laws):
 - A delivery's sources come from different gateways within one window, and its time is the
   earliest one's.
 - An intact reception is never reported lost. By `finish`, its bytes have been delivered, with its
-  time or one up to a window earlier. (*)
+  time or one up to a window earlier. For a muted gateway, it may also be up to a window later. (*)
+- No packet is solved or voted from copies that include a muted gateway's. One of its receptions is
+  only ever a source by itself, of just the bytes that it came with.
+- A muted gateway's reception has its outcome once `advance` is more than two windows past it. Its
+  losses all have the cause `muted`, and no other gateway's do.
 - The same bytes aren't delivered twice within a window.
 - A source or a surplus copy belongs to a packet that was delivered, and its `bit_errors` are the
   bits in which it differs from that packet. The tallies add up just what the outcomes say.
@@ -190,15 +223,18 @@ Only tested:
 - That core/division.stet's CRC is the catalogs' one.
 - The rest of NOTES.md's rules for grouping and timing: the order of turns that tie, which limits a
   search is given, when a damaged reception is repaired at all, which neighbors its group takes,
-  which gateways have heard a packet, the cause of a loss, and when each outcome comes out. So a
-  combiner that repaired too little would pass the proofs. Its outcomes and tallies are compared, in
-  order, with those of the plain one in tests/, and with a slow model. Scripts check how many
-  packets it recovers.
+  which gateways have heard a packet, the other causes of a loss, and when each outcome comes out.
+  So a combiner that repaired too little would pass the proofs. Its outcomes and tallies are
+  compared, in order, with those of the plain one in tests/, and with a slow model. Scripts check
+  how many packets it recovers.
 - That turning voting on takes nothing away, and changes no loss's cause. tests/model.tests runs
   each of its voting streams both ways, and compares the outcomes.
 - Which receptions get a second chance and when, which of them a panel takes, that a vote that
   succeeds is used, and which of two packets its members are copies of. The plain combiner and the
   slow model vote too.
+- That a muted reception becomes a surplus copy whenever it can, and of which packet. Also that the
+  other gateways' outcomes are just as if it hadn't been added, unless it's delivered itself. Both
+  models mute too, and tests/model.tests runs streams with the muted receptions and without.
 - That a reception is matched with the packet that it really came from, and so that a tally has the
   errors that really happened. That's a guess from likeness. tests/truth.tests compares it with what
   a city's sensors sent.

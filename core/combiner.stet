@@ -239,8 +239,9 @@ pub fn Combiner.add(edit self, gateway: Gateway, time: Moment, take bytes: List<
 }
 
 // Says that every reception from before `time` has been added, and returns the outcomes that this
-// settles. A packet comes out once `time` is more than a window after it, and every reception has
-// its outcome after two, or three with voting. A time earlier than one already given does nothing.
+// settles. A packet comes out once `time` is more than a window after it, or two if its source is
+// muted. Every reception has its outcome after two, or three if it gets a second chance. A time
+// earlier than one already given does nothing.
 pub fn Combiner.advance(edit self, time: Moment) -> List<Outcome> {
   claim terminates
   claim @reported == old @reported + result and @accepted == old @accepted
