@@ -281,16 +281,21 @@ test "the other gateways fare as if a muted one's receptions weren't added, but 
 ) {
   drawn = draw_muted_stream(seed)
   muted = drawn.settings.muted_gateways
-  rescued = deliveries(run(drawn, is_eager: true).0)
-    .filter(delivery => delivery.sources.any(source => muted.has(source.reception.gateway)))
-  expect rescued.all(delivery => delivery.sources is [source] and source.bit_errors == 0)
+  others = drawn.receptions.filter(heard => not muted.has(heard.gateway))
+  var quiet = drawn.receptions.filter(heard => muted.has(heard.gateway))
+
+  // Leaving out one rescued packet can change what the others deliver, and so call for another.
+  loop {
+    delivered = deliveries(run(Stream(drawn.settings, others + quiet), is_eager: true).0)
+    rescued = delivered.first_where(delivery => {
+      delivery.sources.any(source => muted.has(source.reception.gateway))
+    }) else break
+
+    expect rescued.sources is [source] and source.reception.bytes == rescued.packet
+    quiet.retain(heard => (heard.time, heard.bytes) != (rescued.time, rescued.packet))
+  }
 
   // The muted ones are added last, so that the others have the same ids without them.
-  others = drawn.receptions.filter(heard => not muted.has(heard.gateway))
-  quiet = drawn.receptions.filter(heard => {
-    muted.has(heard.gateway) and not rescued.any(delivery => delivery.packet == heard.bytes)
-  })
-
   (outcomes, _) = run(Stream(drawn.settings, others + quiet), is_eager: true)
   unmuted = Stream(Settings { ..drawn.settings, muted_gateways: [] }, others)
   expect outcomes.filter(outcome => fates([outcome]).any((id, _) => id < others.size))
