@@ -163,8 +163,12 @@ package.counts is a profile that saves about 2%. After a change to the busy code
 `stet build bench/parking.stet -o tmp/parking --profile --for-package -- tmp/parking 50000`.
 
 ## What's proved, and what isn't
-Proved, for any series of calls on a combiner that return, whatever its settings (proved.stet has
-these laws):
+The proofs cover calls that return, and don't rule out a panic. Nor do they say that a recovered
+packet is the one that was sent, since a wrong one can pass the checksum. The odds given for
+`min_unspent_bits` are an estimate. Where two copies were damaged in the same three bytes, about 1
+bad group in 60 got through, in place of 1 in 256.
+
+Proved, for any series of calls on a combiner, whatever its settings (see proved.stet):
 - Each reception that `add` accepts is either still waiting or in exactly one outcome, with the
   gateway, time and bytes that it came with. `pending` counts the waiting ones, and `finish` leaves
   none.
@@ -181,19 +185,19 @@ these laws):
   earliest one's.
 - An intact reception is never reported lost. By `finish`, its bytes have been delivered, with its
   time or one up to a window earlier. For a muted gateway, it may also be up to a window later. (*)
-- No packet is solved or voted from copies that include a muted gateway's. One of its receptions is
-  only ever a source by itself, of just the bytes that it came with.
+- No packet is solved or voted from copies that include a muted gateway's. If a muted reception is
+  delivered, it's the only source, and its bytes are unchanged.
 - A muted gateway's reception has its outcome once `advance` is more than two windows past it. Its
   losses all have the cause `muted`, and no other gateway's do.
 - The same bytes aren't delivered twice within a window.
-- A source or a surplus copy belongs to a packet that was delivered, and its `bit_errors` are the
-  bits in which it differs from that packet. The tallies add up just what the outcomes say.
+- A source or a surplus copy names a packet that was delivered, and its `bit_errors` are the bits in
+  which it differs from that packet. The tallies add up just what the outcomes say.
 - `add` refuses just the receptions that are too short, or are from before a time that was given to
   `advance`, or come after `finish`, or have the gateway, time and bytes of one that it accepted. It
   gives the first reason that applies, and changes nothing. It gives the others ids in order.
 - `advance` and `finish` never loop forever.
 
-Proved of the parts, for calls that return:
+Proved of the parts:
 - A packet from `repair` changes only disputed bits, leaves enough unspent, and is the only choice
   of those bits that passes. If there's such a packet, `repair` returns it. Its refusals for too
   many disputes, for no solution and for several are true. (*)
@@ -203,11 +207,13 @@ Proved of the parts, for calls that return:
   and it has no others for copies that can be compared. (*)
 - A combiner also finds the packet whenever just one choice passes for the group that it chose to
   repair. (*)
-- A combiner's votes leave its other waiting receptions as they were, and what it has noted about
-  the packets that weren't voted.
-- A search for neighbors finds all of them, unless it finds an intact one. A search for a
-  reception's packet finds the closest that isn't noted as heard by its gateway, whether it goes by
-  sketches or by a mark.
+- A combiner's votes change only the receptions that are waiting for a vote. They don't change which
+  gateways count as having heard a packet that wasn't voted.
+- The search for copies to repair a reception with misses none within the limits that it's given,
+  unless it stops at an intact one.
+- The search for a reception's packet finds the closest one within its limits that the gateway
+  doesn't count as having heard. Packets delivered from muted gateways are searched separately, and
+  choosing between the two answers is only tested.
 - `passes` agrees with dividing one bit at a time, as core/division.stet defines that. (*)
 - `seal` keeps the payload, and makes a packet that passes. That supposes the crc library is right,
   as in (*), for packets of any size.
@@ -217,7 +223,7 @@ Proved of the parts, for calls that return:
 library, as `Checksum` sets it up, divides correctly. That's only tested. The proofs suppose nothing
 of it for shorter packets.
 
-Checked at run time, too: every packet is tested against the checksum before it's returned.
+Checked at run time, too: each recovered packet is tested against the checksum before it's returned.
 
 Only tested:
 - That core/division.stet's CRC is the catalogs' one.
@@ -232,9 +238,11 @@ Only tested:
 - Which receptions get a second chance and when, which of them a panel takes, that a vote that
   succeeds is used, and which of two packets its members are copies of. The plain combiner and the
   slow model vote too.
-- That a muted reception becomes a surplus copy whenever it can, and of which packet. Also that the
-  other gateways' outcomes are just as if it hadn't been added, unless it's delivered itself. Both
-  models mute too, and tests/model.tests runs streams with the muted receptions and without.
+- That a damaged reception, muted or not, becomes a surplus copy whenever it can, and that its
+  packet is the closest one within the window and `max_distance`. Both models check that.
+- That the other gateways' outcomes are just as if a muted reception hadn't been added, unless it's
+  delivered itself. Both models mute too, and tests/model.tests runs streams with the muted
+  receptions and without.
 - That a reception is matched with the packet that it really came from, and so that a tally has the
   errors that really happened. That's a guess from likeness. tests/truth.tests compares it with what
   a city's sensors sent.
