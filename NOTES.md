@@ -28,6 +28,8 @@
 13. The same bytes aren't delivered twice within a window, with voting or without.
 14. No packet is solved or voted from copies that include a muted gateway's.
 15. Each of a muted gateway's receptions has exactly one outcome, and is tallied once.
+16. A program that adds the package as README.md says can be released, whichever of its calls it
+    uses.
 
 ## Other rules
 - Receptions take turns in order of time, then gateway, then id. How often `advance` is called

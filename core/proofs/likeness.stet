@@ -105,7 +105,7 @@ proof fn moving_adds_no_ones(word: u64, zeros: Int) {
 }
 
 proof fn long_folds_are_no_further(ours: [u8], theirs: [u8], count: Int) {
-  require ours.size == theirs.size <= 1 << 48, 1 <= count <= words_for(ours.size)
+  require ours.size == theirs.size, 1 <= count <= words_for(ours.size)
   claim (long_fold(ours, count) ^ long_fold(theirs, count)).count_ones()
     <= ones_before(differences(ours, theirs), word_start(ours.size, count))
   decreases count

@@ -20,7 +20,17 @@ proof fn first_copy_is_counted(copies: [[u8]], at: Int) {
   require copies.size >= 1, 0 <= at < copies[0].size
   claim copies[0][at] & ~ones_at(copies, at) == 0 and ~copies[0][at] & ~zeros_at(copies, at) == 0
 
-  if copies.size > 1 { first_copy_is_counted(copies[..copies.size - 1], at) }
+  if copies.size > 1 {
+    (earlier, last) = (copies[..copies.size - 1], copies[copies.size - 1].get(at) else 0)
+    first_copy_is_counted(earlier, at)
+    or_keeps_bits(copies[0][at], ones_at(earlier, at), last)
+    or_keeps_bits(~copies[0][at], zeros_at(earlier, at), ~last)
+  }
+}
+
+proof fn or_keeps_bits(kept: u8, before: u8, added: u8) {
+  require kept & ~before == 0
+  claim kept & ~(before | added) == 0 by bits
 }
 
 proof fn one_more_byte(ones: u8, zeros: u8, first: u8, last: u8) {

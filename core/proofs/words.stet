@@ -30,6 +30,9 @@ pub proof fn words_differ(first: [u8], second: [u8], start: Int) {
   require first.size == second.size
   claim word_at(first, start) ^ word_at(second, start) == word_at(differences(first, second), start)
 
+  word_has_bytes(first, start)
+  word_has_bytes(second, start)
+  bytes_combine(word_at(first, start), word_at(second, start))
   word_is_known(word_at(first, start) ^ word_at(second, start), differences(first, second), start)
 }
 
