@@ -288,6 +288,7 @@ simd fn Combiner.settle(edit self, horizon: Time) -> List<Outcome> {
   var next_expiry: Int = start_of_time, next_indexing: Int = start_of_time
   last_turn = @queue.horizon - @window
   while @next_turn < @timeline.entries.end {
+    // All that's been reported in this call will be returned.
     invariant @reported == earlier + outcomes
     invariant @has_nothing_before(next_expiry - @window)
       and @is_indexed_before(next_indexing + @window)
@@ -425,9 +426,7 @@ inline fn Combiner.report_leftover(
 
   @reported_count += 1
   spec outcome = outcomes[outcomes.size - 1]
-  prove is_right(outcome, terms_of(old self), packets_in(@reported)) by {
-    unfold is_right(outcome, terms_of(old self), packets_in(@reported))
-  }
+  prove is_right(outcome, terms_of(old self), packets_in(@reported))
 
   prove packets_in(@reported + [outcome]) == packets_in(@reported)
   @reported = proof_only(@reported + [outcome])

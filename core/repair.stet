@@ -106,6 +106,7 @@ pub inline fn solve(checksum: Checksum, first: [u8], mask: [u8]) -> List<u8> fai
   spec unknowns = numbers_of(positions)
   var columns = [u32(0); max_unknowns]
   for index, position in positions {
+    // Each column so far is what flipping its unknown does to the syndrome.
     invariant if checksum.is_proved_for(first.size) {
       posed.has_columns(unknowns[..index], columns[..index])
     }

@@ -17,6 +17,7 @@ inline fn Combiner.hold_votes(
   claim @differs_only_by_votes(old self)
 
   while @voters.entries.first < @voters.entries.end {
+    // Each turn keeps the function's claims.
     invariant @reported == earlier + outcomes and @differs_only_by_votes(old self)
     decreases @voters.entries.end - @voters.entries.first
 

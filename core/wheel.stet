@@ -269,6 +269,7 @@ inline fn release(
   }
 
   for done, freed in leaving {
+    // The slots that have left so far are free.
     invariant every at in 0..done {
       slots[leaving[at]] == vacant and chains.homes()[leaving[at]] == free_chain
     }
@@ -305,6 +306,7 @@ inline fn sort_bucket(edit order: [Size], slots: [Entry]) {
   for start in 1..order.size {
     var at = start
     while at > 0 and slots[order[at]].is_before(slots[order[at - 1]]) {
+      // Swapping loses no slot.
       invariant is_permutation(order, old order)
       invariant every later in 0..=start {
         every earlier in 0..later {

@@ -372,13 +372,5 @@ proof fn bits_stay_cleared(word: u64, done: Int, more: Int) {
 pub proof fn word_has_bits(bytes: [u8], start: Int) {
   claim every position in 8 * start..8 * start + 64 {
     bit_at(bytes, position) == has_bit(words.word_at(bytes, start), position - 8 * start)
-  } by {
-    bit = position - 8 * start
-    bit_is_in_a_byte(words.word_at(bytes, start), bit)
   }
-}
-
-proof fn bit_is_in_a_byte(word: u64, bit: Int) {
-  require 0 <= bit < 64
-  claim has_bit(word, bit) == has_bit(byte_of(word, bit / 8), bit % 8) by bits
 }
