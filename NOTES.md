@@ -1,10 +1,7 @@
 # Notes
 
 ## Open questions
-- Should a packet that only a muted gateway heard intact be delivered? The ticket for muting would
-  have it lost as `muted`, but rule 6 forbids that, and the ticket doesn't name the rule. So it's
-  delivered, as a last resort: see "A muted gateway". Muting therefore doesn't keep a gateway's
-  packets out. If it should, rule 6 needs an exception.
+None.
 
 ## Rules that must always hold
 1. A repair or a vote never changes a bit on which its copies agree.
@@ -14,10 +11,10 @@
 4. A repair or a vote is accepted only if it leaves as many check bits unspent as I asked for.
 5. No reception contributes to two delivered packets, and none vanishes without a report. Each has
    exactly one outcome, with voting or without.
-6. A combiner never loses a packet that any gateway heard intact.
-7. A gateway's tally counts each of its receptions once, with the bits that it really got wrong, so
-   long as no other sensor's packet in the window is within `max_distance` or `vote_distance` of
-   them.
+6. A combiner never loses a packet that any gateway heard intact, even a muted one.
+7. A gateway's tally counts each of its receptions once, with the bits in which it differs from the
+   packet that it was matched with. Those are its real errors if that packet is the one that was
+   sent.
 8. However often a reception is forwarded, it's accepted at most once, and so contributes to at most
    one delivered packet.
 9. Forwarding receptions again changes no id, outcome or tally.
@@ -37,15 +34,19 @@
 - A packet comes out once `advance` is more than one window past its earliest source. A damaged
   reception that isn't a source may take two, and so does a muted one. A second chance, and so a
   voted packet, takes three.
-- An intact reception is delivered by itself, with no disputed bits.
+- A reception is *intact* if it passes the checksum, whether or not anyone sent it. It's delivered
+  by itself, with no disputed bits.
 - A damaged reception's neighbors are the waiting ones of the same size, from other gateways, up to
   a window later. They differ from it in at most `max_distance` bits, and in no more than a repair
   may dispute.
 - Its group takes neighbors closest first, at most one from each gateway, and passes over any that
-  would dispute too many bits. A group is solved once, and its members join no other group.
+  would dispute too many bits. A group is solved once, and its members join no other group. So a
+  refused group isn't split and tried again.
 - It isn't repaired at all if a neighbor is intact, or if a packet that close was delivered within
   the window and its gateway hasn't heard that one. If it's then lost, the cause is
   `like_heard_packet`.
+- A muted reception holds back no repair, and nor does a packet that's further away than a repair
+  may dispute, even if it's within `max_distance`.
 - A solution has to be unique over the copies that the group took, and not over all that were heard.
   They're chosen by likeness, before any equation is solved.
 - A vote doesn't stand in for a repair. A combiner only votes on what it would otherwise lose.
