@@ -1,7 +1,7 @@
-// A packet for the tests of voting and muting, and damaged copies of it.
+// A packet for the tests, and damaged copies of it.
 import codec
 
-fn from_hex(hex: Str) -> List<u8> { codec.from_hex(hex) else panic("not hex") }
+pub fn from_hex(hex: Str) -> List<u8> { codec.from_hex(hex) else panic("not hex") }
 
 // "bay 17: taken", and its CRC-16/XMODEM.
 pub const p: List<u8> = from_hex("6261792031373a2074616b656e1d56")

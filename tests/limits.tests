@@ -1,0 +1,104 @@
+// Where the input can't settle what was sent, these are the answers that README.md warns of.
+import mender { Checksum, Combiner, CrcModel, Delivery, Repair, Settings, Tally }
+import ../core/plain
+import ../core/samples { f, from_hex, g, p }
+import ./cases { at, describe }
+
+const crc16 = Checksum(mender.crc16_xmodem)
+const usual = Settings { min_unspent_bits: 8, window: 5ms }
+
+// "bay 11: taken", which is 8 bits from p.
+const q: List<u8> = from_hex("6261792031313a2074616b656e9d9d")
+
+// These are p with 1 wrong bit.
+const r: List<u8> = from_hex("6261792031353a2074616b656e1d56")
+const s: List<u8> = from_hex("6261792031333a2074616b656e1d56")
+
+// This was never sent, but it passes.
+const w: List<u8> = from_hex("ea71f92031373a2074616b656e1d56")
+const w_payload: Text = w[..13].utf8_lossy()
+
+// The receptions come from gateways 1, 2 and so on, a millisecond apart.
+fn fed(heard: [[u8]], settings: Settings = usual, checksum: Checksum = crc16) -> Combiner {
+  var combiner = Combiner(checksum, settings)
+  for index, bytes in heard { _ = combiner.add(u64(index + 1), at(1ms * index), bytes) }
+  combiner
+}
+
+fn combine(heard: [[u8]], settings: Settings = usual, checksum: Checksum = crc16) -> List<Text> {
+  var combiner = fed(heard, settings, checksum)
+  describe(combiner.finish())
+}
+
+test "a packet's copies pass for another sensor's, even with max_distance below their distance" {
+  settings = if each(false, true) { Settings { ..usual, max_distance: 7 } } else { usual }
+  expect combine([q, r, s], settings) == [
+    "packet 0 at 0: bay 11: taken from 1/0, 0 voted",
+    "2/7 copies packet 0",
+    "3/7 copies packet 0",
+  ]
+}
+
+test "a max_distance that leaves room for the copies' errors recovers both packets" {
+  expect combine([q, r, s], Settings { ..usual, max_distance: 6 }) == [
+    "packet 0 at 0: bay 11: taken from 1/0, 0 voted",
+    "packet 1 at 1000: bay 17: taken from 2/1 3/1, 0 voted",
+  ]
+}
+
+test "a tally counts the bits that differ from the delivered packet, even if that's wrong" {
+  var combiner = fed([f, g])
+  expect combiner.finish() is [:delivered(Delivery { packet, disputed_bits: 2, .. })]
+    and packet == w
+  expect combiner.tallies.get(each(1, 2)) == Tally { damaged: 1, bits_compared: 120, bit_errors: 1 }
+}
+
+test "an intact packet holds back a repair only if it's as close as a repair may dispute" {
+  intact = "packet 0 at 0: bay 17: taken from 1/0, 0 voted"
+  expect combine([p, f, g]) == [intact, "2/5 copies packet 0", "3/5 copies packet 0"]
+  expect combine([p, f, g], Settings { ..usual, min_unspent_bits: 12 })
+    == [intact, "packet 1 at 1000: {w_payload} from 2/1 3/1, 0 voted"]
+}
+
+test "a muted gateway's intact reception holds back no repair" {
+  expect combine([p, f, g], Settings { ..usual, muted_gateways: [1] }) == [
+    "packet 0 at 1000: {w_payload} from 2/1 3/1, 0 voted",
+    "packet 1 at 0: bay 17: taken from 1/0, 0 voted",
+  ]
+}
+
+test "after a burst, a vote can give a wrong packet with every check bit unspent" {
+  first = from_hex("626179207517fb2074616b656e1d56")
+  second = from_hex("62617920657f2a2074616b656e1d56")
+  third = from_hex("6261792030395a2074616b656e1d56")
+  packet = from_hex("62617920753f7a2074616b656e1d56")
+  expect mender.vote(crc16, [first, second, third], 8)
+    == Repair { packet, disputed_bits: 14, voted_bits: 14, unspent_bits: 16 }
+}
+
+// Combines a packet, the same with a zero byte after it, and a reception that's all zeros.
+fn combine_with_zeros(model: CrcModel) -> List<Text> {
+  checksum = Checksum(model)
+  packet = checksum.seal("bay 17: taken")
+  var combiner = fed([packet, packet + [0], List.filled(15, u8(0))], usual, checksum)
+  combiner.finish().map(outcome => match outcome {
+    :delivered(Delivery { sources: [only], disputed_bits: 0, .. }) =>
+      "{only.reception.gateway} intact"
+    else => describe([outcome])[0]
+  })
+}
+
+test "some checksums pass an extra zero byte, or a reception that's all zeros" {
+  expect combine_with_zeros(mender.crc16_xmodem) == ["1 intact", "2 intact", "3 intact"]
+  expect combine_with_zeros(mender.crc16_kermit) == ["1 intact", "2 intact", "3 intact"]
+  expect combine_with_zeros(mender.crc24_ble) == ["1 intact", "2 intact", "3 lost"]
+  expect combine_with_zeros(mender.crc32) == ["1 intact", "2 lost", "3 lost"]
+}
+
+test "all but CRC-32 pass a packet that has lost a last zero byte" {
+  model = each(mender.crc16_xmodem, mender.crc16_kermit, mender.crc24_ble, mender.crc32)
+  checksum = Checksum(model)
+  packets = List.filled_by(2000, bay => checksum.seal("bay {bay}: taken"))
+  packet = packets.first_where(bytes => bytes.last() == 0) else panic("none ends with a zero")
+  expect checksum.passes(packet[..packet.size - 1]) == (model != mender.crc32)
+}
