@@ -56,7 +56,7 @@ packet. Give `add` the time that the gateway heard it, and not the time that it 
 
 | Setting | How to choose it |
 |-|-|
-| `min_unspent_bits` | Each disputed bit spends one check bit, unless it's voted. With n left, a group that can't be repaired gives a wrong packet about once in 2^n. So 8 of a CRC-16 allows 8 disputed bits, and lets about 1 bad group in 256 through. |
+| `min_unspent_bits` | Each disputed bit spends one check bit, unless it's voted. With n left, a group that can't be repaired gives a wrong packet about once in 2^n, *if each copy's errors are its own and are spread over the whole packet*. So 8 of a CRC-16 allows 8 disputed bits, and lets about 1 bad group in 256 through. If damage comes in bursts, it's far more: read Bursts, below. |
 | `window` | The most by which two gateways' timestamps for one transmission can differ. Keep it under half of the time between a sensor's transmissions, or the same bytes sent again can pass for a copy. |
 | `max_distance` | The most bits by which a reception can differ from another, or from a packet, and be taken for its copy. It's 8 unless you set it. Keep it below the distance between the *closest* two sensors' packets in a window, which is often only 10 bits if they aren't encrypted. Otherwise one's receptions pass for the other's, which hides losses, inflates tallies and stops repairs. With encrypted payloads of 10 bytes or more, 16 is safe, and lets a wide checksum repair more. |
 | `vote_distance` | The most bits by which a reception can differ from another, and vote with it. It's 0 unless you set it, which means no voting. Set it if three or more gateways often hear a packet, and many copies are lost. Two copies differ by both of their errors, so about four times a copy's usual wrong bits takes in nearly all of them. But keep it below the distance between two sensors' packets in a window, as with `max_distance`. Otherwise they vote together, which recovers fewer and inflates tallies. With encrypted payloads of 20 bytes, 24 is safe. |
@@ -64,6 +64,32 @@ packet. Give `add` the time that the gateway heard it, and not the time that it 
 
 A repaired packet is weaker evidence than an intact one, and a CRC stops no forger. If your packets
 are authenticated, check that afterward as usual. NOTES.md has the exact rules for grouping.
+
+## Bursts
+Interference can damage the same few bytes at every gateway. The copies then share errors, and a
+wrong packet is far likelier than 1 in 2^n, from a repair or a vote. So a high `unspent_bits` is no
+assurance. With about 6 wrong bits a copy in the same three bytes, 92 of 400,000 votes gave a wrong
+packet with all 16 bits unspent, where the estimate allows 6.
+
+`stet build bench/bursts.stet -o tmp/bursts && tmp/bursts 400000` sends 22-byte packets to four
+gateways, which each get about 5 bits wrong. It gives two copies to `repair`, three to `vote`, and
+all four to a combiner that doesn't vote. A *bad* group gives a wrong packet or `no_solution`.
+
+| Errors are in | CRC | `min_unspent_bits` | Wrong, of bad repairs | Wrong, of bad votes | Combiner recovers | Wrong, of its deliveries |
+|-|-:|-:|-:|-:|-:|-:|
+| The whole packet | 16 | 8 | 53 (1 in 370) | 0 | 67% | 150 (0.06%) |
+| The whole packet | 16 | 12 | 0 | 0 | 12% | 28 (0.06%) |
+| The whole packet | 32 | 24 | 0 | 0 | 67% | 0 |
+| The same 6 bytes | 16 | 8 | 605 (1 in 130) | 17 (1 in 18,000) | 49% | 1,621 (0.8%) |
+| The same 6 bytes | 16 | 12 | 7 (1 in 1,000) | 2 (1 in 150,000) | 10% | 94 (0.2%) |
+| The same 6 bytes | 32 | 24 | 0 | 0 | 50% | 0 |
+| The same 3 bytes | 16 | 8 | 3,163 (1 in 53) | 328 (1 in 1,100) | 33% | 6,776 (4.9%) |
+| The same 3 bytes | 16 | 12 | 57 (1 in 330) | 45 (1 in 8,400) | 7% | 444 (1.6%) |
+| The same 3 bytes | 32 | 24 | 0 | 0 | 34% | 0 |
+
+At such a site, have the sensors use `crc32` if you can, and leave 24 bits unspent. With a CRC-16,
+leaving 12 loses most of the packets and still lets wrong ones through. So check each payload
+another way, such as by an authentication code, or wait for the sensor to say the same again.
 
 ## Voting
 A vote solves for the tied bits, and for as many of the narrowest majorities as `min_unspent_bits`
@@ -74,7 +100,7 @@ With a `vote_distance`, a combiner votes among just the receptions that it would
 outcomes take three windows in place of two, so a voted packet may follow a later one. The other
 outcomes are the same, and come as soon, but packets are numbered as they come out. A refused vote
 leaves each reception with the cause that it already had. A vote is one more chance of a wrong
-packet, with the same odds as a repair that leaves as many check bits unspent.
+packet. The estimate for `min_unspent_bits` applies to it too, but again not to bursts.
 
 `stet build bench/votes.stet -o tmp/votes && tmp/votes 200000` sends 200 packets a second, of 20
 bytes and a CRC-16, with a 50 ms window and 8 bits unspent. Each bit of a copy is wrong 6 times in
@@ -165,8 +191,7 @@ package.counts is a profile that saves about 2%. After a change to the busy code
 ## What's proved, and what isn't
 The proofs cover calls that return, and don't rule out a panic. Nor do they say that a recovered
 packet is the one that was sent, since a wrong one can pass the checksum. The odds given for
-`min_unspent_bits` are an estimate. Where two copies were damaged in the same three bytes, about 1
-bad group in 60 got through, in place of 1 in 256.
+`min_unspent_bits` are an estimate, and those under Bursts are measured.
 
 Proved, for any series of calls on a combiner, whatever its settings (see proved.stet):
 - Each reception that `add` accepts is either still waiting or in exactly one outcome, with the

@@ -33,8 +33,9 @@ import ./words { count_ones, differing_bits }
 part rescue, second_chance, proofs/combiner, proofs/rescue, proofs/second_chance
 
 pub data Settings {
-  // A repair has to leave this many check bits unspent. Each one halves the chance that a wrong
-  // packet is accepted, and leaves room for one fewer disputed bit.
+  // A repair has to leave this many check bits unspent. Each one about halves the chance that a
+  // wrong packet is accepted, and leaves room for one fewer disputed bit. That chance is far higher
+  // if a burst damages the same few bytes of every copy.
   min_unspent_bits: Size,
 
   // The most by which two gateways' timestamps for one transmission can differ. Keep it under half
