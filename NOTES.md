@@ -57,8 +57,8 @@ None.
 - A damaged reception that gave no packet is a surplus copy of the closest packet within a window
   and `max_distance` that its gateway hasn't heard, or of the latest if several tie. Otherwise it's
   lost, or gets a second chance. Voted packets don't count here, and hold back no repair.
-- When two sensors' packets are within `max_distance`, likeness decides. One's damaged receptions
-  can be taken for copies of the other, and then aren't repaired.
+- When one sensor's damaged receptions are within `max_distance` of another's packet, likeness
+  decides. They can be taken for its copies, and then aren't repaired or reported lost.
 - The same bytes within a window of a delivery are that packet again, even from the same gateway,
   and are surplus. Later than that, they're a new packet.
 - A repeat has the same gateway, time and bytes as a reception that was accepted, whether or not

@@ -58,7 +58,7 @@ packet. Give `add` the time that the gateway heard it, and not the time that it 
 |-|-|
 | `min_unspent_bits` | Each disputed bit spends one check bit, unless it's voted. With n left, a group that can't be repaired gives a wrong packet about once in 2^n, *if each copy's errors are its own and are spread over the whole packet*. So 8 of a CRC-16 allows 8 disputed bits, and lets about 1 bad group in 256 through. If damage comes in bursts, it's far more: read Bursts, below. |
 | `window` | The most by which two gateways' timestamps for one transmission can differ. Keep it under half of the time between a sensor's transmissions, or the same bytes sent again can pass for a copy. |
-| `max_distance` | The most bits by which a reception can differ from another, or from a packet, and be taken for its copy. It's 8 unless you set it. Keep it below the distance between the *closest* two sensors' packets in a window, which is often only 10 bits if they aren't encrypted. Otherwise one's receptions pass for the other's, which hides losses, inflates tallies and stops repairs. With encrypted payloads of 10 bytes or more, 16 is safe, and lets a wide checksum repair more. |
+| `max_distance` | The most bits by which a reception can differ from another, or from a packet, and be taken for its copy. It's 8 unless you set it, **which can be too wide for plain payloads**: read Plain payloads, below. Keep it below the distance between the *closest* two sensors' packets in a window, less a copy's wrong bits. With encrypted payloads of 10 bytes or more, 16 is safe, and lets a wide checksum repair more. |
 | `vote_distance` | The most bits by which a reception can differ from another, and vote with it. It's 0 unless you set it, which means no voting. Set it if three or more gateways often hear a packet, and many copies are lost. Two copies differ by both of their errors, so about four times a copy's usual wrong bits takes in nearly all of them. But keep it below the distance between two sensors' packets in a window, as with `max_distance`. Otherwise they vote together, which recovers fewer and inflates tallies. With encrypted payloads of 20 bytes, 24 is safe. |
 | `muted_gateways` | The gateways whose receptions are tallied, but take no part in a repair or a vote. It's empty unless you set it, and its order and any repeats don't matter. Mute one of two gateways that get nearly the same bits wrong, as when they share an antenna. But read Muting, below, first. |
 
@@ -90,6 +90,19 @@ all four to a combiner that doesn't vote. A *bad* group gives a wrong packet or 
 At such a site, have the sensors use `crc32` if you can, and leave 24 bits unspent. With a CRC-16,
 leaving 12 loses most of the packets and still lets wrong ones through. So check each payload
 another way, such as by an authentication code, or wait for the sensor to say the same again.
+
+## Plain payloads
+Packets that aren't encrypted can be very alike. Of the pairs from "bay 10: taken" to
+"bay 99: taken", sealed with `crc16_xmodem`, 12% are only 8 bits apart. One's damaged copies can
+then pass for surplus copies of the other. Their own packet never comes out, **no loss is
+reported**, and their tallies are inflated.
+
+Errors can bring a copy closer still. Two copies of "bay 17: taken", with 1 wrong bit each, can both
+be 7 bits from "bay 11: taken", and then it takes a `max_distance` of 6 to recover it.
+
+But a lower one loses repairs, since two copies differ by both of their errors. Where a damaged copy
+has 1 to 5 wrong bits, the benchmark under Speed recovers 78% of the packets at 8, 71% at 6, and 55%
+at 4. Encrypting the payloads keeps them apart without that loss.
 
 ## Voting
 A vote solves for the tied bits, and for as many of the narrowest majorities as `min_unspent_bits`

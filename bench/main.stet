@@ -11,10 +11,12 @@ const packets_per_second = 5000
 // wrong. One copy in ten is intact.
 const max_errors = 5
 
+const usual = Settings { min_unspent_bits: 8, window: 2ms }
+
 data Scenario {
   name: Text,
   model: CrcModel = mender.crc16_xmodem,
-  settings: Settings = Settings { min_unspent_bits: 8, window: 2ms },
+  settings: Settings = usual,
   payload_size: Size = 20,
 
   // A plain payload is a sensor's number, a counter and zeros, so different sensors' look alike.
@@ -75,6 +77,8 @@ fn main() -> u8 {
     Scenario { name: "crc32, 16 bits apart", model: mender.crc32, settings: lenient },
     Scenario { name: "crc32, plain", model: mender.crc32, settings: strong, is_plain: true },
     Scenario { name: "crc32, plain, 8 unspent", model: mender.crc32, is_plain: true },
+    Scenario { name: "crc16, 6 bits apart", settings: Settings { ..usual, max_distance: 6 } },
+    Scenario { name: "crc16, 4 bits apart", settings: Settings { ..usual, max_distance: 4 } },
   ] {
     checksum = Checksum(scenario.model)
     measure(scenario.name, checksum, scenario.settings, simulate_city(scenario, checksum, count))

@@ -44,8 +44,9 @@ pub data Settings {
 
   // A reception isn't taken for a copy of another, or of a packet, that differs from it in more
   // bits than this. Keep it below the distance between the closest two sensors' packets in a
-  // window, which is often only 10 bits if they aren't encrypted. If they are, raising it lets a
-  // wide checksum repair heavier damage.
+  // window, less a copy's wrong bits. The default can be too wide for plain payloads, and then
+  // loses packets with no report, but a lower one repairs fewer. If they're encrypted, raising it
+  // lets a wide checksum repair heavier damage.
   max_distance: Size = 8,
 
   // Above 0, the receptions that would have been lost vote among themselves, a window later. One
