@@ -41,7 +41,7 @@ That prints `bay 17: taken`, `1: 1 wrong` and `2: 1 wrong`. demo/main.stet is a 
 | `combiner.add(gateway, time, bytes)` | Takes a reception, in any order, and returns its id. It fails as `:too_short` if that's shorter than the checksum, or else as `:late` or `:repeated`. |
 | `combiner.advance(time)` | Says that everything heard before `time` has been added, and returns the outcomes that are now settled. Call it often, with the present time less your network's longest delay. |
 | `combiner.finish()` | Ends the stream, and returns the remaining outcomes. |
-| `combiner.tallies` | Each gateway's intact, damaged and lost receptions, and its bit errors. |
+| `combiner.tallies` | Each gateway's intact, damaged and lost receptions, and its bit errors. Read Trusting the results, below, before you compare gateways. |
 | `mender.repair(checksum, [first, second], 8)` | Repairs copies that you've grouped yourself, or fails and says why. It uses all of them, so try `checksum.passes` on each first. |
 | `mender.vote(checksum, [first, second, third], 8)` | The same for three or more copies, which may dispute more bits than a repair can. |
 
@@ -62,13 +62,32 @@ packet. Give `add` the time that the gateway heard it, and not the time that it 
 | `vote_distance` | The most bits by which a reception can differ from another, and vote with it. It's 0 unless you set it, which means no voting. Set it if three or more gateways often hear a packet, and many copies are lost. Two copies differ by both of their errors, so about four times a copy's usual wrong bits takes in nearly all of them. But keep it below the distance between two sensors' packets in a window, as with `max_distance`. Otherwise they vote together, which recovers fewer and inflates tallies. With encrypted payloads of 20 bytes, 24 is safe. |
 | `muted_gateways` | The gateways whose receptions are tallied, but take no part in a repair or a vote. It's empty unless you set it, and its order and any repeats don't matter. Mute one of two gateways that get nearly the same bits wrong, as when they share an antenna. But read Muting, below, first. |
 
-A repaired packet is weaker evidence than an intact one, and a CRC stops no forger. If your packets
-are authenticated, check that afterward as usual. NOTES.md has the exact rules for grouping.
+NOTES.md has the exact rules for grouping.
+
+## Trusting the results
+**Check each packet's length and contents.** *Intact* only means that a reception passes the
+checksum, and some that nobody sent do. With either built-in CRC-16 or `crc24_ble`, a copy that
+gains or loses a last zero byte is delivered as a second, intact packet. With either CRC-16, so is a
+reception that's all zeros. A repaired packet is weaker evidence still, and a CRC stops no forger.
+If your packets are authenticated, check that afterward as usual.
+
+**A wrong packet can come out beside an intact one.** A muted reception holds back no repair, and
+nor does a packet that's further away than a repair may dispute. So muting a gateway, or raising
+`min_unspent_bits`, can turn two surplus copies into a wrong packet.
+
+**A tally isn't always a gateway's real errors.** It counts each reception once, with the bits in
+which it differs from the packet that it was matched with. Those are its real errors if that packet
+is the one that was sent. Two copies with 5 wrong bits can give a wrong packet, and be tallied 1
+each.
+
+**`bit_error_rate` can't rank gateways by itself,** since it leaves out lost receptions, which tend
+to be the worst. Read it together with `lost`. In one run with voting, a muted gateway that got 6.9
+bits wrong a packet showed 4.8, while three that got 6.0 showed 5.4.
 
 ## Bursts
 Interference can damage the same few bytes at every gateway. The copies then share errors, and a
 wrong packet is far likelier than 1 in 2^n, from a repair or a vote. So a high `unspent_bits` is no
-assurance. With about 6 wrong bits a copy in the same three bytes, 92 of 400,000 votes gave a wrong
+assurance. With every copy damaged in the same three bytes, 92 of 400,000 votes gave a wrong
 packet with all 16 bits unspent, where the estimate allows 6.
 
 `stet build bench/bursts.stet -o tmp/bursts && tmp/bursts 400000` sends 22-byte packets to four
@@ -144,12 +163,12 @@ copy would have worked. With `muted_gateways: [2]`, the others are repaired and 
 2. Keep adding its receptions, and it keeps its tally. Each has its outcome after two windows, with
 voting or without. A damaged one is a surplus copy of a close packet that wasn't voted, or else is
 lost as `:muted`. Lost receptions add no bit errors, so expect more losses in its tally, and fewer
-bits compared.
+bits compared. Its `bit_error_rate` can then look the best when it's the worst.
 
 Muting doesn't keep a gateway's packets out. If it hears one intact that the others haven't
 delivered after two windows, that reception is delivered by itself, and may follow a later packet.
-Damaged copies from before it aren't matched with it, unless they vote. To shut a gateway out, don't
-add its receptions.
+Damaged copies from before it aren't matched with it, unless they vote, and the others' copies may
+already have given a wrong packet. To shut a gateway out, don't add its receptions.
 
 **With voting on, muting a gateway that's merely noisy loses packets.** Its errors are its own, so
 its copies still help to make up a panel and a majority. Here's what

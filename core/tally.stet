@@ -12,7 +12,8 @@ pub data Tally {
   bit_errors: Int = 0,
 }
 
-// Returns none if no bits have been compared.
+// Returns none if no bits have been compared. It leaves out lost receptions, so it can't rank
+// gateways by itself.
 pub fn Tally.bit_error_rate(self) -> F64? {
   if @bits_compared == 0 { none } else { F64(@bit_errors) / F64(@bits_compared) }
 }
