@@ -34,6 +34,8 @@ fn main() {
 ```
 
 That prints `bay 17: taken`, `1: 1 wrong` and `2: 1 wrong`. demo/main.stet is a longer example.
+Ship it with `stet release`, which takes about a minute the first time, since it proves the claims
+that your program relies on.
 
 | Call | What it does |
 |-|-|
@@ -303,6 +305,9 @@ Only tested:
 - That a reception is matched with the packet that it really came from, and so that a tally has the
   errors that really happened. That's a guess from likeness. tests/truth.tests compares it with what
   a city's sensors sent.
+- That a program that adds the package can be released. test/release.sh releases the example above,
+  and a program that uses every call. slow/callers.sh, which is run by hand, releases twelve that
+  use only a few. test/lemmas.sh looks for lemmas whose proofs pass here but wouldn't for a caller.
 - That no input causes a panic, that a steady stream takes no more memory as it goes on, and that
   `add` stays quick when a gateway's clock is stuck.
 
