@@ -4,7 +4,7 @@ set -e
 . test/callers/project.sh
 
 awk '/^```/ { inside = ($0 == "```stet"); next } inside' README.md >"$folder/example.stet"
-sed 's|^import mender|import radio/mender|' test/callers/every_call.stet >"$folder/every_call.stet"
+sed 's|^import mender|import radio/mender|' demo/every_call.stet >"$folder/every_call.stet"
 
 enter_new_project example <"$folder/example.stet"
 release_and_run

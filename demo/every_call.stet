@@ -1,4 +1,4 @@
-// A program that uses each of the package's calls. release.sh ships it from a project of its own.
+// Uses each of the package's calls. test/release.sh ships this from a project of its own.
 import mender { Checksum, Combiner, Outcome, Settings }
 
 fn damaged(packet: [u8], bits: [Size]) -> List<u8> {
