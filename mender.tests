@@ -1,8 +1,6 @@
 import ./core/plain { flipped }
+import ./core/samples { crc16, free_90, taken }
 
-const crc16 = Checksum(crc16_xmodem)
-const taken = crc16.seal("bay 17: taken")
-const free = crc16.seal("bay 90: free!")
 const usual = Settings { min_unspent_bits: 8, window: 10ms }
 const lenient = Settings { ..usual, max_distance: 16 }
 
@@ -37,7 +35,7 @@ fn combine(heard: [Heard], settings: Settings = usual) -> List<Text> {
 }
 
 test "a packet is delivered once, from its earliest intact copy" {
-  expect combine([(1, 5, taken), (2, 0, taken), (3, 10, taken), (1, 3, free)]) == [
+  expect combine([(1, 5, taken), (2, 0, taken), (3, 10, taken), (1, 3, free_90)]) == [
     "bay 17: taken from 1/0",
     "bay 90: free! from 3/0",
     "0/0 copies packet 0",
@@ -78,7 +76,7 @@ test "a late or short reception is rejected, and uses no id" {
 
 test "a gateway whose clock is far ahead holds up nobody else" {
   var mender = Combiner(crc16, usual)
-  _ = mender.add(1, ms(500_000_000_000_000), free)
+  _ = mender.add(1, ms(500_000_000_000_000), free_90)
   _ = mender.add(2, ms(0), taken)
   expect describe(mender.advance(ms(20))) == ["bay 17: taken from 1/0"]
   expect describe(mender.finish()) == ["bay 90: free! from 0/0"]
@@ -117,8 +115,8 @@ test "damaged copies are combined into one delivery" {
 test "two packets that overlap in time are told apart by likeness" {
   expect combine([
     (1, 0, flipped(taken, [3])),
-    (2, 1, flipped(free, [60, 61])),
-    (1, 2, flipped(free, [9])),
+    (2, 1, flipped(free_90, [60, 61])),
+    (1, 2, flipped(free_90, [9])),
     (2, 3, flipped(taken, [80])),
   ]) == ["bay 17: taken from 0/1 3/1", "bay 90: free! from 1/2 2/1"]
 }
@@ -193,9 +191,9 @@ test "each gateway's tally counts its sources, surplus copies and losses" {
   var mender = Combiner(crc16, lenient)
   _ = mender.add(1, ms(0), flipped(taken, [3, 40]))
   _ = mender.add(2, ms(0), flipped(taken, [17]))
-  _ = mender.add(1, ms(50), free)
-  _ = mender.add(2, ms(50), flipped(free, [1, 2, 3, 4, 5, 6, 7, 8, 9]))
-  _ = mender.add(3, ms(90), flipped(free, [1]))
+  _ = mender.add(1, ms(50), free_90)
+  _ = mender.add(2, ms(50), flipped(free_90, [1, 2, 3, 4, 5, 6, 7, 8, 9]))
+  _ = mender.add(3, ms(90), flipped(free_90, [1]))
   expect mender.tallies.is_empty()
 
   _ = mender.finish()

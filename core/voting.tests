@@ -1,54 +1,56 @@
 import random
-import ./checksum { CrcModel, crc16_xmodem }
+import ./checksum { CrcModel }
 import ./plain { flipped }
 import ./repair { repair }
-import ./samples { a, b, c, d, e, f, g, p }
-
-const crc16 = Checksum(crc16_xmodem)
+import ./samples {
+  crc16, medium_1, medium_2, medium_3, near_impostor_1, near_impostor_2, shares_one, shares_two,
+  taken,
+}
 
 test "a vote settles more disputes than a repair can pay for" {
-  expect vote(crc16, [a, b, c], 8)
-    == Repair { packet: p, disputed_bits: 15, voted_bits: 15, unspent_bits: 16 }
-  expect repair(crc16, [a, b, c], 8) fails :too_many_disputes
+  expect vote(crc16, [medium_1, medium_2, medium_3], 8)
+    == Repair { packet: taken, disputed_bits: 15, voted_bits: 15, unspent_bits: 16 }
+  expect repair(crc16, [medium_1, medium_2, medium_3], 8) fails :too_many_disputes
 }
 
 test "a refused vote says why" {
-  expect vote(crc16, [a, b], 8) fails :too_few_copies
-  expect vote(crc16, [a, b, d], 8) fails :no_solution
-  expect vote(crc16, [b, c, f, g], 8) fails :ambiguous
+  expect vote(crc16, [medium_1, medium_2], 8) fails :too_few_copies
+  expect vote(crc16, [medium_1, medium_2, shares_two], 8) fails :no_solution
+  expect vote(crc16, [medium_2, medium_3, near_impostor_1, near_impostor_2], 8) fails :ambiguous
 }
 
 test "copies that can't be compared are refused before they're counted" {
   expect vote(crc16, [], 17) fails :no_copies
-  expect vote(crc16, [p[..1], p], 17) fails :unequal_sizes
-  expect vote(crc16, [p[..1]], 17) fails :too_short
-  expect vote(crc16, [p], 17) fails :too_few_copies
-  expect vote(crc16, [p, p, p], 17) fails :too_many_disputes
+  expect vote(crc16, [taken[..1], taken], 17) fails :unequal_sizes
+  expect vote(crc16, [taken[..1]], 17) fails :too_short
+  expect vote(crc16, [taken], 17) fails :too_few_copies
+  expect vote(crc16, [taken, taken, taken], 17) fails :too_many_disputes
 }
 
 test "each tie has to spend a check bit" {
-  expect vote(crc16, [a, b, c, d], each(8, 14))
-    == Repair { packet: p, disputed_bits: 18, voted_bits: 16, unspent_bits: 14 }
-  expect vote(crc16, [a, b, c, d], 15) fails :too_many_disputes
+  expect vote(crc16, [medium_1, medium_2, medium_3, shares_two], each(8, 14))
+    == Repair { packet: taken, disputed_bits: 18, voted_bits: 16, unspent_bits: 14 }
+  expect vote(crc16, [medium_1, medium_2, medium_3, shares_two], 15) fails :too_many_disputes
 }
 
 test "a narrow majority is overruled if all the bits of its margin can be opened" {
-  expect vote(crc16, [a, b, c, d, e], 8)
-    == Repair { packet: p, disputed_bits: 22, voted_bits: 20, unspent_bits: 14 }
-  expect vote(crc16, [a, b, c, d, e], 15) fails :no_solution
+  expect vote(crc16, [medium_1, medium_2, medium_3, shares_two, shares_one], 8)
+    == Repair { packet: taken, disputed_bits: 22, voted_bits: 20, unspent_bits: 14 }
+  expect vote(crc16, [medium_1, medium_2, medium_3, shares_two, shares_one], 15) fails :no_solution
 }
 
 test "a wider margin stays shut once a narrower one has, even if it would fit" {
   // Three bits have a margin of 1, and one has a margin of 3.
-  (first, second) = (flipped(p, [10, 20, 30]), flipped(p, [10, 20, 30, 40]))
-  expect vote(crc16, [first, second, p, p, p], 14)
-    == Repair { packet: p, disputed_bits: 4, voted_bits: 4, unspent_bits: 16 }
+  (first, second) = (flipped(taken, [10, 20, 30]), flipped(taken, [10, 20, 30, 40]))
+  expect vote(crc16, [first, second, taken, taken, taken], 14)
+    == Repair { packet: taken, disputed_bits: 4, voted_bits: 4, unspent_bits: 16 }
 }
 
 test "a vote that can open every disputed bit is a repair" {
-  (first, second, third) = (flipped(p, [5]), flipped(p, [5, 9]), flipped(p, [70]))
+  (first, second, third) = (flipped(taken, [5]), flipped(taken, [5, 9]), flipped(taken, [70]))
   expect vote(crc16, [first, second, third], 13) == repair(crc16, [first, second, third], 13)
-  expect vote(crc16, [p, p, p], 16) == Repair { packet: p, disputed_bits: 0, unspent_bits: 16 }
+  expect vote(crc16, [taken, taken, taken], 16)
+    == Repair { packet: taken, disputed_bits: 0, unspent_bits: 16 }
 }
 
 // Short packets make ties, wrong majorities and second solutions common.

@@ -1,22 +1,15 @@
 // Where the input can't settle what was sent, these are the answers that README.md warns of.
 import mender { Checksum, Combiner, CrcModel, Delivery, Repair, Settings, Tally }
-import ../core/plain
-import ../core/samples { f, from_hex, g, p }
+import ../core/plain { flipped }
+import ../core/samples { crc16, impostor, near_impostor_1, near_impostor_2, taken, taken_11 }
 import ./cases { at, describe }
 
-const crc16 = Checksum(mender.crc16_xmodem)
 const usual = Settings { min_unspent_bits: 8, window: 5ms }
 
-// "bay 11: taken", which is 8 bits from p.
-const q: List<u8> = from_hex("6261792031313a2074616b656e9d9d")
+// Each one's wrong bit brings it within 7 bits of `taken_11`.
+const near_11: List<List<u8>> = [flipped(taken, [41]), flipped(taken, [42])]
 
-// These are p with 1 wrong bit.
-const r: List<u8> = from_hex("6261792031353a2074616b656e1d56")
-const s: List<u8> = from_hex("6261792031333a2074616b656e1d56")
-
-// This was never sent, but it passes.
-const w: List<u8> = from_hex("ea71f92031373a2074616b656e1d56")
-const w_payload: Text = w[..13].utf8_lossy()
+const impostor_payload: Text = impostor[..13].utf8_lossy()
 
 // The receptions come from gateways 1, 2 and so on, a millisecond apart.
 fn fed(heard: [[u8]], settings: Settings = usual, checksum: Checksum = crc16) -> Combiner {
@@ -32,7 +25,7 @@ fn combine(heard: [[u8]], settings: Settings = usual, checksum: Checksum = crc16
 
 test "a packet's copies pass for another sensor's, even with max_distance below their distance" {
   settings = if each(false, true) { Settings { ..usual, max_distance: 7 } } else { usual }
-  expect combine([q, r, s], settings) == [
+  expect combine([taken_11, near_11[0], near_11[1]], settings) == [
     "packet 0 at 0: bay 11: taken from 1/0, 0 voted",
     "2/7 copies packet 0",
     "3/7 copies packet 0",
@@ -40,38 +33,46 @@ test "a packet's copies pass for another sensor's, even with max_distance below 
 }
 
 test "a max_distance that leaves room for the copies' errors recovers both packets" {
-  expect combine([q, r, s], Settings { ..usual, max_distance: 6 }) == [
+  expect combine([taken_11, near_11[0], near_11[1]], Settings { ..usual, max_distance: 6 }) == [
     "packet 0 at 0: bay 11: taken from 1/0, 0 voted",
     "packet 1 at 1000: bay 17: taken from 2/1 3/1, 0 voted",
   ]
 }
 
 test "a tally counts the bits that differ from the delivered packet, even if that's wrong" {
-  var combiner = fed([f, g])
+  var combiner = fed([near_impostor_1, near_impostor_2])
   expect combiner.finish() is [:delivered(Delivery { packet, disputed_bits: 2, .. })]
-    and packet == w
+    and packet == impostor
   expect combiner.tallies.get(each(1, 2)) == Tally { damaged: 1, bits_compared: 120, bit_errors: 1 }
 }
 
 test "an intact packet holds back a repair only if it's as close as a repair may dispute" {
   intact = "packet 0 at 0: bay 17: taken from 1/0, 0 voted"
-  expect combine([p, f, g]) == [intact, "2/5 copies packet 0", "3/5 copies packet 0"]
-  expect combine([p, f, g], Settings { ..usual, min_unspent_bits: 12 })
-    == [intact, "packet 1 at 1000: {w_payload} from 2/1 3/1, 0 voted"]
+  expect combine([taken, near_impostor_1, near_impostor_2])
+    == [intact, "2/5 copies packet 0", "3/5 copies packet 0"]
+  expect combine([taken, near_impostor_1, near_impostor_2], Settings {
+    ..usual,
+    min_unspent_bits: 12,
+  }) == [intact, "packet 1 at 1000: {impostor_payload} from 2/1 3/1, 0 voted"]
 }
 
 test "a muted gateway's intact reception holds back no repair" {
-  expect combine([p, f, g], Settings { ..usual, muted_gateways: [1] }) == [
-    "packet 0 at 1000: {w_payload} from 2/1 3/1, 0 voted",
-    "packet 1 at 0: bay 17: taken from 1/0, 0 voted",
-  ]
+  expect combine([taken, near_impostor_1, near_impostor_2], Settings {
+    ..usual,
+    muted_gateways: [1],
+  })
+    == [
+      "packet 0 at 1000: {impostor_payload} from 2/1 3/1, 0 voted",
+      "packet 1 at 0: bay 17: taken from 1/0, 0 voted",
+    ]
 }
 
 test "after a burst, a vote can give a wrong packet with every check bit unspent" {
-  first = from_hex("626179207517fb2074616b656e1d56")
-  second = from_hex("62617920657f2a2074616b656e1d56")
-  third = from_hex("6261792030395a2074616b656e1d56")
-  packet = from_hex("62617920753f7a2074616b656e1d56")
+  // Two of the three have each of bits 34, 38, 43 and 54 wrong.
+  first = flipped(taken, [34, 38, 45, 48, 54, 55])
+  second = flipped(taken, [34, 36, 38, 43, 46, 52])
+  third = flipped(taken, [32, 41, 42, 43, 53, 54])
+  packet = flipped(taken, [34, 38, 43, 54])
   expect mender.vote(crc16, [first, second, third], 8)
     == Repair { packet, disputed_bits: 14, voted_bits: 14, unspent_bits: 16 }
 }

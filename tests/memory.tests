@@ -2,7 +2,7 @@
 import mender { Checksum, Combiner, Settings }
 import sim
 import ../core/plain
-import ../core/samples { a, b, c }
+import ../core/samples { medium_1, medium_2, medium_3 }
 
 // Each millisecond has an intact packet, a repair and a loss, whose outcomes always take the same
 // room.
@@ -34,7 +34,7 @@ test "a steady stream takes no more room as it goes on" {
 // Each millisecond also has a panel that votes.
 fn stream_with_votes(edit combiner: Combiner, from: Int, until: Int) {
   for ms in from..until {
-    for gateway, bytes in [a, b, c] {
+    for gateway, bytes in [medium_1, medium_2, medium_3] {
       _ = combiner.add(u64(gateway), Moment.from_ms(ms) + 500us, bytes)
     }
 

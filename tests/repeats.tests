@@ -1,23 +1,24 @@
 // A gateway forwards a reception again when its acknowledgment goes missing.
-import codec
 import mender { Checksum, Combiner, Gateway, Outcome, Settings, Tally }
 import random
 import ../core/plain
+import ../core/samples { crc16, free_18, taken }
 
-const crc16 = Checksum(mender.crc16_xmodem)
 const settings = Settings { min_unspent_bits: 8, window: 5ms }
 
 data Heard { gateway: Gateway, time: Moment, bytes: List<u8> }
 
-fn heard(gateway: Gateway, ms: Int, hex: Str) -> Heard {
-  Heard { gateway, time: Moment.from_ms(ms), bytes: codec.from_hex(hex) else panic("not hex") }
+fn heard(gateway: Gateway, ms: Int, bytes: [u8]) -> Heard {
+  Heard { gateway, time: Moment.from_ms(ms), bytes }
 }
 
-// "bay 17: taken", and then three copies of it with 1, 3 and 6 wrong bits.
-const intact = heard(1, 0, "6261792031373a2074616b656e1d56")
-const a = heard(1, 0, "6261792030373a2074616b656e1d56")
-const b = heard(2, 1, "6261692031373a2070616b656e1d5e")
-const c = heard(3, 2, "6361792030373b2074617b676f1d56")
+const intact = heard(1, 0, taken)
+
+// The closest copy is repaired with its partner. It shares an error with the furthest, so its
+// repeat would be repaired with that one into a packet that nobody sent.
+const closest = heard(1, 0, plain.flipped(taken, [32]))
+const partner = heard(2, 1, plain.flipped(taken, [20, 66, 115]))
+const furthest = heard(3, 2, plain.flipped(taken, [0, 32, 48, 84, 89, 96]))
 
 fn forward(edit combiner: Combiner, reception: Heard) -> Size {
   combiner.add(reception.gateway, reception.time, reception.bytes)
@@ -31,14 +32,14 @@ fn packets_in(outcomes: [Outcome]) -> List<List<u8>> {
 
 test "a reception that's forwarded twice gives no packet that nobody sent" {
   var combiner = Combiner(crc16, settings)
-  for reception in [a, a, b, c] {
+  for reception in [closest, closest, partner, furthest] {
     _ = forward(edit combiner, reception) catch :repeated { continue }
   }
 
   expect packets_in(combiner.finish()) == [intact.bytes]
 }
 
-const tallies_of_abc = Map.of_pairs([
+const tallies_of_copies = Map.of_pairs([
   (Gateway(1), Tally { damaged: 1, bits_compared: 120, bit_errors: 1 }),
   (Gateway(2), Tally { damaged: 1, bits_compared: 120, bit_errors: 3 }),
   (Gateway(3), Tally { damaged: 1, bits_compared: 120, bit_errors: 6 }),
@@ -46,26 +47,29 @@ const tallies_of_abc = Map.of_pairs([
 
 test "a repeat gets no id, and has no outcome or tally" {
   var combiner = Combiner(crc16, settings)
-  expect forward(edit combiner, a) == 0
-  expect forward(edit combiner, a) fails :repeated
-  expect forward(edit combiner, b) == 1
-  expect forward(edit combiner, c) == 2
+  expect forward(edit combiner, closest) == 0
+  expect forward(edit combiner, closest) fails :repeated
+  expect forward(edit combiner, partner) == 1
+  expect forward(edit combiner, furthest) == 2
 
   [:delivered(delivery), :surplus(surplus)] = combiner.finish() else panic("other outcomes")
   expect delivery.packet == intact.bytes and delivery.disputed_bits == 4
   expect delivery.sources.map(source => source.reception.id) == [0, 1]
   expect surplus.packet_number == 0 and surplus.matched.reception.id == 2
-  expect combiner.tallies == tallies_of_abc
+  expect combiner.tallies == tallies_of_copies
 }
 
 test "repeats are refused in any order, and aren't pending" {
   var combiner = Combiner(crc16, settings)
   if each(false, true) { _ = combiner.advance(Moment.epoch()) }
-  for reception in [c, a, b] { _ = forward(edit combiner, reception) }
-  for reception in [c, b, a] { expect forward(edit combiner, reception) fails :repeated }
+  for reception in [furthest, closest, partner] { _ = forward(edit combiner, reception) }
+  for reception in [furthest, partner, closest] {
+    expect forward(edit combiner, reception) fails :repeated
+  }
+
   expect combiner.pending() == 3
   expect packets_in(combiner.finish()) == [intact.bytes]
-  expect combiner.tallies == tallies_of_abc
+  expect combiner.tallies == tallies_of_copies
 }
 
 test "an intact reception's repeat isn't a surplus copy" {
@@ -79,7 +83,7 @@ test "an intact reception's repeat isn't a surplus copy" {
 test "another gateway, time or packet makes another reception" {
   var combiner = Combiner(crc16, settings)
   if each(false, true) { _ = combiner.advance(Moment.epoch()) }
-  free = heard(1, 0, "6261792031383a2066726565b475")
+  free = heard(1, 0, free_18)
   expect forward(edit combiner, intact) == 0
   expect forward(edit combiner, Heard { ..intact, gateway: 2 }) == 1
   expect forward(edit combiner, Heard { ..intact, time: intact.time + 1us }) == 2
@@ -132,8 +136,8 @@ test "a reception from a year ahead is remembered, whatever is added in between"
 
 test "a reception that's forwarded 40,000 times is lost once" {
   var combiner = Combiner(crc16, settings)
-  _ = forward(edit combiner, a)
-  for _ in 1..40_000 { expect forward(edit combiner, a) fails :repeated }
+  _ = forward(edit combiner, closest)
+  for _ in 1..40_000 { expect forward(edit combiner, closest) fails :repeated }
   expect combiner.finish() is [:lost(_)]
   expect combiner.tallies[1] == Tally { lost: 1 }
 }
