@@ -2,30 +2,17 @@
 import mender { Checksum, Combiner, CrcModel, Delivery, Repair, Settings, Tally }
 import ../core/plain { flipped }
 import ../core/samples { crc16, impostor, near_impostor_1, near_impostor_2, taken, taken_11 }
-import ./cases { at, describe }
+import ./helpers { combine, describe, fed, one_by_one, usual }
 
-const usual = Settings { min_unspent_bits: 8, window: 5ms }
+// Each copy's wrong bit brings it within 7 bits of the other sensor's packet.
+const next_to_11 = one_by_one([taken_11, flipped(taken, [41]), flipped(taken, [42])])
 
-// Each one's wrong bit brings it within 7 bits of `taken_11`.
-const near_11: List<List<u8>> = [flipped(taken, [41]), flipped(taken, [42])]
-
+const after_intact = one_by_one([taken, near_impostor_1, near_impostor_2])
 const impostor_payload: Text = impostor[..13].utf8_lossy()
-
-// The receptions come from gateways 1, 2 and so on, a millisecond apart.
-fn fed(heard: [[u8]], settings: Settings = usual, checksum: Checksum = crc16) -> Combiner {
-  var combiner = Combiner(checksum, settings)
-  for index, bytes in heard { _ = combiner.add(u64(index + 1), at(1ms * index), bytes) }
-  combiner
-}
-
-fn combine(heard: [[u8]], settings: Settings = usual, checksum: Checksum = crc16) -> List<Text> {
-  var combiner = fed(heard, settings, checksum)
-  describe(combiner.finish())
-}
 
 test "a packet's copies pass for another sensor's, even with max_distance below their distance" {
   settings = if each(false, true) { Settings { ..usual, max_distance: 7 } } else { usual }
-  expect combine([taken_11, near_11[0], near_11[1]], settings) == [
+  expect combine(next_to_11, settings) == [
     "packet 0 at 0: bay 11: taken from 1/0, 0 voted",
     "2/7 copies packet 0",
     "3/7 copies packet 0",
@@ -33,14 +20,14 @@ test "a packet's copies pass for another sensor's, even with max_distance below 
 }
 
 test "a max_distance that leaves room for the copies' errors recovers both packets" {
-  expect combine([taken_11, near_11[0], near_11[1]], Settings { ..usual, max_distance: 6 }) == [
+  expect combine(next_to_11, Settings { ..usual, max_distance: 6 }) == [
     "packet 0 at 0: bay 11: taken from 1/0, 0 voted",
     "packet 1 at 1000: bay 17: taken from 2/1 3/1, 0 voted",
   ]
 }
 
 test "a tally counts the bits that differ from the delivered packet, even if that's wrong" {
-  var combiner = fed([near_impostor_1, near_impostor_2])
+  var combiner = fed(one_by_one([near_impostor_1, near_impostor_2]))
   expect combiner.finish() is [:delivered(Delivery { packet, disputed_bits: 2, .. })]
     and packet == impostor
   expect combiner.tallies.get(each(1, 2)) == Tally { damaged: 1, bits_compared: 120, bit_errors: 1 }
@@ -48,23 +35,16 @@ test "a tally counts the bits that differ from the delivered packet, even if tha
 
 test "an intact packet holds back a repair only if it's as close as a repair may dispute" {
   intact = "packet 0 at 0: bay 17: taken from 1/0, 0 voted"
-  expect combine([taken, near_impostor_1, near_impostor_2])
-    == [intact, "2/5 copies packet 0", "3/5 copies packet 0"]
-  expect combine([taken, near_impostor_1, near_impostor_2], Settings {
-    ..usual,
-    min_unspent_bits: 12,
-  }) == [intact, "packet 1 at 1000: {impostor_payload} from 2/1 3/1, 0 voted"]
+  expect combine(after_intact) == [intact, "2/5 copies packet 0", "3/5 copies packet 0"]
+  expect combine(after_intact, Settings { ..usual, min_unspent_bits: 12 })
+    == [intact, "packet 1 at 1000: {impostor_payload} from 2/1 3/1, 0 voted"]
 }
 
 test "a muted gateway's intact reception holds back no repair" {
-  expect combine([taken, near_impostor_1, near_impostor_2], Settings {
-    ..usual,
-    muted_gateways: [1],
-  })
-    == [
-      "packet 0 at 1000: {impostor_payload} from 2/1 3/1, 0 voted",
-      "packet 1 at 0: bay 17: taken from 1/0, 0 voted",
-    ]
+  expect combine(after_intact, Settings { ..usual, muted_gateways: [1] }) == [
+    "packet 0 at 1000: {impostor_payload} from 2/1 3/1, 0 voted",
+    "packet 1 at 0: bay 17: taken from 1/0, 0 voted",
+  ]
 }
 
 test "after a burst, a vote can give a wrong packet with every check bit unspent" {
@@ -81,7 +61,7 @@ test "after a burst, a vote can give a wrong packet with every check bit unspent
 fn combine_with_zeros(model: CrcModel) -> List<Text> {
   checksum = Checksum(model)
   packet = checksum.seal("bay 17: taken")
-  var combiner = fed([packet, packet + [0], List.filled(15, u8(0))], usual, checksum)
+  var combiner = fed(one_by_one([packet, packet + [0], List.filled(15, u8(0))]), usual, checksum)
   combiner.finish().map(outcome => match outcome {
     :delivered(Delivery { sources: [only], disputed_bits: 0, .. }) =>
       "{only.reception.gateway} intact"

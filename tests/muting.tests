@@ -1,37 +1,26 @@
 // A muted gateway's receptions are tallied, and take no part in a repair or a vote.
-import codec
 import mender { Checksum, Combiner, Delivery, Gateway, Settings, Tally }
 import ../core/plain
 import ../core/samples {
-  crc16, echo_of_light_1, heavy_1, heavy_2, heavy_3, light_1, light_2, medium_1, medium_2, medium_3,
-  near_impostor_1, near_impostor_2, shares_two, taken,
+  crc16, echo_of_light_1, heavy_1, heavy_2, heavy_3, impostor, light_1, light_2, medium_1, medium_2,
+  medium_3, near_impostor_1, near_impostor_2, shares_two, taken,
 }
-import ./cases { Heard, at, describe }
+import ./helpers { Heard, at, combine, describe, fed, one_by_one, usual }
 
-const usual = Settings { min_unspent_bits: 8, window: 5ms }
-
-fn fed(heard: [Heard], muted: [Gateway], vote_distance: Size = 0) -> Combiner {
-  var combiner = Combiner(crc16, Settings { ..usual, vote_distance, muted_gateways: muted })
-  for (gateway, time, bytes) in heard { _ = combiner.add(gateway, at(time), bytes) }
-  combiner
-}
-
-fn combine(heard: [Heard], muted: [Gateway], vote_distance: Size = 0) -> List<Text> {
-  var combiner = fed(heard, muted, vote_distance)
-  describe(combiner.finish())
+fn muting(muted_gateways: [Gateway], vote_distance: Size = 0) -> Settings {
+  Settings { ..usual, vote_distance, muted_gateways }
 }
 
 const with_echo: List<Heard> = [(1, 0ms, light_1), (2, 1ms, echo_of_light_1), (3, 2ms, light_2)]
 
 test "two gateways that get the same bits wrong pair off, and their repair fails" {
   expected: List<Text> = ["1 lost: no_solution", "2 lost: no_solution", "3 lost"]
-  expect combine(with_echo, usual.muted_gateways) == expected
-    and combine(with_echo, muted: [9]) == expected
+  expect combine(with_echo) == expected and combine(with_echo, muting([9])) == expected
 }
 
 test "muting one of them lets a third repair the packet, and keeps its tally" {
   muted: List<Gateway> = if each(false, true) { [2, 9, 2] } else { [2] }
-  var combiner = fed(with_echo, muted)
+  var combiner = fed(with_echo, muting(muted))
   outcomes = combiner.finish()
   expect describe(outcomes)
     == ["packet 0 at 0: bay 17: taken from 1/4 3/4, 0 voted", "2/5 copies packet 0"]
@@ -40,28 +29,28 @@ test "muting one of them lets a third repair the packet, and keeps its tally" {
 }
 
 test "a muted reception starts no group" {
-  expect combine([(2, 0ms, echo_of_light_1), (1, 1ms, light_1), (3, 2ms, light_2)], muted: [2])
+  expect combine([(2, 0ms, echo_of_light_1), (1, 1ms, light_1), (3, 2ms, light_2)], muting([2]))
     == ["packet 0 at 1000: bay 17: taken from 1/4 3/4, 0 voted", "2/5 copies packet 0"]
 }
 
 test "it's nobody's neighbor, even if there's no other" {
   light_pair: List<Heard> = [(1, 0ms, light_1), (3, 2ms, light_2)]
-  expect combine(light_pair, muted: [1]) == ["1 lost: muted", "3 lost"]
-  expect combine(light_pair, muted: [3]) == ["1 lost", "3 lost: muted"]
-  expect combine(light_pair, muted: [1, 3]) == ["1 lost: muted", "3 lost: muted"]
+  expect combine(light_pair, muting([1])) == ["1 lost: muted", "3 lost"]
+  expect combine(light_pair, muting([3])) == ["1 lost", "3 lost: muted"]
+  expect combine(light_pair, muting([1, 3])) == ["1 lost: muted", "3 lost: muted"]
 }
 
 test "it's a surplus copy of a packet within the window and max_distance" {
   delivered = "packet 0 at 5000: bay 17: taken from 1/0, 0 voted"
-  expect combine([(2, 0ms, echo_of_light_1), (1, 5ms, taken)], muted: [2])
+  expect combine([(2, 0ms, echo_of_light_1), (1, 5ms, taken)], muting([2]))
     == [delivered, "2/5 copies packet 0"]
-  expect combine([(2, 0ms, heavy_1), (1, 5ms, taken)], muted: [2]) == [delivered, "2 lost: muted"]
-  expect combine([(2, 0ms, echo_of_light_1), (1, 5001us, taken)], muted: [2])
+  expect combine([(2, 0ms, heavy_1), (1, 5ms, taken)], muting([2])) == [delivered, "2 lost: muted"]
+  expect combine([(2, 0ms, echo_of_light_1), (1, 5001us, taken)], muting([2]))
     == ["2 lost: muted", "packet 0 at 5001: bay 17: taken from 1/0, 0 voted"]
 }
 
 test "a muted gateway has one damaged copy of a packet, and its receptions are refused as usual" {
-  var combiner = fed([(1, 0ms, taken), (2, 1ms, echo_of_light_1), (2, 2ms, light_1)], muted: [2])
+  var combiner = fed([(1, 0ms, taken), (2, 1ms, echo_of_light_1), (2, 2ms, light_1)], muting([2]))
   expect combiner.add(2, at(1ms), echo_of_light_1) fails :repeated
   expect combiner.add(2, at(1ms), [0]) fails :too_short
   expect combiner.pending() == 3
@@ -70,22 +59,17 @@ test "a muted gateway has one damaged copy of a packet, and its receptions are r
   expect combiner.add(2, at(3ms), echo_of_light_1) fails :late
 }
 
-const with_impostors: List<Heard> = [
-  (1, 0ms, medium_2),
-  (2, 1ms, medium_3),
-  (3, 2ms, near_impostor_1),
-  (4, 3ms, near_impostor_2),
-]
+const with_impostors = one_by_one([medium_2, medium_3, near_impostor_1, near_impostor_2])
 
 test "two gateways that get the same bits wrong can give a wrong packet" {
-  var combiner = fed(with_impostors, muted: [], vote_distance: 24)
+  var combiner = fed(with_impostors, muting([], vote_distance: 24))
   expect combiner.finish() is [:delivered(delivery), :lost(_), :lost(_)]
-    and codec.hex(delivery.packet) == "ea71f92031373a2074616b656e1d56"
+    and delivery.packet == impostor
     and delivery.sources.map(source => source.reception.gateway) == [3, 4]
 }
 
 test "a muted reception gets no second chance, and the others vote without it" {
-  var combiner = fed(with_impostors, muted: [4], vote_distance: 24)
+  var combiner = fed(with_impostors, muting([4], vote_distance: 24))
   expect combiner.advance(at(13ms)).is_empty() and combiner.pending() == 4
   expect describe(combiner.advance(at(13001us))) == ["4 lost: muted"] and combiner.pending() == 3
   expect describe(combiner.advance(at(15001us)))
@@ -93,7 +77,7 @@ test "a muted reception gets no second chance, and the others vote without it" {
 }
 
 test "it doesn't make up a panel's numbers" {
-  expect combine(with_impostors, muted: [3, 4], vote_distance: 24)
+  expect combine(with_impostors, muting([3, 4], vote_distance: 24))
     == ["3 lost: muted", "4 lost: muted", "1 lost", "2 lost"]
 }
 
@@ -104,81 +88,80 @@ test "it isn't a copy of a voted packet" {
     (3, 2ms, medium_3),
     (4, 5ms, shares_two),
   ]
-  expect combine(heard, muted: [4], vote_distance: 24)
+  expect combine(heard, muting([4], vote_distance: 24))
     == ["4 lost: muted", "packet 0 at 0: bay 17: taken from 1/5 2/5 3/5, 15 voted"]
 }
 
 test "an intact one is a surplus copy, if the others deliver its packet" {
-  expect combine([(2, 0ms, taken), (1, 5ms, taken)], muted: [2])
+  expect combine([(2, 0ms, taken), (1, 5ms, taken)], muting([2]))
     == ["packet 0 at 5000: bay 17: taken from 1/0, 0 voted", "2/0 copies packet 0"]
 
   // Nor does it hold back their repair.
-  expect combine([(2, each(0ms, 2ms), taken), (1, 1ms, light_1), (3, 6ms, light_2)], muted: [2])
+  expect combine([(2, each(0ms, 2ms), taken), (1, 1ms, light_1), (3, 6ms, light_2)], muting([2]))
     == ["packet 0 at 1000: bay 17: taken from 1/4 3/4, 0 voted", "2/0 copies packet 0"]
 }
 
 const rescued = "packet 0 at 0: bay 17: taken from 2/0, 0 voted"
 
 test "a packet that only a muted gateway heard intact is rescued, after two windows" {
-  var combiner = fed([(2, 0ms, taken)], muted: [2], vote_distance: each(0, 24))
+  var combiner = fed([(2, 0ms, taken)], muting([2], vote_distance: each(0, 24)))
   expect combiner.advance(at(10ms)).is_empty() and combiner.pending() == 1
   expect describe(combiner.advance(at(10001us))) == [rescued] and combiner.pending() == 0
   expect combiner.tallies.get(2) == Tally { intact: 1, bits_compared: 120 }
 }
 
 test "it isn't taken for a copy of other bytes, or of the same ones over a window away" {
-  expect combine([(1, 0ms, crc16.seal("bay 16: taken")), (2, 1ms, taken)], muted: [2])[1]
+  expect combine([(1, 0ms, crc16.seal("bay 16: taken")), (2, 1ms, taken)], muting([2]))[1]
     == "packet 1 at 1000: bay 17: taken from 2/0, 0 voted"
 
   // These two give a wrong packet, 4 bits from the true one.
-  expect combine([(3, 0ms, near_impostor_1), (4, 0ms, near_impostor_2), (2, 1ms, taken)], muted: [
-    2,
-  ])[1] == "packet 1 at 1000: bay 17: taken from 2/0, 0 voted"
-  expect combine([(2, 0ms, taken), (1, 5001us, taken)], muted: [2])
+  heard: List<Heard> = [(3, 0ms, near_impostor_1), (4, 0ms, near_impostor_2), (2, 1ms, taken)]
+  expect combine(heard, muting([2]))[1] == "packet 1 at 1000: bay 17: taken from 2/0, 0 voted"
+  expect combine([(2, 0ms, taken), (1, 5001us, taken)], muting([2]))
     == [rescued, "packet 1 at 5001: bay 17: taken from 1/0, 0 voted"]
 }
 
 test "a rescued packet isn't delivered again, by a muted gateway or by a vote" {
   gateway: Gateway = each(2, 4)
-  expect combine([(2, 0ms, taken), (gateway, 5ms, taken)], muted: [2, 4])
+  expect combine([(2, 0ms, taken), (gateway, 5ms, taken)], muting([2, 4]))
     == [rescued, "{gateway}/0 copies packet 0"]
 
   time = each(-5ms, 5ms)
   heard: List<Heard> = [(2, 0ms, taken), (1, time, heavy_1), (3, time, heavy_2), (4, time, heavy_3)]
-  expect combine(heard, muted: [2], vote_distance: 24)
+  expect combine(heard, muting([2], vote_distance: 24))
     == [rescued, "1/9 copies packet 0", "3/9 copies packet 0", "4/9 copies packet 0"]
 }
 
-const heavy_trio: List<Heard> = [(1, 0ms, heavy_1), (3, 0ms, heavy_2), (4, 0ms, heavy_3)]
+const voters: List<Heard> = [(1, 0ms, heavy_1), (3, 0ms, heavy_2), (4, 0ms, heavy_3)]
 
 test "it's remembered for a vote, however many have been rescued since" {
   others: List<Heard> = List.filled_by(200, n => {
     (Gateway(2), if n < 100 { -4ms } else { 5ms }, crc16.seal("bay {n}"))
   })
 
-  expect combine(heavy_trio + [(2, -5ms, taken)] + others, muted: [2], vote_distance: 24).last()
+  expect combine(voters + [(2, -5ms, taken)] + others, muting([2], vote_distance: 24)).last()
     == "4/9 copies packet 0"
 }
 
 test "damaged receptions are its copies, unless their outcomes came first" {
   expect combine(
     [(2, 0ms, taken), (1, 1ms, light_1), (4, 5ms, echo_of_light_1), (2, 5ms, light_2)],
-    muted: [2, 4],
+    muting([2, 4]),
   ) == [rescued, "1/4 copies packet 0", "2 lost: muted", "4/5 copies packet 0"]
-  expect combine([(1, -1ms, light_1), (2, 0ms, taken)], muted: [2]) == ["1 lost", rescued]
+  expect combine([(1, -1ms, light_1), (2, 0ms, taken)], muting([2])) == ["1 lost", rescued]
 }
 
 test "of a rescued packet and another, a copy takes the later" {
   (ours, theirs) = each((-3ms, 3ms), (3ms, -3ms))
   both: List<Heard> = [(2, ours, taken), (5, theirs, taken)]
-  expect combine(both + heavy_trio, muted: [2], vote_distance: 24)[2..]
+  expect combine(both + voters, muting([2], vote_distance: 24))[2..]
     == ["1/9 copies packet 1", "3/9 copies packet 1", "4/9 copies packet 1"]
 }
 
 test "or the earlier, if its gateway has heard the later" {
   bytes = plain.flipped(taken, List.filled(each(0, 1), 3))
   outcomes =
-    combine([(2, -3ms, taken), (5, 3ms, taken), (4, 0ms, bytes), (4, 1ms, bytes)], muted: [2, 4])
+    combine([(2, -3ms, taken), (5, 3ms, taken), (4, 0ms, bytes), (4, 1ms, bytes)], muting([2, 4]))
   expect outcomes[2].ends_with("copies packet 1") and outcomes[3].ends_with("copies packet 0")
 }
 

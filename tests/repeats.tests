@@ -3,26 +3,15 @@ import mender { Checksum, Combiner, Gateway, Outcome, Settings, Tally }
 import random
 import ../core/plain
 import ../core/samples { crc16, free_18, taken }
+import ./helpers { Heard, at, forward, usual }
 
-const settings = Settings { min_unspent_bits: 8, window: 5ms }
-
-data Heard { gateway: Gateway, time: Moment, bytes: List<u8> }
-
-fn heard(gateway: Gateway, ms: Int, bytes: [u8]) -> Heard {
-  Heard { gateway, time: Moment.from_ms(ms), bytes }
-}
-
-const intact = heard(1, 0, taken)
+const intact: Heard = (1, 0ms, taken)
 
 // The closest copy is repaired with its partner. It shares an error with the furthest, so its
 // repeat would be repaired with that one into a packet that nobody sent.
-const closest = heard(1, 0, plain.flipped(taken, [32]))
-const partner = heard(2, 1, plain.flipped(taken, [20, 66, 115]))
-const furthest = heard(3, 2, plain.flipped(taken, [0, 32, 48, 84, 89, 96]))
-
-fn forward(edit combiner: Combiner, reception: Heard) -> Size {
-  combiner.add(reception.gateway, reception.time, reception.bytes)
-}
+const closest: Heard = (1, 0ms, plain.flipped(taken, [32]))
+const partner: Heard = (2, 1ms, plain.flipped(taken, [20, 66, 115]))
+const furthest: Heard = (3, 2ms, plain.flipped(taken, [0, 32, 48, 84, 89, 96]))
 
 fn packets_in(outcomes: [Outcome]) -> List<List<u8>> {
   outcomes.filter_map(outcome => {
@@ -31,12 +20,12 @@ fn packets_in(outcomes: [Outcome]) -> List<List<u8>> {
 }
 
 test "a reception that's forwarded twice gives no packet that nobody sent" {
-  var combiner = Combiner(crc16, settings)
+  var combiner = Combiner(crc16, usual)
   for reception in [closest, closest, partner, furthest] {
     _ = forward(edit combiner, reception) catch :repeated { continue }
   }
 
-  expect packets_in(combiner.finish()) == [intact.bytes]
+  expect packets_in(combiner.finish()) == [taken]
 }
 
 const tallies_of_copies = Map.of_pairs([
@@ -46,21 +35,21 @@ const tallies_of_copies = Map.of_pairs([
 ])
 
 test "a repeat gets no id, and has no outcome or tally" {
-  var combiner = Combiner(crc16, settings)
+  var combiner = Combiner(crc16, usual)
   expect forward(edit combiner, closest) == 0
   expect forward(edit combiner, closest) fails :repeated
   expect forward(edit combiner, partner) == 1
   expect forward(edit combiner, furthest) == 2
 
   [:delivered(delivery), :surplus(surplus)] = combiner.finish() else panic("other outcomes")
-  expect delivery.packet == intact.bytes and delivery.disputed_bits == 4
+  expect delivery.packet == taken and delivery.disputed_bits == 4
   expect delivery.sources.map(source => source.reception.id) == [0, 1]
   expect surplus.packet_number == 0 and surplus.matched.reception.id == 2
   expect combiner.tallies == tallies_of_copies
 }
 
 test "repeats are refused in any order, and aren't pending" {
-  var combiner = Combiner(crc16, settings)
+  var combiner = Combiner(crc16, usual)
   if each(false, true) { _ = combiner.advance(Moment.epoch()) }
   for reception in [furthest, closest, partner] { _ = forward(edit combiner, reception) }
   for reception in [furthest, partner, closest] {
@@ -68,12 +57,12 @@ test "repeats are refused in any order, and aren't pending" {
   }
 
   expect combiner.pending() == 3
-  expect packets_in(combiner.finish()) == [intact.bytes]
+  expect packets_in(combiner.finish()) == [taken]
   expect combiner.tallies == tallies_of_copies
 }
 
 test "an intact reception's repeat isn't a surplus copy" {
-  var combiner = Combiner(crc16, settings)
+  var combiner = Combiner(crc16, usual)
   _ = forward(edit combiner, intact)
   expect forward(edit combiner, intact) fails :repeated
   expect combiner.finish() is [:delivered(_)]
@@ -81,22 +70,21 @@ test "an intact reception's repeat isn't a surplus copy" {
 }
 
 test "another gateway, time or packet makes another reception" {
-  var combiner = Combiner(crc16, settings)
+  var combiner = Combiner(crc16, usual)
   if each(false, true) { _ = combiner.advance(Moment.epoch()) }
-  free = heard(1, 0, free_18)
   expect forward(edit combiner, intact) == 0
-  expect forward(edit combiner, Heard { ..intact, gateway: 2 }) == 1
-  expect forward(edit combiner, Heard { ..intact, time: intact.time + 1us }) == 2
-  expect forward(edit combiner, free) == 3
+  expect forward(edit combiner, (2, 0ms, taken)) == 1
+  expect forward(edit combiner, (1, 1us, taken)) == 2
+  expect forward(edit combiner, (1, 0ms, free_18)) == 3
 
   outcomes = combiner.finish()
-  expect packets_in(outcomes) == [intact.bytes, free.bytes]
+  expect packets_in(outcomes) == [taken, free_18]
   expect outcomes.count(outcome => outcome is :surplus(copied) and copied.packet_number == 0) == 2
   expect combiner.tallies[1].intact == 3
 }
 
 test "so does any one bit, or a zero at either end" {
-  var combiner = Combiner(crc16, settings)
+  var combiner = Combiner(crc16, usual)
   if each(false, true) { _ = combiner.advance(Moment.epoch()) }
   bytes = List.filled(each(2, 8, 23, 24, 25, 70), u8(7))
   variants = [bytes, concat([[0], bytes]), bytes + [0]]
@@ -108,12 +96,12 @@ test "so does any one bit, or a zero at either end" {
 }
 
 test "a repeat that's late fails as late" {
-  var combiner = Combiner(crc16, settings)
-  reception = Heard { ..intact, time: Moment.from_ms(10) }
+  var combiner = Combiner(crc16, usual)
+  reception: Heard = (1, 10ms, taken)
   _ = forward(edit combiner, reception)
-  _ = combiner.advance(reception.time)
+  _ = combiner.advance(at(10ms))
   expect forward(edit combiner, reception) fails :repeated
-  _ = combiner.advance(reception.time + 1us)
+  _ = combiner.advance(at(10ms) + 1us)
   expect forward(edit combiner, reception) fails :late
   _ = combiner.finish()
   expect forward(edit combiner, reception) fails :late
@@ -121,8 +109,9 @@ test "a repeat that's late fails as late" {
 }
 
 test "a reception from a year ahead is remembered, whatever is added in between" {
-  var combiner = Combiner(crc16, settings)
-  ahead = Heard { ..intact, time: Moment.epoch() + 365 * 24h }
+  var combiner = Combiner(crc16, usual)
+  year = 365 * 24h
+  ahead: Heard = (1, year, taken)
   _ = forward(edit combiner, ahead)
   for second in 0..1000 {
     _ = combiner.add(1, Moment.from_seconds(second), crc16.seal("bay {second}: free"))
@@ -130,12 +119,12 @@ test "a reception from a year ahead is remembered, whatever is added in between"
   }
 
   expect forward(edit combiner, ahead) fails :repeated
-  _ = combiner.advance(ahead.time)
+  _ = combiner.advance(at(year))
   expect forward(edit combiner, ahead) fails :repeated
 }
 
 test "a reception that's forwarded 40,000 times is lost once" {
-  var combiner = Combiner(crc16, settings)
+  var combiner = Combiner(crc16, usual)
   _ = forward(edit combiner, closest)
   for _ in 1..40_000 { expect forward(edit combiner, closest) fails :repeated }
   expect combiner.finish() is [:lost(_)]
@@ -143,19 +132,22 @@ test "a reception that's forwarded 40,000 times is lost once" {
 }
 
 // Some clocks are coarse, stuck or far ahead, and some packets are too long to be kept in place.
-fn draw_receptions(edit rng: random.Rng, now: Moment) -> List<Heard> {
+fn draw_receptions(edit rng: random.Rng, now: Duration) -> List<Heard> {
   packet = crc16.seal(rng.bytes(rng.below(40)))
   spread = [1, 4, 5000, 3_000_000][rng.below(4)]
-  List.filled_by(rng.between(1, 5), _ => Heard {
-    gateway: u64(rng.below(4)),
-    time: now + 1us * rng.below(spread),
-    bytes: plain.flipped(packet, List.filled_by(rng.below(4), _ => rng.below(8 * packet.size))),
-  })
+  List.filled_by(
+    rng.between(1, 5),
+    _ => (
+      u64(rng.below(4)),
+      now + 1us * rng.below(spread),
+      plain.flipped(packet, List.filled_by(rng.below(4), _ => rng.below(8 * packet.size))),
+    ),
+  )
 }
 
 test "forwarding receptions again changes no id, outcome or tally" (seed: u32) {
-  var rng = random.new(seed), now = Moment.epoch(), forwarded = List<Heard>()
-  var once = Combiner(crc16, settings), often = Combiner(crc16, settings)
+  var rng = random.new(seed), now = 0s, forwarded = List<Heard>()
+  var once = Combiner(crc16, usual), often = Combiner(crc16, usual)
   for _ in 0..rng.below(40) {
     for reception in draw_receptions(edit rng, now) {
       if not forwarded.has(reception) {
@@ -170,7 +162,7 @@ test "forwarding receptions again changes no id, outcome or tally" (seed: u32) {
 
     if rng.chance(0.3) {
       now += 1us * rng.below([2, 2000, 2_000_000][rng.below(3)])
-      expect often.advance(now) == once.advance(now)
+      expect often.advance(at(now)) == once.advance(at(now))
     }
 
     expect often.pending() == once.pending()

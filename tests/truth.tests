@@ -3,13 +3,15 @@
 import mender { Checksum, Combiner, Gateway, Matched, Settings }
 import random
 import ../core/plain
+import ./helpers { Heard, fed }
 
 const packet_count = 1000
 
-data Heard { gateway: Gateway, time: Moment, bytes: List<u8>, sent: List<u8> }
+// Each reception is a copy of the packet at the same index in `sent`.
+data City { heard: List<Heard> = [], sent: List<List<u8>> = [] }
 
-fn draw_city(seed: u32, checksum: Checksum, window: Duration, spacing: Duration) -> List<Heard> {
-  var rng = random.new(seed), heard = List<Heard>()
+fn draw_city(seed: u32, checksum: Checksum, window: Duration, spacing: Duration) -> City {
+  var rng = random.new(seed), city = City {}
   for number in 0..packet_count {
     // A sensor's number, a counter, a status and zeros.
     var payload = List.filled(20, u8(0))
@@ -21,16 +23,18 @@ fn draw_city(seed: u32, checksum: Checksum, window: Duration, spacing: Duration)
     first_gateway = rng.below(200)
     for step in 0..rng.between(1, 5) {
       error_count = if rng.chance(0.1) { 0 } else { rng.between(1, 5) }
-      heard.push(Heard {
-        gateway: u64(first_gateway + step),
-        time: Moment.epoch() + spacing * number + window * rng.below(100) / 100,
-        bytes: plain.flipped(sent, List.filled_by(error_count, _ => rng.below(8 * sent.size))),
-        sent,
-      })
+      city.heard.push(
+        (
+          u64(first_gateway + step),
+          spacing * number + window * rng.below(100) / 100,
+          plain.flipped(sent, List.filled_by(error_count, _ => rng.below(8 * sent.size))),
+        )
+      )
+      city.sent.push(sent)
     }
   }
 
-  heard
+  city
 }
 
 data Score {
@@ -44,10 +48,8 @@ data Score {
   true_errors: Int,
 }
 
-fn score(checksum: Checksum, settings: Settings, heard: [Heard]) -> Score {
-  var combiner = Combiner(checksum, settings)
-  for one in heard { _ = combiner.add(one.gateway, one.time, one.bytes) }
-
+fn score(checksum: Checksum, settings: Settings, city: City) -> Score {
+  var combiner = fed(city.heard, settings, checksum)
   var packets = List<List<u8>>(), matches = List<(Matched, Int)>()
   for outcome in combiner.finish() {
     match outcome {
@@ -62,13 +64,14 @@ fn score(checksum: Checksum, settings: Settings, heard: [Heard]) -> Score {
 
   var misplaced = 0, true_errors = 0
   for (matched, number) in matches {
-    Heard { bytes, sent, .. } = heard[matched.reception.id]
+    (_, _, bytes) = city.heard[matched.reception.id]
+    sent = city.sent[matched.reception.id]
     misplaced += Int(sent != packets[number])
     for at, byte in bytes { true_errors += (byte ^ sent[at]).count_ones() }
   }
 
   Score {
-    recovered: Set.of(packets).intersection(Set.of(heard.map(one => one.sent))).size,
+    recovered: Set.of(packets).intersection(Set.of(city.sent)).size,
     misplaced,
     tallied_errors: combiner.tallies.values().sum(tally => tally.bit_errors),
     true_errors,
