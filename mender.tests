@@ -1,8 +1,8 @@
 import ./core/plain { flipped }
 import ./core/samples { crc16, free_90, taken }
-import ./tests/helpers { Heard, at, combine, describe }
+import ./tests/helpers { Heard, at, combine, describe, fed, usual }
 
-// These tests have a wider window than the usual one.
+// Most of these tests have a wider window than the usual one.
 const wide = Settings { min_unspent_bits: 8, window: 10ms }
 const lenient = Settings { ..wide, max_distance: 16 }
 
@@ -52,6 +52,18 @@ test "a late or short reception is rejected, and uses no id" {
   expect combiner.add(1, at(1_000_000ms), taken) fails :late
 }
 
+test "after finish, every reception is rejected and nothing more comes out" {
+  var combiner = fed([(1, 0ms, taken)])
+  _ = combiner.finish()
+  expect combiner.add(1, at(0ms), [7]) fails :too_short
+  expect "{Rejected.too_short}" == "the reception is shorter than the checksum"
+  expect combiner.add(1, at(0ms), taken) fails :late
+  expect "{Rejected.late}"
+    == "the reception is from before a time that the combiner has advanced to"
+  expect combiner.finish().is_empty() and combiner.advance(at(1s)).is_empty()
+  expect combiner.tallies.get(1) == Tally { intact: 1, bits_compared: 120 }
+}
+
 test "a gateway whose clock is far ahead holds up nobody else" {
   var combiner = Combiner(crc16, wide)
   _ = combiner.add(1, at(500_000_000_000_000ms), free_90)
@@ -70,6 +82,19 @@ test "the widest window spans the earliest and latest times" {
   _ = combiner.add(2, at(0ms) + forever, taken)
   expect describe(combiner.finish(), by: :id)
     == ["packet 0 at {earliest.micros()}: bay 17: taken from 0/0, 0 voted", "1/0 copies packet 0"]
+}
+
+test "a window of 0 combines just the copies that have the same time" {
+  var combiner = fed(
+    [(3, 0us, flipped(taken, [3])), (2, 0us, flipped(taken, [80])), (1, 1us, flipped(taken, [17]))],
+    Settings { ..usual, window: 0s },
+  )
+
+  expect combiner.advance(at(0us)).is_empty()
+  expect describe(combiner.advance(at(1us)))
+    == ["packet 0 at 0: bay 17: taken from 2/1 3/1, 0 voted"]
+  expect combiner.pending() == 1
+  expect describe(combiner.advance(at(2us))) == ["1 lost"]
 }
 
 test "settings that can't be met are refused" {
@@ -123,6 +148,19 @@ test "copies are combined up to the limits on disputes and distance" {
   expect combine(heard, Settings { ..wide, max_distance: 8 }, by: :id)
     == ["packet 0 at 0: bay 17: taken from 0/4 1/4, 0 voted"]
   expect combine(heard, Settings { ..wide, max_distance: 7 }, by: :id) == ["0 lost", "1 lost"]
+}
+
+test "a group takes a gateway's closest copy, and not its earliest" {
+  var combiner = fed([
+    (1, 0ms, flipped(taken, [3])),
+    (2, 1ms, flipped(taken, [40, 50, 60])),
+    (2, 2ms, flipped(taken, [80])),
+  ])
+
+  outcomes = combiner.finish()
+  expect describe(outcomes, by: :id)
+    == ["packet 0 at 0: bay 17: taken from 0/1 2/1, 0 voted", "1 lost"]
+  expect outcomes[0] is :delivered(Delivery { disputed_bits: 2, .. })
 }
 
 test "a refused group says why" {

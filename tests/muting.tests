@@ -1,9 +1,9 @@
 // A muted gateway's receptions are tallied, and take no part in a repair or a vote.
 import mender { Checksum, Combiner, Delivery, Gateway, Settings, Tally }
-import ../core/plain
+import ../core/plain { flipped }
 import ../core/samples {
-  crc16, echo_of_light_1, heavy_1, heavy_2, heavy_3, impostor, light_1, light_2, medium_1, medium_2,
-  medium_3, near_impostor_1, near_impostor_2, shares_two, taken,
+  crc16, echo_of_light_1, free_18, free_90, heavy_1, heavy_2, heavy_3, impostor, light_1, light_2,
+  medium_1, medium_2, medium_3, near_impostor_1, near_impostor_2, shares_two, taken, taken_11,
 }
 import ./helpers { Heard, at, combine, describe, fed, one_by_one, usual }
 
@@ -159,10 +159,26 @@ test "of a rescued packet and another, a copy takes the later" {
 }
 
 test "or the earlier, if its gateway has heard the later" {
-  bytes = plain.flipped(taken, List.filled(each(0, 1), 3))
+  bytes = flipped(taken, List.filled(each(0, 1), 3))
   outcomes =
     combine([(2, -3ms, taken), (5, 3ms, taken), (4, 0ms, bytes), (4, 1ms, bytes)], muting([2, 4]))
   expect outcomes[2].ends_with("copies packet 1") and outcomes[3].ends_with("copies packet 0")
+}
+
+test "of two different packets, a copy takes the closer or else the later, whichever was rescued" {
+  settings = muting(each([], [1], [2], [1, 2]))
+  (bytes, bit_errors, packet) = each(
+    (flipped(taken, [41, 42, 111]), 3, taken),
+    (flipped(taken, [41, 42, 111, 112]), 4, taken_11),
+  )
+
+  var combiner = fed(one_by_one([taken, taken_11, bytes]), settings)
+  [:delivered(first), :delivered(second), :surplus(surplus)] =
+    combiner.finish() else panic("other outcomes")
+  packets = [first.packet, second.packet]
+  expect packets.has(taken) and packets.has(taken_11)
+  expect packets[surplus.packet_number] == packet
+  expect surplus.matched.reception.gateway == 3 and surplus.matched.bit_errors == bit_errors
 }
 
 test "a packet is rescued at the earliest and latest times, with the widest window" {
@@ -171,4 +187,50 @@ test "a packet is rescued at the earliest and latest times, with the widest wind
   _ = combiner.add(2, at(0s) + each(-forever, forever), taken)
   _ = combiner.add(2, at(0s), taken)
   expect combiner.finish() is [:delivered(delivery), :surplus(_)] and delivery.packet == taken
+}
+
+fn five_flipped(packet: [u8], from: Int) -> List<u8> {
+  flipped(packet, List.filled_by(5, step => from + step))
+}
+
+test "a repair, a rescue and a vote that fall due together come out in that order" {
+  heard: List<Heard> = [
+    (1, 0ms, five_flipped(taken, from: 0)),
+    (2, 0ms, five_flipped(taken, from: 40)),
+    (3, 0ms, five_flipped(taken, from: 80)),
+    (4, 5ms, free_18),
+    (1, 10ms, flipped(free_90, [3])),
+    (2, 10ms, flipped(free_90, [80])),
+  ]
+
+  var combiner = fed(heard, muting([4], vote_distance: 10))
+  expect combiner.advance(at(15ms)).is_empty() and combiner.pending() == 6
+  outcomes = combiner.advance(at(15001us))
+  expect describe(outcomes) == [
+    "packet 0 at 10000: bay 90: free! from 1/1 2/1, 0 voted",
+    "packet 1 at 5000: bay 18: free from 4/0, 0 voted",
+    "packet 2 at 0: bay 17: taken from 1/5 2/5 3/5, 15 voted",
+  ]
+
+  expect outcomes[0] is :delivered(Delivery { disputed_bits: 2, unspent_bits: 14, .. })
+  expect outcomes[1] is :delivered(Delivery { disputed_bits: 0, unspent_bits: 16, .. })
+  expect outcomes[2] is :delivered(Delivery { disputed_bits: 15, unspent_bits: 16, .. })
+}
+
+test "a long payload can be voted, and an empty one rescued" {
+  long = crc16.seal("x".repeat(300))
+  heard = one_by_one([
+    five_flipped(long, from: 0),
+    five_flipped(long, from: 1200),
+    five_flipped(long, from: 2411),
+    [0, 0],
+  ])
+
+  var combiner = fed(heard, muting([4], vote_distance: 10))
+  [:delivered(empty), :delivered(voted)] = combiner.finish() else panic("other outcomes")
+  expect empty.number == 0 and empty.payload().is_empty()
+  expect combiner.tallies.get(4) == Tally { intact: 1, bits_compared: 16 }
+  expect voted.number == 1 and voted.packet == long and voted.voted_bits == 15
+  expect combiner.tallies.get(each(1, 2, 3))
+    == Tally { damaged: 1, bits_compared: 2416, bit_errors: 5 }
 }

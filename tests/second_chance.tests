@@ -1,9 +1,10 @@
 // With a vote_distance, the receptions that would have been lost vote among themselves.
 import mender { Checksum, Combiner, Delivery, Gateway, Settings, Tally }
+import ../core/plain { flipped }
 import ../core/samples {
   crc16, free_18, heavy_1, heavy_2, heavy_3, medium_1, medium_2, medium_3, shares_two, taken,
 }
-import ./helpers { Heard, at, combine, describe, fed, usual }
+import ./helpers { Heard, at, combine, describe, fed, one_by_one, usual }
 
 const medium_trio: List<Heard> = [(1, 0ms, medium_1), (2, 1ms, medium_2), (3, 2ms, medium_3)]
 const heavy_trio: List<Heard> = [(1, 0ms, heavy_1), (2, 1ms, heavy_2), (3, 2ms, heavy_3)]
@@ -27,6 +28,32 @@ test "a panel needs three gateways within the distance and the window" {
     == ["1 lost", "2 lost", "3 lost"]
   expect combine(medium_trio[..2] + [(2, 2ms, medium_3)], voting(10))
     == ["1 lost", "2 lost", "2 lost"]
+}
+
+test "a panel takes a gateway's closest copy, and its vote may open every bit" {
+  heard: List<Heard> = [
+    (1, 0ms, flipped(taken, [3])),
+    (2, 1ms, flipped(taken, [40, 50, 60])),
+    (2, 2ms, flipped(taken, [80])),
+    (3, 3ms, flipped(taken, [17])),
+  ]
+
+  var combiner = fed(heard, Settings { ..voting(24), max_distance: 0 })
+  outcomes = combiner.finish()
+  expect describe(outcomes, by: :id)
+    == ["packet 0 at 0: bay 17: taken from 0/1 2/1 3/1, 0 voted", "1 lost"]
+  expect outcomes[0] is :delivered(Delivery { disputed_bits: 3, unspent_bits: 13, .. })
+}
+
+test "with no check bits to spend, only a vote recovers a packet" {
+  heard = one_by_one([flipped(taken, [3]), flipped(taken, [80]), flipped(taken, [17])])
+  strict = Settings { ..usual, min_unspent_bits: 16 }
+  expect combine(heard, strict) == ["1 lost", "2 lost", "3 lost"]
+
+  var combiner = fed(heard, Settings { ..strict, vote_distance: 2 })
+  outcomes = combiner.finish()
+  expect describe(outcomes) == ["packet 0 at 0: bay 17: taken from 1/1 2/1 3/1, 3 voted"]
+  expect outcomes[0] is :delivered(Delivery { disputed_bits: 3, unspent_bits: 16, .. })
 }
 
 test "a vote waits for three windows, and its packet is numbered as it comes out" {
