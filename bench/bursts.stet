@@ -2,7 +2,8 @@
 // The argument is the number of packets in each scenario.
 import mender { Checksum, Settings }
 import random
-import ./scoring { Heard, Traffic, measure, packet_count }
+import ./scoring { measure, packet_count }
+import ./simulation { Transmission, damage, hear_each, simulate }
 
 const packets_per_second = 200
 const window = 50ms
@@ -10,20 +11,15 @@ const packet_size = 22
 const gateway_count = 4
 const mean_errors = 5.0
 
-data Transmission { sent: List<u8>, copies: List<List<u8>> }
-
 // Every copy's errors are within the same `span` bytes.
-fn transmit(edit rng: random.Rng, checksum: Checksum, span: Size) -> Transmission {
-  sent = checksum.seal(rng.bytes(packet_size - checksum.size()))
-  start = rng.below(packet_size - span + 1)
-  var copies = List.filled(gateway_count, sent)
+fn draw_copies(edit rng: random.Rng, packet: [u8], span: Size) -> List<List<u8>> {
+  start = rng.below(packet.size - span + 1)
+  var copies = List.filled(gateway_count, copy packet)
   for edit bytes in copies {
-    for bit in 0..8 * span {
-      if rng.chance(mean_errors / F64(8 * span)) { bytes[start + bit / 8] ^= u8(1) << (bit % 8) }
-    }
+    damage(edit rng, edit bytes[start..start + span], mean_errors)
   }
 
-  Transmission { sent, copies }
+  copies
 }
 
 // A group is bad if the packet that was sent isn't among its choices. This leaves out those that
@@ -43,26 +39,19 @@ fn BadGroups.record(edit self, sent: [u8], recover: fn() -> mender.Repair fails 
 }
 
 fn score(checksum: Checksum, min_unspent_bits: Size, span: Size, count: Size) {
-  var rng = random.new(1), traffic = Traffic { count }, repairs = BadGroups {}, votes = BadGroups {}
-  for number in 0..count {
-    Transmission { sent, copies } = transmit(edit rng, checksum, span)
+  var repairs = BadGroups {}, votes = BadGroups {}
+  traffic = simulate(count, packets_per_second, (rng, _, sent_at) => {
+    sent = checksum.seal(rng.bytes(packet_size - checksum.size()))
+    copies = draw_copies(edit rng, sent, span)
     repairs.record(sent, () => mender.repair(checksum, [copies[0], copies[1]], min_unspent_bits))
     votes.record(
       sent,
       () => mender.vote(checksum, [copies[0], copies[1], copies[2]], min_unspent_bits),
     )
 
-    traffic.with_intact_copy += Int(copies.has(sent))
-    sent_at = Moment.epoch() + 1s * number / packets_per_second
-    for gateway, bytes in copies {
-      time = sent_at + 1us * rng.below(window.micros())
-      traffic.heard.push(Heard { gateway: u64(gateway), time, bytes })
-    }
+    Transmission { packet: sent, copies: hear_each(edit rng, copies, sent_at, window) }
+  })
 
-    _ = traffic.sent.add(sent)
-  }
-
-  traffic.heard.sort_by(heard => heard.time)
   name = "{span} bytes, CRC-{checksum.width}, {min_unspent_bits} unspent"
   Console.print("{name}, repair: wrong={repairs.wrong} bad={repairs.count}")
   Console.print("{name}, vote: wrong={votes.wrong} bad={votes.count}")

@@ -1,8 +1,8 @@
 // Simulates a city's parking sensors, times a Combiner on what its gateways hear, and compares the
 // deliveries with what was sent. The argument is the number of packets in each scenario.
 import mender { Checksum, CrcModel, Settings }
-import random
-import ./scoring { Heard, Traffic, measure, packet_count }
+import ./scoring { measure, packet_count }
+import ./simulation { Heard, Traffic, Transmission, draw_payload, simulate }
 
 const gateway_count = 200
 const packets_per_second = 5000
@@ -18,44 +18,25 @@ data Scenario {
   model: CrcModel = mender.crc16_xmodem,
   settings: Settings = usual,
   payload_size: Size = 20,
-
-  // A plain payload is a sensor's number, a counter and zeros, so different sensors' look alike.
   is_plain: Bool = false,
 }
 
 fn simulate_city(scenario: Scenario, checksum: Checksum, count: Size) -> Traffic {
-  var rng = random.new(1), traffic = Traffic { count }
-  for number in 0..count {
-    var payload = rng.bytes(scenario.payload_size)
-    if scenario.is_plain {
-      payload[2..].fill(0)
-      payload.store_be32(2, u32(number))
-    }
-
-    packet = checksum.seal(payload)
-    sent_at = Moment.epoch() + 1s * number / packets_per_second
+  simulate(count, packets_per_second, (rng, number, sent_at) => {
+    packet = checksum.seal(draw_payload(edit rng, scenario.payload_size, scenario.is_plain, number))
     first_gateway = rng.below(gateway_count)
-    var has_intact_copy = false
-    for step in 0..rng.between(1, 5) {
+    copies = List.filled_by(rng.between(1, 5), step => {
       var bytes = copy packet
       for _ in 0..if rng.chance(0.1) { 0 } else { rng.between(1, max_errors) } {
         bytes[rng.below(bytes.size)] ^= u8(1) << rng.below(8)
       }
 
-      has_intact_copy = has_intact_copy or bytes == packet
-      traffic.heard.push(Heard {
-        gateway: u64((first_gateway + step) % gateway_count),
-        time: sent_at + scenario.settings.window * rng.below(100) / 100,
-        bytes,
-      })
-    }
+      time = sent_at + scenario.settings.window * rng.below(100) / 100
+      Heard { gateway: u64((first_gateway + step) % gateway_count), time, bytes }
+    })
 
-    traffic.with_intact_copy += Int(has_intact_copy)
-    _ = traffic.sent.add(packet)
-  }
-
-  traffic.heard.sort_by(heard => heard.time)
-  traffic
+    Transmission { packet, copies }
+  })
 }
 
 fn main() -> u8 {

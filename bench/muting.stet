@@ -1,8 +1,8 @@
 // Scores a Combiner with one of four gateways muted, and with none. The argument is the number of
 // packets in each scenario.
 import mender { Checksum, Gateway, Settings }
-import random
-import ./scoring { Heard, Traffic, measure, packet_count }
+import ./scoring { measure, packet_count }
+import ./simulation { Traffic, Transmission, damaged, hear_each, simulate }
 
 const packets_per_second = 200
 const window = 50ms
@@ -15,18 +15,8 @@ const usual_errors = 3.0
 // It gets gateway 0's bits wrong and about one more, or else twice as many of its own.
 type Fault = shared_antenna | noisy
 
-fn damaged(edit rng: random.Rng, take bytes: List<u8>, mean_errors: F64) -> List<u8> {
-  bits = 8 * bytes.size
-  for bit in 0..bits {
-    if rng.chance(mean_errors / F64(bits)) { bytes[bit / 8] ^= u8(1) << (bit % 8) }
-  }
-
-  bytes
-}
-
 fn simulate_site(fault: Fault, checksum: Checksum, count: Size) -> Traffic {
-  var rng = random.new(1), traffic = Traffic { count }
-  for number in 0..count {
+  simulate(count, packets_per_second, (rng, _, sent_at) => {
     packet = checksum.seal(rng.bytes(payload_size))
     var copies = List.filled_by(Int(suspect), _ => damaged(edit rng, packet, usual_errors))
     copies.push(match fault {
@@ -34,18 +24,8 @@ fn simulate_site(fault: Fault, checksum: Checksum, count: Size) -> Traffic {
       :noisy => damaged(edit rng, packet, 2.0 * usual_errors)
     })
 
-    traffic.with_intact_copy += Int(copies.has(packet))
-    sent_at = Moment.epoch() + 1s * number / packets_per_second
-    for gateway, bytes in take copies {
-      time = sent_at + 1us * rng.below(window.micros())
-      traffic.heard.push(Heard { gateway: u64(gateway), time, bytes })
-    }
-
-    _ = traffic.sent.add(packet)
-  }
-
-  traffic.heard.sort_by(heard => heard.time)
-  traffic
+    Transmission { packet, copies: hear_each(edit rng, copies, sent_at, window) }
+  })
 }
 
 fn main() -> u8 {

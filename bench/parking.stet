@@ -3,6 +3,7 @@
 // builds can be compared, and logs the time that it spent outside the simulation.
 import mender { Checksum, Combiner, Gateway, Matched, Outcome, Reception, Settings }
 import random
+import ./simulation { Heard }
 
 const sensor_count = 50_000
 const gateway_count = 200
@@ -18,7 +19,6 @@ const packets_per_tick = 50
 const max_ticks_in_flight = 52
 
 data Sensor { size: u8, is_encrypted: Bool, first_gateway: u8, counter: u16 }
-data Heard { gateway: Gateway, time: Moment, bytes: List<u8> }
 
 type City {
   rng: random.Rng,

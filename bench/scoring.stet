@@ -1,20 +1,9 @@
 // Times a Combiner on simulated traffic, and compares the deliveries with what was sent.
-import mender { Checksum, Combiner, Gateway, Settings }
-
-pub data Heard { gateway: Gateway, time: Moment, bytes: List<u8> }
-
-pub data Traffic {
-  count: Size,
-  sent: Set<List<u8>> = Set(),
-  heard: List<Heard> = [],
-
-  // How many packets had an intact copy, which is all that a plain receiver would deliver.
-  with_intact_copy: Int = 0,
-}
+import mender { Checksum, Combiner, Settings }
+import ./simulation { Traffic }
 
 fn percent(part: Int, whole: Int) -> Text { (100.0 * F64(part) / F64(whole)).to_fixed(2) }
 
-// The receptions have to be in order of time.
 pub fn measure(name: Str, checksum: Checksum, settings: Settings, take traffic: Traffic) {
   Traffic { count, sent, heard, with_intact_copy } = take traffic
   var combiner = Combiner(checksum, settings), packets = List<List<u8>>()

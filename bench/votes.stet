@@ -1,14 +1,14 @@
 // Scores a Combiner on heavily damaged traffic, with voting and without. The argument is the number
 // of packets in each scenario.
 import mender { Checksum, Settings }
-import random
-import ./scoring { Heard, Traffic, measure, packet_count }
+import ./scoring { measure, packet_count }
+import ./simulation { Heard, Traffic, Transmission, damaged, draw_payload, draw_time, simulate }
 
 const gateway_count = 200
 const packets_per_second = 200
 const window = 50ms
 const payload_size = 20
-const bit_error_rate = 6.0 / 176.0
+const mean_errors = 6.0
 
 data Scenario {
   name: Text,
@@ -16,45 +16,22 @@ data Scenario {
   // How many gateways hear each packet.
   fewest: Size,
   most: Size,
-
-  // A plain payload is a sensor's number, a counter and zeros, so different sensors' look alike.
   is_plain: Bool = false,
   vote_distances: List<Size> = [0, 24],
 }
 
 fn simulate_noise(scenario: Scenario, checksum: Checksum, count: Size) -> Traffic {
-  var rng = random.new(1), traffic = Traffic { count }
-  for number in 0..count {
-    var payload = rng.bytes(payload_size)
-    if scenario.is_plain {
-      payload[2..].fill(0)
-      payload.store_be32(2, u32(number))
-    }
-
-    packet = checksum.seal(payload)
-    sent_at = Moment.epoch() + 1s * number / packets_per_second
+  simulate(count, packets_per_second, (rng, number, sent_at) => {
+    packet = checksum.seal(draw_payload(edit rng, payload_size, scenario.is_plain, number))
     first_gateway = rng.below(gateway_count)
-    var has_intact_copy = false
-    for step in 0..rng.between(scenario.fewest, scenario.most) {
-      var bytes = copy packet
-      for bit in 0..8 * bytes.size {
-        if rng.chance(bit_error_rate) { bytes[bit / 8] ^= u8(1) << (bit % 8) }
-      }
+    copies = List.filled_by(rng.between(scenario.fewest, scenario.most), step => {
+      bytes = damaged(edit rng, packet, mean_errors)
+      time = draw_time(edit rng, sent_at, window)
+      Heard { gateway: u64((first_gateway + step) % gateway_count), time, bytes }
+    })
 
-      has_intact_copy = has_intact_copy or bytes == packet
-      traffic.heard.push(Heard {
-        gateway: u64((first_gateway + step) % gateway_count),
-        time: sent_at + 1us * rng.below(window.micros()),
-        bytes,
-      })
-    }
-
-    traffic.with_intact_copy += Int(has_intact_copy)
-    _ = traffic.sent.add(packet)
-  }
-
-  traffic.heard.sort_by(heard => heard.time)
-  traffic
+    Transmission { packet, copies }
+  })
 }
 
 fn main() -> u8 {
