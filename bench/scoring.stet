@@ -21,7 +21,7 @@ pub fn measure(name: Str, checksum: Checksum, settings: Settings, take traffic: 
   Console.print(
     "{name}: per_second={(F64(count) / seconds).to_fixed(0)}"
       + " intact={percent(with_intact_copy, count)}% recovered={percent(recovered, count)}%"
-      + " wrong={packets.size - right.size} repeated={right.size - recovered}"
+      + " wrong={packets.size - right.size} duplicates={right.size - recovered}"
   )
 }
 

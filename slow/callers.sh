@@ -2,7 +2,7 @@
 # Releases programs that each use just a few of the package's calls, since what a release has to
 # prove depends on the calls. Run it from the package's folder. It takes about six minutes.
 set -e
-. test/callers/project.sh
+. test/helpers/project.sh
 
 line_for() {
   case $1 in

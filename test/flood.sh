@@ -1,15 +1,17 @@
 #!/bin/sh
 # Runs the built flood, and checks that just the new receptions are accepted, and in good time.
 set -e
-folder=$(mktemp -d)
-trap 'rm -r "$folder"' EXIT
-stet build bench/flood.stet -o "$folder/flood" >/dev/null
-"$folder/flood" >"$folder/report"
-cat "$folder/report"
+. test/helpers/bench.sh
+run_bench flood
+expect_scenarios 6
 
-sed 's/.*: //; s/[a-z]*=//g' "$folder/report" | awk '
-  BEGIN { split("1 400000 0 1 400000 0", expected) }
-  $1 != expected[NR] { print "the wrong number were accepted in scenario " NR; bad = 1 }
-  $2 > 1000 { print "too slow in scenario " NR; bad = 1 }
-  END { exit bad || NR != 6 }
-'
+expect_accepted() {
+  expect "$1" accepted == "$2"
+  expect "$1" ms '<=' 1000
+}
+
+for lead in near far; do
+  expect_accepted "$lead, one reception" 1
+  expect_accepted "$lead, stuck clock" 400000
+  expect_accepted "$lead, all of those again" 0
+done

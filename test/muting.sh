@@ -1,19 +1,23 @@
 #!/bin/sh
 # Runs the built muting benchmark, and checks what it recovers with a gateway muted and without.
 set -e
-folder=$(mktemp -d)
-trap 'rm -r "$folder"' EXIT
-stet build bench/muting.stet -o "$folder/muting" >/dev/null
-"$folder/muting" 50000 >"$folder/report"
-cat "$folder/report"
+. test/helpers/bench.sh
+run_bench muting 50000
+expect_scenarios 8
 
-sed 's/.*: //; s/[a-z_]*=//g; s/%//g' "$folder/report" | awk '
-  BEGIN { split("91.9 93.5 96.0 95.3 94.7 93.5 99.7 95.3", expected) }
-  $1 < 3000 { print "too slow in scenario " NR; bad = 1 }
-  $3 < expected[NR] - 0.3 || $3 > expected[NR] + 0.3 {
-    print "the wrong share was recovered in scenario " NR; bad = 1
-  }
-  $4 > 15 { print "too many wrong packets in scenario " NR; bad = 1 }
-  $5 > 0 { print "a packet was repeated in scenario " NR; bad = 1 }
-  END { exit bad || NR != 8 }
-'
+expect_recovered() {
+  expect "$1" recovered '>=' "$2 - 0.3"
+  expect "$1" recovered '<=' "$2 + 0.3"
+  expect "$1" per_second '>=' 3000
+  expect "$1" wrong '<=' 15
+  expect "$1" duplicates == 0
+}
+
+expect_recovered 'shared_antenna, 0 bits' 91.9
+expect_recovered 'shared_antenna, 0 bits, muted' 93.5
+expect_recovered 'shared_antenna, 24 bits' 96.0
+expect_recovered 'shared_antenna, 24 bits, muted' 95.3
+expect_recovered 'noisy, 0 bits' 94.7
+expect_recovered 'noisy, 0 bits, muted' 93.5
+expect_recovered 'noisy, 24 bits' 99.7
+expect_recovered 'noisy, 24 bits, muted' 95.3

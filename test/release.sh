@@ -1,7 +1,7 @@
 #!/bin/sh
 # Releases README.md's example, and a program that uses every call, each from a new project.
 set -e
-. test/callers/project.sh
+. test/helpers/project.sh
 
 awk '/^```/ { inside = ($0 == "```stet"); next } inside' README.md >"$folder/example.stet"
 sed 's|^import mender|import radio/mender|' demo/every_call.stet >"$folder/every_call.stet"

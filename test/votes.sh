@@ -1,18 +1,23 @@
 #!/bin/sh
 # Runs the built voting benchmark, and checks what it recovers with voting and without.
 set -e
-folder=$(mktemp -d)
-trap 'rm -r "$folder"' EXIT
-stet build bench/votes.stet -o "$folder/votes" >/dev/null
-"$folder/votes" 5000 >"$folder/report"
-cat "$folder/report"
+. test/helpers/bench.sh
+run_bench votes 5000
 
-grep -E 'gateways, (0|24) bits' "$folder/report" | sed 's/.*: //; s/[a-z_]*=//g; s/%//g' | awk '
-  BEGIN { split("37 84 57 99", least); split("41 88 63 100", most) }
-  $1 < 3000 { print "too slow in scenario " NR; bad = 1 }
-  $3 <= least[NR] || $3 > most[NR] { print "the wrong share was recovered in scenario " NR; bad = 1 }
-  NR % 2 == 0 && $4 > wrong + 3 { print "voting added too many wrong packets in scenario " NR; bad = 1 }
-  $5 > 0 { print "a packet was repeated in scenario " NR; bad = 1 }
-  { wrong = $4 }
-  END { exit bad || NR != 4 }
-'
+expect_recovered_between() {
+  expect "$1" recovered '>' "$2"
+  expect "$1" recovered '<=' "$3"
+  expect "$1" per_second '>=' 3000
+  expect "$1" duplicates == 0
+}
+
+expect_recovered_between '3 to 5 gateways, 0 bits' 37 41
+expect_recovered_between '3 to 5 gateways, 24 bits' 84 88
+expect_recovered_between '5 to 8 gateways, 0 bits' 57 63
+expect_recovered_between '5 to 8 gateways, 24 bits' 99 100
+
+# Voting adds next to no wrong packets.
+for site in '3 to 5 gateways' '5 to 8 gateways'; do
+  without_voting=$(figure "$site, 0 bits" wrong)
+  expect "$site, 24 bits" wrong '<=' "$without_voting + 3"
+done
