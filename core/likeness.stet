@@ -1,4 +1,5 @@
 // Measures how alike two packets are, by the number of bits in which they differ.
+import ./hashing { golden_multiplier }
 import ./packed { Packed, word_start, words_for }
 import ./words {
   count_ones, differences, differing_bits, first_word, later_word, ones_before, padding, word_at,
@@ -57,7 +58,7 @@ pub inline fn Sketch.new(packet: Packed) -> Sketch {
   prove word == fold(packet.bytes()) and excess == excess_of(packet.bytes())
   Sketch {
     // This sets apart the sizes in one class, and doesn't change distances within a size.
-    word: word ^ (u64(packet.size()) *% 0x9e37_79b9_7f4a_7c15),
+    word: word ^ (u64(packet.size()) *% golden_multiplier),
     kind: u8(2 * (packet.size() % size_classes) + Int(excess >= 0)),
     margin: u8(min(max(excess + 1, -excess), 255)),
   }

@@ -7,13 +7,6 @@ import ./words { differing_bits }
 // Any number that tells gateways apart, such as an EUI-64.
 pub type Gateway = u64
 
-// Spreads gateways over the numbers of this many bits, and keeps consecutive ones apart.
-pub inline fn hash(gateway: Gateway, bits: Int) -> Size {
-  require 1 <= bits <= 32
-
-  Int((gateway *% 0x9e37_79b9_7f4a_7c15) >> (64 - bits))
-}
-
 // What one gateway heard, with the checksum at the end. A Combiner numbers these from 0, in the
 // order that they're added.
 pub data Reception { id: Size, gateway: Gateway, time: Moment, bytes: List<u8> }

@@ -1,9 +1,10 @@
 // Remembers the packets that were just delivered, so that their other copies can be recognized.
 import ./entry { Entry, Time, start_of_time, unmarked }
+import ./hashing { hash }
 import ./index { Index, Item }
 import ./likeness { Sketch, distance_within }
 import ./marks { closest, is_as_good, is_marked, is_near }
-import ./outcome { Gateway, Sent, hash }
+import ./outcome { Gateway, Sent }
 import ./packed { Packed }
 import ./ring { Ring }
 import ./words { differing_bits }
@@ -67,6 +68,9 @@ fn Packets.first_hearing(self, known: Known) -> Size {
   number
 }
 
+// This is earlier than any search goes back to, which may be a few windows before `start_of_time`.
+const nothing_forgotten = Int.min_value()
+
 pub type Recent {
   packets: Packets,
   index: Index,
@@ -76,7 +80,7 @@ pub type Recent {
 
   // Every packet so far. Those from before `forgotten` may have left the ring and the index.
   pub readonly history: ProofOnly<List<Sent>> = proof_only([]),
-  pub readonly forgotten: ProofOnly<Int> = proof_only(start_of_time - (3 << 60)),
+  pub readonly forgotten: ProofOnly<Int> = proof_only(nothing_forgotten),
 }
   claim @history.size == @packets.known.end and @index.end == @history.size
   claim every later, sent in @history {
@@ -145,7 +149,7 @@ pub data Nearest { number: Size, distance: Size }
 
 pub fn Recent.new() -> Recent {
   claim result.history.size == 0 and result.latest() == start_of_time
-  claim result.forgotten == start_of_time - (3 << 60)
+  claim result.forgotten == nothing_forgotten
 
   packets = Packets { known: Ring.new(Known {}), hearings: Ring.new(Hearing {}) }
   Recent { packets, index: Index() }

@@ -1,6 +1,7 @@
 // Shows that most receptions are new from their gateway and time alone, which is much quicker than
 // keeping them in a Roster. Each of the wheel's buckets can have a Bloom filter of those stamps.
 import ./entry { Time }
+import ./hashing { golden_multiplier }
 import ./outcome { Gateway }
 import ./wheel { bucket_bits, bucket_count, place_of }
 
@@ -25,7 +26,7 @@ pub inline fn row_of(time: Time) -> Size { place_of(time >> bucket_bits) }
 inline fn bits_of(gateway: Gateway, time: Time) -> (Size, u64) {
   claim result.0 < filter_words and result.1 != 0
 
-  mixed = (gateway *% 0x9e37_79b9_7f4a_7c15 +% u64.wrap(time)) *% 0x9e37_79b9_7f4a_7c15
+  mixed = (gateway *% golden_multiplier +% u64.wrap(time)) *% golden_multiplier
   bits = bit_at(mixed >> 43) | bit_at(mixed >> 49) | bit_at(mixed >> 55)
   (Int(mixed.mul_high(filter_words)), bits)
 }

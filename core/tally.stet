@@ -1,5 +1,6 @@
 // Counts each gateway's errors.
-import ./outcome { Gateway, Matched, Outcome, hash }
+import ./hashing { hash }
+import ./outcome { Gateway, Matched, Outcome }
 
 pub data Tally {
   // Each reception that has an outcome is counted in one of these three.

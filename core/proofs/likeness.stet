@@ -8,7 +8,7 @@ pub spec fn Sketch.is_of(self, packet: [u8]) -> Bool {
 pub spec fn word_of(packet: [u8]) -> u64 {
   opaque
 
-  fold(packet) ^ (u64.wrap(packet.size) *% 0x9e37_79b9_7f4a_7c15)
+  fold(packet) ^ (u64.wrap(packet.size) *% golden_multiplier)
 }
 
 pub spec fn kind_of(packet: [u8]) -> Int {
@@ -140,7 +140,7 @@ proof fn words_are_no_further(ours: [u8], theirs: [u8]) {
   claim (word_of(ours) ^ word_of(theirs)).count_ones() <= differing_bits(ours, theirs)
 
   size = ours.size
-  salt_cancels(fold(ours), fold(theirs), u64.wrap(size) *% 0x9e37_79b9_7f4a_7c15)
+  salt_cancels(fold(ours), fold(theirs), u64.wrap(size) *% golden_multiplier)
   if size > 24 {
     long_folds_are_no_further(ours, theirs, words_for(size))
   } else {
