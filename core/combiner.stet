@@ -452,41 +452,45 @@ inline fn Combiner.take_turn(edit self, edit outcomes: List<Outcome>, earlier: H
       edit outcomes,
       earlier,
     )
-  } else if stage is :waiting and @find_partners() {
+  } else if stage is :waiting {
+    @find_partners() catch cause {
+      @timeline.leave_over(number, cause)
+      return
+    }
+
     @repair(edit outcomes, earlier)
   }
 }
 
-// Returns whether a damaged seed should be repaired with `neighbors`. Until then, it's left over.
-inline fn Combiner.find_partners(edit self) -> Bool {
+// Lists the `neighbors` that a damaged seed should be repaired with, or says why it shouldn't be.
+inline fn Combiner.find_partners(edit self) fails Cause {
   proved require @is_ready_for_turn() and @entry(@next_turn).stage is :waiting
   claim @timeline.is_like(old @timeline) and @recent.is_like(old @recent)
-  claim @entry(@next_turn).stage is :left_over and not @is_muted(@next_turn)
-  claim if result { @has_damaged_neighbors() }
+  claim @entry(@next_turn).stage is :waiting and not @is_muted(@next_turn)
+  claim if succeeds { @has_damaged_neighbors() } else { never (fails :muted) }
 
-  @timeline.leave_over(@next_turn, :like_heard_packet)
   seed = @timeline.entries.at(@next_turn)
   prove seed == @timeline.entries.item(@next_turn)
 
   // A delivered packet that's as close as a partner has to be is already a solution. Solving
   // without it could only give it again, or give a second one.
-  if @recent.nearest_to(seed, @partner_distance, @mark_radius, @window) is not none { return false }
+  if @recent.nearest_to(seed, @partner_distance, @mark_radius, @window) is not none {
+    fail :like_heard_packet
+  }
 
   // So is an intact neighbor, which will be delivered in its own turn.
   until = seed.time() + @window
   if @timeline.find_neighbors(@next_turn, until, @partner_distance, edit @neighbors) {
-    return false
+    fail :like_heard_packet
   }
 
-  if not @neighbors.is_empty() { return true }
-  @timeline.leave_over(@next_turn, :no_close_copy)
-  false
+  if @neighbors.is_empty() { fail :no_close_copy }
 }
 
 simd fn Combiner.repair(edit self, edit outcomes: List<Outcome>, earlier: History) {
   proved require @reported == earlier + outcomes
   proved require @is_ready_for_turn()
-    and @entry(@next_turn).stage is :left_over
+    and @entry(@next_turn).stage is :waiting
     and not @is_muted(@next_turn)
     and @has_damaged_neighbors()
   claim @reported == earlier + outcomes and @timeline.is_like(old @timeline)

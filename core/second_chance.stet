@@ -34,7 +34,7 @@ inline fn Combiner.hold_votes(
   }
 }
 
-// The first voter heads the group, which has only that one if there are too few for a panel.
+// The first voter heads the group, which may turn out too small to vote.
 simd fn Combiner.choose_panel(edit self) {
   proved require @voters.entries.first < @voters.entries.end
   claim @differs_only_by_votes(old self) and @reported == old @reported
@@ -47,13 +47,18 @@ simd fn Combiner.choose_panel(edit self) {
   // No voter is intact, and a panel may dispute every bit.
   _ = @voters.find_neighbors(number, time + @window, @vote_distance, edit @neighbors)
   @group.choose(@voters.entries, number, edit @neighbors, max_disputes: 8 * size)
-  if @group.members.size < min_voters { @group.start(number) }
 }
 
 simd fn Combiner.hold_vote(edit self, edit outcomes: List<Outcome>, earlier: History) {
   proved require @reported == earlier + outcomes and @is_ready_for_vote()
   claim @reported == earlier + outcomes and @differs_only_by_votes(old self)
   claim @voters.is_like(old @voters) and @voter(@voters.entries.first).stage is :reported
+
+  // Without a panel, only the head is lost, and the others keep their turns.
+  if @group.members.size < min_voters {
+    @lose_voter(@voters.entries.first, edit outcomes, earlier)
+    return
+  }
 
   copies = @group.members.map(member => (copy @voters.entries.at(member).bytes).into_bytes())
   found = vote(@checksum, copies.map(bytes => bytes[..]), @min_unspent_bits) catch _ {
