@@ -8,8 +8,8 @@ import ./core/division { is_packet }
 import ./core/entry { end_of_time, start_of_time }
 import ./core/outcome {
   Delivery, Filter, Gateway, Identity, Outcome, Reception, are_heard_together, are_sound,
-  count_receptions, has_no_repeats, is_matched_truly, is_right, mentions, packets_in, source_bytes,
-  stands_for,
+  count_receptions, has_no_duplicates, is_matched_truly, is_right, mentions, packets_in,
+  source_bytes, stands_for,
 }
 import ./core/repair { puzzle_of }
 import ./core/tally { Cell, score, tallied }
@@ -121,7 +121,7 @@ pub fn replay(
 
   // The same bytes aren't delivered twice within a window.
   claim if succeeds {
-    has_no_repeats(packets_in(result.1), settings.window.micros())
+    has_no_duplicates(packets_in(result.1), settings.window.micros())
   }
 
   // Nothing is left waiting once the stream has been finished.

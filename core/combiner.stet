@@ -10,14 +10,14 @@
 // packets.
 import ./checksum { Checksum }
 import ./disputes { Solution }
-import ./entry { Entry, Time, end_of_time, is_report_of, start_of_time, unmarked }
+import ./entry { Entry, Time, end_of_time, is_reception_of, start_of_time, unmarked }
 import ./grouping { Group, copies_of, has_each_gateway_once }
 import ./likeness { Sketch, distance }
 import ./marks { is_marked }
 import ./outcome {
   Cause, Delivery, Filter, Gateway, Identity, Loss, Matched, Outcome, Reception, Sent, Surplus,
-  Terms, are_heard_together, count_receptions, count_sources, has_no_repeats, is_copy_of, is_right,
-  is_sound_delivery, mentions, packet_in, packets_in, repair_in, respects_muting, sent_as,
+  Terms, are_heard_together, count_receptions, count_sources, has_no_duplicates, is_copy_of,
+  is_right, is_sound_delivery, mentions, packet_in, packets_in, repair_in, respects_muting, sent_as,
   source_bytes, stands_for,
 }
 import ./packed { Packed }
@@ -115,7 +115,9 @@ pub type Combiner {
   mark_radius: u8,
   queue: Queue,
   timeline: Timeline,
-  next_turn: Size,
+
+  // The timeline's entry whose turn it is, or is next.
+  turn_place: Size,
   reported_count: Size,
   packet_count: Size,
   recent: Recent,
@@ -154,7 +156,7 @@ pub type Combiner {
   // Each outcome is true of its receptions, and no packet is delivered twice.
   claim are_right(@reported, terms_of(self), packets_in(@reported))
   claim are_shared_out(packets_in(@reported), @recent.history, @voted.history, @rescued.history)
-  claim has_no_repeats(packets_in(@reported), @window)
+  claim has_no_duplicates(packets_in(@reported), @window)
   claim @is_in_step()
   claim @has_voters_in_step()
   claim @has_rescues_in_step()
@@ -188,7 +190,7 @@ pub fn Combiner.new(take checksum: Checksum, settings: Settings) -> Combiner fai
     next_id: 0,
     queue: Queue(),
     timeline: Timeline(),
-    next_turn: 0,
+    turn_place: 0,
     reported_count: 0,
     packet_count: 0,
     recent: Recent(),
@@ -288,19 +290,19 @@ simd fn Combiner.settle(edit self, horizon: Time) -> List<Outcome> {
 
   // A turn before these times has nothing to expire, and nothing to index.
   var next_expiry: Int = start_of_time, next_indexing: Int = start_of_time
-  last_turn = @queue.horizon - @window
-  while @next_turn < @timeline.entries.end {
+  due_before = @queue.horizon - @window
+  while @turn_place < @timeline.entries.end {
     // All that's been reported in this call will be returned.
     invariant @reported == earlier + outcomes
     invariant @has_nothing_before(next_expiry - @window)
       and @is_indexed_before(next_indexing + @window)
-    decreases @timeline.entries.end - @next_turn
+    decreases @timeline.entries.end - @turn_place
 
-    @timeline.entries.prefetch(@next_turn + prefetch_distance)
-    seed = @timeline.entries.at(@next_turn)
-    prove seed == @entry(@next_turn)
+    @timeline.entries.prefetch(@turn_place + prefetch_distance)
+    seed = @timeline.entries.at(@turn_place)
+    prove seed == @entry(@turn_place)
     time = seed.time()
-    if time >= last_turn { break }
+    if time >= due_before { break }
     if seed.stage is :waiting | :intact {
       if time > next_expiry {
         next_expiry = @expire(time, edit outcomes, proof_only(earlier))
@@ -314,8 +316,8 @@ simd fn Combiner.settle(edit self, horizon: Time) -> List<Outcome> {
     @end_turn()
   }
 
-  _ = @expire(last_turn, edit outcomes, proof_only(earlier))
-  @hold_votes(last_turn - 2 * @window, edit outcomes, proof_only(earlier))
+  _ = @expire(due_before, edit outcomes, proof_only(earlier))
+  @hold_votes(due_before - 2 * @window, edit outcomes, proof_only(earlier))
   outcomes
 }
 
@@ -333,48 +335,48 @@ inline fn Combiner.index_until(edit self, until: Time) -> Time {
 }
 
 inline fn Combiner.end_turn(edit self) {
-  proved require @next_turn < @timeline.entries.end
-    and @entry(@next_turn).stage is not :waiting | :intact
+  proved require @turn_place < @timeline.entries.end
+    and @entry(@turn_place).stage is not :waiting | :intact
 
-  @next_turn += 1
+  @turn_place += 1
 }
 
-// Reports the leftovers that no packet from `next_turn` on can be matched with. Returns a time up
+// Reports the leftovers that no packet from `turn_time` on can be matched with. Returns a time up
 // to which no more will expire.
 inline fn Combiner.expire(
   edit self,
-  next_turn: Int,
+  turn_time: Int,
   edit outcomes: List<Outcome>,
   earlier: History,
 ) -> Int {
-  proved require @reported == earlier + outcomes and next_turn <= @queue.horizon
-  proved require @next_turn == @timeline.entries.end or @entry(@next_turn).time() >= next_turn
+  proved require @reported == earlier + outcomes and turn_time <= @queue.horizon
+  proved require @turn_place == @timeline.entries.end or @entry(@turn_place).time() >= turn_time
   claim @reported == earlier + outcomes
-  claim result >= next_turn and @has_nothing_before(result - @window)
+  claim result >= turn_time and @has_nothing_before(result - @window)
   claim @timeline.entries.end == old @timeline.entries.end
     and @timeline.indexed == old @timeline.indexed
-  claim every number in @next_turn..@timeline.entries.end {
+  claim every number in @turn_place..@timeline.entries.end {
     @entry(number) == (old self).entry(number)
   }
 
   for number in @timeline.entries.first..@timeline.entries.end {
     invariant @reported == earlier + outcomes
       and @timeline.is_like(old @timeline)
-      and number <= @next_turn
+      and number <= @turn_place
 
-    // The entries that it has passed have their outcomes, and so can be dropped.
-    invariant every other in @timeline.entries.first..number { @entry(other).stage is :reported }
+    // The entries that it has passed are vacant, and so can be dropped.
+    invariant every other in @timeline.entries.first..number { @entry(other).stage is :vacant }
 
     @timeline.entries.prefetch(number + prefetch_distance)
     oldest = @timeline.entries.at(number)
     prove oldest == @entry(number)
     expiry = oldest.time() + @window
-    if expiry >= next_turn {
+    if expiry >= turn_time {
       @timeline.remove_before(number)
       return expiry
     }
 
-    if oldest.stage is not :reported {
+    if oldest.stage is not :vacant {
       // Outcomes keep the order that they fall due in, however seldom the caller advances.
       @hold_votes(oldest.time() - @window, edit outcomes, earlier)
       if @timeline.entries.at(number).stage is :in_reserve {
@@ -386,7 +388,7 @@ inline fn Combiner.expire(
   }
 
   @timeline.remove_before(@timeline.entries.end)
-  next_turn
+  turn_time
 }
 
 // No packet from more than a window after it has been delivered yet.
@@ -397,10 +399,10 @@ inline fn Combiner.report_leftover(
   earlier: History,
 ) {
   proved require @reported == earlier + outcomes
-  proved require @timeline.entries.first <= number < @next_turn
+  proved require @timeline.entries.first <= number < @turn_place
     and @entry(number).stage is :left_over
   proved require @has_sorted_out(@entry(number).time())
-  claim @reported == earlier + outcomes and @entry(number).stage is :reported
+  claim @reported == earlier + outcomes and @entry(number).stage is :vacant
   claim @timeline.is_like(old @timeline)
     and differ_only_at(@timeline.entries, old @timeline.entries, number)
 
@@ -415,15 +417,15 @@ inline fn Combiner.report_leftover(
   (gateway, cause) = (leftover.gateway, leftover.cause)
   placed = place_copy(edit @recent, edit @rescued, leftover, @max_distance, @mark_radius, @window)
   if placed is some(Placed { packet_number, bit_errors }) {
-    matched = Matched { reception: @timeline.report(number), bit_errors }
+    matched = Matched { reception: @timeline.take_out(number), bit_errors }
     @tallier.record_match(edit @tallies, matched)
     outcomes.push(:surplus(Surplus { packet_number, matched }))
   } else if @vote_distance > 0 and cause is not :muted {
-    @voters.add_damaged(@timeline.report(number), cause)
+    @voters.add_damaged(@timeline.take_out(number), cause)
     return
   } else {
     @tallier.record_loss(edit @tallies, gateway)
-    outcomes.push(:lost(Loss { reception: @timeline.report(number), cause }))
+    outcomes.push(:lost(Loss { reception: @timeline.take_out(number), cause }))
   }
 
   @reported_count += 1
@@ -439,9 +441,9 @@ inline fn Combiner.take_turn(edit self, edit outcomes: List<Outcome>, earlier: H
   proved require @reported == earlier + outcomes
   proved require @is_ready_for_turn()
   claim @reported == earlier + outcomes and @timeline.is_like(old @timeline)
-  claim @entry(@next_turn).stage is not :waiting | :intact
+  claim @entry(@turn_place).stage is not :waiting | :intact
 
-  number = @next_turn
+  number = @turn_place
   prove @timeline.entries.at(number) == @entry(number)
   stage = @timeline.entries.at(number).stage
   if stage is :intact {
@@ -464,13 +466,13 @@ inline fn Combiner.take_turn(edit self, edit outcomes: List<Outcome>, earlier: H
 
 // Lists the `neighbors` that a damaged seed should be repaired with, or says why it shouldn't be.
 inline fn Combiner.find_partners(edit self) fails Cause {
-  proved require @is_ready_for_turn() and @entry(@next_turn).stage is :waiting
+  proved require @is_ready_for_turn() and @entry(@turn_place).stage is :waiting
   claim @timeline.is_like(old @timeline) and @recent.is_like(old @recent)
-  claim @entry(@next_turn).stage is :waiting and not @is_muted(@next_turn)
+  claim @entry(@turn_place).stage is :waiting and not @is_muted(@turn_place)
   claim if succeeds { @has_damaged_neighbors() } else { never (fails :muted) }
 
-  seed = @timeline.entries.at(@next_turn)
-  prove seed == @timeline.entries.item(@next_turn)
+  seed = @timeline.entries.at(@turn_place)
+  prove seed == @timeline.entries.item(@turn_place)
 
   // A delivered packet that's as close as a partner has to be is already a solution. Solving
   // without it could only give it again, or give a second one.
@@ -480,7 +482,7 @@ inline fn Combiner.find_partners(edit self) fails Cause {
 
   // So is an intact neighbor, which will be delivered in its own turn.
   until = seed.time() + @window
-  if @timeline.find_neighbors(@next_turn, until, @partner_distance, edit @neighbors) {
+  if @timeline.find_neighbors(@turn_place, until, @partner_distance, edit @neighbors) {
     fail :like_heard_packet
   }
 
@@ -490,23 +492,28 @@ inline fn Combiner.find_partners(edit self) fails Cause {
 simd fn Combiner.repair(edit self, edit outcomes: List<Outcome>, earlier: History) {
   proved require @reported == earlier + outcomes
   proved require @is_ready_for_turn()
-    and @entry(@next_turn).stage is :waiting
-    and not @is_muted(@next_turn)
+    and @entry(@turn_place).stage is :waiting
+    and not @is_muted(@turn_place)
     and @has_damaged_neighbors()
   claim @reported == earlier + outcomes and @timeline.is_like(old @timeline)
-  claim @entry(@next_turn).stage is :left_over | :reported
+  claim @entry(@turn_place).stage is :left_over | :vacant
 
   // The group's packet is found whenever just one choice of its disputed bits passes.
   claim every only: Candidate {
     posed = puzzle_of(@checksum, copies_of(@group.members, old @timeline.entries))
     if @checksum.is_proved_for(posed.first.size) and posed.is_solved_only_by(only.bytes) {
-      @recent.has_since(only.bytes, @entry(@next_turn).time() - @window)
+      @recent.has_since(only.bytes, @entry(@turn_place).time() - @window)
     }
   }
 
-  @group.choose(@timeline.entries, @next_turn, edit @neighbors, @checksum.width - @min_unspent_bits)
-  prove @timeline.entries.at(@next_turn) == @entry(@next_turn)
-  found = @group.disputes.solve(@checksum, @timeline.entries.at(@next_turn).bytes) catch refusal {
+  @group.choose(
+    @timeline.entries,
+    @turn_place,
+    edit @neighbors,
+    @checksum.width - @min_unspent_bits,
+  )
+  prove @timeline.entries.at(@turn_place) == @entry(@turn_place)
+  found = @group.disputes.solve(@checksum, @timeline.entries.at(@turn_place).bytes) catch refusal {
     leave_all_over(edit @timeline, @group.members, :refused(refusal))
     return
   }
@@ -534,17 +541,17 @@ simd fn Combiner.deliver(
   earlier: History,
 ) {
   proved require @reported == earlier + outcomes and @is_ready_for_turn()
-  proved require @group.members.first() == @next_turn
-    and every member in @group.members { @next_turn <= member < @timeline.indexed }
+  proved require @group.members.first() == @turn_place
+    and every member in @group.members { @turn_place <= member < @timeline.indexed }
   proved require has_each_gateway_once(@group.members, @timeline.entries)
     and every member in @group.members { @is_within_window(member) }
   proved require @is_solved_by(found) and every member in @group.members { not @is_muted(member) }
   claim @reported == earlier + outcomes and @timeline.is_like(old @timeline)
-  claim @entry(@next_turn).stage is :reported
-  claim @recent.has_since(found.packet.bytes(), @entry(@next_turn).time() - @window)
+  claim @entry(@turn_place).stage is :vacant
+  claim @recent.has_since(found.packet.bytes(), @entry(@turn_place).time() - @window)
 
-  seed = @timeline.entries.at(@next_turn)
-  prove seed == @entry(@next_turn)
+  seed = @timeline.entries.at(@turn_place)
+  prove seed == @entry(@turn_place)
   (time, marked_distance) = (seed.heard_at, seed.distance)
   sources = take_sources(edit @timeline, @group.members, found.packet, edit @tallier, edit @tallies)
   @reported_count += sources.size
@@ -561,23 +568,23 @@ simd fn Combiner.deliver(
   is_new = sources[0].bit_errors <= @mark_radius and sources[0].bit_errors < marked_distance
   if not is_new and @recent.find(found.packet, sketch, since, until) is some(same) {
     packet_number = @recent.packet_number(same)
-    note_repeats(edit @recent, same, sources)
-    spec repeats = as_surplus(sources, packet_number)
+    note_surplus(edit @recent, same, sources)
+    spec surplus = as_surplus(sources, packet_number)
     proof packets_keep_their_numbers(
       packets_in(@reported),
       @recent.history,
       @voted.history,
       @rescued.history,
     )
-    proof repeats_are_right(sources, packet_number, terms, packets_in(@reported))
-    prove packets_in(@reported + repeats) == packets_in(@reported)
-    report_repeats(packet_number, sources, edit outcomes)
-    @reported = proof_only(@reported + repeats)
+    proof surplus_is_right(sources, packet_number, terms, packets_in(@reported))
+    prove packets_in(@reported + surplus) == packets_in(@reported)
+    report_surplus(packet_number, sources, edit outcomes)
+    @reported = proof_only(@reported + surplus)
     return
   }
 
   prove not @recent.has_since(found.packet.bytes(), since) by {
-    marks.mark_is_closest((old self).entry(@next_turn), @recent.history, @mark_radius, @window)
+    marks.mark_is_closest((old self).entry(@turn_place), @recent.history, @mark_radius, @window)
   }
 
   // A leftover may still be a window earlier than this, and a voter two. Each looks back one more.
@@ -588,7 +595,7 @@ simd fn Combiner.deliver(
   @timeline.mark_copies(number, found.packet, sketch, Reach { since, until, radius: @mark_radius })
   prove every other in @timeline.entries.first..@timeline.entries.end {
     entry = @timeline.entries.item(other)
-    entry.stage is :reported or is_marked(entry, @recent.history, @mark_radius, @window)
+    entry.stage is :vacant or is_marked(entry, @recent.history, @mark_radius, @window)
   } by {
     prove unmarked_timeline.entries.item(other) == (old self).entry(other)
     marks.marks_stay_true(
@@ -653,7 +660,7 @@ inline fn take_sources(
 
     bit_errors =
       distance(timeline.entries.at(member).bytes, packet) else panic("a group's sizes differ")
-    matched = Matched { reception: timeline.report(member), bit_errors }
+    matched = Matched { reception: timeline.take_out(member), bit_errors }
     tallier.record_match(edit tallies, matched)
     sources.push(matched)
   }
@@ -667,7 +674,7 @@ inline fn note_sources(edit recent: Recent, number: Size, sources: [Matched]) {
   for source in sources { recent.add_copy(number, source.reception.gateway) }
 }
 
-inline fn note_repeats(edit recent: Recent, number: Size, sources: [Matched]) {
+inline fn note_surplus(edit recent: Recent, number: Size, sources: [Matched]) {
   claim recent.is_like(old recent)
 
   for source in sources {
@@ -676,7 +683,7 @@ inline fn note_repeats(edit recent: Recent, number: Size, sources: [Matched]) {
   }
 }
 
-inline fn report_repeats(
+inline fn report_surplus(
   packet_number: Size,
   take sources: List<Matched>,
   edit outcomes: List<Outcome>,

@@ -22,8 +22,8 @@ pub type Stage =
   // It passes the checksum, but is muted. It's only delivered if the others miss its packet.
   | in_reserve
 
-  // It has an outcome, or this is an empty slot.
-  | reported
+  // Its reception has been taken out, for an outcome or to become a voter, or it never had one.
+  | vacant
 
 // The distance of an entry that no packet has marked.
 pub const unmarked: u8 = 255
@@ -49,7 +49,7 @@ pub const vacant = Entry {
   gateway: 0,
   heard_at: Moment.epoch(),
   bytes: packed.empty,
-  stage: :reported,
+  stage: :vacant,
 }
 
 pub inline fn Entry.time(self) -> Time { @heard_at.micros() }
@@ -59,18 +59,18 @@ pub inline fn Entry.is_before(self, other: Entry) -> Bool {
   (@heard_at, @gateway, @id) < (other.heard_at, other.gateway, other.id)
 }
 
-// Gives up the reception, for its outcome.
-pub inline fn Entry.report(edit self) -> Reception {
-  require @stage is not :reported
-  claim is_report_of(result, old self) and @stage is :reported and @heard_at == old @heard_at
+// Gives up the reception, for its outcome or to become a voter.
+pub inline fn Entry.take_out(edit self) -> Reception {
+  require @stage is not :vacant
+  claim is_reception_of(result, old self) and @stage is :vacant and @heard_at == old @heard_at
 
-  @stage = :reported
+  @stage = :vacant
   bytes = replace(edit @bytes, packed.empty).into_bytes()
   Reception { id: @id, gateway: @gateway, time: @heard_at, bytes }
 }
 
-pub spec fn is_report_of(heard: Reception, entry: Entry) -> Bool {
-  entry.stage is not :reported
+pub spec fn is_reception_of(heard: Reception, entry: Entry) -> Bool {
+  entry.stage is not :vacant
     and (heard.id, heard.gateway, heard.time) == (entry.id, entry.gateway, entry.heard_at)
     and heard.bytes == entry.bytes.bytes()
 }
@@ -79,7 +79,7 @@ pub spec fn is_report_of(heard: Reception, entry: Entry) -> Bool {
 pub spec fn Entry.is_tested(self, checksum: Checksum) -> Bool {
   bytes = @bytes.bytes()
   match @stage {
-    :reported => true
+    :vacant => true
     :intact | :in_reserve => bytes.size >= checksum.width / 8
       and (checksum.is_intact(bytes) or not checksum.is_proved_for(bytes.size))
     :waiting | :left_over => not checksum.is_intact(bytes)
@@ -88,7 +88,7 @@ pub spec fn Entry.is_tested(self, checksum: Checksum) -> Bool {
 
 // Just a muted gateway's entries have that cause, and none of those is waiting for a group.
 pub spec fn Entry.is_screened(self, muted: Set<Gateway>) -> Bool {
-  @stage is :reported
+  @stage is :vacant
     or if muted.has(@gateway) {
       @cause is :muted and @stage is :left_over | :in_reserve
     } else {
@@ -96,9 +96,9 @@ pub spec fn Entry.is_screened(self, muted: Set<Gateway>) -> Bool {
     }
 }
 
-// This is 1 if the filter admits its reception, and that has no outcome yet.
+// This is 1 if it still has its reception, and the filter admits that.
 pub spec fn Entry.count(self, filter: Filter) -> Int {
-  Int(@stage is not :reported and filter.admits(@id, @gateway, @heard_at, @bytes.bytes()))
+  Int(@stage is not :vacant and filter.admits(@id, @gateway, @heard_at, @bytes.bytes()))
 }
 
 pub spec fn count_held(entries: [Entry], filter: Filter) -> Int {

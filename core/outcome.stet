@@ -135,7 +135,7 @@ pub spec fn sent_as(delivery: Delivery) -> Sent {
 }
 
 // No two packets within a window of each other have the same bytes.
-pub spec fn has_no_repeats(packets: [Sent], window: Int) -> Bool {
+pub spec fn has_no_duplicates(packets: [Sent], window: Int) -> Bool {
   opaque
 
   every later, sent in packets {

@@ -12,7 +12,7 @@ simd fn Combiner.report_reserve(
   earlier: History,
 ) {
   proved require @reported == earlier + outcomes and @is_ready_for_rescue(number)
-  claim @reported == earlier + outcomes and @entry(number).stage is :reported
+  claim @reported == earlier + outcomes and @entry(number).stage is :vacant
   claim @timeline.is_like(old @timeline)
     and differ_only_at(@timeline.entries, old @timeline.entries, number)
 
@@ -32,7 +32,7 @@ simd fn Combiner.report_reserve(
   spec sent = Sent { number: @packet_count, time: time.micros(), bytes: packet.bytes() }
   spec terms = terms_of(old self)
   if same is some(packet_number) {
-    spec repeats = as_surplus(sources, packet_number)
+    spec surplus = as_surplus(sources, packet_number)
     proof packets_keep_their_numbers(
       packets_in(@reported),
       @recent.history,
@@ -43,10 +43,10 @@ simd fn Combiner.report_reserve(
       packet.bytes(),
       packets_in(@reported)[packet_number].bytes,
     )
-    proof repeats_are_right(sources, packet_number, terms, packets_in(@reported))
-    prove packets_in(@reported + repeats) == packets_in(@reported)
-    report_repeats(packet_number, sources, edit outcomes)
-    @reported = proof_only(@reported + repeats)
+    proof surplus_is_right(sources, packet_number, terms, packets_in(@reported))
+    prove packets_in(@reported + surplus) == packets_in(@reported)
+    report_surplus(packet_number, sources, edit outcomes)
+    @reported = proof_only(@reported + surplus)
     return
   }
 

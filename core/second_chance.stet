@@ -25,7 +25,7 @@ inline fn Combiner.hold_votes(
     head = @voters.entries.at(number)
     prove head == @voter(number)
     if head.time() >= before { break }
-    if head.stage is not :reported {
+    if head.stage is not :vacant {
       @choose_panel()
       @hold_vote(edit outcomes, earlier)
     }
@@ -52,7 +52,7 @@ simd fn Combiner.choose_panel(edit self) {
 simd fn Combiner.hold_vote(edit self, edit outcomes: List<Outcome>, earlier: History) {
   proved require @reported == earlier + outcomes and @is_ready_for_vote()
   claim @reported == earlier + outcomes and @differs_only_by_votes(old self)
-  claim @voters.is_like(old @voters) and @voter(@voters.entries.first).stage is :reported
+  claim @voters.is_like(old @voters) and @voter(@voters.entries.first).stage is :vacant
 
   // Without a panel, only the head is lost, and the others keep their turns.
   if @group.members.size < min_voters {
@@ -65,7 +65,7 @@ simd fn Combiner.hold_vote(edit self, edit outcomes: List<Outcome>, earlier: His
     for at in 0..@group.members.size {
       invariant @reported == earlier + outcomes and @differs_only_by_votes(old self)
       invariant @voters.is_like(old @voters)
-      invariant at == 0 or @voter(@voters.entries.first).stage is :reported
+      invariant at == 0 or @voter(@voters.entries.first).stage is :vacant
 
       @lose_voter(@group.members[at], edit outcomes, earlier)
     }
@@ -88,10 +88,10 @@ inline fn Combiner.lose_voter(
   claim @reported == earlier + outcomes and @differs_only_by_votes(old self)
   claim @voters.is_like(old @voters)
     and differ_only_at(@voters.entries, old @voters.entries, number)
-  claim @voter(number).stage is :reported
+  claim @voter(number).stage is :vacant
 
   cause = @voters.entries.at(number).cause
-  reception = @voters.report(number)
+  reception = @voters.take_out(number)
   @tallier.record_loss(edit @tallies, reception.gateway)
   outcome: Outcome = :lost(Loss { reception, cause })
   prove is_right(outcome, terms_of(old self), packets_in(@reported))
@@ -117,7 +117,7 @@ inline fn Combiner.deliver_voted(
     @min_unspent_bits,
   )
   claim @reported == earlier + outcomes and @differs_only_by_votes(old self)
-  claim @voters.is_like(old @voters) and @voter(@voters.entries.first).stage is :reported
+  claim @voters.is_like(old @voters) and @voter(@voters.entries.first).stage is :vacant
 
   time = @voters.entries.at(@voters.entries.first).heard_at
   prove @voters.entries.at(@voters.entries.first) == @voter(@voters.entries.first)
@@ -139,17 +139,17 @@ inline fn Combiner.deliver_voted(
   same = find_same(edit @recent, edit @rescued, packet, sketch, since, until)
     else @voted.find(packet, sketch, since, until).map(number => @voted.packet_number(number))
   if same is some(packet_number) {
-    spec repeats = as_surplus(sources, packet_number)
+    spec surplus = as_surplus(sources, packet_number)
     proof packets_keep_their_numbers(
       packets_in(@reported),
       @recent.history,
       @voted.history,
       @rescued.history,
     )
-    proof repeats_are_right(sources, packet_number, terms, packets_in(@reported))
-    prove packets_in(@reported + repeats) == packets_in(@reported)
-    report_repeats(packet_number, sources, edit outcomes)
-    @reported = proof_only(@reported + repeats)
+    proof surplus_is_right(sources, packet_number, terms, packets_in(@reported))
+    prove packets_in(@reported + surplus) == packets_in(@reported)
+    report_surplus(packet_number, sources, edit outcomes)
+    @reported = proof_only(@reported + surplus)
     return
   }
 

@@ -2,7 +2,7 @@
 // those that are within a window of the present turn.
 import ./checksum { Checksum }
 import ./entry {
-  Entry, Time, count_held, end_of_time, is_report_of, start_of_time, unmarked, vacant,
+  Entry, Time, count_held, end_of_time, is_reception_of, start_of_time, unmarked, vacant,
 }
 import ./index { Index, Item }
 import ./likeness { Sketch, are_within, distance_within }
@@ -98,7 +98,7 @@ pub fn Timeline.add_damaged(edit self, take heard: Reception, cause: Cause) {
     @entries.item(number) == (old @entries).item(number)
   }
 
-  claim is_report_of(heard, @entries.item(old @entries.end))
+  claim is_reception_of(heard, @entries.item(old @entries.end))
     and @entries.item(old @entries.end).stage is :waiting
   claim every filter: Filter {
     @holds(filter) == (old self).holds(filter) + heard.count(filter)
@@ -112,10 +112,10 @@ pub fn Timeline.add_damaged(edit self, take heard: Reception, cause: Cause) {
   if @indexed % batch_size == 0 { @index.forget_before(@entries.at(@entries.first).time()) }
 }
 
-// Drops the entries before this one, which all have their outcomes.
+// Drops the entries before this one, which are all vacant.
 pub inline fn Timeline.remove_before(edit self, end: Size) {
   proved require end <= @indexed
-    and every number in @entries.first..end { @entries.item(number).stage is :reported }
+    and every number in @entries.first..end { @entries.item(number).stage is :vacant }
   claim @entries.first == end and @entries.end == old @entries.end
   claim @indexed == old @indexed and @horizon == old @horizon
   claim every number in end..@entries.end { @entries.item(number) == (old @entries).item(number) }
@@ -123,21 +123,21 @@ pub inline fn Timeline.remove_before(edit self, end: Size) {
 
   @entries.remove_before(end)
   prove every filter: Filter { @holds(filter) == (old self).holds(filter) } by {
-    reported_entries_hold_nothing((old @entries).items(), end - old @entries.first, filter)
+    vacant_entries_hold_nothing((old @entries).items(), end - old @entries.first, filter)
   }
 }
 
-// Gives up an entry's reception, for its outcome.
-pub inline fn Timeline.report(edit self, number: Size) -> Reception {
+// Gives up an entry's reception, for its outcome or to become a voter.
+pub inline fn Timeline.take_out(edit self, number: Size) -> Reception {
   proved require @entries.first <= number < @indexed
-  claim is_report_of(result, (old @entries).item(number))
+  claim is_reception_of(result, (old @entries).item(number))
   claim @is_like(old self) and differ_only_at(@entries, old @entries, number)
-  claim @entries.item(number).stage is :reported
+  claim @entries.item(number).stage is :vacant
   claim every filter: Filter {
     @holds(filter) + result.count(filter) == (old self).holds(filter)
   }
 
-  heard = @entries.at(number).report()
+  heard = @entries.at(number).take_out()
   proof one_entry_changes(@entries, old @entries, number)
   heard
 }
@@ -379,8 +379,7 @@ pub simd fn Timeline.mark_copies(
   @index.search(proof_only(packet), sketch, reach.radius, reach.since, edit @found)
   prove every number in @entries.first..@entries.end {
     entry = @entries.item(number)
-    if entry.stage is not :reported
-        and takes_mark(packet.bytes(), reach.until, reach.radius, entry) {
+    if entry.stage is not :vacant and takes_mark(packet.bytes(), reach.until, reach.radius, entry) {
       @found.has(number)
     }
   } by {
@@ -404,7 +403,7 @@ pub simd fn Timeline.mark_copies(
   }
 }
 
-// The packet has taken over the entry's mark if it should have. A reported one's doesn't matter.
+// The packet has taken over the entry's mark if it should have. A vacant one's doesn't matter.
 pub spec fn is_offered(
   after: Entry,
   before: Entry,
@@ -414,7 +413,7 @@ pub spec fn is_offered(
 ) -> Bool {
   if takes_mark(packet.bytes(), reach.until, reach.radius, before) {
     is_remarked(after, before, packet_number, packet.bytes())
-      or (after == before and before.stage is :reported)
+      or (after == before and before.stage is :vacant)
   } else {
     after == before
   }
@@ -425,7 +424,7 @@ inline fn offer_mark(edit entry: Entry, packet_number: Size, packet: Packed, rea
 
   if entry.time() > reach.until { return }
 
-  // An entry that has been reported has no bytes, and so is like no packet.
+  // A vacant entry has no bytes, and so is like no packet.
   distance = distance_within(entry.bytes, packet, min(entry.distance, reach.radius)) else return
   (entry.mark, entry.distance) = (u32.wrap(packet_number), u8(distance))
 }

@@ -26,13 +26,13 @@ pub type Wheel {
   // Scratch space for the slots that are leaving a bucket.
   leaving: List<Size> = [],
 }
-  claim @count == @slots.count(entry => entry.stage is not :reported)
+  claim @count == @slots.count(entry => entry.stage is not :vacant)
   claim every entry in @slots { entry == vacant or entry.is_new() }
   claim @chains.homes().size == @slots.size
   claim every slot, entry in @slots { @chains.homes()[slot] == home_of(entry) }
 
 spec fn home_of(entry: Entry) -> Int {
-  if entry.stage is :reported { free_chain } else { place_of(entry.time() >> bucket_bits) }
+  if entry.stage is :vacant { free_chain } else { place_of(entry.time() >> bucket_bits) }
 }
 
 pub inline fn place_of(bucket: Int) -> Size {
@@ -45,7 +45,7 @@ pub spec fn Wheel.holds(self, filter: Filter) -> Int { count_held(@slots, filter
 
 // Each of its receptions is from `since` or later, and before `until`.
 pub spec fn Wheel.is_within(self, since: Int, until: Int) -> Bool {
-  every entry in @slots { entry.stage is :reported or since <= entry.time() < until }
+  every entry in @slots { entry.stage is :vacant or since <= entry.time() < until }
 }
 
 pub fn Wheel.new() -> Wheel {
@@ -168,7 +168,7 @@ pub inline fn Wheel.drain(edit self, bucket: Int, horizon: Time, edit ready: Rin
 }
 
 pub spec fn is_due(entry: Entry, until: Int) -> Bool {
-  entry.stage is not :reported and entry.time() < until
+  entry.stage is not :vacant and entry.time() < until
 }
 
 // The ring has the same entries as before, and then new ones in order of time.
@@ -261,8 +261,8 @@ inline fn release(
       }
   }
 
-  claim slots.count(entry => entry.stage is not :reported) + leaving.size
-    == (old slots).count(entry => entry.stage is not :reported)
+  claim slots.count(entry => entry.stage is not :vacant) + leaving.size
+    == (old slots).count(entry => entry.stage is not :vacant)
   claim every filter: Filter {
     count_held(slots, filter) + count_held(ready.items(), filter)
       == count_held(old slots, filter) + count_held((old ready).items(), filter)
@@ -279,8 +279,8 @@ inline fn release(
         or (slots[slot] == entry and chains.homes()[slot] == before[slot])
     }
 
-    invariant slots.count(entry => entry.stage is not :reported) + done
-      == (old slots).count(entry => entry.stage is not :reported)
+    invariant slots.count(entry => entry.stage is not :vacant) + done
+      == (old slots).count(entry => entry.stage is not :vacant)
 
     ready.prefetch(ready.end + 8)
     ready.push(replace(edit slots[freed], vacant))

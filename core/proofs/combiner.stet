@@ -8,14 +8,14 @@ spec fn Combiner.is_muted(self, number: Int) -> Bool { @muted.has(@entry(number)
 spec fn Combiner.is_in_step(self) -> Bool {
   latest = @recent.latest()
   @queue.horizon == @timeline.horizon
-    and @timeline.entries.first <= @next_turn <= @timeline.indexed
+    and @timeline.entries.first <= @turn_place <= @timeline.indexed
     and @mark_radius < unmarked
     and @recent.forgotten + @window * (if @vote_distance > 0 { 3 } else { 2 }) <= latest
     and (latest == start_of_time or latest + @window < @queue.horizon)
     and every number in @timeline.entries.first..@timeline.entries.end {
       entry = @timeline.entries.item(number)
       entry.time() + @window >= latest
-        and (if number < @next_turn {
+        and (if number < @turn_place {
           entry.stage is not :waiting | :intact
         } else {
           entry.time() >= latest
@@ -25,7 +25,7 @@ spec fn Combiner.is_in_step(self) -> Bool {
         } else {
           entry.time() > latest + @window
         })
-        and (entry.stage is :reported or is_marked(entry, @recent.history, @mark_radius, @window))
+        and (entry.stage is :vacant or is_marked(entry, @recent.history, @mark_radius, @window))
     }
 }
 
@@ -39,8 +39,8 @@ spec fn Combiner.is_indexed_before(self, time: Int) -> Bool {
 
 // All that's within a window of the seed has been indexed, and all that's earlier has expired.
 spec fn Combiner.is_ready_for_turn(self) -> Bool {
-  time = @entry(@next_turn).time()
-  @next_turn < @timeline.indexed
+  time = @entry(@turn_place).time()
+  @turn_place < @timeline.indexed
     and time + @window < @queue.horizon
     and @has_nothing_before(time - @window)
     and @is_indexed_before(time + @window + 1)
@@ -49,14 +49,14 @@ spec fn Combiner.is_ready_for_turn(self) -> Bool {
 
 spec fn Combiner.has_damaged_neighbors(self) -> Bool {
   every near in @neighbors {
-    @next_turn < near.number < @timeline.indexed
+    @turn_place < near.number < @timeline.indexed
       and @entry(near.number).stage is :waiting
       and @is_within_window(near.number)
   }
 }
 
 spec fn Combiner.is_within_window(self, number: Int) -> Bool {
-  @entry(number).time() <= @entry(@next_turn).time() + @window
+  @entry(number).time() <= @entry(@turn_place).time() + @window
 }
 
 spec fn are_left_over(after: Timeline, before: Timeline, members: [Size], cause: Cause) -> Bool {
@@ -83,13 +83,13 @@ spec fn are_taken(
       after.holds(filter) + count_sources(sources, filter) == before.holds(filter)
     })
     and (every at, source in sources {
-      is_report_of(source.reception, before.entries.item(members[at]))
-        and after.entries.item(members[at]).stage is :reported
+      is_reception_of(source.reception, before.entries.item(members[at]))
+        and after.entries.item(members[at]).stage is :vacant
         and source.reception.bytes.size == packet.bytes().size
         and source.bit_errors == differing_bits(source.reception.bytes, packet.bytes())
     })
     and every number in after.entries.first..after.entries.end {
-      (members.has(number) and after.entries.item(number).stage is :reported)
+      (members.has(number) and after.entries.item(number).stage is :vacant)
         or after.entries.item(number) == before.entries.item(number)
     }
 }
@@ -154,7 +154,7 @@ spec fn Combiner.is_solved_by(self, found: Solution) -> Bool {
   is_repair(packet, found.disputed_bits, @checksum, copies, @min_unspent_bits)
     and every member in @group.members {
       bytes = @entry(member).bytes.bytes()
-      (member == @next_turn and bytes == packet) or not @checksum.is_intact(bytes)
+      (member == @turn_place and bytes == packet) or not @checksum.is_intact(bytes)
     }
 }
 
@@ -171,12 +171,12 @@ proof fn intact_copy_is_a_repair(bytes: [u8], checksum: Checksum, min_unspent_bi
   }
 }
 
-proof fn repeats_are_right(sources: [Matched], packet_number: Size, terms: Terms, packets: [Sent]) {
+proof fn surplus_is_right(sources: [Matched], packet_number: Size, terms: Terms, packets: [Sent]) {
   require packet_number < packets.size,
     every source in sources { is_copy_of(source, packets[packet_number], terms) }
 
-  spec repeats = as_surplus(sources, packet_number)
-  claim are_right(repeats, terms, packets) and packets_in(repeats).size == 0
+  spec surplus = as_surplus(sources, packet_number)
+  claim are_right(surplus, terms, packets) and packets_in(surplus).size == 0
 }
 
 // It's a sound repair that no other choice matches, or a sound vote where those are allowed.
@@ -248,7 +248,7 @@ proof fn packet_is_new(
   sent: Sent,
   window: Int,
 ) {
-  require are_shared_out(packets, first, second, third), has_no_repeats(packets, window)
+  require are_shared_out(packets, first, second, third), has_no_duplicates(packets, window)
   require sent.number == packets.size
   require has_none_like(first, sent, window),
     has_none_like(second, sent, window),
@@ -256,7 +256,7 @@ proof fn packet_is_new(
   claim are_shared_out(packets + [sent], first + [sent], second, third)
   claim are_shared_out(packets + [sent], first, second + [sent], third)
   claim are_shared_out(packets + [sent], first, second, third + [sent])
-  claim has_no_repeats(packets + [sent], window)
+  claim has_no_duplicates(packets + [sent], window)
 }
 
 proof fn packets_keep_their_numbers(packets: [Sent], first: [Sent], second: [Sent], third: [Sent]) {

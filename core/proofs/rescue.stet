@@ -8,8 +8,8 @@ spec fn Combiner.has_rescues_in_step(self) -> Bool {
     and (latest == start_of_time or latest + @window < @queue.horizon)
     and (every number in @timeline.entries.first..@timeline.entries.end {
       entry = @timeline.entries.item(number)
-      if number < @next_turn {
-        entry.stage is :reported or entry.time() >= latest
+      if number < @turn_place {
+        entry.stage is :vacant or entry.time() >= latest
       } else {
         entry.time() > latest + @window
       }
@@ -20,10 +20,10 @@ spec fn Combiner.has_rescues_in_step(self) -> Bool {
 // It's the earliest without an outcome, and every turn up to a window after it has been taken.
 spec fn Combiner.is_ready_for_rescue(self, number: Int) -> Bool {
   time = @entry(number).time()
-  @timeline.entries.first <= number < @next_turn
+  @timeline.entries.first <= number < @turn_place
     and @entry(number).stage is :in_reserve
     and time + @window < @queue.horizon
-    and (@next_turn == @timeline.entries.end or @entry(@next_turn).time() > time + @window)
+    and (@turn_place == @timeline.entries.end or @entry(@turn_place).time() > time + @window)
     and @has_sorted_out(time)
     and @has_voted_before(time - @window)
 }

@@ -13,14 +13,14 @@ spec fn Combiner.has_voters_in_step(self) -> Bool {
     and (latest == start_of_time or latest + @window < @queue.horizon)
     and (every number in @timeline.entries.first..@timeline.entries.end {
       entry = @timeline.entries.item(number)
-      entry.stage is :reported
+      entry.stage is :vacant
         or (entry.time() + 1 >= @voters.horizon and entry.time() > latest + @window)
     })
     and every number in @voters.entries.first..@voters.entries.end {
       voter = @voters.entries.item(number)
       voter.time() >= latest
         and voter.time() + 2 * @window >= @recent.latest()
-        and (voter.stage is :reported
+        and (voter.stage is :vacant
           or (voter.stage is :waiting
             and voter.is_screened(@muted)
             and not @checksum.is_intact(voter.bytes.bytes())))
@@ -30,7 +30,7 @@ spec fn Combiner.has_voters_in_step(self) -> Bool {
 // Each reception from before this time has its outcome, or is a voter.
 spec fn Combiner.has_sorted_out(self, time: Int) -> Bool {
   time <= @queue.horizon and every number in @timeline.entries.first..@timeline.entries.end {
-    @entry(number).stage is :reported or @entry(number).time() >= time
+    @entry(number).stage is :vacant or @entry(number).time() >= time
   }
 }
 
@@ -43,7 +43,7 @@ spec fn Combiner.has_voted_before(self, time: Int) -> Bool {
 spec fn Combiner.differs_only_by_votes(self, before: Combiner) -> Bool {
   identical(@timeline, before.timeline)
     and identical(@queue, before.queue)
-    and @next_turn == before.next_turn
+    and @turn_place == before.turn_place
     and @recent.is_just_like(before.recent)
     and @rescued.is_just_like(before.rescued)
 }

@@ -10,7 +10,7 @@ spec fn is_in_order(entries: Ring<Entry>, horizon: Int) -> Bool {
 
 spec fn is_indexed(entry: Entry, number: Int, index: Index, intact: Index) -> Bool {
   item = Item { packet: entry.bytes, time: entry.time(), number }
-  (entry.stage is :reported or index.has(item)) and (entry.stage is not :intact or intact.has(item))
+  (entry.stage is :vacant or index.has(item)) and (entry.stage is not :intact or intact.has(item))
 }
 
 pub spec fn differ_only_at(after: Ring<Entry>, before: Ring<Entry>, number: Int) -> Bool {
@@ -31,7 +31,7 @@ proof fn one_entry_changes(after: Ring<Entry>, before: Ring<Entry>, number: Int)
   prove after.items() == before.items().with_item_at(number - before.first, after.item(number))
 }
 
-proof fn reported_entries_hold_nothing(entries: [Entry], count: Int, filter: Filter) {
-  require 0 <= count <= entries.size, every at in 0..count { entries[at].stage is :reported }
+proof fn vacant_entries_hold_nothing(entries: [Entry], count: Int, filter: Filter) {
+  require 0 <= count <= entries.size, every at in 0..count { entries[at].stage is :vacant }
   claim count_held(entries[count..], filter) == count_held(entries, filter)
 }

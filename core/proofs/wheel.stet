@@ -35,7 +35,7 @@ proof fn ranks_differ(keys: [u16], count: Int, lane: Int) {
   }
 }
 
-// A list that's no longer than one without repeats, and has all of its members, has nothing else.
+// A list that's no longer than one of distinct members, and has all of them, has nothing else.
 proof fn same_members_are_rearranged(after: [Size], before: [Size]) {
   require after.size == before.size, is_distinct(before)
   require every slot in before { after.has(slot) }
