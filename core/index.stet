@@ -14,12 +14,12 @@ type Block {
   // Row n has byte n of 64 sketches, so that each of them gets one lane of a vector.
   rows: [[u8; block_size]; 8],
 
-  // How far each one's number is past the label's first.
+  // How far each one's place is past the label's first.
   offsets: [u16; block_size],
 }
 
 // `used` has a bit for each lane that's in use, and `latest` is the time of the last one.
-type Label { first_number: Size, used: u64, latest: Int }
+type Label { first_place: Size, used: u64, latest: Int }
 
 // The sketches of one kind, in order of time.
 type Shelf { blocks: List<Block> = [], labels: List<Label> = [] }
@@ -38,16 +38,16 @@ pub type Index {
   // Scratch space, with room for every block of any shelf.
   hits: List<Hits>,
 
-  // The time of the last packet that was added, and the number after its own.
+  // The time of the last packet that was added, and the place after its own.
   pub readonly latest: ProofOnly<Int>,
   pub readonly end: ProofOnly<Int>,
 }
   claim @shelves.size == kind_count
   claim every shelf in @shelves { shelf.is_before(@latest, @end) }
 
-pub spec data Item { packet: Packed, time: Int, number: Int }
+pub spec data Item { packet: Packed, time: Int, place: Int }
 
-// A search that goes back to the item's time can find its packet, under its number.
+// A search that goes back to the item's time can find its packet, under its place.
 pub spec fn Index.has(self, item: Item) -> Bool {
   opaque
 
@@ -65,12 +65,12 @@ pub fn Index.new() -> Index {
   }
 }
 
-// The number is the caller's name for the packet. Neither it nor the time may go backward.
-pub inline fn Index.add(edit self, sketch: Sketch, time: Time, number: Size) {
-  proved require time >= @latest and number >= @end
-  claim @latest == time and @end == number + 1
+// The place is where the caller keeps the packet. Neither it nor the time may go backward.
+pub inline fn Index.add(edit self, sketch: Sketch, time: Time, place: Size) {
+  proved require time >= @latest and place >= @end
+  claim @latest == time and @end == place + 1
   claim every packet: Packed {
-    if sketch.is_of(packet.bytes()) { @has(Item { packet, time, number }) }
+    if sketch.is_of(packet.bytes()) { @has(Item { packet, time, place }) }
   }
 
   claim every item: Item {
@@ -78,44 +78,44 @@ pub inline fn Index.add(edit self, sketch: Sketch, time: Time, number: Size) {
   }
 
   edit shelf = @shelves[sketch.kind]
-  if not shelf.has_room_for(number) {
-    shelf.open_block(number, time)
+  if not shelf.has_room_for(place) {
+    shelf.open_block(place, time)
     @hits.grow_to(shelf.blocks.size, Hits { block: 0, lanes: 0 })
   }
 
-  shelf.add(sketch.word, time, number)
-  (@latest, @end) = (proof_only(time), proof_only(number + 1))
+  shelf.add(sketch.word, time, place)
+  (@latest, @end) = (proof_only(time), proof_only(place + 1))
 }
 
-inline fn Shelf.has_room_for(self, number: Size) -> Bool {
+inline fn Shelf.has_room_for(self, place: Size) -> Bool {
   label = @labels.last() else return false
-  label.used != u64.max_value() and number - label.first_number <= u16.max_value()
+  label.used != u64.max_value() and place - label.first_place <= u16.max_value()
 }
 
-fn Shelf.open_block(edit self, first_number: Size, time: Time) {
-  proved require @is_before(time, first_number)
-  claim @is_before(time, first_number) and @keeps(old self, none)
+fn Shelf.open_block(edit self, first_place: Size, time: Time) {
+  proved require @is_before(time, first_place)
+  claim @is_before(time, first_place) and @keeps(old self, none)
 
   @blocks.push(Block { rows: [[0; block_size]; 8], offsets: [0; block_size] })
-  @labels.push(Label { first_number, used: 0, latest: time })
+  @labels.push(Label { first_place, used: 0, latest: time })
   proof blocks_are_kept(self, old self, 0, none)
 }
 
-inline fn Shelf.add(edit self, word: u64, time: Time, number: Size) {
-  proved require @is_before(time, number)
-  claim @is_before(time, number + 1)
+inline fn Shelf.add(edit self, word: u64, time: Time, place: Size) {
+  proved require @is_before(time, place)
+  claim @is_before(time, place + 1)
     and @keeps(old self, none)
-    and @has(Record { word, time, number })
+    and @has(Record { word, time, place })
 
   last = @labels.size - 1
   edit label = @labels[last]
   lane = label.used.count_ones()
-  @blocks[last].put(lane, word, u16(number - label.first_number))
+  @blocks[last].put(lane, word, u16(place - label.first_place))
   proof next_lane_is_free(label.used)
   label.used = (label.used << 1) | 1
   label.latest = time
   proof blocks_are_kept(self, old self, 0, none)
-  prove @has_at(last, lane, Record { word, time, number })
+  prove @has_at(last, lane, Record { word, time, place })
 }
 
 inline fn Block.put(edit self, lane: Size, word: u64, offset: u16) {
@@ -142,12 +142,12 @@ pub inline fn Index.search(
   edit found: List<Int>,
 ) {
   proved require sketch.is_of(sought.bytes())
-  claim every number in found { number < @end }
+  claim every place in found { place < @end }
   claim every item: Item {
     if (old self).has(item)
         and item.time >= since
         and are_within(sought.bytes(), item.packet.bytes(), limit) {
-      found.has(item.number)
+      found.has(item.place)
     }
   }
 
@@ -179,14 +179,14 @@ pub inline fn Index.search(
     if (old self).has(item)
         and item.time >= since
         and are_within(sought.bytes(), item.packet.bytes(), limit) {
-      found.has(item.number)
+      found.has(item.place)
     }
   } by {
     item_is_listed(old self, sketch, sought, limit, since, found, item)
   }
 }
 
-// Adds the numbers of the sketches that are within the limit, and of a few that aren't.
+// Adds the places of the sketches that are within the limit, and of a few that aren't.
 inline fn Shelf.search(
   self,
   word: u64,
@@ -196,9 +196,9 @@ inline fn Shelf.search(
   edit found: List<Int>,
   end: ProofOnly<Int>,
 ) {
-  proved require @has_numbers_below(end) and every number in found { number < end }
-  claim every number in old found { found.has(number) }
-  claim every number in found { number < end }
+  proved require @has_places_below(end) and every place in found { place < end }
+  claim every place in old found { found.has(place) }
+  claim every place in found { place < end }
   claim @is_listed(word, limit, since, found)
 
   count = @scan(word, limit, since, edit hits)
@@ -214,28 +214,28 @@ inline fn Shelf.list_lanes(
   edit found: List<Int>,
   end: ProofOnly<Int>,
 ) {
-  proved require @has_numbers_below(end)
+  proved require @has_places_below(end)
     and @uses(block, lanes)
-    and every number in found { number < end }
-  claim every number in old found { found.has(number) }
-  claim every number in found { number < end }
+    and every place in found { place < end }
+  claim every place in old found { found.has(place) }
+  claim every place in found { place < end }
   claim @are_listed(block, lanes, found)
 
-  first_number = @labels[block].first_number
+  first_place = @labels[block].first_place
   var left = lanes
   spec var done: Int = 0
   while left != 0 {
     invariant 0 <= done <= 64 and left == puzzle.bits_from(lanes, done)
     invariant every lane in 0..done {
-      not has_bit(lanes, lane) or found.has(@number_at(block, lane))
+      not has_bit(lanes, lane) or found.has(@place_at(block, lane))
     }
 
     decreases 64 - done
 
     proof puzzle.lowest_bit_is_next(lanes, done)
     lane = left.trailing_zeros()
-    prove @number_at(block, lane) < end
-    found.push(first_number + @blocks[block].offsets[lane])
+    prove @place_at(block, lane) < end
+    found.push(first_place + @blocks[block].offsets[lane])
     left &= left - 1
     spec done = lane + 1
   }

@@ -22,8 +22,8 @@ test "a search visits every packet that's close and recent, once" (seed: u32) {
     index.forget_before(time - 150)
     (limit, since) = (rng.below(10), time - rng.below(150))
     found = search_all(edit index, packets[time], limit, since)
-    for number in max(since, 0)..=time {
-      expect found.has(number) or distance_within(packets[number], packets[time], limit) is none
+    for place in max(since, 0)..=time {
+      expect found.has(place) or distance_within(packets[place], packets[time], limit) is none
     }
   }
 }
@@ -31,7 +31,7 @@ test "a search visits every packet that's close and recent, once" (seed: u32) {
 test "a search passes over strangers, and forgetting frees their room" {
   var rng = random.new(1), index = Index()
   packets = List.filled_by(1000, _ => Packed(rng.bytes(22)))
-  for number, bytes in packets { index.add(Sketch(bytes), number, number) }
+  for place, bytes in packets { index.add(Sketch(bytes), place, place) }
   expect search_all(edit index, packets[500], 8, 0).keys() == [500]
 
   index.forget_before(1000)
@@ -41,6 +41,6 @@ test "a search passes over strangers, and forgetting frees their room" {
 test "numbers that are far apart come back as they were" {
   var index = Index()
   numbers: List<Int> = [0, 65_535, 65_536, 65_537, 1 << 40]
-  for number in numbers { index.add(Sketch(Packed([7, 7])), 0, number) }
+  for place in numbers { index.add(Sketch(Packed([7, 7])), 0, place) }
   expect search_all(edit index, Packed([7, 7]), 0, 0) == Set.of(numbers)
 }

@@ -205,9 +205,9 @@ pub simd fn Queue.advance(edit self, horizon: Time, edit ready: Ring<Entry>) {
   }
 }
 
-// The ring's entries from this number on are from `since` or later, and before `until`.
+// The ring's entries from this place on are from `since` or later, and before `until`.
 pub spec fn is_within(ring: Ring<Entry>, from: Int, since: Int, until: Int) -> Bool {
-  every number in from..ring.end { since <= ring.item(number).time() < until }
+  every place in from..ring.end { since <= ring.item(place).time() < until }
 }
 
 // The wheel is empty after one turn at the most.

@@ -25,5 +25,5 @@ test "receptions leave in order, once each, as soon as the horizon passes them" 
 
   queue.advance(end_of_time, edit ready)
   added.sort_by(heard => (heard.time(), heard.gateway, heard.id))
-  expect List.filled_by(ready.end, number => ready.at(number)) == added
+  expect List.filled_by(ready.end, place => ready.at(place)) == added
 }

@@ -95,7 +95,8 @@ pub type Recent {
   }
   claim every number in @packets.known.first..@packets.known.end {
     known = @packets.known.item(number)
-    known.time < @forgotten or @index.has(Item { packet: known.bytes, time: known.time, number })
+    known.time < @forgotten
+      or @index.has(Item { packet: known.bytes, time: known.time, place: number })
   }
 
 // The time of the last packet.

@@ -1,12 +1,12 @@
-// A queue whose items are numbered from 0 as they're added, and keep their numbers. It grows in
+// A queue in which each item keeps its *place*, which is how many were added before it. It grows in
 // small steps.
 
 pub type Ring<T: Owned + Copy> {
-  // The numbers in use are `first..end`.
+  // The places in use are `first..end`.
   pub readonly first: Size,
   pub readonly end: Size,
 
-  // The number that belongs in slot 0. The later ones wrap around from the last slot.
+  // The place that belongs in slot 0. The later ones wrap around from the last slot.
   base: Size,
   slots: List<T>,
   blank: T,
@@ -14,11 +14,11 @@ pub type Ring<T: Owned + Copy> {
   claim @base <= @first <= @end <= @first + @slots.size
   claim @first - @base < max(@slots.size, 1)
 
-// The item with this number, if that's in use.
-pub spec fn Ring.item(self, number: Int) -> T {
+// The item with this place, if that's in use.
+pub spec fn Ring.item(self, place: Int) -> T {
   opaque
 
-  offset = number - @base
+  offset = place - @base
   @slots.get(if offset < @slots.size { offset } else { offset - @slots.size }) else @blank
 }
 
@@ -28,7 +28,7 @@ pub spec fn Ring.items(self) -> [T] {
   claim result.size == @end - @first
   claim every at in 0..result.size { identical(result[at], @item(@first + at)) }
 
-  range_list(@first, @end).map(number => @item(number))
+  range_list(@first, @end).map(place => @item(place))
 }
 
 pub fn Ring.new(take blank: T) -> Ring<T> {
@@ -38,24 +38,24 @@ pub fn Ring.new(take blank: T) -> Ring<T> {
 }
 
 // If the offset is within the slots, the subtraction wraps and the offset is the smaller.
-inline fn Ring.slot_of(self, number: Size) -> Int {
-  claim if @first <= number < @end {
-    result == number - @base - if number - @base < @slots.size { 0 } else { @slots.size }
+inline fn Ring.slot_of(self, place: Size) -> Int {
+  claim if @first <= place < @end {
+    result == place - @base - if place - @base < @slots.size { 0 } else { @slots.size }
   }
 
-  offset = u64.wrap(number - @base)
+  offset = u64.wrap(place - @base)
   Int.wrap(min(offset, offset -% u64(@slots.size)))
 }
 
-pub inline fn Ring.at(self, number: Size) -> edit T {
-  require @first <= number < @end
+pub inline fn Ring.at(self, place: Size) -> edit T {
+  require @first <= place < @end
 
-  @slots[@slot_of(number)]
+  @slots[@slot_of(place)]
 }
 
-pub inline fn Ring.prefetch(self, number: Size) { @slots.prefetch(@slot_of(number)) }
+pub inline fn Ring.prefetch(self, place: Size) { @slots.prefetch(@slot_of(place)) }
 
-// Returns the item's number.
+// Returns the item's place.
 pub inline fn Ring.push(edit self, take item: T) -> ignorable Size {
   claim result == old @end and @end == result + 1 and @first == old @first
   claim identical(@item(result), item)
@@ -63,25 +63,25 @@ pub inline fn Ring.push(edit self, take item: T) -> ignorable Size {
   claim identical(@items(), (old self).items() + [item])
 
   if @end - @first == @slots.size { @grow() }
-  number = @end
+  place = @end
   @end += 1
-  @at(number) = item
-  number
+  @at(place) = item
+  place
 }
 
-pub inline fn Ring.remove_before(edit self, number: Size) {
-  require @first <= number <= @end
-  claim @first == number and @end == old @end
+pub inline fn Ring.remove_before(edit self, place: Size) {
+  require @first <= place <= @end
+  claim @first == place and @end == old @end
   claim every other in @first..@end { identical(@item(other), (old self).item(other)) }
-  claim identical(@items(), (old self).items()[number - old @first..])
+  claim identical(@items(), (old self).items()[place - old @first..])
 
-  @first = number
+  @first = place
   if @first - @base >= @slots.size { @base += @slots.size }
 }
 
 fn Ring.grow(edit self) {
   claim @first == old @first and @end == old @end and @slots.size > old @slots.size
-  claim every number in @first..@end { identical(@item(number), (old self).item(number)) }
+  claim every place in @first..@end { identical(@item(place), (old self).item(place)) }
 
   @slots.rotate_left(@first - @base)
   @base = @first

@@ -9,6 +9,6 @@ test "items keep their numbers as the ring wraps and grows" (steps: List<(u8, u8
     first = min(first + removed % 16, end)
     ring.remove_before(first)
     expect (ring.first, ring.end) == (first, end)
-    for number in first..end { expect ring.at(number) == 7 * number }
+    for place in first..end { expect ring.at(place) == 7 * place }
   }
 }

@@ -3,7 +3,7 @@
 import ./entry { Time }
 import ./hashing { golden_multiplier }
 import ./outcome { Gateway }
-import ./wheel { bucket_bits, bucket_count, place_of }
+import ./wheel { bucket_bits, bucket_count, chain_of }
 
 // With the number of its bucket, a filter fills one cache line.
 const filter_words = 7
@@ -20,7 +20,7 @@ pub fn Sieve.new() -> Sieve {
   Sieve { rows: List.filled(bucket_count, Row {}) }
 }
 
-pub inline fn row_of(time: Time) -> Size { place_of(time >> bucket_bits) }
+pub inline fn row_of(time: Time) -> Size { chain_of(time >> bucket_bits) }
 
 // A stamp sets up to three bits, in one word of its filter.
 inline fn bits_of(gateway: Gateway, time: Time) -> (Size, u64) {

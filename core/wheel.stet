@@ -32,10 +32,10 @@ pub type Wheel {
   claim every slot, entry in @slots { @chains.homes()[slot] == home_of(entry) }
 
 spec fn home_of(entry: Entry) -> Int {
-  if entry.stage is :vacant { free_chain } else { place_of(entry.time() >> bucket_bits) }
+  if entry.stage is :vacant { free_chain } else { chain_of(entry.time() >> bucket_bits) }
 }
 
-pub inline fn place_of(bucket: Int) -> Size {
+pub inline fn chain_of(bucket: Int) -> Size {
   claim result == bucket.floor_mod(bucket_count)
 
   bucket & (bucket_count - 1)
@@ -55,25 +55,25 @@ pub fn Wheel.new() -> Wheel {
 }
 
 pub spec fn Wheel.has_none_at(self, time: Time) -> Bool {
-  every entry in @slots { home_of(entry) != place_of(time >> bucket_bits) }
+  every entry in @slots { home_of(entry) != chain_of(time >> bucket_bits) }
 }
 
 pub inline fn Wheel.is_empty_at(self, time: Time) -> Bool {
   claim result == @has_none_at(time)
 
-  @chains.is_empty(place_of(time >> bucket_bits))
+  @chains.is_empty(chain_of(time >> bucket_bits))
 }
 
 // The slots in this time's bucket.
 pub inline fn Wheel.slots_at(self, time: Time) -> Walk {
-  spec place = place_of(time >> bucket_bits)
+  spec chain = chain_of(time >> bucket_bits)
   claim every slot in result.remaining() {
-    @slots.get(slot) is some(entry) and home_of(entry) == place
+    @slots.get(slot) is some(entry) and home_of(entry) == chain
   }
 
-  claim every slot, entry in @slots { home_of(entry) != place or result.remaining().has(slot) }
+  claim every slot, entry in @slots { home_of(entry) != chain or result.remaining().has(slot) }
 
-  @chains.slots_in(place_of(time >> bucket_bits))
+  @chains.slots_in(chain_of(time >> bucket_bits))
 }
 
 // This goes through all of the key's bucket.
@@ -118,18 +118,18 @@ pub inline fn Wheel.add_entry(edit self, take added: Entry) {
 // Moves a free slot to the bucket for this time.
 inline fn take_slot(edit chains: Chains, edit slots: List<Entry>, time: Time) -> Size {
   spec before = (old chains).homes()
-  spec place = place_of(time >> bucket_bits)
+  spec chain = chain_of(time >> bucket_bits)
   proved require chains.homes().size == slots.size
   claim if result == before.size {
-    slots == old slots + [vacant] and chains.homes() == before + [place]
+    slots == old slots + [vacant] and chains.homes() == before + [chain]
   } else {
     before.get(result) == free_chain
       and slots == old slots
-      and chains.homes() == before.with_item_at(result, place)
+      and chains.homes() == before.with_item_at(result, chain)
   }
 
   slot = chains.pop(free_chain) else add_slot(edit chains, edit slots)
-  chains.push(place_of(time >> bucket_bits), slot)
+  chains.push(chain_of(time >> bucket_bits), slot)
   slot
 }
 
@@ -150,8 +150,8 @@ pub inline fn Wheel.drain(edit self, bucket: Int, horizon: Time, edit ready: Rin
   }
 
   claim follows(ready, old ready)
-  claim every number in old ready.end..ready.end {
-    any entry in old @slots { is_due(entry, until) and entry == ready.item(number) }
+  claim every place in old ready.end..ready.end {
+    any entry in old @slots { is_due(entry, until) and entry == ready.item(place) }
   }
 
   claim every filter: Filter {
@@ -159,7 +159,7 @@ pub inline fn Wheel.drain(edit self, bucket: Int, horizon: Time, edit ready: Rin
       == (old self).holds(filter) + count_held((old ready).items(), filter)
   }
 
-  if @chains.is_empty(place_of(bucket)) { return }
+  if @chains.is_empty(chain_of(bucket)) { return }
   unlink(edit @chains, @slots, bucket, horizon, edit @leaving)
   sort_bucket(edit @leaving, @slots)
   prove every slot, entry in @slots { @leaving.has(slot) == is_due(entry, until) }
@@ -175,7 +175,7 @@ pub spec fn is_due(entry: Entry, until: Int) -> Bool {
 pub spec fn follows(ring: Ring<Entry>, before: Ring<Entry>) -> Bool {
   ring.first == before.first
     and ring.end >= before.end
-    and (every number in before.first..before.end { ring.item(number) == before.item(number) })
+    and (every place in before.first..before.end { ring.item(place) == before.item(place) })
     and every later in before.end..ring.end {
       ring.item(later).is_new() and every earlier in before.end..later {
         ring.item(earlier).time() <= ring.item(later).time()
@@ -195,28 +195,28 @@ inline fn unlink(
   proved require before.size == slots.size
   proved require every slot, home in before {
     0 <= home <= free_chain
-      and (home != place_of(bucket) or slots[slot].time() >> bucket_bits == bucket)
+      and (home != chain_of(bucket) or slots[slot].time() >> bucket_bits == bucket)
   }
 
   claim chains.homes().size == slots.size and is_distinct(leaving)
   claim every slot in leaving { slot < slots.size and chains.homes()[slot] == loose }
   claim every slot, home in before {
-    if home == place_of(bucket) and slots[slot].time() < horizon {
+    if home == chain_of(bucket) and slots[slot].time() < horizon {
       leaving.has(slot)
     } else {
       chains.homes()[slot] == home
     }
   }
 
-  (place, is_whole) = (place_of(bucket), bucket < horizon >> bucket_bits)
+  (chain, is_whole) = (chain_of(bucket), bucket < horizon >> bucket_bits)
   leaving.clear()
-  chains.move_all(place, draining_chain)
+  chains.move_all(chain, draining_chain)
   loop {
     invariant every slot in leaving { slot < slots.size and chains.homes()[slot] == loose }
     invariant every slot, home in before {
       if chains.homes()[slot] == draining_chain {
-        home == place
-      } else if home == place and slots[slot].time() < horizon {
+        home == chain
+      } else if home == chain and slots[slot].time() < horizon {
         leaving.has(slot)
       } else {
         chains.homes()[slot] == home
@@ -230,7 +230,7 @@ inline fn unlink(
       slots.prefetch(slot)
       leaving.push(slot)
     } else {
-      chains.push(place, slot)
+      chains.push(chain, slot)
     }
   }
 }
@@ -252,12 +252,12 @@ inline fn release(
   }
 
   claim ready.first == old ready.first and ready.end == old ready.end + leaving.size
-  claim every number in ready.first..ready.end {
-    ready.item(number)
-      == if number < old ready.end {
-        (old ready).item(number)
+  claim every place in ready.first..ready.end {
+    ready.item(place)
+      == if place < old ready.end {
+        (old ready).item(place)
       } else {
-        (old slots)[leaving[number - old ready.end]]
+        (old slots)[leaving[place - old ready.end]]
       }
   }
 

@@ -63,10 +63,10 @@ proof fn lane_has_distance(block: Block, lane: Int, held: u64, word: u64) {
 }
 
 // What a shelf keeps of an item.
-spec data Record { word: u64, time: Int, number: Int }
+spec data Record { word: u64, time: Int, place: Int }
 
 spec fn record_of(item: Item) -> Record {
-  Record { word: word_of(item.packet.bytes()), time: item.time, number: item.number }
+  Record { word: word_of(item.packet.bytes()), time: item.time, place: item.place }
 }
 
 spec fn Shelf.is_used(self, block: Int, lane: Int) -> Bool {
@@ -78,29 +78,29 @@ spec fn Shelf.uses(self, block: Int, lanes: u64) -> Bool {
     and every lane in 0..64 { not has_bit(lanes, lane) or @is_used(block, lane) }
 }
 
-spec fn Shelf.number_at(self, block: Int, lane: Int) -> Int {
+spec fn Shelf.place_at(self, block: Int, lane: Int) -> Int {
   if 0 <= block < min(@labels.size, @blocks.size) and 0 <= lane < block_size {
-    @labels[block].first_number + @blocks[block].offsets[lane]
+    @labels[block].first_place + @blocks[block].offsets[lane]
   } else {
     0
   }
 }
 
-spec fn Shelf.has_numbers_below(self, end: Int) -> Bool {
+spec fn Shelf.has_places_below(self, end: Int) -> Bool {
   every block in 0..@labels.size {
-    every lane in 0..block_size { not @is_used(block, lane) or @number_at(block, lane) < end }
+    every lane in 0..block_size { not @is_used(block, lane) or @place_at(block, lane) < end }
   }
 }
 
 spec fn Shelf.is_before(self, latest: Int, end: Int) -> Bool {
-  @has_numbers_below(end) and every label in @labels { label.latest <= latest }
+  @has_places_below(end) and every label in @labels { label.latest <= latest }
 }
 
 spec fn Shelf.has_at(self, block: Int, lane: Int, record: Record) -> Bool {
   @is_used(block, lane)
     and @blocks[block].holds(lane, record.word)
     and @labels[block].latest >= record.time
-    and @number_at(block, lane) == record.number
+    and @place_at(block, lane) == record.place
 }
 
 spec fn Shelf.has(self, record: Record) -> Bool {
@@ -127,7 +127,7 @@ proof fn blocks_are_kept(shelf: Shelf, before: Shelf, stale: Int, cutoff: Int?) 
       and every lane in 0..block_size {
         if before.is_used(block, lane) {
           shelf.is_used(block - stale, lane)
-            and shelf.number_at(block - stale, lane) == before.number_at(block, lane)
+            and shelf.place_at(block - stale, lane) == before.place_at(block, lane)
             and every row in 0..8 {
               shelf.blocks[block - stale].rows[row][lane] == before.blocks[block].rows[row][lane]
             }
@@ -170,7 +170,7 @@ spec fn Shelf.is_scanned(
 
 spec fn Shelf.are_listed(self, block: Int, lanes: u64, found: [Int]) -> Bool {
   every lane in 0..block_size {
-    not has_bit(lanes, lane) or found.has(@number_at(block, lane))
+    not has_bit(lanes, lane) or found.has(@place_at(block, lane))
   }
 }
 
@@ -179,7 +179,7 @@ spec fn Shelf.is_listed(self, word: u64, limit: Int, since: Int, found: [Int]) -
 
   every record: Record {
     if @has(record) and record.time >= since and (word ^ record.word).count_ones() <= limit {
-      found.has(record.number)
+      found.has(record.place)
     }
   }
 }
@@ -198,7 +198,7 @@ proof fn hits_are_listed(
 
   prove every record: Record {
     if shelf.has(record) and record.time >= since and (word ^ record.word).count_ones() <= limit {
-      found.has(record.number)
+      found.has(record.place)
     }
   } by {
     if range_list(0, shelf.labels.size)
@@ -232,7 +232,7 @@ proof fn item_is_listed(
     item.time >= since,
     are_within(sought.bytes(), item.packet.bytes(), limit)
 
-  claim found.has(item.number)
+  claim found.has(item.place)
 
   likeness.sketch_finds_close_packet(sketch, sought.bytes(), item.packet.bytes(), limit)
 }

@@ -6,7 +6,7 @@ proof fn earlier_entries_count_for_nothing(
   identity: Identity,
 ) {
   require follows(ring, before),
-    every number in before.end..ring.end { ring.item(number).time() < identity.time.micros() }
+    every place in before.end..ring.end { ring.item(place).time() < identity.time.micros() }
   claim count_held(ring.items(), :with_identity(identity))
     == count_held(before.items(), :with_identity(identity))
 

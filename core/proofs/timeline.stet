@@ -9,7 +9,7 @@ spec fn is_in_order(entries: Ring<Entry>, horizon: Int) -> Bool {
 }
 
 spec fn is_indexed(entry: Entry, number: Int, index: Index, intact: Index) -> Bool {
-  item = Item { packet: entry.bytes, time: entry.time(), number }
+  item = Item { packet: entry.bytes, time: entry.time(), place: number }
   (entry.stage is :vacant or index.has(item)) and (entry.stage is not :intact or intact.has(item))
 }
 
