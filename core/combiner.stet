@@ -355,34 +355,34 @@ inline fn Combiner.expire(
   claim result >= turn_time and @has_nothing_before(result - @window)
   claim @timeline.entries.end == old @timeline.entries.end
     and @timeline.indexed == old @timeline.indexed
-  claim every number in @turn_place..@timeline.entries.end {
-    @entry(number) == (old self).entry(number)
+  claim every place in @turn_place..@timeline.entries.end {
+    @entry(place) == (old self).entry(place)
   }
 
-  for number in @timeline.entries.first..@timeline.entries.end {
+  for place in @timeline.entries.first..@timeline.entries.end {
     invariant @reported == earlier + outcomes
       and @timeline.is_like(old @timeline)
-      and number <= @turn_place
+      and place <= @turn_place
 
     // The entries that it has passed are vacant, and so can be dropped.
-    invariant every other in @timeline.entries.first..number { @entry(other).stage is :vacant }
+    invariant every other in @timeline.entries.first..place { @entry(other).stage is :vacant }
 
-    @timeline.entries.prefetch(number + prefetch_distance)
-    oldest = @timeline.entries.at(number)
-    prove oldest == @entry(number)
+    @timeline.entries.prefetch(place + prefetch_distance)
+    oldest = @timeline.entries.at(place)
+    prove oldest == @entry(place)
     expiry = oldest.time() + @window
     if expiry >= turn_time {
-      @timeline.remove_before(number)
+      @timeline.remove_before(place)
       return expiry
     }
 
     if oldest.stage is not :vacant {
       // Outcomes keep the order that they fall due in, however seldom the caller advances.
       @hold_votes(oldest.time() - @window, edit outcomes, earlier)
-      if @timeline.entries.at(number).stage is :in_reserve {
-        @report_reserve(number, edit outcomes, earlier)
+      if @timeline.entries.at(place).stage is :in_reserve {
+        @report_reserve(place, edit outcomes, earlier)
       } else {
-        @report_leftover(number, edit outcomes, earlier)
+        @report_leftover(place, edit outcomes, earlier)
       }
     }
   }
@@ -394,20 +394,20 @@ inline fn Combiner.expire(
 // No packet from more than a window after it has been delivered yet.
 inline fn Combiner.report_leftover(
   edit self,
-  number: Size,
+  place: Size,
   edit outcomes: List<Outcome>,
   earlier: History,
 ) {
   proved require @reported == earlier + outcomes
-  proved require @timeline.entries.first <= number < @turn_place
-    and @entry(number).stage is :left_over
-  proved require @has_sorted_out(@entry(number).time())
-  claim @reported == earlier + outcomes and @entry(number).stage is :vacant
+  proved require @timeline.entries.first <= place < @turn_place
+    and @entry(place).stage is :left_over
+  proved require @has_sorted_out(@entry(place).time())
+  claim @reported == earlier + outcomes and @entry(place).stage is :vacant
   claim @timeline.is_like(old @timeline)
-    and differ_only_at(@timeline.entries, old @timeline.entries, number)
+    and differ_only_at(@timeline.entries, old @timeline.entries, place)
 
-  leftover = @timeline.entries.at(number)
-  prove leftover == @entry(number)
+  leftover = @timeline.entries.at(place)
+  prove leftover == @entry(place)
   proof packets_keep_their_numbers(
     packets_in(@reported),
     @recent.history,
@@ -415,17 +415,17 @@ inline fn Combiner.report_leftover(
     @rescued.history,
   )
   (gateway, cause) = (leftover.gateway, leftover.cause)
-  placed = place_copy(edit @recent, edit @rescued, leftover, @max_distance, @mark_radius, @window)
-  if placed is some(Placed { packet_number, bit_errors }) {
-    matched = Matched { reception: @timeline.take_out(number), bit_errors }
+  found = match_copy(edit @recent, edit @rescued, leftover, @max_distance, @mark_radius, @window)
+  if found is some(Match { packet_number, bit_errors }) {
+    matched = Matched { reception: @timeline.take_out(place), bit_errors }
     @tallier.record_match(edit @tallies, matched)
     outcomes.push(:surplus(Surplus { packet_number, matched }))
   } else if @vote_distance > 0 and cause is not :muted {
-    @voters.add_damaged(@timeline.take_out(number), cause)
+    @voters.add_damaged(@timeline.take_out(place), cause)
     return
   } else {
     @tallier.record_loss(edit @tallies, gateway)
-    outcomes.push(:lost(Loss { reception: @timeline.take_out(number), cause }))
+    outcomes.push(:lost(Loss { reception: @timeline.take_out(place), cause }))
   }
 
   @reported_count += 1
@@ -443,20 +443,20 @@ inline fn Combiner.take_turn(edit self, edit outcomes: List<Outcome>, earlier: H
   claim @reported == earlier + outcomes and @timeline.is_like(old @timeline)
   claim @entry(@turn_place).stage is not :waiting | :intact
 
-  number = @turn_place
-  prove @timeline.entries.at(number) == @entry(number)
-  stage = @timeline.entries.at(number).stage
+  place = @turn_place
+  prove @timeline.entries.at(place) == @entry(place)
+  stage = @timeline.entries.at(place).stage
   if stage is :intact {
-    @group.start(number)
-    proof intact_copy_is_a_repair(@entry(number).bytes.bytes(), @checksum, @min_unspent_bits)
+    @group.start(place)
+    proof intact_copy_is_a_repair(@entry(place).bytes.bytes(), @checksum, @min_unspent_bits)
     @deliver(
-      Solution { packet: @timeline.entries.at(number).bytes, disputed_bits: 0 },
+      Solution { packet: @timeline.entries.at(place).bytes, disputed_bits: 0 },
       edit outcomes,
       earlier,
     )
   } else if stage is :waiting {
     @find_partners() catch cause {
-      @timeline.leave_over(number, cause)
+      @timeline.leave_over(place, cause)
       return
     }
 
@@ -589,10 +589,15 @@ simd fn Combiner.deliver(
 
   // A leftover may still be a window earlier than this, and a voter two. Each looks back one more.
   @recent.forget_before(since - if @vote_distance > 0 { 2 * @window } else { @window })
-  number = @recent.add(@packet_count, time.micros(), found.packet, sketch)
-  note_sources(edit @recent, number, sources)
+  recent_place = @recent.add(@packet_count, time.micros(), found.packet, sketch)
+  note_sources(edit @recent, recent_place, sources)
   spec unmarked_timeline = @timeline
-  @timeline.mark_copies(number, found.packet, sketch, Reach { since, until, radius: @mark_radius })
+  @timeline.mark_copies(recent_place, found.packet, sketch, Reach {
+    since,
+    until,
+    radius: @mark_radius,
+  })
+
   prove every other in @timeline.entries.first..@timeline.entries.end {
     entry = @timeline.entries.item(other)
     entry.stage is :vacant or is_marked(entry, @recent.history, @mark_radius, @window)
@@ -668,18 +673,18 @@ inline fn take_sources(
   sources
 }
 
-inline fn note_sources(edit recent: Recent, number: Size, sources: [Matched]) {
+inline fn note_sources(edit recent: Recent, place: Size, sources: [Matched]) {
   claim recent.is_like(old recent)
 
-  for source in sources { recent.add_copy(number, source.reception.gateway) }
+  for source in sources { recent.add_copy(place, source.reception.gateway) }
 }
 
-inline fn note_surplus(edit recent: Recent, number: Size, sources: [Matched]) {
+inline fn note_surplus(edit recent: Recent, place: Size, sources: [Matched]) {
   claim recent.is_like(old recent)
 
   for source in sources {
     gateway = source.reception.gateway
-    if not recent.was_heard_by(number, gateway) { recent.add_copy(number, gateway) }
+    if not recent.was_heard_by(place, gateway) { recent.add_copy(place, gateway) }
   }
 }
 

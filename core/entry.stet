@@ -35,7 +35,8 @@ pub data Entry {
   heard_at: Moment,
   bytes: Packed,
 
-  // The closest packet that has marked it, or the latest of several, by its number's low bits.
+  // The closest packet that has marked it, or the latest of several. This has the low bits of that
+  // packet's place in its Recent.
   mark: u32 = 0,
   distance: u8 = unmarked,
   stage: Stage = :waiting,

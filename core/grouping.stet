@@ -10,13 +10,13 @@ import ./timeline { Neighbor }
 import ./words { count_ones }
 
 pub type Group {
-  // The numbers of its entries, in order of time.
+  // The places of its entries, in order of time.
   pub readonly members: List<Size> = [],
   pub readonly disputes: Disputes,
 }
 
 inline fn is_closer(a: Neighbor, b: Neighbor) -> Bool {
-  (a.distance < b.distance) | ((a.distance == b.distance) & (a.number < b.number))
+  (a.distance < b.distance) | ((a.distance == b.distance) & (a.place < b.place))
 }
 
 pub fn Group.new() -> Group { Group { disputes: Disputes() } }
@@ -29,7 +29,7 @@ pub inline fn Group.start(edit self, seed: Size) {
   @members.push(seed)
 }
 
-// The bytes of the entries with these numbers.
+// The bytes of the entries at these places.
 pub spec fn copies_of(members: [Size], entries: Ring<Entry>) -> [[u8]] {
   members.map(member => entries.item(member).bytes.bytes())
 }
@@ -64,7 +64,7 @@ pub inline fn Group.choose(
 ) {
   claim @is_marked(entries, seed, max_disputes)
   claim every member in @members {
-    member == seed or any near in old neighbors { near.number == member }
+    member == seed or any near in old neighbors { near.place == member }
   }
 
   claim has_each_gateway_once(@members, entries)
@@ -79,34 +79,33 @@ pub inline fn Group.choose(
   for near in neighbors {
     invariant @is_marked(entries, seed, max_disputes) and has_each_gateway_once(@members, entries)
     invariant every member in @members {
-      member == seed or any listed in old neighbors { listed.number == member }
+      member == seed or any listed in old neighbors { listed.place == member }
     }
 
-    other = entries.at(near.number)
-    prove other == entries.item(near.number)
+    other = entries.at(near.place)
+    prove other == entries.item(near.place)
     if @disputes.count_with(bytes, other.bytes) > max_disputes { continue }
     if @members.any(member => entries.at(member).gateway == other.gateway) { continue }
     prove every member in @members { entries.item(member).gateway != other.gateway }
     @disputes.add(bytes, other.bytes)
     spec copies = copies_of(@members, entries)
-    _place = insert_in_order(edit @members, near.number)
-    prove copies_of(@members, entries)
-      == copies[.._place] + [other.bytes.bytes()] + copies[_place..]
-    proof repair.inserted_copy_adds_disputes(copies, _place, other.bytes.bytes())
+    _at = insert_in_order(edit @members, near.place)
+    prove copies_of(@members, entries) == copies[.._at] + [other.bytes.bytes()] + copies[_at..]
+    proof repair.inserted_copy_adds_disputes(copies, _at, other.bytes.bytes())
   }
 }
 
-// Returns the number's place. The first member has to be earlier than it.
-inline fn insert_in_order(edit members: List<Size>, number: Size) -> Size {
+// Returns where it went in the list. The first member has to be earlier than it.
+inline fn insert_in_order(edit members: List<Size>, place: Size) -> Size {
   claim 1 <= result <= old members.size
-  claim members == (old members)[..result] + [number] + (old members)[result..]
+  claim members == (old members)[..result] + [place] + (old members)[result..]
 
-  var place = members.size
-  members.push(number)
-  while members[place - 1] > number {
-    members.swap(place - 1, place)
-    place -= 1
+  var at = members.size
+  members.push(place)
+  while members[at - 1] > place {
+    members.swap(at - 1, at)
+    at -= 1
   }
 
-  place
+  at
 }

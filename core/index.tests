@@ -38,9 +38,9 @@ test "a search passes over strangers, and forgetting frees their room" {
   expect index.shelves.all(shelf => shelf.blocks.is_empty())
 }
 
-test "numbers that are far apart come back as they were" {
+test "places that are far apart come back as they were" {
   var index = Index()
-  numbers: List<Int> = [0, 65_535, 65_536, 65_537, 1 << 40]
-  for place in numbers { index.add(Sketch(Packed([7, 7])), 0, place) }
-  expect search_all(edit index, Packed([7, 7]), 0, 0) == Set.of(numbers)
+  places: List<Int> = [0, 65_535, 65_536, 65_537, 1 << 40]
+  for place in places { index.add(Sketch(Packed([7, 7])), 0, place) }
+  expect search_all(edit index, Packed([7, 7]), 0, 0) == Set.of(places)
 }

@@ -9,20 +9,20 @@ pub spec fn is_near(sent: Sent, bytes: [u8], since: Int, limit: Int) -> Bool {
   sent.time >= since and are_within(bytes, sent.bytes, limit)
 }
 
-// The number of the closest packet that's near, or of the latest of several. It's -1 if none is.
+// The place of the closest packet that's near, or of the latest of several. It's -1 if none is.
 pub spec fn closest(packets: [Sent], bytes: [u8], since: Int, limit: Int) -> Int {
   opaque
 
   claim -1 <= result < packets.size
   claim result < 0 or is_near(packets[result], bytes, since, limit)
-  claim every number, sent in packets {
+  claim every place, sent in packets {
     if is_near(sent, bytes, since, limit) {
       result >= 0
         and is_as_good(
           differing_bits(bytes, packets[result].bytes),
           result,
           differing_bits(bytes, sent.bytes),
-          number,
+          place,
         )
     }
   }
@@ -36,8 +36,8 @@ pub spec fn closest(packets: [Sent], bytes: [u8], since: Int, limit: Int) -> Int
 }
 
 // A packet at some distance is no further than another, and no earlier if they tie.
-pub spec fn is_as_good(distance: Int, number: Int, other_distance: Int, other_number: Int) -> Bool {
-  distance < other_distance or (distance == other_distance and number >= other_number)
+pub spec fn is_as_good(distance: Int, place: Int, other_distance: Int, other_place: Int) -> Bool {
+  distance < other_distance or (distance == other_distance and place >= other_place)
 }
 
 pub spec fn is_marked(entry: Entry, packets: [Sent], radius: Int, window: Int) -> Bool {
@@ -54,9 +54,9 @@ pub spec fn has_mark(
 ) -> Bool {
   opaque
 
-  number = closest(packets, bytes, since, radius)
-  if number < 0 { return distance == unmarked }
-  mark == number % (1 << 32) and distance == differing_bits(bytes, packets[number].bytes)
+  place = closest(packets, bytes, since, radius)
+  if place < 0 { return distance == unmarked }
+  mark == place % (1 << 32) and distance == differing_bits(bytes, packets[place].bytes)
 }
 
 // A new packet takes over an entry's mark if it's as close, and no more than a window earlier.
@@ -65,9 +65,9 @@ pub spec fn takes_mark(packet: [u8], until: Int, radius: Int, entry: Entry) -> B
     and are_within(entry.bytes.bytes(), packet, min(Int(entry.distance), radius))
 }
 
-pub spec fn is_remarked(after: Entry, before: Entry, number: Int, packet: [u8]) -> Bool {
+pub spec fn is_remarked(after: Entry, before: Entry, recent_place: Int, packet: [u8]) -> Bool {
   after == Entry { ..before, mark: after.mark, distance: after.distance }
-    and after.mark == number % (1 << 32)
+    and after.mark == recent_place % (1 << 32)
     and after.distance == differing_bits(before.bytes.bytes(), packet)
 }
 

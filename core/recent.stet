@@ -28,13 +28,11 @@ const no_hearing = -1
 
 inline fn gateway_bit(gateway: Gateway) -> u64 { u64(1) << hash(gateway, 6) }
 
-// The packets are numbered here in order of time. Each also has the `packet_number` that it was
+// The packets' places are in order of time. Each also has the `packet_number` that it was
 // delivered with, which counts packets that aren't here too.
 type Packets { known: Ring<Known>, hearings: Ring<Hearing> }
-  claim every number in @hearings.first..@hearings.end { @hearings.item(number).previous < number }
-  claim every number in @known.first..@known.end {
-    @known.item(number).last_hearing < @hearings.end
-  }
+  claim every place in @hearings.first..@hearings.end { @hearings.item(place).previous < place }
+  claim every place in @known.first..@known.end { @known.item(place).last_hearing < @hearings.end }
 
 inline fn Packets.was_heard_by(self, known: Known, gateway: Gateway) -> Bool {
   claim result == @records(known, gateway)
@@ -45,27 +43,27 @@ inline fn Packets.was_heard_by(self, known: Known, gateway: Gateway) -> Bool {
 fn Packets.chain_has(self, last: Int, gateway: Gateway) -> Bool {
   claim result == @is_in_chain(last, gateway)
 
-  var number = last
-  while number != no_hearing and @hearings.at(number).gateway != gateway {
-    decreases max(number + 1, 0)
+  var place = last
+  while place != no_hearing and @hearings.at(place).gateway != gateway {
+    decreases max(place + 1, 0)
 
-    number = @hearings.at(number).previous
+    place = @hearings.at(place).previous
   }
 
-  number != no_hearing
+  place != no_hearing
 }
 
-// Returns the number of the first hearing in a packet's chain.
+// Returns the place of the first hearing in a packet's chain.
 fn Packets.first_hearing(self, known: Known) -> Size {
-  var number = known.last_hearing
-  while @hearings.at(number).previous != no_hearing {
-    decreases max(number + 1, 0)
+  var place = known.last_hearing
+  while @hearings.at(place).previous != no_hearing {
+    decreases max(place + 1, 0)
 
-    prove @hearings.at(number) == @hearings.item(number)
-    number = @hearings.at(number).previous
+    prove @hearings.at(place) == @hearings.item(place)
+    place = @hearings.at(place).previous
   }
 
-  number
+  place
 }
 
 // This is earlier than any search goes back to, which may be a few windows before `start_of_time`.
@@ -86,17 +84,16 @@ pub type Recent {
   claim every later, sent in @history {
     sent.time <= @index.latest and every earlier in 0..later { @history[earlier].time <= sent.time }
   }
-  claim every number, sent in @history {
-    if number < @packets.known.first {
+  claim every place, sent in @history {
+    if place < @packets.known.first {
       sent.time < @forgotten
     } else {
-      remembers(@packets.known.item(number), sent)
+      remembers(@packets.known.item(place), sent)
     }
   }
-  claim every number in @packets.known.first..@packets.known.end {
-    known = @packets.known.item(number)
-    known.time < @forgotten
-      or @index.has(Item { packet: known.bytes, time: known.time, place: number })
+  claim every place in @packets.known.first..@packets.known.end {
+    known = @packets.known.item(place)
+    known.time < @forgotten or @index.has(Item { packet: known.bytes, time: known.time, place })
   }
 
 // The time of the last packet.
@@ -121,32 +118,32 @@ pub spec fn Recent.has_since(self, bytes: [u8], since: Int) -> Bool {
 }
 
 // The packet is near a reception, and isn't noted as heard by its gateway.
-pub spec fn Recent.may_match(self, number: Int, heard: Entry, since: Int, limit: Int) -> Bool {
-  @history.get(number) is some(sent)
+pub spec fn Recent.may_match(self, place: Int, heard: Entry, since: Int, limit: Int) -> Bool {
+  @history.get(place) is some(sent)
     and is_near(sent, heard.bytes.bytes(), since, limit)
-    and not @packets.records(@packets.known.item(number), heard.gateway)
+    and not @packets.records(@packets.known.item(place), heard.gateway)
 }
 
 // What's been found is a match at its true distance, and no better one has been missed.
 pub spec fn Recent.is_best(self, found: Nearest?, heard: Entry, since: Int, limit: Int) -> Bool {
-  (if found is some(Nearest { number, distance }) {
-    @may_match(number, heard, since, limit)
-      and distance == differing_bits(heard.bytes.bytes(), @history[number].bytes)
+  (if found is some(Nearest { place, distance }) {
+    @may_match(place, heard, since, limit)
+      and distance == differing_bits(heard.bytes.bytes(), @history[place].bytes)
   })
-    and every number, sent in @history {
-      if @may_match(number, heard, since, limit) {
+    and every place, sent in @history {
+      if @may_match(place, heard, since, limit) {
         found is some(best)
           and is_as_good(
             best.distance,
-            best.number,
+            best.place,
             differing_bits(heard.bytes.bytes(), sent.bytes),
-            number,
+            place,
           )
       }
     }
 }
 
-pub data Nearest { number: Size, distance: Size }
+pub data Nearest { place: Size, distance: Size }
 
 pub fn Recent.new() -> Recent {
   claim result.history.size == 0 and result.latest() == start_of_time
@@ -156,7 +153,7 @@ pub fn Recent.new() -> Recent {
   Recent { packets, index: Index() }
 }
 
-// Returns the new packet's number. The caller must then note the gateways that heard it.
+// Returns the new packet's place. The caller must then note the gateways that heard it.
 pub inline fn Recent.add(
   edit self,
   packet_number: Size,
@@ -170,33 +167,33 @@ pub inline fn Recent.add(
   claim @latest() == time and @forgotten == old @forgotten
 
   @history = proof_only(@history + [sent])
-  number = @packets.known.push(Known { packet_number, time, bytes })
-  @index.add(sketch, time, number)
-  number
+  place = @packets.known.push(Known { packet_number, time, bytes })
+  @index.add(sketch, time, place)
+  place
 }
 
-pub inline fn Recent.packet_number(self, number: Size) -> Size {
-  claim @history.get(number) is some(sent) and result == sent.number
+pub inline fn Recent.packet_number(self, place: Size) -> Size {
+  claim @history.get(place) is some(sent) and result == sent.number
 
-  @packets.known.at(number).packet_number
+  @packets.known.at(place).packet_number
 }
 
-pub inline fn Recent.time(self, number: Size) -> Time { @packets.known.at(number).time }
+pub inline fn Recent.time(self, place: Size) -> Time { @packets.known.at(place).time }
 
 pub inline fn Recent.is_empty(self) -> Bool { @packets.known.first == @packets.known.end }
 
-pub inline fn Recent.was_heard_by(self, number: Size, gateway: Gateway) -> Bool {
-  @packets.was_heard_by(@packets.known.at(number), gateway)
+pub inline fn Recent.was_heard_by(self, place: Size, gateway: Gateway) -> Bool {
+  @packets.was_heard_by(@packets.known.at(place), gateway)
 }
 
 // Notes that one more gateway heard a packet.
-pub inline fn Recent.add_copy(edit self, number: Size, gateway: Gateway) {
+pub inline fn Recent.add_copy(edit self, place: Size, gateway: Gateway) {
   claim @is_like(old self)
 
-  @packets.add_hearing(number, gateway)
+  @packets.add_hearing(place, gateway)
 }
 
-inline fn Packets.add_hearing(edit self, number: Size, gateway: Gateway) {
+inline fn Packets.add_hearing(edit self, place: Size, gateway: Gateway) {
   claim @known.first == old @known.first and @known.end == old @known.end
   claim every other in @known.first..@known.end {
     @known.item(other).packet_number == (old @known).item(other).packet_number
@@ -204,13 +201,13 @@ inline fn Packets.add_hearing(edit self, number: Size, gateway: Gateway) {
       and @known.item(other).bytes == (old @known).item(other).bytes
   }
 
-  edit known = @known.at(number)
-  prove known == (old @known).item(number)
+  edit known = @known.at(place)
+  prove known == (old @known).item(place)
   known.last_hearing = @hearings.push(Hearing { gateway, previous: known.last_hearing })
   known.gateway_bits |= gateway_bit(gateway)
 }
 
-// Returns the number of the latest packet with just these bytes, from `since` up to `until`.
+// Returns the place of the latest packet with just these bytes, from `since` up to `until`.
 pub simd fn Recent.find(
   edit self,
   packet: Packed,
@@ -220,19 +217,19 @@ pub simd fn Recent.find(
 ) -> Size? {
   proved require since >= @forgotten and sketch.is_of(packet.bytes())
   claim @is_just_like(old self)
-  claim if result is some(number) {
-    @history.get(number) is some(sent) and is_same(sent, packet.bytes(), since, until)
+  claim if result is some(place) {
+    @history.get(place) is some(sent) and is_same(sent, packet.bytes(), since, until)
   }
 
-  claim every number, sent in @history {
-    if is_same(sent, packet.bytes(), since, until) { result is some(latest) and number <= latest }
+  claim every place, sent in @history {
+    if is_same(sent, packet.bytes(), since, until) { result is some(latest) and place <= latest }
   }
 
   @index.search(proof_only(packet), sketch, 0, since, edit @found)
   proof words.only_equals_have_no_distance(packet.bytes(), packet.bytes())
 
   var latest = -1
-  for done, number in @found {
+  for done, place in @found {
     invariant latest < 0
       or (@history.get(latest) is some(sent) and is_same(sent, packet.bytes(), since, until))
     invariant every earlier in @found[..done] {
@@ -241,10 +238,10 @@ pub simd fn Recent.find(
       }
     }
 
-    if number < @packets.known.first { continue }
-    known = @packets.known.at(number)
-    prove known == @packets.known.item(number)
-    if since <= known.time <= until and known.bytes == packet { latest = max(latest, number) }
+    if place < @packets.known.first { continue }
+    known = @packets.known.at(place)
+    prove known == @packets.known.item(place)
+    if since <= known.time <= until and known.bytes == packet { latest = max(latest, place) }
   }
 
   Size.of(latest)
@@ -276,11 +273,11 @@ pub inline fn Recent.nearest_to(
     return none
   } else if @packets.known.end - @packets.known.first <= u32.max_value() {
     // With no more packets than that, a mark's 32 bits tell them all apart.
-    number = @packets.known.first + Int(entry.mark -% u32.wrap(@packets.known.first))
-    prove number == marker
+    place = @packets.known.first + Int(entry.mark -% u32.wrap(@packets.known.first))
+    prove place == marker
 
-    if not @was_heard_by(number, entry.gateway) {
-      return Nearest { number, distance: entry.distance }
+    if not @was_heard_by(place, entry.gateway) {
+      return Nearest { place, distance: entry.distance }
     }
   }
 
@@ -294,11 +291,11 @@ pub simd fn Recent.search(edit self, heard: Entry, since: Time, max_distance: Si
 
   var best = -1, least = max_distance
   @index.search(proof_only(heard.bytes), Sketch(heard.bytes), max_distance, since, edit @found)
-  prove every number, sent in @history {
-    not is_near(sent, heard.bytes.bytes(), since, max_distance) or @found.has(number)
+  prove every place, sent in @history {
+    not is_near(sent, heard.bytes.bytes(), since, max_distance) or @found.has(place)
   }
 
-  for done, number in @found {
+  for done, place in @found {
     invariant if best < 0 {
       least == max_distance
     } else {
@@ -318,16 +315,16 @@ pub simd fn Recent.search(edit self, heard: Entry, since: Time, max_distance: Si
       }
     }
 
-    if number < @packets.known.first { continue }
-    known = @packets.known.at(number)
-    prove known == @packets.known.item(number) and remembers(known, @history[number])
+    if place < @packets.known.first { continue }
+    known = @packets.known.at(place)
+    prove known == @packets.known.item(place) and remembers(known, @history[place])
     if known.time < since { continue }
     bits = distance_within(heard.bytes, known.bytes, least) else continue
-    if bits == least and number < best { continue }
-    if not @packets.was_heard_by(known, heard.gateway) { (best, least) = (number, bits) }
+    if bits == least and place < best { continue }
+    if not @packets.was_heard_by(known, heard.gateway) { (best, least) = (place, bits) }
   }
 
-  if best < 0 { none } else { Nearest { number: best, distance: least } }
+  if best < 0 { none } else { Nearest { place: best, distance: least } }
 }
 
 // Packets are forgotten this many at a time.

@@ -7,25 +7,25 @@ part of combiner
 
 simd fn Combiner.report_reserve(
   edit self,
-  number: Size,
+  place: Size,
   edit outcomes: List<Outcome>,
   earlier: History,
 ) {
-  proved require @reported == earlier + outcomes and @is_ready_for_rescue(number)
-  claim @reported == earlier + outcomes and @entry(number).stage is :vacant
+  proved require @reported == earlier + outcomes and @is_ready_for_rescue(place)
+  claim @reported == earlier + outcomes and @entry(place).stage is :vacant
   claim @timeline.is_like(old @timeline)
-    and differ_only_at(@timeline.entries, old @timeline.entries, number)
+    and differ_only_at(@timeline.entries, old @timeline.entries, place)
 
-  reserve = @timeline.entries.at(number)
-  prove reserve == @entry(number)
+  reserve = @timeline.entries.at(place)
+  prove reserve == @entry(place)
   (time, packet) = (reserve.heard_at, copy reserve.bytes)
   (since, until) = (time.micros() - @window, time.micros() + @window)
   sketch = Sketch(packet)
 
   // It's only a copy of the same bytes, but is one even if its gateway has heard them already.
-  same = place_copy(edit @recent, edit @rescued, reserve, 0, @mark_radius, @window)?.packet_number
+  same = match_copy(edit @recent, edit @rescued, reserve, 0, @mark_radius, @window)?.packet_number
     else find_same(edit @recent, edit @rescued, packet, sketch, since, until)
-  sources = take_sources(edit @timeline, [number], packet, edit @tallier, edit @tallies)
+  sources = take_sources(edit @timeline, [place], packet, edit @tallier, edit @tallies)
   @reported_count += 1
   prove count_sources(sources, :all) == 1
   prove source_bytes(sources) == [packet.bytes()]
@@ -52,8 +52,8 @@ simd fn Combiner.report_reserve(
 
   // A voter may still be a window earlier than this, and looks back one more.
   @rescued.forget_before(since - @window)
-  place = @rescued.add(@packet_count, time.micros(), packet, sketch)
-  note_sources(edit @rescued, place, sources)
+  recent_place = @rescued.add(@packet_count, time.micros(), packet, sketch)
+  note_sources(edit @rescued, recent_place, sources)
   outcome: Outcome = :delivered(Delivery {
     number: @packet_count,
     time,
@@ -83,41 +83,40 @@ simd fn Combiner.report_reserve(
   outcomes.push(outcome)
 }
 
-data Placed { packet_number: Size, bit_errors: Size }
+data Match { packet_number: Size, bit_errors: Size }
 
 // Finds the closest packet that the entry's gateway hasn't heard, rescued or not, or the latest of
 // several. That gateway then counts as having heard it.
-inline fn place_copy(
+inline fn match_copy(
   edit recent: Recent,
   edit rescued: Recent,
   entry: Entry,
   limit: Size,
   mark_radius: u8,
   window: Window,
-) -> Placed? {
+) -> Match? {
   spec since = entry.time() - window
   proved require since >= recent.forgotten and since >= rescued.forgotten
   proved require mark_radius < unmarked and is_marked(entry, recent.history, mark_radius, window)
   claim recent.is_like(old recent) and rescued.is_like(old rescued)
-  claim if result is some(placed) {
-    is_placed_in(recent.history, placed, entry, since, limit)
-      or is_placed_in(rescued.history, placed, entry, since, limit)
+  claim if result is some(found) {
+    is_match_in(recent.history, found, entry, since, limit)
+      or is_match_in(rescued.history, found, entry, since, limit)
   }
 
   usual = recent.nearest_to(entry, limit, mark_radius, window)
   if not rescued.is_empty() and rescued.search(entry, entry.time() - window, limit) is some(found) {
     is_beaten = usual is some(rival)
-      and (rival.distance, -recent.time(rival.number))
-        < (found.distance, -rescued.time(found.number))
-    if not is_beaten { return note_copy(edit rescued, found, entry.gateway) }
+      and (rival.distance, -recent.time(rival.place)) < (found.distance, -rescued.time(found.place))
+    if not is_beaten { return note_match(edit rescued, found, entry.gateway) }
   }
 
-  note_copy(edit recent, try usual, entry.gateway)
+  note_match(edit recent, try usual, entry.gateway)
 }
 
-inline fn note_copy(edit packets: Recent, nearest: Nearest, gateway: Gateway) -> Placed {
-  packets.add_copy(nearest.number, gateway)
-  Placed { packet_number: packets.packet_number(nearest.number), bit_errors: nearest.distance }
+inline fn note_match(edit packets: Recent, nearest: Nearest, gateway: Gateway) -> Match {
+  packets.add_copy(nearest.place, gateway)
+  Match { packet_number: packets.packet_number(nearest.place), bit_errors: nearest.distance }
 }
 
 // Returns the number that the latest packet with these bytes was delivered with, rescued or not.
@@ -133,7 +132,7 @@ inline fn find_same(
   proved require sketch.is_of(packet.bytes())
   claim recent.is_just_like(old recent) and rescued.is_just_like(old rescued)
 
-  usual = recent.find(packet, sketch, since, until).map(number => recent.packet_number(number))
+  usual = recent.find(packet, sketch, since, until).map(place => recent.packet_number(place))
   found = rescued.find(packet, sketch, since, until) else return usual
   packet_number = rescued.packet_number(found)
 

@@ -21,16 +21,16 @@ inline fn Combiner.hold_votes(
     invariant @reported == earlier + outcomes and @differs_only_by_votes(old self)
     decreases @voters.entries.end - @voters.entries.first
 
-    number = @voters.entries.first
-    head = @voters.entries.at(number)
-    prove head == @voter(number)
+    place = @voters.entries.first
+    head = @voters.entries.at(place)
+    prove head == @voter(place)
     if head.time() >= before { break }
     if head.stage is not :vacant {
       @choose_panel()
       @hold_vote(edit outcomes, earlier)
     }
 
-    @voters.remove_before(number + 1)
+    @voters.remove_before(place + 1)
   }
 }
 
@@ -40,13 +40,13 @@ simd fn Combiner.choose_panel(edit self) {
   claim @differs_only_by_votes(old self) and @reported == old @reported
   claim identical(@voters.entries, old @voters.entries) and @has_panel()
 
-  number = @voters.entries.first
-  prove @voters.entries.at(number) == @voter(number)
-  (time, size) = (@voters.entries.at(number).time(), @voters.entries.at(number).bytes.size())
+  place = @voters.entries.first
+  prove @voters.entries.at(place) == @voter(place)
+  (time, size) = (@voters.entries.at(place).time(), @voters.entries.at(place).bytes.size())
 
   // No voter is intact, and a panel may dispute every bit.
-  _ = @voters.find_neighbors(number, time + @window, @vote_distance, edit @neighbors)
-  @group.choose(@voters.entries, number, edit @neighbors, max_disputes: 8 * size)
+  _ = @voters.find_neighbors(place, time + @window, @vote_distance, edit @neighbors)
+  @group.choose(@voters.entries, place, edit @neighbors, max_disputes: 8 * size)
 }
 
 simd fn Combiner.hold_vote(edit self, edit outcomes: List<Outcome>, earlier: History) {
@@ -79,19 +79,18 @@ simd fn Combiner.hold_vote(edit self, edit outcomes: List<Outcome>, earlier: His
 
 inline fn Combiner.lose_voter(
   edit self,
-  number: Size,
+  place: Size,
   edit outcomes: List<Outcome>,
   earlier: History,
 ) {
   proved require @reported == earlier + outcomes
-  proved require @voters.entries.first <= number < @voters.entries.end
+  proved require @voters.entries.first <= place < @voters.entries.end
   claim @reported == earlier + outcomes and @differs_only_by_votes(old self)
-  claim @voters.is_like(old @voters)
-    and differ_only_at(@voters.entries, old @voters.entries, number)
-  claim @voter(number).stage is :vacant
+  claim @voters.is_like(old @voters) and differ_only_at(@voters.entries, old @voters.entries, place)
+  claim @voter(place).stage is :vacant
 
-  cause = @voters.entries.at(number).cause
-  reception = @voters.take_out(number)
+  cause = @voters.entries.at(place).cause
+  reception = @voters.take_out(place)
   @tallier.record_loss(edit @tallies, reception.gateway)
   outcome: Outcome = :lost(Loss { reception, cause })
   prove is_right(outcome, terms_of(old self), packets_in(@reported))
@@ -137,7 +136,7 @@ inline fn Combiner.deliver_voted(
   // No voted packet is later than the head. So if there's one of each, the voted one is the
   // earlier.
   same = find_same(edit @recent, edit @rescued, packet, sketch, since, until)
-    else @voted.find(packet, sketch, since, until).map(number => @voted.packet_number(number))
+    else @voted.find(packet, sketch, since, until).map(place => @voted.packet_number(place))
   if same is some(packet_number) {
     spec surplus = as_surplus(sources, packet_number)
     proof packets_keep_their_numbers(
@@ -154,8 +153,8 @@ inline fn Combiner.deliver_voted(
   }
 
   @voted.forget_before(since)
-  number = @voted.add(@packet_count, time.micros(), packet, sketch)
-  note_sources(edit @voted, number, sources)
+  place = @voted.add(@packet_count, time.micros(), packet, sketch)
+  note_sources(edit @voted, place, sources)
   outcome: Outcome = :delivered(Delivery {
     number: @packet_count,
     time,

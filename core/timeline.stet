@@ -1,5 +1,5 @@
-// The receptions from before the horizon, numbered in the order of their turns, and an index of
-// those that are within a window of the present turn.
+// The receptions from before the horizon, in the order of their turns, and an index of those that
+// are within a window of the present turn.
 import ./checksum { Checksum }
 import ./entry {
   Entry, Time, count_held, end_of_time, is_reception_of, start_of_time, unmarked, vacant,
@@ -37,14 +37,14 @@ pub type Timeline {
   claim @index.latest <= @horizon and @intact.latest <= @index.latest
   claim @index.latest < @horizon or @index.latest == start_of_time
   claim is_in_order(@entries, @horizon)
-  claim every number in @indexed..@entries.end {
-    @entries.item(number).is_new() and @entries.item(number).time() >= @index.latest
+  claim every place in @indexed..@entries.end {
+    @entries.item(place).is_new() and @entries.item(place).time() >= @index.latest
   }
-  claim every number in @entries.first..@indexed {
-    is_indexed(@entries.item(number), number, @index, @intact)
+  claim every place in @entries.first..@indexed {
+    is_indexed(@entries.item(place), place, @index, @intact)
   }
 
-pub data Neighbor { number: Size, distance: Size }
+pub data Neighbor { place: Size, distance: Size }
 
 pub fn Timeline.new() -> Timeline {
   claim result.entries.end == 0 and result.horizon == start_of_time
@@ -60,8 +60,8 @@ pub spec fn Timeline.is_like(self, before: Timeline) -> Bool {
     and @entries.end == before.entries.end
     and @indexed == before.indexed
     and @horizon == before.horizon
-    and every number in @entries.first..@entries.end {
-      @entries.item(number).heard_at == before.entries.item(number).heard_at
+    and every place in @entries.first..@entries.end {
+      @entries.item(place).heard_at == before.entries.item(place).heard_at
     }
 }
 
@@ -73,11 +73,11 @@ pub inline fn Timeline.receive(edit self, edit queue: Queue, horizon: Time) {
   claim @entries.first == old @entries.first
     and @entries.end >= old @entries.end
     and @indexed == old @indexed
-  claim every number in @entries.first..@entries.end {
-    if number < old @entries.end {
-      @entries.item(number) == (old @entries).item(number)
+  claim every place in @entries.first..@entries.end {
+    if place < old @entries.end {
+      @entries.item(place) == (old @entries).item(place)
     } else {
-      @entries.item(number).time() >= old @horizon
+      @entries.item(place).time() >= old @horizon
     }
   }
 
@@ -94,8 +94,8 @@ pub fn Timeline.add_damaged(edit self, take heard: Reception, cause: Cause) {
   proved require @indexed == @entries.end and heard.time.micros() + 1 >= @horizon
   claim @entries.first == old @entries.first and @entries.end == old @entries.end + 1
   claim @indexed == @entries.end and @horizon == heard.time.micros() + 1
-  claim every number in @entries.first..old @entries.end {
-    @entries.item(number) == (old @entries).item(number)
+  claim every place in @entries.first..old @entries.end {
+    @entries.item(place) == (old @entries).item(place)
   }
 
   claim is_reception_of(heard, @entries.item(old @entries.end))
@@ -115,10 +115,10 @@ pub fn Timeline.add_damaged(edit self, take heard: Reception, cause: Cause) {
 // Drops the entries before this one, which are all vacant.
 pub inline fn Timeline.remove_before(edit self, end: Size) {
   proved require end <= @indexed
-    and every number in @entries.first..end { @entries.item(number).stage is :vacant }
+    and every place in @entries.first..end { @entries.item(place).stage is :vacant }
   claim @entries.first == end and @entries.end == old @entries.end
   claim @indexed == old @indexed and @horizon == old @horizon
-  claim every number in end..@entries.end { @entries.item(number) == (old @entries).item(number) }
+  claim every place in end..@entries.end { @entries.item(place) == (old @entries).item(place) }
   claim every filter: Filter { @holds(filter) == (old self).holds(filter) }
 
   @entries.remove_before(end)
@@ -128,31 +128,31 @@ pub inline fn Timeline.remove_before(edit self, end: Size) {
 }
 
 // Gives up an entry's reception, for its outcome or to become a voter.
-pub inline fn Timeline.take_out(edit self, number: Size) -> Reception {
-  proved require @entries.first <= number < @indexed
-  claim is_reception_of(result, (old @entries).item(number))
-  claim @is_like(old self) and differ_only_at(@entries, old @entries, number)
-  claim @entries.item(number).stage is :vacant
+pub inline fn Timeline.take_out(edit self, place: Size) -> Reception {
+  proved require @entries.first <= place < @indexed
+  claim is_reception_of(result, (old @entries).item(place))
+  claim @is_like(old self) and differ_only_at(@entries, old @entries, place)
+  claim @entries.item(place).stage is :vacant
   claim every filter: Filter {
     @holds(filter) + result.count(filter) == (old self).holds(filter)
   }
 
-  heard = @entries.at(number).take_out()
-  proof one_entry_changes(@entries, old @entries, number)
+  heard = @entries.at(place).take_out()
+  proof one_entry_changes(@entries, old @entries, place)
   heard
 }
 
 // Notes that an entry has given no packet, and why.
-pub inline fn Timeline.leave_over(edit self, number: Size, cause: Cause) {
-  proved require @entries.first <= number < @indexed
-    and @entries.item(number).stage is :waiting | :left_over
-  claim @is_like(old self) and differ_only_at(@entries, old @entries, number)
-  claim @entries.item(number) == Entry { ..(old @entries).item(number), stage: :left_over, cause }
+pub inline fn Timeline.leave_over(edit self, place: Size, cause: Cause) {
+  proved require @entries.first <= place < @indexed
+    and @entries.item(place).stage is :waiting | :left_over
+  claim @is_like(old self) and differ_only_at(@entries, old @entries, place)
+  claim @entries.item(place) == Entry { ..(old @entries).item(place), stage: :left_over, cause }
   claim every filter: Filter { @holds(filter) == (old self).holds(filter) }
 
-  edit entry = @entries.at(number)
+  edit entry = @entries.at(place)
   (entry.stage, entry.cause) = (:left_over, cause)
-  proof one_entry_changes(@entries, old @entries, number)
+  proof one_entry_changes(@entries, old @entries, place)
 }
 
 // Since `before`, some more entries have been tested against the checksum and the muted gateways,
@@ -168,9 +168,9 @@ pub spec fn Timeline.has_tested_more(
     and @indexed >= before.indexed
     and @horizon == before.horizon
     and (every filter: Filter { @holds(filter) == before.holds(filter) })
-    and every number in @entries.first..@entries.end {
-      (entry, earlier) = (@entries.item(number), before.entries.item(number))
-      if before.indexed <= number < @indexed {
+    and every place in @entries.first..@entries.end {
+      (entry, earlier) = (@entries.item(place), before.entries.item(place))
+      if before.indexed <= place < @indexed {
         entry.is_tested(checksum)
           and entry.is_screened(muted)
           and entry == Entry { ..earlier, stage: entry.stage, cause: entry.cause }
@@ -189,7 +189,7 @@ pub inline fn Timeline.index_until(
   muted: Set<Gateway>,
 ) -> Time {
   claim @has_tested_more(old self, checksum, muted)
-  claim every number in @indexed..@entries.end { until < result <= @entries.item(number).time() }
+  claim every place in @indexed..@entries.end { until < result <= @entries.item(place).time() }
 
   while @indexed < @entries.end {
     decreases @entries.end - @indexed
@@ -211,8 +211,8 @@ simd fn Timeline.index_batch(edit self, checksum: Checksum, muted: Set<Gateway>)
   prove oldest == @entries.item(@entries.first).time()
   @index.forget_before(oldest)
   @intact.forget_before(oldest)
-  for number in @indexed..min(@indexed + batch_size, @entries.end) {
-    invariant @indexed == number and @has_tested_more(old self, checksum, muted)
+  for place in @indexed..min(@indexed + batch_size, @entries.end) {
+    invariant @indexed == place and @has_tested_more(old self, checksum, muted)
 
     @index_next(checksum, muted)
   }
@@ -222,22 +222,22 @@ simd fn Timeline.index_batch(edit self, checksum: Checksum, muted: Set<Gateway>)
 inline fn Timeline.index_next(edit self, checksum: Checksum, muted: Set<Gateway>) {
   claim @has_tested_more(old self, checksum, muted) and @indexed == old @indexed + 1
 
-  number = @indexed
-  edit entry = @entries.at(number)
-  prove entry == (old @entries).item(number)
+  place = @indexed
+  edit entry = @entries.at(place)
+  prove entry == (old @entries).item(place)
   sketch = Sketch(entry.bytes)
-  @index.add(sketch, entry.time(), number)
+  @index.add(sketch, entry.time(), place)
   is_intact = checksum.packed_syndrome(entry.bytes) == 0
   if muted.has(entry.gateway) {
     (entry.stage, entry.cause) = (if is_intact { :in_reserve } else { :left_over }, :muted)
   } else if is_intact {
     entry.stage = :intact
-    @intact.add(sketch, entry.time(), number)
+    @intact.add(sketch, entry.time(), place)
   }
 
   prove entry.is_tested(checksum)
-  @indexed = number + 1
-  proof one_entry_changes(@entries, old @entries, number)
+  @indexed = place + 1
+  proof one_entry_changes(@entries, old @entries, place)
 }
 
 // A later entry that the seed could be repaired with, if neither were intact.
@@ -251,54 +251,54 @@ pub spec fn is_neighbor(other: Entry, seed: Entry, until: Int, max_distance: Int
 // Returns whether the seed has an intact neighbor. If it hasn't, this lists its neighbors.
 pub simd fn Timeline.find_neighbors(
   edit self,
-  seed_number: Size,
+  seed_place: Size,
   until: Time,
   max_distance: Size,
   edit neighbors: List<Neighbor>,
 ) -> Bool {
-  spec ours = (old @entries).item(seed_number)
-  proved require every number in @indexed..@entries.end { @entries.item(number).time() > until }
+  spec ours = (old @entries).item(seed_place)
+  proved require every place in @indexed..@entries.end { @entries.item(place).time() > until }
   claim @entries == old @entries and @indexed == old @indexed and @horizon == old @horizon
-  claim result == any number in seed_number + 1..@entries.end {
-    @entries.item(number).stage is :intact
-      and is_neighbor(@entries.item(number), ours, until, max_distance)
+  claim result == any place in seed_place + 1..@entries.end {
+    @entries.item(place).stage is :intact
+      and is_neighbor(@entries.item(place), ours, until, max_distance)
   }
 
   claim if not result {
     every near in neighbors {
-      is_listed_truly(near, @entries, seed_number, until, max_distance)
+      is_listed_truly(near, @entries, seed_place, until, max_distance)
     }
   }
 
   claim if not result {
-    every number in seed_number + 1..@entries.end {
-      if is_neighbor(@entries.item(number), ours, until, max_distance) {
-        any near in neighbors { near.number == number }
+    every place in seed_place + 1..@entries.end {
+      if is_neighbor(@entries.item(place), ours, until, max_distance) {
+        any near in neighbors { near.place == place }
       }
     }
   }
 
-  seed = @entries.at(seed_number)
+  seed = @entries.at(seed_place)
   prove seed == ours
   sketch = Sketch(seed.bytes)
   @intact.search(proof_only(seed.bytes), sketch, max_distance, seed.time(), edit @found)
-  prove every number in seed_number + 1..@entries.end {
-    if @entries.item(number).stage is :intact
-        and is_neighbor(@entries.item(number), ours, until, max_distance) {
-      @found.has(number)
+  prove every place in seed_place + 1..@entries.end {
+    if @entries.item(place).stage is :intact
+        and is_neighbor(@entries.item(place), ours, until, max_distance) {
+      @found.has(place)
     }
   }
 
-  for done, number in @found {
+  for done, place in @found {
     invariant every earlier in @found[..done] {
-      earlier <= seed_number
+      earlier <= seed_place
         or @entries.item(earlier).stage is not :intact
         or not is_neighbor(@entries.item(earlier), ours, until, max_distance)
     }
 
-    if number <= seed_number { continue }
-    other = @entries.at(number)
-    prove other == @entries.item(number)
+    if place <= seed_place { continue }
+    other = @entries.at(place)
+    prove other == @entries.item(place)
     if other.stage is :intact and distance_to(other, seed, until, max_distance) is not none {
       return true
     }
@@ -306,21 +306,21 @@ pub simd fn Timeline.find_neighbors(
 
   neighbors.clear()
   @index.search(proof_only(seed.bytes), sketch, max_distance, seed.time(), edit @found)
-  prove every number in seed_number + 1..@entries.end {
-    if is_neighbor(@entries.item(number), ours, until, max_distance) { @found.has(number) }
+  prove every place in seed_place + 1..@entries.end {
+    if is_neighbor(@entries.item(place), ours, until, max_distance) { @found.has(place) }
   }
 
-  for done, number in @found {
+  for done, place in @found {
     invariant every earlier in @found[..done] {
-      if earlier > seed_number and is_neighbor(@entries.item(earlier), ours, until, max_distance) {
-        any near in neighbors { near.number == earlier }
+      if earlier > seed_place and is_neighbor(@entries.item(earlier), ours, until, max_distance) {
+        any near in neighbors { near.place == earlier }
       }
     }
 
-    if number <= seed_number { continue }
-    prove @entries.at(number) == @entries.item(number)
-    distance = distance_to(@entries.at(number), seed, until, max_distance) else continue
-    neighbors.push(Neighbor { number, distance })
+    if place <= seed_place { continue }
+    prove @entries.at(place) == @entries.item(place)
+    distance = distance_to(@entries.at(place), seed, until, max_distance) else continue
+    neighbors.push(Neighbor { place, distance })
   }
 
   false
@@ -329,12 +329,12 @@ pub simd fn Timeline.find_neighbors(
 pub spec fn is_listed_truly(
   near: Neighbor,
   entries: Ring<Entry>,
-  seed_number: Int,
+  seed_place: Int,
   until: Int,
   max_distance: Int,
 ) -> Bool {
-  (other, seed) = (entries.item(near.number), entries.item(seed_number))
-  seed_number < near.number < entries.end
+  (other, seed) = (entries.item(near.place), entries.item(seed_place))
+  seed_place < near.place < entries.end
     and is_neighbor(other, seed, until, max_distance)
     and near.distance == differing_bits(seed.bytes.bytes(), other.bytes.bytes())
 }
@@ -357,49 +357,49 @@ inline fn distance_to(other: Entry, seed: Entry, until: Time, max_distance: Size
 pub data Reach { since: Time, until: Time, radius: u8 } where radius < unmarked
 
 // Marks each entry within a new packet's reach, unless a closer packet has. One search then does
-// the work of one for each copy.
+// the work of one for each copy. The mark is the packet's place in its Recent.
 pub simd fn Timeline.mark_copies(
   edit self,
-  packet_number: Size,
+  recent_place: Size,
   packet: Packed,
   sketch: Sketch,
   reach: Reach,
 ) {
   proved require sketch.is_of(packet.bytes())
-  proved require every number in @entries.first..@entries.end {
-    time = @entries.item(number).time()
-    time >= reach.since and (number < @indexed or time > reach.until)
+  proved require every place in @entries.first..@entries.end {
+    time = @entries.item(place).time()
+    time >= reach.since and (place < @indexed or time > reach.until)
   }
 
   claim @is_like(old self) and every filter: Filter { @holds(filter) == (old self).holds(filter) }
-  claim every number in @entries.first..@entries.end {
-    is_offered(@entries.item(number), (old @entries).item(number), packet_number, packet, reach)
+  claim every place in @entries.first..@entries.end {
+    is_offered(@entries.item(place), (old @entries).item(place), recent_place, packet, reach)
   }
 
   @index.search(proof_only(packet), sketch, reach.radius, reach.since, edit @found)
-  prove every number in @entries.first..@entries.end {
-    entry = @entries.item(number)
+  prove every place in @entries.first..@entries.end {
+    entry = @entries.item(place)
     if entry.stage is not :vacant and takes_mark(packet.bytes(), reach.until, reach.radius, entry) {
-      @found.has(number)
+      @found.has(place)
     }
   } by {
-    words.distance_is_symmetric(@entries.item(number).bytes.bytes(), packet.bytes())
+    words.distance_is_symmetric(@entries.item(place).bytes.bytes(), packet.bytes())
   }
 
-  for done, number in @found {
+  for done, place in @found {
     invariant every other in @entries.first..@entries.end {
       (entry, before) = (@entries.item(other), (old @entries).item(other))
-      is_offered(entry, before, packet_number, packet, reach)
+      is_offered(entry, before, recent_place, packet, reach)
         or (entry == before and not @found[..done].has(other))
     }
 
-    if number < @entries.first { continue }
+    if place < @entries.first { continue }
     spec before = @entries
-    edit entry = @entries.at(number)
-    prove entry == before.item(number)
-    offer_mark(edit entry, packet_number, packet, reach)
-    proof one_entry_changes(@entries, before, number)
-    prove @entries.at(number) == @entries.item(number)
+    edit entry = @entries.at(place)
+    prove entry == before.item(place)
+    offer_mark(edit entry, recent_place, packet, reach)
+    proof one_entry_changes(@entries, before, place)
+    prove @entries.at(place) == @entries.item(place)
   }
 }
 
@@ -407,24 +407,24 @@ pub simd fn Timeline.mark_copies(
 pub spec fn is_offered(
   after: Entry,
   before: Entry,
-  packet_number: Int,
+  recent_place: Int,
   packet: Packed,
   reach: Reach,
 ) -> Bool {
   if takes_mark(packet.bytes(), reach.until, reach.radius, before) {
-    is_remarked(after, before, packet_number, packet.bytes())
+    is_remarked(after, before, recent_place, packet.bytes())
       or (after == before and before.stage is :vacant)
   } else {
     after == before
   }
 }
 
-inline fn offer_mark(edit entry: Entry, packet_number: Size, packet: Packed, reach: Reach) {
-  claim is_offered(entry, old entry, packet_number, packet, reach)
+inline fn offer_mark(edit entry: Entry, recent_place: Size, packet: Packed, reach: Reach) {
+  claim is_offered(entry, old entry, recent_place, packet, reach)
 
   if entry.time() > reach.until { return }
 
   // A vacant entry has no bytes, and so is like no packet.
   distance = distance_within(entry.bytes, packet, min(entry.distance, reach.radius)) else return
-  (entry.mark, entry.distance) = (u32.wrap(packet_number), u8(distance))
+  (entry.mark, entry.distance) = (u32.wrap(recent_place), u8(distance))
 }

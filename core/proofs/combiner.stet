@@ -1,8 +1,8 @@
 part of combiner
 
-spec fn Combiner.entry(self, number: Int) -> Entry { @timeline.entries.item(number) }
+spec fn Combiner.entry(self, place: Int) -> Entry { @timeline.entries.item(place) }
 
-spec fn Combiner.is_muted(self, number: Int) -> Bool { @muted.has(@entry(number).gateway) }
+spec fn Combiner.is_muted(self, place: Int) -> Bool { @muted.has(@entry(place).gateway) }
 
 // The queue, the timeline and the recent packets agree on how far the stream has got.
 spec fn Combiner.is_in_step(self) -> Bool {
@@ -12,15 +12,15 @@ spec fn Combiner.is_in_step(self) -> Bool {
     and @mark_radius < unmarked
     and @recent.forgotten + @window * (if @vote_distance > 0 { 3 } else { 2 }) <= latest
     and (latest == start_of_time or latest + @window < @queue.horizon)
-    and every number in @timeline.entries.first..@timeline.entries.end {
-      entry = @timeline.entries.item(number)
+    and every place in @timeline.entries.first..@timeline.entries.end {
+      entry = @timeline.entries.item(place)
       entry.time() + @window >= latest
-        and (if number < @turn_place {
+        and (if place < @turn_place {
           entry.stage is not :waiting | :intact
         } else {
           entry.time() >= latest
         })
-        and (if number < @timeline.indexed {
+        and (if place < @timeline.indexed {
           entry.is_tested(@checksum) and entry.is_screened(@muted)
         } else {
           entry.time() > latest + @window
@@ -30,11 +30,11 @@ spec fn Combiner.is_in_step(self) -> Bool {
 }
 
 spec fn Combiner.has_nothing_before(self, time: Int) -> Bool {
-  every number in @timeline.entries.first..@timeline.entries.end { @entry(number).time() >= time }
+  every place in @timeline.entries.first..@timeline.entries.end { @entry(place).time() >= time }
 }
 
 spec fn Combiner.is_indexed_before(self, time: Int) -> Bool {
-  every number in @timeline.indexed..@timeline.entries.end { @entry(number).time() >= time }
+  every place in @timeline.indexed..@timeline.entries.end { @entry(place).time() >= time }
 }
 
 // All that's within a window of the seed has been indexed, and all that's earlier has expired.
@@ -49,22 +49,22 @@ spec fn Combiner.is_ready_for_turn(self) -> Bool {
 
 spec fn Combiner.has_damaged_neighbors(self) -> Bool {
   every near in @neighbors {
-    @turn_place < near.number < @timeline.indexed
-      and @entry(near.number).stage is :waiting
-      and @is_within_window(near.number)
+    @turn_place < near.place < @timeline.indexed
+      and @entry(near.place).stage is :waiting
+      and @is_within_window(near.place)
   }
 }
 
-spec fn Combiner.is_within_window(self, number: Int) -> Bool {
-  @entry(number).time() <= @entry(@turn_place).time() + @window
+spec fn Combiner.is_within_window(self, place: Int) -> Bool {
+  @entry(place).time() <= @entry(@turn_place).time() + @window
 }
 
 spec fn are_left_over(after: Timeline, before: Timeline, members: [Size], cause: Cause) -> Bool {
   (every filter: Filter { after.holds(filter) == before.holds(filter) })
-    and every number in after.entries.first..after.entries.end {
-      (entry, earlier) = (after.entries.item(number), before.entries.item(number))
+    and every place in after.entries.first..after.entries.end {
+      (entry, earlier) = (after.entries.item(place), before.entries.item(place))
       entry == earlier
-        or (members.has(number)
+        or (members.has(place)
           and earlier.stage is :waiting | :left_over
           and entry == Entry { ..earlier, stage: :left_over, cause })
     }
@@ -88,9 +88,9 @@ spec fn are_taken(
         and source.reception.bytes.size == packet.bytes().size
         and source.bit_errors == differing_bits(source.reception.bytes, packet.bytes())
     })
-    and every number in after.entries.first..after.entries.end {
-      (members.has(number) and after.entries.item(number).stage is :vacant)
-        or after.entries.item(number) == before.entries.item(number)
+    and every place in after.entries.first..after.entries.end {
+      (members.has(place) and after.entries.item(place).stage is :vacant)
+        or after.entries.item(place) == before.entries.item(place)
     }
 }
 

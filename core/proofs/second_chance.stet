@@ -1,6 +1,6 @@
 part of combiner
 
-spec fn Combiner.voter(self, number: Int) -> Entry { @voters.entries.item(number) }
+spec fn Combiner.voter(self, place: Int) -> Entry { @voters.entries.item(place) }
 
 // The voters are damaged, aren't muted, and keep behind the other receptions. The voted packets are
 // so far behind those that none of them can give the same packet within a window.
@@ -11,13 +11,13 @@ spec fn Combiner.has_voters_in_step(self) -> Bool {
     and @voters.horizon <= @queue.horizon
     and @voted.forgotten + @window <= latest
     and (latest == start_of_time or latest + @window < @queue.horizon)
-    and (every number in @timeline.entries.first..@timeline.entries.end {
-      entry = @timeline.entries.item(number)
+    and (every place in @timeline.entries.first..@timeline.entries.end {
+      entry = @timeline.entries.item(place)
       entry.stage is :vacant
         or (entry.time() + 1 >= @voters.horizon and entry.time() > latest + @window)
     })
-    and every number in @voters.entries.first..@voters.entries.end {
-      voter = @voters.entries.item(number)
+    and every place in @voters.entries.first..@voters.entries.end {
+      voter = @voters.entries.item(place)
       voter.time() >= latest
         and voter.time() + 2 * @window >= @recent.latest()
         and (voter.stage is :vacant
@@ -29,13 +29,13 @@ spec fn Combiner.has_voters_in_step(self) -> Bool {
 
 // Each reception from before this time has its outcome, or is a voter.
 spec fn Combiner.has_sorted_out(self, time: Int) -> Bool {
-  time <= @queue.horizon and every number in @timeline.entries.first..@timeline.entries.end {
-    @entry(number).stage is :vacant or @entry(number).time() >= time
+  time <= @queue.horizon and every place in @timeline.entries.first..@timeline.entries.end {
+    @entry(place).stage is :vacant or @entry(place).time() >= time
   }
 }
 
 spec fn Combiner.has_voted_before(self, time: Int) -> Bool {
-  every number in @voters.entries.first..@voters.entries.end { @voter(number).time() >= time }
+  every place in @voters.entries.first..@voters.entries.end { @voter(place).time() >= time }
 }
 
 // The receptions that aren't voters are just as they were, and so are the packets that they can
