@@ -9,8 +9,9 @@
 // Each delivery marks the receptions that are close to it, so few of them have to search for their
 // packets.
 import ./checksum { Checksum }
+import ./delivered { Delivered, Match }
 import ./disputes { Solution }
-import ./entry { Entry, Time, end_of_time, is_reception_of, start_of_time, unmarked }
+import ./entry { Entry, Time, Window, end_of_time, is_reception_of, start_of_time, unmarked }
 import ./grouping { Group, copies_of, has_each_gateway_once }
 import ./likeness { Sketch, distance }
 import ./marks { is_marked }
@@ -23,7 +24,6 @@ import ./outcome {
 import ./packed { Packed }
 import ./puzzle { Candidate }
 import ./queue { Queue }
-import ./recent { Nearest, Recent, is_same }
 import ./repair { Repair, are_comparable, disputes_of, is_only_solution, puzzle_of }
 import ./tally { Cell, Tallier, Tally, score, score_sources, tallied }
 import ./timeline { Neighbor, Reach, Timeline, differ_only_at }
@@ -92,9 +92,6 @@ Rejected is Shown {
   }
 }
 
-// In microseconds.
-type Window = Int where 0 <= it <= 1 << 60
-
 pub type Combiner {
   pub readonly checksum: Checksum,
   pub readonly min_unspent_bits: Size,
@@ -119,16 +116,11 @@ pub type Combiner {
   // The timeline's entry whose turn it is, or is next.
   turn_place: Size,
   reported_count: Size,
-  packet_count: Size,
-  recent: Recent,
+  delivered: Delivered,
   tallier: Tallier,
 
-  // The receptions that are waiting for a second chance, and the packets that votes have given.
+  // The receptions that are waiting for a second chance.
   voters: Timeline,
-  voted: Recent,
-
-  // The packets that were delivered from a muted gateway's intact reception.
-  rescued: Recent,
 
   // Scratch space for one turn.
   neighbors: List<Neighbor>,
@@ -151,12 +143,13 @@ pub type Combiner {
         or @queue.holds(:with_identity(identity)) == count)
   }
   // The counters and the tallies agree with the outcomes.
-  claim @reported_count == mentions(@reported, :all) and @packet_count == packets_in(@reported).size
+  claim @reported_count == mentions(@reported, :all)
   claim every cell: Cell { tallied(@tallies, cell) == score(@reported, cell) }
   // Each outcome is true of its receptions, and no packet is delivered twice.
   claim are_right(@reported, terms_of(self), packets_in(@reported))
-  claim are_shared_out(packets_in(@reported), @recent.history, @voted.history, @rescued.history)
+  claim @delivered.history == packets_in(@reported)
   claim has_no_duplicates(packets_in(@reported), @window)
+  claim @delivered.window == @window and @delivered.may_vote == (@vote_distance > 0)
   claim @is_in_step()
   claim @has_voters_in_step()
   claim @has_rescues_in_step()
@@ -192,12 +185,9 @@ pub fn Combiner.new(take checksum: Checksum, settings: Settings) -> Combiner fai
     timeline: Timeline(),
     turn_place: 0,
     reported_count: 0,
-    packet_count: 0,
-    recent: Recent(),
+    delivered: Delivered(settings.window.micros(), may_vote: settings.vote_distance > 0),
     tallier: Tallier(),
     voters: Timeline(),
-    voted: Recent(),
-    rescued: Recent(),
     neighbors: [],
     group: Group(),
   }
@@ -408,14 +398,8 @@ inline fn Combiner.report_leftover(
 
   leftover = @timeline.entries.at(place)
   prove leftover == @entry(place)
-  proof packets_keep_their_numbers(
-    packets_in(@reported),
-    @recent.history,
-    @voted.history,
-    @rescued.history,
-  )
   (gateway, cause) = (leftover.gateway, leftover.cause)
-  found = match_copy(edit @recent, edit @rescued, leftover, @max_distance, @mark_radius, @window)
+  found = @delivered.match_copy(leftover, @max_distance, @mark_radius)
   if found is some(Match { packet_number, bit_errors }) {
     matched = Matched { reception: @timeline.take_out(place), bit_errors }
     @tallier.record_match(edit @tallies, matched)
@@ -467,7 +451,7 @@ inline fn Combiner.take_turn(edit self, edit outcomes: List<Outcome>, earlier: H
 // Lists the `neighbors` that a damaged seed should be repaired with, or says why it shouldn't be.
 inline fn Combiner.find_partners(edit self) fails Cause {
   proved require @is_ready_for_turn() and @entry(@turn_place).stage is :waiting
-  claim @timeline.is_like(old @timeline) and @recent.is_like(old @recent)
+  claim @timeline.is_like(old @timeline) and @delivered.is_like(old @delivered)
   claim @entry(@turn_place).stage is :waiting and not @is_muted(@turn_place)
   claim if succeeds { @has_damaged_neighbors() } else { never (fails :muted) }
 
@@ -476,9 +460,7 @@ inline fn Combiner.find_partners(edit self) fails Cause {
 
   // A delivered packet that's as close as a partner has to be is already a solution. Solving
   // without it could only give it again, or give a second one.
-  if @recent.nearest_to(seed, @partner_distance, @mark_radius, @window) is not none {
-    fail :like_heard_packet
-  }
+  if @delivered.has_match_for(seed, @partner_distance, @mark_radius) { fail :like_heard_packet }
 
   // So is an intact neighbor, which will be delivered in its own turn.
   until = seed.time() + @window
@@ -502,7 +484,7 @@ simd fn Combiner.repair(edit self, edit outcomes: List<Outcome>, earlier: Histor
   claim every only: Candidate {
     posed = puzzle_of(@checksum, copies_of(@group.members, old @timeline.entries))
     if @checksum.is_proved_for(posed.first.size) and posed.is_solved_only_by(only.bytes) {
-      @recent.has_since(only.bytes, @entry(@turn_place).time() - @window)
+      @delivered.direct.has_since(only.bytes, @entry(@turn_place).time() - @window)
     }
   }
 
@@ -548,7 +530,7 @@ simd fn Combiner.deliver(
   proved require @is_solved_by(found) and every member in @group.members { not @is_muted(member) }
   claim @reported == earlier + outcomes and @timeline.is_like(old @timeline)
   claim @entry(@turn_place).stage is :vacant
-  claim @recent.has_since(found.packet.bytes(), @entry(@turn_place).time() - @window)
+  claim @delivered.direct.has_since(found.packet.bytes(), @entry(@turn_place).time() - @window)
 
   seed = @timeline.entries.at(@turn_place)
   prove seed == @entry(@turn_place)
@@ -558,7 +540,7 @@ simd fn Combiner.deliver(
   prove count_sources(sources, :all) == sources.size
   prove source_bytes(sources) == copies_of(@group.members, old @timeline.entries)
   prove are_heard_together(sources, time, @window)
-  spec sent = Sent { number: @packet_count, time: time.micros(), bytes: found.packet.bytes() }
+  spec sent = Sent { number: @delivered.count, time: time.micros(), bytes: found.packet.bytes() }
   spec terms = terms_of(old self)
   prove every source in sources { is_copy_of(source, sent, terms) }
   sketch = Sketch(found.packet)
@@ -566,16 +548,10 @@ simd fn Combiner.deliver(
 
   // If this packet had been delivered, the seed would have a mark at least as close as it.
   is_new = sources[0].bit_errors <= @mark_radius and sources[0].bit_errors < marked_distance
-  if not is_new and @recent.find(found.packet, sketch, since, until) is some(same) {
-    packet_number = @recent.packet_number(same)
-    note_surplus(edit @recent, same, sources)
+  if not is_new
+      and @delivered.match_same(:direct, time.micros(), found.packet, sketch, sources)
+        is some(packet_number) {
     spec surplus = as_surplus(sources, packet_number)
-    proof packets_keep_their_numbers(
-      packets_in(@reported),
-      @recent.history,
-      @voted.history,
-      @rescued.history,
-    )
     proof surplus_is_right(sources, packet_number, terms, packets_in(@reported))
     prove packets_in(@reported + surplus) == packets_in(@reported)
     report_surplus(packet_number, sources, edit outcomes)
@@ -583,14 +559,16 @@ simd fn Combiner.deliver(
     return
   }
 
-  prove not @recent.has_since(found.packet.bytes(), since) by {
-    marks.mark_is_closest((old self).entry(@turn_place), @recent.history, @mark_radius, @window)
+  prove not @delivered.direct.has_since(found.packet.bytes(), since) by {
+    marks.mark_is_closest(
+      (old self).entry(@turn_place),
+      @delivered.direct.history,
+      @mark_radius,
+      @window,
+    )
   }
 
-  // A leftover may still be a window earlier than this, and a voter two. Each looks back one more.
-  @recent.forget_before(since - if @vote_distance > 0 { 2 * @window } else { @window })
-  recent_place = @recent.add(@packet_count, time.micros(), found.packet, sketch)
-  note_sources(edit @recent, recent_place, sources)
+  recent_place = @delivered.add(:direct, time.micros(), found.packet, sketch, sources)
   spec unmarked_timeline = @timeline
   @timeline.mark_copies(recent_place, found.packet, sketch, Reach {
     since,
@@ -600,13 +578,13 @@ simd fn Combiner.deliver(
 
   prove every other in @timeline.entries.first..@timeline.entries.end {
     entry = @timeline.entries.item(other)
-    entry.stage is :vacant or is_marked(entry, @recent.history, @mark_radius, @window)
+    entry.stage is :vacant or is_marked(entry, @delivered.direct.history, @mark_radius, @window)
   } by {
     prove unmarked_timeline.entries.item(other) == (old self).entry(other)
     marks.marks_stay_true(
       @timeline.entries.item(other),
       (old self).entry(other),
-      old @recent.history,
+      old @delivered.direct.history,
       sent,
       @mark_radius,
       @window,
@@ -615,7 +593,7 @@ simd fn Combiner.deliver(
 
   packet = found.packet.into_bytes()
   outcome: Outcome = :delivered(Delivery {
-    number: @packet_count,
+    number: @delivered.count - 1,
     time,
     payload_size: packet.size - @checksum.size(),
     packet,
@@ -627,18 +605,9 @@ simd fn Combiner.deliver(
   proof {
     repair_is_right(outcome, terms)
     delivery_is_right(@reported, outcome, terms)
-    packet_is_new(
-      packets_in(@reported),
-      old @recent.history,
-      @voted.history,
-      @rescued.history,
-      sent,
-      @window,
-    )
   }
 
   @reported = proof_only(@reported + [outcome])
-  @packet_count += 1
   outcomes.push(outcome)
 }
 
@@ -671,21 +640,6 @@ inline fn take_sources(
   }
 
   sources
-}
-
-inline fn note_sources(edit recent: Recent, place: Size, sources: [Matched]) {
-  claim recent.is_like(old recent)
-
-  for source in sources { recent.add_copy(place, source.reception.gateway) }
-}
-
-inline fn note_surplus(edit recent: Recent, place: Size, sources: [Matched]) {
-  claim recent.is_like(old recent)
-
-  for source in sources {
-    gateway = source.reception.gateway
-    if not recent.was_heard_by(place, gateway) { recent.add_copy(place, gateway) }
-  }
 }
 
 inline fn report_surplus(

@@ -10,6 +10,9 @@ pub type Time = Int where -(1 << 62) <= it <= 1 << 62
 pub const start_of_time: Time = -(1 << 62)
 pub const end_of_time: Time = 1 << 62
 
+// In microseconds. This has room for any Duration that isn't negative.
+pub type Window = Int where 0 <= it <= 1 << 60
+
 pub type Stage =
   | waiting
 

@@ -120,31 +120,20 @@ inline fn Combiner.deliver_voted(
 
   time = @voters.entries.at(@voters.entries.first).heard_at
   prove @voters.entries.at(@voters.entries.first) == @voter(@voters.entries.first)
-  (since, until) = (time.micros() - @window, time.micros() + @window)
   packet = Packed(found.packet)
   sources = take_sources(edit @voters, @group.members, packet, edit @tallier, edit @tallies)
   @reported_count += sources.size
   prove count_sources(sources, :all) == sources.size
   prove source_bytes(sources) == copies_of(@group.members, old @voters.entries)
   prove are_heard_together(sources, time, @window)
-  spec sent = Sent { number: @packet_count, time: time.micros(), bytes: found.packet }
+  spec sent = Sent { number: @delivered.count, time: time.micros(), bytes: found.packet }
   spec terms = terms_of(old self)
   prove every source in sources { not terms.checksum.is_intact(source.reception.bytes) }
   prove every source in sources { is_copy_of(source, sent, terms) }
   sketch = Sketch(packet)
-
-  // No voted packet is later than the head. So if there's one of each, the voted one is the
-  // earlier.
-  same = find_same(edit @recent, edit @rescued, packet, sketch, since, until)
-    else @voted.find(packet, sketch, since, until).map(place => @voted.packet_number(place))
+  same = @delivered.match_same(:voted, time.micros(), packet, sketch, sources)
   if same is some(packet_number) {
     spec surplus = as_surplus(sources, packet_number)
-    proof packets_keep_their_numbers(
-      packets_in(@reported),
-      @recent.history,
-      @voted.history,
-      @rescued.history,
-    )
     proof surplus_is_right(sources, packet_number, terms, packets_in(@reported))
     prove packets_in(@reported + surplus) == packets_in(@reported)
     report_surplus(packet_number, sources, edit outcomes)
@@ -152,11 +141,9 @@ inline fn Combiner.deliver_voted(
     return
   }
 
-  @voted.forget_before(since)
-  place = @voted.add(@packet_count, time.micros(), packet, sketch)
-  note_sources(edit @voted, place, sources)
+  _ = @delivered.add(:voted, time.micros(), packet, sketch, sources)
   outcome: Outcome = :delivered(Delivery {
-    number: @packet_count,
+    number: @delivered.count - 1,
     time,
     payload_size: found.packet.size - @checksum.size(),
     packet: found.packet,
@@ -169,17 +156,8 @@ inline fn Combiner.deliver_voted(
   proof {
     vote_is_right(outcome, terms)
     delivery_is_right(@reported, outcome, terms)
-    packet_is_new(
-      packets_in(@reported),
-      @recent.history,
-      old @voted.history,
-      @rescued.history,
-      sent,
-      @window,
-    )
   }
 
   @reported = proof_only(@reported + [outcome])
-  @packet_count += 1
   outcomes.push(outcome)
 }

@@ -6,11 +6,10 @@ spec fn Combiner.is_muted(self, place: Int) -> Bool { @muted.has(@entry(place).g
 
 // The queue, the timeline and the recent packets agree on how far the stream has got.
 spec fn Combiner.is_in_step(self) -> Bool {
-  latest = @recent.latest()
+  latest = @delivered.direct.latest()
   @queue.horizon == @timeline.horizon
     and @timeline.entries.first <= @turn_place <= @timeline.indexed
     and @mark_radius < unmarked
-    and @recent.forgotten + @window * (if @vote_distance > 0 { 3 } else { 2 }) <= latest
     and (latest == start_of_time or latest + @window < @queue.horizon)
     and every place in @timeline.entries.first..@timeline.entries.end {
       entry = @timeline.entries.item(place)
@@ -25,7 +24,8 @@ spec fn Combiner.is_in_step(self) -> Bool {
         } else {
           entry.time() > latest + @window
         })
-        and (entry.stage is :vacant or is_marked(entry, @recent.history, @mark_radius, @window))
+        and (entry.stage is :vacant
+          or is_marked(entry, @delivered.direct.history, @mark_radius, @window))
     }
 }
 
@@ -222,48 +222,6 @@ proof fn delivery_is_right(reported: [Outcome], added: Outcome, terms: Terms) {
 
   claim packets_in(reported + [added]) == packets + packet_in(added)
   claim are_right(reported + [added], terms, packets + packet_in(added))
-}
-
-// Each packet is in one of three histories, and those have no others.
-spec fn are_shared_out(packets: [Sent], first: [Sent], second: [Sent], third: [Sent]) -> Bool {
-  opaque
-
-  (every sent in first { packets.get(sent.number) == sent })
-    and (every sent in second { packets.get(sent.number) == sent })
-    and (every sent in third { packets.get(sent.number) == sent })
-    and every sent in packets { first.has(sent) or second.has(sent) or third.has(sent) }
-}
-
-spec fn has_none_like(history: [Sent], sent: Sent, window: Int) -> Bool {
-  every other in history {
-    not is_same(other, sent.bytes, sent.time - window, sent.time + window)
-  }
-}
-
-proof fn packet_is_new(
-  packets: [Sent],
-  first: [Sent],
-  second: [Sent],
-  third: [Sent],
-  sent: Sent,
-  window: Int,
-) {
-  require are_shared_out(packets, first, second, third), has_no_duplicates(packets, window)
-  require sent.number == packets.size
-  require has_none_like(first, sent, window),
-    has_none_like(second, sent, window),
-    has_none_like(third, sent, window)
-  claim are_shared_out(packets + [sent], first + [sent], second, third)
-  claim are_shared_out(packets + [sent], first, second + [sent], third)
-  claim are_shared_out(packets + [sent], first, second, third + [sent])
-  claim has_no_duplicates(packets + [sent], window)
-}
-
-proof fn packets_keep_their_numbers(packets: [Sent], first: [Sent], second: [Sent], third: [Sent]) {
-  require are_shared_out(packets, first, second, third)
-  claim every sent in first { packets.get(sent.number) == sent }
-  claim every sent in second { packets.get(sent.number) == sent }
-  claim every sent in third { packets.get(sent.number) == sent }
 }
 
 // Once the stream is finished, each intact reception's bytes have been delivered.

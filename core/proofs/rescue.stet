@@ -1,11 +1,9 @@
 part of combiner
 
-// The rescued packets are over a window behind any turn that's still to come, and are remembered
-// for as long as a leftover or a voter could be their copy.
+// The rescued packets are over a window behind any turn that's still to come.
 spec fn Combiner.has_rescues_in_step(self) -> Bool {
-  latest = @rescued.latest()
-  @rescued.forgotten + 2 * @window <= latest
-    and (latest == start_of_time or latest + @window < @queue.horizon)
+  latest = @delivered.rescued.latest()
+  (latest == start_of_time or latest + @window < @queue.horizon)
     and (every place in @timeline.entries.first..@timeline.entries.end {
       entry = @timeline.entries.item(place)
       if place < @turn_place {
@@ -26,12 +24,4 @@ spec fn Combiner.is_ready_for_rescue(self, place: Int) -> Bool {
     and (@turn_place == @timeline.entries.end or @entry(@turn_place).time() > time + @window)
     and @has_sorted_out(time)
     and @has_voted_before(time - @window)
-}
-
-spec fn is_match_in(history: [Sent], found: Match, entry: Entry, since: Int, limit: Int) -> Bool {
-  any sent in history {
-    sent.number == found.packet_number
-      and marks.is_near(sent, entry.bytes.bytes(), since, limit)
-      and found.bit_errors == differing_bits(entry.bytes.bytes(), sent.bytes)
-  }
 }

@@ -5,11 +5,10 @@ spec fn Combiner.voter(self, place: Int) -> Entry { @voters.entries.item(place) 
 // The voters are damaged, aren't muted, and keep behind the other receptions. The voted packets are
 // so far behind those that none of them can give the same packet within a window.
 spec fn Combiner.has_voters_in_step(self) -> Bool {
-  latest = @voted.latest()
+  latest = @delivered.voted.latest()
   @voters.indexed == @voters.entries.end
     and (@vote_distance > 0 or @voters.entries.end == 0)
     and @voters.horizon <= @queue.horizon
-    and @voted.forgotten + @window <= latest
     and (latest == start_of_time or latest + @window < @queue.horizon)
     and (every place in @timeline.entries.first..@timeline.entries.end {
       entry = @timeline.entries.item(place)
@@ -19,7 +18,7 @@ spec fn Combiner.has_voters_in_step(self) -> Bool {
     and every place in @voters.entries.first..@voters.entries.end {
       voter = @voters.entries.item(place)
       voter.time() >= latest
-        and voter.time() + 2 * @window >= @recent.latest()
+        and voter.time() + 2 * @window >= @delivered.direct.latest()
         and (voter.stage is :vacant
           or (voter.stage is :waiting
             and voter.is_screened(@muted)
@@ -44,8 +43,7 @@ spec fn Combiner.differs_only_by_votes(self, before: Combiner) -> Bool {
   identical(@timeline, before.timeline)
     and identical(@queue, before.queue)
     and @turn_place == before.turn_place
-    and @recent.is_just_like(before.recent)
-    and @rescued.is_just_like(before.rescued)
+    and @delivered.differs_only_by_votes(before.delivered)
 }
 
 // The first voter heads the group, and other gateways heard the rest up to a window later.
