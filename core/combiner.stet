@@ -4,12 +4,16 @@
 // window after it has arrived. An intact reception is delivered, and a damaged one is repaired with
 // the later ones that are most like it. What's left over waits for one more window, and is then
 // matched with the closest packet that was delivered, or else is lost. With voting, it gets a
-// second chance first. A muted gateway's receptions get no turn and no second chance.
+// second chance first.
+//
+// A muted gateway's receptions get no turn and no second chance. An intact one is held in reserve,
+// while the others recover what they can. If they don't deliver its packet, it's rescued: delivered
+// by itself, so that the packet isn't lost.
 //
 // Each delivery marks the receptions that are close to it, so few of them have to search for their
 // packets.
 import ./checksum { Checksum }
-import ./delivered { Delivered, Match }
+import ./delivered { Delivered, Match, Origin }
 import ./disputes { Solution }
 import ./entry { Entry, Time, Window, end_of_time, is_reception_of, start_of_time, unmarked }
 import ./grouping { Group, copies_of, has_each_gateway_once }
@@ -26,11 +30,11 @@ import ./puzzle { Candidate }
 import ./queue { Queue }
 import ./repair { Repair, are_comparable, disputes_of, is_only_solution, puzzle_of }
 import ./tally { Cell, Tallier, Tally, score, score_sources, tallied }
-import ./timeline { Neighbor, Reach, Timeline, differ_only_at }
+import ./timeline { Neighbor, Reach, Timeline, differ_only_at, is_offered }
 import ./voting { is_sound_vote, min_voters, vote }
 import ./words { count_ones, differing_bits }
 
-part rescue, second_chance, proofs/combiner, proofs/rescue, proofs/second_chance
+part reporting, second_chance, proofs/combiner, proofs/reporting, proofs/second_chance
 
 pub data Settings {
   // A repair has to leave this many check bits unspent. Each one about halves the chance that a
@@ -369,11 +373,7 @@ inline fn Combiner.expire(
     if oldest.stage is not :vacant {
       // Outcomes keep the order that they fall due in, however seldom the caller advances.
       @hold_votes(oldest.time() - @window, edit outcomes, earlier)
-      if @timeline.entries.at(place).stage is :in_reserve {
-        @report_reserve(place, edit outcomes, earlier)
-      } else {
-        @report_leftover(place, edit outcomes, earlier)
-      }
+      @report_leftover(place, edit outcomes, earlier)
     }
   }
 
@@ -381,43 +381,31 @@ inline fn Combiner.expire(
   turn_time
 }
 
-// No packet from more than a window after it has been delivered yet.
+// Settles an entry that has given no packet, once every turn up to a window after it is over.
 inline fn Combiner.report_leftover(
   edit self,
   place: Size,
   edit outcomes: List<Outcome>,
   earlier: History,
 ) {
-  proved require @reported == earlier + outcomes
-  proved require @timeline.entries.first <= place < @turn_place
-    and @entry(place).stage is :left_over
-  proved require @has_sorted_out(@entry(place).time())
-  claim @reported == earlier + outcomes and @entry(place).stage is :vacant
-  claim @timeline.is_like(old @timeline)
-    and differ_only_at(@timeline.entries, old @timeline.entries, place)
+  proved require @reported == earlier + outcomes and @is_ready_to_expire(place)
+  claim @reported == earlier + outcomes and has_vacated(@timeline, old @timeline, place)
 
   leftover = @timeline.entries.at(place)
   prove leftover == @entry(place)
-  (gateway, cause) = (leftover.gateway, leftover.cause)
-  found = @delivered.match_copy(leftover, @max_distance, @mark_radius)
-  if found is some(Match { packet_number, bit_errors }) {
-    matched = Matched { reception: @timeline.take_out(place), bit_errors }
-    @tallier.record_match(edit @tallies, matched)
-    outcomes.push(:surplus(Surplus { packet_number, matched }))
+  (cause, is_intact) = (leftover.cause, leftover.stage is :in_reserve)
+
+  // An intact reception is only a copy of the same bytes.
+  limit = if is_intact { 0 } else { @max_distance }
+  if @delivered.match_copy(leftover, limit, @mark_radius) is some(found) {
+    @report_copy(place, found, edit outcomes, earlier)
+  } else if is_intact {
+    @deliver_intact(:rescued, place, edit outcomes, earlier)
   } else if @vote_distance > 0 and cause is not :muted {
     @voters.add_damaged(@timeline.take_out(place), cause)
-    return
   } else {
-    @tallier.record_loss(edit @tallies, gateway)
-    outcomes.push(:lost(Loss { reception: @timeline.take_out(place), cause }))
+    @lose(place, is_voter: false, edit outcomes, earlier)
   }
-
-  @reported_count += 1
-  spec outcome = outcomes[outcomes.size - 1]
-  prove is_right(outcome, terms_of(old self), packets_in(@reported))
-
-  prove packets_in(@reported + [outcome]) == packets_in(@reported)
-  @reported = proof_only(@reported + [outcome])
 }
 
 // A seed that has only just been indexed may have turned out to be muted, and then has no turn.
@@ -431,13 +419,7 @@ inline fn Combiner.take_turn(edit self, edit outcomes: List<Outcome>, earlier: H
   prove @timeline.entries.at(place) == @entry(place)
   stage = @timeline.entries.at(place).stage
   if stage is :intact {
-    @group.start(place)
-    proof intact_copy_is_a_repair(@entry(place).bytes.bytes(), @checksum, @min_unspent_bits)
-    @deliver(
-      Solution { packet: @timeline.entries.at(place).bytes, disputed_bits: 0 },
-      edit outcomes,
-      earlier,
-    )
+    @deliver_intact(:direct, place, edit outcomes, earlier)
   } else if stage is :waiting {
     @find_partners() catch cause {
       @timeline.leave_over(place, cause)
@@ -501,7 +483,7 @@ simd fn Combiner.repair(edit self, edit outcomes: List<Outcome>, earlier: Histor
   }
 
   prove are_comparable(copies_of(@group.members, @timeline.entries), @checksum)
-  @deliver(found, edit outcomes, earlier)
+  @deliver(:direct, found, edit outcomes, earlier)
 }
 
 inline fn leave_all_over(edit timeline: Timeline, members: [Size], cause: Cause) {
@@ -513,143 +495,6 @@ inline fn leave_all_over(edit timeline: Timeline, members: [Size], cause: Cause)
   claim timeline.is_like(old timeline) and are_left_over(timeline, old timeline, members, cause)
 
   for member in members { timeline.leave_over(member, cause) }
-}
-
-// Delivers the group's packet, unless the same one was delivered within a window of its seed.
-simd fn Combiner.deliver(
-  edit self,
-  take found: Solution,
-  edit outcomes: List<Outcome>,
-  earlier: History,
-) {
-  proved require @reported == earlier + outcomes and @is_ready_for_turn()
-  proved require @group.members.first() == @turn_place
-    and every member in @group.members { @turn_place <= member < @timeline.indexed }
-  proved require has_each_gateway_once(@group.members, @timeline.entries)
-    and every member in @group.members { @is_within_window(member) }
-  proved require @is_solved_by(found) and every member in @group.members { not @is_muted(member) }
-  claim @reported == earlier + outcomes and @timeline.is_like(old @timeline)
-  claim @entry(@turn_place).stage is :vacant
-  claim @delivered.direct.has_since(found.packet.bytes(), @entry(@turn_place).time() - @window)
-
-  seed = @timeline.entries.at(@turn_place)
-  prove seed == @entry(@turn_place)
-  (time, marked_distance) = (seed.heard_at, seed.distance)
-  sources = take_sources(edit @timeline, @group.members, found.packet, edit @tallier, edit @tallies)
-  @reported_count += sources.size
-  prove count_sources(sources, :all) == sources.size
-  prove source_bytes(sources) == copies_of(@group.members, old @timeline.entries)
-  prove are_heard_together(sources, time, @window)
-  spec sent = Sent { number: @delivered.count, time: time.micros(), bytes: found.packet.bytes() }
-  spec terms = terms_of(old self)
-  prove every source in sources { is_copy_of(source, sent, terms) }
-  sketch = Sketch(found.packet)
-  (since, until) = (time.micros() - @window, time.micros() + @window)
-
-  // If this packet had been delivered, the seed would have a mark at least as close as it.
-  is_new = sources[0].bit_errors <= @mark_radius and sources[0].bit_errors < marked_distance
-  if not is_new
-      and @delivered.match_same(:direct, time.micros(), found.packet, sketch, sources)
-        is some(packet_number) {
-    spec surplus = as_surplus(sources, packet_number)
-    proof surplus_is_right(sources, packet_number, terms, packets_in(@reported))
-    prove packets_in(@reported + surplus) == packets_in(@reported)
-    report_surplus(packet_number, sources, edit outcomes)
-    @reported = proof_only(@reported + surplus)
-    return
-  }
-
-  prove not @delivered.direct.has_since(found.packet.bytes(), since) by {
-    marks.mark_is_closest(
-      (old self).entry(@turn_place),
-      @delivered.direct.history,
-      @mark_radius,
-      @window,
-    )
-  }
-
-  recent_place = @delivered.add(:direct, time.micros(), found.packet, sketch, sources)
-  spec unmarked_timeline = @timeline
-  @timeline.mark_copies(recent_place, found.packet, sketch, Reach {
-    since,
-    until,
-    radius: @mark_radius,
-  })
-
-  prove every other in @timeline.entries.first..@timeline.entries.end {
-    entry = @timeline.entries.item(other)
-    entry.stage is :vacant or is_marked(entry, @delivered.direct.history, @mark_radius, @window)
-  } by {
-    prove unmarked_timeline.entries.item(other) == (old self).entry(other)
-    marks.marks_stay_true(
-      @timeline.entries.item(other),
-      (old self).entry(other),
-      old @delivered.direct.history,
-      sent,
-      @mark_radius,
-      @window,
-    )
-  }
-
-  packet = found.packet.into_bytes()
-  outcome: Outcome = :delivered(Delivery {
-    number: @delivered.count - 1,
-    time,
-    payload_size: packet.size - @checksum.size(),
-    packet,
-    sources,
-    disputed_bits: found.disputed_bits,
-    unspent_bits: @checksum.width - found.disputed_bits,
-  })
-
-  proof {
-    repair_is_right(outcome, terms)
-    delivery_is_right(@reported, outcome, terms)
-  }
-
-  @reported = proof_only(@reported + [outcome])
-  outcomes.push(outcome)
-}
-
-// Gives up the members' receptions, as copies of this packet, and tallies them.
-inline fn take_sources(
-  edit timeline: Timeline,
-  members: [Size],
-  packet: Packed,
-  edit tallier: Tallier,
-  edit tallies: Map<Gateway, Tally>,
-) -> List<Matched> {
-  proved require every member in members { timeline.entries.first <= member < timeline.indexed }
-  claim timeline.is_like(old timeline)
-    and are_taken(result, members, packet, timeline, old timeline)
-  claim every cell: Cell {
-    tallied(tallies, cell) == tallied(old tallies, cell) + score_sources(result, cell)
-  }
-
-  var sources = List<Matched>()
-  sources.reserve_exact(members.size)
-  for done, member in members {
-    invariant timeline.is_like(old timeline)
-      and are_taken(sources, members[..done], packet, timeline, old timeline)
-
-    bit_errors =
-      distance(timeline.entries.at(member).bytes, packet) else panic("a group's sizes differ")
-    matched = Matched { reception: timeline.take_out(member), bit_errors }
-    tallier.record_match(edit tallies, matched)
-    sources.push(matched)
-  }
-
-  sources
-}
-
-inline fn report_surplus(
-  packet_number: Size,
-  take sources: List<Matched>,
-  edit outcomes: List<Outcome>,
-) {
-  claim outcomes == old outcomes + as_surplus(sources, packet_number)
-
-  for matched in take sources { outcomes.push(:surplus(Surplus { packet_number, matched })) }
 }
 
 // How many of the receptions that it has, which have no outcome yet, the filter admits.

@@ -13,7 +13,8 @@ part proofs/disputes
 pub type Disputes { words: List<u64> = [], pub readonly mask: ProofOnly<List<u8>> = proof_only([]) }
   claim @words.size == 0 or are_words_of(@words, @mask)
 
-pub data Solution { packet: Packed, disputed_bits: Size }
+// Only a vote gives one that has voted bits.
+pub data Solution { packet: Packed, disputed_bits: Size, voted_bits: Size = 0 }
 
 pub fn Disputes.new() -> Disputes { Disputes {} }
 

@@ -29,6 +29,32 @@ spec fn Combiner.is_in_step(self) -> Bool {
     }
 }
 
+// The rescued packets are over a window behind any turn that's still to come.
+spec fn Combiner.has_rescues_in_step(self) -> Bool {
+  latest = @delivered.rescued.latest()
+  (latest == start_of_time or latest + @window < @queue.horizon)
+    and (every place in @timeline.entries.first..@timeline.entries.end {
+      entry = @timeline.entries.item(place)
+      if place < @turn_place {
+        entry.stage is :vacant or entry.time() >= latest
+      } else {
+        entry.time() > latest + @window
+      }
+    })
+    and @has_voted_before(latest - @window)
+}
+
+// It's the earliest without an outcome, and every turn up to a window after it has been taken.
+spec fn Combiner.is_ready_to_expire(self, place: Int) -> Bool {
+  time = @entry(place).time()
+  @timeline.entries.first <= place < @turn_place
+    and @entry(place).stage is :left_over | :in_reserve
+    and time + @window < @queue.horizon
+    and (@turn_place == @timeline.entries.end or @entry(@turn_place).time() > time + @window)
+    and @has_sorted_out(time)
+    and @has_voted_before(time - @window)
+}
+
 spec fn Combiner.has_nothing_before(self, time: Int) -> Bool {
   every place in @timeline.entries.first..@timeline.entries.end { @entry(place).time() >= time }
 }
@@ -148,13 +174,13 @@ spec fn is_repair(
     and checksum.width - disputed_bits >= min_unspent_bits
 }
 
-// It's the repair of the group's copies, and is the seed itself if any of them is intact.
+// It's the repair of the group's copies, and an intact one is only delivered by itself.
 spec fn Combiner.is_solved_by(self, found: Solution) -> Bool {
   (packet, copies) = (found.packet.bytes(), copies_of(@group.members, @timeline.entries))
   is_repair(packet, found.disputed_bits, @checksum, copies, @min_unspent_bits)
     and every member in @group.members {
       bytes = @entry(member).bytes.bytes()
-      (member == @turn_place and bytes == packet) or not @checksum.is_intact(bytes)
+      (@group.members.size == 1 and bytes == packet) or not @checksum.is_intact(bytes)
     }
 }
 
