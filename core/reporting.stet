@@ -2,8 +2,9 @@
 part of combiner
 
 // Delivers the group's packet, unless the same one was delivered within a window of its first
-// member. Then the members are surplus copies of that one.
-simd fn Combiner.deliver(
+// member. Then the members are surplus copies of that one. It's inline so that a caller that knows
+// the origin doesn't pay for testing it.
+inline fn Combiner.deliver(
   edit self,
   origin: Origin,
   take found: Solution,
@@ -85,7 +86,7 @@ simd fn Combiner.deliver(
   outcomes.push(outcome)
 }
 
-inline fn Combiner.deliver_intact(
+simd fn Combiner.deliver_intact(
   edit self,
   origin: Origin,
   place: Size,
