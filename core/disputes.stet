@@ -83,7 +83,9 @@ pub inline fn Disputes.solve(self, checksum: Checksum, first: Packed) -> Solutio
   proved require @mask.size == first.bytes().size
   spec posed = Puzzle { model: checksum.model, first: first.bytes(), mask: @mask }
   claim if succeeds {
-    posed.allows(result.packet.bytes()) and result.disputed_bits == count_ones(@mask)
+    posed.allows(result.packet.bytes())
+      and result.disputed_bits == count_ones(@mask)
+      and result.voted_bits == 0
   }
 
   claim @mask.size >= checksum.width / 8 and (succeeds or fails :no_solution or fails :ambiguous)

@@ -27,6 +27,12 @@ inline fn Combiner.deliver(
   prove source_bytes(sources) == copies_of(@group.members, entries)
   prove are_heard_together(sources, time, @window)
   prove every source in sources { is_copy_of(source, sent, terms) }
+  prove every source in sources {
+    if terms.muted.has(source.reception.gateway) {
+      sources.size == 1 and source.reception.bytes == sent.bytes
+    }
+  }
+
   prove @delivered.is_due(origin, time.micros())
   sketch = Sketch(found.packet)
 

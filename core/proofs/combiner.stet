@@ -178,6 +178,7 @@ spec fn is_repair(
 spec fn Combiner.is_solved_by(self, found: Solution) -> Bool {
   (packet, copies) = (found.packet.bytes(), copies_of(@group.members, @timeline.entries))
   is_repair(packet, found.disputed_bits, @checksum, copies, @min_unspent_bits)
+    and found.voted_bits == 0
     and every member in @group.members {
       bytes = @entry(member).bytes.bytes()
       (@group.members.size == 1 and bytes == packet) or not @checksum.is_intact(bytes)
