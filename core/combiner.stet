@@ -495,13 +495,7 @@ inline fn leave_all_over(edit timeline: Timeline, members: [Size], cause: Cause)
   claim timeline.is_like(old timeline) and are_left_over(timeline, old timeline, members, cause)
   claim every member in members { timeline.entries.item(member).stage is :left_over }
 
-  for done, member in members {
-    invariant every earlier in members[..done] {
-      timeline.entries.item(earlier).stage is :left_over
-    }
-
-    timeline.leave_over(member, cause)
-  }
+  for member in members { timeline.leave_over(member, cause) }
 }
 
 // How many of the receptions that it has, which have no outcome yet, the filter admits.

@@ -144,7 +144,6 @@ pub inline fn Delivered.match_same(
     @is_new(packet.bytes(), time)
   }
 
-  proof packets_keep_their_numbers(@history, @direct.history, @rescued.history, @voted.history)
   (since, until) = (time - @window, time + @window)
   if origin is :direct {
     // Only these sources are noted. A vote mustn't change who has heard a packet, and a rescue is
@@ -227,7 +226,6 @@ pub inline fn Delivered.match_copy(
       and bit_errors == differing_bits(entry.bytes.bytes(), sent.bytes)
   }
 
-  proof packets_keep_their_numbers(@history, @direct.history, @rescued.history, @voted.history)
   direct = @direct.nearest_to(entry, limit, mark_radius, @window)
   if not @rescued.is_empty()
       and @rescued.search(entry, entry.time() - @window, limit) is some(found) {

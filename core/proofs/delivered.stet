@@ -47,15 +47,3 @@ proof fn packet_is_new(
   claim are_shared_out(packets + [sent], direct, rescued, voted + [sent])
   claim has_no_duplicates(packets + [sent], window)
 }
-
-proof fn packets_keep_their_numbers(
-  packets: [Sent],
-  direct: [Sent],
-  rescued: [Sent],
-  voted: [Sent],
-) {
-  require are_shared_out(packets, direct, rescued, voted)
-  claim every sent in direct { packets.get(sent.number) == sent }
-  claim every sent in rescued { packets.get(sent.number) == sent }
-  claim every sent in voted { packets.get(sent.number) == sent }
-}

@@ -95,6 +95,7 @@ proof fn timeline_stays_marked(
     entry = after.entries.item(place)
     if entry.stage is not :vacant { is_marked(entry, packets + [sent], reach.radius, window) }
   } by {
+    // Each entry keeps its mark, unless the new packet is at least as close.
     marks.marks_stay_true(
       after.entries.item(place),
       before.entries.item(place),
