@@ -18,7 +18,7 @@ import ./disputes { Solution }
 import ./entry { Entry, Time, Window, end_of_time, is_reception_of, start_of_time, unmarked }
 import ./grouping { Group, copies_of, has_each_gateway_once }
 import ./likeness { Sketch, distance }
-import ./marks { is_marked }
+import ./marks { is_marked, mark_is_closest }
 import ./outcome {
   Cause, Delivery, Filter, Gateway, Identity, Loss, Matched, Outcome, Reception, Sent, Surplus,
   Terms, are_heard_together, count_receptions, count_sources, has_no_duplicates, is_copy_of,

@@ -158,15 +158,10 @@ pub inline fn Delivered.match_same(
 
   // Two of them are over a window apart, so the later one came out last.
   if direct is some(first) and rescued is some(second) { return max(first, second) }
+  if origin is :rescued { return direct else rescued }
 
   // No voted packet is later than this one, so it would be the earlier of two.
-  direct
-    else rescued
-    else if origin is :voted {
-      find_number(edit @voted, packet, sketch, since, until)
-    } else {
-      none
-    }
+  direct else rescued else find_number(edit @voted, packet, sketch, since, until)
 }
 
 inline fn find_number(

@@ -178,7 +178,11 @@ pub inline fn Recent.packet_number(self, place: Size) -> Size {
   @packets.known.at(place).packet_number
 }
 
-pub inline fn Recent.time(self, place: Size) -> Time { @packets.known.at(place).time }
+pub inline fn Recent.time(self, place: Size) -> Time {
+  claim @history.get(place) is some(sent) and result == sent.time
+
+  @packets.known.at(place).time
+}
 
 pub inline fn Recent.is_empty(self) -> Bool { @packets.known.first == @packets.known.end }
 

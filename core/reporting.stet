@@ -17,23 +17,16 @@ inline fn Combiner.deliver(
   edit timeline = if origin is :voted { @voters } else { @timeline }
   seed = timeline.entries.at(@group.members[0])
   prove seed == timeline.entries.item(@group.members[0])
-  (time, marked_distance) = (seed.heard_at, seed.distance)
+  (time, micros, marked_distance) = (seed.heard_at, seed.time(), seed.distance)
   spec entries = timeline.entries
   sources = take_sources(edit timeline, @group.members, found.packet, edit @tallier, edit @tallies)
   @reported_count += sources.size
-  spec sent = Sent { number: @delivered.count, time: time.micros(), bytes: found.packet.bytes() }
+  spec sent = Sent { number: @delivered.count, time: micros, bytes: found.packet.bytes() }
   spec terms = terms_of(old self)
   prove count_sources(sources, :all) == sources.size
   prove source_bytes(sources) == copies_of(@group.members, entries)
-  prove are_heard_together(sources, time, @window)
-  prove every source in sources { is_copy_of(source, sent, terms) }
-  prove every source in sources {
-    if terms.muted.has(source.reception.gateway) {
-      sources.size == 1 and source.reception.bytes == sent.bytes
-    }
-  }
-
-  prove @delivered.is_due(origin, time.micros())
+  prove are_sources_of(sources, sent, time, terms)
+  prove @delivered.is_due(origin, micros)
   sketch = Sketch(found.packet)
 
   // If a direct packet had been delivered, its seed would have a mark at least as close as it.
@@ -41,45 +34,23 @@ inline fn Combiner.deliver(
     and sources[0].bit_errors <= @mark_radius
     and sources[0].bit_errors < marked_distance
   if not is_new
-      and @delivered.match_same(origin, time.micros(), found.packet, sketch, sources)
-        is some(same) {
+      and @delivered.match_same(origin, micros, found.packet, sketch, sources) is some(same) {
     spec surplus = as_surplus(sources, same)
-    proof surplus_is_right(sources, same, terms, packets_in(@reported))
-    prove packets_in(@reported + surplus) == packets_in(@reported)
+    proof surplus_is_right(@reported, sources, same, terms)
     report_surplus(same, sources, edit outcomes)
     @reported = proof_only(@reported + surplus)
     return
   }
 
+  spec direct = @delivered.direct.history
   proof if is_new {
-    marks.mark_is_closest(
-      entries.item(@turn_place),
-      @delivered.direct.history,
-      @mark_radius,
-      @window,
-    )
+    mark_is_closest(entries.item(@turn_place), direct, @mark_radius, @window)
   }
 
   number = @delivered.count
-  recent_place = @delivered.add(origin, time.micros(), found.packet, sketch, sources)
+  recent_place = @delivered.add(origin, micros, found.packet, sketch, sources)
   if origin is :direct {
-    reach = Reach {
-      since: time.micros() - @window,
-      until: time.micros() + @window,
-      radius: @mark_radius,
-    }
-
-    spec unmarked_timeline = @timeline
-    @timeline.mark_copies(recent_place, found.packet, sketch, reach)
-    proof timeline_stays_marked(
-      @timeline,
-      unmarked_timeline,
-      old @delivered.direct.history,
-      sent,
-      found.packet,
-      reach,
-      @window,
-    )
+    update_marks(edit @timeline, @delivered, recent_place, found.packet, sketch, @mark_radius)
   }
 
   outcome: Outcome = :delivered(delivery_of(found, number, time, sources, @checksum))
@@ -153,6 +124,36 @@ inline fn report_surplus(
   claim outcomes == old outcomes + as_surplus(sources, packet_number)
 
   for matched in take sources { outcomes.push(:surplus(Surplus { packet_number, matched })) }
+}
+
+// Lets the direct packet that was just added mark the entries that are close to it.
+inline fn update_marks(
+  edit timeline: Timeline,
+  delivered: Delivered,
+  recent_place: Size,
+  packet: Packed,
+  sketch: Sketch,
+  radius: u8,
+) {
+  proved require is_ready_for_marks(timeline, delivered, recent_place, packet, radius)
+  proved require sketch.is_of(packet.bytes())
+  claim are_marked(timeline, delivered.direct.history, radius, delivered.window)
+  claim differs_only_by_marks(timeline, old timeline)
+
+  (time, window) = (delivered.direct.time(recent_place), delivered.window)
+  spec packets = delivered.direct.history[..recent_place]
+  spec sent = delivered.direct.history[recent_place]
+  prove delivered.direct.history == packets + [sent]
+  reach = Reach { since: time - window, until: time + window, radius }
+  timeline.mark_copies(recent_place, packet, sketch, reach)
+  prove every place in timeline.entries.first..timeline.entries.end {
+    entry = timeline.entries.item(place)
+    if entry.stage is not :vacant { is_marked(entry, packets + [sent], radius, window) }
+  } by {
+    // Each entry keeps its mark, unless the new packet is at least as close.
+    (after, before) = (timeline.entries.item(place), (old timeline).entries.item(place))
+    marks.marks_stay_true(after, before, packets, sent, radius, window)
+  }
 }
 
 inline fn delivery_of(

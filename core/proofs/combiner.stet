@@ -198,12 +198,20 @@ proof fn intact_copy_is_a_repair(bytes: [u8], checksum: Checksum, min_unspent_bi
   }
 }
 
-proof fn surplus_is_right(sources: [Matched], packet_number: Size, terms: Terms, packets: [Sent]) {
+proof fn surplus_is_right(
+  reported: [Outcome],
+  sources: [Matched],
+  packet_number: Size,
+  terms: Terms,
+) {
+  spec packets = packets_in(reported)
+
   require packet_number < packets.size,
     every source in sources { is_copy_of(source, packets[packet_number], terms) }
 
   spec surplus = as_surplus(sources, packet_number)
   claim are_right(surplus, terms, packets) and packets_in(surplus).size == 0
+  claim packets_in(reported + surplus) == packets
 }
 
 // It's a sound repair that no other choice matches, or a sound vote where those are allowed.

@@ -52,6 +52,16 @@ spec fn Combiner.has_delivered(self, before: Combiner, origin: Origin, found: So
   }
 }
 
+// They were heard together, each is a copy of the packet, and a muted one is the packet itself.
+spec fn are_sources_of(sources: [Matched], sent: Sent, time: Moment, terms: Terms) -> Bool {
+  are_heard_together(sources, time, terms.window) and every source in sources {
+    is_copy_of(source, sent, terms)
+      and if terms.muted.has(source.reception.gateway) {
+        sources.size == 1 and source.reception.bytes == sent.bytes
+      }
+  }
+}
+
 // Just this entry has changed, and has given up its reception.
 spec fn has_vacated(after: Timeline, before: Timeline, place: Int) -> Bool {
   after.is_like(before)
@@ -76,33 +86,31 @@ spec fn are_marked(timeline: Timeline, packets: [Sent], radius: Int, window: Int
   }
 }
 
-proof fn timeline_stays_marked(
-  after: Timeline,
-  before: Timeline,
-  packets: [Sent],
-  sent: Sent,
+// The packet is the last direct one, the others have all left their marks, and every entry that it
+// could mark has been indexed.
+spec fn is_ready_for_marks(
+  timeline: Timeline,
+  delivered: Delivered,
+  recent_place: Int,
   packet: Packed,
-  reach: Reach,
-  window: Int,
-) {
-  require after.is_like(before), are_marked(before, packets, reach.radius, window)
-  require sent.bytes == packet.bytes(), reach.until == sent.time + window
-  require every place in after.entries.first..after.entries.end {
-    is_offered(after.entries.item(place), before.entries.item(place), packets.size, packet, reach)
-  }
+  radius: Int,
+) -> Bool {
+  (history, window) = (delivered.direct.history, delivered.window)
+  sent = history.last() else return false
+  recent_place == history.size - 1
+    and sent.bytes == packet.bytes()
+    and are_marked(timeline, history[..recent_place], radius, window)
+    and every place in timeline.entries.first..timeline.entries.end {
+      time = timeline.entries.item(place).time()
+      time >= sent.time - window and (place < timeline.indexed or time > sent.time + window)
+    }
+}
 
-  claim every place in after.entries.first..after.entries.end {
-    entry = after.entries.item(place)
-    if entry.stage is not :vacant { is_marked(entry, packets + [sent], reach.radius, window) }
-  } by {
-    // Each entry keeps its mark, unless the new packet is at least as close.
-    marks.marks_stay_true(
-      after.entries.item(place),
-      before.entries.item(place),
-      packets,
-      sent,
-      reach.radius,
-      window,
-    )
-  }
+spec fn differs_only_by_marks(after: Timeline, before: Timeline) -> Bool {
+  after.is_like(before)
+    and (every filter: Filter { after.holds(filter) == before.holds(filter) })
+    and every place in after.entries.first..after.entries.end {
+      entry = after.entries.item(place)
+      entry == Entry { ..before.entries.item(place), mark: entry.mark, distance: entry.distance }
+    }
 }
