@@ -1,5 +1,5 @@
 #!/bin/sh
-# Runs the built burst benchmark, and checks that it gives README.md's counts of wrong packets.
+# Runs the built burst benchmark, and checks its counts of wrong packets. README.md gives some.
 set -e
 . test/helpers/bench.sh
 run_bench bursts 400000

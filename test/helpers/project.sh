@@ -12,9 +12,8 @@ quietly() {
 # program comes from standard input.
 enter_new_project() {
   cd "$folder"
-  quietly stet new "$1" tool </dev/null
+  quietly stet new "$1" tool empty </dev/null
   cd "$1"
-  rm -r test src/*
   cat >src/main.stet
   quietly stet add "$package" radio/mender
 }
