@@ -1,5 +1,6 @@
-// The Combiner as it was before it was tuned, with plain lists for its queues and no shortcuts in
-// its searches. Of the package's code, it calls only `passes`, `repair` and `vote`.
+// A second Combiner, which follows all the same rules, including those for voting and muting. It
+// has plain lists for its queues and no shortcuts in its searches. Of the package's code, it calls
+// only `passes`, `repair` and `vote`.
 import mender {
   Cause, Checksum, Delivery, Gateway, Loss, Matched, Outcome, Reception, Rejected, Repair, Settings,
   Surplus, Tally,
@@ -79,8 +80,8 @@ pub fn PlainCombiner.advance(edit self, time: Moment) -> List<Outcome> {
   outcomes
 }
 
-fn PlainCombiner.expire(edit self, next_turn: Moment, edit outcomes: List<Outcome>) {
-  while not @leftovers.is_empty() and @leftovers[0].reception.time + @settings.window < next_turn {
+fn PlainCombiner.expire(edit self, turn_time: Moment, edit outcomes: List<Outcome>) {
+  while not @leftovers.is_empty() and @leftovers[0].reception.time + @settings.window < turn_time {
     Leftover { reception, cause } = take @leftovers.remove(0)
     @hold_votes(reception.time + 2 * @settings.window, edit outcomes)
     is_intact = @checksum.passes(reception.bytes)
@@ -99,8 +100,8 @@ fn PlainCombiner.expire(edit self, next_turn: Moment, edit outcomes: List<Outcom
     }
   }
 
-  @hold_votes(next_turn + @settings.window, edit outcomes)
-  @recent.retain(known => known.time >= next_turn - 2 * @settings.window)
+  @hold_votes(turn_time + @settings.window, edit outcomes)
+  @recent.retain(known => known.time >= turn_time - 2 * @settings.window)
 }
 
 // Gives their turns to those that fall due before `now`.
