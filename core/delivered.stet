@@ -135,7 +135,7 @@ pub inline fn Delivered.match_same(
   sources: [Matched],
 ) -> Size? {
   proved require @is_due(origin, time) and sketch.is_of(packet.bytes())
-  claim @is_like(old self) and if origin is :voted { @differs_only_by_votes(old self) }
+  claim @is_like(old self) and if origin is not :direct { @differs_only_by_votes(old self) }
   claim if result is some(number) {
     @history.get(number) is some(sent)
       and is_same(sent, packet.bytes(), time - @window, time + @window)
