@@ -185,7 +185,7 @@ check each payload another way, such as by an authentication code, or wait for t
 same again.
 
 ## Speed
-These figures are all from one core of one machine, which has AVX-512. A combiner handles about 1.5
+These rates and times are from one core of one machine, with AVX-512. A combiner handles about 1.5
 million packets of 22 bytes a second with a 2 ms window. A 200 ms window, 255-byte packets or heavy
 voting each about halve that. bench/parking.stet streams a million packets from 50,000 sensors in
 about a second and 3.5 MB. If `advance` stays over a second behind the receptions, expect about 25%
